@@ -1,0 +1,138 @@
+// What the user has told us: the walk around each room. Lengths are kept as the text that she
+// typed, and nothing that's worked out from them is stored here.
+import ./heading { Heading }
+import ./units { Units }
+
+pub type Part = wall | door | window
+
+// A straight piece of a walk. There's a corner wherever the heading changes. `length` is none if it
+// wasn't measured.
+pub data Leg { heading: Heading, part: Part, length: Text? }
+
+// A room is finished once the user says that its walk has come back to where it began.
+pub data Room { name: Text, legs: List<Leg> = [], is_finished: Bool = false }
+
+// Names one leg of one room.
+pub data Spot { room: Size, leg: Size }
+
+pub type Survey { pub readonly units: Units, pub readonly rooms: List<Room> }
+
+pub table Refusal | message: Str {
+  zero_length     | "A length has to be more than zero. Type ? if you haven't measured it."
+  bad_name        | "A room needs a name, with no control characters."
+}
+
+pub fn Survey.new(units: Units) -> Survey { Survey { units, rooms: [Room { name: "Room 1" }] } }
+
+pub fn Survey.has(self, spot: Spot) -> Bool {
+  spot.room < @rooms.size and spot.leg < @rooms[spot.room].legs.size
+}
+
+pub fn Survey.leg(self, spot: Spot) -> read Leg { @rooms[spot.room].legs[spot.leg] }
+
+// Returns the size of a length that's stored in this survey.
+pub fn Survey.ticks(self, typed: Str) -> Int {
+  @units.parse(typed) catch _ { panic("a length is checked before it's stored") }
+}
+
+fn check_length(units: Units, length: Text?) {
+  if length is some(typed) and units.parse(typed) == 0 { fail Refusal.zero_length }
+}
+
+fn check_name(name: Str) {
+  if name.is_blank() or name.char_list().any(char => char.is_unsafe_to_print()) {
+    fail Refusal.bad_name
+  }
+}
+
+// Puts a leg at that spot, and moves the later ones along.
+pub fn Survey.insert(edit self, spot: Spot, take leg: Leg) {
+  require spot.room < @rooms.size and spot.leg <= @rooms[spot.room].legs.size
+
+  spec before = old @rooms[spot.room].legs
+  claim if succeeds {
+    @rooms[spot.room].legs == before[..spot.leg] + [old leg] + before[spot.leg..]
+  }
+
+  claim keeps_other_rooms(old @rooms, @rooms, spot.room)
+  claim if fails { self == old self }
+
+  check_length(@units, leg.length)
+  @rooms[spot.room].legs.insert(spot.leg, leg)
+}
+
+pub fn Survey.set_length(edit self, spot: Spot, take length: Text?) {
+  require @has(spot)
+
+  spec before = old @rooms[spot.room].legs
+  claim if succeeds {
+    @rooms[spot.room].legs
+      == before[..spot.leg]
+        + [Leg { ..before[spot.leg], length: old length }]
+        + before[spot.leg + 1..]
+  }
+
+  claim keeps_other_rooms(old @rooms, @rooms, spot.room)
+  claim if fails { self == old self }
+
+  check_length(@units, length)
+  @rooms[spot.room].legs[spot.leg].length = length
+}
+
+pub fn Survey.remove(edit self, spot: Spot) {
+  require @has(spot)
+
+  spec before = old @rooms[spot.room].legs
+  claim if succeeds {
+    @rooms[spot.room].legs == before[..spot.leg] + before[spot.leg + 1..]
+  }
+
+  claim keeps_other_rooms(old @rooms, @rooms, spot.room)
+  claim if fails { self == old self }
+
+  edit room = @rooms[spot.room]
+  room.legs.remove(spot.leg)
+  if not room.can_finish() { room.is_finished = false }
+}
+
+spec fn keeps_other_rooms(before: [Room], after: [Room], changed: Int) -> Bool {
+  after.size == before.size and every i in 0..before.size { i == changed or after[i] == before[i] }
+}
+
+pub fn Survey.rename(edit self, room: Size, name: Str) {
+  check_name(name)
+  @rooms[room].name = name
+}
+
+pub fn Survey.set_finished(edit self, room: Size, is_finished: Bool) {
+  require not is_finished or @rooms[room].can_finish()
+
+  @rooms[room].is_finished = is_finished
+}
+
+// A room can be finished, if only to see its gap, as soon as it has a corner.
+pub fn Room.can_finish(self) -> Bool {
+  @legs.any(leg => leg.heading.is_horizontal())
+    and @legs.any(leg => not leg.heading.is_horizontal())
+}
+
+// Returns the right turns less the left turns, all the way around. It's positive for a clockwise
+// walk, and doesn't depend on any length.
+pub fn Room.net_turns(self) -> Int {
+  var turns = 0
+  for index, leg in @legs {
+    next = @legs[(index + 1) % @legs.size].heading
+    if next == leg.heading.right() { turns += 1 }
+    if next == leg.heading.left() { turns -= 1 }
+  }
+
+  turns
+}
+
+// Returns the direction that leads out of the room through a leg, if the walk shows which that is.
+pub fn Room.outward(self, leg: Size) -> Heading? {
+  turns = @net_turns()
+  if not @is_finished or turns == 0 { return none }
+  heading = @legs[leg].heading
+  if turns > 0 { heading.left() } else { heading.right() }
+}
