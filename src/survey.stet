@@ -1,5 +1,8 @@
-// What the user has told us: the walk around each room. Lengths are kept as the text that she
-// typed, and nothing that's worked out from them is stored here.
+// What the user has told us: the walk around each room, and which doors are two sides of one
+// doorway. Lengths are kept as the text that she typed, and nothing that's worked out from them is
+// stored here.
+part doorways
+
 import ./heading { Heading }
 import ./units { Units }
 
@@ -15,11 +18,23 @@ pub data Room { name: Text, legs: List<Leg> = [], is_finished: Bool = false }
 // Names one leg of one room.
 pub data Spot { room: Size, leg: Size }
 
-pub type Survey { pub readonly units: Units, pub readonly rooms: List<Room> }
+// Two doors that face each other through a wall. `toward` leads from the first to the second, and
+// `depth` is the thickness of the wall.
+pub data Doorway { from: Spot, to: Spot, toward: Heading, depth: Text? }
+
+// Each room after the first begins with its *entrance*, a door that's joined to an earlier room.
+pub type Survey {
+  pub readonly units: Units,
+  pub readonly rooms: List<Room>,
+  pub readonly doorways: List<Doorway> = [],
+}
 
 pub table Refusal | message: Str {
   zero_length     | "A length has to be more than zero. Type ? if you haven't measured it."
   bad_name        | "A room needs a name, with no control characters."
+  not_a_free_door | "That isn't a door, or it already leads somewhere."
+  not_facing      | "Those two doors can't be the two sides of one doorway."
+  leads_to_a_room | "A room begins at this door. To remove it, first remove that room's walls."
 }
 
 pub fn Survey.new(units: Units) -> Survey { Survey { units, rooms: [Room { name: "Room 1" }] } }
@@ -48,6 +63,7 @@ fn check_name(name: Str) {
 // Puts a leg at that spot, and moves the later ones along.
 pub fn Survey.insert(edit self, spot: Spot, take leg: Leg) {
   require spot.room < @rooms.size and spot.leg <= @rooms[spot.room].legs.size
+  require not spot.is_entrance()
 
   spec before = old @rooms[spot.room].legs
   claim if succeeds {
@@ -59,6 +75,7 @@ pub fn Survey.insert(edit self, spot: Spot, take leg: Leg) {
 
   check_length(@units, leg.length)
   @rooms[spot.room].legs.insert(spot.leg, leg)
+  shift_legs(edit @doorways, spot, 1)
 }
 
 pub fn Survey.set_length(edit self, spot: Spot, take length: Text?) {
@@ -79,6 +96,7 @@ pub fn Survey.set_length(edit self, spot: Spot, take length: Text?) {
   @rooms[spot.room].legs[spot.leg].length = length
 }
 
+// Removes a leg. If it's a door that was joined to another, that one is left free.
 pub fn Survey.remove(edit self, spot: Spot) {
   require @has(spot)
 
@@ -90,9 +108,23 @@ pub fn Survey.remove(edit self, spot: Spot) {
   claim keeps_other_rooms(old @rooms, @rooms, spot.room)
   claim if fails { self == old self }
 
+  if @doorway_at(spot) is some(index) {
+    if @doorways[index].to.is_entrance() { fail Refusal.leads_to_a_room }
+    @doorways.remove(index)
+  }
+
+  shift_legs(edit @doorways, Spot { ..spot, leg: spot.leg + 1 }, -1)
   edit room = @rooms[spot.room]
   room.legs.remove(spot.leg)
   if not room.can_finish() { room.is_finished = false }
+}
+
+// Keeps the doorways pointing at their doors, when a room's legs move from `first` on.
+fn shift_legs(edit doorways: [Doorway], first: Spot, by: Int) {
+  for edit doorway in doorways {
+    if doorway.from.room == first.room and doorway.from.leg >= first.leg { doorway.from.leg += by }
+    if doorway.to.room == first.room and doorway.to.leg >= first.leg { doorway.to.leg += by }
+  }
 }
 
 spec fn keeps_other_rooms(before: [Room], after: [Room], changed: Int) -> Bool {

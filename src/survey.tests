@@ -1,4 +1,4 @@
-import ./walks { one_room }
+import ./walks { at, enter, join, one_room, three_rooms }
 
 fn lengths(paced: Survey) -> List<Text> { paced.rooms[0].legs.map(leg => leg.length else "?") }
 
@@ -8,23 +8,23 @@ test "a length is kept as it was typed" {
 
 test "a leg can be inserted, changed and removed" {
   var paced = one_room("e1 e3")
-  paced.insert(Spot { room: 0, leg: 1 }, Leg { heading: :east, part: :door, length: "2" })
-  paced.set_length(Spot { room: 0, leg: 2 }, none)
-  paced.remove(Spot { room: 0, leg: 0 })
+  paced.insert(at(0, 1), Leg { heading: :east, part: :door, length: "2" })
+  paced.set_length(at(0, 2), none)
+  paced.remove(at(0, 0))
   expect lengths(paced) == ["2", "?"]
 }
 
 test "a bad length or name changes nothing" {
   var paced = one_room("e1")
-  expect paced.set_length(Spot { room: 0, leg: 0 }, "0.0") fails Refusal.zero_length
-  expect paced.set_length(Spot { room: 0, leg: 0 }, "1,5") fails units.BadLength.unreadable
+  expect paced.set_length(at(0, 0), "0.0") fails Refusal.zero_length
+  expect paced.set_length(at(0, 0), "1,5") fails units.BadLength.unreadable
   expect paced.rename(0, each("", " ", "a\nb")) fails :bad_name
   expect paced == one_room("e1")
 }
 
 test "a room that loses its last corner is no longer finished" {
   var paced = one_room("e1 s1 .")
-  paced.remove(Spot { room: 0, leg: 1 })
+  paced.remove(at(0, 1))
   expect not paced.rooms[0].is_finished
 }
 
@@ -33,4 +33,56 @@ test "the outside of a wall is known once the room is finished, whichever way it
   expect one_room("e3 n2 w3 s2 .").rooms[0].outward(0) == :south
   expect one_room("e? s? e? s? w? n? .").rooms[0].outward(1) == :east
   expect one_room("e3 s2").rooms[0].outward(0) is none
+}
+
+test "a new room begins with the door that leads to it, which needn't be measured again" {
+  var paced = one_room("e1 ed0.80")
+  paced.go_through(at(0, 1), :north, "0.1")
+  expect paced.rooms[1].legs == [Leg { heading: :west, part: :door, length: none }]
+  expect paced.behind(at(0, 1)) == at(1, 0) and paced.behind(at(1, 0)) == at(0, 1)
+  expect paced.measurement(at(1, 0)) == "0.80"
+
+  paced.set_length(at(1, 0), "0.82")
+  expect paced.measurement(at(0, 1)) == "0.80" and paced.measurement(at(1, 0)) == "0.82"
+}
+
+test "only a free door can be gone through, and only across its wall" {
+  var paced = three_rooms()
+  expect paced.go_through(each(at(0, 0), at(0, 3), at(9, 0)), :south, none) fails :not_a_free_door
+  expect paced.go_through(at(1, 5), :north, none) fails :not_facing
+  expect paced == three_rooms()
+}
+
+test "a doorway follows its doors as legs come and go" {
+  var paced = three_rooms()
+  join(edit paced, at(1, 5), at(2, 3), none)
+  paced.insert(at(2, 3), Leg { heading: :south, part: :window, length: none })
+  paced.remove(at(1, 4))
+  paced.remove(at(0, 4))
+  expect paced.behind(at(1, 4)) == at(2, 4)
+  expect paced.behind(at(1, 0)) == at(0, 3) and paced.behind(at(2, 0)) == at(0, 4)
+
+  paced.remove(at(1, 4))
+  expect paced.is_free_door(at(2, 4))
+}
+
+test "a room can't be cut off from the door that places it" {
+  var paced = three_rooms()
+  expect paced.remove(each(at(0, 3), at(1, 0))) fails :leads_to_a_room
+  expect paced.unjoin(0) fails :leads_to_a_room
+}
+
+test "removing a bare room frees its door, and the later rooms keep theirs" {
+  var paced = one_room("e1 ed1 s1 sd1 w2 n2 .")
+  enter(edit paced, at(0, 1), none, "")
+  enter(edit paced, at(0, 3), none, "e2")
+  paced.remove_room(1)
+  expect paced.is_free_door(at(0, 1)) and paced.behind(at(0, 3)) == at(1, 0)
+}
+
+test "a door can only be joined to one that faces it" {
+  var paced = three_rooms()
+  expect paced.doors_facing(at(1, 5), :west) == [at(2, 3)]
+  expect paced.doors_facing(at(1, 5), each(Heading.east, :north)).is_empty()
+  expect join(edit paced, at(1, 5), at(1, 5), none) fails Refusal.not_facing
 }

@@ -1,6 +1,6 @@
 // Helpers that build a survey for a test.
 import ./heading { Heading }
-import ./survey { Leg, Part, Spot, Survey }
+import ./survey { Doorway, Leg, Part, Spot, Survey }
 
 // Adds legs to a room. They're written as in "e3 sd0.8 ww? .", where each word is a heading, then d
 // for a door or w for a window, and then a length. A period finishes the room.
@@ -28,5 +28,28 @@ pub fn walk(edit paced: Survey, room: Size, legs: Str) {
 pub fn one_room(legs: Str) -> Survey {
   var paced = Survey.new(:m)
   walk(edit paced, 0, legs)
+  paced
+}
+
+pub fn at(room: Size, leg: Size) -> Spot { Spot { room, leg } }
+
+// Goes through a finished room's door, and walks the room behind it.
+pub fn enter(edit paced: Survey, door: Spot, take depth: Text?, legs: Str) {
+  toward = paced.rooms[door.room].outward(door.leg) else panic("the room isn't finished")
+  paced.go_through(door, toward, depth)
+  walk(edit paced, paced.rooms.size - 1, legs)
+}
+
+pub fn join(edit paced: Survey, from: Spot, to: Spot, take depth: Text?) {
+  toward = paced.rooms[from.room].outward(from.leg) else panic("the room isn't finished")
+  paced.join(Doorway { from, to, toward, depth })
+}
+
+// A hall that's 6.1 by 2, and two rooms of 3 by 3 to its south, with walls 0.1 thick. The east
+// room's leg 5 and the west room's leg 3 are doors that face each other, but aren't joined.
+pub fn three_rooms() -> Survey {
+  var paced = one_room("e6.1 s2 w1 wd0.8 w2.5 wd0.8 w1 n2 .")
+  enter(edit paced, at(0, 3), "0.1", "e1 s3 w3 n1 nd0.8 n1.2 e1.2 .")
+  enter(edit paced, at(0, 5), "0.1", "e1.2 s1.2 sd0.8 s1 w3 n3 e1 .")
   paced
 }

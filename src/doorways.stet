@@ -1,0 +1,115 @@
+// Joining rooms through their doors.
+part of survey
+
+pub fn Spot.is_entrance(self) -> Bool { @room > 0 and @leg == 0 }
+
+pub fn Doorway.other_side(self, spot: Spot) -> Spot {
+  if spot == @from { @to } else { @from }
+}
+
+pub fn Survey.doorway_at(self, spot: Spot) -> Size? {
+  @doorways.find_where(doorway => doorway.from == spot or doorway.to == spot)
+}
+
+// Returns the door on the other side of the wall, if this leg is joined to one.
+pub fn Survey.behind(self, spot: Spot) -> Spot? {
+  @doorways[try @doorway_at(spot)].other_side(spot)
+}
+
+pub fn Survey.is_free_door(self, spot: Spot) -> Bool {
+  @has(spot) and @leg(spot).part is :door and @doorway_at(spot) is none
+}
+
+// Returns what was typed for a leg. A door only has to be measured from one side.
+pub fn Survey.measurement(self, spot: Spot) -> Text? {
+  if @leg(spot).length is some(typed) { return typed }
+  @leg(try @behind(spot)).length
+}
+
+// A depth may be zero, for those who leave the walls' thickness out of their plan.
+fn check_depth(units: Units, depth: Text?) {
+  if depth is some(typed) { _ = units.parse(typed) }
+}
+
+// Starts a new room behind a door. Its walk sets off with the same hand on the wall as before.
+pub fn Survey.go_through(edit self, door: Spot, toward: Heading, take depth: Text?) {
+  claim if succeeds {
+    @rooms.size == old @rooms.size + 1 and @rooms[..@rooms.size - 1] == old @rooms
+  }
+
+  claim if fails { self == old self }
+
+  if not @is_free_door(door) { fail Refusal.not_a_free_door }
+  along = @leg(door).heading
+  if toward.is_parallel(along) { fail Refusal.not_facing }
+  check_depth(@units, depth)
+
+  entrance = Leg { heading: along.opposite(), part: :door, length: none }
+  @doorways.push(Doorway { from: door, to: Spot { room: @rooms.size, leg: 0 }, toward, depth })
+  @rooms.push(Room { name: "Room {@rooms.size + 1}", legs: [entrance] })
+}
+
+// Says whether a room has nothing but the door that it was entered by.
+pub fn Survey.is_bare(self, room: Size) -> Bool { room > 0 and @rooms[room].legs.size == 1 }
+
+// Has a bare room's walk set off the other way around.
+pub fn Survey.turn_around(edit self, room: Size) {
+  require @is_bare(room)
+
+  edit entrance = @rooms[room].legs[0]
+  entrance.heading = entrance.heading.opposite()
+}
+
+pub fn Survey.remove_room(edit self, room: Size) {
+  require @is_bare(room)
+
+  claim @rooms == (old @rooms)[..room] + (old @rooms)[room + 1..]
+
+  @rooms.remove(room)
+  @doorways.retain(doorway => doorway.to.room != room)
+  for edit doorway in @doorways {
+    if doorway.from.room > room { doorway.from.room -= 1 }
+    if doorway.to.room > room { doorway.to.room -= 1 }
+  }
+}
+
+// Says that two doors which were both walked past are the two sides of one doorway.
+pub fn Survey.join(edit self, take doorway: Doorway) {
+  claim @rooms == old @rooms
+  claim @doorways == if succeeds { old @doorways + [old doorway] } else { old @doorways }
+
+  if not @is_free_door(doorway.from) or not @is_free_door(doorway.to) {
+    fail Refusal.not_a_free_door
+  }
+
+  along = @leg(doorway.from).heading
+  is_facing = along.is_parallel(@leg(doorway.to).heading) and not along.is_parallel(doorway.toward)
+  if not is_facing or doorway.from.room == doorway.to.room { fail Refusal.not_facing }
+  check_depth(@units, doorway.depth)
+  @doorways.push(doorway)
+}
+
+// Returns the doors that could be reached by going `toward` from this one.
+pub fn Survey.doors_facing(self, door: Spot, toward: Heading) -> List<Spot> {
+  var found = List<Spot>()
+  for room_index, room in @rooms {
+    if room_index == door.room { continue }
+    for leg_index, leg in room.legs {
+      spot = Spot { room: room_index, leg: leg_index }
+      if leg.heading.is_parallel(toward) or not @is_free_door(spot) { continue }
+      if room.outward(leg_index) != some(toward) { found.push(spot) }
+    }
+  }
+
+  found
+}
+
+pub fn Survey.unjoin(edit self, doorway: Size) {
+  if @doorways[doorway].to.is_entrance() { fail Refusal.leads_to_a_room }
+  @doorways.remove(doorway)
+}
+
+pub fn Survey.set_depth(edit self, doorway: Size, take depth: Text?) {
+  check_depth(@units, depth)
+  @doorways[doorway].depth = depth
+}
