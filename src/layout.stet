@@ -1,0 +1,221 @@
+// Works out from a survey where everything is, which missing lengths follow, and what doesn't meet.
+import ./cluster { Mark, Meeting, Solution, Unknown }
+import ./geometry { Point }
+import ./heading { Heading }
+import ./solver
+import ./survey { Doorway, Part, Room, Spot, Survey }
+import ./units { Units }
+
+pub type Length = measured(Text) | inferred(Int) | missing
+
+// Parentheses can't be typed in a length, so an inferred one can't pass for a measurement.
+pub fn Length.label(self, units: Units) -> Text {
+  match self {
+    :measured(typed) => typed
+    :inferred(ticks) => "({units.format(ticks)})"
+    :missing => "?"
+  }
+}
+
+// How far something is from where it should be. If it isn't exact, it depends on missing lengths,
+// and this is the least that it can be.
+pub data Gap { east: Int, south: Int, is_exact: Bool }
+
+pub data RoomLayout {
+  // Where each leg starts, and then where the last one ends. Missing lengths are guessed.
+  points: List<Point>,
+  lengths: List<Length>,
+  // How far past its start a finished walk ends, if it doesn't close.
+  gap: Gap?,
+}
+
+// `gap` is how far the second door is from being opposite the first.
+pub data DoorwayLayout { depth: Length, gap: Gap? }
+
+pub data Layout { rooms: List<RoomLayout>, doorways: List<DoorwayLayout> }
+
+pub fn Layout.of(paced: Survey) -> Layout {
+  tracer = Tracer.of(paced)
+  solution = solver.solve(tracer.unknowns, tracer.meetings)
+  Layout {
+    rooms: List.filled_by(paced.rooms.size, room => lay_out_room(paced, tracer, solution, room)),
+    doorways: List.filled_by(
+      paced.doorways.size,
+      index => lay_out_doorway(paced, tracer, solution, index),
+    ),
+  }
+}
+
+// A point whose coordinates may depend on missing lengths.
+data Place { x: Mark, y: Mark }
+
+// A doorway's far side, as it's reached through the wall. `first` and `second` are the ends of the
+// door there, in the order that its room walks them, and `before` is across the wall from `first`.
+data Crossing { before: Place, first: Place, second: Place }
+
+// A survey, restated as a question for the solver.
+type Tracer {
+  unknowns: List<Unknown> = [],
+  meetings: List<Meeting> = [],
+  walks: List<List<Place>> = [],
+  crossings: Map<Size, Crossing> = Map(),
+  // Where each finished room's pair of meetings begins, and each doorway's two pairs.
+  closings: Map<Size, Size> = Map(),
+  linings: List<Size> = [],
+}
+
+table usual_cm(part: Part) -> Int {
+  :wall   => 250
+  :door   => 80
+  :window => 100
+}
+
+const usual_depth_cm = 10
+
+fn Tracer.of(paced: Survey) -> Tracer {
+  var tracer = Tracer {}
+  for room in 0..paced.rooms.size { tracer.walk(paced, room) }
+
+  // Rooms go first, so that a room's gap never depends on a mistake in another room.
+  for index, room in paced.rooms {
+    walk = tracer.walks[index]
+    if room.is_finished {
+      tracer.closings[index] = tracer.meet(walk[0], walk[room.legs.size])
+    }
+  }
+
+  for index, doorway in paced.doorways {
+    crossing = if doorway.to.is_entrance() {
+      tracer.crossings[index]
+    } else {
+      tracer.cross(paced, index)
+    }
+
+    tracer.linings.push(tracer.meet(crossing.first, tracer.walks[doorway.to.room][doorway.to.leg]))
+    _ = tracer.meet(crossing.second, tracer.walks[doorway.to.room][doorway.to.leg + 1])
+  }
+
+  tracer
+}
+
+fn Tracer.walk(edit self, paced: Survey, room: Size) {
+  origin = Mark { anchor: 0, offset: 0 }
+  var place = Place { x: origin, y: origin }
+  if room > 0 {
+    entrance = paced.doorway_at(Spot { room, leg: 0 }) else panic("a later room has an entrance")
+    place = @cross(paced, entrance).first
+  }
+
+  var places: List<Place> = [place]
+  for index, leg in paced.rooms[room].legs {
+    ticks = paced.measurement(Spot { room, leg: index }).map(typed => paced.ticks(typed))
+    place =
+      @step(place, leg.heading, ticks, least: 1, usual: paced.units.about_cm(usual_cm(leg.part)))
+    places.push(place)
+  }
+
+  @walks.push(places)
+}
+
+fn Tracer.cross(edit self, paced: Survey, index: Size) -> Crossing {
+  doorway = paced.doorways[index]
+  walk = @walks[doorway.from.room]
+  (start, end) = (walk[doorway.from.leg], walk[doorway.from.leg + 1])
+  is_same_way = paced.leg(doorway.from).heading == paced.leg(doorway.to).heading
+  (before, beside) = if is_same_way { (start, end) } else { (end, start) }
+
+  depth = doorway.depth.map(typed => paced.ticks(typed))
+  first =
+    @step(before, doorway.toward, depth, least: 0, usual: paced.units.about_cm(usual_depth_cm))
+  second = if doorway.toward.is_horizontal() {
+    Place { ..beside, x: first.x }
+  } else {
+    Place { ..beside, y: first.y }
+  }
+
+  crossing = Crossing { before, first, second }
+  @crossings[index] = crossing
+  crossing
+}
+
+fn Tracer.step(
+  edit self,
+  from: Place,
+  heading: Heading,
+  ticks: Int?,
+  least: Int,
+  usual: Int,
+) -> Place {
+  sign = heading.dx + heading.dy
+  var mark = if heading.is_horizontal() { from.x } else { from.y }
+  if ticks is some(length) {
+    mark.offset += sign * length
+  } else {
+    @unknowns.push(Unknown { from: mark, is_rising: sign > 0, least, usual })
+    mark = Mark { anchor: @unknowns.size, offset: 0 }
+  }
+
+  if heading.is_horizontal() { Place { ..from, x: mark } } else { Place { ..from, y: mark } }
+}
+
+// Adds a meeting for x and one for y, and returns the first one's index.
+fn Tracer.meet(edit self, start: Place, end: Place) -> Size {
+  index = @meetings.size
+  @meetings.push(Meeting { start: start.x, end: end.x })
+  @meetings.push(Meeting { start: start.y, end: end.y })
+  index
+}
+
+// Returns the gap that's left by the pair of meetings at that index.
+fn Tracer.gap(self, solution: Solution, pair: Size) -> Gap? {
+  (east, south) = (solution.misses[pair], solution.misses[pair + 1])
+  if east == 0 and south == 0 { return none }
+  is_exact = [pair, pair + 1].all(index => {
+    solution.misses[index] == 0 or @meetings[index].start.anchor == @meetings[index].end.anchor
+  })
+
+  Gap { east, south, is_exact }
+}
+
+fn length_between(
+  solution: Solution,
+  from: Place,
+  to: Place,
+  heading: Heading,
+  typed: Text?,
+) -> Length {
+  if typed is some(text) { return :measured(text) }
+  distance = if heading.is_horizontal() {
+    solution.distance(from.x, to.x)
+  } else {
+    solution.distance(from.y, to.y)
+  }
+
+  if distance is some(ticks) { :inferred(ticks * (heading.dx + heading.dy)) } else { :missing }
+}
+
+fn lay_out_room(paced: Survey, tracer: Tracer, solution: Solution, index: Size) -> RoomLayout {
+  (room, walk) = (paced.rooms[index], tracer.walks[index])
+  points = walk.map(place => Point { x: solution.sketch(place.x), y: solution.sketch(place.y) })
+  lengths = List.filled_by(room.legs.size, leg => {
+    typed = paced.measurement(Spot { room: index, leg })
+    length_between(solution, walk[leg], walk[leg + 1], room.legs[leg].heading, typed)
+  })
+
+  gap = if tracer.closings.get(index) is some(pair) { tracer.gap(solution, pair) } else { none }
+  RoomLayout { points, lengths, gap }
+}
+
+fn lay_out_doorway(
+  paced: Survey,
+  tracer: Tracer,
+  solution: Solution,
+  index: Size,
+) -> DoorwayLayout {
+  (doorway, crossing, pair) =
+    (paced.doorways[index], tracer.crossings[index], tracer.linings[index])
+  DoorwayLayout {
+    depth: length_between(solution, crossing.before, crossing.first, doorway.toward, doorway.depth),
+    gap: tracer.gap(solution, pair) else tracer.gap(solution, pair + 2),
+  }
+}
