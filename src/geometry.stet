@@ -1,3 +1,50 @@
 // Points and rectangles, in ticks. x grows to the east, and y to the south.
 
 pub data Point { x: Int, y: Int }
+
+// It includes its left and top edges, but not the others, so rectangles that touch don't overlap.
+pub data Rect { left: Int, top: Int, right: Int, bottom: Int }
+
+pub fn Rect.width(self) -> Int { @right - @left }
+
+pub fn Rect.height(self) -> Int { @bottom - @top }
+
+pub fn Rect.has(self, point: Point) -> Bool {
+  @left <= point.x < @right and @top <= point.y < @bottom
+}
+
+pub fn Rect.center(self) -> Point { Point { x: @left + @width() / 2, y: @top + @height() / 2 } }
+
+pub fn Rect.around(points: [Point]) -> Rect {
+  var rect = Rect { left: points[0].x, top: points[0].y, right: points[0].x, bottom: points[0].y }
+  for point in points {
+    rect = Rect {
+      left: min(rect.left, point.x),
+      top: min(rect.top, point.y),
+      right: max(rect.right, point.x),
+      bottom: max(rect.bottom, point.y),
+    }
+  }
+
+  rect
+}
+
+pub fn Rect.enclosing(rects: [Rect]) -> Rect {
+  var corners = List<Point>()
+  for rect in rects {
+    corners.push(Point { x: rect.left, y: rect.top })
+    corners.push(Point { x: rect.right, y: rect.bottom })
+  }
+
+  Rect.around(corners)
+}
+
+// The rectangles mustn't overlap.
+pub fn total_area(rects: [Rect]) -> Int { rects.sum(rect => rect.width() * rect.height()) }
+
+// Returns the values in order, without repeats.
+pub fn distinct(take values: List<Int>) -> List<Int> {
+  values.sort()
+  values.dedup()
+  values
+}

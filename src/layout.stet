@@ -1,6 +1,7 @@
 // Works out from a survey where everything is, which missing lengths follow, and what doesn't meet.
 import ./cluster { Mark, Meeting, Solution, Unknown }
-import ./geometry { Point }
+import ./floor
+import ./geometry { Point, Rect }
 import ./heading { Heading }
 import ./solver
 import ./survey { Doorway, Part, Room, Spot, Survey }
@@ -21,12 +22,28 @@ pub fn Length.label(self, units: Units) -> Text {
 // and this is the least that it can be.
 pub data Gap { east: Int, south: Int, is_exact: Bool }
 
+pub data Floor {
+  rects: List<Rect>,
+  // A small gap was ignored to get this shape.
+  is_rough: Bool,
+  // Floors with the same anchors are certain to lie as they're drawn. Between any others there's a
+  // missing length.
+  anchors: (Size, Size),
+}
+
+// A room's floor, or the reason that it has none.
+pub type Shape = known(Floor) | unfinished | open | needs_lengths | crossed
+
+// A tape seldom closes a room exactly, so a room with no more of a gap than this still has a floor.
+const small_gap_cm = 10
+
 pub data RoomLayout {
   // Where each leg starts, and then where the last one ends. Missing lengths are guessed.
   points: List<Point>,
   lengths: List<Length>,
   // How far past its start a finished walk ends, if it doesn't close.
   gap: Gap?,
+  shape: Shape,
 }
 
 // `gap` is how far the second door is from being opposite the first.
@@ -203,7 +220,49 @@ fn lay_out_room(paced: Survey, tracer: Tracer, solution: Solution, index: Size) 
   })
 
   gap = if tracer.closings.get(index) is some(pair) { tracer.gap(solution, pair) } else { none }
-  RoomLayout { points, lengths, gap }
+  pins =
+    walk.map(place => (solution.pins[place.x.anchor].anchor, solution.pins[place.y.anchor].anchor))
+  shape = find_shape(room, points, pins, gap, paced.units.about_cm(small_gap_cm))
+  RoomLayout { points, lengths, gap, shape }
+}
+
+// Only the corners have to be certain, so a room can have an area before its windows have places.
+fn find_shape(
+  room: Room,
+  points: [Point],
+  pins: [(Size, Size)],
+  gap: Gap?,
+  small_gap: Int,
+) -> Shape {
+  if not room.is_finished { return :unfinished }
+  if gap is some(miss)
+      and not (miss.is_exact and max(miss.east.abs(), miss.south.abs()) <= small_gap) {
+    return :open
+  }
+
+  corners = room.corners()
+  anchors = pins[corners[0]]
+  if corners.any(corner => pins[corner] != anchors) { return :needs_lengths }
+  closed = pull_closed(points)
+  rects = floor.inside(corners.map(corner => closed[corner])) else return :crossed
+  :known(Floor { rects, is_rough: gap is not none, anchors })
+}
+
+// Takes up a walk's gap in its last east-west leg and its last north-south one.
+fn pull_closed(points: [Point]) -> List<Point> {
+  (start, end) = (points[0], points[points.size - 1])
+  var closed = copy points
+  for edit point in reverse closed {
+    if point.x != end.x { break }
+    point.x = start.x
+  }
+
+  for edit point in reverse closed {
+    if point.y != end.y { break }
+    point.y = start.y
+  }
+
+  closed
 }
 
 fn lay_out_doorway(

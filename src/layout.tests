@@ -97,3 +97,25 @@ test "a doorway whose sides don't line up has a gap" {
   join(edit paced, at(1, 5), at(2, 3), "0.13")
   expect Layout.of(paced).doorways[2].gap == Gap { east: 30, south: 0, is_exact: true }
 }
+
+fn room_area(legs: Str) -> Text {
+  match Layout.of(one_room(legs)).rooms[0].shape {
+    :known(found) =>
+      "{if found.is_rough { "about " } else { "" }}{geometry.total_area(found.rects)}"
+    other => "{other}"
+  }
+}
+
+test room_area {
+  "e4 s3 w? n? ."        => "12000000"
+  "s3 e4 n1 w2 n? w? ."  => "8000000"
+  "e? ew? e? s3 w4 n? ." => "12000000"
+  "ed? e? s3 w4 n3 e? ." => "12000000"
+  "e4 s3 w3.98 n3.02 ."  => "about 12000000"
+  "e4 s3 w4.1 n2.9 ."    => "about 12000000"
+  "e4 s3 w4.101 n3 ."    => "open"
+  "e4 s1 w? s2 w4 n3 ."  => "open"
+  "e4 s3 w4 n3"          => "unfinished"
+  "e? s3 w? n3 ."        => "needs_lengths"
+  "e2 s4 e2 n2 w4 n2 ."  => "crossed"
+}

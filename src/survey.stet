@@ -148,6 +148,16 @@ pub fn Room.can_finish(self) -> Bool {
     and @legs.any(leg => not leg.heading.is_horizontal())
 }
 
+// Returns the legs that start at a corner, supposing that the walk ends where it began.
+pub fn Room.corners(self) -> List<Size> {
+  var corners = List<Size>()
+  for index, leg in @legs {
+    if leg.heading != @legs[(index + @legs.size - 1) % @legs.size].heading { corners.push(index) }
+  }
+
+  corners
+}
+
 // Returns the right turns less the left turns, all the way around. It's positive for a clockwise
 // walk, and doesn't depend on any length.
 pub fn Room.net_turns(self) -> Int {
