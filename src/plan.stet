@@ -1,0 +1,188 @@
+// All that follows from a survey, with what's worth pointing out put into words.
+import ./floor
+import ./geometry { Rect, total_area }
+import ./layout { Floor, Gap, Layout }
+import ./spaces { Space }
+import ./survey { Spot, Survey }
+import ./units { Units }
+
+// Any space between rooms that's thicker than this is pointed out.
+const thickest_wall_cm = 50
+
+pub data Overlap { rooms: (Size, Size), rects: List<Rect> }
+
+// `rooms` has the rooms that it's about.
+pub data Finding { rooms: List<Size>, text: Text }
+
+pub data Plan { paced: Survey, layout: Layout, overlaps: List<Overlap>, spaces: List<Space> }
+
+pub fn Plan.of(take paced: Survey) -> Plan {
+  laid_out = Layout.of(paced)
+  var plan = Plan { paced, layout: laid_out, overlaps: [], spaces: [] }
+  plan.overlaps = plan.find_overlaps()
+  plan.spaces = plan.find_spaces()
+  plan
+}
+
+pub fn Plan.floor(self, room: Size) -> read Floor? {
+  if @layout.rooms[room].shape is :known(found) { found } else { none }
+}
+
+fn Plan.find_overlaps(self) -> List<Overlap> {
+  var overlaps = List<Overlap>()
+  for second in 0..@layout.rooms.size {
+    later = @floor(second) else continue
+    for first in 0..second {
+      earlier = @floor(first) else continue
+      rects = floor.overlap(earlier.rects, later.rects)
+      if not rects.is_empty() { overlaps.push(Overlap { rooms: (first, second), rects }) }
+    }
+  }
+
+  overlaps
+}
+
+fn Plan.find_spaces(self) -> List<Space> {
+  var rooms = List<Size>(), floors = List<List<Rect>>(), floorless = List<Rect>()
+  for index, room in @layout.rooms {
+    if @floor(index) is some(found) {
+      rooms.push(index)
+      floors.push(found.rects)
+    } else {
+      floorless.push(Rect.around(room.points))
+    }
+  }
+
+  // A room that has no floor yet may well explain the space that it's drawn in.
+  spaces.find(floors, @paced.units.about_cm(thickest_wall_cm))
+    .filter(space => floor.overlap(space.rects, floorless).is_empty())
+    .map(space => Space { ..space, between: (rooms[space.between.0], rooms[space.between.1]) })
+}
+
+pub fn Plan.name(self, room: Size) -> Str { @paced.rooms[room].name }
+
+pub fn Plan.area(self, room: Size) -> Text? {
+  found = try @floor(room)
+  @describe_area(total_area(found.rects), found.is_rough)
+}
+
+// Returns the sum of the areas that are known, and how many rooms that leaves out.
+pub fn Plan.total(self) -> (Text, Int) {
+  var area = 0, is_rough = false, left_out = 0
+  for room in 0..@layout.rooms.size {
+    if @floor(room) is some(found) {
+      area += total_area(found.rects)
+      is_rough = is_rough or found.is_rough
+    } else {
+      left_out += 1
+    }
+  }
+
+  (@describe_area(area, is_rough), left_out)
+}
+
+fn Plan.describe_area(self, area: Int, is_rough: Bool) -> Text {
+  text = @paced.units.describe_area(area)
+  if is_rough { "about {text}" } else { text }
+}
+
+pub fn Plan.findings(self) -> List<Finding> {
+  var findings = List<Finding>()
+  for room in 0..@layout.rooms.size {
+    if @room_finding(room) is some(text) { findings.push(Finding { rooms: [room], text }) }
+  }
+
+  for index, doorway in @paced.doorways {
+    if @doorway_finding(index) is some(text) {
+      findings.push(Finding { rooms: [doorway.from.room, doorway.to.room], text })
+    }
+  }
+
+  for overlap in @overlaps {
+    findings.push(Finding {
+      rooms: [overlap.rooms.0, overlap.rooms.1],
+      text: @describe_overlap(overlap),
+    })
+  }
+
+  for space in @spaces {
+    findings.push(Finding {
+      rooms: [space.between.0, space.between.1],
+      text: @describe_space(space),
+    })
+  }
+
+  findings
+}
+
+fn Plan.room_finding(self, index: Size) -> Text? {
+  room = @layout.rooms[index]
+  if room.gap is some(gap) {
+    caveat = if gap.is_exact { "" } else { ", whatever its missing lengths are" }
+    return "{@name(index)} doesn't close: it ends {describe_gap(gap, @paced.units)} of its start{caveat}."
+  }
+
+  if room.shape is :crossed { return "The walls of {@name(index)} cross or double back." }
+  none
+}
+
+fn Plan.doorway_finding(self, index: Size) -> Text? {
+  gap = try @layout.doorways[index].gap
+  doorway = @paced.doorways[index]
+  (near, far) = (@name(doorway.from.room), @name(doorway.to.room))
+  var text = "The door from {near} to {far} doesn't line up: in {far} it's {describe_gap(gap, @paced.units)} of where it should be."
+  if @paced.leg(doorway.from).length is some(one)
+      and @paced.leg(doorway.to).length is some(other)
+      and @paced.ticks(one) != @paced.ticks(other) {
+    text.add(" It's {one} wide in {near}, but {other} in {far}.")
+  }
+
+  if not gap.is_exact {
+    text.add(
+      " No missing lengths can make up for that, so those that depend on it aren't filled in."
+    )
+  }
+
+  text
+}
+
+fn describe_gap(gap: Gap, units: Units) -> Text {
+  var parts = List<Text>()
+  if gap.east != 0 {
+    parts.push("{units.describe(gap.east.abs())} {if gap.east > 0 { "east" } else { "west" }}")
+  }
+
+  if gap.south != 0 {
+    parts.push("{units.describe(gap.south.abs())} {if gap.south > 0 { "south" } else { "north" }}")
+  }
+
+  if gap.is_exact { parts.join(" and ") } else { "at least {parts.join(" and ")}" }
+}
+
+// Says whether the rooms are certain to lie as they're drawn.
+fn Plan.are_placed(self, rooms: (Size, Size)) -> Bool {
+  @floor(rooms.0)?.anchors == @floor(rooms.1)?.anchors
+}
+
+const unplaced = "A missing length leaves that open."
+
+fn Plan.describe_overlap(self, overlap: Overlap) -> Text {
+  names = "{@name(overlap.rooms.0)} and {@name(overlap.rooms.1)}"
+  if not @are_placed(overlap.rooms) { return "{names} may overlap. {unplaced}" }
+  "{names} overlap by {@describe_patch(overlap.rects)}."
+}
+
+fn Plan.describe_space(self, space: Space) -> Text {
+  names = "{@name(space.between.0)} and {@name(space.between.1)}"
+  if not @are_placed(space.between) {
+    return "There may be an unexplained space between {names}. {unplaced}"
+  }
+
+  "There's an unexplained space between {names}: {@describe_patch(space.rects)}."
+}
+
+fn Plan.describe_patch(self, rects: [Rect]) -> Text {
+  (extent, area) = (Rect.enclosing(rects), total_area(rects))
+  size = "{@paced.units.describe(extent.width())} by {@paced.units.describe(extent.height())}"
+  "{@paced.units.describe_area(area)}, {if area == total_area([extent]) { "" } else { "within " }}{size}"
+}

@@ -1,0 +1,65 @@
+import ./walks { at, enter, join, one_room, three_rooms }
+
+fn texts(paced: Survey) -> List<Text> { Plan.of(paced).findings().map(finding => finding.text) }
+
+fn room_text(legs: Str) -> Text { texts(one_room(legs)).join("\n") }
+
+// Moves the wall of the west room that faces the east room, which is otherwise 0.1 from it.
+fn with_west_room(take top: Text, take bottom: Text) -> Survey {
+  var paced = three_rooms()
+  paced.set_length(at(2, 1), top)
+  paced.set_length(at(2, 5), bottom)
+  paced
+}
+
+test "a plan that fits together has areas and nothing to point out" {
+  plan = Plan.of(three_rooms())
+  expect plan.findings().is_empty()
+  expect plan.area(0) == "12.20 m²" and plan.total() == ("30.20 m²", 0)
+}
+
+test "the total says when it's rough, and leaves out rooms with no area" {
+  var paced = one_room("e1 ed1 s2 w2.01 n2 .")
+  enter(edit paced, at(0, 1), none, "n2")
+  expect Plan.of(paced).total() == ("about 4.00 m²", 1)
+}
+
+test room_text {
+  "e4 s3 w3.95 n3.02 ." => "Room 1 doesn't close: it ends 0.05 m east and 0.02 m north of its start."
+  "e4 s3 w5 n2 ."       => "Room 1 doesn't close: it ends 1.00 m west and 1.00 m south of its start."
+  "e4 s3 w5 w? n3 ."    => "Room 1 doesn't close: it ends at least 1.001 m west of its start, whatever its missing lengths are."
+  "e2 s4 e2 n2 w4 n2 ." => "The walls of Room 1 cross or double back."
+}
+
+test "an overlap is pointed out with its size" {
+  expect texts(with_west_room("1.5", "3.3"))
+    == ["Room 2 and Room 3 overlap by 0.60 m², 0.20 m by 3.00 m."]
+}
+
+test "a space is pointed out once it's thicker than a wall" {
+  expect texts(with_west_room("0.8", "2.6")).is_empty()
+  expect texts(with_west_room("0.2", "2"))
+    == ["There's an unexplained space between Room 3 and Room 2: 3.30 m², 1.10 m by 3.00 m."]
+}
+
+test "no size is given that rests on a guess" {
+  var paced = with_west_room("1.5", "3.3")
+  paced.set_depth(1, none)
+  expect texts(paced) == ["Room 2 and Room 3 may overlap. A missing length leaves that open."]
+}
+
+test "a room that's being walked explains the space that it's in" {
+  var paced = with_west_room("0.2", "2")
+  enter(edit paced, at(1, 5), "0.1", "s0.5 w0.9")
+  expect texts(paced).is_empty()
+}
+
+test "a door that doesn't line up is pointed out" {
+  var paced = three_rooms()
+  paced.set_length(at(2, 3), "0.82")
+  paced.set_length(at(2, 4), "0.98")
+  join(edit paced, at(1, 5), at(2, 3), "0.1")
+  expect texts(paced) == [
+    "The door from Room 2 to Room 3 doesn't line up: in Room 3 it's 0.02 m south of where it should be. It's 0.8 wide in Room 2, but 0.82 in Room 3.",
+  ]
+}
