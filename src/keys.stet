@@ -1,0 +1,61 @@
+// What each key does.
+import extra/tui { Event, Key }
+import ./app { App }
+import ./heading { Heading }
+
+pub type Outcome = handled | ignored | quit
+
+pub fn handle(edit app: App, event: Event) -> Outcome {
+  match event {
+    :key(key, :plain | :shift) => {
+      app.notice = none
+      return press(edit app, key)
+    }
+    :paste(text) => for char in text.trim().chars { type_char(edit app, char) }
+    else => return :ignored
+  }
+
+  :handled
+}
+
+table arrow(key: Key) -> Heading? {
+  :up    => :north
+  :right => :east
+  :down  => :south
+  :left  => :west
+  else   => none
+}
+
+// A pasted line break becomes a space, so that two numbers can't run together.
+fn type_char(edit app: App, char: Char) {
+  app.typed.push_char(if char.is_unsafe_to_print() { ' ' } else { char })
+}
+
+fn press(edit app: App, key: Key) -> Outcome {
+  match key {
+    :enter => app.walk()
+    :escape => app.cancel()
+    :backspace => _ = app.typed.pop()
+    :char('d') => app.toggle(:door)
+    :char('w') => app.toggle(:window)
+
+    // Once a length is begun, letters are part of it, as in 80cm. If any were dropped or taken as
+    // commands, a slip such as 3,5 could be recorded as another length.
+    :char(char) if char is '0'..='9' | '.' | ',' | '-' | '?' or not app.typed.is_empty() =>
+      type_char(edit app, char)
+    _ if not app.typed.is_empty() =>
+      app.refuse("Press Enter to record {app.typed}, or Esc to drop it.")
+    :char('q') => return :quit
+    else => command(edit app, key)
+  }
+
+  :handled
+}
+
+fn command(edit app: App, key: Key) {
+  if arrow(key) is some(heading) { return app.turn(heading) }
+  match key {
+    :char('c') => app.toggle_finished()
+    else => {}
+  }
+}
