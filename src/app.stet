@@ -15,6 +15,8 @@ pub type App {
   pub readonly part: Part = :wall,
   pub typed: Text = "",
   pub notice: Notice? = none,
+  // Why the last save failed, if it did.
+  pub save_error: Text? = none,
 }
 
 // The figure starts where the walk left off.
@@ -89,7 +91,7 @@ pub fn App.walk(edit self) {
 
   if not @room().is_finished and @is_back_at_start() {
     var paced = copy @plan.paced
-    paced.set_finished(spot.room, true)
+    paced.set_finished(spot.room, true) catch _ { panic("a walk that's back has a corner") }
     @plan = Frozen.of(Plan.of(paced))
     @say("You're back at the start, so {@room().name} is finished.")
   }
@@ -103,7 +105,6 @@ fn App.is_back_at_start(self) -> Bool {
 }
 
 pub fn App.toggle_finished(edit self) {
-  if not @room().can_finish() { return @refuse("Walk around the room before you close it.") }
   (room, is_finished) = (@figure.room, not @room().is_finished)
   _ = @change((edit paced) => paced.set_finished(room, is_finished))
 }

@@ -1,32 +1,54 @@
-// pace
+// pace FOLDER
 //
-// Draws a floor plan from a walk along its walls.
+// Draws a floor plan from a walk along its walls, and keeps it in FOLDER.
 import cli
 import io
 import screen_io { ScreenIo }
 import terminal
 import extra/term_ui as ui
 import ./app { App }
+import ./folder { Unusable }
 import ./survey { Survey }
 import ./units { Units }
 import ./view
 
-// Draws a floor plan as you walk a figure along its walls.
+// Draws a floor plan as you walk a figure along its walls, and saves it as FOLDER/plan.txt.
 data Options {
-  units: Units = :m,  // what lengths are typed in
+  folder: cli.File,
+  units: Units?,  // what a new plan's lengths are typed in, which is meters if left out
 }
 
-Options is cli.Cli { units as "--units" }
+Options is cli.Cli { folder as "FOLDER", units as "--units" }
 
 // How long the program has to finish after a signal such as SIGTERM.
 const time_to_stop = 5s
+const save_interval = 250ms
 
-// Takes over the terminal, runs the view until it ends, and then puts the terminal back.
-fn run_on_screen(edit app: App) -> ui.Ending {
+// `saved` is the survey that both files were last written from. It starts as none, so that a
+// plan.txt which was left behind by a crash is brought up to date.
+type State { app: App, saved: Survey? = none }
+
+fn State.is_saved(self) -> Bool { @saved is some(paced) and paced == @app.plan.paced }
+
+fn State.save(edit self, path: Path) {
+  if @is_saved() { return }
+  folder.save(path, @app.plan)
+  (@saved, @app.save_error) = (@app.plan.paced, none)
+}
+
+// The walk goes on after a failure, and the save is tried again.
+fn autosave(edit state: State, path: Path) {
+  if not state.is_saved() and ui.every("save", save_interval) {
+    state.save(path) catch e { (state.saved, state.app.save_error) = (none, "{e}") }
+  }
+}
+
+fn run_on_screen(edit state: State, path: Path) -> ui.Ending {
   options = ui.Options { uses_mouse: false, uses_alt: false }
   (ending, received) = terminal.full_screen(time_to_stop, screen => with ScreenIo = screen.io() {
-    ui.run(edit app, options, (edit draft, edit provider) => with ui.View = edit provider {
-      view.show(edit draft)
+    ui.run(edit state, options, (edit draft, edit provider) => with ui.View = edit provider {
+      view.show(edit draft.app)
+      autosave(edit draft, path)
     })
   })
 
@@ -35,16 +57,26 @@ fn run_on_screen(edit app: App) -> ui.Ending {
   ending
 }
 
-fn main() -> u8 {
-  options = cli.read<Options>("pace") catch e { return cli.report(e) }
-  var app = App.new(Survey.new(options.units))
-  ending = run_on_screen(edit app) catch e {
-    return io.report(1, "pace: can't use the terminal: {e}")
+fn run(path: Path, units: Units?) -> ui.Ending {
+  _lock = folder.reserve(path)
+  var state = State { app: App.new(folder.load(path, units)) }
+  ending = run_on_screen(edit state, path) catch e {
+    fail Unusable { message: "can't use the terminal: {e}" }
   }
 
-  // Save the user's work however it ended, but act on what they chose only after a quit.
-  match ending {
-    :quit => 0
-    :interrupted => 130  // as a shell reports Ctrl-C
+  state.save(path) catch e {
+    Console.print(state.app.plan.paced.to_json())
+    fail Unusable { message: "can't save, so copy the text above into a survey.json: {e}" }
   }
+
+  ending
+}
+
+fn main() -> u8 {
+  options = cli.read<Options>("pace") catch e { return cli.report(e) }
+  path = options.folder.path()
+  ending = run(path, options.units) catch e { return io.report(1, "pace: {e.message}") }
+  if ending is :interrupted { return 130 }  // As a shell reports Ctrl-C.
+  Console.print("The plan is saved as plan.txt in {path.display()}")
+  0
 }

@@ -1,38 +1,112 @@
-// These tests run the real main on a fake terminal. Time is simulated, so waiting takes no time.
-import sockets { FakeSignals }
-import system { FakeEnv, FakeLog, FakeStdin, FakeStdout }
-import unix { FakeTerminal }
+// These tests run the real main on a simulated machine. Time is simulated too, so waiting is free.
+import extra/tui
+import server/scenarios {
+  HostProcess, becomes_true, main_host, read_file, run_command, start_command, write_file,
+}
+import ./typing { key_bytes }
+import ./walks { one_room }
 
-with Env = FakeEnv.new(),
-  Log = FakeLog.new(),
-  Signals = FakeSignals.new(),
-  Stdin = FakeStdin { input: [], stays_open: true },
-  Stdout, Console = FakeStdout.new(),
-  Terminal = FakeTerminal.new()
-
-test "q quits, and the terminal is put back" {
-  // If the q were lost, the program would rightly keep running.
-  run_as_written()
-  Stdin.after(1s, "4\r")
-  Stdin.after(2s, "q")
-  expect main() == 0 and Terminal.mode is :normal
-  expect Stdout.out.contains("Length of wall")
+fn screen(process: HostProcess) -> Text {
+  var pane = tui.Pane.new(80, 24, 0)
+  _ = pane.push(process.terminal_output().bytes)
+  pane.frame(0).text()
 }
 
-test "Ctrl-C isn't a success" {
-  run_as_written()
-  Stdin.after(1s, "\x03")
-  expect main() == 130
+// Types the keys, and waits for the screen to show the text.
+fn press(process: HostProcess, keys: Str, expected: Str) {
+  process.type_text(key_bytes(keys))
+  expect becomes_true(1s, () => screen(process).contains(expected))
 }
 
-test "the terminal is put back after SIGTERM" {
-  run_as_written()  // If the signal were lost, the program would rightly keep running.
-  Signals.after(1s, :term)
-  _ = main()
-  expect Terminal.mode is :normal and Signals.exit_signal == :term
+fn open(arguments: Str) -> HostProcess {
+  process = start_command(arguments, has_terminal: true)
+  press(process, "", "Length of wall")
+  process
 }
 
-test "it says so if there's no terminal" {
-  Terminal.attached = false
-  expect main() == 1 and Log.lines.any(line => line.contains("can't use the terminal"))
+fn quit(process: HostProcess, keys: Str) -> Int? {
+  process.type_text(key_bytes(keys))
+  process.wait_for_exit(2s).map(code => Int(code))
+}
+
+fn saved_survey() -> Survey? { Survey.from_json((try read_file("flat/survey.json")).bytes) }
+
+fn plan_has(text: Str) -> Bool {
+  read_file("flat/plan.txt") is some(written) and written.contains(text)
+}
+
+test "a walk is saved, and carries on where it was" with scenarios {
+  scenarios.run(main, autostart: false, () => {
+    expect quit(open("flat"), "4.00;↓3;q") == 0
+    expect quit(open("flat"), "1;←?;↑?;cq") == 0
+    expect saved_survey() == one_room("e4.00 s3 s1 w? n? .") and plan_has("16.00 m²")
+  })
+}
+
+test "the walk survives however the program is stopped" with scenarios {
+  how = each("ctrl-c", "term", "kill")
+  scenarios.run(main, autostart: false, () => {
+    process = open("flat")
+    press(process, "4.25;", "wall   4.25")
+    match how {
+      "ctrl-c" => expect quit(process, "\x03") == 130
+      "term" => process.signal(:term)
+      else => {
+        expect becomes_true(1s, () => plan_has("4.25"))
+        process.signal(:kill)
+      }
+    }
+
+    _ = process.wait_for_exit(2s)
+    expect saved_survey() == one_room("e4.25")
+  })
+}
+
+test "a second run can't open the same plan" with scenarios {
+  scenarios.run(main, autostart: false, () => {
+    first = open("flat")
+    second = start_command("flat", has_terminal: true)
+    expect second.wait_for_exit(2s) == 1
+    expect quit(first, "4;q") == 0 and saved_survey() == one_room("e4")
+  })
+}
+
+test "a file that isn't ours is left alone" with scenarios {
+  name = each("flat/survey.json", "flat/plan.txt")
+  scenarios.run(main, autostart: false, () => {
+    write_file(name, "shopping list")
+    result = run_command("flat")
+    expect result.exit_code == 1 and result.stderr.contains("left alone")
+    expect read_file(name) == "shopping list"
+  })
+}
+
+test "the units can't change once there's a length" with scenarios {
+  scenarios.run(main, autostart: false, () => {
+    expect quit(open("flat"), "q") == 0
+    expect quit(open("flat --units ft"), "11'6;q") == 0
+    expect run_command("flat --units m").stderr.contains("measured with --units ft")
+    expect quit(open("flat"), "q") == 0 and plan_has("feet and inches")
+  })
+}
+
+test "a full disk is reported, and the save is tried again" with scenarios {
+  scenarios.run(main, autostart: false, () => {
+    process = open("flat")
+    main_host().edit_disk(disk => disk.free_bytes = 0)
+    press(process, "4.25;", "Not saved")
+    main_host().edit_disk(disk => disk.free_bytes = 1_000_000)
+    expect becomes_true(1s, () => plan_has("4.25") and not screen(process).contains("Not saved"))
+
+    main_host().edit_disk(disk => disk.free_bytes = 0)
+    expect quit(process, "7.75;q") == 1
+    expect process.terminal_output().contains(`"length": "7.75"`)
+  })
+}
+
+test "it says so if there's no terminal" with scenarios {
+  scenarios.run(main, autostart: false, () => {
+    result = run_command("flat")
+    expect result.exit_code == 1 and result.stderr.contains("can't use the terminal")
+  })
 }

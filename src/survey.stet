@@ -1,10 +1,11 @@
 // What the user has told us: the walk around each room, and which doors are two sides of one
 // doorway. Lengths are kept as the text that she typed, and nothing that's worked out from them is
 // stored here.
-part doorways
+part doorways, saved
 
+import json { Json }
 import ./heading { Heading }
-import ./units { Units }
+import ./units { BadLength, Units }
 
 pub type Part = wall | door | window
 
@@ -32,6 +33,7 @@ pub type Survey {
 pub table Refusal | message: Str {
   zero_length     | "A length has to be more than zero. Type ? if you haven't measured it."
   bad_name        | "A room needs a name, with no control characters."
+  no_corner       | "Walk around the room before you close it."
   not_a_free_door | "That isn't a door, or it already leads somewhere."
   not_facing      | "Those two doors can't be the two sides of one doorway."
   leads_to_a_room | "A room begins at this door. To remove it, first remove that room's walls."
@@ -137,8 +139,7 @@ pub fn Survey.rename(edit self, room: Size, name: Str) {
 }
 
 pub fn Survey.set_finished(edit self, room: Size, is_finished: Bool) {
-  require not is_finished or @rooms[room].can_finish()
-
+  if is_finished and not @rooms[room].can_finish() { fail Refusal.no_corner }
   @rooms[room].is_finished = is_finished
 }
 

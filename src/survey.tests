@@ -86,3 +86,34 @@ test "a door can only be joined to one that faces it" {
   expect paced.doors_facing(at(1, 5), each(Heading.east, :north)).is_empty()
   expect join(edit paced, at(1, 5), at(1, 5), none) fails Refusal.not_facing
 }
+
+test "a survey reads back as it was saved" {
+  var paced = three_rooms()
+  join(edit paced, at(1, 5), at(2, 3), none)
+  paced.set_length(at(0, 0), "610.0 cm")
+  expect Survey.from_json(paced.to_json()) == paced
+}
+
+test "a file that breaks a rule is refused" {
+  (good, bad) = each(
+    (`"6.1"`, `"0"`),
+    (`"6.1"`, `"six"`),
+    (`"0.1"`, `"-1"`),
+    (`"Room 2"`, `""`),
+    (`"leg":3`, `"leg":2`),
+    (`"leg":3`, `"leg":5`),
+    (`"leg":3`, `"leg":99`),
+    (`"room":2,"leg":0`, `"room":2,"leg":3`),
+    (`"toward":"south"`, `"toward":"east"`),
+    (`"units"`, `"color":1,"units"`),
+  )
+
+  saved = json.encode(three_rooms())
+  expect saved.contains(good)
+  expect Survey.from_json(saved.replace(good, bad)) fails Damaged { .. }
+}
+
+test "a file with no rooms, or a finished room with no walls, is refused" {
+  rooms = each("", `{"name":"Hall","is_finished":true}`)
+  expect Survey.from_json(`{"units":"m","rooms":[` + rooms + "]}") fails Damaged { .. }
+}

@@ -38,6 +38,10 @@ pub fn show(edit app: App) {
   })
 
   findings(app)
+  if app.save_error is some(why) {
+    ui.label("Not saved: {why}", style: Style { color: :red, reverse: true })
+  }
+
   ui.canvas(height: :fixed(1), (edit frame) => draw_prompt(edit frame, app))
   if app.notice is some(notice) {
     ui.text(notice.text, style: Style { color: if notice.is_error { :red } else { :green } })

@@ -1,0 +1,65 @@
+// The folder that a plan is kept in. survey.json has what was entered, and plan.txt is made from
+// it.
+import io
+import ./plan { Plan }
+import ./report
+import ./survey { Survey }
+import ./units { Units }
+
+pub data Unusable { message: LogLine }
+
+// Makes the folder if it's missing, and keeps other runs out of it until the result is dropped.
+pub fn reserve(folder: Path) -> io.Lock {
+  io.make_folders(folder) catch e { fail Unusable { message: "can't make the folder: {e}" } }
+  io.lock("{folder}/", 0s) catch e {
+    if e.reason is :busy {
+      fail Unusable { message: "that plan is already open somewhere else" }
+    }
+
+    fail Unusable { message: "can't use the folder: {e}" }
+  }
+}
+
+// Returns the folder's survey, or a new one if it has none.
+pub fn load(folder: Path, units: Units?) -> Survey {
+  saved = read_survey(folder) catch e {
+    message: LogLine = match e {
+      io.Error(error) => "can't read the plan: {error}"
+      survey.Damaged(damaged) => "survey.json is damaged, so it was left alone: {damaged.why}"
+      Unusable(unusable) => unusable.message
+    }
+
+    fail Unusable { message }
+  }
+
+  paced = saved else return Survey.new(units else :m)
+  wanted = units else return paced
+  if wanted == paced.units { return paced }
+
+  // A typed 3 would become another length, so the units are settled by the first leg.
+  if paced != Survey.new(paced.units) {
+    fail Unusable { message: "that plan was measured with --units {paced.units.name}" }
+  }
+
+  Survey.new(wanted)
+}
+
+fn read_survey(folder: Path) -> Survey? {
+  bytes = io.read("{folder}/survey.json") catch io.Error { reason: :missing, .. } {
+    if io.exists("{folder}/plan.txt") {
+      fail Unusable {
+        message: "that folder has a plan.txt but no survey.json, so it was left alone",
+      }
+    }
+
+    return none
+  }
+
+  Survey.from_json(bytes)
+}
+
+// The survey goes first, since the plan can be made again from it.
+pub fn save(folder: Path, shown: Plan) {
+  io.save("{folder}/survey.json", shown.paced.to_json())
+  io.save("{folder}/plan.txt", report.text(shown))
+}
