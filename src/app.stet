@@ -8,15 +8,23 @@ import ./units
 
 pub data Notice { text: Text, is_error: Bool = false }
 
+// What the prompt is asking for.
+pub type Question = next_length | new_length(Spot) | name
+
+data Version { paced: Survey, figure: Figure }
+
 pub type App {
   pub readonly plan: Frozen<Plan>,
   pub readonly figure: Figure = Figure {},
   // What the next length is the length of.
   pub readonly part: Part = :wall,
+  pub readonly question: Question = :next_length,
   pub typed: Text = "",
   pub notice: Notice? = none,
   // Why the last save failed, if it did.
   pub save_error: Text? = none,
+  past: List<Frozen<Version>> = [],
+  undone: List<Frozen<Version>> = [],
 }
 
 // The figure starts where the walk left off.
@@ -53,8 +61,44 @@ fn App.change(edit self, apply: fn(edit Survey) fails survey.Refusal | units.Bad
     return false
   }
 
-  @plan = Frozen.of(Plan.of(paced))
+  if paced != @plan.paced {
+    @past.push(@version())
+    @undone.clear()
+    @plan = Frozen.of(Plan.of(paced))
+  }
+
   true
+}
+
+fn App.version(self) -> Frozen<Version> {
+  Frozen.of(Version { paced: @plan.paced, figure: @figure })
+}
+
+fn App.restore(edit self, version: Version) {
+  (@plan, @figure) = (Frozen.of(Plan.of(version.paced)), version.figure)
+}
+
+pub fn App.undo(edit self) {
+  version = @past.pop() else return @refuse("There's nothing to undo.")
+  @undone.push(@version())
+  @restore(version.value)
+}
+
+pub fn App.redo(edit self) {
+  version = @undone.pop() else return @refuse("There's nothing to redo.")
+  @past.push(@version())
+  @restore(version.value)
+}
+
+// Moves the figure along the legs that are already there. A finished room's walk goes round.
+pub fn App.step(edit self, is_forward: Bool) {
+  (first, last) = (if @figure.room == 0 { 0 } else { 1 }, @room().legs.size)
+  steps = @figure.steps + if is_forward { 1 } else { -1 }
+  if first <= steps <= last {
+    @stand(@figure.room, steps)
+  } else if @room().is_finished {
+    @stand(@figure.room, if is_forward { 1 } else { last })
+  }
 }
 
 pub fn App.turn(edit self, heading: Heading) {
@@ -70,15 +114,43 @@ pub fn App.toggle(edit self, part: Part) {
   @part = if @part == part { :wall } else { part }
 }
 
-pub fn App.cancel(edit self) { (@typed, @part) = ("", :wall) }
+pub fn App.cancel(edit self) { (@typed, @part, @question) = ("", :wall, :next_length) }
+
+// Takes what's been typed as the answer to the question.
+pub fn App.answer(edit self) {
+  match @question {
+    :next_length => @walk()
+    :new_length(spot) => {
+      length = @typed_length()
+      if @typed.is_blank() or @change((edit paced) => paced.set_length(spot, length)) { @cancel() }
+    }
+    :name => {
+      (room, name) = (@figure.room, copy @typed.trim())
+      if name.is_empty() or @change((edit paced) => paced.rename(room, name)) { @cancel() }
+    }
+  }
+}
+
+pub fn App.ask_name(edit self) { @question = :name }
+
+const nothing_behind = "There's nothing behind you. Step forward with f."
+
+pub fn App.ask_length(edit self) {
+  @question = :new_length(@figure.behind() else return @refuse(nothing_behind))
+}
+
+// Removes the leg that's behind the figure.
+pub fn App.remove(edit self) {
+  spot = @figure.behind() else return @refuse(nothing_behind)
+  if @change((edit paced) => paced.remove(spot)) { @stand(spot.room, spot.leg) }
+}
 
 // Returns what's been typed as a length, which is none for a question mark.
 fn App.typed_length(self) -> Text? {
   if @typed.trim() == "?" { none } else { @typed.trim() }
 }
 
-// Walks the length that's been typed.
-pub fn App.walk(edit self) {
+fn App.walk(edit self) {
   if @typed.is_blank() {
     return @refuse("Type a length first, or ? if you can't measure it.")
   }
@@ -89,6 +161,7 @@ pub fn App.walk(edit self) {
   @figure.steps += 1
   @cancel()
 
+  // This is part of the same change, so one undo takes back both.
   if not @room().is_finished and @is_back_at_start() {
     var paced = copy @plan.paced
     paced.set_finished(spot.room, true) catch _ { panic("a walk that's back has a corner") }

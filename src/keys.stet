@@ -33,16 +33,25 @@ fn type_char(edit app: App, char: Char) {
 
 fn press(edit app: App, key: Key) -> Outcome {
   match key {
-    :enter => app.walk()
+    :enter => app.answer()
     :escape => app.cancel()
     :backspace => _ = app.typed.pop()
+    _ if app.question is :next_length => return press_while_walking(edit app, key)
+    :char(char) => type_char(edit app, char)
+    else => {}
+  }
+
+  :handled
+}
+
+fn press_while_walking(edit app: App, key: Key) -> Outcome {
+  match key {
     :char('d') => app.toggle(:door)
     :char('w') => app.toggle(:window)
 
     // Once a length is begun, letters are part of it, as in 80cm. If any were dropped or taken as
     // commands, a slip such as 3,5 could be recorded as another length.
-    :char(char) if char is '0'..='9' | '.' | ',' | '-' | '?' or not app.typed.is_empty() =>
-      type_char(edit app, char)
+    :char(char) if begins_length(char) or not app.typed.is_empty() => type_char(edit app, char)
     _ if not app.typed.is_empty() =>
       app.refuse("Press Enter to record {app.typed}, or Esc to drop it.")
     :char('q') => return :quit
@@ -52,10 +61,19 @@ fn press(edit app: App, key: Key) -> Outcome {
   :handled
 }
 
+fn begins_length(char: Char) -> Bool { char is '0'..='9' | '.' | ',' | '-' | '?' }
+
 fn command(edit app: App, key: Key) {
   if arrow(key) is some(heading) { return app.turn(heading) }
   match key {
     :char('c') => app.toggle_finished()
+    :char('b') => app.step(is_forward: false)
+    :char('f') => app.step(is_forward: true)
+    :char('e') => app.ask_length()
+    :char('x') | :delete => app.remove()
+    :char('n') => app.ask_name()
+    :char('u') => app.undo()
+    :char('r') => app.redo()
     else => {}
   }
 }

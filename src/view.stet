@@ -1,9 +1,10 @@
 // What the screen shows: the drawing, the figure's room as a list, what to check, and a prompt.
 import extra/term_ui as ui
-import extra/tui { Frame, Run, Style }
+import extra/tui { Frame, Run, Style, display_width }
 import ./app { App }
 import ./drawing
 import ./keys
+import ./prompts
 import ./report
 import ./sheet { Ink, Sheet }
 import ./survey { Spot }
@@ -46,10 +47,13 @@ pub fn show(edit app: App) {
   if app.notice is some(notice) {
     ui.text(notice.text, style: Style { color: if notice.is_error { :red } else { :green } })
   } else {
-    ui.text(advice(app), style: Style { dim: true })
+    ui.text(prompts.advice(app), style: Style { dim: true })
   }
 
-  ui.label("arrows turn  d door  w window  c close room  q quit", style: Style { reverse: true })
+  ui.label(
+    "arrows turn  d door  w window  c close  b f step  e edit  u undo  q quit",
+    style: Style { reverse: true },
+  )
 }
 
 fn draw_plan(edit frame: Frame, app: App) {
@@ -103,17 +107,12 @@ fn findings(app: App) {
 }
 
 fn draw_prompt(edit frame: Frame, app: App) {
-  frame.put(
-    0,
-    0,
-    "{app.figure.heading.arrow} Length of {app.part.name}, going {app.figure.heading.name}: ",
-    Style { bold: true },
-  )
+  // A long answer scrolls the line, so that its end stays in sight.
+  question = "{prompts.question(app)} "
+  frame.put(min(frame.columns - 1 - display_width(question + app.typed), 0), 0, question, Style {
+    bold: true,
+  })
+
   frame.append(app.typed, Style {})
   frame.cursor = frame.write_position()
-}
-
-fn advice(app: App) -> Text {
-  units = app.plan.paced.units
-  "Type it in {units.title}, like {units.example}, or ? if unknown. Then Enter."
 }

@@ -33,3 +33,29 @@ test "a screen of any size can be drawn" {
   var state = after("4;↓3;←3.5;↑3;c")
   expect press(edit state, "", (each(1, 20, 32, 200), each(1, 5, 9, 60))) succeeds
 }
+
+const closed_room = "4;↓3;←4;↑3;"
+
+test "stepping back, a length can be changed, forgotten or left alone" {
+  expect after("{closed_room}be4.10;").plan.paced == one_room("e4 s3 w4.10 n3 .")
+  expect screen_after("{closed_room}be?;").contains("(4.00)")
+  expect after("{closed_room}be{each(";", "9⎋", "0;⎋")}").plan.paced
+    == after(closed_room).plan.paced
+}
+
+test "a leg can be put in or taken out in the middle of a walk" {
+  expect after("{closed_room}fe1;w2;1;").plan.paced == one_room("e1 ew2 e1 s3 w4 n3 .")
+  expect after("{closed_room}bbx").plan.paced == one_room("e4 w4 n3 .")
+  expect screen_after("4;bbbx").contains("nothing behind you")
+}
+
+test "a room can be named with any letters" {
+  expect after("nquiet wing 2 é;").room().name == "quiet wing 2 é"
+  expect after("n ;").room().name == "Room 1"
+}
+
+test "undo takes back one change at a time, and redo lasts until the next one" {
+  expect after("{closed_room}u").plan.paced == one_room("e4 s3 w4")
+  expect after("{closed_room}uurr").plan.paced == after(closed_room).plan.paced
+  expect after("4;5;u6;r").plan.paced == one_room("e4 e6")
+}
