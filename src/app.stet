@@ -1,5 +1,7 @@
 // The state of the interface, and what the user can do to it. This module knows nothing about keys
 // or the screen.
+part doors
+
 import ./drawing { Figure }
 import ./heading { Heading }
 import ./plan { Plan }
@@ -9,7 +11,14 @@ import ./units
 pub data Notice { text: Text, is_error: Bool = false }
 
 // What the prompt is asking for.
-pub type Question = next_length | new_length(Spot) | name
+pub type Question =
+  | next_length
+  | new_length(Spot)
+  | name
+  // Which way a door leads, when its room isn't finished enough to show that.
+  | side(Spot)
+  | depth_to_new_room(Spot, Heading)
+  | new_depth(doorway: Size)
 
 data Version { paced: Survey, figure: Figure }
 
@@ -103,7 +112,8 @@ pub fn App.step(edit self, is_forward: Bool) {
 
 pub fn App.turn(edit self, heading: Heading) {
   if @figure.behind() is some(spot) and @plan.paced.leg(spot).heading == heading.opposite() {
-    return @refuse("That's back the way you came.")
+    if not @plan.paced.is_bare(spot.room) { return @refuse("That's back the way you came.") }
+    _ = @change((edit paced) => paced.turn_around(spot.room))
   }
 
   @figure.heading = heading
@@ -128,6 +138,12 @@ pub fn App.answer(edit self) {
       (room, name) = (@figure.room, copy @typed.trim())
       if name.is_empty() or @change((edit paced) => paced.rename(room, name)) { @cancel() }
     }
+    :side(_) => {}
+    :depth_to_new_room(door, toward) => @start_room(door, toward)
+    :new_depth(doorway) => {
+      depth = @typed_length()
+      if @typed.is_blank() or @change((edit paced) => paced.set_depth(doorway, depth)) { @cancel() }
+    }
   }
 }
 
@@ -142,6 +158,7 @@ pub fn App.ask_length(edit self) {
 // Removes the leg that's behind the figure.
 pub fn App.remove(edit self) {
   spot = @figure.behind() else return @refuse(nothing_behind)
+  if @plan.paced.is_bare(spot.room) { return @abandon_room(spot) }
   if @change((edit paced) => paced.remove(spot)) { @stand(spot.room, spot.leg) }
 }
 

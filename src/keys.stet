@@ -7,11 +7,13 @@ pub type Outcome = handled | ignored | quit
 
 pub fn handle(edit app: App, event: Event) -> Outcome {
   match event {
-    :key(key, :plain | :shift) => {
+    :key(key, mods) if mods is :plain | :shift => {
       app.notice = none
-      return press(edit app, key)
+      return press(edit app, key, is_shifted: mods.has_shift)
     }
-    :paste(text) => for char in text.trim().chars { type_char(edit app, char) }
+    :paste(text) if app.question is not :side(_) => for char in text.trim().chars {
+      type_char(edit app, char)
+    }
     else => return :ignored
   }
 
@@ -31,12 +33,15 @@ fn type_char(edit app: App, char: Char) {
   app.typed.push_char(if char.is_unsafe_to_print() { ' ' } else { char })
 }
 
-fn press(edit app: App, key: Key) -> Outcome {
+fn press(edit app: App, key: Key, is_shifted: Bool) -> Outcome {
   match key {
     :enter => app.answer()
     :escape => app.cancel()
     :backspace => _ = app.typed.pop()
-    _ if app.question is :next_length => return press_while_walking(edit app, key)
+    _ if app.question is :next_length => return press_while_walking(edit app, key, is_shifted)
+    _ if app.question is :side(door) => if arrow(key) is some(toward) {
+      app.choose_side(door, toward)
+    }
     :char(char) => type_char(edit app, char)
     else => {}
   }
@@ -44,7 +49,7 @@ fn press(edit app: App, key: Key) -> Outcome {
   :handled
 }
 
-fn press_while_walking(edit app: App, key: Key) -> Outcome {
+fn press_while_walking(edit app: App, key: Key, is_shifted: Bool) -> Outcome {
   match key {
     :char('d') => app.toggle(:door)
     :char('w') => app.toggle(:window)
@@ -55,6 +60,7 @@ fn press_while_walking(edit app: App, key: Key) -> Outcome {
     _ if not app.typed.is_empty() =>
       app.refuse("Press Enter to record {app.typed}, or Esc to drop it.")
     :char('q') => return :quit
+    :tab => app.next_room(is_forward: not is_shifted)
     else => command(edit app, key)
   }
 
@@ -72,6 +78,9 @@ fn command(edit app: App, key: Key) {
     :char('e') => app.ask_length()
     :char('x') | :delete => app.remove()
     :char('n') => app.ask_name()
+    :char('g') => app.go()
+    :char(' ') => app.next_door()
+    :char('t') => app.ask_depth()
     :char('u') => app.undo()
     :char('r') => app.redo()
     else => {}

@@ -1,5 +1,6 @@
 // The words at the foot of the screen: what's being asked, and how to answer.
 import ./app { App }
+import ./report
 
 pub fn question(app: App) -> Text {
   heading = app.figure.heading
@@ -10,13 +11,41 @@ pub fn question(app: App) -> Text {
       "New length of this {leg.part.name}, now {app.plan.paced.measurement(spot) else "?"}:"
     }
     :name => "New name for {app.room().name}:"
+    :side(door) => {
+      along = app.plan.paced.leg(door).heading
+      "Which way does this door lead, {along.left().arrow} or {along.right().arrow}?"
+    }
+    :depth_to_new_room(_, _) =>
+      "Thickness of the wall at this door (Enter for {app.usual_depth() else "?"}):"
+    :new_depth(doorway) =>
+      "New thickness of this wall, now {app.plan.paced.doorways[doorway].depth else "?"}:"
   }
 }
 
 pub fn advice(app: App) -> Text {
   match app.question {
-    :next_length | :new_length(_) => how_to_type(app)
+    :next_length => next_step(app)
+    :new_length(_) | :depth_to_new_room(_, _) | :new_depth(_) => how_to_type(app)
+    :side(_) => "Press that arrow, or Esc to stay in this room."
     :name => "Type it, and then Enter. Esc leaves it as it is."
+  }
+}
+
+fn next_step(app: App) -> Text {
+  if not app.typed.is_empty() or app.part is not :wall { return how_to_type(app) }
+  if app.plan.paced.is_bare(app.figure.room) {
+    return "You're in a new room. Follow its wall either way, and name it with n."
+  }
+
+  if app.door() is some(door) {
+    if app.plan.paced.is_free_door(door) { return "Press g to go through this door, now or later." }
+    return "This door leads {report.door_note(app.plan, door)}. Press g to go through."
+  }
+
+  if app.room().is_finished {
+    "Press g to walk up to a door, or Tab for another room."
+  } else {
+    how_to_type(app)
   }
 }
 

@@ -51,7 +51,7 @@ pub fn show(edit app: App) {
   }
 
   ui.label(
-    "arrows turn  d door  w window  c close  b f step  e edit  u undo  q quit",
+    "arrows turn  d door  w window  c close  g go  b f step  e edit  u undo  q quit",
     style: Style { reverse: true },
   )
 }
@@ -86,10 +86,17 @@ fn room_list(app: App) {
 
 fn leg_row(app: App, spot: Spot) {
   (leg, length) = (app.plan.paced.leg(spot), app.plan.layout.rooms[spot.room].lengths[spot.leg])
+  beyond = if app.plan.paced.behind(spot) is some(other) {
+    " {app.plan.name(other.room)}"
+  } else {
+    ""
+  }
+
   ui.styled_text(
     runs: [
       Run { text: "{leg.heading.arrow} {leg.part.name.pad_end(7)}" },
       Run { text: length.label(app.plan.paced.units), style: style_for(drawing.ink_for(length)) },
+      Run { text: beyond },
     ],
     wraps: false,
   )

@@ -1,5 +1,5 @@
 import ./typing { after, press, screen_after }
-import ./walks { one_room }
+import ./walks { at, one_room, three_rooms }
 
 test "arrows steer, and Enter walks a wall, a door or a window" {
   expect after("1.20;w90cm;↓?;0.8d;←dd2;").plan.paced == one_room("e1.20 ew90cm s? sd0.8 w2")
@@ -58,4 +58,43 @@ test "undo takes back one change at a time, and redo lasts until the next one" {
   expect after("{closed_room}u").plan.paced == one_room("e4 s3 w4")
   expect after("{closed_room}uurr").plan.paced == after(closed_room).plan.paced
   expect after("4;5;u6;r").plan.paced == one_room("e4 e6")
+}
+
+// These keys make `three_rooms`.
+const hall = "6.1;↓2;←1;d0.8;2.5;d0.8;1;↑2;"
+const east_room = "gg0.1;1;↓3;←3;↑1;d0.8;1.2;→1.2;"
+const west_room = "\tgg;1.2;↓1.2;d0.8;1;←3;↑3;→1;"
+const all_rooms = hall + east_room + west_room
+
+test "g walks up to a door and goes through it, and the last thickness is offered again" {
+  expect after(all_rooms).plan.paced == three_rooms()
+  expect after("{hall}gg;").plan.paced.doorways[0].depth is none
+  expect screen_after("4;g").contains("no door yet")
+}
+
+test "g goes back through a door that's been used" {
+  expect after("{all_rooms} g").figure.behind() == at(0, 5)
+  expect after("{all_rooms} g g").figure.behind() == at(1, 0)
+  expect after("{all_rooms}\x1b[Z").figure.room == 1
+}
+
+test "in an unfinished room, it asks which way a door leads" {
+  expect screen_after("1;d0.8;g→;5").contains("↑ or ↓?")
+  expect after("1;d0.8;g↓0.2;").plan.paced.doorways[0].toward == :south
+}
+
+test "a new room can be walked either way round" {
+  state = after("{hall}gg0.1;←1.2;↓3;→3;↑3;←1;")
+  expect state.plan.floor(1)?.rects == after(all_rooms).plan.floor(1)?.rects
+}
+
+test "a wall's thickness can be changed from either side of its door" {
+  expect after("{hall}gg;{each("", "g")}t12cm;").plan.paced.doorways[0].depth == "12cm"
+  expect screen_after("{hall}gt").contains("Stand at a door that leads")
+}
+
+test "a room is removed by taking back its legs and then its door" {
+  state = after("{hall}gg;1;xx")
+  expect state.plan.paced == after(hall).plan.paced and state.figure.behind() == at(0, 3)
+  expect screen_after("{hall}gg;1;bx").contains("A room begins at this door")
 }
