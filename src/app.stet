@@ -2,10 +2,12 @@
 // or the screen.
 part doors
 
+import arrays
 import ./drawing { Figure }
+import ./geometry { Rect }
 import ./heading { Heading }
 import ./plan { Plan }
-import ./survey { Leg, Part, Room, Spot, Survey }
+import ./survey { Doorway, Leg, Part, Room, Spot, Survey }
 import ./units
 
 pub data Notice { text: Text, is_error: Bool = false }
@@ -18,7 +20,20 @@ pub type Question =
   // Which way a door leads, when its room isn't finished enough to show that.
   | side(Spot)
   | depth_to_new_room(Spot, Heading)
+  // Which door is the other side of the one that the figure is at.
+  | other_side(Choice)
+  | depth_of_join(Doorway)
   | new_depth(doorway: Size)
+
+// Says whether the answer is typed, and not picked with a key.
+pub fn Question.takes_text(self) -> Bool { self is not :side(_) | :other_side(_) }
+
+// Text that's shown in place of the walk, and how many columns it's scrolled sideways.
+pub data Page { lines: Frozen<List<Text>>, first_column: Size = 0 }
+
+pub fn Page.of(text: Str) -> Page {
+  Page { lines: Frozen.of(text.lines().map(line => copy line)) }
+}
 
 data Version { paced: Survey, figure: Figure }
 
@@ -29,6 +44,8 @@ pub type App {
   pub readonly part: Part = :wall,
   pub readonly question: Question = :next_length,
   pub typed: Text = "",
+  pub is_zoomed: Bool = false,
+  pub page: Page? = none,
   pub notice: Notice? = none,
   // Why the last save failed, if it did.
   pub save_error: Text? = none,
@@ -140,6 +157,12 @@ pub fn App.answer(edit self) {
     }
     :side(_) => {}
     :depth_to_new_room(door, toward) => @start_room(door, toward)
+    :other_side(choice) => @question = :depth_of_join(choice.doorway())
+    :depth_of_join(doorway) => {
+      depth = if @typed.is_blank() { none } else { @typed_length() }
+      joined = Doorway { ..doorway, depth }
+      if @change((edit paced) => paced.join(joined)) { @cancel() }
+    }
     :new_depth(doorway) => {
       depth = @typed_length()
       if @typed.is_blank() or @change((edit paced) => paced.set_depth(doorway, depth)) { @cancel() }

@@ -63,3 +63,50 @@ fn App.abandon_room(edit self, entrance: Spot) {
   door = @plan.paced.behind(entrance) else panic("an entrance is joined")
   if @change((edit paced) => paced.remove_room(entrance.room)) { @stand(door.room, door.leg + 1) }
 }
+
+// The doors that `from` could be joined to, nearest first.
+pub data Choice { from: Spot, toward: Heading, doors: List<Spot>, chosen: Size = 0 }
+  where chosen < doors.size
+
+pub fn Choice.doorway(self) -> Doorway {
+  Doorway { from: @from, to: @doors[@chosen], toward: @toward, depth: none }
+}
+
+// Offers to join the figure's door to one in another room, or parts it from the one that it has.
+pub fn App.toggle_join(edit self) {
+  door = @door() else return @refuse("Stand at a door first. Space goes to the next one.")
+  if @plan.paced.doorway_at(door) is some(doorway) {
+    if @change((edit paced) => paced.unjoin(doorway)) { @say("Those doors are no longer joined.") }
+    return
+  }
+
+  toward =
+    @room().outward(door.leg) else return @refuse("Finish this room before you join it to another.")
+  doors = @plan.paced.doors_facing(door, toward).sorted_by(other => @distance(door, other))
+  if doors.is_empty() {
+    return @refuse("No other room has a free door that faces this one.")
+  }
+
+  @question = :other_side(Choice { from: door, toward, doors })
+}
+
+fn App.distance(self, one: Spot, other: Spot) -> Int {
+  [a, b] = arrays.map(
+    [one, other],
+    spot => Rect.around(@plan.layout.rooms[spot.room].points[spot.leg..spot.leg + 2]).center(),
+  )
+  (a.x - b.x).abs() + (a.y - b.y).abs()
+}
+
+pub fn App.next_choice(edit self) {
+  if edit @question is :other_side(choice) {
+    choice.chosen = (choice.chosen + 1) % choice.doors.size
+  }
+}
+
+// While a door is being chosen, the figure is drawn there to point it out.
+pub fn App.drawn_figure(self) -> Figure {
+  :other_side(choice) = @question else return @figure
+  door = choice.doorway().to
+  Figure { room: door.room, steps: door.leg + 1, heading: choice.toward.opposite() }
+}

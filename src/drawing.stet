@@ -8,8 +8,7 @@ import ./sheet { Ink, Sheet, Square }
 import ./survey { Part, Spot }
 import ./units { Units }
 
-pub const legend =
-  "░ door   ═ window   ┄ length not known   * gap   # overlap   / unexplained space"
+pub const legend = "░ door  ═ window  ┄ length unknown  * gap  # overlap  / unexplained space"
 
 // The figure stands in a room, after `steps` of its legs.
 pub data Figure { room: Size = 0, steps: Size = 0, heading: Heading = :east }

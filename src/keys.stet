@@ -1,7 +1,11 @@
 // What each key does.
 import extra/tui { Event, Key }
-import ./app { App }
+import ./app { App, Page }
+import ./drawing
 import ./heading { Heading }
+import ./report
+
+const help: Str = embed "help.txt"
 
 pub type Outcome = handled | ignored | quit
 
@@ -11,7 +15,7 @@ pub fn handle(edit app: App, event: Event) -> Outcome {
       app.notice = none
       return press(edit app, key, is_shifted: mods.has_shift)
     }
-    :paste(text) if app.question is not :side(_) => for char in text.trim().chars {
+    :paste(text) if app.question.takes_text() => for char in text.trim().chars {
       type_char(edit app, char)
     }
     else => return :ignored
@@ -42,6 +46,7 @@ fn press(edit app: App, key: Key, is_shifted: Bool) -> Outcome {
     _ if app.question is :side(door) => if arrow(key) is some(toward) {
       app.choose_side(door, toward)
     }
+    _ if app.question is :other_side(_) => if key is :tab | :char(' ') { app.next_choice() }
     :char(char) => type_char(edit app, char)
     else => {}
   }
@@ -80,7 +85,11 @@ fn command(edit app: App, key: Key) {
     :char('n') => app.ask_name()
     :char('g') => app.go()
     :char(' ') => app.next_door()
+    :char('j') => app.toggle_join()
     :char('t') => app.ask_depth()
+    :char('z') => app.is_zoomed = not app.is_zoomed
+    :char('p') => app.page = Page.of(report.text(app.plan))
+    :char('h') | :function(1) => app.page = Page.of("{help}{drawing.legend}")
     :char('u') => app.undo()
     :char('r') => app.redo()
     else => {}

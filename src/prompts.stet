@@ -17,6 +17,11 @@ pub fn question(app: App) -> Text {
     }
     :depth_to_new_room(_, _) =>
       "Thickness of the wall at this door (Enter for {app.usual_depth() else "?"}):"
+    :other_side(choice) => {
+      name = app.plan.name(choice.doorway().to.room)
+      "Join it to this door in {name} ({choice.chosen + 1} of {choice.doors.size})?"
+    }
+    :depth_of_join(_) => "Thickness of the wall at this door (Enter to work it out):"
     :new_depth(doorway) =>
       "New thickness of this wall, now {app.plan.paced.doorways[doorway].depth else "?"}:"
   }
@@ -25,7 +30,9 @@ pub fn question(app: App) -> Text {
 pub fn advice(app: App) -> Text {
   match app.question {
     :next_length => next_step(app)
-    :new_length(_) | :depth_to_new_room(_, _) | :new_depth(_) => how_to_type(app)
+    :new_length(_) | :depth_to_new_room(_, _) | :depth_of_join(_) | :new_depth(_) =>
+      how_to_type(app)
+    :other_side(_) => "Enter joins them, Tab shows the next door, and Esc goes back."
     :side(_) => "Press that arrow, or Esc to stay in this room."
     :name => "Type it, and then Enter. Esc leaves it as it is."
   }
@@ -38,7 +45,10 @@ fn next_step(app: App) -> Text {
   }
 
   if app.door() is some(door) {
-    if app.plan.paced.is_free_door(door) { return "Press g to go through this door, now or later." }
+    if app.plan.paced.is_free_door(door) {
+      return "Press g to start the room behind this door, or j if it's already drawn."
+    }
+
     return "This door leads {report.door_note(app.plan, door)}. Press g to go through."
   }
 

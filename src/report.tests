@@ -23,7 +23,7 @@ test "the plan has a drawing, the areas, what to check and every length" {
     │           (3.00)      (0.40)││.4     1.98        │
     └─────────────────────────────┘└───────────────────┘
 
-    ░ door   ═ window   ┄ length not known   * gap   # overlap   / unexplained space
+    ░ door  ═ window  ┄ length unknown  * gap  # overlap  / unexplained space
 
     AREAS
     Hall          4.80 m²

@@ -1,8 +1,9 @@
 // What the screen shows: the drawing, the figure's room as a list, what to check, and a prompt.
 import extra/term_ui as ui
-import extra/tui { Frame, Run, Style, display_width }
+import extra/tui { Frame, Key, Run, Style, display_width }
 import ./app { App }
 import ./drawing
+import ./geometry { Rect }
 import ./keys
 import ./prompts
 import ./report
@@ -26,7 +27,32 @@ table style_for(ink: Ink) -> Style {
   :figure            => Style { color: :green, bold: true, reverse: true }
 }
 
+const key_line = "arrows turn  d door  w window  c close  g go through  u undo  h help  q quit"
+const sideways_columns = 20
+
 pub fn show(edit app: App) {
+  if app.page is none { show_walk(edit app) } else { show_page(edit app) }
+}
+
+fn show_page(edit app: App) {
+  edit page = app.page else return
+  ui.scroll_list(
+    "page",
+    page.lines.size,
+    row => ui.label(page.lines[row], first_column: page.first_column),
+  )
+  ui.label("arrows scroll  Esc goes back", style: Style { reverse: true })
+  if ui.is_pressed(:right) { page.first_column += sideways_columns }
+  if ui.is_pressed(:left) {
+    page.first_column = max(page.first_column - sideways_columns, 0)
+  }
+
+  for key in [Key.escape, :char('q'), :char('h'), :char('p')] {
+    if ui.is_pressed(key) { app.page = none }
+  }
+}
+
+fn show_walk(edit app: App) {
   ui.intercept_keys(event => {
     outcome = keys.handle(edit app, event)
     if outcome is :quit { ui.quit() }
@@ -50,24 +76,27 @@ pub fn show(edit app: App) {
     ui.text(prompts.advice(app), style: Style { dim: true })
   }
 
-  ui.label(
-    "arrows turn  d door  w window  c close  g go  b f step  e edit  u undo  q quit",
-    style: Style { reverse: true },
-  )
+  ui.label(key_line, style: Style { reverse: true })
 }
 
 fn draw_plan(edit frame: Frame, app: App) {
   // The margin leaves space for the figure's arrow.
   (columns, rows) = (frame.columns - 4, frame.rows - 2)
   if columns < 2 or rows < 2 { return }
-  extent = drawing.extent_of(app.plan)
+  figure = app.drawn_figure()
+  extent = if app.is_zoomed {
+    Rect.around(app.plan.layout.rooms[figure.room].points)
+  } else {
+    drawing.extent_of(app.plan)
+  }
+
   scale = drawing.round_scale(
     app.plan.paced.units,
     sheet.scale_to_fit(extent, columns, rows),
     least_steps: 3,
   )
   var paper = Sheet.new(extent, scale, frame.columns, frame.rows)
-  drawing.draw(edit paper, app.plan, app.figure)
+  drawing.draw(edit paper, app.plan, figure)
   for row, cells in paper.cells {
     for column, cell in cells { frame.put(column, row, cell.text, style_for(cell.ink)) }
   }

@@ -98,3 +98,31 @@ test "a room is removed by taking back its legs and then its door" {
   expect state.plan.paced == after(hall).plan.paced and state.figure.behind() == at(0, 3)
   expect screen_after("{hall}gg;1;bx").contains("A room begins at this door")
 }
+
+test "j joins a door to one that's already drawn, and parts them again" {
+  expect screen_after("{all_rooms}  j").contains("this door in Room 2 (1 of 1)?")
+  expect screen_after("{all_rooms}  j;;").contains("to Room 2, wall (0.10) thick")
+  expect screen_after("{all_rooms}  j;0.2;").contains("doesn't line up")
+  expect after("{all_rooms}  j;;j").plan.paced == three_rooms()
+  expect screen_after("{all_rooms} j").contains("A room begins at this door")
+}
+
+test "the nearest door is offered first, and Tab offers the next" {
+  // The second room runs along the hall, and has doors opposite both of its free ones.
+  keys = "9;↓2;←1;d1;1;d1;1;d1;3;↑2;gg0.1;1;↓2;←9;↑2;→3;d1;1;d1;1;  j"
+  expect after("{keys};;").plan.paced.behind(at(1, 6)) == at(0, 7)
+  expect after("{keys}\t;;").plan.paced.behind(at(1, 6)) == at(0, 5)
+}
+
+test "h shows the keys, p shows the text plan, and no key changes the walk meanwhile" {
+  expect screen_after("h").contains("WALKING A ROOM")
+  expect screen_after("h\x1b[F").contains("unexplained space")
+  expect screen_after("{all_rooms}p").contains("FLOOR PLAN")
+  expect not screen_after("{all_rooms}p→").contains("FLOOR PLAN")
+  expect after("4;px5;⎋6;").plan.paced == one_room("e4 e6")
+}
+
+test "z zooms in on the figure's room" {
+  expect screen_after(all_rooms).contains("Room 1")
+    and not screen_after("{all_rooms}z").contains("12.20")
+}
