@@ -219,5 +219,14 @@ fn App.is_back_at_start(self) -> Bool {
 
 pub fn App.toggle_finished(edit self) {
   (room, is_finished) = (@figure.room, not @room().is_finished)
-  _ = @change((edit paced) => paced.set_finished(room, is_finished))
+  if not @change((edit paced) => paced.set_finished(room, is_finished)) or not is_finished {
+    return
+  }
+
+  lengths = @plan.layout.rooms[room].lengths
+  if lengths.has(:missing) {
+    @say("The lengths marked ? don't follow from the others. Step to one with b, and press e.")
+  } else if lengths.any(length => length is :inferred(_)) {
+    @say("The lengths in (parentheses) were worked out from the others.")
+  }
 }

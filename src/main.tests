@@ -20,7 +20,7 @@ fn press(process: HostProcess, keys: Str, expected: Str) {
 
 fn open(arguments: Str) -> HostProcess {
   process = start_command(arguments, has_terminal: true)
-  press(process, "", "Length of wall")
+  press(process, "", "Length of")
   process
 }
 

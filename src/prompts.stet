@@ -5,7 +5,11 @@ import ./report
 pub fn question(app: App) -> Text {
   heading = app.figure.heading
   match app.question {
-    :next_length => "{heading.arrow} Length of {app.part.name}, going {heading.name}:"
+    :next_length => {
+      is_at_end = app.figure.steps == app.room().legs.size and not app.room().is_finished
+      what = if is_at_end { app.part.name } else { "a {app.part.name} to insert here" }
+      "{heading.arrow} Length of {what}, going {heading.name}:"
+    }
     :new_length(spot) => {
       leg = app.plan.paced.leg(spot)
       "New length of this {leg.part.name}, now {app.plan.paced.measurement(spot) else "?"}:"

@@ -126,3 +126,13 @@ test "z zooms in on the figure's room" {
   expect screen_after(all_rooms).contains("Room 1")
     and not screen_after("{all_rooms}z").contains("12.20")
 }
+
+test "the prompt says when a length would go into the middle of a walk" {
+  expect screen_after(each("4;↓3;b", closed_room)).contains("to insert here")
+  expect not screen_after("4;↓3;").contains("to insert here")
+}
+
+test "closing a room explains its marks" {
+  expect screen_after("4;↓3;←?;↑?;c").contains("(parentheses) were worked out")
+  expect screen_after("?;↓3;←?;↑?;c").contains("marked ? don't follow")
+}
