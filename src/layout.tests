@@ -119,3 +119,42 @@ test room_area {
   "e? s3 w? n3 ."        => "needs_lengths"
   "e2 s4 e2 n2 w4 n2 ."  => "crossed"
 }
+
+type Index = Int where 0 <= it <= 26
+
+test "whichever lengths of a real home are left out, those filled in are the true ones" (
+  hidden: List<Index>,
+) {
+  var truth = three_rooms()
+  join(edit truth, at(1, 5), at(2, 3), "0.1")
+  var paced = copy truth
+  for index in hidden {
+    if index < 24 {
+      paced.set_length(at(index / 8, index % 8), none)
+    } else {
+      paced.set_depth(index - 24, none)
+    }
+  }
+
+  (real, found) = (Layout.of(truth), Layout.of(paced))
+  for index, room in found.rooms {
+    expect room.gap is none
+    for leg, length in room.lengths {
+      typed = truth.measurement(at(index, leg)) else panic("all of it was measured")
+      expect if length is :inferred(ticks) {
+        ticks == truth.ticks(typed)
+      } else {
+        length is :missing or length == :measured(typed)
+      }
+    }
+
+    if room.shape is :known(worked_out) {
+      :known(whole) = real.rooms[index].shape else panic("every real room has a floor")
+      expect geometry.total_area(worked_out.rects) == geometry.total_area(whole.rects)
+    }
+  }
+
+  for doorway in found.doorways {
+    expect doorway.gap is none and doorway.depth is :missing | :inferred(100) | :measured("0.1")
+  }
+}

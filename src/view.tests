@@ -136,3 +136,27 @@ test "closing a room explains its marks" {
   expect screen_after("4;↓3;←?;↑?;c").contains("(parentheses) were worked out")
   expect screen_after("?;↓3;←?;↑?;c").contains("marked ? don't follow")
 }
+
+// Whole rooms are among these, or a random walk would seldom get as far as joining two.
+const moves: List<Text> = [
+  "↑", "↓", "←", "→", "1;", "0.4;", "?;", "d0.8;", "d?;", "w1;", "c", "b", "f", "x", "e?;", "e2;",
+  "u", "r", " ", "g", "g↑;", "g←0;", "gg0.1;", "j;;", "j\t;0.2;", "t?;", "\t", "z", "⎋", ";",
+  "→1;d0.8;1;↓1;d?;?;←1;d0.8;?;↑1;d0.8;1;c",
+]
+
+type Moves = List<u8> where it.size <= 40
+
+test "after any keys, the survey can be saved and read back, and undone to nothing" (
+  choices: Moves,
+) {
+  set_time_limit(120s)
+  var state = after(each("", all_rooms + "  "))
+  for choice in choices {
+    _ = press(edit state, moves[choice % moves.size])
+    expect survey.Survey.from_json(state.plan.paced.to_json()) == state.plan.paced
+  }
+
+  expect report.text(state.plan) succeeds
+  _ = press(edit state, "⎋{"u".repeat(600)}")
+  expect state.plan.paced == survey.Survey.new(:m)
+}

@@ -1,0 +1,60 @@
+#!/usr/bin/env python3
+"""Types into the built program, $PROGRAM, on a pseudo-terminal, and checks the plan that it saves."""
+import fcntl
+import os
+import pty
+import struct
+import subprocess
+import termios
+import threading
+import time
+
+KEYS = str.maketrans({"↑": "\x1b[A", "↓": "\x1b[B", "→": "\x1b[C", "←": "\x1b[D", ";": "\r"})
+
+
+def pace(folder, keys):
+    """Types the keys, in which a semicolon is Enter, then quits and returns the plan."""
+    keyboard, terminal = pty.openpty()
+    fcntl.ioctl(terminal, termios.TIOCSWINSZ, struct.pack("4H", 24, 80, 0, 0))
+    program = subprocess.Popen([os.environ["PROGRAM"], folder], stdin=terminal, stdout=terminal)
+    os.close(terminal)
+
+    screen = b""
+    while b"Length" not in screen:
+        screen += os.read(keyboard, 4096)
+
+    def type_keys():
+        left = (keys + "q").translate(KEYS).encode()
+        while left:
+            left = left[os.write(keyboard, left):]
+
+    # The screen has to be read while the keys are typed, or both sides would fill up and wait.
+    started = time.monotonic()
+    threading.Thread(target=type_keys, daemon=True).start()
+    try:
+        while os.read(keyboard, 65536):
+            pass
+    except OSError:
+        pass  # On Linux, this is how a read says that the program has closed the terminal.
+
+    assert program.wait() == 0
+    print(f"{folder}: {len(keys)} keys in {time.monotonic() - started:.1f} s")
+    with open(f"{folder}/plan.txt", encoding="utf-8") as file:
+        return file.read()
+
+
+# The example in README.md, in two sittings.
+pace("flat", "nHall;5.6;↓1.4;←0.6;d0.8;?;↑?;c")
+plan = pace("flat", "gg0.12;nKitchen;0.6;↓2.4;←1;w1.2;0.8;↑2.43;→?;c")
+assert "7.84 m²" in plan and "about 7.20 m²" in plan, plan
+assert "Kitchen doesn't close: it ends 0.03 m north of its start." in plan, plan
+
+# A corridor with 60 rooms along it, each of another depth, and with two lengths left out.
+corridor = "?;↓2;←" + "1.1;d0.8;1.2;" * 60 + "↑2;c"
+rooms = "".join(f"gg0.1;1;↓3.{n:02};←1;w1;1;↑?;→?;c\tb" for n in range(60))
+plan = pace("hotel", corridor + rooms)
+assert "965.10 m²" in plan and "TO CHECK" not in plan, plan
+
+# One room with 150 steps, in which every length is missing and depends on all of the others.
+plan = pace("stairs", "→?;↓?;" * 150 + "←?;↑?;c")
+assert "lengths missing" in plan and "TO CHECK" not in plan, plan
