@@ -15,6 +15,10 @@ pub fn Rect.has(self, point: Point) -> Bool {
 
 pub fn Rect.center(self) -> Point { Point { x: @left + @width() / 2, y: @top + @height() / 2 } }
 
+pub fn Rect.grown(self, by: Int) -> Rect {
+  Rect { left: @left - by, top: @top - by, right: @right + by, bottom: @bottom + by }
+}
+
 pub fn Rect.around(points: [Point]) -> Rect {
   var rect = Rect { left: points[0].x, top: points[0].y, right: points[0].x, bottom: points[0].y }
   for point in points {

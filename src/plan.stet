@@ -160,29 +160,46 @@ fn describe_gap(gap: Gap, units: Units) -> Text {
 }
 
 // Says whether the rooms are certain to lie as they're drawn.
-fn Plan.are_placed(self, rooms: (Size, Size)) -> Bool {
-  @floor(rooms.0)?.anchors == @floor(rooms.1)?.anchors
+fn Plan.are_placed(self, rooms: [Size]) -> Bool {
+  rooms.all(room => @floor(room)?.anchors == @floor(rooms[0])?.anchors)
 }
 
 const unplaced = "A missing length leaves that open."
 
 fn Plan.describe_overlap(self, overlap: Overlap) -> Text {
-  names = "{@name(overlap.rooms.0)} and {@name(overlap.rooms.1)}"
-  if not @are_placed(overlap.rooms) { return "{names} may overlap. {unplaced}" }
-  "{names} overlap by {@describe_patch(overlap.rects)}."
+  (first, second) = overlap.rooms
+  names = "{@name(first)} and {@name(second)}"
+  if not @are_placed([first, second]) { return "{names} may overlap. {unplaced}" }
+  "{names} overlap by {@describe_patch(overlap.rects, [first, second])}."
 }
 
 fn Plan.describe_space(self, space: Space) -> Text {
   names = "{@name(space.between.0)} and {@name(space.between.1)}"
-  if not @are_placed(space.between) {
+  rooms = @rooms_around(space)
+  if not @are_placed(rooms) {
     return "There may be an unexplained space between {names}. {unplaced}"
   }
 
-  "There's an unexplained space between {names}: {@describe_patch(space.rects)}."
+  "There's an unexplained space between {names}: {@describe_patch(space.rects, rooms)}."
 }
 
-fn Plan.describe_patch(self, rects: [Rect]) -> Text {
+// Returns the rooms that give a space its size.
+fn Plan.rooms_around(self, space: Space) -> List<Size> {
+  nearby = Rect.enclosing(space.rects).grown(@paced.units.about_cm(thickest_wall_cm))
+  var rooms: List<Size> = [space.between.0, space.between.1]
+  for room in 0..@layout.rooms.size {
+    if @floor(room) is some(found) and not floor.overlap(found.rects, [nearby]).is_empty() {
+      rooms.push_unique(room)
+    }
+  }
+
+  rooms
+}
+
+fn Plan.describe_patch(self, rects: [Rect], rooms: [Size]) -> Text {
   (extent, area) = (Rect.enclosing(rects), total_area(rects))
+  is_rough = rooms.any(room => @floor(room)?.is_rough == some(true))
   size = "{@paced.units.describe(extent.width())} by {@paced.units.describe(extent.height())}"
-  "{@paced.units.describe_area(area)}, {if area == total_area([extent]) { "" } else { "within " }}{size}"
+  within = if area == total_area([extent]) { "" } else { "within " }
+  "{@describe_area(area, is_rough)}, {within}{size}"
 }

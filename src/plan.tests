@@ -1,3 +1,4 @@
+import ./survey { Leg }
 import ./walks { at, enter, join, one_room, three_rooms }
 
 fn texts(paced: Survey) -> List<Text> { Plan.of(paced).findings().map(finding => finding.text) }
@@ -62,4 +63,17 @@ test "a door that doesn't line up is pointed out" {
   expect texts(paced) == [
     "The door from Room 2 to Room 3 doesn't line up: in Room 3 it's 0.02 m south of where it should be. It's 0.8 wide in Room 2, but 0.82 in Room 3.",
   ]
+}
+
+test "a space has no size if a third room that borders it isn't placed" {
+  var paced = with_west_room("0.2", "2")
+  paced.set_length(at(1, 3), "1")
+  paced.insert(at(1, 4), Leg { heading: :west, part: :door, length: "1" })
+  paced.insert(at(1, 5), Leg { heading: :west, part: :wall, length: "1" })
+  enter(edit paced, at(1, 4), none, "e1 s1 w6 n1 e4 .")
+  expect texts(paced).size == 1 and texts(paced)[0].starts_with("There may be an unexplained space")
+}
+
+test "an overlap with a room that doesn't quite close is approximate" {
+  expect texts(with_west_room("1.5", "3.31"))[1].contains("overlap by about 0.60 m²")
 }
