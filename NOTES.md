@@ -7,6 +7,9 @@
   settled together. If no values satisfy all of their rooms and doorways, none of them is filled in,
   and the disagreement is shown. East-west and north-south lengths are separate questions, so a gap
   in one direction doesn't stop a length in the other from being filled in.
+- **Rooms behind one that doesn't close.** They're placed by the walk as it was measured, from its
+  start to each door, and never backward across the gap. A length that follows from a ring of rooms
+  is worked out the same way, so it's only as good as the room whose gap is being shown.
 
 ## Rules that must always hold
 1. What I measured stays exactly as I typed it, until I change it myself.
@@ -16,3 +19,28 @@
 5. The room behind a door starts at that door, on the other side of the wall.
 6. A room's area is the area of its floor, and floor that two rooms both claim is pointed out.
 7. I never lose my work, and a file that the program can't read is never overwritten.
+
+## Other rules
+- A length is more than zero and at most 1,000,000 millimeters or sixteenths of an inch. One that's
+  finer than those is refused, and never rounded. A wall's thickness may be zero.
+- A plan's units can't change once anything has been entered.
+- Lengths are along the inside faces of the walls, and areas leave out walls and doorways.
+- A door only has to be measured from one side. If both sides are, both numbers are kept, and a
+  difference is pointed out.
+- Nothing follows from a room's closing until it's closed, by `c` or by coming back exactly.
+- A room has an area once its corners are certain, even if its doors' and windows' places aren't.
+- A room whose gap is at most 10 cm each way still has an area, marked "about". The gap is taken up
+  in its last east-west and north-south lengths, for the floor only. With a larger gap, or walls that
+  cross, it has no area and isn't checked for overlaps.
+- An unexplained space has different rooms on two opposite sides, and holds a square of more than
+  50 cm. So a recess in an outside wall counts, but a notch in one room doesn't. None is reported
+  where a room that has no area yet is drawn.
+- A missing length is drawn at a guess. An overlap or a space that depends on one is reported with
+  "may", and with no size.
+- Enter alone gives a new room's doorway the thickness of the latest doorway, which the prompt shows.
+- A door that a room begins at can't be removed or parted until that room is empty.
+- The drawing leaves out a length that it has no space for. The lists have them all.
+- Changes are saved within a quarter of a second, and on leaving. If that last save fails, the survey
+  is printed. Undo lasts until the program ends.
+- Only one run can have a plan open. A folder with a damaged survey.json, or with a plan.txt and no
+  survey.json, is refused.

@@ -43,7 +43,7 @@ def pace(folder, keys):
         return file.read()
 
 
-# The example in README.md, in two sittings.
+# A small flat, in two sittings.
 pace("flat", "nHall;5.6;↓1.4;←0.6;d0.8;?;↑?;c")
 plan = pace("flat", "gg0.12;nKitchen;0.6;↓2.4;←1;w1.2;0.8;↑2.43;→?;c")
 assert "7.84 m²" in plan and "about 7.20 m²" in plan, plan
