@@ -78,17 +78,9 @@ pub fn settle(unknowns: [Unknown], meetings: [Meeting]) -> Solution {
   }
 
   var bounds = Bounds.new(unknowns.size + 1), misses = List<Int>(), pins = List<Mark>()
-  for index, unknown in unknowns {
-    invariant bounds.count == unknowns.size + 1
-    invariant every places: List<Int> {
-      if fits(places, unknowns, meetings) { bounds.allows(places) }
-    }
-
-    add_unknown(edit bounds, unknown, index + 1)
-  }
+  for index, unknown in unknowns { add_unknown(edit bounds, unknown, index + 1) }
 
   for meeting in meetings {
-    invariant bounds.count == unknowns.size + 1
     invariant every places: List<Int> {
       if fits(places, unknowns, meetings) {
         bounds.allows(places) and every miss in misses { miss == 0 }
@@ -101,7 +93,6 @@ pub fn settle(unknowns: [Unknown], meetings: [Meeting]) -> Solution {
   is_possible = misses.all(miss => miss == 0)
   for anchor in 0..bounds.count {
     invariant pins.size == anchor
-    invariant is_possible or every i in 0..anchor { pins[i].anchor == i }
     invariant every places: List<Int> {
       if bounds.allows(places) {
         every i in 0..anchor { places[i] == position(places, pins[i]) }

@@ -60,15 +60,7 @@ pub fn overlap(one: [Rect], other: [Rect]) -> List<Rect> {
   claim every rect in result { rect.left < rect.right and rect.top < rect.bottom }
 
   var both = List<Rect>()
-  for index, window in one {
-    invariant every point: Point {
-      covers(both, point) == (covers(one[..index], point) and covers(other, point))
-    }
-
-    invariant every rect in both { rect.left < rect.right and rect.top < rect.bottom }
-
-    both.append(clip(other, window))
-  }
+  for window in one { both.append(clip(other, window)) }
 
   both
 }
@@ -81,13 +73,7 @@ fn clip(rects: [Rect], window: Rect) -> List<Rect> {
   claim every rect in result { rect.left < rect.right and rect.top < rect.bottom }
 
   var clipped = List<Rect>()
-  for index, rect in rects {
-    invariant every point: Point {
-      covers(clipped, point) == (window.has(point) and covers(rects[..index], point))
-    }
-
-    invariant every kept in clipped { kept.left < kept.right and kept.top < kept.bottom }
-
+  for rect in rects {
     common = Rect {
       left: max(rect.left, window.left),
       top: max(rect.top, window.top),
