@@ -2,9 +2,8 @@
 // or the screen.
 part doors
 
-import arrays
 import ./drawing { Figure }
-import ./geometry { Rect }
+import ./geometry { Point, Rect }
 import ./heading { Heading }
 import ./plan { Plan }
 import ./survey { Doorway, Leg, Part, Room, Spot, Survey }

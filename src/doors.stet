@@ -91,11 +91,12 @@ pub fn App.toggle_join(edit self) {
 }
 
 fn App.distance(self, one: Spot, other: Spot) -> Int {
-  [a, b] = arrays.map(
-    [one, other],
-    spot => Rect.around(@plan.layout.rooms[spot.room].points[spot.leg..spot.leg + 2]).center(),
-  )
-  (a.x - b.x).abs() + (a.y - b.y).abs()
+  (from, to) = (@middle_of(one), @middle_of(other))
+  (from.x - to.x).abs() + (from.y - to.y).abs()
+}
+
+fn App.middle_of(self, spot: Spot) -> Point {
+  Rect.around(@plan.layout.rooms[spot.room].points[spot.leg..spot.leg + 2]).center()
 }
 
 pub fn App.next_choice(edit self) {

@@ -157,6 +157,6 @@ test "after any keys, the survey can be saved and read back, and undone to nothi
   }
 
   expect report.text(state.plan) succeeds
-  _ = press(edit state, "⎋{"u".repeat(600)}")
+  for _ in 0..600 { state.undo() }
   expect state.plan.paced == survey.Survey.new(:m)
 }
