@@ -1,32 +1,38 @@
 # Notes
 
 ## Open questions
-- **Slanted walls.** The spec speaks of corners but not of angles. Every corner is a right angle,
-  since a tape alone doesn't give an angle. A bay or a cut corner has to be walked as steps.
-- **What "fits" means when measurements disagree.** Missing lengths that depend on each other are
-  settled together. If no values satisfy all of their rooms and doorways, none of them is filled in,
-  and the disagreement is shown. East-west and north-south lengths are separate questions, so a gap
-  in one direction doesn't stop a length in the other from being filled in.
-- **Rooms behind one that doesn't close.** They're placed by the walk as it was measured, from its
-  start to each door, and never backward across the gap. A length that follows from a ring of rooms
-  is worked out the same way, so it's only as good as the room whose gap is being shown.
+- **Which lengths depend on sound routes that disagree.** A ring can go either way round a room. So
+  when its measurements don't line up, it leaves open all of that direction's missing lengths in each
+  finished room that it passes through, even one that the room alone would give. It doesn't if it
+  comes and goes through one straight wall, and the lengths are across that wall. Is that too cautious
+  for a ring that's a centimeter out?
 
 ## Rules that must always hold
 1. What I measured stays exactly as I typed it, until I change it myself.
 2. A length that I didn't measure never looks like one that I did.
-3. A missing length is filled in only when just one value fits.
+3. A missing length is filled in only when just one value fits, wherever I began a room's walk and
+   whichever way round I went.
 4. A room that doesn't close tells me how big its gap is, and in which direction.
 5. The room behind a door starts at that door, on the other side of the wall.
 6. A room's area is the area of its floor, and floor that two rooms both claim is pointed out.
 7. I never lose my work, and a file that the program can't read is never overwritten.
+8. A length that follows from rooms that close and doorways that agree is filled in, unless they give
+   it two values.
 
 ## Other rules
+- Every corner is a right angle. A bay or a cut corner has to be walked as steps.
+- East-west and north-south are separate questions. In each, only *sound* routes give lengths and
+  thicknesses. A route isn't sound if it goes in at one door and out at another of a finished room
+  that doesn't close that way, however small the gap, or through a doorway that has two widths that
+  way. Such a route neither fills in a length nor blocks one.
+- Where sound routes disagree, the lengths that depend on them stay `?`, and the door is reported.
+- Rooms behind a gap are drawn and placed by the walk as it was measured, from its start to each door.
 - A length is more than zero and at most 1,000,000 millimeters or sixteenths of an inch. One that's
   finer than those is refused, and never rounded. A wall's thickness may be zero.
 - A plan's units can't change once anything has been entered.
 - Lengths are along the inside faces of the walls, and areas leave out walls and doorways.
 - A door only has to be measured from one side. If both sides are, both numbers are kept, and a
-  difference is pointed out.
+  difference is pointed out. If neither is, a width that follows on one side is shown on both.
 - Nothing follows from a room's closing until it's closed, by `c` or by coming back exactly.
 - A room has an area once its corners are certain, even if its doors' and windows' places aren't.
 - A room whose gap is at most 10 cm each way still has an area, marked "about". The gap is taken up

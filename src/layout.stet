@@ -1,8 +1,11 @@
 // Works out from a survey where everything is, which missing lengths follow, and what doesn't meet.
+// Lengths come only from routes. The rooms are then placed by the walks as they were measured.
+import ./axis { Blank }
 import ./cluster { Mark, Meeting, Solution, Unknown }
 import ./floor
 import ./geometry { Point, Rect }
 import ./heading { Heading }
+import ./routes { Routes }
 import ./solver
 import ./survey { Doorway, Part, Room, Spot, Survey }
 import ./units { Units }
@@ -67,11 +70,13 @@ pub fn Layout.of(paced: Survey) -> Layout {
 data Place { x: Mark, y: Mark }
 
 // A doorway's far side, as it's reached through the wall. `first` and `second` are the ends of the
-// door there, in the order that its room walks them, and `before` is across the wall from `first`.
-data Crossing { before: Place, first: Place, second: Place }
+// door there, in the order that its room walks them.
+data Crossing { first: Place, second: Place }
 
-// A survey, restated as a question for the solver.
+// A survey's walks, restated as a question for the solver.
 type Tracer {
+  east_west: Routes,
+  north_south: Routes,
   unknowns: List<Unknown> = [],
   meetings: List<Meeting> = [],
   walks: List<List<Place>> = [],
@@ -79,6 +84,8 @@ type Tracer {
   // Where each finished room's pair of meetings begins, and each doorway's two pairs.
   closings: Map<Size, Size> = Map(),
   linings: List<Size> = [],
+  // The finished rooms that have a corner whose place in the room doesn't follow.
+  shapeless: Set<Size> = Set(),
 }
 
 table usual_cm(part: Part) -> Int {
@@ -90,7 +97,11 @@ table usual_cm(part: Part) -> Int {
 const usual_depth_cm = 10
 
 fn Tracer.of(paced: Survey) -> Tracer {
-  var tracer = Tracer {}
+  var tracer = Tracer {
+    east_west: Routes.of(paced, is_east_west: true),
+    north_south: Routes.of(paced, is_east_west: false),
+  }
+
   for room in 0..paced.rooms.size { tracer.walk(paced, room) }
 
   // Rooms go first, so that a room's gap never depends on a mistake in another room.
@@ -98,6 +109,7 @@ fn Tracer.of(paced: Survey) -> Tracer {
     walk = tracer.walks[index]
     if room.is_finished {
       tracer.closings[index] = tracer.meet(walk[0], walk[room.legs.size])
+      tracer.fix_corners(index, room.corners())
     }
   }
 
@@ -115,6 +127,31 @@ fn Tracer.of(paced: Survey) -> Tracer {
   tracer
 }
 
+fn Tracer.length(self, paced: Survey, spot: Spot) -> Length {
+  if paced.measurement(spot) is some(typed) { return :measured(typed) }
+
+  // A door's width may follow on just one side, if the room on the other doesn't close.
+  own = @inferred(:leg(spot))
+  if own is :missing and paced.behind(spot) is some(other) { @inferred(:leg(other)) } else { own }
+}
+
+fn Tracer.depth(self, paced: Survey, doorway: Size) -> Length {
+  if paced.doorways[doorway].depth is some(typed) { return :measured(typed) }
+  @inferred(:depth(doorway))
+}
+
+fn Tracer.inferred(self, blank: Blank) -> Length {
+  :inferred(@east_west.lengths.get(blank) else @north_south.lengths.get(blank) else return :missing)
+}
+
+fn Length.ticks(self, paced: Survey) -> Int? {
+  match self {
+    :measured(typed) => paced.ticks(typed)
+    :inferred(ticks) => ticks
+    :missing => none
+  }
+}
+
 fn Tracer.walk(edit self, paced: Survey, room: Size) {
   origin = Mark { anchor: 0, offset: 0 }
   var place = Place { x: origin, y: origin }
@@ -125,7 +162,7 @@ fn Tracer.walk(edit self, paced: Survey, room: Size) {
 
   var places: List<Place> = [place]
   for index, leg in paced.rooms[room].legs {
-    ticks = paced.measurement(Spot { room, leg: index }).map(typed => paced.ticks(typed))
+    ticks = @length(paced, Spot { room, leg: index }).ticks(paced)
     place =
       @step(place, leg.heading, ticks, least: 1, usual: paced.units.about_cm(usual_cm(leg.part)))
     places.push(place)
@@ -141,7 +178,7 @@ fn Tracer.cross(edit self, paced: Survey, index: Size) -> Crossing {
   is_same_way = paced.leg(doorway.from).heading == paced.leg(doorway.to).heading
   (before, beside) = if is_same_way { (start, end) } else { (end, start) }
 
-  depth = doorway.depth.map(typed => paced.ticks(typed))
+  depth = @depth(paced, index).ticks(paced)
   first =
     @step(before, doorway.toward, depth, least: 0, usual: paced.units.about_cm(usual_depth_cm))
   second = if doorway.toward.is_horizontal() {
@@ -150,7 +187,7 @@ fn Tracer.cross(edit self, paced: Survey, index: Size) -> Crossing {
     Place { ..beside, y: first.y }
   }
 
-  crossing = Crossing { before, first, second }
+  crossing = Crossing { first, second }
   @crossings[index] = crossing
   crossing
 }
@@ -175,6 +212,25 @@ fn Tracer.step(
   if heading.is_horizontal() { Place { ..from, x: mark } } else { Place { ..from, y: mark } }
 }
 
+// Holds a room's corners where they follow to be, even if the lengths between them don't follow.
+fn Tracer.fix_corners(edit self, room: Size, corners: [Size]) {
+  first = @walks[room][corners[0]]
+  for corner in corners {
+    place = @walks[room][corner]
+    @fix(room, first.x, place.x, @east_west.distance(room, corners[0], corner))
+    @fix(room, first.y, place.y, @north_south.distance(room, corners[0], corner))
+  }
+}
+
+fn Tracer.fix(edit self, room: Size, from: Mark, to: Mark, distance: Int?) {
+  if from.anchor == to.anchor { return }
+  if distance is some(ticks) {
+    @meetings.push(Meeting { start: Mark { ..from, offset: from.offset + ticks }, end: to })
+  } else {
+    @shapeless.add(room)
+  }
+}
+
 // Adds a meeting for x and one for y, and returns the first one's index.
 fn Tracer.meet(edit self, start: Place, end: Place) -> Size {
   index = @meetings.size
@@ -194,35 +250,21 @@ fn Tracer.gap(self, solution: Solution, pair: Size) -> Gap? {
   Gap { east, south, is_exact }
 }
 
-fn length_between(
-  solution: Solution,
-  from: Place,
-  to: Place,
-  heading: Heading,
-  typed: Text?,
-) -> Length {
-  if typed is some(text) { return :measured(text) }
-  distance = if heading.is_horizontal() {
-    solution.distance(from.x, to.x)
-  } else {
-    solution.distance(from.y, to.y)
-  }
-
-  if distance is some(ticks) { :inferred(ticks * (heading.dx + heading.dy)) } else { :missing }
-}
-
 fn lay_out_room(paced: Survey, tracer: Tracer, solution: Solution, index: Size) -> RoomLayout {
   (room, walk) = (paced.rooms[index], tracer.walks[index])
   points = walk.map(place => Point { x: solution.sketch(place.x), y: solution.sketch(place.y) })
-  lengths = List.filled_by(room.legs.size, leg => {
-    typed = paced.measurement(Spot { room: index, leg })
-    length_between(solution, walk[leg], walk[leg + 1], room.legs[leg].heading, typed)
-  })
-
+  lengths = List.filled_by(room.legs.size, leg => tracer.length(paced, Spot { room: index, leg }))
   gap = if tracer.closings.get(index) is some(pair) { tracer.gap(solution, pair) } else { none }
   pins =
     walk.map(place => (solution.pins[place.x.anchor].anchor, solution.pins[place.y.anchor].anchor))
-  shape = find_shape(room, points, pins, gap, paced.units.about_cm(small_gap_cm))
+  shape = find_shape(
+    room,
+    points,
+    pins,
+    not tracer.shapeless.has(index),
+    gap,
+    paced.units.about_cm(small_gap_cm),
+  )
   RoomLayout { points, lengths, gap, shape }
 }
 
@@ -231,6 +273,7 @@ fn find_shape(
   room: Room,
   points: [Point],
   pins: [(Size, Size)],
+  has_corners: Bool,
   gap: Gap?,
   small_gap: Int,
 ) -> Shape {
@@ -240,12 +283,11 @@ fn find_shape(
     return :open
   }
 
+  if not has_corners { return :needs_lengths }
   corners = room.corners()
-  anchors = pins[corners[0]]
-  if corners.any(corner => pins[corner] != anchors) { return :needs_lengths }
   closed = pull_closed(points)
   rects = floor.inside(corners.map(corner => closed[corner])) else return :crossed
-  :known(Floor { rects, is_rough: gap is not none, anchors })
+  :known(Floor { rects, is_rough: gap is not none, anchors: pins[corners[0]] })
 }
 
 // Takes up a walk's gap in its last east-west leg and its last north-south one.
@@ -271,10 +313,9 @@ fn lay_out_doorway(
   solution: Solution,
   index: Size,
 ) -> DoorwayLayout {
-  (doorway, crossing, pair) =
-    (paced.doorways[index], tracer.crossings[index], tracer.linings[index])
+  pair = tracer.linings[index]
   DoorwayLayout {
-    depth: length_between(solution, crossing.before, crossing.first, doorway.toward, doorway.depth),
+    depth: tracer.depth(paced, index),
     gap: tracer.gap(solution, pair) else tracer.gap(solution, pair + 2),
   }
 }

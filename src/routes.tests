@@ -88,3 +88,64 @@ test "nothing is filled in through a doorway with two widths, whichever way the 
   paced.set_length(at(2, 0), "0.9")
   expect worked_out(paced, 2) == "? ? lengths missing"
 }
+
+test "a gap north-south leaves just the north-south lengths open" {
+  paced = ring("e1 ed0.8 e2 ed0.8 e1 s1.5 w5.6 n1.6 .", "w? n? nd0.8 n? e? s3 w1 .")
+  expect worked_out(paced, 2) == "(1.00) ? ? (2.80) 8.40 m²"
+}
+
+test "a ring that avoids the room that doesn't close still gives lengths and areas" {
+  // C is north of A and B, and its doors say how far apart theirs are.
+  var paced = one_room(hall("2.5"))
+  enter(edit paced, at(0, 1), "0.1", "w1 n3 e1 ed0.8 e0.9 s1 sd0.8 s1.2 w0.9 .")
+  enter(edit paced, at(0, 3), "0.1", "w? n1.2 nd0.8 n1 e? ew? e? ed0.8 e1 s3 w1 .")
+  enter(edit paced, at(1, 4), "0.1", "w1 n2 e5.6 s2 w1 wd0.8 w2 .")
+  join(edit paced, at(2, 3), at(1, 7), "0.1")
+  join(edit paced, at(3, 6), at(2, 8), "0.1")
+  expect worked_out(paced, 2) == "(1.00) ? ? ? 8.40 m²"
+}
+
+test "a door's width counts on both sides, even if one of its rooms doesn't close" {
+  var paced = one_room("e1 ed0.8 e1 s3 w1.5 n3 .")
+  enter(edit paced, at(0, 1), "0.1", "w1 n2 e? s2 w1 .")
+  expect worked_out(paced, 1) == "(2.80) 5.60 m²"
+
+  paced.set_length(at(0, 1), none)
+  paced.set_length(at(1, 3), "2.9")
+  expect worked_out(paced, 0) == "(0.90) doesn't close" and worked_out(paced, 1) == "(0.90) 5.80 m²"
+}
+
+test "a wall that would need a thickness below zero leaves the ring's lengths open" {
+  paced = each(
+    ring(hall("2"), "w? n1.2 nd0.8 n1 e3 s3 w1 .", depth: none),
+    reversed_ring(hall("2"), "e1 n3 w3 s1 sd0.8 s1.2 e? .", depth: none),
+  )
+  expect worked_out(paced, 2).starts_with("? ") and thickness(paced) == "?"
+}
+
+test "a ring that leaves a room by the wall that it came in by says nothing about its depth" {
+  misaligned = "w1 n1.19 nd0.8 n1.01 e2.8 s3 w1 ."
+  paced = each(
+    ring("e1 ed0.8 e2 ed0.8 e1 s1.5 w5.6 n? .", misaligned),
+    ring("ed0.8 e1 s1.5 w5.6 n? e1 ed0.8 e2 .", misaligned, doors: (6, 0)),
+  )
+  expect worked_out(paced, 0) == "(1.50) 8.40 m²"
+}
+
+// Adds rooms like A and B at the hall's third and fourth doors, and joins those.
+fn with_second_ring(take paced: Survey) -> Survey {
+  enter(edit paced, at(0, 5), "0.1", room_a)
+  enter(edit paced, at(0, 7), "0.1", room_b)
+  join(edit paced, at(4, 3), at(3, 5), "0.1")
+  paced
+}
+
+fn long_hall(between: Str, south_wall: Str) -> Text {
+  "e1 ed0.8 e{between} ed0.8 e2.1 ed0.8 e2 ed0.8 e1 s1.5 w{south_wall} n1.5 ."
+}
+
+test "a ring that doesn't line up doesn't block another ring off the same hall" {
+  hall_legs = long_hall("2", each("11.3", "?"))
+  paced = with_second_ring(ring(hall_legs, "w1 n1.2 nd0.8 n1 e2.8 s3 w1 .", depth: "0.11"))
+  expect worked_out(paced, 4) == "(1.00) (2.80) 8.40 m²"
+}

@@ -1,0 +1,185 @@
+// Decides which missing lengths follow, in one direction. Only *sound* routes count, which go
+// through rooms that close and doorways that have one width. Where those disagree, the lengths that
+// depend on them are left open.
+import ./axis { Axis, Blank, Span, Tie }
+import ./cluster { Mark, Meeting, Solution, Unknown }
+import ./network { Network }
+import ./solver
+import ./survey { Survey }
+
+pub type Routes {
+  axis: Axis,
+  doubts: Doubts,
+  settled: Settled,
+  pub readonly lengths: Map<Blank, Int> = Map(),
+}
+
+pub fn Routes.of(paced: Survey, is_east_west: Bool) -> Routes {
+  along = Axis.of(paced, is_east_west)
+  var doubts = Doubts {}
+  for ring in Bodies.of(along, doubts).misfits() { doubts.add(along, ring) }
+
+  // Each round leaves out what conflicted in the one before, so the second finds nothing more.
+  var settled = Settled.of(along, doubts)
+  while not settled.conflicts.is_empty() {
+    for conflict in settled.conflicts { doubts.add(along, conflict) }
+    settled = Settled.of(along, doubts)
+  }
+
+  var lengths = Map<Blank, Int>()
+  for span in doubts.trusted_spans(along).map(index => along.spans[index]) {
+    if settled.distance(span.low, span.high) is some(ticks) { lengths[span.blank] = ticks }
+  }
+
+  Routes { axis: along, doubts, settled, lengths }
+}
+
+// Returns how far one point of a finished room's walk is beyond another, if that follows.
+pub fn Routes.distance(self, room: Size, from: Size, to: Size) -> Int? {
+  if @axis.open_rooms.has(room) or @doubts.groups.has(@axis.room_groups[room]) { return none }
+  @settled.distance(@axis.walks[room][from], @axis.walks[room][to])
+}
+
+// Sound ties and missing lengths that can't all be right.
+data Conflict { ties: List<Tie>, spans: List<Size> = [] }
+
+// The doorways that sound routes disagree about, and the groups of lengths that are left open.
+type Doubts { doorways: Set<Size> = Set(), groups: Set<Size> = Set() }
+
+fn Doubts.add(edit self, along: Axis, conflict: Conflict) {
+  for index in conflict.spans { @groups.add(along.span_groups[index]) }
+
+  // Measured ties contradict each other only in a ring that has no missing length to take the
+  // blame.
+  if conflict.spans.is_empty() { @doorways.extend(conflict.ties.map(tie => tie.doorway)) }
+
+  // A ring can go either way round a room, so it has a say in all of that room's lengths, unless it
+  // leaves by the line that it came in by.
+  var entries = Map<Size, Size>()
+  for line in conflict.ties.flat_map(tie => [tie.from, tie.to]) + ends_of(along, conflict.spans) {
+    room = along.lines[line].room
+    if entries.get_or_insert(room, line) != line { @groups.add(along.room_groups[room]) }
+  }
+
+  // No route may go by the width of a door that's been left open.
+  for index, span in along.spans {
+    if span.doorway is some(doorway) and @groups.has(along.span_groups[index]) {
+      @doorways.add(doorway)
+    }
+  }
+}
+
+fn ends_of(along: Axis, spans: [Size]) -> List<Size> {
+  spans.flat_map(index => [along.spans[index].low, along.spans[index].high])
+}
+
+fn Doubts.trusted_spans(self, along: Axis) -> List<Size> {
+  List.filled_by(along.spans.size, index => Size(index)).filter(index => {
+    not @groups.has(along.span_groups[index])
+      and not ends_of(along, [index]).any(line => along.is_in_open_room(line))
+  })
+}
+
+// A *body* is some stretches that are tied together, so that they can only move as one.
+type Bodies {
+  ties: List<Tie>,
+  links: Network,
+  // Where each line is, from the first stretch of its body.
+  marks: List<Mark>,
+}
+
+fn Bodies.of(along: Axis, doubts: Doubts) -> Bodies {
+  ties = along.ties.filter(tie => along.is_sound(tie) and not doubts.doorways.has(tie.doorway))
+  marks = along.lines.map(line => line.mark)
+  links = link_anchors(marks, ties.map(tie => (tie.from, tie.to)))
+  var origins = List.filled_by(marks.size, anchor => Mark { anchor, offset: 0 })
+  for branch in links.branches {
+    tie = ties[branch.link]
+    shift = marks[tie.from].offset + tie.distance - marks[tie.to].offset
+    offset = if branch.child == marks[tie.to].anchor { shift } else { -shift }
+    origins[branch.child] = rebase(Mark { anchor: branch.parent, offset }, origins)
+  }
+
+  Bodies { ties, links, marks: marks.map(mark => rebase(mark, origins)) }
+}
+
+// Links the anchors that these pairs of lines are marked from.
+fn link_anchors(marks: [Mark], pairs: [(Size, Size)]) -> Network {
+  Network.of(marks.size, pairs.map(((one, other)) => (marks[one].anchor, marks[other].anchor)))
+}
+
+fn rebase(mark: Mark, origins: [Mark]) -> Mark {
+  Mark { ..origins[mark.anchor], offset: origins[mark.anchor].offset + mark.offset }
+}
+
+// Returns the measured rings that don't line up, each with all of the rings that share a tie.
+fn Bodies.misfits(self) -> List<Conflict> {
+  missed = @links.closers.filter(index => {
+    tie = @ties[index]
+    @marks[tie.from].offset + tie.distance != @marks[tie.to].offset
+  })
+
+  missed.map(index => Conflict { ties: @links.rings_with([index]).map(link => @ties[link]) })
+}
+
+// Returns the ties on the routes between any of these lines that are in the same body.
+fn Bodies.ties_among(self, along: Axis, lines: [Size]) -> List<Tie> {
+  var firsts = Map<Size, Size>(), found = Set<Size>()
+  for line in lines {
+    stretch = along.lines[line].mark.anchor
+    found.extend(@links.between(firsts.get_or_insert(@marks[line].anchor, stretch), stretch))
+  }
+
+  found.map(link => @ties[link])
+}
+
+// What the solver makes of the bodies and the missing lengths between them.
+type Settled {
+  // Where each line is, from the solver's anchors. Lines that nothing links have no real distance.
+  marks: List<Mark>,
+  solution: Solution,
+  conflicts: List<Conflict>,
+}
+
+fn Settled.of(along: Axis, doubts: Doubts) -> Settled {
+  (bodies, trusted) = (Bodies.of(along, doubts), doubts.trusted_spans(along))
+  (marks, spans) = (bodies.marks, trusted.map(index => along.spans[index]))
+  links = link_anchors(marks, spans.map(span => (span.low, span.high)))
+
+  var origins = List.filled(marks.size, Mark { anchor: 0, offset: 0 })
+  var unknowns = List<Unknown>(), meetings = List<Meeting>()
+  for branch in links.branches {
+    span = spans[branch.link]
+    is_rising = marks[span.low].anchor == branch.parent
+    (near, far) = if is_rising { (span.low, span.high) } else { (span.high, span.low) }
+    unknowns.push(unknown_for(span, rebase(marks[near], origins), is_rising))
+    origins[branch.child] = Mark { anchor: unknowns.size, offset: -marks[far].offset }
+  }
+
+  placed = marks.map(mark => rebase(mark, origins))
+  for span in links.closers.map(link => spans[link]) {
+    unknowns.push(unknown_for(span, placed[span.low], is_rising: true))
+    meetings.push(Meeting {
+      start: Mark { anchor: unknowns.size, offset: 0 },
+      end: placed[span.high],
+    })
+  }
+
+  solution = solver.solve(unknowns, meetings)
+  var conflicts = List<Conflict>()
+  for index, miss in solution.misses {
+    if miss == 0 { continue }
+    ring = links.rings_with([links.closers[index]]).map(link => trusted[link])
+    conflicts.push(Conflict { ties: bodies.ties_among(along, ends_of(along, ring)), spans: ring })
+  }
+
+  Settled { marks: placed, solution, conflicts }
+}
+
+fn unknown_for(span: Span, from: Mark, is_rising: Bool) -> Unknown {
+  Unknown { from, is_rising, least: span.least, usual: span.least }
+}
+
+fn Settled.distance(self, from: Size, to: Size) -> Int? {
+  @solution.distance(@marks[from], @marks[to])
+}
