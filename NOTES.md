@@ -25,7 +25,11 @@
   thicknesses. A route isn't sound if it goes in at one door and out at another of a finished room
   that doesn't close that way, however small the gap, or through a doorway that has two widths that
   way. Such a route neither fills in a length nor blocks one.
-- Where sound routes disagree, the lengths that depend on them stay `?`, and the door is reported.
+- If a length stays `?` only because its routes aren't sound, the line for each gap and doorway on
+  those routes ends "Some lengths can't be worked out until this is corrected." A gap doesn't say so
+  for its own room's walls.
+- Where sound routes disagree, the lengths that depend on them stay `?`. A door that doesn't line up
+  is always reported, but only says that lengths aren't filled in if its ring left some open.
 - Rooms behind a gap are drawn and placed by the walk as it was measured, from its start to each door.
 - A length is more than zero and at most 1,000,000 millimeters or sixteenths of an inch. One that's
   finer than those is refused, and never rounded. A wall's thickness may be zero.

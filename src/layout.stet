@@ -5,7 +5,7 @@ import ./cluster { Mark, Meeting, Solution, Unknown }
 import ./floor
 import ./geometry { Point, Rect }
 import ./heading { Heading }
-import ./routes { Routes }
+import ./routes { Obstacle, Routes }
 import ./solver
 import ./survey { Doorway, Part, Room, Spot, Survey }
 import ./units { Units }
@@ -46,11 +46,20 @@ pub data RoomLayout {
   lengths: List<Length>,
   // How far past its start a finished walk ends, if it doesn't close.
   gap: Gap?,
+  // Some length is missing only for want of a route through this room, because of its gap.
+  holds_up_lengths: Bool,
   shape: Shape,
 }
 
-// `gap` is how far the second door is from being opposite the first.
-pub data DoorwayLayout { depth: Length, gap: Gap? }
+pub data DoorwayLayout {
+  depth: Length,
+  // How far the second door is from being opposite the first.
+  gap: Gap?,
+  // Some length is missing only for want of a route through here, because of its two widths.
+  holds_up_lengths: Bool = false,
+  // Some length is missing because sound routes disagree here, in the direction of the gap.
+  is_disputed: Bool = false,
+}
 
 pub data Layout { rooms: List<RoomLayout>, doorways: List<DoorwayLayout> }
 
@@ -142,6 +151,10 @@ fn Tracer.depth(self, paced: Survey, doorway: Size) -> Length {
 
 fn Tracer.inferred(self, blank: Blank) -> Length {
   :inferred(@east_west.lengths.get(blank) else @north_south.lengths.get(blank) else return :missing)
+}
+
+fn Tracer.has(self, obstacle: Obstacle) -> Bool {
+  @east_west.obstacles.has(obstacle) or @north_south.obstacles.has(obstacle)
 }
 
 fn Length.ticks(self, paced: Survey) -> Int? {
@@ -265,7 +278,7 @@ fn lay_out_room(paced: Survey, tracer: Tracer, solution: Solution, index: Size) 
     gap,
     paced.units.about_cm(small_gap_cm),
   )
-  RoomLayout { points, lengths, gap, shape }
+  RoomLayout { points, lengths, gap, holds_up_lengths: tracer.has(:gap(index)), shape }
 }
 
 // Only the corners have to be certain, so a room can have an area before its windows have places.
@@ -314,8 +327,14 @@ fn lay_out_doorway(
   index: Size,
 ) -> DoorwayLayout {
   pair = tracer.linings[index]
+  gap = tracer.gap(solution, pair) else tracer.gap(solution, pair + 2)
+  is_disputed = gap is some(miss)
+    and ((miss.east != 0 and tracer.east_west.obstacles.has(:disagreement(index)))
+      or (miss.south != 0 and tracer.north_south.obstacles.has(:disagreement(index))))
   DoorwayLayout {
     depth: tracer.depth(paced, index),
-    gap: tracer.gap(solution, pair) else tracer.gap(solution, pair + 2),
+    gap,
+    holds_up_lengths: tracer.has(:two_widths(index)),
+    is_disputed,
   }
 }

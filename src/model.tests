@@ -3,6 +3,7 @@ import random
 import ./geometry { total_area }
 import ./homes { Home, Walked, clockwise, legs_per_room }
 import ./layout { Layout, Length }
+import ./plan { Plan }
 import ./survey { Spot }
 
 // `to` is at most this far east, or south, of `from`. Each is the start of one of the home's legs.
@@ -186,4 +187,23 @@ test "the same numbers give the same lengths, however the home is walked" (seed:
   for _ in 0..3 {
     for index, length in all_lengths(home, home.walk(edit rng)) { expect length == first[index] }
   }
+}
+
+test "a gap holds up lengths just if correcting it fills some in" (seed: u32) {
+  set_time_limit(120s)
+  var rng = random.new(seed)
+  right = Home.draw(edit rng)
+  var wrong = copy right
+  wrong.mistype(edit rng)
+  walked = wrong.walk(edit rng)
+  shown = Plan.of(walked.paced)
+
+  // A room's own missing lengths aren't held up by a route through it.
+  gaps = shown.layout.rooms.filter_map(room => room.gap)
+  if gaps.is_empty() or gaps.any(gap => not gap.is_exact) { return }
+
+  (before, corrected) = (all_lengths(wrong, walked), all_lengths(right, right.walk(edit rng)))
+  gains = before.count(length => length is :missing) > corrected.count(length => length is :missing)
+  expect shown.findings().any(finding => finding.text.ends_with("until this is corrected."))
+    == gains
 }

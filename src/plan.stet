@@ -115,11 +115,14 @@ pub fn Plan.findings(self) -> List<Finding> {
   findings
 }
 
+const held_up = " Some lengths can't be worked out until this is corrected."
+
 fn Plan.room_finding(self, index: Size) -> Text? {
   room = @layout.rooms[index]
   if room.gap is some(gap) {
     caveat = if gap.is_exact { "" } else { ", whatever its missing lengths are" }
-    return "{@name(index)} doesn't close: it ends {describe_gap(gap, @paced.units)} of its start{caveat}."
+    text = "{@name(index)} doesn't close: it ends {describe_gap(gap, @paced.units)} of its start{caveat}."
+    return if room.holds_up_lengths { text + held_up } else { text }
   }
 
   if room.shape is :crossed { return "The walls of {@name(index)} cross or double back." }
@@ -127,7 +130,8 @@ fn Plan.room_finding(self, index: Size) -> Text? {
 }
 
 fn Plan.doorway_finding(self, index: Size) -> Text? {
-  gap = try @layout.doorways[index].gap
+  laid_out = @layout.doorways[index]
+  gap = try laid_out.gap
   doorway = @paced.doorways[index]
   (near, far) = (@name(doorway.from.room), @name(doorway.to.room))
   var text = "The door from {near} to {far} doesn't line up: in {far} it's {describe_gap(gap, @paced.units)} of where it should be."
@@ -137,12 +141,13 @@ fn Plan.doorway_finding(self, index: Size) -> Text? {
     text.add(" It's {one} wide in {near}, but {other} in {far}.")
   }
 
-  if not gap.is_exact {
+  if laid_out.is_disputed {
     text.add(
       " No missing lengths can make up for that, so those that depend on it aren't filled in."
     )
   }
 
+  if laid_out.holds_up_lengths { text.add(held_up) }
   text
 }
 

@@ -12,7 +12,11 @@ pub type Routes {
   doubts: Doubts,
   settled: Settled,
   pub readonly lengths: Map<Blank, Int> = Map(),
+  // What keeps lengths from being filled in.
+  pub readonly obstacles: Set<Obstacle>,
 }
+
+pub type Obstacle = gap(room: Size) | two_widths(doorway: Size) | disagreement(doorway: Size)
 
 pub fn Routes.of(paced: Survey, is_east_west: Bool) -> Routes {
   along = Axis.of(paced, is_east_west)
@@ -31,7 +35,37 @@ pub fn Routes.of(paced: Survey, is_east_west: Bool) -> Routes {
     if settled.distance(span.low, span.high) is some(ticks) { lengths[span.blank] = ticks }
   }
 
-  Routes { axis: along, doubts, settled, lengths }
+  obstacles = find_obstacles(along, doubts, lengths)
+  Routes { axis: along, doubts, settled, lengths, obstacles }
+}
+
+// A length is held up by the ties that were left out, if they'd give a route between its ends.
+fn find_obstacles(along: Axis, doubts: Doubts, lengths: Map<Blank, Int>) -> Set<Obstacle> {
+  var obstacles = Set.of(doubts.costly.map(doorway => Obstacle.disagreement(doorway)))
+  disputed = along.ties.filter(tie => along.is_sound(tie) and doubts.doorways.has(tie.doorway))
+  unsound = along.ties.filter(tie => not along.is_sound(tie))
+  if disputed.is_empty() and unsound.is_empty() { return obstacles }
+
+  marks = Bodies.of(along, doubts).marks
+  by_disputed = link_anchors(marks, disputed.map(tie => (tie.from, tie.to)))
+  by_unsound = link_anchors(marks, unsound.map(tie => (tie.from, tie.to)))
+  for index, span in along.spans {
+    if lengths.has(span.blank) or doubts.groups.has(along.span_groups[index]) { continue }
+    (low, high) = (marks[span.low].anchor, marks[span.high].anchor)
+    disputes = by_disputed.between(low, high)
+    for link in disputes { obstacles.add(:disagreement(disputed[link].doorway)) }
+
+    // Correcting a gap wouldn't settle a length that sound routes disagree about.
+    if not disputes.is_empty() { continue }
+    for tie in by_unsound.between(low, high).map(link => unsound[link]) {
+      if along.uneven_doorways.has(tie.doorway) { obstacles.add(:two_widths(tie.doorway)) }
+      for line in [tie.from, tie.to] {
+        if along.is_in_open_room(line) { obstacles.add(:gap(along.lines[line].room)) }
+      }
+    }
+  }
+
+  obstacles
 }
 
 // Returns how far one point of a finished room's walk is beyond another, if that follows.
@@ -43,23 +77,35 @@ pub fn Routes.distance(self, room: Size, from: Size, to: Size) -> Int? {
 // Sound ties and missing lengths that can't all be right.
 data Conflict { ties: List<Tie>, spans: List<Size> = [] }
 
-// The doorways that sound routes disagree about, and the groups of lengths that are left open.
-type Doubts { doorways: Set<Size> = Set(), groups: Set<Size> = Set() }
+// What's left out because sound routes disagree.
+type Doubts {
+  // No route goes through these.
+  doorways: Set<Size> = Set(),
+  // None of these groups' lengths is filled in.
+  groups: Set<Size> = Set(),
+  // The doorways of the conflicts that those lengths were left open for.
+  costly: Set<Size> = Set(),
+}
 
 fn Doubts.add(edit self, along: Axis, conflict: Conflict) {
-  for index in conflict.spans { @groups.add(along.span_groups[index]) }
+  var groups = Set.of(conflict.spans.map(index => along.span_groups[index]))
+  doorways = conflict.ties.map(tie => tie.doorway)
 
-  // Measured ties contradict each other only in a ring that has no missing length to take the
-  // blame.
-  if conflict.spans.is_empty() { @doorways.extend(conflict.ties.map(tie => tie.doorway)) }
+  // If a conflict has missing lengths, its ties agree with each other, and other routes may use
+  // them.
+  if conflict.spans.is_empty() { @doorways.extend(doorways) }
 
   // A ring can go either way round a room, so it has a say in all of that room's lengths, unless it
   // leaves by the line that it came in by.
   var entries = Map<Size, Size>()
   for line in conflict.ties.flat_map(tie => [tie.from, tie.to]) + ends_of(along, conflict.spans) {
     room = along.lines[line].room
-    if entries.get_or_insert(room, line) != line { @groups.add(along.room_groups[room]) }
+    if entries.get_or_insert(room, line) != line { groups.add(along.room_groups[room]) }
   }
+
+  if not along.span_groups.any(group => groups.has(group)) { return }
+  @groups.add_all(groups)
+  @costly.extend(doorways + conflict.spans.filter_map(index => along.spans[index].doorway))
 
   // No route may go by the width of a door that's been left open.
   for index, span in along.spans {

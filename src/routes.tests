@@ -1,6 +1,7 @@
 import ./plan { Plan }
 import ./report
 import ./survey { Survey }
+import ./typing { after, press }
 import ./walks { at, enter, join, one_room }
 
 // A hall with two doors in its north wall, which closes if they're 2 apart.
@@ -47,11 +48,26 @@ fn thickness(paced: Survey, doorway: Size = 2) -> Text {
   Plan.of(paced).layout.doorways[doorway].depth.label(:m)
 }
 
+// Returns the lines about gaps and doors.
+fn faults(paced: Survey) -> List<Text> {
+  texts = Plan.of(paced).findings().map(finding => finding.text)
+  texts.filter(text => text.contains("doesn't close") or text.contains("doesn't line up"))
+}
+
+const until_corrected = "Some lengths can't be worked out until this is corrected."
+
+const not_filled_in =
+  "No missing lengths can make up for that, so those that depend on it aren't filled in."
+
+const hall_gap = "Hall doesn't close: it ends 0.50 m east of its start."
+const b_to_a = "The door from B to A doesn't line up: in A it's"
+
 test "nothing is filled in across a room that doesn't close, wherever its walk began" {
   from_b = "ed0.8 e1 s1.5 w5.6 n1.5 e1 ed0.8 e2.5 ."
   paced = each(ring(hall("2.5"), room_b), ring(from_b, room_b, doors: (6, 0)))
   expect worked_out(paced, 2) == "? ? lengths missing"
   expect Plan.of(paced).total() == ("8.10 m²", 2)
+  expect faults(paced) == ["{hall_gap} {until_corrected}"]
 }
 
 test "once the room closes, the lengths are filled in" {
@@ -64,15 +80,20 @@ test "a gap of a centimeter leaves a wall's thickness open" {
   paced = ring(hall("2.01"), "w1 n1.2 nd0.8 n1 e2.8 s3 w1 .", depth: none)
   expect thickness(paced) == "?"
   expect worked_out(paced, 0) == "about 8.42 m²" and worked_out(paced, 2) == "8.40 m²"
+  expect faults(paced)
+    == ["Hall doesn't close: it ends 0.01 m east of its start. {until_corrected}"]
 }
 
 test "an east-west gap doesn't stop north-south lengths" {
   paced = ring(hall("2.5"), "w1 n? nd0.8 n? e2.8 s3 w1 .", depth: none)
   expect worked_out(paced, 2) == "(1.20) (1.00) 8.40 m²" and thickness(paced) == "?"
+  expect faults(paced) == ["{hall_gap} {until_corrected}"]
 }
 
 test "a room that doesn't close doesn't block a length that follows without it" {
-  expect worked_out(ring(hall("2.5"), "w? n1.2 nd0.8 n1 e2.8 s3 w1 ."), 2) == "(1.00) 8.40 m²"
+  paced = ring(hall("2.5"), "w? n1.2 nd0.8 n1 e2.8 s3 w1 .")
+  expect worked_out(paced, 2) == "(1.00) 8.40 m²"
+  expect faults(paced) == [hall_gap, "{b_to_a} 0.50 m west of where it should be."]
 }
 
 test "a length that a room and a ring disagree about stays open, whichever way it's walked" {
@@ -81,12 +102,18 @@ test "a length that a room and a ring disagree about stays open, whichever way i
     reversed_ring(hall("2"), "e1 n3 w2.8 s1.01 sd0.8 s? e1 ."),
   )
   expect worked_out(paced, 2) == "? lengths missing"
+
+  // Walked backward, B reaches its door by measured walls alone.
+  at_least = if paced.leg(at(2, 0)).heading is :west { "at least " } else { "" }
+  expect faults(paced) == ["{b_to_a} {at_least}0.01 m north of where it should be. {not_filled_in}"]
 }
 
 test "nothing is filled in through a doorway with two widths, whichever way the room is walked" {
   var paced = each(ring(hall("2"), room_b), reversed_ring(hall("2"), "e1 n3 w? s1 sd0.8 s1.2 e? ."))
   paced.set_length(at(2, 0), "0.9")
   expect worked_out(paced, 2) == "? ? lengths missing"
+  expect faults(paced).size == 1
+  expect faults(paced)[0].ends_with("be. It's 0.8 wide in Hall, but 0.9 in B. {until_corrected}")
 }
 
 test "a gap north-south leaves just the north-south lengths open" {
@@ -121,6 +148,7 @@ test "a wall that would need a thickness below zero leaves the ring's lengths op
     reversed_ring(hall("2"), "e1 n3 w3 s1 sd0.8 s1.2 e? .", depth: none),
   )
   expect worked_out(paced, 2).starts_with("? ") and thickness(paced) == "?"
+  expect faults(paced) == ["{b_to_a} at least 0.10 m east of where it should be. {not_filled_in}"]
 }
 
 test "a ring that leaves a room by the wall that it came in by says nothing about its depth" {
@@ -148,4 +176,37 @@ test "a ring that doesn't line up doesn't block another ring off the same hall" 
   hall_legs = long_hall("2", each("11.3", "?"))
   paced = with_second_ring(ring(hall_legs, "w1 n1.2 nd0.8 n1 e2.8 s3 w1 .", depth: "0.11"))
   expect worked_out(paced, 4) == "(1.00) (2.80) 8.40 m²"
+}
+
+test "a gap isn't blamed for lengths that wouldn't follow without it" {
+  expect faults(ring(hall("2.5"), "w? ww? n1.2 nd0.8 n1 e? ew? s3 w1 .")) == [hall_gap]
+}
+
+test "a gap and a doorway that are both on the only route are both blamed" {
+  var paced = ring(hall("2.5"), room_b)
+  paced.set_length(at(2, 0), "0.9")
+  expect faults(paced).size == 2 and faults(paced).all(text => text.ends_with(until_corrected))
+}
+
+test "a door that only misses by way of a gap doesn't say that it left lengths open" {
+  expect faults(ring(hall("1.5"), "w1 n1.2 nd0.8 n1 e2.8 s3 w1 .", depth: none)) == [
+    "Hall doesn't close: it ends 0.50 m west of its start. {until_corrected}",
+    "{b_to_a} at least 0.40 m east of where it should be.",
+  ]
+}
+
+test "correcting the hall fills in the lengths, and undo takes them away again" {
+  var state = after(
+    "nHall;1;d0.8;2.5;d0.8;1;↓1.5;←5.6;↑1.5;c"
+      + "gg0.1;1;↑3;→2.7;↓1;d0.8;1.2;←0.9;"
+      + "\tgg;?;↑1.2;d0.8;1;→?;↓3;←1;c  j;0.1;"
+  )
+  mistyped = copy state.plan.paced
+  expect worked_out(mistyped, 2) == "? ? lengths missing"
+
+  _ = press(edit state, "\tfffe2;")
+  expect worked_out(state.plan.paced, 2) == "(1.00) (2.80) 8.40 m²"
+  expect state.plan.findings().is_empty()
+  expect press(edit state, "u", (160, 24)).contains("{hall_gap} {until_corrected}")
+  expect state.plan.paced == mistyped
 }
