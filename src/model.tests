@@ -189,8 +189,7 @@ test "the same numbers give the same lengths, however the home is walked" (seed:
   }
 }
 
-test "a gap holds up lengths just if correcting it fills some in" (seed: u32) {
-  set_time_limit(120s)
+fn check_blame(seed: u32) {
   var rng = random.new(seed)
   right = Home.draw(edit rng)
   var wrong = copy right
@@ -204,6 +203,19 @@ test "a gap holds up lengths just if correcting it fills some in" (seed: u32) {
 
   (before, corrected) = (all_lengths(wrong, walked), all_lengths(right, right.walk(edit rng)))
   gains = before.count(length => length is :missing) > corrected.count(length => length is :missing)
-  expect shown.findings().any(finding => finding.text.ends_with("until this is corrected."))
-    == gains
+  texts = shown.findings().map(finding => finding.text)
+  blames_gap = texts.any(text => text.ends_with("until this is corrected."))
+  if [true, false].all(is_east_west => can_hold(wrong, Sound.of(wrong, is_east_west).limits)) {
+    expect blames_gap == gains
+  } else {
+    // A mistyped door counts on both sides, so it can also make sound routes disagree.
+    expect (blames_gap or texts.any(text => text.contains("aren't filled in"))) == gains
+  }
 }
+
+test "a gap holds up lengths just if correcting it fills some in" (seed: u32) {
+  set_time_limit(120s)
+  check_blame(seed)
+}
+
+test "a mistyped door can open one room and put a ring out as well" { check_blame(400_086_571) }
