@@ -66,18 +66,18 @@ fn Network.route(self, from: Size, to: Size) -> List<Size>? {
   links
 }
 
-// Returns these links, and every other that's on a ring with one of them.
-pub fn Network.rings_with(self, links: [Size]) -> List<Size> {
-  wanted = Set.of(links.map(link => @blocks[link]))
-  var found = List<Size>()
+// Returns the blocks that these links are in. A *block* is a link and all that share a ring with
+// it.
+pub fn Network.blocks_with(self, links: [Size]) -> List<List<Size>> {
+  var found = Map.of(links, link => (@blocks[link], List<Size>()))
   for link, block in @blocks {
-    if wanted.has(block) { found.push(link) }
+    if edit found.get(block) is some(members) { members.push(link) }
   }
 
-  found
+  found.values()
 }
 
 // Returns every link that's on some route from one place to the other.
 pub fn Network.between(self, from: Size, to: Size) -> List<Size> {
-  @rings_with(@route(from, to) else return [])
+  @blocks_with(@route(from, to) else return []).join([])
 }

@@ -1,7 +1,7 @@
 test "rings that only touch are separate" {
   network = Network.of(6, [(0, 1), (1, 2), (2, 0), (2, 3), (3, 2), (3, 4), (4, 4)])
-  expect network.rings_with([1]) == [0, 1, 2] and network.rings_with([6]) == [6]
-  expect network.between(2, 4) == [3, 4, 5]
+  expect network.blocks_with([1, 6, 2]) == [[0, 1, 2], [6]]
+  expect network.between(2, 4).sorted() == [3, 4, 5]
   expect network.between(2, 5).is_empty() and network.between(2, 2).is_empty()
 }
 

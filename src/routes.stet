@@ -165,7 +165,7 @@ fn Bodies.misfits(self) -> List<Conflict> {
     @marks[tie.from].offset + tie.distance != @marks[tie.to].offset
   })
 
-  missed.map(index => Conflict { ties: @links.rings_with([index]).map(link => @ties[link]) })
+  @links.blocks_with(missed).map(block => Conflict { ties: block.map(link => @ties[link]) })
 }
 
 // Returns the ties on the routes between any of these lines that are in the same body.
@@ -212,12 +212,15 @@ fn Settled.of(along: Axis, doubts: Doubts) -> Settled {
   }
 
   solution = solver.solve(unknowns, meetings)
-  var conflicts = List<Conflict>()
+  var missed = List<Size>()
   for index, miss in solution.misses {
-    if miss == 0 { continue }
-    ring = links.rings_with([links.closers[index]]).map(link => trusted[link])
-    conflicts.push(Conflict { ties: bodies.ties_among(along, ends_of(along, ring)), spans: ring })
+    if miss != 0 { missed.push(links.closers[index]) }
   }
+
+  conflicts = links.blocks_with(missed).map(block => {
+    ring = block.map(link => trusted[link])
+    Conflict { ties: bodies.ties_among(along, ends_of(along, ring)), spans: ring }
+  })
 
   Settled { marks: placed, solution, conflicts }
 }
