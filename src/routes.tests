@@ -210,3 +210,13 @@ test "correcting the hall fills in the lengths, and undo takes them away again" 
   expect press(edit state, "u", (160, 24)).contains("{hall_gap} {until_corrected}")
   expect state.plan.paced == mistyped
 }
+
+test "a room that isn't finished has no gap, so a ring goes through it as it was walked" {
+  var paced = ring(hall("2.5"), room_b)
+  paced.set_finished(0, false)
+  expect worked_out(paced, 2) == "(1.50) (3.30) 9.90 m²" and faults(paced).is_empty()
+
+  paced.set_length(at(0, 2), none)
+  paced.set_length(at(2, 1), "1")
+  expect worked_out(paced, 0) == "(2.00) not finished"
+}

@@ -58,3 +58,13 @@ assert "965.10 m²" in plan and "TO CHECK" not in plan, plan
 # One room with 150 steps, in which every length is missing and depends on all of the others.
 plan = pace("stairs", "→?;↓?;" * 150 + "←?;↑?;c")
 assert "lengths missing" in plan and "TO CHECK" not in plan, plan
+
+# A corridor with 40 rooms that are each joined to the one before, by a wall of unknown thickness.
+# One of the corridor's walls is 1 cm too long, and then it's corrected.
+corridor = "124;↓2;←1.11;d0.8;1.2;" + "1.1;d0.8;1.2;" * 39 + "↑2;c"
+room = "gg0.1;1;↓1;d0.8;1.2;←3;↑1.2;d0.8;1;→?;c"
+plan = pace("terrace", corridor + room + "\tb" + (room + "  j;;\tb") * 39)
+assert plan.count("wall ? thick") == 2 * 39 and "about 608.00 m²" in plan, plan
+assert "0.01 m west of its start. Some lengths can't be worked out until this is corrected." in plan
+plan = pace("terrace", "\tfffe1.1;")
+assert plan.count("wall (0.10) thick") == 2 * 39 and "TO CHECK" not in plan, plan
