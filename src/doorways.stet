@@ -37,6 +37,20 @@ pub fn Survey.go_through(edit self, door: Spot, toward: Heading, take depth: Tex
     @rooms.size == old @rooms.size + 1 and @rooms[..@rooms.size - 1] == old @rooms
   }
 
+  claim if succeeds {
+    @rooms[@rooms.size - 1].legs.all(leg => leg.length is none)
+      and @doorways
+        == old @doorways + [
+          Doorway {
+            from: door,
+            to: Spot { room: old @rooms.size, leg: 0 },
+            toward,
+            depth: old depth,
+          },
+        ]
+  }
+
+  claim @units == old @units
   claim if fails { self == old self }
 
   if not @is_free_door(door) { fail Refusal.not_a_free_door }
@@ -56,6 +70,10 @@ pub fn Survey.is_bare(self, room: Size) -> Bool { room > 0 and @rooms[room].legs
 pub fn Survey.turn_around(edit self, room: Size) {
   require @is_bare(room)
 
+  spec before = old @rooms[room]
+  spec turned = Leg { ..before.legs[0], heading: before.legs[0].heading.opposite() }
+  claim replaces_room(old self, self, room, Room { ..before, legs: [turned] })
+
   edit entrance = @rooms[room].legs[0]
   entrance.heading = entrance.heading.opposite()
 }
@@ -64,6 +82,13 @@ pub fn Survey.remove_room(edit self, room: Size) {
   require @is_bare(room)
 
   claim @rooms == (old @rooms)[..room] + (old @rooms)[room + 1..]
+  claim @units == old @units
+
+  // Only the doorway that leads into the room goes with it.
+  spec others = (old @doorways).filter(doorway => doorway.to.room != room)
+  claim if others.all(doorway => doorway.from.room != room) {
+    keeps_doorways(old @rooms, others, @rooms, @doorways)
+  }
 
   @rooms.remove(room)
   @doorways.retain(doorway => doorway.to.room != room)
@@ -75,7 +100,7 @@ pub fn Survey.remove_room(edit self, room: Size) {
 
 // Says that two doors which were both walked past are the two sides of one doorway.
 pub fn Survey.join(edit self, take doorway: Doorway) {
-  claim @rooms == old @rooms
+  claim @units == old @units and @rooms == old @rooms
   claim @doorways == if succeeds { old @doorways + [old doorway] } else { old @doorways }
 
   if not @is_free_door(doorway.from) or not @is_free_door(doorway.to) {
@@ -105,11 +130,25 @@ pub fn Survey.doors_facing(self, door: Spot, toward: Heading) -> List<Spot> {
 }
 
 pub fn Survey.unjoin(edit self, doorway: Size) {
+  require doorway < @doorways.size
+
+  claim @units == old @units and @rooms == old @rooms
+  claim @doorways == if succeeds { (old @doorways).without(doorway) } else { old @doorways }
+  claim fails == (old @doorways)[doorway].to.is_entrance()
+
   if @doorways[doorway].to.is_entrance() { fail Refusal.leads_to_a_room }
   @doorways.remove(doorway)
 }
 
 pub fn Survey.set_depth(edit self, doorway: Size, take depth: Text?) {
+  require doorway < @doorways.size
+
+  spec changed = Doorway { ..old @doorways[doorway], depth: old depth }
+  claim @units == old @units and @rooms == old @rooms
+  claim if succeeds { @doorways == (old @doorways).with_item_at(doorway, changed) }
+  claim if fails { self == old self }
+  claim if check_depth(old @units, old depth) succeeds { succeeds }
+
   check_depth(@units, depth)
   @doorways[doorway].depth = depth
 }

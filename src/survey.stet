@@ -73,7 +73,9 @@ pub fn Survey.insert(edit self, spot: Spot, take leg: Leg) {
   }
 
   claim keeps_other_rooms(old @rooms, @rooms, spot.room)
+  claim @units == old @units and keeps_doorways(old @rooms, old @doorways, @rooms, @doorways)
   claim if fails { self == old self }
+  claim if check_length(old @units, old leg.length) succeeds { succeeds }
 
   check_length(@units, leg.length)
   @rooms[spot.room].legs.insert(spot.leg, leg)
@@ -92,7 +94,9 @@ pub fn Survey.set_length(edit self, spot: Spot, take length: Text?) {
   }
 
   claim keeps_other_rooms(old @rooms, @rooms, spot.room)
+  claim @units == old @units and @doorways == old @doorways
   claim if fails { self == old self }
+  claim if check_length(old @units, old length) succeeds { succeeds }
 
   check_length(@units, length)
   @rooms[spot.room].legs[spot.leg].length = length
@@ -108,7 +112,15 @@ pub fn Survey.remove(edit self, spot: Spot) {
   }
 
   claim keeps_other_rooms(old @rooms, @rooms, spot.room)
+  claim @units == old @units
   claim if fails { self == old self }
+
+  // Only the doorway that this leg was a side of goes with it.
+  spec joined = (old self).doorway_at(spot)
+  spec others = if joined is some(index) { (old @doorways).without(index) } else { old @doorways }
+  claim if succeeds and not others.any(doorway => doorway.from == spot or doorway.to == spot) {
+    keeps_doorways(old @rooms, others, @rooms, @doorways)
+  }
 
   if @doorway_at(spot) is some(index) {
     if @doorways[index].to.is_entrance() { fail Refusal.leads_to_a_room }
@@ -123,22 +135,78 @@ pub fn Survey.remove(edit self, spot: Spot) {
 
 // Keeps the doorways pointing at their doors, when a room's legs move from `first` on.
 fn shift_legs(edit doorways: [Doorway], first: Spot, by: Int) {
+  claim every i, doorway in old doorways {
+    doorways[i].depth == doorway.depth
+      and doorways[i].toward == doorway.toward
+      and is_shifted(doorway.from, doorways[i].from, first, by)
+      and is_shifted(doorway.to, doorways[i].to, first, by)
+  }
+
   for edit doorway in doorways {
     if doorway.from.room == first.room and doorway.from.leg >= first.leg { doorway.from.leg += by }
     if doorway.to.room == first.room and doorway.to.leg >= first.leg { doorway.to.leg += by }
   }
 }
 
+spec fn is_shifted(before: Spot, after: Spot, first: Spot, by: Int) -> Bool {
+  is_moved = before.room == first.room and before.leg >= first.leg
+  after.room == before.room and after.leg == before.leg + if is_moved { by } else { 0 }
+}
+
 spec fn keeps_other_rooms(before: [Room], after: [Room], changed: Int) -> Bool {
   after.size == before.size and every i in 0..before.size { i == changed or after[i] == before[i] }
 }
 
+spec fn leg_at(rooms: [Room], spot: Spot) -> Leg? { (try rooms.get(spot.room)).legs.get(spot.leg) }
+
+// Says whether each doorway has the thickness and the two doors that it had, wherever they are now.
+spec fn keeps_doorways(
+  old_rooms: [Room],
+  before: [Doorway],
+  new_rooms: [Room],
+  after: [Doorway],
+) -> Bool {
+  after.size == before.size and every i in 0..before.size {
+    after[i].depth == before[i].depth
+      and after[i].toward == before[i].toward
+      and leg_at(new_rooms, after[i].from) == leg_at(old_rooms, before[i].from)
+      and leg_at(new_rooms, after[i].to) == leg_at(old_rooms, before[i].to)
+  }
+}
+
+// Says whether just this room is replaced, and every other room and thickness is as it was.
+spec fn replaces_room(before: Survey, after: Survey, index: Size, room: Room) -> Bool {
+  after.units == before.units
+    and after.doorways == before.doorways
+    and keeps_other_rooms(before.rooms, after.rooms, index)
+    and after.rooms.get(index) == room
+}
+
 pub fn Survey.rename(edit self, room: Size, name: Str) {
+  require room < @rooms.size
+
+  claim if succeeds {
+    replaces_room(old self, self, room, Room { ..old @rooms[room], name })
+  }
+
+  claim if fails { self == old self }
+  claim if check_name(name) succeeds { succeeds }
+
   check_name(name)
   @rooms[room].name = name
 }
 
 pub fn Survey.set_finished(edit self, room: Size, is_finished: Bool) {
+  require room < @rooms.size
+
+  spec before = old @rooms[room]
+  claim if succeeds {
+    replaces_room(old self, self, room, Room { ..before, is_finished })
+  }
+
+  claim if fails { self == old self }
+  claim fails == (is_finished and not before.can_finish())
+
   if is_finished and not @rooms[room].can_finish() { fail Refusal.no_corner }
   @rooms[room].is_finished = is_finished
 }

@@ -80,6 +80,16 @@ test "removing a bare room frees its door, and the later rooms keep theirs" {
   expect paced.is_free_door(at(0, 1)) and paced.behind(at(0, 3)) == at(1, 0)
 }
 
+test "removing a bare room keeps the thickness of a doorway between two later rooms" {
+  var paced = one_room("e1 ed1 s1 sd1 w2 n2 .")
+  enter(edit paced, at(0, 1), "0.1", "")
+  enter(edit paced, at(0, 3), "0.2", "n1 e2 sd1 s1 w2 .")
+  enter(edit paced, at(2, 3), "0.3", "n1")
+  paced.remove_room(1)
+  expect paced.doorways.map(doorway => doorway.depth else "?") == ["0.2", "0.3"]
+  expect paced.behind(at(1, 3)) == at(2, 0)
+}
+
 test "a door can only be joined to one that faces it" {
   var paced = three_rooms()
   expect paced.doors_facing(at(1, 5), :west) == [at(2, 3)]

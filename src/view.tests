@@ -146,6 +146,47 @@ const moves: List<Text> = [
 
 type Moves = List<u8> where it.size <= 40
 
+// Lists the typed lengths in the order that they were walked, and then the typed thicknesses.
+fn typed_in(paced: survey.Survey) -> List<Text> {
+  paced.rooms.flat_map(room => room.legs.filter_map(leg => leg.length))
+    + paced.doorways.filter_map(doorway => doorway.depth)
+}
+
+// Says whether `all` is `kept`, with at most that many others put in among them.
+fn is_among(kept: [Text], all: [Text], others: Int) -> Bool {
+  var found = 0
+  for text in all {
+    if kept.get(found) == text { found += 1 }
+  }
+
+  found == kept.size and all.size <= kept.size + others
+}
+
+test "a key only changes the number that it's aimed at" (choices: Moves) {
+  set_time_limit(120s)
+  var state = after(each("", all_rooms + "  j;10cm;"))
+  for key in choices.flat_map(choice => moves[choice % moves.size].char_list()) {
+    (before, question, typed) = (typed_in(state.plan.paced), state.question, state.typed)
+    is_command = question is :next_length and typed.is_empty()
+    entered: Text = if typed.is_blank() { state.usual_depth() else "" } else { typed.trim() }
+    _ = press(edit state, "{key}", (1, 1))
+    now = typed_in(state.plan.paced)
+    if now == before or (is_command and key is 'u' | 'r') { continue }
+
+    if is_command {
+      // A door takes its doorway's thickness with it.
+      expect key is 'x' | 'j' and is_among(now, before, others: if key == 'x' { 2 } else { 1 })
+    } else {
+      replaced = if question is :new_length(_) | :new_depth(_) { 1 } else { 0 }
+      expect key == ';'
+      expect (entered == "?" and is_among(now, before, replaced))
+        or List.filled_by(now.size, at => at).any(at => {
+          now[at] == entered and is_among(now[..at] + now[at + 1..], before, replaced)
+        })
+    }
+  }
+}
+
 test "after any keys, the survey can be saved and read back, and undone to nothing" (
   choices: Moves,
 ) {
