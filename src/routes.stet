@@ -93,7 +93,16 @@ fn Doubts.add(edit self, along: Axis, conflict: Conflict) {
 
   // If a conflict has missing lengths, its ties agree with each other, and other routes may use
   // them.
-  if conflict.spans.is_empty() { @doorways.extend(doorways) }
+  if conflict.spans.is_empty() {
+    @doorways.extend(doorways)
+
+    // A ring can go by either end of a door, so it has a say in the width of one that's missing.
+    for index, span in along.spans {
+      if span.doorway is some(doorway) and doorways.has(doorway) {
+        groups.add(along.span_groups[index])
+      }
+    }
+  }
 
   // A ring can go either way round a room, so it has a say in all of that room's lengths, unless it
   // leaves by the line that it came in by.

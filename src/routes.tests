@@ -220,3 +220,15 @@ test "a room that isn't finished has no gap, so a ring goes through it as it was
   paced.set_length(at(2, 1), "1")
   expect worked_out(paced, 0) == "(2.00) not finished"
 }
+
+test "a ring that doesn't line up has a say in the width of a door that it goes through" {
+  // The door between A and B is in their south corners, so the ring keeps to their south walls.
+  var paced = one_room(hall("2"))
+  enter(edit paced, at(0, 1), "0.1", "w1 n3 e2.7 s2.2 sd? w0.9 .")
+  enter(edit paced, at(0, 3), "0.11", "w1 nd? n? e2.8 s0.7 w1 .")
+  join_b_to_a(edit paced, "0.1")
+
+  // A would make the door 0.8 wide, and B's whole wall is less than that.
+  expect worked_out(paced, 1).starts_with("? ") and worked_out(paced, 2).starts_with("? ? ")
+  expect faults(paced).size == 1 and faults(paced)[0].ends_with(not_filled_in)
+}
