@@ -1,38 +1,41 @@
 // Helpers that make up a home, with mistakes and missing lengths, and walk it in any order.
 import random { Rng }
 import ./heading { Heading }
-import ./survey { Doorway, Leg, Spot, Survey }
+import ./survey { Doorway, Leg, Part, Spot, Survey }
 import ./units { Units }
 
-// Each side of a room is a wall, a door and a wall. They're listed clockwise from the northwest.
-pub const legs_per_room = 12
-
-pub fn clockwise(leg: Size) -> Heading { Heading.all[(leg / 3 + 1) % 4] }
+// A straight piece of a room's outline, and what the tape said of it in ticks.
+pub data Piece { heading: Heading, part: Part, length: Int? }
 
 // Two doors that face each other. The second is east or south of the first.
 pub data Passage { one: Spot, other: Spot, depth: Int? }
 
-// What a tape said about a grid of rooms, in millimeters, apart from any walk.
-pub data Home { rooms: List<List<Int?>>, passages: List<Passage> }
+// A grid of rooms, apart from any walk. Each room's pieces go clockwise from its northwest corner.
+pub data Home {
+  units: Units = :m,
+  rooms: List<List<Piece>> = [],
+  passages: List<Passage> = [],
+  // The smallest mistake that's made.
+  slip: Int = 10,
+}
 
-// Returns a home that fits together exactly, with some of its lengths left out.
+// Returns rectangles that fit together exactly, with some of their lengths left out. Each side is a
+// wall, a door and a wall.
 pub fn Home.draw(edit rng: Rng) -> Home {
   (columns, rows) = (rng.between(2, 3), rng.between(2, 3))
   across = List.filled_by(columns, _ => draw_side(edit rng))
   down = List.filled_by(rows, _ => draw_side(edit rng))
   missing = [0.04, 0.1, 0.25][rng.below(3)]
-  var home = Home { rooms: [], passages: [] }
+  var home = Home {}
   for room in 0..columns * rows {
     (column, row) = (room % columns, room / columns)
-    lengths = across[column] + down[row] + across[column].reversed() + down[row].reversed()
-    home.rooms.push(lengths.map(length => if rng.chance(missing) { none } else { some(length) }))
-
+    home.add_room(edit rng, rectangle(across[column], down[row]).join([]), missing)
     if row > 0 {
-      home.add_passage(edit rng, Spot { room: room - columns, leg: 7 }, Spot { room, leg: 1 })
+      home.add_passage(edit rng, room - columns, room, :south, 0, 100)
     }
 
     if column > 0 and (row == 0 or rng.chance(0.75)) {
-      home.add_passage(edit rng, Spot { room: room - 1, leg: 4 }, Spot { room, leg: 10 })
+      home.add_passage(edit rng, room - 1, room, :east, 0, 100)
     }
   }
 
@@ -43,24 +46,122 @@ fn draw_side(edit rng: Rng) -> List<Int> {
   [100 * rng.between(6, 12), 100 * rng.between(7, 9), 100 * rng.between(6, 12)]
 }
 
-fn Home.add_passage(edit self, edit rng: Rng, one: Spot, other: Spot) {
-  @passages.push(Passage { one, other, depth: if rng.chance(0.25) { none } else { 100 } })
+// Returns a home in any units that fits together too. Its rooms may have notches, two doors in a
+// wall and doors in corners. Some homes are only a few ticks across, since that's where a length
+// may fit just because it can't be any shorter.
+pub fn Home.draw_odd(edit rng: Rng) -> Home {
+  (columns, rows) = (rng.between(2, 3), rng.between(1, 3))
+  scale = [1, 37, 250][rng.below(3)]
+  across = List.filled_by(columns, _ => draw_odd_side(edit rng, scale))
+  down = List.filled_by(rows, _ => draw_odd_side(edit rng, scale))
+  (missing, depth) = ([0.04, 0.1, 0.25][rng.below(3)], scale * rng.below(2))
+  var home = Home { units: Units.all[rng.below(3)], slip: scale }
+  for room in 0..columns * rows {
+    (column, row) = (room % columns, room / columns)
+    home.add_room(edit rng, cut_notches(edit rng, rectangle(across[column], down[row])), missing)
+
+    // There's always a way in, from the north if not from the west.
+    for door in 0..across[column].size / 2 {
+      if row > 0 and (door == 0 or rng.chance(0.2)) {
+        home.add_passage(edit rng, room - columns, room, :south, door, depth)
+      }
+    }
+
+    for door in 0..down[row].size / 2 {
+      if column > 0 and ((row == 0 and door == 0) or rng.chance(0.4)) {
+        home.add_passage(edit rng, room - 1, room, :east, door, depth)
+      }
+    }
+  }
+
+  home
+}
+
+// Walls and doors take turns, and a wall of no length is left out later.
+fn draw_odd_side(edit rng: Rng, scale: Int) -> List<Int> {
+  List.filled_by(2 * rng.between(1, 2) + 1, at => scale * rng.between(at % 2, 3))
+}
+
+fn rectangle(across: [Int], down: [Int]) -> List<List<Piece>> {
+  [
+    side(:east, across),
+    side(:south, down),
+    side(:west, across.reversed()),
+    side(:north, down.reversed()),
+  ]
+}
+
+fn side(heading: Heading, lengths: [Int]) -> List<Piece> {
+  List.filled_by(lengths.size, at => Piece {
+    heading,
+    part: if at % 2 == 1 { :door } else { :wall },
+    length: lengths[at],
+  })
+}
+
+// Folds some corners inward, and makes the walls there windows.
+fn cut_notches(edit rng: Rng, take sides: List<List<Piece>>) -> List<Piece> {
+  for index in 0..4 {
+    (last, next) = (sides[index].size - 1, (index + 1) % 4)
+    (before, after) = (copy sides[index][last], copy sides[next][0])
+    if not rng.chance(0.25) or before.length == 0 or after.length == 0 { continue }
+    sides[index][last] = Piece { ..after, part: :window }
+    sides[next][0] = Piece { ..before, part: :window }
+  }
+
+  sides.join([]).filter(piece => piece.length != 0)
+}
+
+fn Home.add_room(edit self, edit rng: Rng, pieces: [Piece], missing: F64) {
+  @rooms.push(pieces.map(piece => {
+    if rng.chance(missing) { Piece { ..piece, length: none } } else { piece }
+  }))
+}
+
+// Joins two rooms by that door of the wall between them, counting from the west or the north.
+fn Home.add_passage(
+  edit self,
+  edit rng: Rng,
+  near: Size,
+  far: Size,
+  toward: Heading,
+  door: Size,
+  depth: Int,
+) {
+  (one, other) = (@door(near, toward, door), @door(far, toward.opposite(), door))
+  @passages.push(Passage { one, other, depth: if rng.chance(0.25) { none } else { depth } })
   if rng.chance(0.15) {
-    @rooms[one.room][one.leg] = none
-    @rooms[other.room][other.leg] = none
+    @rooms[one.room][one.leg].length = none
+    @rooms[other.room][other.leg].length = none
   }
 }
 
-// Changes one measurement, unless the one that it picks is missing.
+fn Home.door(self, room: Size, outward: Heading, door: Size) -> Spot {
+  doors = List.filled_by(@rooms[room].size, leg => Spot { room, leg }).filter(spot => {
+    @piece(spot).part is :door and @piece(spot).heading.left() == outward
+  })
+
+  if outward is :north | :east { doors[door] } else { doors[doors.size - 1 - door] }
+}
+
+fn Home.piece(self, spot: Spot) -> Piece { @rooms[spot.room][spot.leg] }
+
+// Changes one measurement, unless the one that it picks is missing or would be too short.
 pub fn Home.mistype(edit self, edit rng: Rng) {
-  error = [10, -10, 500, 2000][rng.below(4)]
+  error = @slip * [1, -1, 50, 200][rng.below(4)]
   if rng.chance(0.15) {
     edit passage = @passages[rng.below(@passages.size)]
-    passage.depth = passage.depth.map(depth => depth + error)
+    passage.depth = passage.depth.map(depth => max(depth + error, 0))
   } else {
-    edit length = @rooms[rng.below(@rooms.size)][rng.below(legs_per_room)]
-    length = length.map(ticks => ticks + error)
+    edit pieces = @rooms[rng.below(@rooms.size)]
+    edit piece = pieces[rng.below(pieces.size)]
+    piece.length = piece.length.map(ticks => if ticks + error > 0 { ticks + error } else { ticks })
   }
+}
+
+pub fn Home.with_mistakes(take self, edit rng: Rng) -> Home {
+  for _ in 0..rng.below(5) { @mistype(edit rng) }
+  self
 }
 
 // A survey of a home, and where each of the home's legs and passages is in it.
@@ -68,9 +169,9 @@ pub data Walked { paced: Survey, spots: Map<Spot, Spot> = Map(), doorways: Map<S
 
 // Begins anywhere, takes the doors in any order, and goes either way round each room.
 pub fn Home.walk(self, edit rng: Rng) -> Walked {
-  var walked = Walked { paced: Survey.new(:m) }
-  start = Spot { room: rng.below(@rooms.size), leg: rng.below(legs_per_room) }
-  walked.go_round(self, start, rng.chance(0.5))
+  var walked = Walked { paced: Survey.new(@units) }
+  room = rng.below(@rooms.size)
+  walked.go_round(self, Spot { room, leg: rng.below(@rooms[room].size) }, rng.chance(0.5))
   while walked.doorways.size < @passages.size {
     index = rng.below(@passages.size)
     passage = @passages[index]
@@ -79,7 +180,8 @@ pub fn Home.walk(self, edit rng: Rng) -> Walked {
     if walked.doorways.has(index) or not walked.spots.has(near) { continue }
 
     walked.doorways[index] = walked.paced.doorways.size
-    (from, toward, depth) = (walked.spots[near], clockwise(near.leg).left(), typed(passage.depth))
+    (from, toward) = (walked.spots[near], @piece(near).heading.left())
+    depth = @typed(passage.depth, index)
     if walked.spots.get(far) is some(to) {
       walked.paced.join(Doorway { from, to, toward, depth })
     } else {
@@ -92,21 +194,51 @@ pub fn Home.walk(self, edit rng: Rng) -> Walked {
 }
 
 fn Walked.go_round(edit self, home: Home, start: Spot, is_clockwise: Bool) {
-  room = @paced.rooms.size - 1
-  for step in 0..legs_per_room {
-    leg = (start.leg + if is_clockwise { step } else { legs_per_room - step }) % legs_per_room
-    heading = if is_clockwise { clockwise(leg) } else { clockwise(leg).opposite() }
-    (spot, length) = (Spot { room, leg: step }, typed(home.rooms[start.room][leg]))
+  (room, count) = (@paced.rooms.size - 1, home.rooms[start.room].size)
+  for step in 0..count {
+    leg = (start.leg + if is_clockwise { step } else { count - step }) % count
+    piece = home.rooms[start.room][leg]
+    heading = if is_clockwise { piece.heading } else { piece.heading.opposite() }
+    (spot, length) = (Spot { room, leg: step }, home.typed(piece.length, leg))
     @spots[Spot { ..start, leg }] = spot
     if spot.is_entrance() {
       if @paced.leg(spot).heading != heading { @paced.turn_around(room) }
       @paced.set_length(spot, length)
     } else {
-      @paced.insert(spot, Leg { heading, part: if leg % 3 == 1 { :door } else { :wall }, length })
+      @paced.insert(spot, Leg { heading, part: piece.part, length })
     }
   }
 
   @paced.set_finished(room, true)
 }
 
-fn typed(length: Int?) -> Text? { length.map(ticks => Units.m.format(ticks)) }
+// Writes a length in one of the ways that it could be typed.
+fn Home.typed(self, length: Int?, way: Int) -> Text? {
+  ticks = try length
+  text: Text = match (@units, way % 3) {
+    (_, 0) => @units.format(ticks)
+    (:ft, 1) => "{ticks / 16}.{(ticks % 16 * 625).zero_pad(4)}\""
+    (:ft, _) => "{ticks / 192}' {ticks % 192 / 16} {ticks % 16}/16"
+    (_, 1) => "{ticks}mm"
+    else => "{ticks / 10}.{ticks % 10}0 cm"
+  }
+
+  expect @units.parse(text) == ticks
+  text
+}
+
+// Returns a walk of an odd home with mistakes in it, where some rooms may be left part of the way
+// round.
+pub fn odd_survey(edit rng: Rng) -> Survey {
+  var paced = Home.draw_odd(edit rng).with_mistakes(edit rng).walk(edit rng).paced
+  unfinished = [0.0, 0.2, 0.5][rng.below(3)]
+  for room in 0..paced.rooms.size {
+    if not rng.chance(unfinished) { continue }
+    paced.set_finished(room, false)
+    for _ in 0..rng.below(4) {
+      paced.remove(Spot { room, leg: paced.rooms[room].legs.size - 1 }) catch :leads_to_a_room {}
+    }
+  }
+
+  paced
+}

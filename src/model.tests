@@ -1,15 +1,20 @@
-// A slow, plain account of which lengths follow in a home, which knows nothing about walks.
+// A slow, plain account of which lengths follow in a survey. It gives every point of every walk a
+// position, and knows nothing about lines, stretches or the order that rooms were walked in.
 import random
-import ./geometry { total_area }
-import ./homes { Home, Walked, clockwise, legs_per_room }
+import ./floor
+import ./geometry { Point, total_area }
+import ./homes { Home, Walked, odd_survey }
 import ./layout { Layout, Length }
 import ./plan { Plan }
-import ./survey { Spot }
+import ./survey { Spot, Survey }
 
-// `to` is at most this far east, or south, of `from`. Each is the start of one of the home's legs.
+// The point `to` is at most this far east, or south, of `from`.
 data Limit { from: Size, to: Size, most: Int }
 
-fn point(room: Size, leg: Size) -> Size { room * legs_per_room + leg % legs_per_room }
+// Numbers the point that a leg starts at. Each room has one more, where its walk ends.
+fn point(paced: Survey, room: Size, leg: Size) -> Size {
+  paced.rooms[..room].sum(earlier => earlier.legs.size + 1) + leg
+}
 
 fn exactly(from: Size, to: Size, distance: Int) -> List<Limit> {
   [Limit { from, to, most: distance }, Limit { from: to, to: from, most: -distance }]
@@ -37,152 +42,213 @@ fn relax(take most: List<Int?>, limits: [Limit]) -> List<Int?>? {
   none
 }
 
-fn can_hold(home: Home, limits: [Limit]) -> Bool {
-  relax(List.filled(home.rooms.size * legs_per_room, some(0)), limits) is not none
+fn point_count(limits: [Limit]) -> Size {
+  limits.map(limit => max(limit.from, limit.to) + 1).max() else 0
 }
 
-fn furthest(home: Home, limits: [Limit], from: Size, to: Size) -> Int? {
-  start =
-    List.filled_by(home.rooms.size * legs_per_room, at => if at == from { some(0) } else { none })
+fn can_hold(limits: [Limit]) -> Bool {
+  relax(List.filled(point_count(limits), some(0)), limits) is not none
+}
+
+fn furthest(limits: [Limit], from: Size, to: Size) -> Int? {
+  var start: List<Int?> = List.filled(max(point_count(limits), max(from, to) + 1), none)
+  start[from] = 0
   (try relax(start, limits))[to]
 }
 
-fn only_distance(home: Home, limits: [Limit], from: Size, to: Size) -> Int? {
-  most = try furthest(home, limits, from, to)
-  if furthest(home, limits, to, from) == some(-most) { most.abs() } else { none }
+fn only_distance(limits: [Limit], from: Size, to: Size) -> Int? {
+  most = try furthest(limits, from, to)
+  if furthest(limits, to, from) == some(-most) { most } else { none }
 }
 
-fn other_side(home: Home, door: Spot) -> Spot? {
-  passage = try home.passages.first_where(passage => passage.one == door or passage.other == door)
-  if passage.one == door { passage.other } else { passage.one }
+fn other_side(paced: Survey, door: Spot) -> Spot? {
+  doorway = try paced.doorways.first_where(doorway => doorway.from == door or doorway.to == door)
+  if doorway.from == door { doorway.to } else { doorway.from }
 }
 
-fn measured(home: Home, spot: Spot) -> Int? {
-  if home.rooms[spot.room][spot.leg] is some(length) { return length }
-  other = try other_side(home, spot)
-  home.rooms[other.room][other.leg]
+fn measured(paced: Survey, spot: Spot) -> Int? {
+  paced.ticks(try (paced.leg(spot).length else paced.leg(try other_side(paced, spot)).length))
 }
 
-fn room_limits(home: Home, room: Size, is_east_west: Bool) -> List<Limit> {
+// Returns the points at a leg's west or north end, and at its other one.
+fn ends(paced: Survey, spot: Spot) -> (Size, Size) {
+  start = point(paced, spot.room, spot.leg)
+  if paced.leg(spot).heading is :east | :south { (start, start + 1) } else { (start + 1, start) }
+}
+
+// Returns the ends of a doorway's west or north door, and then those of its other one.
+fn faces(paced: Survey, index: Size) -> ((Size, Size), (Size, Size)) {
+  doorway = paced.doorways[index]
+  (near, far) = (ends(paced, doorway.from), ends(paced, doorway.to))
+  if doorway.toward is :east | :south { (near, far) } else { (far, near) }
+}
+
+fn room_limits(paced: Survey, room: Size, is_east_west: Bool) -> List<Limit> {
+  legs = paced.rooms[room].legs
   var limits = List<Limit>()
-  for leg in 0..legs_per_room {
-    (start, end) = (point(room, leg), point(room, leg + 1))
-    length = measured(home, Spot { room, leg })
-    limits.append(
-      if clockwise(leg).is_horizontal() != is_east_west {
-        exactly(start, end, 0)
-      } else if clockwise(leg) is :east | :south {
-        apart(start, end, length, least: 1)
-      } else {
-        apart(end, start, length, least: 1)
-      }
-    )
+  for index, leg in legs {
+    spot = Spot { room, leg: index }
+    (low, high) = ends(paced, spot)
+    is_along = leg.heading.is_horizontal() == is_east_west
+    limits.append(apart(low, high, if is_along { measured(paced, spot) } else { 0 }, least: 1))
+  }
+
+  if not paced.rooms[room].is_finished { return limits }
+  limits + exactly(point(paced, room, 0), point(paced, room, legs.size), 0)
+}
+
+// All that the rooms that close and the doorways that agree say about one direction.
+data Sound {
+  is_east_west: Bool,
+  closes: List<Bool>,
+  rooms: List<List<Limit>>,
+  doorways: Map<Size, List<Limit>>,
+}
+
+fn Sound.of(paced: Survey, is_east_west: Bool) -> Sound {
+  rooms = List.filled_by(paced.rooms.size, room => room_limits(paced, room, is_east_west))
+  closes = rooms.map(limits => can_hold(limits))
+  var doorways = Map<Size, List<Limit>>()
+  for index, doorway in paced.doorways {
+    is_along = doorway.toward.is_horizontal() != is_east_west
+    if not closes[doorway.from.room] or not closes[doorway.to.room] { continue }
+    if is_along and measured(paced, doorway.from) != measured(paced, doorway.to) { continue }
+    (low, high) = faces(paced, index)
+    depth: Int? = if is_along { 0 } else { doorway.depth.map(typed => paced.ticks(typed)) }
+    doorways[index] = apart(low.0, high.0, depth, least: 0) + apart(low.1, high.1, depth, least: 0)
+  }
+
+  Sound { is_east_west, closes, rooms, doorways }
+}
+
+// Returns what the rooms that close say, with just these doorways.
+fn Sound.with_only(self, doorways: [Size]) -> List<Limit> {
+  var limits = doorways.flat_map(doorway => @doorways[doorway])
+  for room, own in @rooms {
+    if @closes[room] { limits.extend(own) }
   }
 
   limits
 }
 
-// All that the rooms that close and the doorways that agree say about one direction.
-data Sound { closes: List<Bool>, limits: List<Limit> }
+fn Sound.limits(self) -> List<Limit> { @with_only(@doorways.keys()) }
 
-fn Sound.of(home: Home, is_east_west: Bool) -> Sound {
-  rooms = List.filled_by(home.rooms.size, room => room_limits(home, room, is_east_west))
-  closes = rooms.map(limits => can_hold(home, limits))
-  var limits = List<Limit>()
-  for room, own in rooms {
-    if closes[room] { limits.extend(own) }
-  }
+// A length that wasn't measured, the points that it's between, and what the program made of it.
+data Missing { low: Size, high: Size, shown: Length }
 
-  for passage in home.passages {
-    (one, other) = (passage.one, passage.other)
-    is_along = clockwise(one.leg).is_horizontal() == is_east_west
-    if not closes[one.room] or not closes[other.room] { continue }
-    if is_along and measured(home, one) != measured(home, other) { continue }
-    for jamb in 0..2 {
-      (near, far) = (point(one.room, one.leg + jamb), point(other.room, other.leg + 1 - jamb))
-      limits.append(apart(near, far, if is_along { 0 } else { passage.depth }, least: 0))
+fn Sound.missing(self, paced: Survey, found: Layout) -> List<Missing> {
+  var missing = List<Missing>()
+  for room, laid_out in found.rooms {
+    for leg, shown in laid_out.lengths {
+      spot = Spot { room, leg }
+      is_along = paced.leg(spot).heading.is_horizontal() == @is_east_west
+      if not is_along or measured(paced, spot) is not none { continue }
+
+      // A door is as wide on one side as on the other.
+      (low, high) =
+        ends(paced, if @closes[room] { spot } else { other_side(paced, spot) else spot })
+      missing.push(Missing { low, high, shown })
     }
   }
 
-  Sound { closes, limits }
+  for index, doorway in paced.doorways {
+    if doorway.depth is none and doorway.toward.is_horizontal() == @is_east_west {
+      (low, high) = faces(paced, index)
+      missing.push(Missing { low: low.0, high: high.0, shown: found.doorways[index].depth })
+    }
+  }
+
+  missing
 }
 
-fn Sound.leg(self, home: Home, spot: Spot) -> Int? {
-  // A door is as wide on one side as on the other.
-  side = if @closes[spot.room] { spot } else { try other_side(home, spot) }
-  only_distance(home, @limits, point(side.room, side.leg), point(side.room, side.leg + 1))
+fn as_length(ticks: Int?) -> Length { :inferred(ticks else return :missing) }
+
+// Returns the area inside a room's corners, if they all follow and its walls don't cross.
+fn only_area(paced: Survey, east_west: [Limit], north_south: [Limit], room: Size) -> Int? {
+  legs = paced.rooms[room].legs
+  turns = List
+    .filled_by(legs.size, leg => leg)
+    .filter(leg => legs[leg].heading != legs[(leg + 1) % legs.size].heading)
+    .map(leg => point(paced, room, leg + 1))
+  var corners = List<Point>(), area = 0
+  for turn in turns {
+    x = try only_distance(east_west, turns[0], turn)
+    corners.push(Point { x, y: try only_distance(north_south, turns[0], turn) })
+  }
+
+  for at, corner in corners {
+    area += corner.x * (corners[(at + 1) % corners.size].y - corner.y)
+  }
+
+  if floor.inside(corners) is none { none } else { area.abs() }
 }
 
-fn filled_in(length: Length) -> Int? {
-  if length is :inferred(ticks) { ticks } else { none }
-}
+fn check_lengths(paced: Survey) {
+  found = Layout.of(paced)
+  (east_west, north_south) = (Sound.of(paced, true), Sound.of(paced, false))
+  var agree = true
+  for sound in [east_west, north_south] {
+    // Where sound routes disagree, this model has no answer. The next test covers those homes too.
+    limits = sound.limits()
+    if not can_hold(limits) {
+      agree = false
+      continue
+    }
 
-fn draw_mistyped(edit rng: random.Rng) -> Home {
-  var home = Home.draw(edit rng)
-  for _ in 0..rng.below(5) { home.mistype(edit rng) }
-  home
+    for missing in sound.missing(paced, found) {
+      expect missing.shown == as_length(only_distance(limits, missing.low, missing.high))
+    }
+  }
+
+  for index, room in found.rooms {
+    expect ((room.gap?.east else 0) == 0) == east_west.closes[index]
+    expect ((room.gap?.south else 0) == 0) == north_south.closes[index]
+    if agree and room.gap is none and paced.rooms[index].is_finished {
+      area: Int? = if room.shape is :known(inside) { total_area(inside.rects) } else { none }
+      expect area == only_area(paced, east_west.limits(), north_south.limits(), index)
+    }
+  }
+
+  // Doors that can't all line up are pointed out, and those that can aren't.
+  is_reported = found.doorways.any(doorway => doorway.gap is not none)
+  if not agree { expect is_reported }
+  if agree and [east_west, north_south].all(sound => sound.doorways.size == paced.doorways.size) {
+    expect not is_reported
+  }
 }
 
 test "just what follows from rooms that close and doorways that agree is filled in" (seed: u32) {
   set_time_limit(120s)
   var rng = random.new(seed)
-  home = draw_mistyped(edit rng)
-  walked = home.walk(edit rng)
-  found = Layout.of(walked.paced)
-  (east_west, north_south) = (Sound.of(home, true), Sound.of(home, false))
-
-  // Where sound routes disagree, this model has no answer. The next test covers those homes too.
-  (agrees_east, agrees_south) =
-    (can_hold(home, east_west.limits), can_hold(home, north_south.limits))
-  for leg, spot in walked.spots {
-    is_east_west = clockwise(leg.leg).is_horizontal()
-    if measured(home, leg) is none and (if is_east_west { agrees_east } else { agrees_south }) {
-      sound = if is_east_west { east_west } else { north_south }
-      expect filled_in(found.rooms[spot.room].lengths[spot.leg]) == sound.leg(home, leg)
-    }
-  }
-
-  for index, passage in home.passages {
-    is_east_west = not clockwise(passage.one.leg).is_horizontal()
-    if passage.depth is none and (if is_east_west { agrees_east } else { agrees_south }) {
-      limits = if is_east_west { east_west.limits } else { north_south.limits }
-      (near, far) =
-        (point(passage.one.room, passage.one.leg), point(passage.other.room, passage.other.leg))
-      expect filled_in(found.doorways[walked.doorways[index]].depth)
-        == only_distance(home, limits, near, far)
-    }
-  }
-
-  for room in 0..home.rooms.size {
-    if agrees_east and agrees_south and east_west.closes[room] and north_south.closes[room] {
-      shape = found.rooms[walked.spots[Spot { room, leg: 0 }].room].shape
-      area: Int? = if shape is :known(floor) { total_area(floor.rects) } else { none }
-      expect area == only_area(home, east_west.limits, north_south.limits, room)
-    }
-  }
+  check_lengths(Home.draw(edit rng).with_mistakes(edit rng).walk(edit rng).paced)
 }
 
-fn only_area(home: Home, east_west: [Limit], north_south: [Limit], room: Size) -> Int? {
-  (northwest, southeast) = (point(room, 0), point(room, 6))
-  width = try only_distance(home, east_west, northwest, southeast)
-  width * (try only_distance(home, north_south, northwest, southeast))
+test "that's so in any units, and with notched and unfinished rooms" (seed: u32) {
+  set_time_limit(120s)
+  var rng = random.new(seed)
+  check_lengths(odd_survey(edit rng))
 }
 
 // Lists every leg's length and then every wall's thickness, in the home's own order.
 fn all_lengths(home: Home, walked: Walked) -> List<Length> {
   found = Layout.of(walked.paced)
-  legs = List.filled_by(home.rooms.size * legs_per_room, at => {
-    spot = walked.spots[Spot { room: at / legs_per_room, leg: at % legs_per_room }]
-    found.rooms[spot.room].lengths[spot.leg]
-  })
+  var lengths = List<Length>()
+  for room, pieces in home.rooms {
+    for leg in 0..pieces.size {
+      spot = walked.spots[Spot { room, leg }]
+      lengths.push(found.rooms[spot.room].lengths[spot.leg])
+    }
+  }
 
-  legs + List.filled_by(home.passages.size, index => found.doorways[walked.doorways[index]].depth)
+  lengths
+    + List.filled_by(home.passages.size, index => found.doorways[walked.doorways[index]].depth)
 }
 
 test "the same numbers give the same lengths, however the home is walked" (seed: u32) {
   set_time_limit(120s)
   var rng = random.new(seed)
-  home = draw_mistyped(edit rng)
+  right = if each(true, false) { Home.draw(edit rng) } else { Home.draw_odd(edit rng) }
+  home = right.with_mistakes(edit rng)
   first = all_lengths(home, home.walk(edit rng))
   for _ in 0..3 {
     for index, length in all_lengths(home, home.walk(edit rng)) { expect length == first[index] }
@@ -205,7 +271,7 @@ fn check_blame(seed: u32) {
   gains = before.count(length => length is :missing) > corrected.count(length => length is :missing)
   texts = shown.findings().map(finding => finding.text)
   blames_gap = texts.any(text => text.ends_with("until this is corrected."))
-  if [true, false].all(is_east_west => can_hold(wrong, Sound.of(wrong, is_east_west).limits)) {
+  if [true, false].all(is_east_west => can_hold(Sound.of(walked.paced, is_east_west).limits())) {
     expect blames_gap == gains
   } else {
     // A mistyped door counts on both sides, so it can also make sound routes disagree.
