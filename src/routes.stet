@@ -90,17 +90,12 @@ type Doubts {
 fn Doubts.add(edit self, along: Axis, conflict: Conflict) {
   var groups = Set.of(conflict.spans.map(index => along.span_groups[index]))
   doorways = conflict.ties.map(tie => tie.doorway)
+  @doorways.extend(doorways)
 
-  // If a conflict has missing lengths, its ties agree with each other, and other routes may use
-  // them.
-  if conflict.spans.is_empty() {
-    @doorways.extend(doorways)
-
-    // A ring can go by either end of a door, so it has a say in the width of one that's missing.
-    for index, span in along.spans {
-      if span.doorway is some(doorway) and doorways.has(doorway) {
-        groups.add(along.span_groups[index])
-      }
+  // A ring can go by either end of a door, so it has a say in the width of one that's missing.
+  for index, span in along.spans {
+    if span.doorway is some(doorway) and doorways.has(doorway) {
+      groups.add(along.span_groups[index])
     }
   }
 

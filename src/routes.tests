@@ -232,3 +232,17 @@ test "a ring that doesn't line up has a say in the width of a door that it goes 
   expect worked_out(paced, 1).starts_with("? ") and worked_out(paced, 2).starts_with("? ? ")
   expect faults(paced).size == 1 and faults(paced)[0].ends_with(not_filled_in)
 }
+
+test "nothing is filled in through the doorways of a ring that needs a thickness below zero" {
+  // B reaches 0.1 into A, so its door from the hall may be misplaced, and C's wall rests on that.
+  var paced = one_room(long_hall("2", "11.3"))
+  enter(edit paced, at(0, 1), "0.1", room_a)
+  enter(edit paced, at(0, 3), "0.1", "w1.2 n1.2 nd0.8 n1 e3 s1 sd0.8 s1.2 w1 .")
+  enter(edit paced, at(0, 5), "0.1", "w1 n1.2 nd0.8 n1 e2.8 s3 w1 .")
+  join(edit paced, at(3, 3), at(2, 7), none)
+  expect thickness(paced, 3) == "(0.10)"
+
+  join(edit paced, at(2, 3), at(1, 5), none)
+  expect thickness(paced, 3) == "?" and thickness(paced, 4) == "?"
+  expect faults(paced).size == 1 and faults(paced)[0].ends_with(not_filled_in)
+}
