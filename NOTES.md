@@ -6,6 +6,11 @@
   finished room that it passes through, even one that the room alone would give. It doesn't if it
   comes and goes through one straight wall, and the lengths are across that wall. Is that too cautious
   for a ring that's a centimeter out?
+- **Rule 8 is kept loosely next to such a ring.** The same lengths are left open in a room that shares
+  an unmeasured door with one of its rooms. And if a ring needs a missing length to be too short, the
+  rings that share a missing length with it are left open too, even if they'd line up by themselves.
+  So a length with only one value can stay `?` until the mistake is corrected. Is that acceptable?
+  To tell exactly which rings are at fault, the program would have to try them all.
 
 ## Rules that must always hold
 1. What I measured stays exactly as I typed it, until I change it myself.
@@ -28,8 +33,10 @@
 - If a length stays `?` only because its routes aren't sound, the line for each gap and doorway on
   those routes ends "Some lengths can't be worked out until this is corrected." A gap doesn't say so
   for its own room's walls.
-- Where sound routes disagree, the lengths that depend on them stay `?`. A door that doesn't line up
-  is always reported, but only says that lengths aren't filled in if its ring left some open.
+- Where sound routes disagree, the lengths that depend on them stay `?`. Those include the width of
+  a door that the ring goes through, and whatever follows only by way of its doorways. A door that
+  doesn't line up is always reported, but only says that lengths aren't filled in if its ring left
+  some open.
 - Rooms behind a gap are drawn and placed by the walk as it was measured, from its start to each door.
 - A length is more than zero and at most 1,000,000 millimeters or sixteenths of an inch. One that's
   finer than those is refused, and never rounded. A wall's thickness may be zero.

@@ -164,6 +164,19 @@ pub fn Home.with_mistakes(take self, edit rng: Rng) -> Home {
   self
 }
 
+// Makes a mistake that leaves its room closed, so that only a ring of rooms can show it.
+pub fn Home.with_wall_moved(take self, edit rng: Rng) -> Home {
+  edit pieces = @rooms[rng.below(@rooms.size)]
+  (one, error) = (rng.below(pieces.size), @slip * [1, 50][rng.below(2)])
+  back = pieces[one].heading.opposite()
+  other = pieces.find_where(piece => piece.heading == back) else panic("a room has four sides")
+  for leg in [one, other] {
+    pieces[leg].length = pieces[leg].length.map(ticks => ticks + error)
+  }
+
+  self
+}
+
 // A survey of a home, and where each of the home's legs and passages is in it.
 pub data Walked { paced: Survey, spots: Map<Spot, Spot> = Map(), doorways: Map<Size, Size> = Map() }
 
@@ -227,10 +240,21 @@ fn Home.typed(self, length: Int?, way: Int) -> Text? {
   text
 }
 
-// Returns a walk of an odd home with mistakes in it, where some rooms may be left part of the way
-// round.
+// Returns a walk of an odd home with mistakes in it.
 pub fn odd_survey(edit rng: Rng) -> Survey {
-  var paced = Home.draw_odd(edit rng).with_mistakes(edit rng).walk(edit rng).paced
+  Home.draw_odd(edit rng).with_mistakes(edit rng).walk_partly(edit rng)
+}
+
+// Returns a walk of either kind of home, whose rooms close but whose rings may not line up.
+pub fn disputed_survey(edit rng: Rng) -> Survey {
+  var home = if rng.chance(0.5) { Home.draw(edit rng) } else { Home.draw_odd(edit rng) }
+  for _ in 0..rng.between(1, 3) { home = home.with_wall_moved(edit rng) }
+  home.walk_partly(edit rng)
+}
+
+// Some rooms may be left part of the way round.
+fn Home.walk_partly(self, edit rng: Rng) -> Survey {
+  var paced = @walk(edit rng).paced
   unfinished = [0.0, 0.2, 0.5][rng.below(3)]
   for room in 0..paced.rooms.size {
     if not rng.chance(unfinished) { continue }

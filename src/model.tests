@@ -3,13 +3,14 @@
 import random
 import ./floor
 import ./geometry { Point, total_area }
-import ./homes { Home, Walked, odd_survey }
+import ./homes { Home, Walked, disputed_survey, odd_survey }
 import ./layout { Layout, Length }
 import ./plan { Plan }
 import ./survey { Spot, Survey }
 
-// The point `to` is at most this far east, or south, of `from`.
-data Limit { from: Size, to: Size, most: Int }
+// The point `to` is at most this far east, or south, of `from`. A limit that's loose only says
+// that a missing length isn't too short.
+data Limit { from: Size, to: Size, most: Int, is_loose: Bool = false }
 
 // Numbers the point that a leg starts at. Each room has one more, where its walk ends.
 fn point(paced: Survey, room: Size, leg: Size) -> Size {
@@ -22,7 +23,7 @@ fn exactly(from: Size, to: Size, distance: Int) -> List<Limit> {
 
 fn apart(low: Size, high: Size, length: Int?, least: Int) -> List<Limit> {
   if length is some(distance) { return exactly(low, high, distance) }
-  [Limit { from: high, to: low, most: -least }]
+  [Limit { from: high, to: low, most: -least, is_loose: true }]
 }
 
 // Lowers the most that each point can be until every limit holds, or returns none if they can't.
@@ -134,7 +135,7 @@ fn Sound.with_only(self, doorways: [Size]) -> List<Limit> {
 fn Sound.limits(self) -> List<Limit> { @with_only(@doorways.keys()) }
 
 // A length that wasn't measured, the points that it's between, and what the program made of it.
-data Missing { low: Size, high: Size, shown: Length }
+data Missing { low: Size, high: Size, rooms: List<Size>, shown: Length, is_leg: Bool = true }
 
 fn Sound.missing(self, paced: Survey, found: Layout) -> List<Missing> {
   var missing = List<Missing>()
@@ -147,14 +148,25 @@ fn Sound.missing(self, paced: Survey, found: Layout) -> List<Missing> {
       // A door is as wide on one side as on the other.
       (low, high) =
         ends(paced, if @closes[room] { spot } else { other_side(paced, spot) else spot })
-      missing.push(Missing { low, high, shown })
+      missing.push(Missing {
+        low,
+        high,
+        rooms: [room, other_side(paced, spot)?.room else room],
+        shown,
+      })
     }
   }
 
   for index, doorway in paced.doorways {
     if doorway.depth is none and doorway.toward.is_horizontal() == @is_east_west {
       (low, high) = faces(paced, index)
-      missing.push(Missing { low: low.0, high: high.0, shown: found.doorways[index].depth })
+      missing.push(Missing {
+        low: low.0,
+        high: high.0,
+        rooms: [doorway.from.room, doorway.to.room],
+        shown: found.doorways[index].depth,
+        is_leg: false,
+      })
     }
   }
 
@@ -162,6 +174,174 @@ fn Sound.missing(self, paced: Survey, found: Layout) -> List<Missing> {
 }
 
 fn as_length(ticks: Int?) -> Length { :inferred(ticks else return :missing) }
+
+// Returns some of these doorways that can't all be right, though any fewer of them can.
+fn Sound.conflict_among(self, take doorways: List<Size>) -> List<Size> {
+  for at in reverse 0..doorways.size {
+    fewer = doorways[..at] + doorways[at + 1..]
+    if not can_hold(@with_only(fewer)) { doorways = fewer }
+  }
+
+  doorways
+}
+
+// Where sound routes disagree, a *reading* is a way to make them agree by ignoring some doorways.
+data Readings { kept: List<List<Size>> = [], conflicts: List<List<Size>> = [] }
+
+// Finds every reading that ignores no more than it has to, and the conflicts that lead to them.
+fn Readings.of(sound: Sound) -> Readings {
+  var readings = Readings {}, waiting = Set.of([sound.doorways.keys()])
+  while not waiting.is_empty() {
+    for kept in replace(edit waiting, Set()) {
+      if readings.kept.any(larger => kept.all(doorway => larger.has(doorway))) { continue }
+      known = readings.conflicts.first_where(conflict => conflict.all(doorway => kept.has(doorway)))
+      if known is none and can_hold(sound.with_only(kept)) {
+        readings.kept.push(kept)
+        continue
+      }
+
+      conflict = copy known else sound.conflict_among(kept)
+      for ignored in conflict { waiting.add(kept.filter(doorway => doorway != ignored)) }
+      readings.conflicts.push_unique(conflict)
+    }
+  }
+
+  readings
+}
+
+// Returns every way to go on from the last of these rooms, and come back to the first.
+fn rings_from(
+  paced: Survey,
+  sound: Sound,
+  rooms: List<Size>,
+  taken: List<Size>,
+) -> List<List<Size>> {
+  var rings = List<List<Size>>()
+  for index, _ in sound.doorways {
+    (near, far) = (paced.doorways[index].from.room, paced.doorways[index].to.room)
+    here = rooms[rooms.size - 1]
+    if taken.has(index) or (near != here and far != here) { continue }
+    next = if near == here { far } else { near }
+    if next == rooms[0] { rings.push(taken + [index]) }
+
+    // Missing lengths can cut a room into parts that move separately, and a ring may visit each.
+    cuts = sound.rooms[next].count(limit => limit.is_loose)
+    parts = if paced.rooms[next].is_finished { max(cuts, 1) } else { cuts + 1 }
+    if next >= rooms[0] and rooms.count(room => room == next) < parts {
+      rings.append(rings_from(paced, sound, rooms + [next], taken + [index]))
+    }
+  }
+
+  rings
+}
+
+// Returns the rooms that have one of these doorways, and those that they share a missing width
+// with.
+fn rooms_affected(paced: Survey, sound: Sound, doorways: [Size]) -> Set<Size> {
+  var rooms = rooms_of(paced, doorways)
+  for _ in 0..paced.rooms.size {
+    for index in 0..paced.doorways.size {
+      both = rooms_of(paced, [index])
+      if sound.shares_width(paced, index) and rooms.has_any(both) { rooms.add_all(both) }
+    }
+  }
+
+  rooms
+}
+
+// Returns the doorways of the conflicts, and of the rings that share one with them. A conflict over
+// a door's width, or over a length that's too short, brings in the rings that touch its rooms.
+fn find_disputed(paced: Survey, sound: Sound, conflicts: [List<Size>]) -> List<Size> {
+  ways = List.filled_by(paced.rooms.size, room => rings_from(paced, sound, [room], [])).join([])
+  rings = Set.of(ways.map(way => way.sorted())).keys()
+  is_wide = conflicts.any(conflict => {
+    can_hold(sound.loosened().with_only(conflict))
+      or conflict.any(at => sound.shares_width(paced, at))
+  })
+
+  var disputed = Set.of(conflicts.join([]))
+  for _ in 0..paced.rooms.size {
+    rooms = rooms_of(paced, disputed.keys())
+    for ring in rings {
+      is_touched = is_wide and rooms_of(paced, ring).has_any(rooms)
+      if is_touched or ring.any(doorway => disputed.has(doorway)) { disputed.extend(ring) }
+    }
+  }
+
+  disputed.keys()
+}
+
+// Says whether a doorway's width is in this direction, and was measured on neither side.
+fn Sound.shares_width(self, paced: Survey, index: Size) -> Bool {
+  doorway = paced.doorways[index]
+  doorway.toward.is_horizontal() != @is_east_west and measured(paced, doorway.from) is none
+}
+
+// Lets a missing length be anything, even below zero.
+fn Sound.loosened(self) -> Sound {
+  var sound = copy self
+  for edit limits in sound.rooms { limits.retain(limit => not limit.is_loose) }
+  for _, edit limits in sound.doorways { limits.retain(limit => not limit.is_loose) }
+  sound
+}
+
+// Says whether a ring comes into a finished room and leaves it somewhere else in this direction.
+fn Sound.crosses(self, paced: Survey, ring: [Size], room: Size) -> Bool {
+  doors = ring.flat_map(at => [paced.doorways[at].from, paced.doorways[at].to])
+  [one, other] = doors.filter(door => door.room == room) else return false
+  paced.rooms[room].is_finished and [(0, 0), (0, 1), (1, 0), (1, 1)].all(((near, far)) => {
+    (from, to) = (point(paced, room, one.leg + near), point(paced, room, other.leg + far))
+    only_distance(@rooms[room], from, to) != some(0)
+  })
+}
+
+fn rooms_of(paced: Survey, doorways: [Size]) -> Set<Size> {
+  Set.of(doorways.flat_map(at => [paced.doorways[at].from.room, paced.doorways[at].to.room]))
+}
+
+// What a missing length has to be where sound routes disagree. One that has a single value may
+// still be left open if it's in a room that's affected, or only follows by a disputed doorway.
+type Verdict = no_value | two_values | on_the_ring | one_value | one_value_or_open
+
+fn check_disputed(paced: Survey, sound: Sound, found: Layout) -> List<Verdict> {
+  readings = Readings.of(sound)
+  disputed = find_disputed(paced, sound, readings.conflicts)
+
+  // A ring whose measurements don't line up has a mistake in it, so it's no reason to ignore a
+  // doorway that's somewhere else.
+  misfits = Readings.of(sound.loosened()).conflicts
+  elsewhere = sound.doorways.keys().filter(doorway => not misfits.any(ring => ring.has(doorway)))
+  fair = readings.kept.filter(kept => {
+    trusted = elsewhere.filter(doorway => kept.has(doorway))
+    elsewhere.all(other => kept.has(other) or not can_hold(sound.with_only(trusted + [other])))
+  })
+
+  affected = rooms_affected(paced, sound, disputed)
+  undisputed = sound.with_only(sound.doorways.keys().filter(doorway => not disputed.has(doorway)))
+  sound.missing(paced, found).map(missing => {
+    (low, high) = (missing.low, missing.high)
+    values = Set.of(fair.filter_map(kept => only_distance(sound.with_only(kept), low, high))).keys()
+    [value] = values else {
+      expect missing.shown is :missing
+      return if values.is_empty() { Verdict.no_value } else { :two_values }
+    }
+
+    // The ring could go round the room by this length, and would give it another value.
+    if missing.is_leg and misfits.any(ring => sound.crosses(paced, ring, missing.rooms[0])) {
+      expect missing.shown is :missing
+      return :on_the_ring
+    }
+
+    if missing.rooms.any(room => affected.has(room))
+        or only_distance(undisputed, low, high) is none {
+      expect missing.shown is :missing or missing.shown == :inferred(value)
+      return :one_value_or_open
+    }
+
+    expect missing.shown == :inferred(value)
+    :one_value
+  })
+}
 
 // Returns the area inside a room's corners, if they all follow and its walls don't cross.
 fn only_area(paced: Survey, east_west: [Limit], north_south: [Limit], room: Size) -> Int? {
@@ -183,15 +363,16 @@ fn only_area(paced: Survey, east_west: [Limit], north_south: [Limit], room: Size
   if floor.inside(corners) is none { none } else { area.abs() }
 }
 
-fn check_lengths(paced: Survey) {
+fn check_lengths(paced: Survey) -> List<Verdict> {
+  var verdicts = List<Verdict>()
   found = Layout.of(paced)
   (east_west, north_south) = (Sound.of(paced, true), Sound.of(paced, false))
   var agree = true
   for sound in [east_west, north_south] {
-    // Where sound routes disagree, this model has no answer. The next test covers those homes too.
     limits = sound.limits()
     if not can_hold(limits) {
       agree = false
+      verdicts.append(check_disputed(paced, sound, found))
       continue
     }
 
@@ -215,18 +396,44 @@ fn check_lengths(paced: Survey) {
   if agree and [east_west, north_south].all(sound => sound.doorways.size == paced.doorways.size) {
     expect not is_reported
   }
+
+  verdicts
 }
 
 test "just what follows from rooms that close and doorways that agree is filled in" (seed: u32) {
   set_time_limit(120s)
   var rng = random.new(seed)
-  check_lengths(Home.draw(edit rng).with_mistakes(edit rng).walk(edit rng).paced)
+  _ = check_lengths(Home.draw(edit rng).with_mistakes(edit rng).walk(edit rng).paced)
 }
 
 test "that's so in any units, and with notched and unfinished rooms" (seed: u32) {
   set_time_limit(120s)
   var rng = random.new(seed)
-  check_lengths(odd_survey(edit rng))
+  _ = check_lengths(odd_survey(edit rng))
+}
+
+test "where sound routes disagree, a length needs one value, and keeps it if it's not affected" (
+  seed: u32,
+) {
+  set_time_limit(120s)
+  var rng = random.new(seed)
+  _ = check_lengths(disputed_survey(edit rng))
+}
+
+test "these homes showed what a ring that doesn't line up may leave open, and what it needn't" {
+  var rng = random.new(each(217_890, 1_000_000, 4_141_370_768))
+  _ = check_lengths(Home.draw(edit rng).with_mistakes(edit rng).walk(edit rng).paced)
+  rng = random.new(each(589_832, 2_534_642_281))
+  _ = check_lengths(odd_survey(edit rng))
+  rng = random.new(4_004_475_106)
+  _ = check_lengths(disputed_survey(edit rng))
+}
+
+test "the made-up homes often call for each verdict" {
+  set_time_limit(120s)
+  var rng = random.new(1), verdicts = List<Verdict>()
+  for _ in 0..4000 { verdicts.append(check_lengths(disputed_survey(edit rng))) }
+  expect Verdict.all.all(verdict => verdicts.count(each_one => each_one == verdict) >= 100)
 }
 
 // Lists every leg's length and then every wall's thickness, in the home's own order.
@@ -248,7 +455,12 @@ test "the same numbers give the same lengths, however the home is walked" (seed:
   set_time_limit(120s)
   var rng = random.new(seed)
   right = if each(true, false) { Home.draw(edit rng) } else { Home.draw_odd(edit rng) }
-  home = right.with_mistakes(edit rng)
+  home = if each(true, false) {
+    right.with_mistakes(edit rng)
+  } else {
+    right.with_wall_moved(edit rng)
+  }
+
   first = all_lengths(home, home.walk(edit rng))
   for _ in 0..3 {
     for index, length in all_lengths(home, home.walk(edit rng)) { expect length == first[index] }
