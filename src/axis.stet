@@ -1,8 +1,8 @@
 // What a survey says about one direction, east-west or north-south, in a form that doesn't depend
 // on where a walk began or which way round it went.
 import graph { UnionFind }
+import ./closing { Stride }
 import ./cluster { Mark }
-import ./heading { Heading }
 import ./survey { Spot, Survey }
 
 // A straight run of wall that crosses the axis, or a point between two legs that lie along it.
@@ -44,22 +44,20 @@ pub fn Axis.of(paced: Survey, is_east_west: Bool) -> Axis {
   axis
 }
 
-// Is 1 toward the east or the south, -1 the other way, and 0 across the axis.
-fn Axis.sign(self, heading: Heading) -> Int {
-  if @is_east_west { heading.dx } else { heading.dy }
-}
-
 // A leg that lies along the axis.
 data Step { spot: Spot, sign: Int, ticks: Int? }
 
 fn Axis.add_room(edit self, paced: Survey, index: Size) {
   room = paced.rooms[index]
+  strides = List.filled_by(room.legs.size, leg => Stride {
+    heading: room.legs[leg].heading,
+    ticks: measured_ticks(paced, Spot { room: index, leg }),
+  })
+
   var steps = List<Step>(), passed: List<Size> = [0]
-  for at, leg in room.legs {
-    (spot, sign) = (Spot { room: index, leg: at }, @sign(leg.heading))
-    if sign != 0 {
-      steps.push(Step { spot, sign, ticks: measured_ticks(paced, spot) })
-    }
+  for at, stride in strides {
+    (spot, sign) = (Spot { room: index, leg: at }, stride.heading.along(@is_east_west))
+    if sign != 0 { steps.push(Step { spot, sign, ticks: stride.ticks }) }
 
     passed.push(steps.size)
   }
@@ -84,7 +82,7 @@ fn Axis.add_room(edit self, paced: Survey, index: Size) {
     }
   }
 
-  if room.is_finished and not can_close(steps) {
+  if room.is_finished and not closing.can_close(strides, @is_east_west) {
     @open_rooms.add(index)
     return
   }
@@ -100,22 +98,16 @@ fn measured_ticks(paced: Survey, spot: Spot) -> Int? {
   paced.measurement(spot).map(typed => paced.ticks(typed))
 }
 
-// With each missing length at its least, what's left has to be made up by one that heads back.
-fn can_close(steps: [Step]) -> Bool {
-  left = steps.sum(step => step.sign * (step.ticks else 1))
-  left == 0 or steps.any(step => step.ticks is none and step.sign == -left.sign())
-}
-
 // Returns the lines at a leg's west or north end, and at its other one.
 fn Axis.ends(self, paced: Survey, spot: Spot) -> (Size, Size) {
   (start, end) = (@walks[spot.room][spot.leg], @walks[spot.room][spot.leg + 1])
-  if @sign(paced.leg(spot).heading) > 0 { (start, end) } else { (end, start) }
+  if paced.leg(spot).heading.along(@is_east_west) > 0 { (start, end) } else { (end, start) }
 }
 
 fn Axis.add_doorway(edit self, paced: Survey, index: Size) {
   doorway = paced.doorways[index]
   (near, far) = (@ends(paced, doorway.from), @ends(paced, doorway.to))
-  sign = @sign(doorway.toward)
+  sign = doorway.toward.along(@is_east_west)
   if sign == 0 {
     width = measured_ticks(paced, doorway.from)
     if width != measured_ticks(paced, doorway.to) { @uneven_doorways.add(index) }

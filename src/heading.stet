@@ -24,3 +24,8 @@ pub fn Heading.is_horizontal(self) -> Bool { self is :east | :west }
 pub fn Heading.is_parallel(self, other: Heading) -> Bool {
   @is_horizontal() == other.is_horizontal()
 }
+
+// Is 1 toward the east or the south, -1 the other way, and 0 across that direction.
+pub fn Heading.along(self, is_east_west: Bool) -> Int {
+  if is_east_west { @dx } else { @dy }
+}

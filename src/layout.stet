@@ -1,6 +1,7 @@
 // Works out from a survey where everything is, which missing lengths follow, and what doesn't meet.
 // Lengths come only from routes. The rooms are then placed by the walks as they were measured.
 import ./axis { Blank }
+import ./closing { Gap, Stride }
 import ./cluster { Mark, Meeting, Solution, Unknown }
 import ./floor
 import ./geometry { Point, Rect }
@@ -20,10 +21,6 @@ pub fn Length.label(self, units: Units) -> Text {
     :missing => "?"
   }
 }
-
-// How far something is from where it should be. If it isn't exact, it depends on missing lengths,
-// and this is the least that it can be.
-pub data Gap { east: Int, south: Int, is_exact: Bool }
 
 pub data Floor {
   rects: List<Rect>,
@@ -64,6 +61,9 @@ pub data DoorwayLayout {
 pub data Layout { rooms: List<RoomLayout>, doorways: List<DoorwayLayout> }
 
 pub fn Layout.of(paced: Survey) -> Layout {
+  claim result.rooms.size == paced.rooms.size
+  claim every index, room in result.rooms { shows_gap(paced, index, room) }
+
   tracer = Tracer.of(paced)
   solution = solver.solve(tracer.unknowns, tracer.meetings)
   Layout {
@@ -73,6 +73,18 @@ pub fn Layout.of(paced: Survey) -> Layout {
       index => lay_out_doorway(paced, tracer, solution, index),
     ),
   }
+}
+
+// Says whether a finished room has the gap that its lengths leave, and no other room has one.
+spec fn shows_gap(paced: Survey, index: Size, room: RoomLayout) -> Bool {
+  if index >= paced.rooms.size { return false }
+  if not paced.rooms[index].is_finished { return room.gap is none }
+  legs = paced.rooms[index].legs
+  if room.lengths.size != legs.size { return false }
+  strides = range_list(0, legs.size)
+    .map(leg => Stride { heading: legs[leg].heading, ticks: room.lengths[leg].ticks(paced) })
+
+  closing.has_gap(strides, room.gap)
 }
 
 // A point whose coordinates may depend on missing lengths.
@@ -90,8 +102,7 @@ type Tracer {
   meetings: List<Meeting> = [],
   walks: List<List<Place>> = [],
   crossings: Map<Size, Crossing> = Map(),
-  // Where each finished room's pair of meetings begins, and each doorway's two pairs.
-  closings: Map<Size, Size> = Map(),
+  // Where each doorway's two pairs of meetings begin.
   linings: List<Size> = [],
   // The finished rooms that have a corner whose place in the room doesn't follow.
   shapeless: Set<Size> = Set(),
@@ -113,11 +124,11 @@ fn Tracer.of(paced: Survey) -> Tracer {
 
   for room in 0..paced.rooms.size { tracer.walk(paced, room) }
 
-  // Rooms go first, so that a room's gap never depends on a mistake in another room.
+  // Rooms go first, so that a room's shape never depends on a mistake in another room.
   for index, room in paced.rooms {
     walk = tracer.walks[index]
     if room.is_finished {
-      tracer.closings[index] = tracer.meet(walk[0], walk[room.legs.size])
+      _ = tracer.meet(walk[0], walk[room.legs.size])
       tracer.fix_corners(index, room.corners())
     }
   }
@@ -264,10 +275,19 @@ fn Tracer.gap(self, solution: Solution, pair: Size) -> Gap? {
 }
 
 fn lay_out_room(paced: Survey, tracer: Tracer, solution: Solution, index: Size) -> RoomLayout {
+  require index < paced.rooms.size
+
+  claim shows_gap(paced, index, result)
+
   (room, walk) = (paced.rooms[index], tracer.walks[index])
   points = walk.map(place => Point { x: solution.sketch(place.x), y: solution.sketch(place.y) })
   lengths = List.filled_by(room.legs.size, leg => tracer.length(paced, Spot { room: index, leg }))
-  gap = if tracer.closings.get(index) is some(pair) { tracer.gap(solution, pair) } else { none }
+  strides = List.filled_by(lengths.size, leg => Stride {
+    heading: room.legs[leg].heading,
+    ticks: lengths[leg].ticks(paced),
+  })
+
+  gap = if room.is_finished { closing.find_gap(strides) } else { none }
   pins =
     walk.map(place => (solution.pins[place.x.anchor].anchor, solution.pins[place.y.anchor].anchor))
   shape = find_shape(

@@ -28,8 +28,8 @@ test room_gap {
   "e4 s1 w? s2 w5 n3 ." => Gap { east: -1001, south: 0, is_exact: false }
 }
 
-type Stride = Int where 1 <= it <= 9
-type Strides = List<(Heading, Stride)> where it.size <= 20
+type Meters = Int where 1 <= it <= 9
+type Strides = List<(Heading, Meters)> where it.size <= 20
 
 test "a gap is where a measured walk ends" (strides: Strides) {
   var paced = one_room("e1 s1"), east = 1000, south = 1000

@@ -1,7 +1,8 @@
 // All that follows from a survey, with what's worth pointing out put into words.
+import ./closing { Gap }
 import ./floor
 import ./geometry { Rect, total_area }
-import ./layout { Floor, Gap, Layout }
+import ./layout { Floor, Layout }
 import ./spaces { Space }
 import ./survey { Spot, Survey }
 import ./units { Units }

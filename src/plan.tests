@@ -1,4 +1,10 @@
+import random
+import ./app { App }
+import ./heading { Heading }
+import ./homes { odd_survey }
+import ./report
 import ./survey { Leg }
+import ./typing { press }
 import ./walks { at, enter, join, one_room, three_rooms }
 
 fn texts(paced: Survey) -> List<Text> { Plan.of(paced).findings().map(finding => finding.text) }
@@ -30,6 +36,40 @@ test room_text {
   "e4 s3 w5 n2 ."       => "Room 1 doesn't close: it ends 1.00 m west and 1.00 m south of its start."
   "e4 s3 w5 w? n3 ."    => "Room 1 doesn't close: it ends at least 1.001 m west of its start, whatever its missing lengths are."
   "e2 s4 e2 n2 w4 n2 ." => "The walls of Room 1 cross or double back."
+}
+
+// Reads a gap back from words such as "at least 0.05 m east and 0.02 m north".
+fn read_gap(words: Str, units: Units) -> Gap {
+  var gap = Gap { east: 0, south: 0, is_exact: not words.starts_with("at least ") }
+  for part in words.trim_prefix("at least ").split_text(" and ") {
+    (size, some(name)) = part.cut_last(' ') else panic("it has a size and a direction")
+    ticks = units.parse(size)
+    match Heading.from_name(name) else panic("that's a direction") {
+      :east => gap.east += ticks
+      :west => gap.east -= ticks
+      :south => gap.south += ticks
+      :north => gap.south -= ticks
+    }
+  }
+
+  gap
+}
+
+fn gap_told(shown: Plan, room: Size, text: Str) -> Gap? {
+  rest = try text.cut_text("{shown.name(room)} doesn't close: it ends ").1
+  read_gap(rest.cut_text(" of its start").0, shown.paced.units)
+}
+
+test "the screen and the text plan give each gap's size and direction" (seed: u32) {
+  set_time_limit(120s)
+  var rng = random.new(seed)
+  var state = App.new(odd_survey(edit rng))
+  written = report.text(state.plan)
+  for index, room in copy state.plan.layout.rooms {
+    screen = press(edit state, "\t", (200, 12))
+    expect gap_told(state.plan, index, written) == room.gap
+    expect gap_told(state.plan, index, screen) == room.gap
+  }
 }
 
 test "an overlap is pointed out with its size" {
