@@ -5,6 +5,9 @@
 pub type Bounds { pub readonly count: Size, most: List<List<Int?>> }
   claim @most.size == @count and every row in @most { row.size == @count }
 
+// A position for each place. Unlike the code's numbers, these have no limit.
+pub spec data Places { at: List<Int> }
+
 // Says whether the places could really be at these positions.
 pub spec fn Bounds.allows(self, places: [Int]) -> Bool {
   places.size == @count
@@ -19,8 +22,8 @@ spec fn row_allows(row: [Int?], origin: Int, places: [Int]) -> Bool {
 
 pub fn Bounds.new(count: Size) -> Bounds {
   claim result.count == count
-  claim every places: List<Int> {
-    if places.size == count { result.allows(places) }
+  claim every places: Places {
+    if places.at.size == count { result.allows(places.at) }
   }
 
   most = List.filled_by(count, from => List.filled_by(count, to => if from == to {
@@ -36,8 +39,8 @@ pub fn Bounds.new(count: Size) -> Bounds {
 pub fn Bounds.highest(self, from: Size, to: Size) -> Int? {
   require from < @count and to < @count
 
-  claim every places: List<Int> {
-    if @allows(places) and result is some(most) { places[to] - places[from] <= most }
+  claim every places: Places {
+    if @allows(places.at) and result is some(most) { places.at[to] - places.at[from] <= most }
   }
 
   @most[from][to]
@@ -50,8 +53,10 @@ pub fn Bounds.lowest(self, from: Size, to: Size) -> Int? { -(try @highest(to, fr
 pub fn Bounds.exactly(self, from: Size, to: Size) -> Int? {
   require from < @count and to < @count
 
-  claim every places: List<Int> {
-    if @allows(places) and result is some(distance) { places[to] - places[from] == distance }
+  claim every places: Places {
+    if @allows(places.at) and result is some(distance) {
+      places.at[to] - places.at[from] == distance
+    }
   }
 
   most = try @highest(from, to)
@@ -64,8 +69,10 @@ pub fn Bounds.limit(edit self, from: Size, to: Size, most: Int) {
 
   // Nothing is ruled out that meets both the new limit and the earlier ones.
   claim @count == old @count
-  claim every places: List<Int> {
-    if (old self).allows(places) and places[to] - places[from] <= most { @allows(places) }
+  claim every places: Places {
+    if (old self).allows(places.at) and places.at[to] - places.at[from] <= most {
+      @allows(places.at)
+    }
   }
 
   onward = copy @most[to]

@@ -2,7 +2,7 @@
 //
 // Each coordinate of a walk is a measured offset from an *anchor*. Anchor 0 is where the walk
 // began, and anchor n + 1 is the far end of the nth missing length.
-import ./bounds { Bounds }
+import ./bounds { Bounds, Places }
 
 pub data Mark { anchor: Size, offset: Int }
 
@@ -28,9 +28,9 @@ pub fn Solution.sketch(self, mark: Mark) -> Int { @guesses[mark.anchor] + mark.o
 pub fn Solution.distance(self, from: Mark, to: Mark) -> Int? {
   require from.anchor < @pins.size and to.anchor < @pins.size
 
-  claim every places: List<Int> {
-    if obeys_pins(places, @pins) and result is some(distance) {
-      position(places, to) - position(places, from) == distance
+  claim every places: Places {
+    if obeys_pins(places.at, @pins) and result is some(distance) {
+      position(places.at, to) - position(places.at, from) == distance
     }
   }
 
@@ -39,38 +39,40 @@ pub fn Solution.distance(self, from: Mark, to: Mark) -> Int? {
   (end.offset + to.offset) - (start.offset + from.offset)
 }
 
-spec fn position(places: [Int], mark: Mark) -> Int {
+pub spec fn position(places: [Int], mark: Mark) -> Int {
   (places.get(mark.anchor) else 0) + mark.offset
 }
 
-spec fn is_long_enough(places: [Int], unknown: Unknown, end: Int) -> Bool {
+pub spec fn is_long_enough(places: [Int], unknown: Unknown, end: Int) -> Bool {
   rise = (places.get(end) else 0) - position(places, unknown.from)
   (if unknown.is_rising { rise } else { -rise }) >= unknown.least
 }
 
-spec fn meets(places: [Int], meeting: Meeting) -> Bool {
+pub spec fn meets(places: [Int], meeting: Meeting) -> Bool {
   position(places, meeting.start) == position(places, meeting.end)
 }
 
 // Says whether these positions for the anchors agree with everything that was measured.
-spec fn fits(places: [Int], unknowns: [Unknown], meetings: [Meeting]) -> Bool {
+pub spec fn fits(places: [Int], unknowns: [Unknown], meetings: [Meeting]) -> Bool {
   places.size == unknowns.size + 1
     and (every i in 0..unknowns.size { is_long_enough(places, unknowns[i], i + 1) })
     and (every i in 0..meetings.size { meets(places, meetings[i]) })
 }
 
-spec fn obeys_pins(places: [Int], pins: [Mark]) -> Bool {
+pub spec fn obeys_pins(places: [Int], pins: [Mark]) -> Bool {
   places.size == pins.size and every i in 0..pins.size { places[i] == position(places, pins[i]) }
 }
 
 pub fn settle(unknowns: [Unknown], meetings: [Meeting]) -> Solution {
   // What's called certain is true of every way to fill in the lengths, and a miss is reported only
   // if there's no way at all.
-  claim every places: List<Int> {
-    if fits(places, unknowns, meetings) {
-      obeys_pins(places, result.pins) and every miss in result.misses { miss == 0 }
+  claim every places: Places {
+    if fits(places.at, unknowns, meetings) {
+      obeys_pins(places.at, result.pins) and every miss in result.misses { miss == 0 }
     }
   }
+
+  claim result.pins.size == unknowns.size + 1 and result.misses.size == meetings.size
 
   // After a miss, no anchor is fixed to another, so none of these lengths is filled in.
   claim if result.misses.any(miss => miss != 0) {
@@ -81,9 +83,9 @@ pub fn settle(unknowns: [Unknown], meetings: [Meeting]) -> Solution {
   for index, unknown in unknowns { add_unknown(edit bounds, unknown, index + 1) }
 
   for meeting in meetings {
-    invariant every places: List<Int> {
-      if fits(places, unknowns, meetings) {
-        bounds.allows(places) and every miss in misses { miss == 0 }
+    invariant every places: Places {
+      if fits(places.at, unknowns, meetings) {
+        bounds.allows(places.at) and every miss in misses { miss == 0 }
       }
     }
 
@@ -93,9 +95,9 @@ pub fn settle(unknowns: [Unknown], meetings: [Meeting]) -> Solution {
   is_possible = misses.all(miss => miss == 0)
   for anchor in 0..bounds.count {
     invariant pins.size == anchor
-    invariant every places: List<Int> {
-      if bounds.allows(places) {
-        every i in 0..anchor { places[i] == position(places, pins[i]) }
+    invariant every places: Places {
+      if bounds.allows(places.at) {
+        every i in 0..anchor { places.at[i] == position(places.at, pins[i]) }
       }
     }
 
@@ -107,9 +109,9 @@ pub fn settle(unknowns: [Unknown], meetings: [Meeting]) -> Solution {
 
 fn add_unknown(edit bounds: Bounds, unknown: Unknown, end: Size) {
   claim bounds.count == old bounds.count
-  claim every places: List<Int> {
-    if (old bounds).allows(places) and is_long_enough(places, unknown, end) {
-      bounds.allows(places)
+  claim every places: Places {
+    if (old bounds).allows(places.at) and is_long_enough(places.at, unknown, end) {
+      bounds.allows(places.at)
     }
   }
 
@@ -124,9 +126,9 @@ fn add_unknown(edit bounds: Bounds, unknown: Unknown, end: Size) {
 // Makes the marks meet and returns 0, or else returns the least by which they miss.
 fn add_meeting(edit bounds: Bounds, meeting: Meeting) -> Int {
   claim bounds.count == old bounds.count
-  claim every places: List<Int> {
-    if (old bounds).allows(places) and meets(places, meeting) {
-      result == 0 and bounds.allows(places)
+  claim every places: Places {
+    if (old bounds).allows(places.at) and meets(places.at, meeting) {
+      result == 0 and bounds.allows(places.at)
     }
   }
 
@@ -144,8 +146,8 @@ fn add_meeting(edit bounds: Bounds, meeting: Meeting) -> Int {
 fn pin(bounds: Bounds, anchor: Size) -> Mark {
   require anchor < bounds.count
 
-  claim every places: List<Int> {
-    if bounds.allows(places) { places[anchor] == position(places, result) }
+  claim every places: Places {
+    if bounds.allows(places.at) { places.at[anchor] == position(places.at, result) }
   }
 
   for earlier in 0..anchor {

@@ -1,23 +1,49 @@
 // Settles all of a plan's missing lengths, one cluster at a time, so that a mistake in one room
 // doesn't stop lengths from being filled in elsewhere.
 import graph { UnionFind }
-import ./cluster { Mark, Meeting, Solution, Unknown }
+import ./bounds { Places }
+import ./cluster {
+  Mark, Meeting, Solution, Unknown, fits, is_long_enough, meets, obeys_pins, position,
+}
 
 // The indexes of some missing lengths, in order, and of the meetings that tie them together.
 data Members { unknowns: List<Size> = [], meetings: List<Size> = [] }
 
 // Each unknown has to start from an earlier anchor than its own.
 pub fn solve(unknowns: [Unknown], meetings: [Meeting]) -> Solution {
-  // These misses are final for the meetings that don't depend on any missing length.
-  misses = meetings.map(meeting => meeting.end.offset - meeting.start.offset)
+  // What's called certain is true of every way to fill in the lengths, and a miss is reported only
+  // if there's no way at all.
+  claim result.pins.size == unknowns.size + 1
+  claim every places: Places {
+    if fits(places.at, unknowns, meetings) { is_true_of(result, places.at) }
+  }
+
+  // A meeting that doesn't depend on any missing length is in no cluster, so its miss is final.
+  misses = meetings.map(meeting => {
+    if meeting.start.anchor == meeting.end.anchor {
+      meeting.end.offset - meeting.start.offset
+    } else {
+      0
+    }
+  })
+
   anchors = unknowns.size + 1
-  pins = List.filled(anchors, Mark { anchor: 0, offset: 0 })
+  pins = List.filled_by(anchors, anchor => Mark { anchor, offset: 0 })
   var whole = Solution { pins, guesses: List.filled(anchors, 0), misses }
   for members in find_clusters(unknowns, meetings) {
+    invariant whole.pins.size == anchors
+    invariant every places: Places {
+      if fits(places.at, unknowns, meetings) { is_true_of(whole, places.at) }
+    }
+
     settle_into(edit whole, members, unknowns, meetings)
   }
 
   whole
+}
+
+spec fn is_true_of(solution: Solution, places: [Int]) -> Bool {
+  obeys_pins(places, solution.pins) and every miss in solution.misses { miss == 0 }
 }
 
 // Returns the clusters in the order of their first unknowns, so each hangs from an earlier one.
@@ -53,21 +79,26 @@ fn unknowns_between(unknowns: [Unknown], meeting: Meeting) -> List<Size> {
 }
 
 fn settle_into(edit whole: Solution, members: Members, unknowns: [Unknown], meetings: [Meeting]) {
+  claim whole.pins.size == old whole.pins.size
+  claim every places: Places {
+    if fits(places.at, unknowns, meetings) and is_true_of(old whole, places.at) {
+      is_true_of(whole, places.at)
+    }
+  }
+
   // The cluster has its own numbers for anchors, and its 0 is the one that it hangs from.
   top = unknowns[members.unknowns[0]].from.anchor
   anchors: List<Size> = [top] + members.unknowns.map(index => index + 1)
-  part = cluster.settle(
-    members.unknowns.map(index => Unknown {
-      ..unknowns[index],
-      from: renumber(unknowns[index].from, anchors),
-    }),
-    members.meetings.map(index => Meeting {
-      start: renumber(meetings[index].start, anchors),
-      end: renumber(meetings[index].end, anchors),
-    }),
-  )
+  part = settle_alone(anchors, members, unknowns, meetings)
 
   for local in 1..anchors.size {
+    invariant whole.pins.size == old whole.pins.size and whole.misses == old whole.misses
+    invariant every places: Places {
+      if fits(places.at, unknowns, meetings) and is_true_of(old whole, places.at) {
+        obeys_pins(places.at, whole.pins)
+      }
+    }
+
     pin = part.pins[local]
     base = if pin.anchor == 0 {
       whole.pins[top]
@@ -82,6 +113,45 @@ fn settle_into(edit whole: Solution, members: Members, unknowns: [Unknown], meet
   for local, index in members.meetings { whole.misses[index] = part.misses[local] }
 }
 
+// Settles one cluster, whose anchors are numbered by their places in `anchors`.
+fn settle_alone(
+  anchors: [Size],
+  members: Members,
+  unknowns: [Unknown],
+  meetings: [Meeting],
+) -> Solution {
+  proved require anchors.size == members.unknowns.size + 1
+  proved require every i, index in members.unknowns { anchors[i + 1] == index + 1 }
+
+  claim every places: Places {
+    if fits(places.at, unknowns, meetings) { is_true_of(result, picked(places, anchors).at) }
+  }
+
+  own_unknowns = members.unknowns.map(index => Unknown {
+    ..unknowns[index],
+    from: renumber(unknowns[index].from, anchors),
+  })
+
+  own_meetings = members.meetings.map(index => Meeting {
+    start: renumber(meetings[index].start, anchors),
+    end: renumber(meetings[index].end, anchors),
+  })
+
+  prove every places: Places {
+    if fits(places.at, unknowns, meetings) {
+      fits(picked(places, anchors).at, own_unknowns, own_meetings)
+    }
+  }
+
+  cluster.settle(own_unknowns, own_meetings)
+}
+
+spec fn picked(places: Places, anchors: [Size]) -> Places {
+  Places { at: anchors.map(anchor => places.at.get(anchor) else 0) }
+}
+
 fn renumber(mark: Mark, anchors: [Size]) -> Mark {
+  claim anchors.get(result.anchor) == mark.anchor and result.offset == mark.offset
+
   Mark { ..mark, anchor: anchors.find(mark.anchor) else panic("a cluster has all of its anchors") }
 }
