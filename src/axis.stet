@@ -1,26 +1,27 @@
 // What a survey says about one direction, east-west or north-south, in a form that doesn't depend
 // on where a walk began or which way round it went.
+part proofs/axis
+
 import graph { UnionFind }
 import ./closing { Stride }
 import ./cluster { Mark }
-import ./survey { Spot, Survey }
+import ./filling { Filling, is_missing, is_sound_doorway, is_sound_room, least_size }
+import ./survey { Blank, Spot, Survey }
 
-// A straight run of wall that crosses the axis, or a point between two legs that lie along it.
-// Its anchor is its *stretch*: the lines of a room that no missing length separates.
-pub data Line { room: Size, mark: Mark }
+// A straight run of wall that crosses the axis, or a point between two legs that lie along it. Its
+// room's walk first reaches it at `point`. Its anchor is its *stretch*: the lines of a room that no
+// missing length separates.
+pub data Line { room: Size, point: Size, mark: Mark }
 
 // A doorway puts the line `to` this far beyond the line `from`.
 pub data Tie { doorway: Size, from: Size, to: Size, distance: Int }
-
-// Names a length that wasn't measured.
-pub type Blank = leg(Spot) | depth(doorway: Size)
 
 // A missing length, which puts the line `high` beyond the line `low`. It has a doorway if it's that
 // doorway's width or depth.
 pub data Span { blank: Blank, low: Size, high: Size, least: Int, doorway: Size? }
 
 pub type Axis {
-  is_east_west: Bool,
+  pub readonly is_east_west: Bool,
   pub readonly lines: List<Line> = [],
   // The line that each point of each room's walk is on.
   pub readonly walks: List<List<Size>> = [],
@@ -37,88 +38,180 @@ pub type Axis {
 }
 
 pub fn Axis.of(paced: Survey, is_east_west: Bool) -> Axis {
+  claim result.is_east_west == is_east_west and result.restates(paced)
+
+  // The rooms that are left out are just the finished ones that no lengths would close.
+  claim every room in 0..paced.rooms.size {
+    result.open_rooms.has(room) == not is_sound_room(paced, is_east_west, room)
+  }
+
   var axis = Axis { is_east_west }
-  for room in 0..paced.rooms.size { axis.add_room(paced, room) }
-  for doorway in 0..paced.doorways.size { axis.add_doorway(paced, doorway) }
+  for room in 0..paced.rooms.size {
+    invariant axis.is_east_west == is_east_west and axis.walks.size == room
+    invariant axis.restates_rooms(paced) and axis.ties.is_empty() and axis.spans.is_empty()
+
+    axis.add_room(paced, room)
+  }
+
+  for room in 0..paced.rooms.size {
+    invariant axis.restates(paced)
+
+    if not axis.open_rooms.has(room) { axis.add_missing_legs(paced, room) }
+  }
+
+  for doorway in 0..paced.doorways.size {
+    invariant axis.restates(paced)
+
+    axis.add_doorway(paced, doorway)
+  }
+
   axis.group_spans(paced)
   axis
 }
 
-// A leg that lies along the axis.
-data Step { spot: Spot, sign: Int, ticks: Int? }
-
 fn Axis.add_room(edit self, paced: Survey, index: Size) {
+  proved require index == @walks.size and index < paced.rooms.size and @restates_rooms(paced)
+
+  claim @walks.size == index + 1 and @restates_rooms(paced)
+
   room = paced.rooms[index]
   strides = List.filled_by(room.legs.size, leg => Stride {
     heading: room.legs[leg].heading,
-    ticks: measured_ticks(paced, Spot { room: index, leg }),
+    ticks: paced.measured_ticks(Spot { room: index, leg }),
   })
 
-  var steps = List<Step>(), passed: List<Size> = [0]
-  for at, stride in strides {
-    (spot, sign) = (Spot { room: index, leg: at }, stride.heading.along(@is_east_west))
-    if sign != 0 { steps.push(Step { spot, sign, ticks: stride.ticks }) }
+  prove strides == filling.strides_of(paced, index)
 
-    passed.push(steps.size)
+  var outline = Outline.of(index, strides, @is_east_west)
+  if room.is_finished {
+    outline.close()
+    if not closing.can_close(strides, @is_east_west) { @open_rooms.add(index) }
   }
 
-  // A finished walk ends on the line that it began on, so a stretch may run on past its end.
-  (first, count) = (@lines.size, if room.is_finished { steps.size } else { steps.size + 1 })
-  @walks.push(passed.map(taken => first + taken % count))
-  start = if steps.find_where(step => step.ticks is none) is some(at) { at + 1 } else { 0 }
-  @lines.extend(List.filled_by(count, at => Line {
-    room: index,
-    mark: Mark { anchor: first + at, offset: 0 },
+  first = @lines.size
+  @walks.push(outline.walk.map(line => first + line))
+  @lines.append(outline.lines.map(line => Line {
+    ..line,
+    mark: Mark { ..line.mark, anchor: first + line.mark.anchor },
   }))
+}
 
-  for turn in 0..count - 1 {
-    at = (start + turn) % count
-    if steps.get(at) is some(step) and step.ticks is some(ticks) {
-      mark = @lines[first + at].mark
-      @lines[first + (at + 1) % count].mark = Mark {
-        ..mark,
-        offset: mark.offset + step.sign * ticks,
+// One room's lines, numbered from 0, and the line that each point of its walk is on.
+data Outline { lines: List<Line>, walk: List<Size> }
+
+fn Outline.of(room: Size, strides: [Stride], is_east_west: Bool) -> Outline {
+  claim result.is_of(room, strides.size) and result.is_in_order()
+  claim every guess: Filling {
+    if guess.keeps_walk(room, strides, false, is_east_west) { result.is_true_of(guess, room) }
+  }
+
+  var lines: List<Line> = [Line { room, point: 0, mark: Mark { anchor: 0, offset: 0 } }]
+  var walk: List<Size> = [0]
+  for at, stride in strides {
+    spec so_far = Outline { lines, walk }
+
+    invariant so_far.is_of(room, at) and so_far.is_in_order()
+    invariant every guess: Filling {
+      if guess.keeps_walk(room, strides, false, is_east_west) { so_far.is_true_of(guess, room) }
+    }
+
+    sign = stride.heading.along(is_east_west)
+    if sign != 0 {
+      before = lines[lines.size - 1].mark
+      mark = if stride.ticks is some(ticks) {
+        Mark { ..before, offset: before.offset + sign * ticks }
+      } else {
+        Mark { anchor: lines.size, offset: 0 }
       }
+
+      lines.push(Line { room, point: at + 1, mark })
+    }
+
+    walk.push(lines.size - 1)
+  }
+
+  Outline { lines, walk }
+}
+
+// A finished walk ends on the line that it began on, so its last stretch runs on into its first.
+fn Outline.close(edit self) {
+  proved require @walk.size > 0 and @is_of(@lines[0].room, @walk.size - 1) and @is_in_order()
+  require @lines.size > 1
+
+  spec room = old @lines[0].room
+  claim @is_of(room, old @walk.size - 1)
+  claim every guess: Filling {
+    if (old self).is_true_of(guess, room) and guess.at(room, @walk.size - 1) == guess.at(room, 0) {
+      @is_true_of(guess, room)
     }
   }
 
-  if room.is_finished and not closing.can_close(strides, @is_east_west) {
-    @open_rooms.add(index)
-    return
+  end = @lines.pop() else panic("a finished room has a corner")
+  for edit line in @walk {
+    if line == @lines.size { line = 0 }
   }
 
-  for step in steps.filter(step => step.ticks is none) {
-    (low, high) = @ends(paced, step.spot)
-    doorway = paced.doorway_at(step.spot)
-    @spans.push(Span { blank: :leg(step.spot), low, high, least: 1, doorway })
+  if end.mark.anchor == 0 { return }
+  for edit line in @lines {
+    if line.mark.anchor == end.mark.anchor {
+      line.mark = Mark { anchor: 0, offset: line.mark.offset - end.mark.offset }
+    }
   }
 }
 
-fn measured_ticks(paced: Survey, spot: Spot) -> Int? {
-  paced.measurement(spot).map(typed => paced.ticks(typed))
+fn Axis.add_missing_legs(edit self, paced: Survey, room: Size) {
+  proved require @restates(paced) and room < paced.rooms.size and not @open_rooms.has(room)
+
+  claim @restates(paced)
+
+  for leg in 0..paced.rooms[room].legs.size {
+    invariant @restates(paced) and not @open_rooms.has(room)
+
+    spot = Spot { room, leg }
+    if paced.leg(spot).heading.along(@is_east_west) == 0 or paced.measured_ticks(spot) is not none {
+      continue
+    }
+
+    (low, high) = @ends(paced, spot)
+    @spans.push(Span { blank: :leg(spot), low, high, least: 1, doorway: paced.doorway_at(spot) })
+  }
 }
 
 // Returns the lines at a leg's west or north end, and at its other one.
 fn Axis.ends(self, paced: Survey, spot: Spot) -> (Size, Size) {
+  proved require @walks.size == paced.rooms.size and @restates_rooms(paced)
+
+  claim paced.has(spot) and @is_in(result.0, spot.room) and @is_in(result.1, spot.room)
+  claim every guess: Filling {
+    if guess.keeps_sound_rooms(paced, @is_east_west) and not @open_rooms.has(spot.room) {
+      @place(guess, result.0) == guess.low(paced, spot)
+        and @place(guess, result.1) == guess.high(paced, spot)
+    }
+  }
+
   (start, end) = (@walks[spot.room][spot.leg], @walks[spot.room][spot.leg + 1])
-  if paced.leg(spot).heading.along(@is_east_west) > 0 { (start, end) } else { (end, start) }
+  if paced.leg(spot).heading is :east | :south { (start, end) } else { (end, start) }
 }
 
 fn Axis.add_doorway(edit self, paced: Survey, index: Size) {
+  proved require @restates(paced)
+
+  claim @restates(paced)
+
   doorway = paced.doorways[index]
   (near, far) = (@ends(paced, doorway.from), @ends(paced, doorway.to))
   sign = doorway.toward.along(@is_east_west)
   if sign == 0 {
-    width = measured_ticks(paced, doorway.from)
-    if width != measured_ticks(paced, doorway.to) { @uneven_doorways.add(index) }
+    width = paced.measured_ticks(doorway.from)
+    if width != paced.measured_ticks(doorway.to) { @uneven_doorways.add(index) }
 
     // If the door is measured, one of its ends says where the other is.
     @ties.push(Tie { doorway: index, from: near.0, to: far.0, distance: 0 })
     if width is none {
       @ties.push(Tie { doorway: index, from: near.1, to: far.1, distance: 0 })
     }
-  } else if doorway.depth is some(typed) {
-    @ties.push(Tie { doorway: index, from: near.0, to: far.0, distance: sign * paced.ticks(typed) })
+  } else if paced.depth_ticks(index) is some(ticks) {
+    @ties.push(Tie { doorway: index, from: near.0, to: far.0, distance: sign * ticks })
   } else {
     (low, high) = if sign > 0 { (near.0, far.0) } else { (far.0, near.0) }
     @spans.push(Span { blank: :depth(index), low, high, least: 0, doorway: index })

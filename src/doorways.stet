@@ -22,9 +22,40 @@ pub fn Survey.is_free_door(self, spot: Spot) -> Bool {
 
 // Returns what was typed for a leg. A door only has to be measured from one side.
 pub fn Survey.measurement(self, spot: Spot) -> Text? {
+  claim result == @typed_for(spot)
+
   if @leg(spot).length is some(typed) { return typed }
   @leg(try @behind(spot)).length
 }
+
+pub fn Survey.measured_ticks(self, spot: Spot) -> Int? {
+  claim result == @size_typed_for(spot)
+
+  @measurement(spot).map(typed => @ticks(typed))
+}
+
+pub fn Survey.depth_ticks(self, doorway: Size) -> Int? {
+  require doorway < @doorways.size
+
+  claim result == @size_of(@doorways[doorway].depth)
+
+  @doorways[doorway].depth.map(typed => @ticks(typed))
+}
+
+// What was typed for this leg, or else for the other side of its doorway.
+pub spec fn Survey.typed_for(self, spot: Spot) -> Text? {
+  if leg_at(@rooms, spot)?.length is some(typed) { return typed }
+  index =
+    @doorways.find_where(doorway => doorway.from == spot or doorway.to == spot) else return none
+  doorway = @doorways[index]
+  leg_at(@rooms, if doorway.from == spot { doorway.to } else { doorway.from })?.length
+}
+
+pub spec fn Survey.size_of(self, length: Text?) -> Int? {
+  if length is some(typed) and @units.parse(typed) returns ticks { ticks } else { none }
+}
+
+pub spec fn Survey.size_typed_for(self, spot: Spot) -> Int? { @size_of(@typed_for(spot)) }
 
 // A depth may be zero, for those who leave the walls' thickness out of their plan.
 fn check_depth(units: Units, depth: Text?) {

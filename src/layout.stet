@@ -1,6 +1,5 @@
 // Works out from a survey where everything is, which missing lengths follow, and what doesn't meet.
 // Lengths come only from routes. The rooms are then placed by the walks as they were measured.
-import ./axis { Blank }
 import ./closing { Gap, Stride }
 import ./cluster { Mark, Meeting, Solution, Unknown }
 import ./floor
@@ -8,7 +7,7 @@ import ./geometry { Point, Rect }
 import ./heading { Heading }
 import ./routes { Obstacle, Routes }
 import ./solver
-import ./survey { Doorway, Part, Room, Spot, Survey }
+import ./survey { Blank, Doorway, Part, Room, Spot, Survey }
 import ./units { Units }
 
 pub type Length = measured(Text) | inferred(Int) | missing
@@ -82,9 +81,17 @@ spec fn shows_gap(paced: Survey, index: Size, room: RoomLayout) -> Bool {
   legs = paced.rooms[index].legs
   if room.lengths.size != legs.size { return false }
   strides = range_list(0, legs.size)
-    .map(leg => Stride { heading: legs[leg].heading, ticks: room.lengths[leg].ticks(paced) })
+    .map(leg => Stride { heading: legs[leg].heading, ticks: room.lengths[leg].size(paced) })
 
   closing.has_gap(strides, room.gap)
+}
+
+spec fn Length.size(self, paced: Survey) -> Int? {
+  match self {
+    :measured(typed) => paced.size_of(typed)
+    :inferred(ticks) => ticks
+    :missing => none
+  }
 }
 
 // A point whose coordinates may depend on missing lengths.
@@ -169,6 +176,8 @@ fn Tracer.has(self, obstacle: Obstacle) -> Bool {
 }
 
 fn Length.ticks(self, paced: Survey) -> Int? {
+  claim result == @size(paced)
+
   match self {
     :measured(typed) => paced.ticks(typed)
     :inferred(ticks) => ticks

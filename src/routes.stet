@@ -1,11 +1,11 @@
 // Decides which missing lengths follow, in one direction. Only *sound* routes count, which go
 // through rooms that close and doorways that have one width. Where those disagree, the lengths that
 // depend on them are left open.
-import ./axis { Axis, Blank, Span, Tie }
+import ./axis { Axis, Span, Tie }
 import ./cluster { Mark, Meeting, Solution, Unknown }
 import ./network { Network }
 import ./solver
-import ./survey { Survey }
+import ./survey { Blank, Survey }
 
 pub type Routes {
   axis: Axis,

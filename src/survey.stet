@@ -19,6 +19,9 @@ pub data Room { name: Text, legs: List<Leg> = [], is_finished: Bool = false }
 // Names one leg of one room.
 pub data Spot { room: Size, leg: Size }
 
+// Names a length that wasn't measured.
+pub type Blank = leg(Spot) | depth(doorway: Size)
+
 // Two doors that face each other through a wall. `toward` leads from the first to the second, and
 // `depth` is the thickness of the wall.
 pub data Doorway { from: Spot, to: Spot, toward: Heading, depth: Text? }
@@ -157,7 +160,9 @@ spec fn keeps_other_rooms(before: [Room], after: [Room], changed: Int) -> Bool {
   after.size == before.size and every i in 0..before.size { i == changed or after[i] == before[i] }
 }
 
-spec fn leg_at(rooms: [Room], spot: Spot) -> Leg? { (try rooms.get(spot.room)).legs.get(spot.leg) }
+pub spec fn leg_at(rooms: [Room], spot: Spot) -> Leg? {
+  (try rooms.get(spot.room)).legs.get(spot.leg)
+}
 
 // Says whether each doorway has the thickness and the two doors that it had, wherever they are now.
 spec fn keeps_doorways(

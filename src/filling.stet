@@ -1,0 +1,132 @@
+// What it means for a way of filling in the missing lengths to fit a survey, in one direction. Only
+// claims use this, and it knows nothing about how the lengths are worked out.
+import ./closing { Stride, can_end_at, length_of }
+import ./survey { Blank, Spot, Survey }
+
+// How far east, or else south, each point of each room's walk is.
+pub spec data Filling { rooms: List<List<Int>> }
+
+pub spec fn Filling.at(self, room: Int, point: Int) -> Int {
+  walk = @rooms.get(room) else return 0
+  walk.get(point) else 0
+}
+
+// Returns where a leg's west or north end is.
+pub spec fn Filling.low(self, paced: Survey, spot: Spot) -> Int {
+  @at(spot.room, if heads_up(paced, spot) { spot.leg } else { spot.leg + 1 })
+}
+
+pub spec fn Filling.high(self, paced: Survey, spot: Spot) -> Int {
+  @at(spot.room, if heads_up(paced, spot) { spot.leg + 1 } else { spot.leg })
+}
+
+spec fn heads_up(paced: Survey, spot: Spot) -> Bool {
+  survey.leg_at(paced.rooms, spot) is some(leg) and leg.heading is :east | :south
+}
+
+// Returns the length that the filling gives a leg, or the thickness that it gives a wall.
+pub spec fn Filling.size_of(self, paced: Survey, blank: Blank) -> Int {
+  match blank {
+    :leg(spot) => @high(paced, spot) - @low(paced, spot)
+    :depth(index) => {
+      doorway = paced.doorways.get(index) else return 0
+      length_of(doorway.toward, @low(paced, doorway.to) - @low(paced, doorway.from))
+    }
+  }
+}
+
+// A leg is more than zero, but a wall's thickness may be zero.
+pub spec fn least_size(blank: Blank) -> Int {
+  if blank is :leg(_) { 1 } else { 0 }
+}
+
+pub spec fn strides_of(paced: Survey, room: Size) -> [Stride] {
+  found = paced.rooms.get(room) else return []
+  range_list(0, found.legs.size).map(leg => Stride {
+    heading: found.legs[leg].heading,
+    ticks: paced.size_typed_for(Spot { room, leg }),
+  })
+}
+
+pub spec fn is_finished(paced: Survey, room: Size) -> Bool {
+  paced.rooms.get(room) is some(found) and found.is_finished
+}
+
+// A room is sound unless it's finished, and no lengths for its missing legs would close it.
+pub spec fn is_sound_room(paced: Survey, is_east_west: Bool, room: Size) -> Bool {
+  not is_finished(paced, room) or can_end_at(strides_of(paced, room), is_east_west, 0)
+}
+
+// A doorway is sound if both of its rooms are, and it doesn't have two widths in this direction.
+pub spec fn is_sound_doorway(paced: Survey, is_east_west: Bool, index: Size) -> Bool {
+  doorway = paced.doorways.get(index) else return false
+  is_sound_room(paced, is_east_west, doorway.from.room)
+    and is_sound_room(paced, is_east_west, doorway.to.room)
+    and ((doorway.toward is :east | :west) == is_east_west
+      or paced.size_typed_for(doorway.from) == paced.size_typed_for(doorway.to))
+}
+
+// Says whether this lies in that direction in a sound room or doorway, and wasn't measured.
+pub spec fn is_missing(paced: Survey, is_east_west: Bool, blank: Blank) -> Bool {
+  match blank {
+    :leg(spot) => {
+      leg = survey.leg_at(paced.rooms, spot) else return false
+      (leg.heading is :east | :west) == is_east_west
+        and paced.size_typed_for(spot) is none
+        and is_sound_room(paced, is_east_west, spot.room)
+    }
+    :depth(index) => {
+      doorway = paced.doorways.get(index) else return false
+      (doorway.toward is :east | :west) == is_east_west
+        and doorway.depth is none
+        and is_sound_doorway(paced, is_east_west, index)
+    }
+  }
+}
+
+// Says whether a room's walk is as it was measured. Its missing lengths can be anything.
+pub spec fn Filling.keeps_walk(
+  self,
+  room: Size,
+  strides: [Stride],
+  is_closed: Bool,
+  is_east_west: Bool,
+) -> Bool {
+  (not is_closed or @at(room, strides.size) == @at(room, 0)) and every i, stride in strides {
+    (stride.ticks is none and (stride.heading is :east | :west) == is_east_west)
+      or stride.allows(is_east_west, @at(room, i + 1) - @at(room, i))
+  }
+}
+
+pub spec fn Filling.keeps_room(self, paced: Survey, is_east_west: Bool, room: Size) -> Bool {
+  @keeps_walk(room, strides_of(paced, room), is_finished(paced, room), is_east_west)
+}
+
+pub spec fn Filling.keeps_sound_rooms(self, paced: Survey, is_east_west: Bool) -> Bool {
+  every room in 0..paced.rooms.size {
+    if is_sound_room(paced, is_east_west, room) { @keeps_room(paced, is_east_west, room) }
+  }
+}
+
+// Says whether a doorway's two doors are opposite each other, across the wall as it was measured.
+pub spec fn Filling.keeps_doorway(self, paced: Survey, is_east_west: Bool, index: Size) -> Bool {
+  doorway = paced.doorways.get(index) else return false
+  if (doorway.toward is :east | :west) == is_east_west {
+    ticks = paced.size_of(doorway.depth) else return true
+    return @size_of(paced, :depth(index)) == ticks
+  }
+
+  @low(paced, doorway.from) == @low(paced, doorway.to)
+    and @high(paced, doorway.from) == @high(paced, doorway.to)
+}
+
+// Says whether it agrees with all of the rooms that close and the doorways that have one width.
+pub spec fn Filling.fits(self, paced: Survey, is_east_west: Bool) -> Bool {
+  @keeps_sound_rooms(paced, is_east_west)
+    and (every index in 0..paced.doorways.size {
+      if is_sound_doorway(paced, is_east_west, index) { @keeps_doorway(paced, is_east_west, index) }
+    })
+    and every blank: Blank {
+      if is_missing(paced, is_east_west, blank) { @size_of(paced, blank) >= least_size(blank) }
+    }
+}
