@@ -17,14 +17,22 @@ pub type Network {
 }
 
 pub fn Network.of(places: Size, links: [(Size, Size)]) -> Network {
+  claim every branch in result.branches { is_link(links, branch.link, branch.parent, branch.child) }
+
   var exits = List.filled(places, List<(Size, Size)>())
   for link, (one, other) in links {
+    invariant lead_along(exits, links)
+
     exits[one].push((link, other))
     exits[other].push((link, one))
   }
 
   var network = Network { arrivals: List.filled(places, none) }
   for root in 0..places {
+    invariant every branch in network.branches {
+      is_link(links, branch.link, branch.parent, branch.child)
+    }
+
     if network.arrivals[root] is none { network.spread(root, exits) }
   }
 
@@ -41,7 +49,23 @@ pub fn Network.of(places: Size, links: [(Size, Size)]) -> Network {
   network
 }
 
+pub spec fn is_link(links: [(Size, Size)], link: Size, one: Int, other: Int) -> Bool {
+  links.get(link) is some((from, to))
+    and ((from == one and to == other) or (from == other and to == one))
+}
+
+spec fn lead_along(exits: [List<(Size, Size)>], links: [(Size, Size)]) -> Bool {
+  every place, ways in exits {
+    every way in ways { is_link(links, way.0, place, way.1) }
+  }
+}
+
 fn Network.spread(edit self, root: Size, exits: [List<(Size, Size)>]) {
+  claim every branch in @branches {
+    (old @branches).has(branch)
+      or (exits.get(branch.parent) is some(ways) and ways.has((branch.link, branch.child)))
+  }
+
   var waiting: List<Size> = [root]
   while waiting.pop() is some(parent) {
     for (link, child) in exits[parent] {

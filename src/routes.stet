@@ -1,10 +1,14 @@
 // Decides which missing lengths follow, in one direction. Only *sound* routes count, which go
 // through rooms that close and doorways that have one width. Where those disagree, the lengths that
 // depend on them are left open.
-import ./axis { Axis, Span, Tie }
-import ./cluster { Mark, Meeting, Solution, Unknown }
+part proofs/routes
+
+import ./axis { Axis, Tie }
+import ./bounds { Places }
+import ./cluster { Mark, position }
+import ./filling { Filling, is_missing, is_sound_doorway, least_size }
 import ./network { Network }
-import ./solver
+import ./question { Answer, Link, rebase }
 import ./survey { Blank, Survey }
 
 pub type Routes {
@@ -19,6 +23,19 @@ pub type Routes {
 pub type Obstacle = gap(room: Size) | two_widths(doorway: Size) | disagreement(doorway: Size)
 
 pub fn Routes.of(paced: Survey, is_east_west: Bool) -> Routes {
+  // A length is only filled in if it's the same in every way of filling them all in. Where sound
+  // routes disagree, that's every way that fits what's left once they're set aside.
+  claim every blank, ticks in result.lengths {
+    is_missing(paced, is_east_west, blank) and every guess: Filling {
+      if result.allow(paced, guess) { guess.size_of(paced, blank) == ticks }
+    }
+  }
+
+  // What's left has nothing in it but what rooms that close and doorways that agree say.
+  claim every guess: Filling {
+    if guess.fits(paced, is_east_west) { result.allow(paced, guess) }
+  }
+
   along = Axis.of(paced, is_east_west)
   var doubts = Doubts {}
   for ring in Bodies.of(along, doubts).misfits() { doubts.add(along, ring) }
@@ -26,12 +43,28 @@ pub fn Routes.of(paced: Survey, is_east_west: Bool) -> Routes {
   // Each round leaves out what conflicted in the one before, so the second finds nothing more.
   var settled = Settled.of(along, doubts)
   while not settled.conflicts.is_empty() {
+    invariant settled.marks.size == along.lines.size
+    invariant every guess: Filling {
+      if doubts.allow(along, guess) { settled.is_true_of(along, guess) }
+    }
+
     for conflict in settled.conflicts { doubts.add(along, conflict) }
     settled = Settled.of(along, doubts)
   }
 
+  prove every guess: Filling {
+    if doubts.allow_in_survey(paced, along, guess) { doubts.allow(along, guess) }
+  }
+
   var lengths = Map<Blank, Int>()
-  for span in doubts.trusted_spans(along).map(index => along.spans[index]) {
+  for index in doubts.trusted_spans(along) {
+    invariant every blank, ticks in lengths {
+      is_missing(paced, is_east_west, blank) and every guess: Filling {
+        if doubts.allow_in_survey(paced, along, guess) { guess.size_of(paced, blank) == ticks }
+      }
+    }
+
+    span = along.spans[index]
     if settled.distance(span.low, span.high) is some(ticks) { lengths[span.blank] = ticks }
   }
 
@@ -124,9 +157,12 @@ fn ends_of(along: Axis, spans: [Size]) -> List<Size> {
 }
 
 fn Doubts.trusted_spans(self, along: Axis) -> List<Size> {
+  claim every index in result { @trust(along, index) }
+
   List.filled_by(along.spans.size, index => Size(index)).filter(index => {
     not @groups.has(along.span_groups[index])
-      and not ends_of(along, [index]).any(line => along.is_in_open_room(line))
+      and not along.is_in_open_room(along.spans[index].low)
+      and not along.is_in_open_room(along.spans[index].high)
   })
 }
 
@@ -139,11 +175,25 @@ type Bodies {
 }
 
 fn Bodies.of(along: Axis, doubts: Doubts) -> Bodies {
+  claim result.marks.size == along.lines.size
+  claim every guess: Filling {
+    if doubts.allow(along, guess) { are_true_of(result.marks, along, guess) }
+  }
+
   ties = along.ties.filter(tie => along.is_sound(tie) and not doubts.doorways.has(tie.doorway))
   marks = along.lines.map(line => line.mark)
   links = link_anchors(marks, ties.map(tie => (tie.from, tie.to)))
   var origins = List.filled_by(marks.size, anchor => Mark { anchor, offset: 0 })
   for branch in links.branches {
+    invariant origins.size == marks.size
+    invariant every guess: Filling {
+      if doubts.allow(along, guess) {
+        every anchor, origin in origins {
+          along.place(guess, anchor) == along.place(guess, origin.anchor) + origin.offset
+        }
+      }
+    }
+
     tie = ties[branch.link]
     shift = marks[tie.from].offset + tie.distance - marks[tie.to].offset
     offset = if branch.child == marks[tie.to].anchor { shift } else { -shift }
@@ -156,10 +206,6 @@ fn Bodies.of(along: Axis, doubts: Doubts) -> Bodies {
 // Links the anchors that these pairs of lines are marked from.
 fn link_anchors(marks: [Mark], pairs: [(Size, Size)]) -> Network {
   Network.of(marks.size, pairs.map(((one, other)) => (marks[one].anchor, marks[other].anchor)))
-}
-
-fn rebase(mark: Mark, origins: [Mark]) -> Mark {
-  Mark { ..origins[mark.anchor], offset: origins[mark.anchor].offset + mark.offset }
 }
 
 // Returns the measured rings that don't line up, each with all of the rings that share a tie.
@@ -185,54 +231,39 @@ fn Bodies.ties_among(self, along: Axis, lines: [Size]) -> List<Tie> {
 
 // What the solver makes of the bodies and the missing lengths between them.
 type Settled {
-  // Where each line is, from the solver's anchors. Lines that nothing links have no real distance.
+  // Where each line is in its body.
   marks: List<Mark>,
-  solution: Solution,
+  answer: Answer,
   conflicts: List<Conflict>,
 }
 
 fn Settled.of(along: Axis, doubts: Doubts) -> Settled {
+  claim result.marks.size == along.lines.size
+  claim every guess: Filling {
+    if doubts.allow(along, guess) { result.is_true_of(along, guess) }
+  }
+
   (bodies, trusted) = (Bodies.of(along, doubts), doubts.trusted_spans(along))
-  (marks, spans) = (bodies.marks, trusted.map(index => along.spans[index]))
-  links = link_anchors(marks, spans.map(span => (span.low, span.high)))
+  links = trusted.map(index => {
+    span = along.spans[index]
+    Link { low: bodies.marks[span.low], high: bodies.marks[span.high], least: span.least }
+  })
 
-  var origins = List.filled(marks.size, Mark { anchor: 0, offset: 0 })
-  var unknowns = List<Unknown>(), meetings = List<Meeting>()
-  for branch in links.branches {
-    span = spans[branch.link]
-    is_rising = marks[span.low].anchor == branch.parent
-    (near, far) = if is_rising { (span.low, span.high) } else { (span.high, span.low) }
-    unknowns.push(unknown_for(span, rebase(marks[near], origins), is_rising))
-    origins[branch.child] = Mark { anchor: unknowns.size, offset: -marks[far].offset }
+  prove every guess: Filling {
+    if doubts.allow(along, guess) {
+      every link in links { link.allows(places_of(along, guess).at) }
+    }
   }
 
-  placed = marks.map(mark => rebase(mark, origins))
-  for span in links.closers.map(link => spans[link]) {
-    unknowns.push(unknown_for(span, placed[span.low], is_rising: true))
-    meetings.push(Meeting {
-      start: Mark { anchor: unknowns.size, offset: 0 },
-      end: placed[span.high],
-    })
-  }
-
-  solution = solver.solve(unknowns, meetings)
-  var missed = List<Size>()
-  for index, miss in solution.misses {
-    if miss != 0 { missed.push(links.closers[index]) }
-  }
-
-  conflicts = links.blocks_with(missed).map(block => {
+  answer = question.answer(bodies.marks.size, links)
+  conflicts = answer.conflicts.map(block => {
     ring = block.map(link => trusted[link])
     Conflict { ties: bodies.ties_among(along, ends_of(along, ring)), spans: ring }
   })
 
-  Settled { marks: placed, solution, conflicts }
-}
-
-fn unknown_for(span: Span, from: Mark, is_rising: Bool) -> Unknown {
-  Unknown { from, is_rising, least: span.least, usual: span.least }
+  Settled { marks: bodies.marks, answer, conflicts }
 }
 
 fn Settled.distance(self, from: Size, to: Size) -> Int? {
-  @solution.distance(@marks[from], @marks[to])
+  @answer.distance(@marks[from], @marks[to])
 }
