@@ -1,7 +1,10 @@
 // Works out from a survey where everything is, which missing lengths follow, and what doesn't meet.
 // Lengths come only from routes. The rooms are then placed by the walks as they were measured.
+part proofs/layout
+
 import ./closing { Gap, Stride }
 import ./cluster { Mark, Meeting, Solution, Unknown }
+import ./filling { Filling, is_missing }
 import ./floor
 import ./geometry { Point, Rect }
 import ./heading { Heading }
@@ -14,6 +17,12 @@ pub type Length = measured(Text) | inferred(Int) | missing
 
 // Parentheses can't be typed in a length, so an inferred one can't pass for a measurement.
 pub fn Length.label(self, units: Units) -> Text {
+  claim match self {
+    :measured(typed) => result == typed
+    :inferred(_) => result.starts_with("(") and result.ends_with(")")
+    :missing => result == "?"
+  }
+
   match self {
     :measured(typed) => typed
     :inferred(ticks) => "({units.format(ticks)})"
@@ -60,7 +69,12 @@ pub data DoorwayLayout {
 pub data Layout { rooms: List<RoomLayout>, doorways: List<DoorwayLayout> }
 
 pub fn Layout.of(paced: Survey) -> Layout {
-  claim result.rooms.size == paced.rooms.size
+  claim result.rooms.size == paced.rooms.size and result.doorways.size == paced.doorways.size
+  claim every index, room in result.rooms {
+    room.lengths.size == paced.rooms[index].legs.size and shows_lengths(paced, index, room.lengths)
+  }
+
+  claim every index, doorway in result.doorways { shows_depth(paced, index, doorway.depth) }
   claim every index, room in result.rooms { shows_gap(paced, index, room) }
 
   tracer = Tracer.of(paced)
@@ -71,26 +85,6 @@ pub fn Layout.of(paced: Survey) -> Layout {
       paced.doorways.size,
       index => lay_out_doorway(paced, tracer, solution, index),
     ),
-  }
-}
-
-// Says whether a finished room has the gap that its lengths leave, and no other room has one.
-spec fn shows_gap(paced: Survey, index: Size, room: RoomLayout) -> Bool {
-  if index >= paced.rooms.size { return false }
-  if not paced.rooms[index].is_finished { return room.gap is none }
-  legs = paced.rooms[index].legs
-  if room.lengths.size != legs.size { return false }
-  strides = range_list(0, legs.size)
-    .map(leg => Stride { heading: legs[leg].heading, ticks: room.lengths[leg].size(paced) })
-
-  closing.has_gap(strides, room.gap)
-}
-
-spec fn Length.size(self, paced: Survey) -> Int? {
-  match self {
-    :measured(typed) => paced.size_of(typed)
-    :inferred(ticks) => ticks
-    :missing => none
   }
 }
 
@@ -124,6 +118,8 @@ table usual_cm(part: Part) -> Int {
 const usual_depth_cm = 10
 
 fn Tracer.of(paced: Survey) -> Tracer {
+  claim result.has_only_sizes(paced)
+
   var tracer = Tracer {
     east_west: Routes.of(paced, is_east_west: true),
     north_south: Routes.of(paced, is_east_west: false),
@@ -155,6 +151,8 @@ fn Tracer.of(paced: Survey) -> Tracer {
 }
 
 fn Tracer.length(self, paced: Survey, spot: Spot) -> Length {
+  claim if @has_only_sizes(paced) { shows_leg(paced, spot, result) }
+
   if paced.measurement(spot) is some(typed) { return :measured(typed) }
 
   // A door's width may follow on just one side, if the room on the other doesn't close.
@@ -163,6 +161,8 @@ fn Tracer.length(self, paced: Survey, spot: Spot) -> Length {
 }
 
 fn Tracer.depth(self, paced: Survey, doorway: Size) -> Length {
+  claim if @has_only_sizes(paced) { shows_depth(paced, doorway, result) }
+
   if paced.doorways[doorway].depth is some(typed) { return :measured(typed) }
   @inferred(:depth(doorway))
 }
@@ -286,6 +286,8 @@ fn Tracer.gap(self, solution: Solution, pair: Size) -> Gap? {
 fn lay_out_room(paced: Survey, tracer: Tracer, solution: Solution, index: Size) -> RoomLayout {
   require index < paced.rooms.size
 
+  claim result.lengths.size == paced.rooms[index].legs.size
+  claim if tracer.has_only_sizes(paced) { shows_lengths(paced, index, result.lengths) }
   claim shows_gap(paced, index, result)
 
   (room, walk) = (paced.rooms[index], tracer.walks[index])

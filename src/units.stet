@@ -22,6 +22,9 @@ pub table BadLength | message: Str {
 }
 
 pub fn Units.parse(self, typed: Str) -> Ticks {
+  // So nothing that's typed can look like a length that's inferred or missing.
+  claim if succeeds { not typed.starts_with("(") and typed != "?" }
+
   ticks = match self {
     :m => parse_metric(typed, 1000)
     :cm => parse_metric(typed, 10)
