@@ -47,7 +47,7 @@ fn find_uprights(corners: [Point]) -> List<Upright> {
   uprights.sorted_by(upright => upright.x)
 }
 
-spec fn covers(rects: [Rect], point: Point) -> Bool {
+pub spec fn covers(rects: [Rect], point: Point) -> Bool {
   any rect in rects { rect.has(point) }
 }
 

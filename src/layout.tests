@@ -1,3 +1,5 @@
+import random
+import ./homes { odd_survey }
 import ./walks { at, enter, join, one_room, three_rooms, walk }
 
 fn labels(paced: Survey, room: Size) -> Text {
@@ -63,6 +65,50 @@ test "the next room starts across the wall from its door, in every direction" {
   layout = Layout.of(paced)
   expect layout.rooms[1].points == if turns_around { jambs.reversed() } else { jambs }
   expect layout.doorways == [DoorwayLayout { depth: :measured("0.15"), gap: none }]
+}
+
+// Expects `to` to lie that way from `from`, at this length, or else at no less than the least.
+fn check_step(paced: Survey, from: Point, to: Point, heading: Heading, length: Length, least: Int) {
+  ticks = (to.x - from.x) * heading.dx + (to.y - from.y) * heading.dy
+  expect to == Point { x: from.x + ticks * heading.dx, y: from.y + ticks * heading.dy }
+  expect if length.ticks(paced) is some(shown) { ticks == shown } else { ticks >= least }
+}
+
+test "in any home, a room starts across the wall from its door, and is drawn as it's labeled" (
+  seed: u32,
+) {
+  set_time_limit(120s)
+  var rng = random.new(seed)
+  paced = odd_survey(edit rng)
+  found = Layout.of(paced)
+  for index, room in found.rooms {
+    for at, leg in paced.rooms[index].legs {
+      check_step(paced, room.points[at], room.points[at + 1], leg.heading, room.lengths[at], 1)
+    }
+
+    // The drawing ends where the gap says, and its floor has the corners that are drawn.
+    (start, end) = (room.points[0], room.points[room.points.size - 1])
+    if paced.rooms[index].is_finished and room.gap?.is_exact != false {
+      expect end
+        == Point { x: start.x + (room.gap?.east else 0), y: start.y + (room.gap?.south else 0) }
+    }
+
+    if room.shape is :known(inside) and not inside.is_rough {
+      expect Rect.enclosing(inside.rects) == Rect.around(room.points)
+    }
+  }
+
+  for index, doorway in paced.doorways {
+    (near, far) = (found.rooms[doorway.from.room].points, found.rooms[doorway.to.room].points)
+    is_same_way = paced.leg(doorway.from).heading == paced.leg(doorway.to).heading
+    lines_up = found.doorways[index].gap is none
+    for jamb in 0..2 {
+      if not lines_up and not (doorway.to.is_entrance() and jamb == 0) { continue }
+      opposite = near[doorway.from.leg + if is_same_way { jamb } else { 1 - jamb }]
+      depth = found.doorways[index].depth
+      check_step(paced, opposite, far[doorway.to.leg + jamb], doorway.toward, depth, 0)
+    }
+  }
 }
 
 test "a door's width follows from either room, unless they disagree" {

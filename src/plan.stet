@@ -1,7 +1,9 @@
 // All that follows from a survey, with what's worth pointing out put into words.
+part proofs/plan
+
 import ./closing { Gap }
 import ./floor
-import ./geometry { Rect, total_area }
+import ./geometry { Point, Rect, total_area }
 import ./layout { Floor, Layout }
 import ./spaces { Space }
 import ./survey { Spot, Survey }
@@ -18,6 +20,9 @@ pub data Finding { rooms: List<Size>, text: Text }
 pub data Plan { paced: Survey, layout: Layout, overlaps: List<Overlap>, spaces: List<Space> }
 
 pub fn Plan.of(take paced: Survey) -> Plan {
+  claim result.paced == old paced and result.layout == Layout.of(old paced)
+  claim has_all_overlaps(result.layout, result.overlaps)
+
   laid_out = Layout.of(paced)
   var plan = Plan { paced, layout: laid_out, overlaps: [], spaces: [] }
   plan.overlaps = plan.find_overlaps()
@@ -30,10 +35,19 @@ pub fn Plan.floor(self, room: Size) -> read Floor? {
 }
 
 fn Plan.find_overlaps(self) -> List<Overlap> {
+  claim has_all_overlaps(@layout, result)
+
   var overlaps = List<Overlap>()
   for second in 0..@layout.rooms.size {
+    invariant every done in 0..second { has_overlaps_before(@layout, overlaps, done, done) }
+    invariant every overlap in overlaps { is_real(@layout, overlap) }
+
     later = @floor(second) else continue
     for first in 0..second {
+      invariant every done in 0..second { has_overlaps_before(@layout, overlaps, done, done) }
+      invariant has_overlaps_before(@layout, overlaps, second, first)
+      invariant every overlap in overlaps { is_real(@layout, overlap) }
+
       earlier = @floor(first) else continue
       rects = floor.overlap(earlier.rects, later.rects)
       if not rects.is_empty() { overlaps.push(Overlap { rooms: (first, second), rects }) }

@@ -77,6 +77,12 @@ test "an overlap is pointed out with its size" {
     == ["Room 2 and Room 3 overlap by 0.60 m², 0.20 m by 3.00 m."]
 }
 
+test "an overlap that isn't a rectangle is given by its area and its extent" {
+  var paced = one_room("e1 ed1 e1 s1 w3 n1 .")
+  enter(edit paced, at(0, 1), "0", "w1 n1 e4 s2 w2 n0.5 e0.5 n0.5 w0.5 .")
+  expect texts(paced) == ["Room 1 and Room 2 overlap by 0.75 m², within 1.00 m by 1.00 m."]
+}
+
 test "a space is pointed out once it's thicker than a wall" {
   expect texts(with_west_room("0.8", "2.6")).is_empty()
   expect texts(with_west_room("0.2", "2"))
