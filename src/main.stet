@@ -12,6 +12,11 @@ import ./survey { Survey }
 import ./units { Units }
 import ./view
 
+// Nothing is saved until the folder is locked and its survey has been read, and there's no other
+// way to change a file.
+claim before folder.save(_, _) { folder.reserve returned _ and folder.load returned _ }
+claim never uses files except [files.read, folder.reserve, folder.save]
+
 // Draws a floor plan as you walk a figure along its walls, and saves it as FOLDER/plan.txt.
 data Options {
   folder: cli.File,

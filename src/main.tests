@@ -44,13 +44,14 @@ test "a walk is saved, and carries on where it was" with scenarios {
 }
 
 test "the walk survives however the program is stopped" with scenarios {
-  how = each("ctrl-c", "term", "kill")
+  how = each("ctrl-c", "term", "hang-up", "kill")
   scenarios.run(main, autostart: false, () => {
     process = open("flat")
     press(process, "4.25;", "wall   4.25")
     match how {
       "ctrl-c" => expect quit(process, "\x03") == 130
       "term" => process.signal(:term)
+      "hang-up" => process.signal(:hup)
       else => {
         expect becomes_true(1s, () => plan_has("4.25"))
         process.signal(:kill)

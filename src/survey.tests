@@ -123,6 +123,12 @@ test "a file that breaks a rule is refused" {
   expect Survey.from_json(saved.replace(good, bad)) fails Damaged { .. }
 }
 
+test "a file in which a room has lost its entrance is refused" {
+  var paced = three_rooms()
+  paced.doorways.remove(each(0, 1))
+  expect Survey.from_json(paced.to_json()) fails Damaged { .. }
+}
+
 test "a file with no rooms, or a finished room with no walls, is refused" {
   rooms = each("", `{"name":"Hall","is_finished":true}`)
   expect Survey.from_json(`{"units":"m","rooms":[` + rooms + "]}") fails Damaged { .. }
