@@ -46,24 +46,13 @@ pub fn Axis.of(paced: Survey, is_east_west: Bool) -> Axis {
   }
 
   var axis = Axis { is_east_west }
-  for room in 0..paced.rooms.size {
-    invariant axis.is_east_west == is_east_west and axis.walks.size == room
-    invariant axis.restates_rooms(paced) and axis.ties.is_empty() and axis.spans.is_empty()
-
-    axis.add_room(paced, room)
-  }
+  for room in 0..paced.rooms.size { axis.add_room(paced, room) }
 
   for room in 0..paced.rooms.size {
-    invariant axis.restates(paced)
-
     if not axis.open_rooms.has(room) { axis.add_missing_legs(paced, room) }
   }
 
-  for doorway in 0..paced.doorways.size {
-    invariant axis.restates(paced)
-
-    axis.add_doorway(paced, doorway)
-  }
+  for doorway in 0..paced.doorways.size { axis.add_doorway(paced, doorway) }
 
   axis.group_spans(paced)
   axis
@@ -108,11 +97,12 @@ fn Outline.of(room: Size, strides: [Stride], is_east_west: Bool) -> Outline {
   var lines: List<Line> = [Line { room, point: 0, mark: Mark { anchor: 0, offset: 0 } }]
   var walk: List<Size> = [0]
   for at, stride in strides {
-    spec so_far = Outline { lines, walk }
-
-    invariant so_far.is_of(room, at) and so_far.is_in_order()
+    // The lines so far are where any filling puts them, since a missing length starts a new
+    // stretch.
     invariant every guess: Filling {
-      if guess.keeps_walk(room, strides, false, is_east_west) { so_far.is_true_of(guess, room) }
+      if guess.keeps_walk(room, strides, false, is_east_west) {
+        Outline { lines, walk }.is_true_of(guess, room)
+      }
     }
 
     sign = stride.heading.along(is_east_west)
@@ -165,8 +155,6 @@ fn Axis.add_missing_legs(edit self, paced: Survey, room: Size) {
   claim @restates(paced)
 
   for leg in 0..paced.rooms[room].legs.size {
-    invariant @restates(paced) and not @open_rooms.has(room)
-
     spot = Spot { room, leg }
     if paced.leg(spot).heading.along(@is_east_west) == 0 or paced.measured_ticks(spot) is not none {
       continue

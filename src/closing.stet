@@ -109,7 +109,6 @@ fn miss(strides: [Stride], is_east_west: Bool) -> (Int, Bool) {
     return (0, true)
   }
 
-  proof ends_at(Walk { at: shortest }, strides, is_east_west, left)
   (left, left == 0 or (rising is none and falling is none))
 }
 

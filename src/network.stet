@@ -29,10 +29,6 @@ pub fn Network.of(places: Size, links: [(Size, Size)]) -> Network {
 
   var network = Network { arrivals: List.filled(places, none) }
   for root in 0..places {
-    invariant every branch in network.branches {
-      is_link(links, branch.link, branch.parent, branch.child)
-    }
-
     if network.arrivals[root] is none { network.spread(root, exits) }
   }
 

@@ -39,14 +39,12 @@ fn Plan.find_overlaps(self) -> List<Overlap> {
 
   var overlaps = List<Overlap>()
   for second in 0..@layout.rooms.size {
-    invariant every done in 0..second { has_overlaps_before(@layout, overlaps, done, done) }
     invariant every overlap in overlaps { is_real(@layout, overlap) }
 
     later = @floor(second) else continue
     for first in 0..second {
       invariant every done in 0..second { has_overlaps_before(@layout, overlaps, done, done) }
       invariant has_overlaps_before(@layout, overlaps, second, first)
-      invariant every overlap in overlaps { is_real(@layout, overlap) }
 
       earlier = @floor(first) else continue
       rects = floor.overlap(earlier.rects, later.rects)

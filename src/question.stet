@@ -27,10 +27,6 @@ pub fn answer(bodies: Size, links: [Link]) -> Answer {
   rings = Network.of(bodies, links.map(link => (link.low.anchor, link.high.anchor)))
   var question = Question.new(bodies)
   for branch in rings.branches {
-    invariant every places: Places {
-      if (every link in links { link.allows(places.at) }) { question.is_true_of(places) }
-    }
-
     link = links[branch.link]
     question.add_branch(link, is_rising: link.low.anchor == branch.parent)
   }

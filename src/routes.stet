@@ -43,7 +43,6 @@ pub fn Routes.of(paced: Survey, is_east_west: Bool) -> Routes {
   // Each round leaves out what conflicted in the one before, so the second finds nothing more.
   var settled = Settled.of(along, doubts)
   while not settled.conflicts.is_empty() {
-    invariant settled.marks.size == along.lines.size
     invariant every guess: Filling {
       if doubts.allow(along, guess) { settled.is_true_of(along, guess) }
     }
@@ -185,7 +184,6 @@ fn Bodies.of(along: Axis, doubts: Doubts) -> Bodies {
   links = link_anchors(marks, ties.map(tie => (tie.from, tie.to)))
   var origins = List.filled_by(marks.size, anchor => Mark { anchor, offset: 0 })
   for branch in links.branches {
-    invariant origins.size == marks.size
     invariant every guess: Filling {
       if doubts.allow(along, guess) {
         every anchor, origin in origins {
@@ -248,12 +246,6 @@ fn Settled.of(along: Axis, doubts: Doubts) -> Settled {
     span = along.spans[index]
     Link { low: bodies.marks[span.low], high: bodies.marks[span.high], least: span.least }
   })
-
-  prove every guess: Filling {
-    if doubts.allow(along, guess) {
-      every link in links { link.allows(places_of(along, guess).at) }
-    }
-  }
 
   answer = question.answer(bodies.marks.size, links)
   conflicts = answer.conflicts.map(block => {

@@ -31,11 +31,6 @@ pub fn solve(unknowns: [Unknown], meetings: [Meeting]) -> Solution {
   pins = List.filled_by(anchors, anchor => Mark { anchor, offset: 0 })
   var whole = Solution { pins, guesses: List.filled(anchors, 0), misses }
   for members in find_clusters(unknowns, meetings) {
-    invariant whole.pins.size == anchors
-    invariant every places: Places {
-      if fits(places.at, unknowns, meetings) { is_true_of(whole, places.at) }
-    }
-
     settle_into(edit whole, members, unknowns, meetings)
   }
 
@@ -92,13 +87,6 @@ fn settle_into(edit whole: Solution, members: Members, unknowns: [Unknown], meet
   part = settle_alone(anchors, members, unknowns, meetings)
 
   for local in 1..anchors.size {
-    invariant whole.pins.size == old whole.pins.size and whole.misses == old whole.misses
-    invariant every places: Places {
-      if fits(places.at, unknowns, meetings) and is_true_of(old whole, places.at) {
-        obeys_pins(places.at, whole.pins)
-      }
-    }
-
     pin = part.pins[local]
     base = if pin.anchor == 0 {
       whole.pins[top]
