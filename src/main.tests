@@ -82,6 +82,18 @@ test "a file that isn't ours is left alone" with scenarios {
   })
 }
 
+test "a survey.json that's edited by hand during a walk isn't overwritten" with scenarios {
+  scenarios.run(main, autostart: false, () => {
+    process = open("flat")
+    process.type_text(key_bytes("4.25;"))
+    expect becomes_true(1s, () => plan_has("4.25"))
+    write_file("flat/survey.json", "half of an edit")
+    exit_code = quit(process, "7.75;q")
+    expect read_file("flat/survey.json") == "half of an edit"
+    expect exit_code == 1 and process.terminal_output().contains(`"length": "7.75"`)
+  })
+}
+
 test "the units can't change once there's a length" with scenarios {
   scenarios.run(main, autostart: false, () => {
     expect quit(open("flat"), "q") == 0
