@@ -94,6 +94,38 @@ test "a survey.json that's edited by hand during a walk isn't overwritten" with 
   })
 }
 
+test "no save replaces a survey that something else put there" with scenarios {
+  // Among these are a file that's cut short, and a backup of this very walk.
+  other =
+    each("", one_room("s9").to_json()[..40], one_room("s9").to_json(), one_room("e1").to_json())
+  how = each("wait", "quit", "ctrl-c", "term")
+  scenarios.run(main, autostart: false, () => {
+    process = open("flat")
+    for length in ["1", "4.25"] {
+      process.type_text(key_bytes("{length};"))
+      expect becomes_true(1s, () => plan_has("wall  {length}"))
+    }
+
+    write_file("flat/survey.json", other)
+    press(process, "7.75;", "wall   7.75")
+    match how {
+      "wait" => {
+        _ = becomes_true(1s, () => plan_has("7.75"))
+        process.signal(:kill)
+      }
+      "quit" => process.type_text("q")
+      "ctrl-c" => process.type_text("\x03")
+      else => process.signal(:term)
+    }
+
+    _ = process.wait_for_exit(2s)
+    expect read_file("flat/survey.json") == other and not plan_has("7.75")
+
+    // The walk isn't lost without a word either.
+    expect process.terminal_output().contains(if how == "wait" { "Not saved" } else { `"7.75"` })
+  })
+}
+
 test "the units can't change once there's a length" with scenarios {
   scenarios.run(main, autostart: false, () => {
     expect quit(open("flat"), "q") == 0
