@@ -61,3 +61,5 @@
   is printed. Undo lasts until the program ends.
 - Only one run can have a plan open. A folder with a damaged survey.json, or with a plan.txt and no
   survey.json, is refused.
+- If something else changes survey.json while the plan is open, nothing is saved, and the screen says
+  so. Saving goes on once that file has been moved away.

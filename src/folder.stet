@@ -58,8 +58,34 @@ fn read_survey(folder: Path) -> Survey? {
   Survey.from_json(bytes)
 }
 
-// The survey goes first, since the plan can be made again from it.
-pub fn save(folder: Path, shown: Plan) {
-  io.save("{folder}/survey.json", shown.paced.to_json())
-  io.save("{folder}/plan.txt", report.text(shown))
+// `ours` has the surveys that this run may have left in the folder, and starts with the one that
+// was loaded. There can be two, since a save that fails may still have been written.
+pub fn save(folder: Path, shown: Plan, edit ours: List<Survey>) {
+  claim before io.save(_, _) { read_own_survey returned _ }
+
+  found = read_own_survey(folder, ours + [shown.paced])
+  ours = [found else shown.paced, shown.paced]
+
+  // The survey goes first, since the plan can be made again from it.
+  io.save("{folder}/survey.json", shown.paced.to_json()) catch e {
+    fail Unusable { message: "{e}" }
+  }
+
+  ours = [shown.paced]
+  io.save("{folder}/plan.txt", report.text(shown)) catch e { fail Unusable { message: "{e}" } }
+}
+
+// Fails if the folder's survey is someone else's. The lock only keeps out other runs, and not an
+// editor or a backup that's being restored.
+fn read_own_survey(folder: Path, ours: [Survey]) -> Survey? {
+  bytes = io.read("{folder}/survey.json") catch e {
+    if e.reason is :missing { return none }
+    fail Unusable { message: "{e}" }
+  }
+
+  found: Survey? = Survey.from_json(bytes) catch _ { none }
+
+  // An empty survey has nothing to lose, and `load` may have changed its units.
+  if found is some(paced) and (ours.has(paced) or paced == Survey.new(paced.units)) { return paced }
+  fail Unusable { message: "survey.json was changed by something else, so it was left alone" }
 }

@@ -14,7 +14,7 @@ import ./view
 
 // Nothing is saved until the folder is locked and its survey has been read, and there's no other
 // way to change a file.
-claim before folder.save(_, _) { folder.reserve returned _ and folder.load returned _ }
+claim before folder.save(_, _, _) { folder.reserve returned _ and folder.load returned _ }
 claim never uses files except [files.read, folder.reserve, folder.save]
 
 // Draws a floor plan as you walk a figure along its walls, and saves it as FOLDER/plan.txt.
@@ -31,20 +31,20 @@ const save_interval = 250ms
 
 // `saved` is the survey that both files were last written from. It starts as none, so that a
 // plan.txt which was left behind by a crash is brought up to date.
-type State { app: App, saved: Survey? = none }
+type State { app: App, ours: List<Survey>, saved: Survey? = none }
 
 fn State.is_saved(self) -> Bool { @saved is some(paced) and paced == @app.plan.paced }
 
 fn State.save(edit self, path: Path) {
   if @is_saved() { return }
-  folder.save(path, @app.plan)
+  folder.save(path, @app.plan, edit @ours)
   (@saved, @app.save_error) = (@app.plan.paced, none)
 }
 
 // The walk goes on after a failure, and the save is tried again.
 fn autosave(edit state: State, path: Path) {
   if not state.is_saved() and ui.every("save", save_interval) {
-    state.save(path) catch e { (state.saved, state.app.save_error) = (none, "{e}") }
+    state.save(path) catch e { (state.saved, state.app.save_error) = (none, "{e.message}") }
   }
 }
 
@@ -64,14 +64,15 @@ fn run_on_screen(edit state: State, path: Path) -> ui.Ending {
 
 fn run(path: Path, units: Units?) -> ui.Ending {
   _lock = folder.reserve(path)
-  var state = State { app: App.new(folder.load(path, units)) }
+  paced = folder.load(path, units)
+  var state = State { app: App.new(paced), ours: [paced] }
   ending = run_on_screen(edit state, path) catch e {
     fail Unusable { message: "can't use the terminal: {e}" }
   }
 
   state.save(path) catch e {
     Console.print(state.app.plan.paced.to_json())
-    fail Unusable { message: "can't save, so copy the text above into a survey.json: {e}" }
+    fail Unusable { message: "can't save, so copy the text above into a survey.json: {e.message}" }
   }
 
   ending
