@@ -108,6 +108,17 @@ test "a length that a room and a ring disagree about stays open, whichever way i
   expect faults(paced) == ["{b_to_a} {at_least}0.01 m north of where it should be. {not_filled_in}"]
 }
 
+test "a room with a length that's disputed has no area, whichever door it's entered by" {
+  // B's east wall was typed as 5 and not 3, so B makes its last wall 3.19, and the ring 1.20.
+  expect worked_out(ring(hall("2"), "w1 n? nd0.8 n1.01 e2.8 s5 w1 ."), 2) == "? lengths missing"
+
+  var paced = one_room(hall("2"))
+  enter(edit paced, at(0, 1), "0.1", room_a)
+  enter(edit paced, at(1, 5), "0.1", "n1.01 e2.8 s5 w1 wd0.8 w1 n? .")
+  join(edit paced, at(2, 5), at(0, 3), "0.1")
+  expect worked_out(paced, 2) == "? lengths missing"
+}
+
 test "nothing is filled in through a doorway with two widths, whichever way the room is walked" {
   var paced = each(ring(hall("2"), room_b), reversed_ring(hall("2"), "e1 n3 w? s1 sd0.8 s1.2 e? ."))
   paced.set_length(at(2, 0), "0.9")
