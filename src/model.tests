@@ -363,6 +363,23 @@ fn only_area(paced: Survey, east_west: [Limit], north_south: [Limit], room: Size
   if floor.inside(corners) is none { none } else { area.abs() }
 }
 
+fn enclosed_area(paced: Survey, room: Size, lengths: [Length]) -> Int? {
+  var east_west = List<Limit>(), north_south = List<Limit>()
+  for index, leg in paced.rooms[room].legs {
+    spot = Spot { room, leg: index }
+    ticks: Int? = if lengths[index] is :inferred(value) { value } else { measured(paced, spot) }
+    (low, high) = ends(paced, spot)
+    east_west.append(
+      apart(low, high, if leg.heading.is_horizontal() { ticks } else { 0 }, least: 1)
+    )
+    north_south.append(
+      apart(low, high, if leg.heading.is_horizontal() { 0 } else { ticks }, least: 1)
+    )
+  }
+
+  only_area(paced, east_west, north_south, room)
+}
+
 fn check_lengths(paced: Survey) -> List<Verdict> {
   var verdicts = List<Verdict>()
   found = Layout.of(paced)
@@ -384,10 +401,14 @@ fn check_lengths(paced: Survey) -> List<Verdict> {
   for index, room in found.rooms {
     expect ((room.gap?.east else 0) == 0) == east_west.closes[index]
     expect ((room.gap?.south else 0) == 0) == north_south.closes[index]
-    if agree and room.gap is none and paced.rooms[index].is_finished {
-      area: Int? = if room.shape is :known(inside) { total_area(inside.rects) } else { none }
+    if room.gap is not none or not paced.rooms[index].is_finished { continue }
+    area: Int? = if room.shape is :known(inside) { total_area(inside.rects) } else { none }
+    if agree {
       expect area == only_area(paced, east_west.limits(), north_south.limits(), index)
     }
+
+    // Even in a dispute, a room with all of its lengths has the area that they enclose.
+    if not room.lengths.has(:missing) { expect area == enclosed_area(paced, index, room.lengths) }
   }
 
   // Doors that can't all line up are pointed out, and those that can aren't.
@@ -451,7 +472,20 @@ fn all_lengths(home: Home, walked: Walked) -> List<Length> {
     + List.filled_by(home.passages.size, index => found.doorways[walked.doorways[index]].depth)
 }
 
-test "the same numbers give the same lengths, however the home is walked" (seed: u32) {
+// Lists the area of each room that closes, in the home's own order.
+fn all_areas(home: Home, walked: Walked) -> List<Int?> {
+  found = Layout.of(walked.paced)
+  List.filled_by(home.rooms.size, index => {
+    room = found.rooms[walked.spots[Spot { room: index, leg: 0 }].room]
+    if room.gap is none and room.shape is :known(inside) {
+      some(total_area(inside.rects))
+    } else {
+      none
+    }
+  })
+}
+
+test "the same numbers give the same lengths and areas, however the home is walked" (seed: u32) {
   set_time_limit(120s)
   var rng = random.new(seed)
   right = if each(true, false) { Home.draw(edit rng) } else { Home.draw_odd(edit rng) }
@@ -461,9 +495,12 @@ test "the same numbers give the same lengths, however the home is walked" (seed:
     right.with_wall_moved(edit rng)
   }
 
-  first = all_lengths(home, home.walk(edit rng))
+  first = home.walk(edit rng)
+  (lengths, areas) = (all_lengths(home, first), all_areas(home, first))
   for _ in 0..3 {
-    for index, length in all_lengths(home, home.walk(edit rng)) { expect length == first[index] }
+    walked = home.walk(edit rng)
+    for index, length in all_lengths(home, walked) { expect length == lengths[index] }
+    expect all_areas(home, walked) == areas
   }
 }
 
