@@ -4,8 +4,9 @@
 - **Which lengths depend on sound routes that disagree.** A ring can go either way round a room. So
   when its measurements don't line up, it leaves open all of that direction's missing lengths in each
   finished room that it passes through, even one that the room alone would give. It doesn't if it
-  comes and goes through one straight wall, and the lengths are across that wall. Is that too cautious
-  for a ring that's a centimeter out?
+  comes and goes through one straight wall, and the lengths are across that wall. Such a room then has
+  no area, and isn't checked for overlaps, until that length is measured or the mistake is corrected.
+  Is that too cautious for a ring that's a centimeter out?
 - **Rule 8 is kept loosely next to such a ring.** The same lengths are left open in a room that shares
   an unmeasured door with one of its rooms. And if a ring needs a missing length to be too short, the
   rings that share a missing length with it are left open too, even if they'd line up by themselves.
@@ -46,6 +47,7 @@
   difference is pointed out. If neither is, a width that follows on one side is shown on both.
 - Nothing follows from a room's closing until it's closed, by `c` or by coming back exactly.
 - A room has an area once its corners are certain, even if its doors' and windows' places aren't.
+  It has none while one of its lengths is left open because sound routes disagree.
 - A room whose gap is at most 10 cm each way still has an area, marked "about". The gap is taken up
   in its last east-west and north-south lengths, for the floor only. With a larger gap, or walls that
   cross, it has no area and isn't checked for overlaps.

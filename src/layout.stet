@@ -247,16 +247,22 @@ fn Tracer.step(
 
 // Holds a room's corners where they follow to be, even if the lengths between them don't follow.
 fn Tracer.fix_corners(edit self, room: Size, corners: [Size]) {
-  first = @walks[room][corners[0]]
+  walk = copy @walks[room]
+  (start, end, first) = (walk[0], walk[walk.size - 1], walk[corners[0]])
   for corner in corners {
-    place = @walks[room][corner]
-    @fix(room, first.x, place.x, @east_west.distance(room, corners[0], corner))
-    @fix(room, first.y, place.y, @north_south.distance(room, corners[0], corner))
+    // In a direction with any missing length, only the routes can say where a corner is. The walk
+    // may reach it by measured walls, but not if it had begun somewhere else.
+    if start.x.anchor != end.x.anchor {
+      @fix(room, first.x, walk[corner].x, @east_west.distance(room, corners[0], corner))
+    }
+
+    if start.y.anchor != end.y.anchor {
+      @fix(room, first.y, walk[corner].y, @north_south.distance(room, corners[0], corner))
+    }
   }
 }
 
 fn Tracer.fix(edit self, room: Size, from: Mark, to: Mark, distance: Int?) {
-  if from.anchor == to.anchor { return }
   if distance is some(ticks) {
     @meetings.push(Meeting { start: Mark { ..from, offset: from.offset + ticks }, end: to })
   } else {
