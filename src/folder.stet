@@ -63,7 +63,7 @@ fn read_survey(folder: Path) -> Survey? {
 pub fn save(folder: Path, shown: Plan, edit ours: List<Survey>) {
   claim before io.save(_, _) { read_own_survey returned _ }
 
-  found = read_own_survey(folder, ours + [shown.paced])
+  found = read_own_survey(folder, copy ours + [shown.paced])
   ours = [found else shown.paced, shown.paced]
 
   // The survey goes first, since the plan can be made again from it.
