@@ -123,3 +123,20 @@ test "a space has no size if a third room that borders it isn't placed" {
 test "an overlap with a room that doesn't quite close is approximate" {
   expect texts(with_west_room("1.5", "3.31"))[1].contains("overlap by about 0.60 m²")
 }
+
+// Three rooms side by side along a hall, if its two long walls are 6.8 and 2.4.
+fn row_of_three(first: Str, second: Str) -> Survey {
+  var paced = one_room("e0.5 ed0.8 e{first} ed0.8 e{second} ed0.8 e1 s1.5 w13.1 n1.5 .")
+  enter(edit paced, at(0, 1), "0.1", "w0.5 n3 e7 s3 w5.7 .")
+  enter(edit paced, at(0, 3), "0.1", "w1 n3 e3 s3 w1.2 .")
+  enter(edit paced, at(0, 5), "0.1", "w1.1 n3 e2.9 s3 w1 .")
+  paced
+}
+
+test "a space has no size if a room that's drawn somewhere else could be in it" {
+  expect texts(row_of_three("6.8", "2.4")).is_empty()
+  expect texts(row_of_three("?", "?")) == [
+    "Room 2 and Room 3 may overlap. A missing length leaves that open.",
+    "There may be an unexplained space between Room 2 and Room 4. A missing length leaves that open.",
+  ]
+}
