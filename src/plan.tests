@@ -140,3 +140,88 @@ test "a space has no size if a room that's drawn somewhere else could be in it" 
     "There may be an unexplained space between Room 2 and Room 4. A missing length leaves that open.",
   ]
 }
+
+// Returns a hall with rooms on both sides, all measured, which may overlap or leave spaces.
+fn draw_corridor(edit rng: random.Rng) -> Survey {
+  count = rng.between(2, 4)
+  walls = List.filled_by(count + 1, _ => rng.between(1, 6))
+  north = walls.map(wall => "e{wall}").join(" ed1 ")
+  south = walls.map(wall => "w{wall}").join(" wd1 ")
+  var paced = one_room("{north} s2 {south} n2 .")
+  for leg, door in copy paced.rooms[0].legs {
+    if door.part is not :door or rng.chance(0.2) { continue }
+    (back, out, on, home) = if door.heading is :east {
+      ("w", "n", "e", "s")
+    } else {
+      ("e", "s", "w", "n")
+    }
+
+    (before, after, depth) = (rng.between(1, 3), rng.between(1, 3), rng.between(1, 4))
+    legs = "{back}{before} {out}{depth} {on}{before + 1 + after} {home}{depth} {back}{after} ."
+    enter(edit paced, at(0, leg), ["0.1", "0.1", "1", "3"][rng.below(4)], legs)
+  }
+
+  paced
+}
+
+fn with_lengths_left_out(take paced: Survey, edit rng: random.Rng) -> Survey {
+  missing = [0.05, 0.15, 0.3][rng.below(3)]
+  for room, walked in copy paced.rooms {
+    for leg in 0..walked.legs.size {
+      if rng.chance(missing) { paced.set_length(at(room, leg), none) }
+    }
+  }
+
+  for doorway in 0..paced.doorways.size {
+    if rng.chance(missing) { paced.set_depth(doorway, none) }
+  }
+
+  paced
+}
+
+fn corner_of(shown: Plan, room: Size) -> Point {
+  extent = Rect.enclosing((shown.floor(room) else panic("it has a floor")).rects)
+  Point { x: extent.left, y: extent.top }
+}
+
+// Returns how many spaces were given a size.
+fn check_against_truth(edit rng: random.Rng) -> Int {
+  real = Plan.of(draw_corridor(edit rng))
+  shown = Plan.of(with_lengths_left_out(real.paced, edit rng))
+  true_texts = real.findings().map(finding => finding.text)
+  expect not true_texts.any(text => text.ends_with(unplaced))
+  for overlap in shown.overlaps {
+    text = shown.describe_overlap(overlap)
+    expect text.ends_with(unplaced) or true_texts.has(text)
+  }
+
+  sized = shown.spaces.filter(space => not shown.describe_space(space).ends_with(unplaced))
+  for space in sized {
+    (drawn, actual) = (corner_of(shown, space.between.0), corner_of(real, space.between.0))
+    (east, south) = (actual.x - drawn.x, actual.y - drawn.y)
+    moved = space.rects.map(rect => Rect {
+      left: rect.left + east,
+      top: rect.top + south,
+      right: rect.right + east,
+      bottom: rect.bottom + south,
+    })
+
+    unexplained = real.spaces.flat_map(other => other.rects)
+    expect total_area(floor.overlap(moved, unexplained)) == total_area(moved)
+  }
+
+  sized.size
+}
+
+test "whichever lengths are left out, an overlap or a space that has a size is really there" (
+  seed: u32,
+) {
+  set_time_limit(120s)
+  var rng = random.new(seed)
+  for _ in 0..10 { _ = check_against_truth(edit rng) }
+}
+
+test "a space often keeps its size when lengths are left out" {
+  var rng = random.new(1)
+  expect List.filled_by(500, _ => check_against_truth(edit rng)).sum() >= 100
+}
