@@ -55,7 +55,8 @@
   50 cm. So a recess in an outside wall counts, but a notch in one room doesn't. None is reported
   where a room that has no area yet is drawn.
 - A missing length is drawn at a guess. An overlap or a space that depends on one is reported with
-  "may", and with no size.
+  "may", and with no size. So is a space that's in line with a room which could be further that way,
+  or bigger, than it's drawn.
 - Enter alone gives a new room's doorway the thickness of the latest doorway, which the prompt shows.
 - A door that a room begins at can't be removed or parted until that room is empty.
 - The drawing leaves out a length that it has no space for. The lists have them all.

@@ -34,9 +34,6 @@ pub data Floor {
   rects: List<Rect>,
   // A small gap was ignored to get this shape.
   is_rough: Bool,
-  // Floors with the same anchors are certain to lie as they're drawn. Between any others there's a
-  // missing length.
-  anchors: (Size, Size),
 }
 
 // A room's floor, or the reason that it has none.
@@ -54,7 +51,12 @@ pub data RoomLayout {
   // Some length is missing only for want of a route through this room, because of its gap.
   holds_up_lengths: Bool,
   shape: Shape,
+  anchors: Anchors,
 }
+
+// In each direction, rooms with the same anchor are certain to lie as they're drawn. Between any
+// others there's a missing length. A room has none if a missing length could change its outline.
+pub data Anchors { east_west: Size?, north_south: Size? }
 
 pub data DoorwayLayout {
   depth: Length,
@@ -305,28 +307,31 @@ fn lay_out_room(paced: Survey, tracer: Tracer, solution: Solution, index: Size) 
   })
 
   gap = if room.is_finished { closing.find_gap(strides) } else { none }
-  pins =
-    walk.map(place => (solution.pins[place.x.anchor].anchor, solution.pins[place.y.anchor].anchor))
   shape = find_shape(
     room,
     points,
-    pins,
     not tracer.shapeless.has(index),
     gap,
     paced.units.about_cm(small_gap_cm),
   )
-  RoomLayout { points, lengths, gap, holds_up_lengths: tracer.has(:gap(index)), shape }
+
+  // A floor's shape is certain, so any one of its corners places it.
+  outline: List<Place> = if shape is :known(_) { [walk[room.corners()[0]]] } else { walk }
+  anchors = Anchors {
+    east_west: common_anchor(solution, outline.map(place => place.x)),
+    north_south: common_anchor(solution, outline.map(place => place.y)),
+  }
+
+  RoomLayout { points, lengths, gap, holds_up_lengths: tracer.has(:gap(index)), shape, anchors }
+}
+
+fn common_anchor(solution: Solution, marks: [Mark]) -> Size? {
+  anchor = solution.pins[marks[0].anchor].anchor
+  if marks.all(mark => solution.pins[mark.anchor].anchor == anchor) { anchor } else { none }
 }
 
 // Only the corners have to be certain, so a room can have an area before its windows have places.
-fn find_shape(
-  room: Room,
-  points: [Point],
-  pins: [(Size, Size)],
-  has_corners: Bool,
-  gap: Gap?,
-  small_gap: Int,
-) -> Shape {
+fn find_shape(room: Room, points: [Point], has_corners: Bool, gap: Gap?, small_gap: Int) -> Shape {
   if not room.is_finished { return :unfinished }
   if gap is some(miss)
       and not (miss.is_exact and max(miss.east.abs(), miss.south.abs()) <= small_gap) {
@@ -337,7 +342,7 @@ fn find_shape(
   corners = room.corners()
   closed = pull_closed(points)
   rects = floor.inside(corners.map(corner => closed[corner])) else return :crossed
-  :known(Floor { rects, is_rough: gap is not none, anchors: pins[corners[0]] })
+  :known(Floor { rects, is_rough: gap is not none })
 }
 
 // Takes up a walk's gap in its last east-west leg and its last north-south one.

@@ -69,7 +69,11 @@ fn Plan.find_spaces(self) -> List<Space> {
   // A room that has no floor yet may well explain the space that it's drawn in.
   spaces.find(floors, @paced.units.about_cm(thickest_wall_cm))
     .filter(space => floor.overlap(space.rects, floorless).is_empty())
-    .map(space => Space { ..space, between: (rooms[space.between.0], rooms[space.between.1]) })
+    .map(space => Space {
+      ..space,
+      between: (rooms[space.between.0], rooms[space.between.1]),
+      flanking: space.flanking.map(index => rooms[index]),
+    })
 }
 
 pub fn Plan.name(self, room: Size) -> Str { @paced.rooms[room].name }
@@ -177,9 +181,9 @@ fn describe_gap(gap: Gap, units: Units) -> Text {
   if gap.is_exact { parts.join(" and ") } else { "at least {parts.join(" and ")}" }
 }
 
-// Says whether the rooms are certain to lie as they're drawn.
+// Says whether these rooms, which have floors, are certain to lie as they're drawn.
 fn Plan.are_placed(self, rooms: [Size]) -> Bool {
-  rooms.all(room => @floor(room)?.anchors == @floor(rooms[0])?.anchors)
+  rooms.all(room => @layout.rooms[room].anchors == @layout.rooms[rooms[0]].anchors)
 }
 
 const unplaced = "A missing length leaves that open."
@@ -194,17 +198,35 @@ fn Plan.describe_overlap(self, overlap: Overlap) -> Text {
 fn Plan.describe_space(self, space: Space) -> Text {
   names = "{@name(space.between.0)} and {@name(space.between.1)}"
   rooms = @rooms_around(space)
-  if not @are_placed(rooms) {
+  if not @are_placed(rooms) or @could_change(space) {
     return "There may be an unexplained space between {names}. {unplaced}"
   }
 
   "There's an unexplained space between {names}: {@describe_patch(space.rects, rooms)}."
 }
 
+fn Plan.surroundings(self, space: Space) -> Rect {
+  Rect.enclosing(space.rects).grown(@paced.units.about_cm(thickest_wall_cm))
+}
+
+// Says whether a room that's drawn at a guess could really be in a space or beside it. It could be
+// anywhere in a direction in which it isn't anchored as the space is.
+fn Plan.could_change(self, space: Space) -> Bool {
+  (anchors, nearby) = (@layout.rooms[space.between.0].anchors, @surroundings(space))
+  @layout.rooms.any(room => {
+    drawn = Rect.around(room.points)
+    room.anchors != anchors
+      and (room.anchors.east_west != anchors.east_west
+        or (drawn.left < nearby.right and nearby.left < drawn.right))
+      and (room.anchors.north_south != anchors.north_south
+        or (drawn.top < nearby.bottom and nearby.top < drawn.bottom))
+  })
+}
+
 // Returns the rooms that give a space its size.
 fn Plan.rooms_around(self, space: Space) -> List<Size> {
-  nearby = Rect.enclosing(space.rects).grown(@paced.units.about_cm(thickest_wall_cm))
-  var rooms: List<Size> = [space.between.0, space.between.1]
+  nearby = @surroundings(space)
+  var rooms = copy space.flanking
   for room in 0..@layout.rooms.size {
     if @floor(room) is some(found) and not floor.overlap(found.rects, [nearby]).is_empty() {
       rooms.push_unique(room)

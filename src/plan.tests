@@ -141,6 +141,14 @@ test "a space has no size if a room that's drawn somewhere else could be in it" 
   ]
 }
 
+test "a space has no size if part of it only lies between rooms because of a guess" {
+  // The last room is drawn sticking out past the hall, so it faces the room on the other side.
+  var paced = one_room("e2 ed1 e3 ed1 e2 s2 w? wd1 w? n2 .")
+  enter(edit paced, at(0, 1), "3", "w4 n2 e7 s2 w2 .")
+  enter(edit paced, at(0, 7), "0.1", "e1 s3 w9 n3 e7 .")
+  expect texts(paced).size == 1 and texts(paced)[0].starts_with("There may be an unexplained space")
+}
+
 // Returns a hall with rooms on both sides, all measured, which may overlap or leave spaces.
 fn draw_corridor(edit rng: random.Rng) -> Survey {
   count = rng.between(2, 4)

@@ -4,8 +4,9 @@
 // The plan is cut into a grid along every edge of every floor, so each cell is all of one kind.
 import ./geometry { Rect, distinct }
 
-// `between` has the indexes of a floor on each side of it.
-pub data Space { rects: List<Rect>, between: (Size, Size) }
+// `between` has the indexes of a floor on each side of it, and `flanking` those of all the floors
+// that any part of it lies between.
+pub data Space { rects: List<Rect>, between: (Size, Size), flanking: List<Size> }
 
 // The floors on both sides of a cell, and how far apart they are.
 data Flanks { floors: (Size, Size), distance: Int }
@@ -128,5 +129,6 @@ fn Grid.take_space(edit self, first_row: Int, first_column: Int) -> Space {
 
   (_, flanks) =
     parts.max_by(((rect, _)) => rect.width() * rect.height()) else panic("the first cell is roomy")
-  Space { rects: parts.map(((rect, _)) => rect), between: flanks.floors }
+  flanking = Set.of(parts.flat_map(((_, sides)) => [sides.floors.0, sides.floors.1])).keys()
+  Space { rects: parts.map(((rect, _)) => rect), between: flanks.floors, flanking }
 }
