@@ -90,6 +90,15 @@ test "removing a bare room keeps the thickness of a doorway between two later ro
   expect paced.behind(at(1, 3)) == at(2, 0)
 }
 
+test "a new room isn't given the name of one that's already there" {
+  var paced = one_room("e1 ed1 s1 sd1 w2 n2 .")
+  enter(edit paced, at(0, 1), none, "")
+  enter(edit paced, at(0, 3), none, "e2")
+  paced.remove_room(1)
+  enter(edit paced, at(0, 1), none, "")
+  expect paced.rooms.map(room => room.name) == ["Room 1", "Room 3", "Room 4"]
+}
+
 test "a door can only be joined to one that faces it" {
   var paced = three_rooms()
   expect paced.doors_facing(at(1, 5), :west) == [at(2, 3)]
