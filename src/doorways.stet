@@ -81,6 +81,10 @@ pub fn Survey.go_through(edit self, door: Spot, toward: Heading, take depth: Tex
         ]
   }
 
+  claim if succeeds {
+    every room in old @rooms { room.name != @rooms[@rooms.size - 1].name }
+  }
+
   claim @units == old @units
   claim if fails { self == old self }
 
