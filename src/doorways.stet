@@ -95,7 +95,18 @@ pub fn Survey.go_through(edit self, door: Spot, toward: Heading, take depth: Tex
 
   entrance = Leg { heading: along.opposite(), part: :door, length: none }
   @doorways.push(Doorway { from: door, to: Spot { room: @rooms.size, leg: 0 }, toward, depth })
-  @rooms.push(Room { name: "Room {@rooms.size + 1}", legs: [entrance] })
+  @rooms.push(Room { name: @unused_name(), legs: [entrance] })
+}
+
+fn Survey.unused_name(self) -> Text {
+  claim every room in @rooms { room.name != result }
+
+  var number = @rooms.size + 1
+  loop {
+    name = "Room {number}"
+    if @rooms.all(room => room.name != name) { return name }
+    number += 1
+  }
 }
 
 // Says whether a room has nothing but the door that it was entered by.
