@@ -166,6 +166,11 @@ test room_area {
   "e2 s4 e2 n2 w4 n2 ."  => "crossed"
 }
 
+test "walls aren't said to cross just because a gap is wider than the last one" {
+  // The walk ends by going round a partition that's 0.05 thick, and is 0.08 out.
+  expect room_area("w2 s3 e3.97 n3 w2 s1 w0.05 n1 .") == "open"
+}
+
 type Index = Int where 0 <= it <= 26
 
 test "whichever lengths of a real home are left out, those filled in are the true ones" (
