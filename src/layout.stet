@@ -79,6 +79,10 @@ pub fn Layout.of(paced: Survey) -> Layout {
   claim every index, doorway in result.doorways { shows_depth(paced, index, doorway.depth) }
   claim every index, room in result.rooms { shows_gap(paced, index, room) }
 
+  // Until a walk closes, some wall isn't where it's drawn, so there's no telling whether they
+  // cross.
+  claim every room in result.rooms { room.shape is not :crossed or room.gap is none }
+
   tracer = Tracer.of(paced)
   solution = solver.solve(tracer.unknowns, tracer.meetings)
   Layout {
