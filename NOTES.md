@@ -50,7 +50,7 @@
   It has none while one of its lengths is left open because sound routes disagree.
 - A room whose gap is at most 10 cm each way still has an area, marked "about". The gap is taken up
   in its last east-west and north-south lengths, for the floor only. With a larger gap, or walls that
-  cross, it has no area and isn't checked for overlaps.
+  cross once that's done, it has no area and isn't checked for overlaps.
 - An unexplained space has different rooms on two opposite sides, and holds a square of more than
   50 cm. So a recess in an outside wall counts, but a notch in one room doesn't. None is reported
   where a room that has no area yet is drawn.

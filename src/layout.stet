@@ -301,6 +301,7 @@ fn lay_out_room(paced: Survey, tracer: Tracer, solution: Solution, index: Size) 
   claim result.lengths.size == paced.rooms[index].legs.size
   claim if tracer.has_only_sizes(paced) { shows_lengths(paced, index, result.lengths) }
   claim shows_gap(paced, index, result)
+  claim result.shape is not :crossed or result.gap is none
 
   (room, walk) = (paced.rooms[index], tracer.walks[index])
   points = walk.map(place => Point { x: solution.sketch(place.x), y: solution.sketch(place.y) })
@@ -336,6 +337,8 @@ fn common_anchor(solution: Solution, marks: [Mark]) -> Size? {
 
 // Only the corners have to be certain, so a room can have an area before its windows have places.
 fn find_shape(room: Room, points: [Point], has_corners: Bool, gap: Gap?, small_gap: Int) -> Shape {
+  claim result is not :crossed or gap is none
+
   if not room.is_finished { return :unfinished }
   if gap is some(miss)
       and not (miss.is_exact and max(miss.east.abs(), miss.south.abs()) <= small_gap) {
@@ -345,7 +348,11 @@ fn find_shape(room: Room, points: [Point], has_corners: Bool, gap: Gap?, small_g
   if not has_corners { return :needs_lengths }
   corners = room.corners()
   closed = pull_closed(points)
-  rects = floor.inside(corners.map(corner => closed[corner])) else return :crossed
+  rects = floor.inside(corners.map(corner => closed[corner])) else {
+    // Taking up a gap can turn a thin partition inside out, though the real walls don't cross.
+    return if gap is none { :crossed } else { :open }
+  }
+
   :known(Floor { rects, is_rough: gap is not none })
 }
 
