@@ -12,6 +12,15 @@
   rings that share a missing length with it are left open too, even if they'd line up by themselves.
   So a length with only one value can stay `?` until the mistake is corrected. Is that acceptable?
   To tell exactly which rings are at fault, the program would have to try them all.
+- **Should a thick wall that I measured explain a space?** Two rooms whose doorway is typed as 0.6
+  thick are said to have an unexplained space of 0.60 m between them. Old walls can be that thick.
+  The alternative is to allow a wall to be as thick as a doorway through it.
+- **Should a gap weaken an overlap?** If a hall is 0.5 short, two rooms off it are said to "overlap by
+  1.20 m²", though that depends on where its walk began. It could say "may". And a room whose own gap
+  is over 10 cm isn't checked for overlaps at all, however far it reaches into another.
+- **Where should a small gap be taken up?** It's in the last lengths, so an "about" area depends on the
+  walk: 4 by 3 with opposite walls of 4.1 and 3.1 is about 12.00 or about 12.71 m². A walk that ends
+  round a partition that's thinner than its gap gets no area. The gap could be spread over the walls.
 
 ## Rules that must always hold
 1. What I measured stays exactly as I typed it, until I change it myself.
