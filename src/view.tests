@@ -36,6 +36,19 @@ test "a screen of any size can be drawn" {
 
 const closed_room = "4;↓3;←4;↑3;"
 
+test "c leaves a finished room alone, unless it's pressed twice running" {
+  var state = after("nA;{closed_room}")
+  for keys in ["c", "zc"] {
+    screen = press(edit state, keys)
+    expect screen.contains("12.00 m²")
+    expect screen.contains("A is already finished. Press c again to reopen it.")
+  }
+
+  reopened = press(edit state, "c")
+  expect reopened.contains("not finished") and reopened.contains("A is open again.")
+  expect press(edit state, "c").contains("12.00 m²")
+}
+
 test "stepping back, a length can be changed, forgotten or left alone" {
   expect after("{closed_room}be4.10;").plan.paced == one_room("e4 s3 w4.10 n3 .")
   expect screen_after("{closed_room}be?;").contains("(4.00)")
