@@ -200,6 +200,38 @@ test "a key only changes the number that it's aimed at" (choices: Moves) {
   }
 }
 
+// Ctrl-A, F2, an empty paste and a look at the help do nothing, but do come between two keys.
+const idle_keys: List<Text> = ["\x01", "\x1bOQ", "\x1b[200~\x1b[201~", "h"]
+
+test "a room is only reopened by a second c, or by taking something back" (choices: Moves) {
+  set_time_limit(120s)
+  var state = after(each(closed_room, all_rooms)), is_warned = false
+  for choice in choices {
+    keys: List<Text> = match choice % 3 {
+      0 => ["c"]
+      1 => [idle_keys[choice / 3 % idle_keys.size]]
+      else => moves[choice / 3 % moves.size].char_list().map(key => "{key}")
+    }
+
+    for key in keys {
+      (before, room) = (copy state.plan.paced, state.figure.room)
+      is_command = state.question is :next_length and state.typed.is_empty()
+      _ = press(edit state, key, (1, 1))
+      if state.page is not none { _ = press(edit state, "⎋", (1, 1)) }
+
+      now = state.plan.paced
+      if is_command and key == "c" and before.rooms[room].is_finished {
+        expect if is_warned { not now.rooms[room].is_finished } else { now == before }
+        is_warned = not is_warned
+      } else {
+        is_warned = false
+        expect (is_command and key is "x" | "u" | "r")
+          or now.rooms.count(one => one.is_finished) >= before.rooms.count(one => one.is_finished)
+      }
+    }
+  }
+}
+
 test "after any keys, the survey can be saved and read back, and undone to nothing" (
   choices: Moves,
 ) {
