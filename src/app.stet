@@ -46,6 +46,8 @@ pub type App {
   pub is_zoomed: Bool = false,
   pub page: Page? = none,
   pub notice: Notice? = none,
+  // The last key tried to close a room that's already finished, so the same key again reopens it.
+  pub offers_to_reopen: Bool = false,
   // Why the last save failed, if it did.
   pub save_error: Text? = none,
   past: List<Frozen<Version>> = [],
@@ -216,11 +218,10 @@ fn App.is_back_at_start(self) -> Bool {
     and not walked.lengths.has(:missing)
 }
 
-pub fn App.toggle_finished(edit self) {
-  (room, is_finished) = (@figure.room, not @room().is_finished)
-  if not @change((edit paced) => paced.set_finished(room, is_finished)) or not is_finished {
-    return
-  }
+pub fn App.close_room(edit self) {
+  if @room().is_finished { return @offer_or_reopen() }
+  room = @figure.room
+  if not @change((edit paced) => paced.set_finished(room, true)) { return }
 
   lengths = @plan.layout.rooms[room].lengths
   if lengths.has(:missing) {
@@ -228,4 +229,16 @@ pub fn App.toggle_finished(edit self) {
   } else if lengths.any(length => length is :inferred(_)) {
     @say("The lengths in (parentheses) were worked out from the others.")
   }
+}
+
+// An exact walk closes itself, so a user who closes every room may not mean to reopen this one.
+fn App.offer_or_reopen(edit self) {
+  room = @figure.room
+  if not @offers_to_reopen {
+    @say("{@room().name} is already finished. Press c again to reopen it.")
+  } else if @change((edit paced) => paced.set_finished(room, false)) {
+    @say("{@room().name} is open again.")
+  }
+
+  @offers_to_reopen = not @offers_to_reopen
 }

@@ -2,8 +2,8 @@ WALKING A ROOM
   arrows     Face that way. Turning marks a corner.
   3.45 Enter Walk a wall of that length. Type ? if you can't measure it.
   d  w       Make the next length a door or a window.
-  c          Close the room, or open it again. Closing fills in the lengths
-             that follow, or shows the gap. An exact walk closes itself.
+  c          Close the room, which fills in the lengths that follow, or shows
+             the gap. An exact walk closes itself. Press c twice to reopen it.
   n          Name the room.
 
 DOORS

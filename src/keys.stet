@@ -10,6 +10,7 @@ const help: Str = embed "help.txt"
 pub type Outcome = handled | ignored | quit
 
 pub fn handle(edit app: App, event: Event) -> Outcome {
+  if event is not :key(:char('c'), :plain) { app.offers_to_reopen = false }
   match event {
     :key(key, mods) if mods is :plain | :shift => {
       app.notice = none
@@ -77,7 +78,7 @@ fn begins_length(char: Char) -> Bool { char is '0'..='9' | '.' | ',' | '-' | '?'
 fn command(edit app: App, key: Key) {
   if arrow(key) is some(heading) { return app.turn(heading) }
   match key {
-    :char('c') => app.toggle_finished()
+    :char('c') => app.close_room()
     :char('b') => app.step(is_forward: false)
     :char('f') => app.step(is_forward: true)
     :char('e') => app.ask_length()

@@ -13,7 +13,8 @@ test "a walk that comes back exactly finishes its room" {
 test "closing a room fills in what follows, or shows its gap" {
   expect screen_after("4;↓3;←?;↑?;c").contains("← wall   (4.00)")
   expect screen_after("4;↓3;←3.5;↑3;c").contains("it ends 0.50 m east of its start")
-  expect not screen_after("4;↓3;←?;↑?;cc").contains("(4.00)")
+  expect screen_after("4;↓3;←?;↑?;cc").contains("(4.00)")
+  expect not screen_after("4;↓3;←?;↑?;ccc").contains("(4.00)")
   expect screen_after("4;c").contains("Walk around the room")
 }
 
