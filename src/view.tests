@@ -24,6 +24,18 @@ test "a slip is refused, and never recorded as some other length" {
   expect state.room().legs.is_empty() and state.notice?.is_error == true
 }
 
+test "a stray key before a length is refused with it" {
+  var state = after("")
+  for keys in ["l.5;", "D0.8;"] {
+    expect press(edit state, keys).contains("That isn't a length.")
+    expect state.room().legs.is_empty()
+    _ = press(edit state, "⎋")
+  }
+
+  _ = press(edit state, "d0.8;")
+  expect state.plan.paced == one_room("ed0.8")
+}
+
 test "Backspace and Esc take back what was typed" {
   expect after("d9⎋34\x7f.5;").plan.paced == one_room("e3.5")
 }
