@@ -36,6 +36,28 @@ test "a stray key before a length is refused with it" {
   expect state.plan.paced == one_room("ed0.8")
 }
 
+// The keys that the help lists as commands, and the semicolon, which `press` types as Enter.
+const commands = "dwcngjtbfexurzphq;"
+
+fn other_keys() -> List<Text> {
+  ascii = List.filled_by(94, at => "{Char(u8('!' + at))}")
+  ascii.filter(key => not commands.contains(key)) + ["é", "½", "−", "\u{a0}"]
+}
+
+test "whichever key is added to a length, either all of it is recorded or it's refused" {
+  paced = survey.Survey.new(each(:m, :ft))
+  (key, length) = (each(other_keys()), each("5", ".5", "5cm", "5'6", "?"))
+  keys = each(key + length, length + key)
+  var state = App.new(paced)
+  _ = press(edit state, "{keys};", (1, 1))
+  recorded = state.room().legs.map(leg => leg.length else "?")
+  if (paced.units.parse(keys) catch _ { 0 }) > 0 {
+    expect recorded == [keys]
+  } else {
+    expect recorded.is_empty() and state.notice?.is_error == true
+  }
+}
+
 test "Backspace and Esc take back what was typed" {
   expect after("d9⎋34\x7f.5;").plan.paced == one_room("e3.5")
 }
