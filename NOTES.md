@@ -33,6 +33,7 @@
 7. I never lose my work, and a file that the program can't read is never overwritten.
 8. A length that follows from rooms that close and doorways that agree is filled in, unless they give
    it two values.
+9. A length is recorded only if all that I typed for it is a length.
 
 ## Other rules
 - Every corner is a right angle. A bay or a cut corner has to be walked as steps.
@@ -50,6 +51,9 @@
 - Rooms behind a gap are drawn and placed by the walk as it was measured, from its start to each door.
 - A length is more than zero and at most 1,000,000 millimeters or sixteenths of an inch. One that's
   finer than those is refused, and never rounded. A wall's thickness may be zero.
+- A letter or a sign that isn't a command begins a length, so Enter refuses a slip such as `l.5`.
+  Once a length is begun every letter is part of it, except that `d` and `w` still choose a door or a
+  window.
 - A plan's units can't change once anything has been entered.
 - Lengths are along the inside faces of the walls, and areas leave out walls and doorways.
 - A door only has to be measured from one side. If both sides are, both numbers are kept, and a

@@ -62,7 +62,7 @@ fn press_while_walking(edit app: App, key: Key, is_shifted: Bool) -> Outcome {
 
     // Once a length is begun, letters are part of it, as in 80cm. If any were dropped or taken as
     // commands, a slip such as 3,5 could be recorded as another length.
-    :char(char) if begins_length(char) or not app.typed.is_empty() => type_char(edit app, char)
+    :char(char) if not app.typed.is_empty() => type_char(edit app, char)
     _ if not app.typed.is_empty() =>
       app.refuse("Press Enter to record {app.typed}, or Esc to drop it.")
     :char('q') => return :quit
@@ -72,8 +72,6 @@ fn press_while_walking(edit app: App, key: Key, is_shifted: Bool) -> Outcome {
 
   :handled
 }
-
-fn begins_length(char: Char) -> Bool { char is '0'..='9' | '.' | ',' | '-' | '?' }
 
 fn command(edit app: App, key: Key) {
   if arrow(key) is some(heading) { return app.turn(heading) }
@@ -93,6 +91,9 @@ fn command(edit app: App, key: Key) {
     :char('h') | :function(1) => app.page = Page.of("{help}{drawing.legend}")
     :char('u') => app.undo()
     :char('r') => app.redo()
+
+    // Any other character begins a length, so that a slip such as l.5 is refused as a whole.
+    :char(char) => type_char(edit app, char)
     else => {}
   }
 }
