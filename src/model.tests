@@ -380,6 +380,36 @@ fn enclosed_area(paced: Survey, room: Size, lengths: [Length]) -> Int? {
   only_area(paced, east_west, north_south, room)
 }
 
+// Returns the area that a room's lengths enclose, once those that go the way of its gap have shrunk
+// and the others have grown, all by the same part of themselves.
+fn shared_area(paced: Survey, room: Size, lengths: [Length]) -> Int? {
+  steps = List.filled_by(lengths.size, leg => {
+    spot = Spot { room, leg }
+    ticks = if lengths[leg] is :inferred(value) {
+      value
+    } else {
+      measured(paced, spot) else panic("it isn't missing")
+    }
+
+    Point { x: paced.leg(spot).heading.dx * ticks, y: paced.leg(spot).heading.dy * ticks }
+  })
+
+  gap = Point { x: steps.sum(step => step.x), y: steps.sum(step => step.y) }
+  if max(gap.x.abs(), gap.y.abs()) > paced.units.about_cm(10) { return none }
+
+  // Each step is multiplied by the length of all those in its direction, to keep it whole.
+  (across, down) = (steps.sum(step => step.x.abs()), steps.sum(step => step.y.abs()))
+  var corners = List<Point>(), here = Point { x: 0, y: 0 }, area = i128(0)
+  for step in steps {
+    corners.push(here)
+    rise = step.y * down - step.y.abs() * gap.y
+    area += i128(here.x) * rise
+    here = Point { x: here.x + step.x * across - step.x.abs() * gap.x, y: here.y + rise }
+  }
+
+  if floor.inside(corners) is none { none } else { Int(area.abs() / (across * down)) }
+}
+
 fn check_lengths(paced: Survey) -> List<Verdict> {
   var verdicts = List<Verdict>()
   found = Layout.of(paced)
@@ -401,8 +431,13 @@ fn check_lengths(paced: Survey) -> List<Verdict> {
   for index, room in found.rooms {
     expect ((room.gap?.east else 0) == 0) == east_west.closes[index]
     expect ((room.gap?.south else 0) == 0) == north_south.closes[index]
-    if room.gap is not none or not paced.rooms[index].is_finished { continue }
+    if not paced.rooms[index].is_finished { continue }
     area: Int? = if room.shape is :known(inside) { total_area(inside.rects) } else { none }
+    if room.gap is not none {
+      if not room.lengths.has(:missing) { expect area == shared_area(paced, index, room.lengths) }
+      continue
+    }
+
     if agree {
       expect area == only_area(paced, east_west.limits(), north_south.limits(), index)
     }
@@ -472,13 +507,13 @@ fn all_lengths(home: Home, walked: Walked) -> List<Length> {
     + List.filled_by(home.passages.size, index => found.doorways[walked.doorways[index]].depth)
 }
 
-// Lists the area of each room that closes, in the home's own order.
-fn all_areas(home: Home, walked: Walked) -> List<Int?> {
+// Lists each room's area and whether it's rough, in the home's own order.
+fn all_areas(home: Home, walked: Walked) -> List<(Int, Bool)?> {
   found = Layout.of(walked.paced)
   List.filled_by(home.rooms.size, index => {
     room = found.rooms[walked.spots[Spot { room: index, leg: 0 }].room]
-    if room.gap is none and room.shape is :known(inside) {
-      some(total_area(inside.rects))
+    if room.shape is :known(inside) {
+      some((total_area(inside.rects), inside.is_rough))
     } else {
       none
     }
