@@ -18,9 +18,6 @@
 - **Should a gap weaken an overlap?** If a hall is 0.5 short, two rooms off it are said to "overlap by
   1.20 m²", though that depends on where its walk began. It could say "may". And a room whose own gap
   is over 10 cm isn't checked for overlaps at all, however far it reaches into another.
-- **Where should a small gap be taken up?** It's in the last lengths, so an "about" area depends on the
-  walk: 4 by 3 with opposite walls of 4.1 and 3.1 is about 12.00 or about 12.71 m². A walk that ends
-  round a partition that's thinner than its gap gets no area. The gap could be spread over the walls.
 
 ## Rules that must always hold
 1. What I measured stays exactly as I typed it, until I change it myself.
@@ -34,6 +31,8 @@
 8. A length that follows from rooms that close and doorways that agree is filled in, unless they give
    it two values.
 9. A length is recorded only if all that I typed for it is a length.
+10. A room's area, "about" or not, is the same wherever I began its walk and whichever way round I
+    went.
 
 ## Other rules
 - Every corner is a right angle. A bay or a cut corner has to be walked as steps.
@@ -61,9 +60,10 @@
 - Nothing follows from a room's closing until it's closed, by `c` or by coming back exactly.
 - A room has an area once its corners are certain, even if its doors' and windows' places aren't.
   It has none while one of its lengths is left open because sound routes disagree.
-- A room whose gap is at most 10 cm each way still has an area, marked "about". The gap is taken up
-  in its last east-west and north-south lengths, for the floor only. With a larger gap, or walls that
-  cross once that's done, it has no area and isn't checked for overlaps.
+- A room whose gap is at most 10 cm each way still has an area, marked "about". The gap is shared among
+  all the lengths in its direction, in proportion to their sizes. That's for the floor only, which
+  starts where the walk does. With a larger gap, or walls that cross once it's shared, the room has no
+  area. A room with no area isn't checked for overlaps.
 - An unexplained space has different rooms on two opposite sides, and holds a square of more than
   50 cm. So a recess in an outside wall counts, but a notch in one room doesn't. None is reported
   where a room that has no area yet is drawn.

@@ -9,6 +9,7 @@ import ./floor
 import ./geometry { Point, Rect }
 import ./heading { Heading }
 import ./routes { Obstacle, Routes }
+import ./sharing { Closed }
 import ./solver
 import ./survey { Blank, Doorway, Part, Room, Spot, Survey }
 import ./units { Units }
@@ -32,7 +33,9 @@ pub fn Length.label(self, units: Units) -> Text {
 
 pub data Floor {
   rects: List<Rect>,
-  // A small gap was ignored to get this shape.
+  // This is taken before the rectangles are rounded to whole ticks.
+  area: Int,
+  // A small gap was shared out to get this shape.
   is_rough: Bool,
 }
 
@@ -346,31 +349,17 @@ fn find_shape(room: Room, points: [Point], has_corners: Bool, gap: Gap?, small_g
   }
 
   if not has_corners { return :needs_lengths }
-  corners = room.corners()
-  closed = pull_closed(points)
-  rects = floor.inside(corners.map(corner => closed[corner])) else {
-    // Taking up a gap can turn a thin partition inside out, though the real walls don't cross.
+  closed = Closed.of(points)
+  exact = floor.inside(room.corners().map(corner => closed.exact_point(corner))) else {
+    // Sharing out a gap can push one wall through another, though the real ones don't cross.
     return if gap is none { :crossed } else { :open }
   }
 
-  :known(Floor { rects, is_rough: gap is not none })
-}
-
-// Takes up a walk's gap in its last east-west leg and its last north-south one.
-fn pull_closed(points: [Point]) -> List<Point> {
-  (start, end) = (points[0], points[points.size - 1])
-  var closed = copy points
-  for edit point in reverse closed {
-    if point.x != end.x { break }
-    point.x = start.x
-  }
-
-  for edit point in reverse closed {
-    if point.y != end.y { break }
-    point.y = start.y
-  }
-
-  closed
+  :known(Floor {
+    rects: exact.map(rect => closed.in_ticks(rect)),
+    area: closed.area(exact),
+    is_rough: gap is not none,
+  })
 }
 
 fn lay_out_doorway(

@@ -95,6 +95,7 @@ test "in any home, a room starts across the wall from its door, and is drawn as 
 
     if room.shape is :known(inside) and not inside.is_rough {
       expect Rect.enclosing(inside.rects) == Rect.around(room.points)
+      expect geometry.total_area(inside.rects) == inside.area
     }
   }
 
@@ -146,8 +147,7 @@ test "a doorway whose sides don't line up has a gap" {
 
 fn room_area(legs: Str) -> Text {
   match Layout.of(one_room(legs)).rooms[0].shape {
-    :known(found) =>
-      "{if found.is_rough { "about " } else { "" }}{geometry.total_area(found.rects)}"
+    :known(found) => "{if found.is_rough { "about " } else { "" }}{found.area}"
     other => "{other}"
   }
 }
@@ -157,8 +157,8 @@ test room_area {
   "s3 e4 n1 w2 n? w? ."  => "8000000"
   "e? ew? e? s3 w4 n? ." => "12000000"
   "ed? e? s3 w4 n3 e? ." => "12000000"
-  "e4 s3 w3.98 n3.02 ."  => "about 12000000"
-  "e4 s3 w4.1 n2.9 ."    => "about 12000000"
+  "e4 s3 w3.98 n3.02 ."  => "about 12009692"
+  "e4 s3 w4.1 n2.9 ."    => "about 11942247"
   "e4 s3 w4.101 n3 ."    => "open"
   "e4 s1 w? s2 w4 n3 ."  => "open"
   "e4 s3 w4 n3"          => "unfinished"
@@ -166,9 +166,9 @@ test room_area {
   "e2 s4 e2 n2 w4 n2 ."  => "crossed"
 }
 
-test "walls aren't said to cross just because a gap is wider than the last one" {
-  // The walk ends by going round a partition that's 0.05 thick, and is 0.08 out.
-  expect room_area("w2 s3 e3.97 n3 w2 s1 w0.05 n1 .") == "open"
+test "walls aren't said to cross just because sharing out a gap would make them" {
+  // A partition stops 0.02 short of the north wall, and the walk is 0.08 out.
+  expect room_area("e4 s3 w1 n2.98 w0.1 s3.06 w2.9 n3 .") == "open"
 }
 
 type Index = Int where 0 <= it <= 26

@@ -2,7 +2,7 @@
 // position, and knows nothing about lines, stretches or the order that rooms were walked in.
 import random
 import ./floor
-import ./geometry { Point, total_area }
+import ./geometry { Point }
 import ./homes { Home, Walked, disputed_survey, odd_survey }
 import ./layout { Layout, Length }
 import ./plan { Plan }
@@ -432,7 +432,7 @@ fn check_lengths(paced: Survey) -> List<Verdict> {
     expect ((room.gap?.east else 0) == 0) == east_west.closes[index]
     expect ((room.gap?.south else 0) == 0) == north_south.closes[index]
     if not paced.rooms[index].is_finished { continue }
-    area: Int? = if room.shape is :known(inside) { total_area(inside.rects) } else { none }
+    area: Int? = if room.shape is :known(inside) { inside.area } else { none }
     if room.gap is not none {
       if not room.lengths.has(:missing) { expect area == shared_area(paced, index, room.lengths) }
       continue
@@ -512,11 +512,7 @@ fn all_areas(home: Home, walked: Walked) -> List<(Int, Bool)?> {
   found = Layout.of(walked.paced)
   List.filled_by(home.rooms.size, index => {
     room = found.rooms[walked.spots[Spot { room: index, leg: 0 }].room]
-    if room.shape is :known(inside) {
-      some((total_area(inside.rects), inside.is_rough))
-    } else {
-      none
-    }
+    if room.shape is :known(inside) { some((inside.area, inside.is_rough)) } else { none }
   })
 }
 

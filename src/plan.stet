@@ -80,7 +80,7 @@ pub fn Plan.name(self, room: Size) -> Str { @paced.rooms[room].name }
 
 pub fn Plan.area(self, room: Size) -> Text? {
   found = try @floor(room)
-  @describe_area(total_area(found.rects), found.is_rough)
+  @describe_area(found.area, found.is_rough)
 }
 
 // Returns the sum of the areas that are known, and how many rooms that leaves out.
@@ -88,7 +88,7 @@ pub fn Plan.total(self) -> (Text, Int) {
   var area = 0, is_rough = false, left_out = 0
   for room in 0..@layout.rooms.size {
     if @floor(room) is some(found) {
-      area += total_area(found.rects)
+      area += found.area
       is_rough = is_rough or found.is_rough
     } else {
       left_out += 1

@@ -28,7 +28,7 @@ test "a plan that fits together has areas and nothing to point out" {
 test "the total says when it's rough, and leaves out rooms with no area" {
   var paced = one_room("e1 ed1 s2 w2.01 n2 .")
   enter(edit paced, at(0, 1), none, "n2")
-  expect Plan.of(paced).total() == ("about 4.00 m²", 1)
+  expect Plan.of(paced).total() == ("about 4.01 m²", 1)
 }
 
 test room_text {
@@ -136,7 +136,7 @@ test "a space has no size if a third room that borders it isn't placed" {
 }
 
 test "an overlap with a room that doesn't quite close is approximate" {
-  expect texts(with_west_room("1.5", "3.31"))[1].contains("overlap by about 0.60 m²")
+  expect texts(with_west_room("1.5", "3.31"))[1].contains("overlap by about 0.61 m²")
 }
 
 // Three rooms side by side along a hall, if its two long walls are 6.8 and 2.4.

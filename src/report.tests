@@ -16,7 +16,7 @@ test "the plan has a drawing, the areas, what to check and every length" {
     ┌─────────────────────────────┐┌───────────────────┐
     │            3.00           .4││.4       2         │
     │            Hall             ││      Room 2       │
-    │           4.80 m²           ░░   about 3.20 m²   │
+    │           4.80 m²           ░░   about 3.18 m²   │
     │1.6                       0.8░░0.8             1.6│
     │                             ░░                   │
     │                             │*                   │
@@ -27,8 +27,8 @@ test "the plan has a drawing, the areas, what to check and every length" {
 
     AREAS
     Hall          4.80 m²
-    Room 2  about 3.20 m²
-    Total   about 8.00 m²
+    Room 2  about 3.18 m²
+    Total   about 7.98 m²
 
     TO CHECK
     - Room 2 doesn't close: it ends 0.02 m east of its start.

@@ -79,7 +79,7 @@ test "once the room closes, the lengths are filled in" {
 test "a gap of a centimeter leaves a wall's thickness open" {
   paced = ring(hall("2.01"), "w1 n1.2 nd0.8 n1 e2.8 s3 w1 .", depth: none)
   expect thickness(paced) == "?"
-  expect worked_out(paced, 0) == "about 8.42 m²" and worked_out(paced, 2) == "8.40 m²"
+  expect worked_out(paced, 0) == "about 8.41 m²" and worked_out(paced, 2) == "8.40 m²"
   expect faults(paced)
     == ["Hall doesn't close: it ends 0.01 m east of its start. {until_corrected}"]
 }

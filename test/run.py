@@ -46,7 +46,7 @@ def pace(folder, keys):
 # A small flat, in two sittings.
 pace("flat", "nHall;5.6;↓1.4;←0.6;d0.8;?;↑?;c")
 plan = pace("flat", "gg0.12;nKitchen;0.6;↓2.4;←1;w1.2;0.8;↑2.43;→?;c")
-assert "7.84 m²" in plan and "about 7.20 m²" in plan, plan
+assert "7.84 m²" in plan and "about 7.24 m²" in plan, plan
 assert "Kitchen doesn't close: it ends 0.03 m north of its start." in plan, plan
 
 # A corridor with 60 rooms along it, each of another depth, and with two lengths left out.
@@ -64,7 +64,7 @@ assert "lengths missing" in plan and "TO CHECK" not in plan, plan
 corridor = "124;↓2;←1.11;d0.8;1.2;" + "1.1;d0.8;1.2;" * 39 + "↑2;c"
 room = "gg0.1;1;↓1;d0.8;1.2;←3;↑1.2;d0.8;1;→?;c"
 plan = pace("terrace", corridor + room + "\tb" + (room + "  j;;\tb") * 39)
-assert plan.count("wall ? thick") == 2 * 39 and "about 608.00 m²" in plan, plan
+assert plan.count("wall ? thick") == 2 * 39 and "about 608.01 m²" in plan, plan
 assert "0.01 m west of its start. Some lengths can't be worked out until this is corrected." in plan
 plan = pace("terrace", "\tfffe1.1;")
 assert plan.count("wall (0.10) thick") == 2 * 39 and "TO CHECK" not in plan, plan

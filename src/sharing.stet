@@ -1,0 +1,52 @@
+// Closes a walk by sharing its gap among all the lengths that run in the gap's direction, in
+// proportion to their sizes. The shares are kept exact, since rounding them would make the area
+// depend on where the walk began.
+import ./geometry { Point, Rect }
+
+// One coordinate of each point of a closed walk, from its start, in parts of a tick.
+data Track { start: Int, offsets: List<Int>, parts: Int }
+
+fn Track.of(walk: [Int]) -> Track {
+  (start, gap) = (walk[0], walk[walk.size - 1] - walk[0])
+  var walked: List<Int> = [0]
+  for at in 1..walk.size {
+    walked.push(walked[at - 1] + (walk[at] - walk[at - 1]).abs())
+  }
+
+  parts = if gap == 0 { 1 } else { walked[walk.size - 1] }
+  offsets = List.filled_by(walk.size, at => (walk[at] - start) * parts - gap * walked[at])
+  Track { start, offsets, parts }
+}
+
+fn Track.nearest_tick(self, offset: Int) -> Int { @start + (offset + @parts / 2).floor_div(@parts) }
+
+// A walk that ends where it began. It begins where the measured one does.
+pub type Closed { across: Track, down: Track }
+
+pub fn Closed.of(walk: [Point]) -> Closed {
+  Closed {
+    across: Track.of(walk.map(point => point.x)),
+    down: Track.of(walk.map(point => point.y)),
+  }
+}
+
+// Returns a point of the walk in the units that `in_ticks` and `area` take.
+pub fn Closed.exact_point(self, at: Size) -> Point {
+  Point { x: @across.offsets[at], y: @down.offsets[at] }
+}
+
+pub fn Closed.in_ticks(self, exact: Rect) -> Rect {
+  Rect {
+    left: @across.nearest_tick(exact.left),
+    top: @down.nearest_tick(exact.top),
+    right: @across.nearest_tick(exact.right),
+    bottom: @down.nearest_tick(exact.bottom),
+  }
+}
+
+// Returns the area in whole square ticks. The rectangles mustn't overlap.
+pub fn Closed.area(self, exact: [Rect]) -> Int {
+  var area = i128(0)
+  for rect in exact { area += i128(rect.width()) * rect.height() }
+  Int(area / @across.parts / @down.parts)
+}
