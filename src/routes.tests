@@ -119,6 +119,23 @@ test "a room with a length that's disputed has no area, whichever door it's ente
   expect worked_out(paced, 2) == "? lengths missing"
 }
 
+const open_b = "w1 n1.2 nd0.8 n1 e? s3 w1 ."
+
+test "a ring that's at most 10 cm out leaves a room the area that its own measurements give" {
+  (depth, out) = each(("0.11", "0.01"), ("0.2", "0.10"))
+  paced = ring(hall("2"), open_b, depth)
+  expect worked_out(paced, 2) == "? about 8.40 m²"
+  expect Plan.of(paced).total() == ("about 24.90 m²", 0)
+  expect faults(paced) == ["{b_to_a} {out} m east of where it should be. {not_filled_in}"]
+  expect worked_out(ring(hall("2"), open_b, "0.21"), 2) == "? lengths missing"
+}
+
+test "a room that keeps its area is checked for overlaps" {
+  paced = ring(hall("2"), "w1 n1.2 nd0.8 n1 e? s4 w0.5 n1 w0.5 .", "0.11")
+  expect Plan.of(paced).findings().last()?.text
+    == "Hall and B overlap by about 0.45 m², 0.50 m by 0.90 m."
+}
+
 test "nothing is filled in through a doorway with two widths, whichever way the room is walked" {
   var paced = each(ring(hall("2"), room_b), reversed_ring(hall("2"), "e1 n3 w? s1 sd0.8 s1.2 e? ."))
   paced.set_length(at(2, 0), "0.9")
