@@ -410,6 +410,51 @@ fn shared_area(paced: Survey, room: Size, lengths: [Length]) -> Int? {
   if floor.inside(corners) is none { none } else { Int(area.abs() / (across * down)) }
 }
 
+// Says whether these doorways would agree if some of them could each be 10 cm out.
+fn Sound.holds_if_moved(self, paced: Survey, doorways: [Size], moved: [Size]) -> Bool {
+  var sound = copy self
+  for index, edit limits in sound.doorways {
+    if not moved.has(index) { continue }
+    for edit limit in limits { limit.most += paced.units.about_cm(10) }
+  }
+
+  can_hold(sound.with_only(doorways.filter(index => @doorways.has(index))))
+}
+
+// Says whether every ring would line up once one door had been moved by 10 cm or less.
+fn Sound.is_nearly_right(self, paced: Survey) -> Bool {
+  all = @doorways.keys()
+  can_hold(@limits())
+    or all.any(index => not @shares_width(paced, index) and @holds_if_moved(paced, all, [index]))
+}
+
+// Checks the areas of the rooms that close, in a home where sound routes disagree.
+fn check_disputed_areas(paced: Survey, east_west: Sound, north_south: Sound, found: Layout) {
+  is_near = east_west.is_nearly_right(paced) and north_south.is_nearly_right(paced)
+  for index, room in found.rooms {
+    if room.gap is not none or not paced.rooms[index].is_finished { continue }
+    own = only_area(paced, east_west.rooms[index], north_south.rooms[index], index)
+    if room.shape is :known(inside) {
+      expect own == inside.area or (own is none and not inside.is_rough)
+    } else {
+      expect own is none or not is_near
+    }
+  }
+
+  for (sound, other) in [(east_west, north_south), (north_south, east_west)] {
+    legs = sound.missing(paced, found).filter(missing => missing.is_leg)
+    for ring in Readings.of(sound.loosened()).conflicts {
+      is_far = not sound.holds_if_moved(paced, ring, ring[..1])
+        or not other.holds_if_moved(paced, ring, ring)
+      for room in legs.map(missing => missing.rooms[0]) {
+        if sound.crosses(paced, ring, room) and found.rooms[room].shape is :known(inside) {
+          expect inside.is_rough and not is_far
+        }
+      }
+    }
+  }
+}
+
 fn check_lengths(paced: Survey) -> List<Verdict> {
   var verdicts = List<Verdict>()
   found = Layout.of(paced)
@@ -428,6 +473,7 @@ fn check_lengths(paced: Survey) -> List<Verdict> {
     }
   }
 
+  if not agree { check_disputed_areas(paced, east_west, north_south, found) }
   for index, room in found.rooms {
     expect ((room.gap?.east else 0) == 0) == east_west.closes[index]
     expect ((room.gap?.south else 0) == 0) == north_south.closes[index]

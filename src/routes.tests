@@ -130,6 +130,18 @@ test "a ring that's at most 10 cm out leaves a room the area that its own measur
   expect worked_out(ring(hall("2"), open_b, "0.21"), 2) == "? lengths missing"
 }
 
+test "it keeps it just if the ring is at most 10 cm out each way, however it's walked" {
+  (east, south) = (each(-101, -100, -1, 1, 100, 101), each(-101, -100, 0, 100, 101))
+  (depth, below, above) = ("{100 + east + 1}mm", "{1200 + south}mm", "{1000 - south}mm")
+  paced = each(
+    ring(hall("2"), "w0.999 n{below} nd0.8 n{above} e? s3 w1.001 .", depth),
+    ring(hall("2"), "w? n{below} nd0.8 n{above} e2.8 s3 w1.001 .", depth),
+    reversed_ring(hall("2"), "e1.001 n3 w? s{above} sd0.8 s{below} e0.999 .", depth),
+  )
+  is_near = max(east.abs(), south.abs()) <= 100
+  expect worked_out(paced, 2) == if is_near { "? about 8.40 m²" } else { "? lengths missing" }
+}
+
 test "a room that keeps its area is checked for overlaps" {
   paced = ring(hall("2"), "w1 n1.2 nd0.8 n1 e? s4 w0.5 n1 w0.5 .", "0.11")
   expect Plan.of(paced).findings().last()?.text
