@@ -1,17 +1,6 @@
 # Notes
 
 ## Open questions
-- **Which lengths depend on sound routes that disagree.** A ring can go either way round a room. So
-  when its measurements don't line up, it leaves open all of that direction's missing lengths in each
-  finished room that it passes through, even one that the room alone would give. It doesn't if it
-  comes and goes through one straight wall, and the lengths are across that wall. Such a room then has
-  no area, and isn't checked for overlaps, until that length is measured or the mistake is corrected.
-  Is that too cautious for a ring that's a centimeter out?
-- **Rule 8 is kept loosely next to such a ring.** The same lengths are left open in a room that shares
-  an unmeasured door with one of its rooms. And if a ring needs a missing length to be too short, the
-  rings that share a missing length with it are left open too, even if they'd line up by themselves.
-  So a length with only one value can stay `?` until the mistake is corrected. Is that acceptable?
-  To tell exactly which rings are at fault, the program would have to try them all.
 - **Should a thick wall that I measured explain a space?** Two rooms whose doorway is typed as 0.6
   thick are said to have an unexplained space of 0.60 m between them. Old walls can be that thick.
   The alternative is to allow a wall to be as thick as a doorway through it.
@@ -29,7 +18,7 @@
 6. A room's area is the area of its floor, and floor that two rooms both claim is pointed out.
 7. I never lose my work, and a file that the program can't read is never overwritten.
 8. A length that follows from rooms that close and doorways that agree is filled in, unless they give
-   it two values.
+   it two values. Next to a ring that doesn't line up, it may stay `?` until the mistake is corrected.
 9. A length is recorded only if all that I typed for it is a length.
 10. A room's area, "about" or not, is the same wherever I began its walk and whichever way round I
     went.
@@ -47,6 +36,11 @@
   a door that the ring goes through, and whatever follows only by way of its doorways. A door that
   doesn't line up is always reported, but only says that lengths aren't filled in if its ring left
   some open.
+- A ring that doesn't line up leaves open that direction's missing lengths in each finished room that
+  it passes through, unless it comes and goes through one straight wall and they're across that wall.
+  It does the same in a room that shares an unmeasured door with one of those. If it needs a missing
+  length to be too short, the rings that share a missing length with it are left open too. That's all
+  that rule 8 means by "next to".
 - Rooms behind a gap are drawn and placed by the walk as it was measured, from its start to each door.
 - A length is more than zero and at most 1,000,000 millimeters or sixteenths of an inch. One that's
   finer than those is refused, and never rounded. A wall's thickness may be zero.
@@ -59,7 +53,9 @@
   difference is pointed out. If neither is, a width that follows on one side is shown on both.
 - Nothing follows from a room's closing until it's closed, by `c` or by coming back exactly.
 - A room has an area once its corners are certain, even if its doors' and windows' places aren't.
-  It has none while one of its lengths is left open because sound routes disagree.
+  While a ring leaves one of its lengths open, it only has the "about" area that README.md describes.
+  A ring isn't out in a direction in which it isn't sound. A door whose two rooms would give it
+  different widths counts as a ring.
 - A room whose gap is at most 10 cm each way still has an area, marked "about". The gap is shared among
   all the lengths in its direction, in proportion to their sizes. That's for the floor only, which
   starts where the walk does. With a larger gap, or walls that cross once it's shared, the room has no

@@ -35,14 +35,15 @@ pub data Floor {
   rects: List<Rect>,
   // This is taken before the rectangles are rounded to whole ticks.
   area: Int,
-  // A small gap was shared out to get this shape.
+  // A small gap was shared out to get this shape, or a ring that's a little out was ignored.
   is_rough: Bool,
 }
 
 // A room's floor, or the reason that it has none.
 pub type Shape = known(Floor) | unfinished | open | needs_lengths | crossed
 
-// A tape seldom closes a room exactly, so a room with no more of a gap than this still has a floor.
+// A tape seldom closes a room or a ring exactly, so one that's no more than this out costs no
+// floor.
 const small_gap_cm = 10
 
 pub data RoomLayout {
@@ -116,6 +117,8 @@ type Tracer {
   linings: List<Size> = [],
   // The finished rooms that have a corner whose place in the room doesn't follow.
   shapeless: Set<Size> = Set(),
+  // The rooms that may go by their own measurements if they're shapeless.
+  spared: Set<Size> = Set(),
 }
 
 table usual_cm(part: Part) -> Int {
@@ -134,6 +137,12 @@ fn Tracer.of(paced: Survey) -> Tracer {
     north_south: Routes.of(paced, is_east_west: false),
   }
 
+  tracer.spared = routes.spared_rooms(
+    paced,
+    tracer.east_west,
+    tracer.north_south,
+    paced.units.about_cm(small_gap_cm),
+  )
   for room in 0..paced.rooms.size { tracer.walk(paced, room) }
 
   // Rooms go first, so that a room's shape never depends on a mistake in another room.
@@ -279,6 +288,13 @@ fn Tracer.fix(edit self, room: Size, from: Mark, to: Mark, distance: Int?) {
   }
 }
 
+// Disputed corners are those that the room's own measurements give, and a ring nearly agrees with.
+type Corners = certain | disputed | unknown
+
+fn Tracer.corners(self, room: Size) -> Corners {
+  if not @shapeless.has(room) { :certain } else if @spared.has(room) { :disputed } else { :unknown }
+}
+
 // Adds a meeting for x and one for y, and returns the first one's index.
 fn Tracer.meet(edit self, start: Place, end: Place) -> Size {
   index = @meetings.size
@@ -315,13 +331,7 @@ fn lay_out_room(paced: Survey, tracer: Tracer, solution: Solution, index: Size) 
   })
 
   gap = if room.is_finished { closing.find_gap(strides) } else { none }
-  shape = find_shape(
-    room,
-    points,
-    not tracer.shapeless.has(index),
-    gap,
-    paced.units.about_cm(small_gap_cm),
-  )
+  shape = find_shape(room, points, tracer.corners(index), gap, paced.units.about_cm(small_gap_cm))
 
   // A floor's shape is certain, so any one of its corners places it.
   outline: List<Place> = if shape is :known(_) { [walk[room.corners()[0]]] } else { walk }
@@ -338,8 +348,8 @@ fn common_anchor(solution: Solution, marks: [Mark]) -> Size? {
   if marks.all(mark => solution.pins[mark.anchor].anchor == anchor) { anchor } else { none }
 }
 
-// Only the corners have to be certain, so a room can have an area before its windows have places.
-fn find_shape(room: Room, points: [Point], has_corners: Bool, gap: Gap?, small_gap: Int) -> Shape {
+// Only the corners have to be known, so a room can have an area before its windows have places.
+fn find_shape(room: Room, points: [Point], corners: Corners, gap: Gap?, small_gap: Int) -> Shape {
   claim result is not :crossed or gap is none
 
   if not room.is_finished { return :unfinished }
@@ -348,7 +358,7 @@ fn find_shape(room: Room, points: [Point], has_corners: Bool, gap: Gap?, small_g
     return :open
   }
 
-  if not has_corners { return :needs_lengths }
+  if corners is :unknown { return :needs_lengths }
   closed = Closed.of(points)
   exact = floor.inside(room.corners().map(corner => closed.exact_point(corner))) else {
     // Sharing out a gap can push one wall through another, though the real ones don't cross.
@@ -358,7 +368,7 @@ fn find_shape(room: Room, points: [Point], has_corners: Bool, gap: Gap?, small_g
   :known(Floor {
     rects: exact.map(rect => closed.in_ticks(rect)),
     area: closed.area(exact),
-    is_rough: gap is not none,
+    is_rough: gap is not none or corners is :disputed,
   })
 }
 

@@ -1,8 +1,9 @@
 // Decides which missing lengths follow, in one direction. Only *sound* routes count, which go
 // through rooms that close and doorways that have one width. Where those disagree, the lengths that
 // depend on them are left open.
-part proofs/routes
+part disputes, proofs/routes
 
+import graph
 import ./axis { Axis, Tie }
 import ./bounds { Places }
 import ./cluster { Mark, position }
@@ -109,20 +110,14 @@ pub fn Routes.distance(self, room: Size, from: Size, to: Size) -> Int? {
 // Sound ties and missing lengths that can't all be right.
 data Conflict { ties: List<Tie>, spans: List<Size> = [] }
 
-// What's left out because sound routes disagree.
-type Doubts {
-  // No route goes through these.
-  doorways: Set<Size> = Set(),
-  // None of these groups' lengths is filled in.
-  groups: Set<Size> = Set(),
-  // The doorways of the conflicts that those lengths were left open for.
-  costly: Set<Size> = Set(),
+fn Conflict.doorways(self, along: Axis) -> List<Size> {
+  @ties.map(tie => tie.doorway) + @spans.filter_map(index => along.spans[index].doorway)
 }
 
-fn Doubts.add(edit self, along: Axis, conflict: Conflict) {
-  var groups = Set.of(conflict.spans.map(index => along.span_groups[index]))
-  doorways = conflict.ties.map(tie => tie.doorway)
-  @doorways.extend(doorways)
+// Returns the groups of missing lengths that it has a say in.
+fn Conflict.groups(self, along: Axis) -> Set<Size> {
+  var groups = Set.of(@spans.map(index => along.span_groups[index]))
+  doorways = @ties.map(tie => tie.doorway)
 
   // A ring can go by either end of a door, so it has a say in the width of one that's missing.
   for index, span in along.spans {
@@ -134,14 +129,30 @@ fn Doubts.add(edit self, along: Axis, conflict: Conflict) {
   // A ring can go either way round a room, so it has a say in all of that room's lengths, unless it
   // leaves by the line that it came in by.
   var entries = Map<Size, Size>()
-  for line in conflict.ties.flat_map(tie => [tie.from, tie.to]) + ends_of(along, conflict.spans) {
+  for line in @ties.flat_map(tie => [tie.from, tie.to]) + ends_of(along, @spans) {
     room = along.lines[line].room
     if entries.get_or_insert(room, line) != line { groups.add(along.room_groups[room]) }
   }
 
+  groups
+}
+
+// What's left out because sound routes disagree.
+type Doubts {
+  // No route goes through these.
+  doorways: Set<Size> = Set(),
+  // None of these groups' lengths is filled in.
+  groups: Set<Size> = Set(),
+  // The doorways of the conflicts that those lengths were left open for.
+  costly: Set<Size> = Set(),
+}
+
+fn Doubts.add(edit self, along: Axis, conflict: Conflict) {
+  @doorways.extend(conflict.ties.map(tie => tie.doorway))
+  groups = conflict.groups(along)
   if not along.span_groups.any(group => groups.has(group)) { return }
   @groups.add_all(groups)
-  @costly.extend(doorways + conflict.spans.filter_map(index => along.spans[index].doorway))
+  @costly.extend(conflict.doorways(along))
 
   // No route may go by the width of a door that's been left open.
   for index, span in along.spans {

@@ -101,14 +101,14 @@ test "a length that a room and a ring disagree about stays open, whichever way i
     ring(hall("2"), "w1 n? nd0.8 n1.01 e2.8 s3 w1 ."),
     reversed_ring(hall("2"), "e1 n3 w2.8 s1.01 sd0.8 s? e1 ."),
   )
-  expect worked_out(paced, 2) == "? lengths missing"
+  expect worked_out(paced, 2) == "? about 8.40 m²"
 
   // Walked backward, B reaches its door by measured walls alone.
   at_least = if paced.leg(at(2, 0)).heading is :west { "at least " } else { "" }
   expect faults(paced) == ["{b_to_a} {at_least}0.01 m north of where it should be. {not_filled_in}"]
 }
 
-test "a room with a length that's disputed has no area, whichever door it's entered by" {
+test "a room in a ring that's far out has no area, whichever door it's entered by" {
   // B's east wall was typed as 5 and not 3, so B makes its last wall 3.19, and the ring 1.20.
   expect worked_out(ring(hall("2"), "w1 n? nd0.8 n1.01 e2.8 s5 w1 ."), 2) == "? lengths missing"
 
@@ -216,6 +216,50 @@ test "a ring that doesn't line up doesn't block another ring off the same hall" 
   hall_legs = long_hall("2", each("11.3", "?"))
   paced = with_second_ring(ring(hall_legs, "w1 n1.2 nd0.8 n1 e2.8 s3 w1 .", depth: "0.11"))
   expect worked_out(paced, 4) == "(1.00) (2.80) 8.40 m²"
+}
+
+test "rings that only meet in a room are each as far out as they'd be alone" {
+  var paced = ring(long_hall("2", "?"), open_b, depth: "0.18")
+  enter(edit paced, at(0, 5), "0.1", room_a)
+  enter(edit paced, at(0, 7), "0.1", open_b)
+  join(edit paced, at(4, 3), at(3, 5), "0.18")
+  expect worked_out(paced, 0) == "? about 16.95 m²"
+  expect worked_out(paced, 2) == "? about 8.40 m²" and worked_out(paced, 4) == "? about 8.40 m²"
+
+  paced.set_depth(5, "0.6")
+  expect worked_out(paced, 0) == "? lengths missing" and worked_out(paced, 4) == "? lengths missing"
+  expect worked_out(paced, 2) == "? about 8.40 m²"
+}
+
+// B is between A and C, and has a door to each. Their walls are really 0.1 thick.
+fn middle_room(to_a: Text?, to_c: Text?) -> Text {
+  var paced = one_room(long_hall("2", "11.3"))
+  enter(edit paced, at(0, 1), "0.1", room_a)
+  enter(edit paced, at(0, 3), "0.1", "w1 n1.2 nd0.8 n1 e? s1 sd0.8 s1.2 w1 .")
+  enter(edit paced, at(0, 5), "0.1", "w1 n1.2 nd0.8 n1 e2.8 s3 w1 .")
+  join(edit paced, at(2, 3), at(1, 5), to_a)
+  join(edit paced, at(3, 3), at(2, 7), to_c)
+  worked_out(paced, 2)
+}
+
+test "rings that run through each other count as one, whose doors may move 10 cm in all" {
+  expect middle_room("0.15", "0.15") == "? about 8.40 m²"
+  expect middle_room("0.15", "0.151") == "? lengths missing"
+  expect middle_room("0.11", "0.6") == "? lengths missing"
+
+  // Moving B's door to the hall puts both of these right.
+  expect middle_room("0.19", "0.01") == "? about 8.40 m²"
+}
+
+test "a ring that needs a thickness below zero is out by that much" {
+  near = ring(hall("2"), "w? n1.2 nd0.8 n1 e3 s3 w1 .", depth: none)
+  far = ring(hall("2"), "w? n1.2 nd0.8 n1 e3.001 s3 w1 .", depth: none)
+  expect worked_out(near, 2) == "? about 9.00 m²" and worked_out(far, 2) == "? lengths missing"
+}
+
+test "a room whose corners needed the ring has no area, however little that's out" {
+  paced = ring(hall("2"), "w1 n? nd0.8 n1 e? s? w1 .", depth: "0.11")
+  expect worked_out(paced, 2) == "(1.20) ? (3.00) lengths missing"
 }
 
 test "a gap isn't blamed for lengths that wouldn't follow without it" {

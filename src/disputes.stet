@@ -1,0 +1,130 @@
+// How far out the rings that don't line up are, and which rooms keep an area in spite of them.
+part of routes
+
+// Returns the finished rooms whose own measurements fix their corners, apart from those with a
+// missing length that's disputed by a ring which is more than `tolerance` out either way.
+pub fn spared_rooms(
+  paced: Survey,
+  east_west: Routes,
+  north_south: Routes,
+  tolerance: Int,
+) -> Set<Size> {
+  if east_west.doubts.groups.is_empty() and north_south.doubts.groups.is_empty() { return Set() }
+  (one, other) = (east_west.axis, north_south.axis)
+  rooms_with_own_corners(paced, one)
+    .intersection(rooms_with_own_corners(paced, other))
+    .difference(rooms_far_out(one, other, tolerance))
+    .difference(rooms_far_out(other, one, tolerance))
+}
+
+fn rooms_with_own_corners(paced: Survey, along: Axis) -> Set<Size> {
+  links = along.spans.filter(span => span.blank is :leg(_)).map(span => {
+    Link { low: along.lines[span.low].mark, high: along.lines[span.high].mark, least: span.least }
+  })
+
+  answer = question.answer(along.lines.size, links)
+  var rooms = Set<Size>()
+  for index, room in paced.rooms {
+    marks = room.corners().map(corner => along.lines[along.walks[index][corner]].mark)
+    if room.is_finished and marks.all(mark => answer.distance(marks[0], mark) is not none) {
+      rooms.add(index)
+    }
+  }
+
+  rooms
+}
+
+// Returns the rooms with a missing length along this axis that such a ring has a say in.
+fn rooms_far_out(along: Axis, across: Axis, tolerance: Int) -> Set<Size> {
+  var groups = Set<Size>()
+  for tangle in find_tangles(along) {
+    doorways = Set.of(tangle.doorways(along))
+    is_near = lines_up(along, doorways, 0)
+      or (lines_up(along, doorways, tolerance) and lines_up(across, doorways, tolerance))
+    if not is_near { groups.add_all(tangle.groups(along)) }
+  }
+
+  var rooms = Set<Size>()
+  for index, span in along.spans {
+    if span.blank is :leg(spot) and groups.has(along.span_groups[index]) { rooms.add(spot.room) }
+  }
+
+  rooms
+}
+
+// A *tangle* is a sound ring with all those that run through it, by sharing a tie or a missing
+// length. Each conflict is within one.
+fn find_tangles(along: Axis) -> List<Conflict> {
+  (ties, spans) = (along.ties.filter(tie => along.is_sound(tie)), Doubts {}.trusted_spans(along))
+  pairs = ties.map(tie => (tie.from, tie.to))
+    + spans.map(index => (along.spans[index].low, along.spans[index].high))
+  links = link_anchors(along.lines.map(line => line.mark), pairs)
+  links.blocks_with(links.closers).map(block => Conflict {
+    ties: block.filter_map(link => ties.get(link)),
+    spans: block.filter_map(link => spans.get(link - ties.size)),
+  })
+}
+
+// The stretch `to` is at most this far beyond the stretch `from`. A doorway's limits can give way,
+// but a room's are firm.
+data Limit { from: Int, to: Int, most: Int, is_firm: Bool = false }
+
+fn Limit.reversed(self) -> Limit { Limit { from: @to, to: @from, most: -@most } }
+
+// Puts the line `high` at least this far beyond the line `low`.
+fn Limit.at_least(along: Axis, low: Size, high: Size, least: Int) -> Limit {
+  (from, to) = (along.lines[high].mark, along.lines[low].mark)
+  Limit { from: from.anchor, to: to.anchor, most: from.offset - to.offset - least }
+}
+
+// Returns what the sound ones among these doorways say, and the rooms that close.
+fn limits_of(along: Axis, doorways: Set<Size>) -> List<Limit> {
+  var limits = List<Limit>()
+  for tie in along.ties {
+    if not doorways.has(tie.doorway) or not along.is_sound(tie) { continue }
+    limit = Limit.at_least(along, tie.from, tie.to, tie.distance)
+    limits.extend([limit, limit.reversed()])
+  }
+
+  for index in Doubts {}.trusted_spans(along) {
+    span = along.spans[index]
+    limit = Limit.at_least(along, span.low, span.high, span.least)
+    match span.blank {
+      :leg(_) => limits.push(Limit { ..limit, is_firm: true })
+      :depth(doorway) => if doorways.has(doorway) { limits.push(limit) }
+    }
+  }
+
+  limits
+}
+
+// Says whether these doorways would line up if they were moved by no more than `slack` in all.
+//
+// The least that they have to move is the most that rings which share no doorway are out, added
+// together. That's found as a flow of least cost is: each ring that's out is counted and then
+// turned round, so that a later one can take some of its doorways back.
+fn lines_up(along: Axis, doorways: Set<Size>, slack: Int) -> Bool {
+  var limits = limits_of(along, doorways), out = 0
+  while out <= slack {
+    ring = find_misfit(along.lines.size, limits) else return true
+    for index in ring {
+      limit = copy limits[index]
+      out -= limit.most
+      if limit.is_firm { limits.push(limit.reversed()) } else { limits[index] = limit.reversed() }
+    }
+  }
+
+  false
+}
+
+// Returns a ring of limits that can't all hold, if there is one.
+fn find_misfit(stretches: Size, limits: [Limit]) -> List<u32>? {
+  network = graph.Network.from_edges(stretches, limits.map(limit => (limit.from, limit.to)))
+    else panic("a limit is between two stretches")
+  starts = limits.map(limit => limit.from)
+  _ = network.bellman_ford(starts, limits.map(limit => i32(limit.most))) catch ring {
+    return ring.edges
+  }
+
+  none
+}
