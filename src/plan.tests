@@ -104,6 +104,33 @@ test "a space is pointed out once it's thicker than a wall" {
     == ["There's an unexplained space between Room 3 and Room 2: 3.30 m², 1.10 m by 3.00 m."]
 }
 
+// Room 2 is north of Room 1, through a wall that's 0.6 thick.
+fn behind_thick_wall(legs: Str) -> Survey {
+  var paced = one_room("e1 ed0.8 e2.2 s3 w4 n3 .")
+  enter(edit paced, at(0, 1), "0.6", legs)
+  paced
+}
+
+test "a thick wall that was measured isn't a space, but a recess in it is" {
+  plain = Plan.of(behind_thick_wall("w1 n3 e4 s3 w2.2 ."))
+  expect plain.findings().is_empty() and not report.text(plain).contains("//")
+  expect texts(behind_thick_wall("w1 n3 e4 s2.3 w1 s0.7 w1.2 ."))
+    == ["There's an unexplained space between Room 2 and Room 1: 1.30 m², 1.00 m by 1.30 m."]
+}
+
+test "a thickness that was worked out explains nothing" {
+  var paced = one_room("e1 ed0.8 e2.5 ed0.8 e1 s1.5 w6.1 n1.5 .")
+  enter(edit paced, at(0, 1), "0.1", "w1 n3 e2.7 s1 sd0.8 s1.2 w0.9 .")
+  enter(edit paced, at(0, 3), "0.1", "w1 n1.2 nd0.8 n1 e2.8 s3 w1 .")
+  join(edit paced, at(2, 3), at(1, 5), none)
+  expect Plan.of(paced).layout.doorways[2].depth == :inferred(600)
+  expect texts(paced)
+    == ["There's an unexplained space between Room 2 and Room 3: 1.80 m², 0.60 m by 3.00 m."]
+
+  paced.set_depth(2, "0.6")
+  expect texts(paced).is_empty()
+}
+
 test "no size is given that rests on a guess" {
   var paced = with_west_room("1.5", "3.3")
   paced.set_depth(1, none)
