@@ -42,6 +42,23 @@ pub fn Home.draw(edit rng: Rng) -> Home {
   home
 }
 
+// Returns rectangles that fit together too, with a door in every wall between them. Everything is
+// measured, and a wall may be up to 1.2 thick.
+pub fn Home.draw_thick(edit rng: Rng) -> Home {
+  (columns, rows) = (rng.between(2, 3), rng.between(1, 3))
+  across = List.filled_by(columns, _ => (draw_side(edit rng), 100 * rng.between(1, 12)))
+  down = List.filled_by(rows, _ => (draw_side(edit rng), 100 * rng.between(1, 12)))
+  var home = Home {}
+  for room in 0..columns * rows {
+    (column, row) = (room % columns, room / columns)
+    home.rooms.push(rectangle(across[column].0, down[row].0).join([]))
+    if row > 0 { home.passages.push(home.passage(room - columns, room, :south, 0, down[row].1)) }
+    if column > 0 { home.passages.push(home.passage(room - 1, room, :east, 0, across[column].1)) }
+  }
+
+  home
+}
+
 fn draw_side(edit rng: Rng) -> List<Int> {
   [100 * rng.between(6, 12), 100 * rng.between(7, 9), 100 * rng.between(6, 12)]
 }
@@ -128,12 +145,15 @@ fn Home.add_passage(
   door: Size,
   depth: Int,
 ) {
-  (one, other) = (@door(near, toward, door), @door(far, toward.opposite(), door))
-  @passages.push(Passage { one, other, depth: if rng.chance(0.25) { none } else { depth } })
+  passage = @passage(near, far, toward, door, if rng.chance(0.25) { none } else { depth })
+  @passages.push(passage)
   if rng.chance(0.15) {
-    @rooms[one.room][one.leg].length = none
-    @rooms[other.room][other.leg].length = none
+    for spot in [passage.one, passage.other] { @rooms[spot.room][spot.leg].length = none }
   }
+}
+
+fn Home.passage(self, near: Size, far: Size, toward: Heading, door: Size, depth: Int?) -> Passage {
+  Passage { one: @door(near, toward, door), other: @door(far, toward.opposite(), door), depth }
 }
 
 fn Home.door(self, room: Size, outward: Heading, door: Size) -> Spot {

@@ -1,7 +1,7 @@
 import random
 import ./app { App }
 import ./heading { Heading }
-import ./homes { odd_survey }
+import ./homes { Home, odd_survey }
 import ./report
 import ./survey { Leg }
 import ./typing { press }
@@ -129,6 +129,22 @@ test "a thickness that was worked out explains nothing" {
 
   paced.set_depth(2, "0.6")
   expect texts(paced).is_empty()
+}
+
+test "a home whose walls were all measured has no space, however thick they are" (seed: u32) {
+  set_time_limit(120s)
+  var rng = random.new(seed)
+  var paced = Home.draw_thick(edit rng).walk(edit rng).paced
+
+  // A room may be a little out, as with a real tape. Its last wall doesn't place any other room.
+  for room, walked in copy paced.rooms {
+    last = at(room, walked.legs.size - 1)
+    if paced.leg(last).part is :wall and paced.leg(last).length is some(typed) {
+      paced.set_length(last, "{paced.ticks(typed) + [0, 10, -100][rng.below(3)]}mm")
+    }
+  }
+
+  expect Plan.of(paced).spaces.is_empty()
 }
 
 test "no size is given that rests on a guess" {
