@@ -1,9 +1,6 @@
 # Notes
 
 ## Open questions
-- **Should a thick wall that I measured explain a space?** Two rooms whose doorway is typed as 0.6
-  thick are said to have an unexplained space of 0.60 m between them. Old walls can be that thick.
-  The alternative is to allow a wall to be as thick as a doorway through it.
 - **Should a gap weaken an overlap?** If a hall is 0.5 short, two rooms off it are said to "overlap by
   1.20 m²", though that depends on where its walk began. It could say "may". And a room whose own gap
   is over 10 cm isn't checked for overlaps at all, however far it reaches into another.
@@ -63,9 +60,12 @@
 - An unexplained space has different rooms on two opposite sides, and holds a square of more than
   50 cm. So a recess in an outside wall counts, but a notch in one room doesn't. None is reported
   where a room that has no area yet is drawn.
+- Between two rooms, a wall may be as thick as any thickness that was typed for a doorway between those
+  two, in its direction, and as much more as sharing out their gaps moved their floors apart there. A
+  thickness that was worked out explains nothing. Where two such walls meet isn't a space either.
 - A missing length is drawn at a guess. An overlap or a space that depends on one is reported with
   "may", and with no size. So is a space that's in line with a room which could be further that way,
-  or bigger, than it's drawn.
+  or bigger, than it's drawn, or with that room's thick wall.
 - Enter alone gives a new room's doorway the thickness of the latest doorway, which the prompt shows.
 - A door that a room begins at can't be removed or parted until that room is empty.
 - The drawing leaves out a length that it has no space for. The lists have them all.

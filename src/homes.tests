@@ -52,8 +52,13 @@ pub fn Home.draw_thick(edit rng: Rng) -> Home {
   for room in 0..columns * rows {
     (column, row) = (room % columns, room / columns)
     home.rooms.push(rectangle(across[column].0, down[row].0).join([]))
-    if row > 0 { home.passages.push(home.passage(room - columns, room, :south, 0, down[row].1)) }
-    if column > 0 { home.passages.push(home.passage(room - 1, room, :east, 0, across[column].1)) }
+    if row > 0 {
+      home.passages.push(home.passage(room - columns, room, :south, 0, down[row].1))
+    }
+
+    if column > 0 {
+      home.passages.push(home.passage(room - 1, room, :east, 0, across[column].1))
+    }
   }
 
   home

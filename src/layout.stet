@@ -33,6 +33,8 @@ pub fn Length.label(self, units: Units) -> Text {
 
 pub data Floor {
   rects: List<Rect>,
+  // Where each point of the room's walk is, once any gap has been shared out.
+  points: List<Point>,
   // This is taken before the rectangles are rounded to whole ticks.
   area: Int,
   // A small gap was shared out to get this shape, or a ring that's a little out was ignored.
@@ -367,6 +369,7 @@ fn find_shape(room: Room, points: [Point], corners: Corners, gap: Gap?, small_ga
 
   :known(Floor {
     rects: exact.map(rect => closed.in_ticks(rect)),
+    points: closed.points(),
     area: closed.area(exact),
     is_rough: gap is not none or corners is :disputed,
   })

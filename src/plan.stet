@@ -4,12 +4,13 @@ part proofs/plan
 import ./closing { Gap }
 import ./floor
 import ./geometry { Point, Rect, total_area }
+import ./heading { Heading }
 import ./layout { Floor, Layout }
-import ./spaces { Space }
+import ./spaces { Space, Wall }
 import ./survey { Spot, Survey }
 import ./units { Units }
 
-// Any space between rooms that's thicker than this is pointed out.
+// Any space between rooms that's thicker than this is pointed out, unless it's a measured wall.
 const thickest_wall_cm = 50
 
 pub data Overlap { rooms: (Size, Size), rects: List<Rect> }
@@ -56,24 +57,40 @@ fn Plan.find_overlaps(self) -> List<Overlap> {
 }
 
 fn Plan.find_spaces(self) -> List<Space> {
-  var rooms = List<Size>(), floors = List<List<Rect>>(), floorless = List<Rect>()
+  var floors = List.filled(@layout.rooms.size, List<Rect>()), floorless = List<Rect>()
   for index, room in @layout.rooms {
     if @floor(index) is some(found) {
-      rooms.push(index)
-      floors.push(found.rects)
+      floors[index] = found.rects
     } else {
       floorless.push(Rect.around(room.points))
     }
   }
 
   // A room that has no floor yet may well explain the space that it's drawn in.
-  spaces.find(floors, @paced.units.about_cm(thickest_wall_cm))
+  spaces.find(floors, @paced.units.about_cm(thickest_wall_cm), @measured_walls())
     .filter(space => floor.overlap(space.rects, floorless).is_empty())
-    .map(space => Space {
-      ..space,
-      between: (rooms[space.between.0], rooms[space.between.1]),
-      flanking: space.flanking.map(index => rooms[index]),
-    })
+}
+
+// Returns how far apart the typed thicknesses let two floors be. Sharing out a gap can move a floor
+// away from its wall, and that doesn't make a space.
+fn Plan.measured_walls(self) -> Map<Wall, Int> {
+  var walls = Map<Wall, Int>()
+  for index, doorway in @paced.doorways {
+    typed = @paced.depth_ticks(index) else continue
+    widening = @shift(doorway.to, doorway.toward) - @shift(doorway.from, doorway.toward)
+    wall = Wall.between(doorway.from.room, doorway.to.room, doorway.toward.is_horizontal())
+    edit thickness = walls.get_or_insert(wall, typed)
+    thickness = max(thickness, typed + max(widening, 0))
+  }
+
+  walls
+}
+
+// Returns how far that way the edge of a room's floor is from where this door was walked.
+fn Plan.shift(self, door: Spot, toward: Heading) -> Int {
+  found = @floor(door.room) else return 0
+  (walked, shared) = (@layout.rooms[door.room].points[door.leg], found.points[door.leg])
+  (shared.x - walked.x) * toward.dx + (shared.y - walked.y) * toward.dy
 }
 
 pub fn Plan.name(self, room: Size) -> Str { @paced.rooms[room].name }
@@ -209,12 +226,20 @@ fn Plan.surroundings(self, space: Space) -> Rect {
   Rect.enclosing(space.rects).grown(@paced.units.about_cm(thickest_wall_cm))
 }
 
-// Says whether a room that's drawn at a guess could really be in a space or beside it. It could be
-// anywhere in a direction in which it isn't anchored as the space is.
+// Says whether a room that's drawn at a guess, or its measured wall, could really be in a space or
+// beside it. It could be anywhere in a direction in which it isn't anchored as the space is.
 fn Plan.could_change(self, space: Space) -> Bool {
   (anchors, nearby) = (@layout.rooms[space.between.0].anchors, @surroundings(space))
-  @layout.rooms.any(room => {
-    drawn = Rect.around(room.points)
+  var reaches = List.filled(@layout.rooms.size, 0)
+  for index, doorway in @paced.doorways {
+    // What's nearby already allows for an ordinary wall.
+    extra = (@paced.depth_ticks(index) else continue) - @paced.units.about_cm(thickest_wall_cm)
+    for room in [doorway.from.room, doorway.to.room] { reaches[room] = max(reaches[room], extra) }
+  }
+
+  List.filled_by(reaches.size, index => index).any(index => {
+    room = @layout.rooms[index]
+    drawn = Rect.around(room.points).grown(reaches[index])
     room.anchors != anchors
       and (room.anchors.east_west != anchors.east_west
         or (drawn.left < nearby.right and nearby.left < drawn.right))

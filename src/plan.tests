@@ -1,6 +1,5 @@
 import random
 import ./app { App }
-import ./heading { Heading }
 import ./homes { Home, odd_survey }
 import ./report
 import ./survey { Leg }
@@ -205,6 +204,17 @@ test "a space has no size if part of it only lies between rooms because of a gue
   enter(edit paced, at(0, 1), "3", "w4 n2 e7 s2 w2 .")
   enter(edit paced, at(0, 7), "0.1", "e1 s3 w9 n3 e7 .")
   expect texts(paced).size == 1 and texts(paced)[0].starts_with("There may be an unexplained space")
+}
+
+test "a space has no size if it could be the thick wall of a room that has no floor" {
+  var paced = one_room("e1 ed1 e3 ed1 e3 ed1 e1 s2 w11 n2 .")
+  enter(edit paced, at(0, 1), "0.1", "w1 n2 e4 s2 w2 .")
+  enter(edit paced, at(0, 3), "3", "w1 n2 e? s2 w? .")
+  enter(edit paced, at(0, 5), "0.1", "w2 n2 e4 s2 w1 .")
+  expect texts(paced).size == 1 and texts(paced)[0].starts_with("There may be an unexplained space")
+
+  paced.set_length(at(2, 3), "3")
+  expect texts(paced).is_empty()
 }
 
 // Returns a hall with rooms on both sides, all measured, which may overlap or leave spaces.

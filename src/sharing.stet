@@ -30,6 +30,13 @@ pub fn Closed.of(walk: [Point]) -> Closed {
   }
 }
 
+pub fn Closed.points(self) -> List<Point> {
+  List.filled_by(@across.offsets.size, at => Point {
+    x: @across.nearest_tick(@across.offsets[at]),
+    y: @down.nearest_tick(@down.offsets[at]),
+  })
+}
+
 // Returns a point of the walk in the units that `in_ticks` and `area` take.
 pub fn Closed.exact_point(self, at: Size) -> Point {
   Point { x: @across.offsets[at], y: @down.offsets[at] }

@@ -8,18 +8,33 @@ import ./geometry { Rect, distinct }
 // that any part of it lies between.
 pub data Space { rects: List<Rect>, between: (Size, Size), flanking: List<Size> }
 
+// The wall between two floors that lie east and west of each other, or else north and south.
+pub type Wall { floors: (Size, Size), is_east_west: Bool }
+
+pub fn Wall.between(one: Size, other: Size, is_east_west: Bool) -> Wall {
+  Wall { floors: (min(one, other), max(one, other)), is_east_west }
+}
+
 // The floors on both sides of a cell, and how far apart they are.
 data Flanks { floors: (Size, Size), distance: Int }
 
-data Cell { floor: Size? = none, flanks: Flanks? = none, is_roomy: Bool = false }
+data Cell {
+  floor: Size? = none,
+  flanks: Flanks? = none,
+  is_measured_wall: Bool = false,
+  is_roomy: Bool = false,
+}
+
+fn Cell.needs_explaining(self) -> Bool { @flanks is not none and not @is_measured_wall }
 
 // `cells[row][column]` reaches from `xs[column]` and `ys[row]` to the next of each.
 type Grid { xs: List<Int>, ys: List<Int>, cells: List<List<Cell>> }
 
-pub fn find(floors: [List<Rect>], thickest_wall: Int) -> List<Space> {
-  if floors.size < 2 { return [] }
+// Any wall may be as thick as `thickest_wall`, and one that was measured as thick as that says.
+pub fn find(floors: [List<Rect>], thickest_wall: Int, measured: Map<Wall, Int>) -> List<Space> {
+  if floors.count(rects => not rects.is_empty()) < 2 { return [] }
   var grid = Grid.of(floors)
-  grid.mark_flanks()
+  grid.mark_flanks(measured)
   grid.mark_roomy(thickest_wall)
 
   var found = List<Space>()
@@ -29,7 +44,7 @@ pub fn find(floors: [List<Rect>], thickest_wall: Int) -> List<Space> {
     }
   }
 
-  found
+  found.filter(space => not grid.is_junction(Rect.enclosing(space.rects)))
 }
 
 fn Grid.of(floors: [List<Rect>]) -> Grid {
@@ -58,24 +73,27 @@ fn Grid.of(floors: [List<Rect>]) -> Grid {
 
 fn line_at(lines: [Int], position: Int) -> Size { lines.partition_point(line => line < position) }
 
-fn Grid.mark_flanks(edit self) {
-  for edit row in @cells { mark_line(edit row, @xs) }
+fn Grid.mark_flanks(edit self, measured: Map<Wall, Int>) {
+  for edit row in @cells { mark_line(edit row, @xs, is_east_west: true, measured) }
   for column in 0..@xs.size - 1 {
     var line = @cells.map(row => row[column])
-    mark_line(edit line, @ys)
+    mark_line(edit line, @ys, is_east_west: false, measured)
     for row, cell in line { @cells[row][column] = cell }
   }
 }
 
 // Marks the cells of a row or a column that lie between different floors. A notch in one room's
 // own wall, such as a chimney, was walked around, so it needs no explaining.
-fn mark_line(edit line: [Cell], edges: [Int]) {
+fn mark_line(edit line: [Cell], edges: [Int], is_east_west: Bool, measured: Map<Wall, Int>) {
   var previous: (Size, Size)? = none
   for index in 0..line.size {
     floor = line[index].floor else continue
     if previous is some((after, other)) and other != floor {
       flanks = Flanks { floors: (other, floor), distance: edges[index] - edges[after] }
+      is_wall = measured.get(Wall.between(other, floor, is_east_west)) is some(thickness)
+        and flanks.distance <= thickness
       for edit cell in line[after..index] {
+        if is_wall { cell.is_measured_wall = true }
         if not (cell.flanks is some(known) and known.distance <= flanks.distance) {
           cell.flanks = flanks
         }
@@ -86,12 +104,12 @@ fn mark_line(edit line: [Cell], edges: [Int]) {
   }
 }
 
-// Marks each cell that's in a block of flanked cells which is thicker than a wall both ways.
+// Marks each cell that's in a block of unexplained cells which is thicker than a wall both ways.
 fn Grid.mark_roomy(edit self, thickest_wall: Int) {
   column_spans = wide_spans(@xs, thickest_wall)
   for (top, bottom) in wide_spans(@ys, thickest_wall) {
     for (left, right) in column_spans {
-      if not @cells[top..bottom].all(row => row[left..right].all(cell => cell.flanks is not none)) {
+      if not @cells[top..bottom].all(row => row[left..right].all(cell => cell.needs_explaining())) {
         continue
       }
 
@@ -131,4 +149,17 @@ fn Grid.take_space(edit self, first_row: Int, first_column: Int) -> Space {
     parts.max_by(((rect, _)) => rect.width() * rect.height()) else panic("the first cell is roomy")
   flanking = Set.of(parts.flat_map(((_, sides)) => [sides.floors.0, sides.floors.1])).keys()
   Space { rects: parts.map(((rect, _)) => rect), between: flanks.floors, flanking }
+}
+
+// Says whether this is only where two measured walls meet: one runs into it from the east or the
+// west and one from the north or the south, and it's no bigger than they're thick.
+fn Grid.is_junction(self, extent: Rect) -> Bool {
+  (left, right) = (line_at(@xs, extent.left), line_at(@xs, extent.right))
+  (top, bottom) = (line_at(@ys, extent.top), line_at(@ys, extent.bottom))
+  [left - 1, right].any(column => {
+    @cells[top..bottom].all(row => row.get(column) is some(cell) and cell.is_measured_wall)
+  })
+    and [top - 1, bottom].any(row => {
+      @cells.get(row) is some(cells) and cells[left..right].all(cell => cell.is_measured_wall)
+    })
 }

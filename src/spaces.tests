@@ -14,8 +14,8 @@ fn floors_of(map: Str) -> List<List<Rect>> {
 }
 
 // A wall is one character thick.
-fn areas(map: Str) -> List<Int> {
-  find(floors_of(map), 10).map(space => total_area(space.rects) / 100)
+fn areas(map: Str, measured: Map<Wall, Int> = Map()) -> List<Int> {
+  find(floors_of(map), 10, measured).map(space => total_area(space.rects) / 100)
 }
 
 test "walls aren't spaces, even where they meet" {
@@ -34,7 +34,25 @@ test "a hole among rooms is a space, and so is a recess between two" {
 }
 
 test "a space is between the nearest rooms" {
-  expect find(floors_of("0000 1..2 1..2 1..2 3333"), 10).map(space => space.between) == [(1, 2)]
+  expect find(floors_of("0000 1..2 1..2 1..2 3333"), 10, Map()).map(space => space.between)
+    == [(1, 2)]
+}
+
+// Returns walls that are two characters thick.
+fn thick(walls: [(Size, Size, Bool)]) -> Map<Wall, Int> {
+  Map.of(walls, ((one, other, is_east_west)) => (Wall.between(one, other, is_east_west), 20))
+}
+
+test "a measured wall only explains what's between its own two rooms, in its own direction" {
+  expect areas("0000 1..2 1..2 1..2 3333", thick([(2, 1, true)])).is_empty()
+  expect areas("0..1..2 0..1..2 0..1..2", thick([(0, 1, true), (1, 2, false)])) == [6]
+  expect areas("0...1 0...1", thick([(0, 1, true)])) == [6]
+}
+
+test "measured walls aren't a space where they meet, unless it's bigger than they're thick" {
+  walls = thick([(1, 2, true), (1, 3, false), (2, 3, false)])
+  expect areas("000000 11..22 11..22 ...... ...... 333333", walls).is_empty()
+  expect areas("000000 11..22 11..22 ...... ...... 33..33 333333", walls) == [6]
 }
 
 type Coordinate = Int where 0 <= it <= 9
@@ -60,7 +78,21 @@ fn is_between(boxes: [Rect], point: Point) -> Bool {
   })
 }
 
-test "a point is in a space if a square that's thicker than a wall fits there" (drawn: Boxes) {
+// Says whether a point is between the first two boxes, where they're no further apart than that.
+fn is_in_wall(boxes: [Rect], point: Point, is_east_west: Bool, thickness: Int) -> Bool {
+  (dx, dy) = if is_east_west { (1, 0) } else { (0, 1) }
+  one = first_seen(boxes, point, dx, dy) else return false
+  other = first_seen(boxes, point, -dx, -dy) else return false
+  (far, near) = (boxes[one], boxes[other])
+  distance = if is_east_west { far.left - near.right } else { far.top - near.bottom }
+  one + other == 1 and distance <= thickness
+}
+
+test "a point is in a space if a square that's thicker than a wall fits there" (
+  drawn: Boxes,
+  thickness: Coordinate,
+  is_east_west: Bool,
+) {
   boxes = drawn.map(((left, top, width, height)) => Rect {
     left,
     top,
@@ -72,11 +104,16 @@ test "a point is in a space if a square that's thicker than a wall fits there" (
   for x in 0..side {
     for y in 0..side {
       square = List.filled_by(9, at => Point { x: x + at % 3, y: y + at / 3 })
-      if square.all(point => is_between(boxes, point)) { expected.extend(square) }
+      if square.all(
+        point => is_between(boxes, point) and not is_in_wall(boxes, point, is_east_west, thickness)
+      ) {
+        expected.extend(square)
+      }
     }
   }
 
-  found = find(boxes.map(box => List.filled(1, box)), 2).flat_map(space => space.rects)
+  measured = Map.of_pairs([(Wall.between(0, 1, is_east_west), Int(thickness))])
+  found = find(boxes.map(box => List.filled(1, box)), 2, measured).flat_map(space => space.rects)
   expect total_area(found) == expected.size
   expect expected.all(point => found.any(rect => rect.has(point)))
 }
