@@ -181,6 +181,29 @@ test "an overlap with a room that doesn't quite close is approximate" {
   expect texts(with_west_room("1.5", "3.31"))[1].contains("overlap by about 0.61 m²")
 }
 
+// A hall that closes if its south wall is 3.6 longer than the one between its doors to A and B.
+fn off_hall(between: Str, south_wall: Str, b_depth: Text? = "0.1") -> Survey {
+  var paced = one_room("e1 ed0.8 e{between} ed0.8 e1 s1.5 w{south_wall} n1.5 .")
+  enter(edit paced, at(0, 1), "0.1", "w1 n3 e2.7 s3 w0.9 .")
+  enter(edit paced, at(0, 3), b_depth, "w1 n3 e2.8 s3 w1 .")
+  for room, name in ["Hall", "A", "B"] { paced.rename(room, name) }
+  paced
+}
+
+test "rooms that are placed through a wide gap only may overlap, or leave a space" {
+  expect texts(off_hall("1.5", "5.6")) == [
+    "Hall doesn't close: it ends 0.50 m west of its start.",
+    "A and B may overlap. The gap in Hall leaves that open.",
+  ]
+  expect texts(off_hall("2.5", "5.6"))[1..]
+    == ["There may be an unexplained space between A and B. The gap in Hall leaves that open."]
+  expect texts(off_hall("1.5", "5.1")) == ["A and B overlap by 1.20 m², 0.40 m by 3.00 m."]
+  expect texts(off_hall("1.5", "5.2"))[1..] == ["A and B overlap by 1.20 m², 0.40 m by 3.00 m."]
+  expect texts(off_hall("1.5", "5.201"))[1].ends_with("The gap in Hall leaves that open.")
+  expect texts(off_hall("1.5", "5.6", b_depth: none))[1..]
+    == ["A and B may overlap. A missing length leaves that open."]
+}
+
 // Three rooms side by side along a hall, if its two long walls are 6.8 and 2.4.
 fn row_of_three(first: Str, second: Str) -> Survey {
   var paced = one_room("e0.5 ed0.8 e{first} ed0.8 e{second} ed0.8 e1 s1.5 w13.1 n1.5 .")
