@@ -204,6 +204,30 @@ test "rooms that are placed through a wide gap only may overlap, or leave a spac
     == ["A and B may overlap. A missing length leaves that open."]
 }
 
+// Mistypes one wall of a home that has no overlap and no space, and returns what's then said of
+// any.
+fn false_alarms(edit rng: random.Rng) -> List<Text> {
+  var home = Home.draw(edit rng)
+  edit pieces = home.rooms[rng.below(home.rooms.size)]
+  edit piece = pieces[rng.below(pieces.size)]
+  if piece.part is not :wall { return [] }
+  piece.length = piece.length.map(ticks => ticks + [-500, 101, 700][rng.below(3)])
+
+  shown = Plan.of(home.walk(edit rng).paced)
+  gaps = shown.layout.rooms.filter_map(room => room.gap)
+  if not gaps.any(gap => gap.east.abs() + gap.south.abs() > 100) { return [] }
+  shown.overlaps.map(overlap => shown.describe_overlap(overlap))
+    + shown.spaces.map(space => shown.describe_space(space))
+}
+
+test "a mistake that shows as a wide gap never gives an overlap or a space a size" (seed: u32) {
+  set_time_limit(120s)
+  var rng = random.new(seed)
+  for _ in 0..20 {
+    for text in false_alarms(edit rng) { expect text.ends_with("leaves that open.") }
+  }
+}
+
 // Three rooms side by side along a hall, if its two long walls are 6.8 and 2.4.
 fn row_of_three(first: Str, second: Str) -> Survey {
   var paced = one_room("e0.5 ed0.8 e{first} ed0.8 e{second} ed0.8 e1 s1.5 w13.1 n1.5 .")
