@@ -1,9 +1,7 @@
 # Notes
 
 ## Open questions
-- **Should a gap weaken an overlap?** If a hall is 0.5 short, two rooms off it are said to "overlap by
-  1.20 m²", though that depends on where its walk began. It could say "may". And a room whose own gap
-  is over 10 cm isn't checked for overlaps at all, however far it reaches into another.
+None.
 
 ## Rules that must always hold
 1. What I measured stays exactly as I typed it, until I change it myself.
@@ -66,6 +64,10 @@
 - A missing length is drawn at a guess. An overlap or a space that depends on one is reported with
   "may", and with no size. So is a space that's in line with a room which could be further that way,
   or bigger, than it's drawn, or with that room's thick wall.
+- An overlap or a space also has "may" and no size if its rooms are placed from each other through a
+  room whose gap is over 10 cm, and it names that room. Rooms are placed by the doors that they begin
+  at. If a missing length leaves it open too, it says that instead, even where a ring through the gap
+  decides how that length is drawn.
 - Enter alone gives a new room's doorway the thickness of the latest doorway, which the prompt shows.
 - A door that a room begins at can't be removed or parted until that room is empty.
 - The drawing leaves out a length that it has no space for. The lists have them all.

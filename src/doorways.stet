@@ -16,6 +16,19 @@ pub fn Survey.behind(self, spot: Spot) -> Spot? {
   @doorways[try @doorway_at(spot)].other_side(spot)
 }
 
+// Returns the rooms on the way from one to the other by the doors that rooms begin at, which is how
+// they're placed from each other. That includes both ends.
+pub fn Survey.way_between(self, from: Size, to: Size) -> List<Size> {
+  var one = from, other = to, rooms = List<Size>()
+  while one != other {
+    if one < other { swap(edit one, edit other) }
+    rooms.push(one)
+    one = (@behind(Spot { room: one, leg: 0 }) else panic("a later room has an entrance")).room
+  }
+
+  rooms + [one]
+}
+
 pub fn Survey.is_free_door(self, spot: Spot) -> Bool {
   @has(spot) and @leg(spot).part is :door and @doorway_at(spot) is none
 }

@@ -48,6 +48,10 @@ pub type Shape = known(Floor) | unfinished | open | needs_lengths | crossed
 // floor.
 const small_gap_cm = 10
 
+fn is_wide(gap: Gap, units: Units) -> Bool {
+  max(gap.east.abs(), gap.south.abs()) > units.about_cm(small_gap_cm)
+}
+
 pub data RoomLayout {
   // Where each leg starts, and then where the last one ends. Missing lengths are guessed.
   points: List<Point>,
@@ -58,6 +62,10 @@ pub data RoomLayout {
   holds_up_lengths: Bool,
   shape: Shape,
   anchors: Anchors,
+}
+
+pub fn RoomLayout.has_wide_gap(self, units: Units) -> Bool {
+  @gap is some(miss) and is_wide(miss, units)
 }
 
 // In each direction, rooms with the same anchor are certain to lie as they're drawn. Between any
@@ -74,7 +82,12 @@ pub data DoorwayLayout {
   is_disputed: Bool = false,
 }
 
-pub data Layout { rooms: List<RoomLayout>, doorways: List<DoorwayLayout> }
+pub data Layout {
+  rooms: List<RoomLayout>,
+  doorways: List<DoorwayLayout>,
+  // What each room's anchors would be without the rings that go through a wide gap.
+  firm_anchors: List<Anchors>,
+}
 
 pub fn Layout.of(paced: Survey) -> Layout {
   claim result.rooms.size == paced.rooms.size and result.doorways.size == paced.doorways.size
@@ -91,8 +104,11 @@ pub fn Layout.of(paced: Survey) -> Layout {
 
   tracer = Tracer.of(paced)
   solution = solver.solve(tracer.unknowns, tracer.meetings)
+  rooms = List.filled_by(paced.rooms.size, room => lay_out_room(paced, tracer, solution, room))
+  firm_anchors = find_firm_anchors(paced, tracer, rooms)
   Layout {
-    rooms: List.filled_by(paced.rooms.size, room => lay_out_room(paced, tracer, solution, room)),
+    rooms,
+    firm_anchors,
     doorways: List.filled_by(
       paced.doorways.size,
       index => lay_out_doorway(paced, tracer, solution, index),
@@ -333,16 +349,37 @@ fn lay_out_room(paced: Survey, tracer: Tracer, solution: Solution, index: Size) 
   })
 
   gap = if room.is_finished { closing.find_gap(strides) } else { none }
-  shape = find_shape(room, points, tracer.corners(index), gap, paced.units.about_cm(small_gap_cm))
+  shape = find_shape(room, points, tracer.corners(index), gap, paced.units)
+  anchors = find_anchors(solution, room, walk, shape)
+  RoomLayout { points, lengths, gap, holds_up_lengths: tracer.has(:gap(index)), shape, anchors }
+}
 
-  // A floor's shape is certain, so any one of its corners places it.
+fn find_anchors(solution: Solution, room: Room, walk: [Place], shape: Shape) -> Anchors {
+  // A floor's shape is known, so any one of its corners places it.
   outline: List<Place> = if shape is :known(_) { [walk[room.corners()[0]]] } else { walk }
-  anchors = Anchors {
+  Anchors {
     east_west: common_anchor(solution, outline.map(place => place.x)),
     north_south: common_anchor(solution, outline.map(place => place.y)),
   }
+}
 
-  RoomLayout { points, lengths, gap, holds_up_lengths: tracer.has(:gap(index)), shape, anchors }
+// A ring through a wide gap fills in no length, but it does decide how long one is drawn.
+fn find_firm_anchors(paced: Survey, tracer: Tracer, rooms: [RoomLayout]) -> List<Anchors> {
+  var meetings = copy tracer.meetings
+  for index, doorway in reverse paced.doorways {
+    if doorway.to.is_entrance() { continue }
+    ring = paced.way_between(doorway.from.room, doorway.to.room)
+    if ring.any(room => rooms[room].has_wide_gap(paced.units)) {
+      meetings.remove_range(tracer.linings[index], tracer.linings[index] + 4)
+    }
+  }
+
+  if meetings.size == tracer.meetings.size { return rooms.map(room => room.anchors) }
+  solution = solver.solve(tracer.unknowns, meetings)
+  List.filled_by(
+    rooms.size,
+    index => find_anchors(solution, paced.rooms[index], tracer.walks[index], rooms[index].shape),
+  )
 }
 
 fn common_anchor(solution: Solution, marks: [Mark]) -> Size? {
@@ -351,15 +388,11 @@ fn common_anchor(solution: Solution, marks: [Mark]) -> Size? {
 }
 
 // Only the corners have to be known, so a room can have an area before its windows have places.
-fn find_shape(room: Room, points: [Point], corners: Corners, gap: Gap?, small_gap: Int) -> Shape {
+fn find_shape(room: Room, points: [Point], corners: Corners, gap: Gap?, units: Units) -> Shape {
   claim result is not :crossed or gap is none
 
   if not room.is_finished { return :unfinished }
-  if gap is some(miss)
-      and not (miss.is_exact and max(miss.east.abs(), miss.south.abs()) <= small_gap) {
-    return :open
-  }
-
+  if gap is some(miss) and (is_wide(miss, units) or not miss.is_exact) { return :open }
   if corners is :unknown { return :needs_lengths }
   closed = Closed.of(points)
   exact = floor.inside(room.corners().map(corner => closed.exact_point(corner))) else {

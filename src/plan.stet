@@ -205,18 +205,32 @@ fn Plan.are_placed(self, rooms: [Size]) -> Bool {
 
 const unplaced = "A missing length leaves that open."
 
+// Says why these rooms, which have floors, may not lie as they're drawn.
+fn Plan.doubt_about(self, rooms: [Size]) -> Text? {
+  if not @are_placed(rooms) { return unplaced }
+  way = rooms.flat_map(room => @paced.way_between(rooms[0], room))
+  if way.first_where(room => @layout.rooms[room].has_wide_gap(@paced.units)) is some(open) {
+    return "The gap in {@name(open)} leaves that open."
+  }
+
+  // A length between them may be missing, and only drawn as a ring through such a gap has it.
+  anchors = @layout.firm_anchors
+  if rooms.all(room => anchors[room] == anchors[rooms[0]]) { none } else { unplaced }
+}
+
 fn Plan.describe_overlap(self, overlap: Overlap) -> Text {
   (first, second) = overlap.rooms
   names = "{@name(first)} and {@name(second)}"
-  if not @are_placed([first, second]) { return "{names} may overlap. {unplaced}" }
+  if @doubt_about([first, second]) is some(doubt) { return "{names} may overlap. {doubt}" }
   "{names} overlap by {@describe_patch(overlap.rects, [first, second])}."
 }
 
 fn Plan.describe_space(self, space: Space) -> Text {
   names = "{@name(space.between.0)} and {@name(space.between.1)}"
   rooms = @rooms_around(space)
-  if not @are_placed(rooms) or @could_change(space) {
-    return "There may be an unexplained space between {names}. {unplaced}"
+  doubt: Text? = if @could_change(space) { unplaced } else { @doubt_about(rooms) }
+  if doubt is some(why) {
+    return "There may be an unexplained space between {names}. {why}"
   }
 
   "There's an unexplained space between {names}: {@describe_patch(space.rects, rooms)}."

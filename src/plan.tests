@@ -204,6 +204,22 @@ test "rooms that are placed through a wide gap only may overlap, or leave a spac
     == ["A and B may overlap. A missing length leaves that open."]
 }
 
+test "a gap doesn't weaken an overlap of two rooms that are placed without it" {
+  var paced = one_room("e1 ed0.8 e1 s1.5 w3.3 n1.5 .")
+  enter(edit paced, at(0, 1), "0.1", "w1 n1 e1 ed1 e1 s1 w1.2 .")
+  enter(edit paced, at(1, 4), "0", "w1 n1 e4 s2 w2 n0.5 e0.5 n0.5 w0.5 .")
+  expect texts(paced)[1..] == ["Room 2 and Room 3 overlap by 0.75 m², within 1.00 m by 1.00 m."]
+}
+
+test "a space has no size if only a ring through a wide gap says how thick a wall is" {
+  var paced = one_room("e1 ed0.8 e2.5 ed0.8 e1 s1.5 w5.6 n1.5 .")
+  enter(edit paced, at(0, 1), "0.1", "w1 n3 e2.7 s1 sd0.8 s1.2 w0.9 .")
+  enter(edit paced, at(1, 5), none, "n1 e2.8 s3 w1 wd0.8 w1 n1.2 .")
+  join(edit paced, at(2, 5), at(0, 3), "0.1")
+  expect texts(paced)[1..]
+    == ["There may be an unexplained space between Room 2 and Room 3. {unplaced}"]
+}
+
 // Mistypes one wall of a home that has no overlap and no space, and returns what's then said of
 // any.
 fn false_alarms(edit rng: random.Rng) -> List<Text> {
