@@ -122,6 +122,8 @@ fn find_misfit(stretches: Size, limits: [Limit]) -> List<u32>? {
   network = graph.Network.from_edges(stretches, limits.map(limit => (limit.from, limit.to)))
     else panic("a limit is between two stretches")
   starts = limits.map(limit => limit.from)
+
+  // allow(slow-guard): checking the starts is quicker than the search that follows.
   _ = network.bellman_ford(starts, limits.map(limit => i32(limit.most))) catch ring {
     return ring.edges
   }

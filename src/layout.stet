@@ -356,7 +356,8 @@ fn lay_out_room(paced: Survey, tracer: Tracer, solution: Solution, index: Size) 
 
 fn find_anchors(solution: Solution, room: Room, walk: [Place], shape: Shape) -> Anchors {
   // A floor's shape is known, so any one of its corners places it.
-  outline: List<Place> = if shape is :known(_) { [walk[room.corners()[0]]] } else { walk }
+  corners = room.corners()
+  outline = if shape is :known(_) { walk[corners[0]..corners[0] + 1] } else { walk }
   Anchors {
     east_west: common_anchor(solution, outline.map(place => place.x)),
     north_south: common_anchor(solution, outline.map(place => place.y)),

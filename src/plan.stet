@@ -244,22 +244,31 @@ fn Plan.surroundings(self, space: Space) -> Rect {
 // beside it. It could be anywhere in a direction in which it isn't anchored as the space is.
 fn Plan.could_change(self, space: Space) -> Bool {
   (anchors, nearby) = (@layout.rooms[space.between.0].anchors, @surroundings(space))
-  var reaches = List.filled(@layout.rooms.size, 0)
-  for index, doorway in @paced.doorways {
-    // What's nearby already allows for an ordinary wall.
-    extra = (@paced.depth_ticks(index) else continue) - @paced.units.about_cm(thickest_wall_cm)
-    for room in [doorway.from.room, doorway.to.room] { reaches[room] = max(reaches[room], extra) }
+  for index, room in @layout.rooms {
+    if room.anchors == anchors { continue }
+    drawn = @reach(index)
+    if (room.anchors.east_west != anchors.east_west
+          or (drawn.left < nearby.right and nearby.left < drawn.right))
+        and (room.anchors.north_south != anchors.north_south
+          or (drawn.top < nearby.bottom and nearby.top < drawn.bottom)) {
+      return true
+    }
   }
 
-  List.filled_by(reaches.size, index => index).any(index => {
-    room = @layout.rooms[index]
-    drawn = Rect.around(room.points).grown(reaches[index])
-    room.anchors != anchors
-      and (room.anchors.east_west != anchors.east_west
-        or (drawn.left < nearby.right and nearby.left < drawn.right))
-      and (room.anchors.north_south != anchors.north_south
-        or (drawn.top < nearby.bottom and nearby.top < drawn.bottom))
-  })
+  false
+}
+
+// Returns where a room is drawn, and as much more as a measured wall of its own is over the usual
+// limit.
+fn Plan.reach(self, room: Size) -> Rect {
+  var extra = 0
+  for index, doorway in @paced.doorways {
+    if room != doorway.from.room and room != doorway.to.room { continue }
+    typed = @paced.depth_ticks(index) else continue
+    extra = max(extra, typed - @paced.units.about_cm(thickest_wall_cm))
+  }
+
+  Rect.around(@layout.rooms[room].points).grown(extra)
 }
 
 // Returns the rooms that give a space its size.

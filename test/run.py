@@ -68,3 +68,11 @@ assert plan.count("wall ? thick") == 2 * 39 and "about 608.01 m²" in plan, plan
 assert "0.01 m west of its start. Some lengths can't be worked out until this is corrected." in plan
 plan = pace("terrace", "\tfffe1.1;")
 assert plan.count("wall (0.10) thick") == 2 * 39 and "TO CHECK" not in plan, plan
+
+# The same rooms with walls of 0.6 that are measured, but every fourth one 1 cm too thick. Those
+# ten rings run through each other, so they're 10 cm out in all.
+corridor = "144;↓2;←" + "1.35;d0.8;1.45;" * 40 + "↑2;c"
+joins = "".join(f"{room}  j;{0.61 if n % 4 == 0 else 0.6};\tb" for n in range(39))
+plan = pace("castle", corridor + room + "\tb" + joins)
+assert plan.count("doesn't line up") == 10 and "about 648.00 m²" in plan, plan
+assert "lengths missing" not in plan and "an unexplained space" not in plan, plan
