@@ -1,7 +1,13 @@
 # Notes
 
 ## Open questions
-None.
+- **Should `d` or `w` in the middle of a length be refused?** They're commands there, so that `0.8d` is
+  a door. But a slip such as `3d5` is then recorded as a door of 35.
+- **Is 10 cm in all enough for rings that run through each other?** README.md has the rule. It never
+  gives an area where a sound ring is further out than that. But in a large home, many small errors
+  can add up to more, and its rooms with a `?` then have no area.
+- **Should a shared gap be able to make an overlap?** It moves a room's floor and not the rooms behind.
+  So with a wall of no thickness, a gap of 1 cm can give an overlap of "about 0.02 m²".
 
 ## Rules that must always hold
 1. What I measured stays exactly as I typed it, until I change it myself.
@@ -34,8 +40,8 @@ None.
 - A ring that doesn't line up leaves open that direction's missing lengths in each finished room that
   it passes through, unless it comes and goes through one straight wall and they're across that wall.
   It does the same in a room that shares an unmeasured door with one of those. If it needs a missing
-  length to be too short, the rings that share a missing length with it are left open too. That's all
-  that rule 8 means by "next to".
+  length to be too short, the rings that share a missing length with it are left open too. Rule 8's
+  "next to" means just the lengths in this rule and the one before.
 - Rooms behind a gap are drawn and placed by the walk as it was measured, from its start to each door.
 - A length is more than zero and at most 1,000,000 millimeters or sixteenths of an inch. One that's
   finer than those is refused, and never rounded. A wall's thickness may be zero.
