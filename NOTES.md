@@ -1,13 +1,8 @@
 # Notes
 
 ## Open questions
-- **Should `d` or `w` in the middle of a length be refused?** They're commands there, so that `0.8d` is
-  a door. But a slip such as `3d5` is then recorded as a door of 35.
-- **Is 10 cm in all enough for rings that run through each other?** README.md has the rule. It never
-  gives an area where a sound ring is further out than that. But in a large home, many small errors
-  can add up to more, and its rooms with a `?` then have no area.
-- **Should a shared gap be able to make an overlap?** It moves a room's floor and not the rooms behind.
-  So with a wall of no thickness, a gap of 1 cm can give an overlap of "about 0.02 m²".
+- **Which room is wrong, if two slants only disagree by way of each other's rooms?** A ring can give
+  both their reaches, and nothing says where the mistake is. Today neither room closes.
 
 ## Rules that must always hold
 1. What I measured stays exactly as I typed it, until I change it myself.
@@ -20,12 +15,30 @@
 7. I never lose my work, and a file that the program can't read is never overwritten.
 8. A length that follows from rooms that close and doorways that agree is filled in, unless they give
    it two values. Next to a ring that doesn't line up, it may stay `?` until the mistake is corrected.
+   A slant's length only fills in a reach if the length and the other reach were both typed.
 9. A length is recorded only if all that I typed for it is a length.
 10. A room's area, "about" or not, is the same wherever I began its walk and whichever way round I
     went.
+11. In a finished room, a slant's length and reaches, as shown, agree to within 2 cm, or the plan
+    tells me that they don't.
+12. Areas and overlaps are those of the real floor, slants included, wherever I began and whichever
+    way round I went.
+13. Each of a slant's numbers stays as I typed it, and one that I didn't measure never looks as if I
+    did.
 
 ## Other rules
-- Every corner is a right angle. A bay or a cut corner has to be walked as steps.
+- A slant is one wall or window, and never a door. Its *reaches* are how far it goes east or west, and
+  north or south. Each is a length in its direction like any other.
+- If a slant's length and just one reach are typed, the length has to be the longer, and the other
+  reach follows and serves as a measured one. A missing length follows once both reaches are known.
+  Square roots are rounded to the nearest millimeter or sixteenth of an inch.
+- A finished room doesn't close in either direction if a slant's typed length is over 2 cm from what
+  its reaches give, or over 2 cm less than the only one that's known. The room's own measurements give
+  those reaches if they can, and otherwise sound routes do. A slant isn't blamed if it only disagrees
+  by way of a room whose own slant disagrees without it.
+- If each such slant has both reaches and is at most 10 cm out, the room keeps the area that they give,
+  marked "about". One that's further out counts as a gap of over 10 cm.
+- After a slant, the figure may turn any way, since its corner can be sharp.
 - East-west and north-south are separate questions. In each, only *sound* routes give lengths and
   thicknesses. A route isn't sound if it goes in at one door and out at another of a finished room
   that doesn't close that way, however small the gap, or through a doorway that has two widths that
@@ -46,8 +59,8 @@
 - A length is more than zero and at most 1,000,000 millimeters or sixteenths of an inch. One that's
   finer than those is refused, and never rounded. A wall's thickness may be zero.
 - A letter or a sign that isn't a command begins a length, so Enter refuses a slip such as `l.5`.
-  Once a length is begun every letter is part of it, except that `d` and `w` still choose a door or a
-  window.
+  Once a length is begun every letter is part of it, except that `d` and `w` at its very end still
+  choose a door or a window. So `3d5` is refused.
 - A plan's units can't change once anything has been entered.
 - Lengths are along the inside faces of the walls, and areas leave out walls and doorways.
 - A door only has to be measured from one side. If both sides are, both numbers are kept, and a
@@ -60,10 +73,12 @@
 - A room whose gap is at most 10 cm each way still has an area, marked "about". The gap is shared among
   all the lengths in its direction, in proportion to their sizes. That's for the floor only, which
   starts where the walk does. With a larger gap, or walls that cross once it's shared, the room has no
-  area. A room with no area isn't checked for overlaps.
+  area. A room with no area isn't checked for overlaps. Sharing doesn't move the rooms behind, so it
+  can make an overlap.
 - An unexplained space has different rooms on two opposite sides, and holds a square of more than
   50 cm. So a recess in an outside wall counts, but a notch in one room doesn't. None is reported
-  where a room that has no area yet is drawn.
+  where a room that has no area yet is drawn. For this alone, a room fills the whole rectangle of
+  which each slant is the diagonal.
 - Between two rooms, a wall may be as thick as any thickness that was typed for a doorway between those
   two, in its direction, and as much more as sharing out their gaps moved their floors apart there. A
   thickness that was worked out explains nothing. Where two such walls meet isn't a space either.
