@@ -138,8 +138,25 @@ pub fn App.turn(edit self, heading: Heading) {
 }
 
 // Chooses a door or a window for the next length, or goes back to a wall if it was chosen already.
-pub fn App.toggle(edit self, part: Part) {
-  @part = if @part == part { :wall } else { part }
+pub fn App.toggle(edit self, part: Part) { @part = toggled(@part, part) }
+
+fn toggled(chosen: Part, part: Part) -> Part {
+  if chosen == part { :wall } else { part }
+}
+
+// Splits what's been typed into the next length, and what that's the length of. A d or a w at the
+// end chooses a door or a window, as in 0.8d. One that's anywhere else stays, so that 3d5 is
+// refused.
+pub fn App.next_leg(self) -> (Text, Part) {
+  var length: Str = @typed, part = @part
+  while length.last_bytes(1) is "d" | "w" | " " { length = length[..length.size - 1] }
+  for letter in @typed[length.size..].chars {
+    if letter != ' ' {
+      part = toggled(part, if letter == 'd' { :door } else { :window })
+    }
+  }
+
+  (length, part)
 }
 
 pub fn App.cancel(edit self) { (@typed, @part, @question) = ("", :wall, :next_length) }
@@ -187,17 +204,20 @@ pub fn App.remove(edit self) {
 }
 
 // Returns what's been typed as a length, which is none for a question mark.
-fn App.typed_length(self) -> Text? {
-  if @typed.trim() == "?" { none } else { @typed.trim() }
+fn App.typed_length(self) -> Text? { as_length(@typed) }
+
+fn as_length(typed: Str) -> Text? {
+  if typed.trim() == "?" { none } else { typed.trim() }
 }
 
 fn App.walk(edit self) {
-  if @typed.is_blank() {
+  (typed, part) = @next_leg()
+  if typed.is_blank() {
     return @refuse("Type a length first, or ? if you can't measure it.")
   }
 
   spot = Spot { room: @figure.room, leg: @figure.steps }
-  leg = Leg { heading: @figure.heading, part: @part, length: @typed_length() }
+  leg = Leg { heading: @figure.heading, part, length: as_length(typed) }
   if not @change((edit paced) => paced.insert(spot, leg)) { return }
   @figure.steps += 1
   @cancel()

@@ -57,9 +57,6 @@ fn press(edit app: App, key: Key, is_shifted: Bool) -> Outcome {
 
 fn press_while_walking(edit app: App, key: Key, is_shifted: Bool) -> Outcome {
   match key {
-    :char('d') => app.toggle(:door)
-    :char('w') => app.toggle(:window)
-
     // Once a length is begun, letters are part of it, as in 80cm. If any were dropped or taken as
     // commands, a slip such as 3,5 could be recorded as another length.
     :char(char) if not app.typed.is_empty() => type_char(edit app, char)
@@ -76,6 +73,8 @@ fn press_while_walking(edit app: App, key: Key, is_shifted: Bool) -> Outcome {
 fn command(edit app: App, key: Key) {
   if arrow(key) is some(heading) { return app.turn(heading) }
   match key {
+    :char('d') => app.toggle(:door)
+    :char('w') => app.toggle(:window)
     :char('c') => app.close_room()
     :char('b') => app.step(is_forward: false)
     :char('f') => app.step(is_forward: true)

@@ -7,7 +7,8 @@ pub fn question(app: App) -> Text {
   match app.question {
     :next_length => {
       is_at_end = app.figure.steps == app.room().legs.size and not app.room().is_finished
-      what = if is_at_end { app.part.name } else { "a {app.part.name} to insert here" }
+      (_, part) = app.next_leg()
+      what = if is_at_end { part.name } else { "a {part.name} to insert here" }
       "{heading.arrow} Length of {what}, going {heading.name}:"
     }
     :new_length(spot) => {

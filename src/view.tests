@@ -36,6 +36,16 @@ test "a stray key before a length is refused with it" {
   expect state.plan.paced == one_room("ed0.8")
 }
 
+test "a d or a w inside a length is refused, and one at either end chooses a door or a window" {
+  var state = after("")
+  slip = each("3d5;", "3w5;", "d3d5;", "3dw5d;", "8dcm;")
+  expect press(edit state, slip).contains("That isn't a length.") and state.room().legs.is_empty()
+  expect press(edit state, "⎋0.8d").contains("Length of door")
+
+  _ = press(edit state, ";d0.8;1 w;d2d;3dw;?d;4d\x7f;")
+  expect state.plan.paced == one_room("ed0.8 ed0.8 ew1 e2 ew3 ed? e4")
+}
+
 // The keys that the help lists as commands, and the semicolon, which `press` types as Enter.
 const commands = "dwcngjtbfexurzphq;"
 
