@@ -1,10 +1,11 @@
 // Draws a plan on a sheet. The screen and the saved plan both use this.
 import extra/tui { display_width, truncate }
-import ./geometry { Rect }
+import ./geometry { Point, Rect }
 import ./heading { Heading }
 import ./layout { Length }
 import ./plan { Plan }
 import ./sheet { Ink, Sheet, Square }
+import ./strips { Patch }
 import ./survey { Part, Spot }
 import ./units { Units }
 
@@ -55,7 +56,10 @@ pub fn draw(edit paper: Sheet, shown: Plan, figure: Figure?) {
     }
   }
 
-  for overlap in shown.overlaps { hatch(edit paper, overlap.rects, "#") }
+  for overlap in shown.overlaps {
+    for patch in overlap.patches { hatch_patch(edit paper, patch, "#") }
+  }
+
   for space in shown.spaces { hatch(edit paper, space.rects, "/") }
 }
 
@@ -129,16 +133,30 @@ fn draw_gap(edit paper: Sheet, shown: Plan, index: Size) {
 
 fn hatch(edit paper: Sheet, rects: [Rect], glyph: Str) {
   for rect in rects {
-    top_left = paper.square(geometry.Point { x: rect.left, y: rect.top })
-    bottom_right = paper.square(geometry.Point { x: rect.right, y: rect.bottom })
+    top_left = paper.square(Point { x: rect.left, y: rect.top })
+    bottom_right = paper.square(Point { x: rect.right, y: rect.bottom })
     for square in paper.box(top_left, bottom_right) { paper.fill(square, glyph, :trouble) }
+  }
+}
+
+fn hatch_patch(edit paper: Sheet, patch: Patch, glyph: Str) {
+  (top, bottom) = (patch.top(), patch.bottom())
+  (first, last) = (paper.square(Point { x: 0, y: top }), paper.square(Point { x: 0, y: bottom }))
+  for row in max(first.row, 0)..min(last.row + 1, paper.cells.size) {
+    y = paper.level_of(row).clamp(top, bottom)
+    (one, other) = (patch.one.ends_at(y), patch.other.ends_at(y))
+    (left, right) = (max(one.0, other.0), min(one.1, other.1))
+    if left <= right {
+      hatch(edit paper, [Rect { left, top: y, right, bottom: y }], glyph)
+    }
   }
 }
 
 // Writes a room's name and area in the largest part of its floor.
 fn label_room(edit paper: Sheet, shown: Plan, room: Size) {
   rect = if shown.floor(room) is some(floor) {
-    floor.rects.max_by(part => part.width() * part.height()) else panic("a floor isn't empty")
+    parts = floor.strips.map(strip => strip.squared())
+    copy parts.max_by(part => part.width() * part.height()) else return
   } else {
     Rect.around(shown.layout.rooms[room].points)
   }

@@ -11,6 +11,7 @@ import ./heading { Heading }
 import ./routes { Obstacle, Routes }
 import ./sharing { Closed }
 import ./solver
+import ./strips { Strip }
 import ./survey { Blank, Doorway, Part, Room, Spot, Survey }
 import ./units { Units }
 
@@ -32,10 +33,12 @@ pub fn Length.label(self, units: Units) -> Text {
 }
 
 pub data Floor {
+  strips: List<Strip>,
+  // What it fills in looking for spaces, since behind a cut corner there's usually a flue.
   rects: List<Rect>,
   // Where each point of the room's walk is, once any gap has been shared out.
   points: List<Point>,
-  // This is taken before the rectangles are rounded to whole ticks.
+  // This is taken before the strips are rounded to whole ticks.
   area: Int,
   // A small gap was shared out to get this shape, or a ring that's a little out was ignored.
   is_rough: Bool,
@@ -402,9 +405,10 @@ fn find_shape(room: Room, points: [Point], corners: Corners, gap: Gap?, units: U
   }
 
   :known(Floor {
-    rects: exact.map(rect => closed.in_ticks(rect)),
+    strips: exact.filter_map(strip => closed.strip_in_ticks(strip)),
+    rects: floor.filled_out(exact).map(rect => closed.in_ticks(rect)),
     points: closed.points(),
-    area: closed.area(exact),
+    area: closed.area(),
     is_rough: gap is not none or corners is :disputed,
   })
 }

@@ -7,13 +7,14 @@ import ./geometry { Point, Rect, total_area }
 import ./heading { Heading }
 import ./layout { Floor, Layout }
 import ./spaces { Space, Wall }
+import ./strips { Extent, Patch }
 import ./survey { Spot, Survey }
 import ./units { Units }
 
 // Any space between rooms that's thicker than this is pointed out, unless it's a measured wall.
 const thickest_wall_cm = 50
 
-pub data Overlap { rooms: (Size, Size), rects: List<Rect> }
+pub data Overlap { rooms: (Size, Size), patches: List<Patch> }
 
 // `rooms` has the rooms that it's about.
 pub data Finding { rooms: List<Size>, text: Text }
@@ -48,8 +49,8 @@ fn Plan.find_overlaps(self) -> List<Overlap> {
       invariant has_overlaps_before(@layout, overlaps, second, first)
 
       earlier = @floor(first) else continue
-      rects = floor.overlap(earlier.rects, later.rects)
-      if not rects.is_empty() { overlaps.push(Overlap { rooms: (first, second), rects }) }
+      patches = strips.overlap(earlier.strips, later.strips)
+      if not patches.is_empty() { overlaps.push(Overlap { rooms: (first, second), patches }) }
     }
   }
 
@@ -222,7 +223,7 @@ fn Plan.describe_overlap(self, overlap: Overlap) -> Text {
   (first, second) = overlap.rooms
   names = "{@name(first)} and {@name(second)}"
   if @doubt_about([first, second]) is some(doubt) { return "{names} may overlap. {doubt}" }
-  "{names} overlap by {@describe_patch(overlap.rects, [first, second])}."
+  "{names} overlap by {@describe_extent(strips.measure(overlap.patches), [first, second])}."
 }
 
 fn Plan.describe_space(self, space: Space) -> Text {
@@ -233,7 +234,9 @@ fn Plan.describe_space(self, space: Space) -> Text {
     return "There may be an unexplained space between {names}. {why}"
   }
 
-  "There's an unexplained space between {names}: {@describe_patch(space.rects, rooms)}."
+  around = Rect.enclosing(space.rects)
+  extent = Extent { area: total_area(space.rects), width: around.width(), height: around.height() }
+  "There's an unexplained space between {names}: {@describe_extent(extent, rooms)}."
 }
 
 fn Plan.surroundings(self, space: Space) -> Rect {
@@ -284,10 +287,9 @@ fn Plan.rooms_around(self, space: Space) -> List<Size> {
   rooms
 }
 
-fn Plan.describe_patch(self, rects: [Rect], rooms: [Size]) -> Text {
-  (extent, area) = (Rect.enclosing(rects), total_area(rects))
+fn Plan.describe_extent(self, extent: Extent, rooms: [Size]) -> Text {
   is_rough = rooms.any(room => @floor(room)?.is_rough == some(true))
-  size = "{@paced.units.describe(extent.width())} by {@paced.units.describe(extent.height())}"
-  within = if area == total_area([extent]) { "" } else { "within " }
-  "{@describe_area(area, is_rough)}, {within}{size}"
+  size = "{@paced.units.describe(extent.width)} by {@paced.units.describe(extent.height)}"
+  within = if extent.area == extent.width * extent.height { "" } else { "within " }
+  "{@describe_area(extent.area, is_rough)}, {within}{size}"
 }

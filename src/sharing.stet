@@ -2,6 +2,7 @@
 // proportion to their sizes. The shares are kept exact, since rounding them would make the area
 // depend on where the walk began.
 import ./geometry { Point, Rect }
+import ./strips { Edge, Strip }
 
 // One coordinate of each point of a closed walk, from its start, in parts of a tick.
 data Track { start: Int, offsets: List<Int>, parts: Int }
@@ -31,13 +32,10 @@ pub fn Closed.of(walk: [Point]) -> Closed {
 }
 
 pub fn Closed.points(self) -> List<Point> {
-  List.filled_by(@across.offsets.size, at => Point {
-    x: @across.nearest_tick(@across.offsets[at]),
-    y: @down.nearest_tick(@down.offsets[at]),
-  })
+  List.filled_by(@across.offsets.size, at => @nearest_point(@exact_point(at)))
 }
 
-// Returns a point of the walk in the units that `in_ticks` and `area` take.
+// Returns a point of the walk in the units that `in_ticks` and `strip_in_ticks` take.
 pub fn Closed.exact_point(self, at: Size) -> Point {
   Point { x: @across.offsets[at], y: @down.offsets[at] }
 }
@@ -51,9 +49,28 @@ pub fn Closed.in_ticks(self, exact: Rect) -> Rect {
   }
 }
 
-// Returns the area in whole square ticks. The rectangles mustn't overlap.
-pub fn Closed.area(self, exact: [Rect]) -> Int {
-  var area = i128(0)
-  for rect in exact { area += i128(rect.width()) * rect.height() }
-  Int(area / @across.parts / @down.parts)
+// Leaves out a strip that has no height once it's rounded.
+pub fn Closed.strip_in_ticks(self, exact: Strip) -> Strip? {
+  (top, bottom) = (@down.nearest_tick(exact.top), @down.nearest_tick(exact.bottom))
+  if top == bottom { return none }
+  Strip { top, bottom, left: @edge_in_ticks(exact.left), right: @edge_in_ticks(exact.right) }
+}
+
+fn Closed.edge_in_ticks(self, exact: Edge) -> Edge {
+  Edge { top: @nearest_point(exact.top), bottom: @nearest_point(exact.bottom) }
+}
+
+fn Closed.nearest_point(self, exact: Point) -> Point {
+  Point { x: @across.nearest_tick(exact.x), y: @down.nearest_tick(exact.y) }
+}
+
+// Returns the area that it goes around, in whole square ticks. Its walls mustn't cross.
+pub fn Closed.area(self) -> Int {
+  var twice = i128(0)
+  for at in 1..@across.offsets.size {
+    (from, to) = (@exact_point(at - 1), @exact_point(at))
+    twice += (i128(from.x) + to.x) * (to.y - from.y)
+  }
+
+  Int(twice.abs() / 2 / @across.parts / @down.parts)
 }

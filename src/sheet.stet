@@ -75,6 +75,9 @@ pub fn Sheet.square(self, point: Point) -> Square {
   }
 }
 
+// Returns how far south the middle of a row is.
+pub fn Sheet.level_of(self, row: Int) -> Int { @origin.y + row * 2 * @ticks_per_column }
+
 pub fn Square.moved(self, heading: Heading) -> Square {
   Square { column: @column + heading.dx, row: @row + heading.dy }
 }

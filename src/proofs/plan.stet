@@ -4,7 +4,7 @@ part of plan
 spec fn is_on_floor(laid_out: Layout, room: Int, point: Point) -> Bool {
   laid_out.rooms.get(room) is some(found)
     and found.shape is :known(inside)
-    and floor.covers(inside.rects, point)
+    and strips.covers(inside.strips, point)
 }
 
 spec fn has_all_overlaps(laid_out: Layout, overlaps: [Overlap]) -> Bool {
@@ -27,9 +27,9 @@ spec fn has_overlaps_before(laid_out: Layout, overlaps: [Overlap], room: Int, co
 // have.
 spec fn is_real(laid_out: Layout, overlap: Overlap) -> Bool {
   overlap.rooms.0 < overlap.rooms.1
-    and (any rect in overlap.rects { rect.left < rect.right and rect.top < rect.bottom })
+    and (any patch in overlap.patches { patch.is_open() })
     and every point: Point {
-      floor.covers(overlap.rects, point)
+      strips.patches_cover(overlap.patches, point)
         == (is_on_floor(laid_out, overlap.rooms.0, point)
           and is_on_floor(laid_out, overlap.rooms.1, point))
     }
