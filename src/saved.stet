@@ -31,7 +31,7 @@ pub fn Survey.from_json(bytes: [u8]) -> Survey {
 
 fn check_room(units: Units, room: Room) {
   check_name(room.name)
-  for leg in room.legs { check_length(units, leg.length) }
+  for leg in room.legs { check_leg(units, leg) }
   if room.is_finished and not room.can_finish() { fail Refusal.no_corner }
 }
 

@@ -1,7 +1,7 @@
 // What the user has told us: the walk around each room, and which doors are two sides of one
 // doorway. Lengths are kept as the text that she typed, and nothing that's worked out from them is
 // stored here.
-part doorways, saved
+part doorways, saved, slants
 
 import json { Json }
 import ./heading { Heading }
@@ -9,9 +9,9 @@ import ./units { BadLength, Units }
 
 pub type Part = wall | door | window
 
-// A straight piece of a walk. There's a corner wherever the heading changes. `length` is none if it
-// wasn't measured.
-pub data Leg { heading: Heading, part: Part, length: Text? }
+// A straight piece of a walk. There's a corner wherever the heading changes, and at both ends of a
+// slant. `length` is along the wall, and is none if it wasn't measured.
+pub data Leg { heading: Heading, part: Part, length: Text?, slant: Slant? = none }
 
 // A room is finished once the user says that its walk has come back to where it began.
 pub data Room { name: Text, legs: List<Leg> = [], is_finished: Bool = false }
@@ -40,6 +40,9 @@ pub table Refusal | message: Str {
   not_a_free_door | "That isn't a door, or it already leads somewhere."
   not_facing      | "Those two doors can't be the two sides of one doorway."
   leads_to_a_room | "A room begins at this door. To remove it, first remove that room's walls."
+  slanted_door    | "A door can't slant."
+  not_a_slant     | "A slant runs between two directions that are at right angles."
+  short_slant     | "A slant has to be longer than its reach."
 }
 
 pub fn Survey.new(units: Units) -> Survey { Survey { units, rooms: [Room { name: "Room 1" }] } }
@@ -55,7 +58,7 @@ pub fn Survey.ticks(self, typed: Str) -> Int {
   @units.parse(typed) catch _ { panic("a length is checked before it's stored") }
 }
 
-fn check_length(units: Units, length: Text?) {
+pub fn check_length(units: Units, length: Text?) {
   if length is some(typed) and units.parse(typed) == 0 { fail Refusal.zero_length }
 }
 
@@ -78,9 +81,9 @@ pub fn Survey.insert(edit self, spot: Spot, take leg: Leg) {
   claim keeps_other_rooms(old @rooms, @rooms, spot.room)
   claim @units == old @units and keeps_doorways(old @rooms, old @doorways, @rooms, @doorways)
   claim if fails { self == old self }
-  claim if check_length(old @units, old leg.length) succeeds { succeeds }
+  claim if check_leg(old @units, old leg) succeeds { succeeds }
 
-  check_length(@units, leg.length)
+  check_leg(@units, leg)
   @rooms[spot.room].legs.insert(spot.leg, leg)
   shift_legs(edit @doorways, spot, 1)
 }
@@ -99,9 +102,11 @@ pub fn Survey.set_length(edit self, spot: Spot, take length: Text?) {
   claim keeps_other_rooms(old @rooms, @rooms, spot.room)
   claim @units == old @units and @doorways == old @doorways
   claim if fails { self == old self }
-  claim if check_length(old @units, old length) succeeds { succeeds }
+  claim if check_leg(old @units, Leg { ..before[spot.leg], length: old length }) succeeds {
+    succeeds
+  }
 
-  check_length(@units, length)
+  check_leg(@units, Leg { ..@leg(spot), length })
   @rooms[spot.room].legs[spot.leg].length = length
 }
 
@@ -218,31 +223,33 @@ pub fn Survey.set_finished(edit self, room: Size, is_finished: Bool) {
 
 // A room can be finished, if only to see its gap, as soon as it has a corner.
 pub fn Room.can_finish(self) -> Bool {
-  @legs.any(leg => leg.heading.is_horizontal())
-    and @legs.any(leg => not leg.heading.is_horizontal())
+  @legs.size > 1
+    and @legs.any(leg => leg.heading_in(is_east_west: true).is_horizontal())
+    and @legs.any(leg => not leg.heading_in(is_east_west: false).is_horizontal())
 }
 
 // Returns the legs that start at a corner, supposing that the walk ends where it began.
 pub fn Room.corners(self) -> List<Size> {
   var corners = List<Size>()
   for index, leg in @legs {
-    if leg.heading != @legs[(index + @legs.size - 1) % @legs.size].heading { corners.push(index) }
+    before = @legs[(index + @legs.size - 1) % @legs.size]
+    if leg.slant is not none or leg.bearing() != before.bearing() { corners.push(index) }
   }
 
   corners
 }
 
-// Returns the right turns less the left turns, all the way around. It's positive for a clockwise
-// walk, and doesn't depend on any length.
+// Returns the right turns less the left turns, in eighths, all the way around. It's positive for a
+// clockwise walk, and doesn't depend on any length. It's zero if the directions don't settle that.
 pub fn Room.net_turns(self) -> Int {
-  var turns = 0
+  var turns = 0, tips = 0
   for index, leg in @legs {
-    next = @legs[(index + 1) % @legs.size].heading
-    if next == leg.heading.right() { turns += 1 }
-    if next == leg.heading.left() { turns -= 1 }
+    turn = (@legs[(index + 1) % @legs.size].bearing() - leg.bearing() + 4).floor_mod(8) - 4
+    if turn != -4 { turns += turn } else if leg.slant is not none { tips += 1 }
   }
 
-  turns
+  // Where a slant turns back into the opposite quarter, only the lengths say which way it turned.
+  if turns.abs() - 4 * tips <= -8 { 0 } else { turns }
 }
 
 // Returns the direction that leads out of the room through a leg, if the walk shows which that is.

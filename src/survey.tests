@@ -1,4 +1,4 @@
-import ./walks { at, enter, join, one_room, three_rooms }
+import ./walks { at, enter, join, leg_of, one_room, three_rooms }
 
 fn lengths(paced: Survey) -> List<Text> { paced.rooms[0].legs.map(leg => leg.length else "?") }
 
@@ -141,4 +141,58 @@ test "a file in which a room has lost its entrance is refused" {
 test "a file with no rooms, or a finished room with no walls, is refused" {
   rooms = each("", `{"name":"Hall","is_finished":true}`)
   expect Survey.from_json(`{"units":"m","rooms":[` + rooms + "]}") fails Damaged { .. }
+}
+
+test "a slant keeps its three numbers as they were typed, and reads back as it was saved" {
+  var paced = one_room("e3.2 ew113cm,?,s.80")
+  expect paced.leg(at(0, 1)) == Leg {
+    heading: :east,
+    part: :window,
+    length: "113cm",
+    slant: Slant { toward: :south, ahead: none, aside: ".80" },
+  }
+
+  expect paced.leg(at(0, 1)).direction() == "south-east"
+
+  paced.set_slant(at(0, 1), leg_of("ew?,0.8,s?"))
+  expect paced == one_room("e3.2 ew?,0.8,s?") and Survey.from_json(paced.to_json()) == paced
+}
+
+test "a slant that can't be is refused, whether it's walked, edited or read" {
+  (word, why) = each(
+    ("ed1,?,s?", Refusal.slanted_door),
+    ("e1,?,w?", :not_a_slant),
+    ("e0.6,?,s0.6", :short_slant),
+    ("e0.6,0.7,s?", :short_slant),
+    ("e0,?,s?", :zero_length),
+    ("e?,0,s1", :zero_length),
+    ("e?,1,s0", :zero_length),
+  )
+
+  var paced = one_room("e1,0.6,s?")
+  expect paced.insert(at(0, 1), leg_of(word)) fails Refusal(why)
+  expect paced.set_slant(at(0, 0), leg_of(word)) fails Refusal(why)
+  expect paced.set_length(at(0, 0), "0.6") fails Refusal.short_slant
+  expect paced == one_room("e1,0.6,s?")
+
+  paced.rooms[0].legs[0] = leg_of(word)
+  expect Survey.from_json(paced.to_json()) fails Damaged { .. }
+}
+
+test "a survey that was saved before there were slants still opens" {
+  saved = `{"units":"m","rooms":[{"name":"Room 1","legs":[{"heading":"east","part":"wall","length":"4"}]}]}`
+  expect Survey.from_json(saved) == one_room("e4")
+}
+
+test "a slant has a corner at each end, but isn't a room by itself" {
+  expect one_room("e1 e1 e?,1,s1 ew?,1,s1 s1 w4 n3 .").rooms[0].corners() == [0, 2, 3, 4, 5, 6]
+  expect one_room("e?,1,s1 .") fails Refusal.no_corner
+  expect one_room("e?,2,s1 w?,1,s1 w?,1,n2 .") succeeds
+}
+
+test "the outside of a wall is known in a room with slants, unless only their lengths can say" {
+  expect one_room("e4 s?,3,w4 n3 .").rooms[0].outward(0) == :north
+  expect one_room("w4 s3 e?,4,n3 .").rooms[0].outward(0) == :north
+  expect one_room("n2 e?,4,s3 w?,4,n1 .").rooms[0].outward(0) == :west
+  expect one_room("n1 e?,4,s3 w?,3,n1 w?,4,n3 e?,3,s2 .").rooms[0].outward(0) is none
 }

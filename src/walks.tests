@@ -1,9 +1,10 @@
 // Helpers that build a survey for a test.
 import ./heading { Heading }
-import ./survey { Doorway, Leg, Part, Spot, Survey }
+import ./survey { Doorway, Leg, Part, Slant, Spot, Survey }
 
 // Adds legs to a room. They're written as in "e3 sd0.8 ww? .", where each word is a heading, then d
-// for a door or w for a window, and then a length. A period finishes the room.
+// for a door or w for a window, and then a length. A period finishes the room. A slant is
+// written as in "e1.13,?,s0.8", with the reach ahead and then the other way and its reach.
 pub fn walk(edit paced: Survey, room: Size, legs: Str) {
   for word in legs.words() {
     if word == "." {
@@ -11,18 +12,36 @@ pub fn walk(edit paced: Survey, room: Size, legs: Str) {
       continue
     }
 
-    heading =
-      Heading.all.first_where(each_one => each_one.name[0] == word[0]) else panic("no heading")
-    part: Part = match word[1] {
-      'd' => :door
-      'w' => :window
-      else => :wall
-    }
-
-    typed = if part is :wall { word[1..] } else { word[2..] }
-    length: Text? = if typed == "?" { none } else { typed }
-    paced.insert(Spot { room, leg: paced.rooms[room].legs.size }, Leg { heading, part, length })
+    paced.insert(Spot { room, leg: paced.rooms[room].legs.size }, leg_of(word))
   }
+}
+
+pub fn leg_of(word: Str) -> Leg {
+  part: Part = match word[1] {
+    'd' => :door
+    'w' => :window
+    else => :wall
+  }
+
+  numbers = (if part is :wall { word[1..] } else { word[2..] }).split(',').list()
+  var leg = Leg { heading: heading_of(word), part, length: length_of(numbers[0]) }
+  if numbers is [_, ahead, aside] {
+    leg.slant = Slant {
+      toward: heading_of(aside),
+      ahead: length_of(ahead),
+      aside: length_of(aside[1..]),
+    }
+  }
+
+  leg
+}
+
+fn heading_of(word: Str) -> Heading {
+  Heading.all.first_where(each_one => each_one.name[0] == word[0]) else panic("no heading")
+}
+
+fn length_of(typed: Str) -> Text? {
+  if typed == "?" { none } else { typed }
 }
 
 pub fn one_room(legs: Str) -> Survey {
