@@ -64,12 +64,10 @@ fn Axis.add_room(edit self, paced: Survey, index: Size) {
   claim @walks.size == index + 1 and @restates_rooms(paced)
 
   room = paced.rooms[index]
-  strides = List.filled_by(room.legs.size, leg => Stride {
-    heading: room.legs[leg].heading,
-    ticks: paced.measured_ticks(Spot { room: index, leg }),
-  })
+  strides =
+    List.filled_by(room.legs.size, leg => paced.stride(Spot { room: index, leg }, @is_east_west))
 
-  prove strides == filling.strides_of(paced, index)
+  prove strides == filling.strides_of(paced, @is_east_west, index)
 
   var outline = Outline.of(index, strides, @is_east_west)
   if room.is_finished {
@@ -156,9 +154,8 @@ fn Axis.add_missing_legs(edit self, paced: Survey, room: Size) {
 
   for leg in 0..paced.rooms[room].legs.size {
     spot = Spot { room, leg }
-    if paced.leg(spot).heading.along(@is_east_west) == 0 or paced.measured_ticks(spot) is not none {
-      continue
-    }
+    stride = paced.stride(spot, @is_east_west)
+    if stride.heading.along(@is_east_west) == 0 or stride.ticks is not none { continue }
 
     (low, high) = @ends(paced, spot)
     @spans.push(Span { blank: :leg(spot), low, high, least: 1, doorway: paced.doorway_at(spot) })
@@ -172,13 +169,17 @@ fn Axis.ends(self, paced: Survey, spot: Spot) -> (Size, Size) {
   claim paced.has(spot) and @is_in(result.0, spot.room) and @is_in(result.1, spot.room)
   claim every guess: Filling {
     if guess.keeps_sound_rooms(paced, @is_east_west) and not @open_rooms.has(spot.room) {
-      @place(guess, result.0) == guess.low(paced, spot)
-        and @place(guess, result.1) == guess.high(paced, spot)
+      @place(guess, result.0) == guess.low(paced, @is_east_west, spot)
+        and @place(guess, result.1) == guess.high(paced, @is_east_west, spot)
     }
   }
 
   (start, end) = (@walks[spot.room][spot.leg], @walks[spot.room][spot.leg + 1])
-  if paced.leg(spot).heading is :east | :south { (start, end) } else { (end, start) }
+  if paced.leg(spot).heading_in(@is_east_west) is :east | :south {
+    (start, end)
+  } else {
+    (end, start)
+  }
 }
 
 fn Axis.add_doorway(edit self, paced: Survey, index: Size) {

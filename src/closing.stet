@@ -1,7 +1,7 @@
 // Whether a room's walk can come back to its start, and how far it misses if it can't.
 import ./heading { Heading }
 
-// A leg of a walk, with its length if that's known.
+// A leg of a walk, or one reach of a slant, with its length if that's known.
 pub data Stride { heading: Heading, ticks: Int? }
 
 // How far something is from where it should be. If it isn't exact, it depends on missing lengths,
@@ -57,18 +57,19 @@ pub spec fn misses_by(
 }
 
 // Says whether the walk has just this gap, or can close both ways if there's none.
-pub spec fn has_gap(strides: [Stride], gap: Gap?) -> Bool {
-  miss = gap else return can_end_at(strides, true, 0) and can_end_at(strides, false, 0)
+pub spec fn has_gap(across: [Stride], down: [Stride], gap: Gap?) -> Bool {
+  miss = gap else return can_end_at(across, true, 0) and can_end_at(down, false, 0)
   (miss.east != 0 or miss.south != 0)
-    and misses_by(strides, true, miss.east, miss.is_exact)
-    and misses_by(strides, false, miss.south, miss.is_exact)
+    and misses_by(across, true, miss.east, miss.is_exact)
+    and misses_by(down, false, miss.south, miss.is_exact)
 }
 
-pub fn find_gap(strides: [Stride]) -> Gap? {
-  claim has_gap(strides, result)
+// Takes the walk as it counts east and west, and as it counts north and south.
+pub fn find_gap(across: [Stride], down: [Stride]) -> Gap? {
+  claim has_gap(across, down, result)
 
-  (east, is_east_exact) = miss(strides, is_east_west: true)
-  (south, is_south_exact) = miss(strides, is_east_west: false)
+  (east, is_east_exact) = miss(across, is_east_west: true)
+  (south, is_south_exact) = miss(down, is_east_west: false)
   if east == 0 and south == 0 { return none }
   Gap { east, south, is_exact: is_east_exact and is_south_exact }
 }
@@ -135,9 +136,9 @@ proof fn ends_at(walk: Walk, strides: [Stride], is_east_west: Bool, distance: In
 
 test "a missing length takes up a gap only if it heads back" {
   measured = [Stride { heading: :east, ticks: 5 }, Stride { heading: :south, ticks: 2 }]
-  expect find_gap(measured) == Gap { east: 5, south: 2, is_exact: true }
-  expect find_gap(measured + [Stride { heading: :west, ticks: none }])
+  expect find_gap(measured, measured) == Gap { east: 5, south: 2, is_exact: true }
+  expect find_gap(measured + [Stride { heading: :west, ticks: none }], measured)
     == Gap { east: 0, south: 2, is_exact: true }
-  expect find_gap(measured + [Stride { heading: :east, ticks: none }])
+  expect find_gap(measured + [Stride { heading: :east, ticks: none }], measured)
     == Gap { east: 6, south: 2, is_exact: false }
 }

@@ -12,25 +12,29 @@ pub spec fn Filling.at(self, room: Int, point: Int) -> Int {
 }
 
 // Returns where a leg's west or north end is.
-pub spec fn Filling.low(self, paced: Survey, spot: Spot) -> Int {
-  @at(spot.room, if heads_up(paced, spot) { spot.leg } else { spot.leg + 1 })
+pub spec fn Filling.low(self, paced: Survey, is_east_west: Bool, spot: Spot) -> Int {
+  @at(spot.room, if heads_up(paced, is_east_west, spot) { spot.leg } else { spot.leg + 1 })
 }
 
-pub spec fn Filling.high(self, paced: Survey, spot: Spot) -> Int {
-  @at(spot.room, if heads_up(paced, spot) { spot.leg + 1 } else { spot.leg })
+pub spec fn Filling.high(self, paced: Survey, is_east_west: Bool, spot: Spot) -> Int {
+  @at(spot.room, if heads_up(paced, is_east_west, spot) { spot.leg + 1 } else { spot.leg })
 }
 
-spec fn heads_up(paced: Survey, spot: Spot) -> Bool {
-  survey.leg_at(paced.rooms, spot) is some(leg) and leg.heading is :east | :south
+spec fn heads_up(paced: Survey, is_east_west: Bool, spot: Spot) -> Bool {
+  survey.leg_at(paced.rooms, spot) is some(leg) and leg.heading_in(is_east_west) is :east | :south
 }
 
-// Returns the length that the filling gives a leg, or the thickness that it gives a wall.
-pub spec fn Filling.size_of(self, paced: Survey, blank: Blank) -> Int {
+// Returns the length that the filling gives a leg or a reach, or the thickness that it gives a
+// wall.
+pub spec fn Filling.size_of(self, paced: Survey, is_east_west: Bool, blank: Blank) -> Int {
   match blank {
-    :leg(spot) => @high(paced, spot) - @low(paced, spot)
+    :leg(spot) => @high(paced, is_east_west, spot) - @low(paced, is_east_west, spot)
     :depth(index) => {
       doorway = paced.doorways.get(index) else return 0
-      length_of(doorway.toward, @low(paced, doorway.to) - @low(paced, doorway.from))
+      length_of(
+        doorway.toward,
+        @low(paced, is_east_west, doorway.to) - @low(paced, is_east_west, doorway.from),
+      )
     }
   }
 }
@@ -40,12 +44,10 @@ pub spec fn least_size(blank: Blank) -> Int {
   if blank is :leg(_) { 1 } else { 0 }
 }
 
-pub spec fn strides_of(paced: Survey, room: Size) -> [Stride] {
+pub spec fn strides_of(paced: Survey, is_east_west: Bool, room: Size) -> [Stride] {
   found = paced.rooms.get(room) else return []
-  range_list(0, found.legs.size).map(leg => Stride {
-    heading: found.legs[leg].heading,
-    ticks: paced.size_typed_for(Spot { room, leg }),
-  })
+  range_list(0, found.legs.size)
+    .map(leg => paced.stride_typed_for(Spot { room, leg }, is_east_west))
 }
 
 pub spec fn is_finished(paced: Survey, room: Size) -> Bool {
@@ -54,7 +56,7 @@ pub spec fn is_finished(paced: Survey, room: Size) -> Bool {
 
 // A room is sound unless it's finished, and no lengths for its missing legs would close it.
 pub spec fn is_sound_room(paced: Survey, is_east_west: Bool, room: Size) -> Bool {
-  not is_finished(paced, room) or can_end_at(strides_of(paced, room), is_east_west, 0)
+  not is_finished(paced, room) or can_end_at(strides_of(paced, is_east_west, room), is_east_west, 0)
 }
 
 // A doorway is sound if both of its rooms are, and it doesn't have two widths in this direction.
@@ -70,9 +72,10 @@ pub spec fn is_sound_doorway(paced: Survey, is_east_west: Bool, index: Size) -> 
 pub spec fn is_missing(paced: Survey, is_east_west: Bool, blank: Blank) -> Bool {
   match blank {
     :leg(spot) => {
-      leg = survey.leg_at(paced.rooms, spot) else return false
-      (leg.heading is :east | :west) == is_east_west
-        and paced.size_typed_for(spot) is none
+      if survey.leg_at(paced.rooms, spot) is none { return false }
+      stride = paced.stride_typed_for(spot, is_east_west)
+      (stride.heading is :east | :west) == is_east_west
+        and stride.ticks is none
         and is_sound_room(paced, is_east_west, spot.room)
     }
     :depth(index) => {
@@ -99,7 +102,7 @@ pub spec fn Filling.keeps_walk(
 }
 
 pub spec fn Filling.keeps_room(self, paced: Survey, is_east_west: Bool, room: Size) -> Bool {
-  @keeps_walk(room, strides_of(paced, room), is_finished(paced, room), is_east_west)
+  @keeps_walk(room, strides_of(paced, is_east_west, room), is_finished(paced, room), is_east_west)
 }
 
 pub spec fn Filling.keeps_sound_rooms(self, paced: Survey, is_east_west: Bool) -> Bool {
@@ -113,11 +116,11 @@ pub spec fn Filling.keeps_doorway(self, paced: Survey, is_east_west: Bool, index
   doorway = paced.doorways.get(index) else return false
   if (doorway.toward is :east | :west) == is_east_west {
     ticks = paced.size_of(doorway.depth) else return true
-    return @size_of(paced, :depth(index)) == ticks
+    return @size_of(paced, is_east_west, :depth(index)) == ticks
   }
 
-  @low(paced, doorway.from) == @low(paced, doorway.to)
-    and @high(paced, doorway.from) == @high(paced, doorway.to)
+  @low(paced, is_east_west, doorway.from) == @low(paced, is_east_west, doorway.to)
+    and @high(paced, is_east_west, doorway.from) == @high(paced, is_east_west, doorway.to)
 }
 
 // Says whether it agrees with all of the rooms that close and the doorways that have one width.
@@ -127,6 +130,8 @@ pub spec fn Filling.fits(self, paced: Survey, is_east_west: Bool) -> Bool {
       if is_sound_doorway(paced, is_east_west, index) { @keeps_doorway(paced, is_east_west, index) }
     })
     and every blank: Blank {
-      if is_missing(paced, is_east_west, blank) { @size_of(paced, blank) >= least_size(blank) }
+      if is_missing(paced, is_east_west, blank) {
+        @size_of(paced, is_east_west, blank) >= least_size(blank)
+      }
     }
 }

@@ -46,6 +46,24 @@ pub fn Rect.enclosing(rects: [Rect]) -> Rect {
 // The rectangles mustn't overlap.
 pub fn total_area(rects: [Rect]) -> Int { rects.sum(rect => rect.width() * rect.height()) }
 
+// Says whether the true root is within a half of this one.
+pub spec fn is_nearest_root(root: Int, square: Int) -> Bool {
+  root >= 0 and square <= root * root + root and (root == 0 or root * root - root < square)
+}
+
+// Returns a square root, to the nearest whole number.
+pub fn nearest_root(square: Int) -> Int {
+  require square >= 0
+
+  claim is_nearest_root(result, square)
+
+  root = square.isqrt()
+  if square - root * root > root { root + 1 } else { root }
+}
+
+// Returns the length of a slant that has these reaches.
+pub fn diagonal(east: Int, south: Int) -> Int { nearest_root(east * east + south * south) }
+
 // Returns the values in order, without repeats.
 pub fn distinct(take values: List<Int>) -> List<Int> {
   values.sort()

@@ -12,7 +12,7 @@ import ./routes { Obstacle, Routes }
 import ./sharing { Closed }
 import ./solver
 import ./strips { Strip }
-import ./survey { Blank, Doorway, Part, Room, Spot, Survey }
+import ./survey { Blank, Doorway, Leg, Part, Room, Spot, Survey }
 import ./units { Units }
 
 pub type Length = measured(Text) | inferred(Int) | missing
@@ -30,6 +30,13 @@ pub fn Length.label(self, units: Units) -> Text {
     :inferred(ticks) => "({units.format(ticks)})"
     :missing => "?"
   }
+}
+
+// How far a slant goes in each direction.
+pub data Reaches { east_west: Length, north_south: Length }
+
+pub fn Reaches.along(self, is_east_west: Bool) -> read Length {
+  if is_east_west { @east_west } else { @north_south }
 }
 
 pub data Floor {
@@ -59,12 +66,19 @@ pub data RoomLayout {
   // Where each leg starts, and then where the last one ends. Missing lengths are guessed.
   points: List<Point>,
   lengths: List<Length>,
+  // These are none for a leg that doesn't slant.
+  reaches: List<Reaches?>,
   // How far past its start a finished walk ends, if it doesn't close.
   gap: Gap?,
   // Some length is missing only for want of a route through this room, because of its gap.
   holds_up_lengths: Bool,
   shape: Shape,
   anchors: Anchors,
+}
+
+// Returns its lengths and its slants' reaches.
+pub fn RoomLayout.numbers(self) -> List<Length> {
+  @lengths + @reaches.filter_map(both => both).flat_map(both => [both.east_west, both.north_south])
 }
 
 pub fn RoomLayout.has_wide_gap(self, units: Units) -> Bool {
@@ -95,7 +109,8 @@ pub data Layout {
 pub fn Layout.of(paced: Survey) -> Layout {
   claim result.rooms.size == paced.rooms.size and result.doorways.size == paced.doorways.size
   claim every index, room in result.rooms {
-    room.lengths.size == paced.rooms[index].legs.size and shows_lengths(paced, index, room.lengths)
+    room.lengths.size == paced.rooms[index].legs.size
+      and shows_lengths(paced, index, room.lengths, room.reaches)
   }
 
   claim every index, doorway in result.doorways { shows_depth(paced, index, doorway.depth) }
@@ -149,6 +164,7 @@ table usual_cm(part: Part) -> Int {
 }
 
 const usual_depth_cm = 10
+const usual_reach_cm = 60
 
 fn Tracer.of(paced: Survey) -> Tracer {
   claim result.has_only_sizes(paced)
@@ -189,10 +205,29 @@ fn Tracer.of(paced: Survey) -> Tracer {
   tracer
 }
 
-fn Tracer.length(self, paced: Survey, spot: Spot) -> Length {
-  claim if @has_only_sizes(paced) { shows_leg(paced, spot, result) }
+fn Tracer.reaches(self, paced: Survey, spot: Spot) -> Reaches? {
+  claim if @has_only_sizes(paced) { shows_reaches(paced, spot, result) }
+
+  if paced.leg(spot).slant is none { return none }
+  Reaches { east_west: @reach(paced, spot, true), north_south: @reach(paced, spot, false) }
+}
+
+fn Tracer.reach(self, paced: Survey, spot: Spot, is_east_west: Bool) -> Length {
+  if paced.leg(spot).typed_reach(is_east_west) is some(typed) { return :measured(typed) }
+  along = if is_east_west { @east_west } else { @north_south }
+  :inferred(
+    paced.stride(spot, is_east_west).ticks else along.lengths.get(:leg(spot)) else return :missing
+  )
+}
+
+fn Tracer.length(self, paced: Survey, spot: Spot, reaches: Reaches?) -> Length {
+  claim if @has_only_sizes(paced) { shows_leg(paced, spot, result, reaches) }
 
   if paced.measurement(spot) is some(typed) { return :measured(typed) }
+  if reaches is some(both) {
+    east = both.east_west.ticks(paced) else return :missing
+    return :inferred(geometry.diagonal(east, both.north_south.ticks(paced) else return :missing))
+  }
 
   // A door's width may follow on just one side, if the room on the other doesn't close.
   own = @inferred(:leg(spot))
@@ -234,9 +269,21 @@ fn Tracer.walk(edit self, paced: Survey, room: Size) {
 
   var places: List<Place> = [place]
   for index, leg in paced.rooms[room].legs {
-    ticks = @length(paced, Spot { room, leg: index }).ticks(paced)
-    place =
-      @step(place, leg.heading, ticks, least: 1, usual: paced.units.about_cm(usual_cm(leg.part)))
+    spot = Spot { room, leg: index }
+    if @reaches(paced, spot) is some(both) {
+      // A slant that has only its length is drawn at about 45 degrees.
+      usual = paced.measured_ticks(spot).map(ticks => (7 * ticks).ceil_div(10))
+        else paced.units.about_cm(usual_reach_cm)
+      for is_east_west in [true, false] {
+        ticks = both.along(is_east_west).ticks(paced)
+        place = @step(place, leg.heading_in(is_east_west), ticks, least: 1, usual)
+      }
+    } else {
+      ticks = @length(paced, spot, none).ticks(paced)
+      place =
+        @step(place, leg.heading, ticks, least: 1, usual: paced.units.about_cm(usual_cm(leg.part)))
+    }
+
     places.push(place)
   }
 
@@ -339,22 +386,55 @@ fn lay_out_room(paced: Survey, tracer: Tracer, solution: Solution, index: Size) 
   require index < paced.rooms.size
 
   claim result.lengths.size == paced.rooms[index].legs.size
-  claim if tracer.has_only_sizes(paced) { shows_lengths(paced, index, result.lengths) }
+  claim if tracer.has_only_sizes(paced) {
+    shows_lengths(paced, index, result.lengths, result.reaches)
+  }
+
   claim shows_gap(paced, index, result)
   claim result.shape is not :crossed or result.gap is none
 
   (room, walk) = (paced.rooms[index], tracer.walks[index])
   points = walk.map(place => Point { x: solution.sketch(place.x), y: solution.sketch(place.y) })
-  lengths = List.filled_by(room.legs.size, leg => tracer.length(paced, Spot { room: index, leg }))
-  strides = List.filled_by(lengths.size, leg => Stride {
-    heading: room.legs[leg].heading,
-    ticks: lengths[leg].ticks(paced),
-  })
-
-  gap = if room.is_finished { closing.find_gap(strides) } else { none }
+  reaches = List.filled_by(room.legs.size, leg => tracer.reaches(paced, Spot { room: index, leg }))
+  lengths = List.filled_by(
+    room.legs.size,
+    leg => tracer.length(paced, Spot { room: index, leg }, reaches[leg]),
+  )
+  across = strides_along(paced, room.legs, lengths, reaches, is_east_west: true)
+  down = strides_along(paced, room.legs, lengths, reaches, is_east_west: false)
+  gap = if room.is_finished { closing.find_gap(across, down) } else { none }
   shape = find_shape(room, points, tracer.corners(index), gap, paced.units)
   anchors = find_anchors(solution, room, walk, shape)
-  RoomLayout { points, lengths, gap, holds_up_lengths: tracer.has(:gap(index)), shape, anchors }
+  RoomLayout {
+    points,
+    lengths,
+    reaches,
+    gap,
+    holds_up_lengths: tracer.has(:gap(index)),
+    shape,
+    anchors,
+  }
+}
+
+fn strides_along(
+  paced: Survey,
+  legs: [Leg],
+  lengths: [Length],
+  reaches: [Reaches?],
+  is_east_west: Bool,
+) -> List<Stride> {
+  require lengths.size == legs.size and reaches.size == legs.size
+
+  claim result == strides_shown(paced, legs, lengths, reaches, is_east_west)
+
+  List.filled_by(legs.size, leg => Stride {
+    heading: legs[leg].heading_in(is_east_west),
+    ticks: if reaches[leg] is some(both) {
+      both.along(is_east_west).ticks(paced)
+    } else {
+      lengths[leg].ticks(paced)
+    },
+  })
 }
 
 fn find_anchors(solution: Solution, room: Room, walk: [Place], shape: Shape) -> Anchors {

@@ -28,7 +28,7 @@ pub fn Routes.of(paced: Survey, is_east_west: Bool) -> Routes {
   // routes disagree, that's every way that fits what's left once they're set aside.
   claim every blank, ticks in result.lengths {
     is_missing(paced, is_east_west, blank) and every guess: Filling {
-      if result.allow(paced, guess) { guess.size_of(paced, blank) == ticks }
+      if result.allow(paced, guess) { guess.size_of(paced, is_east_west, blank) == ticks }
     }
   }
 
@@ -60,7 +60,9 @@ pub fn Routes.of(paced: Survey, is_east_west: Bool) -> Routes {
   for index in doubts.trusted_spans(along) {
     invariant every blank, ticks in lengths {
       is_missing(paced, is_east_west, blank) and every guess: Filling {
-        if doubts.allow_in_survey(paced, along, guess) { guess.size_of(paced, blank) == ticks }
+        if doubts.allow_in_survey(paced, along, guess) {
+          guess.size_of(paced, is_east_west, blank) == ticks
+        }
       }
     }
 

@@ -15,6 +15,48 @@ pub fn Leg.heading_in(self, is_east_west: Bool) -> Heading {
   }
 }
 
+// Returns what was typed for a slant's reach east or west, or else north or south.
+pub fn Leg.typed_reach(self, is_east_west: Bool) -> Text? {
+  slant = try @slant
+  if @heading.is_horizontal() == is_east_west { slant.ahead } else { slant.aside }
+}
+
+// Returns a leg as it counts in one direction, which for a slant is its reach that way.
+pub fn Survey.stride(self, spot: Spot, is_east_west: Bool) -> Stride {
+  claim result == @stride_typed_for(spot, is_east_west)
+
+  leg = @leg(spot)
+  ticks = if leg.slant is none { @measured_ticks(spot) } else { @reach_ticks(leg, is_east_west) }
+  Stride { heading: leg.heading_in(is_east_west), ticks }
+}
+
+// A reach serves as measured if it was typed, or if the slant's other two numbers were.
+fn Survey.reach_ticks(self, leg: Leg, is_east_west: Bool) -> Int? {
+  claim result == @reach_typed_for(leg, is_east_west)
+
+  if leg.typed_reach(is_east_west) is some(typed) { return @ticks(typed) }
+  (length, other) = (@ticks(try leg.length), @ticks(try leg.typed_reach(not is_east_west)))
+  nearest_root(length * length - other * other)
+}
+
+pub spec fn Survey.stride_typed_for(self, spot: Spot, is_east_west: Bool) -> Stride {
+  leg = leg_at(@rooms, spot) else return Stride { heading: :north, ticks: none }
+  Stride {
+    heading: leg.heading_in(is_east_west),
+    ticks: if leg.slant is none {
+      @size_typed_for(spot)
+    } else {
+      @reach_typed_for(leg, is_east_west)
+    },
+  }
+}
+
+pub spec fn Survey.reach_typed_for(self, leg: Leg, is_east_west: Bool) -> Int? {
+  if leg.typed_reach(is_east_west) is some(typed) { return @size_of(typed) }
+  (length, other) = (try @size_of(leg.length), try @size_of(leg.typed_reach(not is_east_west)))
+  if other <= length { nearest_root(length * length - other * other) } else { none }
+}
+
 // Returns its direction in words, such as "south" or "south-east".
 pub fn Leg.direction(self) -> Text {
   if @slant is none { return @heading.name }

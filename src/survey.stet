@@ -4,6 +4,8 @@
 part doorways, saved, slants
 
 import json { Json }
+import ./closing { Stride }
+import ./geometry { nearest_root }
 import ./heading { Heading }
 import ./units { BadLength, Units }
 

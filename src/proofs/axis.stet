@@ -78,7 +78,8 @@ pub spec fn Axis.restates_blank(self, paced: Survey, span: Span) -> Bool {
     and span.least == least_size(span.blank)
     and every guess: Filling {
       if guess.keeps_sound_rooms(paced, @is_east_west) {
-        @place(guess, span.high) - @place(guess, span.low) == guess.size_of(paced, span.blank)
+        @place(guess, span.high) - @place(guess, span.low)
+          == guess.size_of(paced, @is_east_west, span.blank)
       }
     }
 }

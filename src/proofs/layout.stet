@@ -2,12 +2,49 @@
 part of layout
 
 // Says whether each leg has what was typed for it, or else nothing, or the only length that fits.
-spec fn shows_lengths(paced: Survey, room: Size, lengths: [Length]) -> Bool {
-  every leg, length in lengths { shows_leg(paced, Spot { room, leg }, length) }
+spec fn shows_lengths(paced: Survey, room: Size, lengths: [Length], reaches: [Reaches?]) -> Bool {
+  reaches.size == lengths.size and every leg, length in lengths {
+    shows_reaches(paced, Spot { room, leg }, reaches[leg])
+      and shows_leg(paced, Spot { room, leg }, length, reaches[leg])
+  }
 }
 
-spec fn shows_leg(paced: Survey, spot: Spot, length: Length) -> Bool {
+// Says whether a slant has both of its reaches, and a straight leg has none.
+spec fn shows_reaches(paced: Survey, spot: Spot, reaches: Reaches?) -> Bool {
+  leg = survey.leg_at(paced.rooms, spot) else return false
+  both = reaches else return leg.slant is none
+  leg.slant is not none
+    and shows_reach(paced, spot, leg, true, both.east_west)
+    and shows_reach(paced, spot, leg, false, both.north_south)
+}
+
+spec fn shows_reach(
+  paced: Survey,
+  spot: Spot,
+  leg: Leg,
+  is_east_west: Bool,
+  reach: Length,
+) -> Bool {
+  if leg.typed_reach(is_east_west) is some(typed) {
+    return reach is :measured(shown) and shown == typed
+  }
+
+  if paced.reach_typed_for(leg, is_east_west) is some(root) {
+    return reach is :inferred(ticks) and ticks == root
+  }
+
+  reach is :missing
+    or (reach is :inferred(ticks) and is_only_size(paced, is_east_west, :leg(spot), ticks))
+}
+
+spec fn shows_leg(paced: Survey, spot: Spot, length: Length, reaches: Reaches?) -> Bool {
   if paced.typed_for(spot) is some(typed) { return length is :measured(shown) and shown == typed }
+  if reaches is some(both) {
+    east = both.east_west.size(paced) else return length is :missing
+    south = both.north_south.size(paced) else return length is :missing
+    return length is :inferred(ticks)
+      and geometry.is_nearest_root(ticks, east * east + south * south)
+  }
 
   // A door is as wide as its other side.
   shows_blank(paced, :leg(spot), length) or any doorway in paced.doorways {
@@ -38,11 +75,11 @@ spec fn is_only_size(paced: Survey, is_east_west: Bool, blank: Blank, ticks: Int
 
   is_missing(paced, is_east_west, blank)
     and (every guess: Filling {
-      if guess.fits(paced, is_east_west) { guess.size_of(paced, blank) == ticks }
+      if guess.fits(paced, is_east_west) { guess.size_of(paced, is_east_west, blank) == ticks }
     })
     and if Routes.of(paced, is_east_west) returns found {
       every guess: Filling {
-        if found.allow(paced, guess) { guess.size_of(paced, blank) == ticks }
+        if found.allow(paced, guess) { guess.size_of(paced, is_east_west, blank) == ticks }
       }
     }
 }
@@ -61,11 +98,34 @@ spec fn shows_gap(paced: Survey, index: Size, room: RoomLayout) -> Bool {
   if index >= paced.rooms.size { return false }
   if not paced.rooms[index].is_finished { return room.gap is none }
   legs = paced.rooms[index].legs
-  if room.lengths.size != legs.size { return false }
-  strides = range_list(0, legs.size)
-    .map(leg => Stride { heading: legs[leg].heading, ticks: room.lengths[leg].size(paced) })
+  room.lengths.size == legs.size
+    and room.reaches.size == legs.size
+    and closing.has_gap(
+      strides_shown(paced, legs, room.lengths, room.reaches, true),
+      strides_shown(paced, legs, room.lengths, room.reaches, false),
+      room.gap,
+    )
+}
 
-  closing.has_gap(strides, room.gap)
+spec fn strides_shown(
+  paced: Survey,
+  legs: [Leg],
+  lengths: [Length],
+  reaches: [Reaches?],
+  is_east_west: Bool,
+) -> [Stride] {
+  if lengths.size != legs.size or reaches.size != legs.size { return [] }
+  range_list(0, legs.size).map(leg => Stride {
+    heading: legs[leg].heading_in(is_east_west),
+    ticks: match reaches[leg] {
+      some(both) => if is_east_west {
+        both.east_west.size(paced)
+      } else {
+        both.north_south.size(paced)
+      }
+      none => lengths[leg].size(paced)
+    },
+  })
 }
 
 spec fn Length.size(self, paced: Survey) -> Int? {

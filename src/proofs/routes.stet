@@ -16,7 +16,7 @@ spec fn Doubts.allow_in_survey(self, paced: Survey, along: Axis, guess: Filling)
     })
     and every index, span in along.spans {
       if @trust(along, index) and is_missing(paced, is_east_west, span.blank) {
-        guess.size_of(paced, span.blank) >= least_size(span.blank)
+        guess.size_of(paced, is_east_west, span.blank) >= least_size(span.blank)
       }
     }
 }

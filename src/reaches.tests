@@ -1,0 +1,149 @@
+// What follows in rooms that have slants.
+import ./plan { Plan }
+import ./report
+import ./survey { Leg, Slant, Spot, Survey }
+import ./walks { at, enter, join, one_room }
+
+// Lists the numbers in a room that weren't measured, with each slant's length and then its reaches,
+// and then the room's area.
+fn worked_out(paced: Survey, room: Size = 0) -> Text {
+  shown = Plan.of(paced)
+  laid_out = shown.layout.rooms[room]
+  numbers = List.filled_by(laid_out.lengths.size, leg => leg).flat_map(leg => {
+    length = List.filled(1, laid_out.lengths[leg])
+    if laid_out.reaches[leg] is some(both) {
+      length + [both.east_west, both.north_south]
+    } else {
+      length
+    }
+  })
+
+  labels =
+    numbers.filter(number => number is not :measured(_)).map(number => number.label(paced.units))
+  (labels + [report.area_or_reason(shown, room)]).join(" ")
+}
+
+fn texts(paced: Survey) -> List<Text> { Plan.of(paced).findings().map(finding => finding.text) }
+
+// Returns a room that's called A, from any of its legs and either way round.
+fn any_walk(legs: Str) -> Survey {
+  var walk = copy one_room(legs).rooms[0].legs
+  if each(false, true) { walk = walk.reversed().map(leg => walked_back(leg)) }
+  first = each(0..walk.size)
+  var paced = Survey.new(:m)
+  for leg, piece in walk[first..] + walk[..first] { paced.insert(at(0, leg), piece) }
+  paced.set_finished(0, true)
+  paced.rename(0, "A")
+  paced
+}
+
+// It comes to a slant facing its other direction.
+fn walked_back(leg: Leg) -> Leg {
+  slant = leg.slant else return Leg { ..leg, heading: leg.heading.opposite() }
+  Leg {
+    ..leg,
+    heading: slant.toward.opposite(),
+    slant: Slant { toward: leg.heading.opposite(), ahead: slant.aside, aside: slant.ahead },
+  }
+}
+
+fn cut_corner(length: Str, south: Str = "2.2") -> Text { "e3.2 e{length},?,s? s{south} w4 n3 ." }
+
+test "a cut corner's reaches follow from the room's closing, and a missing length from those" {
+  (length, filled_in) = each(("1.13", ""), ("1.15", ""), ("?", "(1.131) "))
+  paced = any_walk(cut_corner(length))
+  expect worked_out(paced) == "{filled_in}(0.80) (0.80) 11.68 m²" and texts(paced).is_empty()
+}
+
+fn room_numbers(legs: Str) -> Text { worked_out(one_room(legs)) }
+
+test room_numbers {
+  "e1,?,s0.6"                         => "(0.80) not finished"
+  "s1,?,e0.6"                         => "(0.80) not finished"
+  "e?,0.8,s0.6"                       => "(1.00) not finished"
+  "e1,?,s?"                           => "? ? not finished"
+  "e2mm,1mm,s?"                       => "(0.002) not finished"
+  "e1000,?,s999.999"                  => "(1.414) not finished"
+  // The length never fills in a reach that has only a worked-out one beside it.
+  "e3.2 e1.13,?,s? s? w4 n3 ."        => "(0.80) ? ? lengths missing"
+  // One that it does fill in closes the room as a measured one would.
+  "e? e1,?,s0.6 s? w4 n3 ."           => "(3.20) (0.80) (2.40) 11.76 m²"
+  "e4 e?,?,s1 s2 w4 n3 ."             => "? ? doesn't close"
+  "e4 s?,3,w4 e4 n?,3,w4 ."           => "(5.00) (5.00) walls cross"
+  "e?,2,s1 s?,2,w1 w?,2,n1 n?,?,e? ." => "(2.236) (2.236) (2.236) (2.236) (1.00) (2.00) 5.00 m²"
+}
+
+fn bay(side: Str, length: Str, depth: Str, west: Str) -> Text {
+  "e{side} ew{length},?,n{depth} ew1.1 ew{length},?,s{depth} e{side} s3 w{west} n3 ."
+}
+
+test "a bay needs its depth, and then its reaches follow by Pythagoras" {
+  expect worked_out(any_walk(bay("0.65", "1", "0.6", "4"))) == "(0.80) (0.80) 13.14 m²"
+  expect room_numbers(bay("0.65", "1", "?", "4")) == "? ? ? ? lengths missing"
+}
+
+test "a reach takes its share of a small gap" {
+  legs = bay("0.85", "0.85", "0.6", "3.93")
+  expect worked_out(any_walk(legs)) == "(0.602) (0.602) about 12.91 m²"
+  expect texts(one_room(legs)) == ["Room 1 doesn't close: it ends 0.074 m east of its start."]
+}
+
+test "a square root in feet is to the nearest sixteenth of an inch" {
+  var paced = Survey.new(:ft)
+  (legs, numbers) =
+    each(("e12 s?,5,w12 n5 .", `(13'0") 30.0 sq ft`), ("e1 s?,1,w1 n1 .", `(1'5") 0.5 sq ft`))
+  walks.walk(edit paced, 0, legs)
+  expect worked_out(paced) == numbers
+}
+
+test "the largest room has an area, with a slant and a gap" {
+  slants = "s?,1000,w1000 s?,1000,w1000 s?,999.99,w999.99 n?,1000,w0.001"
+  legs = "e1000 e1000 e1000 {slants} n1000 n1000 ."
+  expect room_numbers(legs).ends_with(" about 4499986.75 m²")
+}
+
+fn beside_slant(depth: Text, b_legs: Str) -> Survey {
+  var paced = one_room("e1 ed0.8 e1.2 e?,1,n1 s4 w4 n3 .")
+  enter(edit paced, at(0, 1), depth, b_legs)
+  for room, name in ["A", "B"] { paced.rename(room, name) }
+  paced
+}
+
+test "two rooms can share a slanted wall, even one of no thickness" {
+  paced = beside_slant(each("0.2", "0"), "w1 n3 e4 s2 s?,1,w1 w1.2 .")
+  expect worked_out(paced, 0) == "(1.414) 12.50 m²" and worked_out(paced, 1) == "(1.414) 11.50 m²"
+  expect texts(paced).is_empty()
+}
+
+test "an overlap follows a slant" {
+  expect texts(beside_slant("0.2", "w1 n3 e4 s3 w2.2 ."))
+    == ["A and B overlap by 0.32 m², within 0.80 m by 0.80 m."]
+}
+
+// B's corner between its doors to the hall and to A is walked as given.
+fn off_hall(corner: Str, a_legs: Str = "w1 n3 e2.7 s1 sd0.8 s1.2 w0.9 .") -> Survey {
+  var paced = one_room("e1 ed0.8 e2 ed0.8 e1 s1.5 w5.6 n1.5 .")
+  enter(edit paced, at(0, 1), "0.1", a_legs)
+  enter(edit paced, at(0, 3), "0.1", "{corner} n0.6 nd0.8 n1 e? s3 w1 .")
+  for room, name in ["Hall", "A", "B"] { paced.rename(room, name) }
+  paced
+}
+
+fn joined(take paced: Survey) -> Survey {
+  doors = [2, 1].map(room => Spot {
+    room,
+    leg: paced.rooms[room].legs.find_last_where(leg => leg.part is :door)
+      else panic("it has a door"),
+  })
+
+  join(edit paced, doors[0], doors[1], "0.1")
+  paced
+}
+
+test "a reach follows from a ring, and what's behind a cut corner isn't a space" {
+  paced = off_hall("w0.4 w?,?,n0.6")
+  expect worked_out(paced, 2) == "? ? ? lengths missing"
+  expect worked_out(joined(paced), 2) == "(0.849) (0.60) (2.80) 8.22 m²"
+  expect texts(joined(paced)).is_empty()
+  expect texts(joined(off_hall("w0.4 n0.6 w?")))[0].starts_with("There's an unexplained space")
+}
