@@ -22,6 +22,8 @@ pub data Span { blank: Blank, low: Size, high: Size, least: Int, doorway: Size? 
 
 pub type Axis {
   pub readonly is_east_west: Bool,
+  // The finished rooms that close in neither direction, because of a slant.
+  pub readonly barred: List<Size>,
   pub readonly lines: List<Line> = [],
   // The line that each point of each room's walk is on.
   pub readonly walks: List<List<Size>> = [],
@@ -37,15 +39,16 @@ pub type Axis {
   pub readonly span_groups: List<Size> = [],
 }
 
-pub fn Axis.of(paced: Survey, is_east_west: Bool) -> Axis {
-  claim result.is_east_west == is_east_west and result.restates(paced)
+pub fn Axis.of(paced: Survey, is_east_west: Bool, barred: [Size]) -> Axis {
+  claim result.is_east_west == is_east_west and result.barred == barred and result.restates(paced)
 
-  // The rooms that are left out are just the finished ones that no lengths would close.
+  // The rooms that are left out are just the finished ones that are barred, or that no lengths
+  // would close.
   claim every room in 0..paced.rooms.size {
-    result.open_rooms.has(room) == not is_sound_room(paced, is_east_west, room)
+    result.open_rooms.has(room) == not is_sound_room(paced, is_east_west, barred, room)
   }
 
-  var axis = Axis { is_east_west }
+  var axis = Axis { is_east_west, barred }
   for room in 0..paced.rooms.size { axis.add_room(paced, room) }
 
   for room in 0..paced.rooms.size {
@@ -72,7 +75,9 @@ fn Axis.add_room(edit self, paced: Survey, index: Size) {
   var outline = Outline.of(index, strides, @is_east_west)
   if room.is_finished {
     outline.close()
-    if not closing.can_close(strides, @is_east_west) { @open_rooms.add(index) }
+    if @barred.has(index) or not closing.can_close(strides, @is_east_west) {
+      @open_rooms.add(index)
+    }
   }
 
   first = @lines.size
@@ -168,7 +173,7 @@ fn Axis.ends(self, paced: Survey, spot: Spot) -> (Size, Size) {
 
   claim paced.has(spot) and @is_in(result.0, spot.room) and @is_in(result.1, spot.room)
   claim every guess: Filling {
-    if guess.keeps_sound_rooms(paced, @is_east_west) and not @open_rooms.has(spot.room) {
+    if guess.keeps_sound_rooms(paced, @is_east_west, @barred) and not @open_rooms.has(spot.room) {
       @place(guess, result.0) == guess.low(paced, @is_east_west, spot)
         and @place(guess, result.1) == guess.high(paced, @is_east_west, spot)
     }

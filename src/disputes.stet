@@ -18,14 +18,10 @@ pub fn spared_rooms(
 }
 
 fn rooms_with_own_corners(paced: Survey, along: Axis) -> Set<Size> {
-  links = along.spans.filter(span => span.blank is :leg(_)).map(span => {
-    Link { low: along.lines[span.low].mark, high: along.lines[span.high].mark, least: span.least }
-  })
-
-  answer = question.answer(along.lines.size, links)
+  answer = answer_alone(along)
   var rooms = Set<Size>()
   for index, room in paced.rooms {
-    marks = room.corners().map(corner => along.lines[along.walks[index][corner]].mark)
+    marks = corner_marks(paced, along, index)
     if room.is_finished and marks.all(mark => answer.distance(marks[0], mark) is not none) {
       rooms.add(index)
     }

@@ -54,35 +54,42 @@ pub spec fn is_finished(paced: Survey, room: Size) -> Bool {
   paced.rooms.get(room) is some(found) and found.is_finished
 }
 
-// A room is sound unless it's finished, and no lengths for its missing legs would close it.
-pub spec fn is_sound_room(paced: Survey, is_east_west: Bool, room: Size) -> Bool {
-  not is_finished(paced, room) or can_end_at(strides_of(paced, is_east_west, room), is_east_west, 0)
+// A room is sound unless it's finished, and either it's barred because a slant's length disagrees
+// with its reaches, or no lengths for its missing legs would close it.
+pub spec fn is_sound_room(paced: Survey, is_east_west: Bool, barred: [Size], room: Size) -> Bool {
+  not is_finished(paced, room)
+    or (not barred.has(room) and can_end_at(strides_of(paced, is_east_west, room), is_east_west, 0))
 }
 
 // A doorway is sound if both of its rooms are, and it doesn't have two widths in this direction.
-pub spec fn is_sound_doorway(paced: Survey, is_east_west: Bool, index: Size) -> Bool {
+pub spec fn is_sound_doorway(
+  paced: Survey,
+  is_east_west: Bool,
+  barred: [Size],
+  index: Size,
+) -> Bool {
   doorway = paced.doorways.get(index) else return false
-  is_sound_room(paced, is_east_west, doorway.from.room)
-    and is_sound_room(paced, is_east_west, doorway.to.room)
+  is_sound_room(paced, is_east_west, barred, doorway.from.room)
+    and is_sound_room(paced, is_east_west, barred, doorway.to.room)
     and ((doorway.toward is :east | :west) == is_east_west
       or paced.size_typed_for(doorway.from) == paced.size_typed_for(doorway.to))
 }
 
 // Says whether this lies in that direction in a sound room or doorway, and wasn't measured.
-pub spec fn is_missing(paced: Survey, is_east_west: Bool, blank: Blank) -> Bool {
+pub spec fn is_missing(paced: Survey, is_east_west: Bool, barred: [Size], blank: Blank) -> Bool {
   match blank {
     :leg(spot) => {
       if survey.leg_at(paced.rooms, spot) is none { return false }
       stride = paced.stride_typed_for(spot, is_east_west)
       (stride.heading is :east | :west) == is_east_west
         and stride.ticks is none
-        and is_sound_room(paced, is_east_west, spot.room)
+        and is_sound_room(paced, is_east_west, barred, spot.room)
     }
     :depth(index) => {
       doorway = paced.doorways.get(index) else return false
       (doorway.toward is :east | :west) == is_east_west
         and doorway.depth is none
-        and is_sound_doorway(paced, is_east_west, index)
+        and is_sound_doorway(paced, is_east_west, barred, index)
     }
   }
 }
@@ -105,9 +112,14 @@ pub spec fn Filling.keeps_room(self, paced: Survey, is_east_west: Bool, room: Si
   @keeps_walk(room, strides_of(paced, is_east_west, room), is_finished(paced, room), is_east_west)
 }
 
-pub spec fn Filling.keeps_sound_rooms(self, paced: Survey, is_east_west: Bool) -> Bool {
+pub spec fn Filling.keeps_sound_rooms(
+  self,
+  paced: Survey,
+  is_east_west: Bool,
+  barred: [Size],
+) -> Bool {
   every room in 0..paced.rooms.size {
-    if is_sound_room(paced, is_east_west, room) { @keeps_room(paced, is_east_west, room) }
+    if is_sound_room(paced, is_east_west, barred, room) { @keeps_room(paced, is_east_west, room) }
   }
 }
 
@@ -124,13 +136,15 @@ pub spec fn Filling.keeps_doorway(self, paced: Survey, is_east_west: Bool, index
 }
 
 // Says whether it agrees with all of the rooms that close and the doorways that have one width.
-pub spec fn Filling.fits(self, paced: Survey, is_east_west: Bool) -> Bool {
-  @keeps_sound_rooms(paced, is_east_west)
+pub spec fn Filling.fits(self, paced: Survey, is_east_west: Bool, barred: [Size]) -> Bool {
+  @keeps_sound_rooms(paced, is_east_west, barred)
     and (every index in 0..paced.doorways.size {
-      if is_sound_doorway(paced, is_east_west, index) { @keeps_doorway(paced, is_east_west, index) }
+      if is_sound_doorway(paced, is_east_west, barred, index) {
+        @keeps_doorway(paced, is_east_west, index)
+      }
     })
     and every blank: Blank {
-      if is_missing(paced, is_east_west, blank) {
+      if is_missing(paced, is_east_west, barred, blank) {
         @size_of(paced, is_east_west, blank) >= least_size(blank)
       }
     }

@@ -8,6 +8,7 @@ import ./filling { Filling, is_missing }
 import ./floor
 import ./geometry { Point, Rect }
 import ./heading { Heading }
+import ./mismatches { Both, Mismatch, Sides, Verdict }
 import ./routes { Obstacle, Routes }
 import ./sharing { Closed }
 import ./solver
@@ -47,7 +48,8 @@ pub data Floor {
   points: List<Point>,
   // This is taken before the strips are rounded to whole ticks.
   area: Int,
-  // A small gap was shared out to get this shape, or a ring that's a little out was ignored.
+  // A small gap was shared out to get this shape, or a ring or a slant that's a little out was
+  // ignored.
   is_rough: Bool,
 }
 
@@ -62,6 +64,10 @@ fn is_wide(gap: Gap, units: Units) -> Bool {
   max(gap.east.abs(), gap.south.abs()) > units.about_cm(small_gap_cm)
 }
 
+fn is_far_out(mismatch: Mismatch, units: Units) -> Bool {
+  mismatch.out > units.about_cm(small_gap_cm)
+}
+
 pub data RoomLayout {
   // Where each leg starts, and then where the last one ends. Missing lengths are guessed.
   points: List<Point>,
@@ -70,7 +76,9 @@ pub data RoomLayout {
   reaches: List<Reaches?>,
   // How far past its start a finished walk ends, if it doesn't close.
   gap: Gap?,
-  // Some length is missing only for want of a route through this room, because of its gap.
+  // The slants whose lengths disagree with their reaches. With any, it doesn't close either.
+  mismatches: List<Mismatch>,
+  // Some length is missing only for want of a route through this room, because it doesn't close.
   holds_up_lengths: Bool,
   shape: Shape,
   anchors: Anchors,
@@ -82,7 +90,8 @@ pub fn RoomLayout.numbers(self) -> List<Length> {
 }
 
 pub fn RoomLayout.has_wide_gap(self, units: Units) -> Bool {
-  @gap is some(miss) and is_wide(miss, units)
+  (@gap is some(miss) and is_wide(miss, units))
+    or @mismatches.any(mismatch => is_far_out(mismatch, units))
 }
 
 // In each direction, rooms with the same anchor are certain to lie as they're drawn. Between any
@@ -104,21 +113,28 @@ pub data Layout {
   doorways: List<DoorwayLayout>,
   // What each room's anchors would be without the rings that go through a wide gap.
   firm_anchors: List<Anchors>,
+  // The rooms that have a mismatch, and so are on no route.
+  barred: List<Size>,
 }
 
 pub fn Layout.of(paced: Survey) -> Layout {
   claim result.rooms.size == paced.rooms.size and result.doorways.size == paced.doorways.size
   claim every index, room in result.rooms {
     room.lengths.size == paced.rooms[index].legs.size
-      and shows_lengths(paced, index, room.lengths, room.reaches)
+      and shows_lengths(paced, result.barred, index, room.lengths, room.reaches)
   }
 
-  claim every index, doorway in result.doorways { shows_depth(paced, index, doorway.depth) }
+  claim every index, doorway in result.doorways {
+    shows_depth(paced, result.barred, index, doorway.depth)
+  }
+
   claim every index, room in result.rooms { shows_gap(paced, index, room) }
 
   // Until a walk closes, some wall isn't where it's drawn, so there's no telling whether they
   // cross.
-  claim every room in result.rooms { room.shape is not :crossed or room.gap is none }
+  claim every room in result.rooms {
+    room.shape is not :crossed or (room.gap is none and room.mismatches.is_empty())
+  }
 
   tracer = Tracer.of(paced)
   solution = solver.solve(tracer.unknowns, tracer.meetings)
@@ -127,6 +143,7 @@ pub fn Layout.of(paced: Survey) -> Layout {
   Layout {
     rooms,
     firm_anchors,
+    barred: tracer.barred,
     doorways: List.filled_by(
       paced.doorways.size,
       index => lay_out_doorway(paced, tracer, solution, index),
@@ -145,6 +162,8 @@ data Crossing { first: Place, second: Place }
 type Tracer {
   east_west: Routes,
   north_south: Routes,
+  barred: List<Size>,
+  verdicts: Map<Size, Verdict>,
   unknowns: List<Unknown> = [],
   meetings: List<Meeting> = [],
   walks: List<List<Place>> = [],
@@ -169,11 +188,8 @@ const usual_reach_cm = 60
 fn Tracer.of(paced: Survey) -> Tracer {
   claim result.has_only_sizes(paced)
 
-  var tracer = Tracer {
-    east_west: Routes.of(paced, is_east_west: true),
-    north_south: Routes.of(paced, is_east_west: false),
-  }
-
+  (Both { barred, east_west, north_south }, verdicts) = mismatches.check(paced)
+  var tracer = Tracer { east_west, north_south, barred, verdicts }
   tracer.spared = routes.spared_rooms(
     paced,
     tracer.east_west,
@@ -187,7 +203,11 @@ fn Tracer.of(paced: Survey) -> Tracer {
     walk = tracer.walks[index]
     if room.is_finished {
       _ = tracer.meet(walk[0], walk[room.legs.size])
-      tracer.fix_corners(index, room.corners())
+      if copy tracer.verdicts.get(index) is some(verdict) {
+        tracer.fix_sides(index, room.corners(), verdict.sides)
+      } else {
+        tracer.fix_corners(index, room.corners())
+      }
     }
   }
 
@@ -206,7 +226,7 @@ fn Tracer.of(paced: Survey) -> Tracer {
 }
 
 fn Tracer.reaches(self, paced: Survey, spot: Spot) -> Reaches? {
-  claim if @has_only_sizes(paced) { shows_reaches(paced, spot, result) }
+  claim if @has_only_sizes(paced) { shows_reaches(paced, @barred, spot, result) }
 
   if paced.leg(spot).slant is none { return none }
   Reaches { east_west: @reach(paced, spot, true), north_south: @reach(paced, spot, false) }
@@ -221,7 +241,7 @@ fn Tracer.reach(self, paced: Survey, spot: Spot, is_east_west: Bool) -> Length {
 }
 
 fn Tracer.length(self, paced: Survey, spot: Spot, reaches: Reaches?) -> Length {
-  claim if @has_only_sizes(paced) { shows_leg(paced, spot, result, reaches) }
+  claim if @has_only_sizes(paced) { shows_leg(paced, @barred, spot, result, reaches) }
 
   if paced.measurement(spot) is some(typed) { return :measured(typed) }
   if reaches is some(both) {
@@ -235,7 +255,7 @@ fn Tracer.length(self, paced: Survey, spot: Spot, reaches: Reaches?) -> Length {
 }
 
 fn Tracer.depth(self, paced: Survey, doorway: Size) -> Length {
-  claim if @has_only_sizes(paced) { shows_depth(paced, doorway, result) }
+  claim if @has_only_sizes(paced) { shows_depth(paced, @barred, doorway, result) }
 
   if paced.doorways[doorway].depth is some(typed) { return :measured(typed) }
   @inferred(:depth(doorway))
@@ -348,6 +368,17 @@ fn Tracer.fix_corners(edit self, room: Size, corners: [Size]) {
   }
 }
 
+// Does the same for a room that no route goes through, by the sides that its slants were judged on.
+fn Tracer.fix_sides(edit self, room: Size, corners: [Size], sides: Sides) {
+  walk = copy @walks[room]
+  (start, end) = (walk[0], walk[walk.size - 1])
+  for at in 1..corners.size {
+    (from, to) = (walk[corners[at - 1]], walk[corners[at]])
+    if start.x.anchor != end.x.anchor { @fix(room, from.x, to.x, sides.east_west[at - 1]) }
+    if start.y.anchor != end.y.anchor { @fix(room, from.y, to.y, sides.north_south[at - 1]) }
+  }
+}
+
 fn Tracer.fix(edit self, room: Size, from: Mark, to: Mark, distance: Int?) {
   if distance is some(ticks) {
     @meetings.push(Meeting { start: Mark { ..from, offset: from.offset + ticks }, end: to })
@@ -387,11 +418,11 @@ fn lay_out_room(paced: Survey, tracer: Tracer, solution: Solution, index: Size) 
 
   claim result.lengths.size == paced.rooms[index].legs.size
   claim if tracer.has_only_sizes(paced) {
-    shows_lengths(paced, index, result.lengths, result.reaches)
+    shows_lengths(paced, tracer.barred, index, result.lengths, result.reaches)
   }
 
   claim shows_gap(paced, index, result)
-  claim result.shape is not :crossed or result.gap is none
+  claim result.shape is not :crossed or (result.gap is none and result.mismatches.is_empty())
 
   (room, walk) = (paced.rooms[index], tracer.walks[index])
   points = walk.map(place => Point { x: solution.sketch(place.x), y: solution.sketch(place.y) })
@@ -403,13 +434,15 @@ fn lay_out_room(paced: Survey, tracer: Tracer, solution: Solution, index: Size) 
   across = strides_along(paced, room.legs, lengths, reaches, is_east_west: true)
   down = strides_along(paced, room.legs, lengths, reaches, is_east_west: false)
   gap = if room.is_finished { closing.find_gap(across, down) } else { none }
-  shape = find_shape(room, points, tracer.corners(index), gap, paced.units)
+  mismatched = tracer.verdicts.get(index)?.mismatches else []
+  shape = find_shape(room, points, tracer.corners(index), gap, mismatched, paced.units)
   anchors = find_anchors(solution, room, walk, shape)
   RoomLayout {
     points,
     lengths,
     reaches,
     gap,
+    mismatches: mismatched,
     holds_up_lengths: tracer.has(:gap(index)),
     shape,
     anchors,
@@ -472,16 +505,28 @@ fn common_anchor(solution: Solution, marks: [Mark]) -> Size? {
 }
 
 // Only the corners have to be known, so a room can have an area before its windows have places.
-fn find_shape(room: Room, points: [Point], corners: Corners, gap: Gap?, units: Units) -> Shape {
-  claim result is not :crossed or gap is none
+fn find_shape(
+  room: Room,
+  points: [Point],
+  corners: Corners,
+  gap: Gap?,
+  mismatched: [Mismatch],
+  units: Units,
+) -> Shape {
+  claim result is not :crossed or (gap is none and mismatched.is_empty())
 
   if not room.is_finished { return :unfinished }
   if gap is some(miss) and (is_wide(miss, units) or not miss.is_exact) { return :open }
+  if mismatched.any(mismatch => is_far_out(mismatch, units) or not mismatch.is_exact) {
+    return :open
+  }
+
   if corners is :unknown { return :needs_lengths }
+  closes = gap is none and mismatched.is_empty()
   closed = Closed.of(points)
   exact = floor.inside(room.corners().map(corner => closed.exact_point(corner))) else {
     // Sharing out a gap can push one wall through another, though the real ones don't cross.
-    return if gap is none { :crossed } else { :open }
+    return if closes { :crossed } else { :open }
   }
 
   :known(Floor {
@@ -489,7 +534,7 @@ fn find_shape(room: Room, points: [Point], corners: Corners, gap: Gap?, units: U
     rects: floor.filled_out(exact).map(rect => closed.in_ticks(rect)),
     points: closed.points(),
     area: closed.area(),
-    is_rough: gap is not none or corners is :disputed,
+    is_rough: not closes or corners is :disputed,
   })
 }
 

@@ -6,6 +6,7 @@ import ./floor
 import ./geometry { Point, Rect, total_area }
 import ./heading { Heading }
 import ./layout { Floor, Layout }
+import ./mismatches { Mismatch }
 import ./spaces { Space, Wall }
 import ./strips { Extent, Patch }
 import ./survey { Spot, Survey }
@@ -124,7 +125,7 @@ fn Plan.describe_area(self, area: Int, is_rough: Bool) -> Text {
 pub fn Plan.findings(self) -> List<Finding> {
   var findings = List<Finding>()
   for room in 0..@layout.rooms.size {
-    if @room_finding(room) is some(text) { findings.push(Finding { rooms: [room], text }) }
+    for text in @room_findings(room) { findings.push(Finding { rooms: [room], text }) }
   }
 
   for index, doorway in @paced.doorways {
@@ -152,16 +153,29 @@ pub fn Plan.findings(self) -> List<Finding> {
 
 const held_up = " Some lengths can't be worked out until this is corrected."
 
-fn Plan.room_finding(self, index: Size) -> Text? {
+fn Plan.room_findings(self, index: Size) -> List<Text> {
   room = @layout.rooms[index]
+  if room.shape is :crossed { return ["The walls of {@name(index)} cross or double back."] }
+  var reasons = List<Text>()
+  ending = if room.holds_up_lengths { held_up } else { "" }
   if room.gap is some(gap) {
     caveat = if gap.is_exact { "" } else { ", whatever its missing lengths are" }
-    text = "{@name(index)} doesn't close: it ends {describe_gap(gap, @paced.units)} of its start{caveat}."
-    return if room.holds_up_lengths { text + held_up } else { text }
+    reason = "it ends {describe_gap(gap, @paced.units)} of its start{caveat}."
+
+    // While a slant disagrees, correcting the gap wouldn't let any route through.
+    reasons.push(if room.mismatches.is_empty() { reason + ending } else { reason })
   }
 
-  if room.shape is :crossed { return "The walls of {@name(index)} cross or double back." }
-  none
+  for mismatch in room.mismatches { reasons.push(@describe_mismatch(index, mismatch) + ending) }
+  reasons.map(reason => "{@name(index)} doesn't close: {reason}")
+}
+
+fn Plan.describe_mismatch(self, room: Size, mismatch: Mismatch) -> Text {
+  leg = @paced.rooms[room].legs[mismatch.leg]
+  typed = leg.length else panic("only a typed length is checked")
+  given =
+    "{if mismatch.is_exact { "" } else { "at least " }}{@paced.units.describe(mismatch.given)}"
+  "its {leg.direction()} slant is {typed}, but the other lengths make it {given}."
 }
 
 fn Plan.doorway_finding(self, index: Size) -> Text? {

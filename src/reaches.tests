@@ -147,3 +147,118 @@ test "a reach follows from a ring, and what's behind a cut corner isn't a space"
   expect texts(joined(paced)).is_empty()
   expect texts(joined(off_hall("w0.4 n0.6 w?")))[0].starts_with("There's an unexplained space")
 }
+
+fn mismatch(name: Str, direction: Str, typed: Str, given: Str) -> Text {
+  "{name} doesn't close: its {direction} slant is {typed}, but the other lengths make it {given} m."
+}
+
+// The way that a room's one slant was walked.
+fn direction_in(paced: Survey) -> Text {
+  (paced.rooms[0].legs.first_where(leg => leg.slant is not none)
+    else panic("it has one")).direction()
+}
+
+test "a slant agrees within 2 cm, and up to 10 cm out its room keeps the area of its reaches" {
+  (length, numbers) = each(
+    ("1.111", "(0.80) (0.80) 11.68 m²"),
+    ("1.151", "(0.80) (0.80) 11.68 m²"),
+    ("1.11", "? ? about 11.68 m²"),
+    ("1.152", "? ? about 11.68 m²"),
+    ("1.2", "? ? about 11.68 m²"),
+    ("1.031", "? ? about 11.68 m²"),
+    ("1.231", "? ? about 11.68 m²"),
+    ("1.03", "? ? doesn't close"),
+    ("1.232", "? ? doesn't close"),
+    ("1.3", "? ? doesn't close"),
+  )
+
+  paced = any_walk(cut_corner(length))
+  expect worked_out(paced) == numbers
+  expect texts(paced).join("")
+    == if numbers.starts_with("?") {
+      mismatch("A", direction_in(paced), length, "1.131")
+    } else {
+      ""
+    }
+}
+
+test "one reach that's already too long gives the least that a slant can be" {
+  length = each("0.7", "0.779")
+  paced = any_walk(cut_corner(length, south: "?"))
+  expect worked_out(paced) == "? ? ? doesn't close"
+  expect texts(paced) == [mismatch("A", direction_in(paced), length, "at least 0.80")]
+  expect texts(one_room(cut_corner("0.78", south: "?"))).is_empty()
+}
+
+test "three typed numbers are only checked in a finished room, and then nothing is filled in" {
+  legs = "e3.2 e120cm,0.8,s0.8 s? w? n3"
+  expect texts(one_room(legs)).is_empty()
+  expect worked_out(any_walk("{legs} .")) == "? ? about 11.68 m²"
+  expect texts(one_room("{legs} .")) == [mismatch("Room 1", "south-east", "120cm", "1.131")]
+  expect room_numbers("e? e1.2,0.8,s0.8 s? w? n3 .") == "? ? ? lengths missing"
+}
+
+test "a gap and each slant that disagrees have a line of their own" {
+  paced = one_room("e3.2 e1.2,0.8,s0.8 s1.6 s1.05,0.6,w0.8 w3.21 n3 .")
+  expect worked_out(paced) == "about 11.45 m²"
+  expect texts(paced) == [
+    "Room 1 doesn't close: it ends 0.01 m west of its start.",
+    mismatch("Room 1", "south-east", "1.2", "1.131"),
+    mismatch("Room 1", "south-west", "1.05", "1.00"),
+  ]
+}
+
+test "a reach that a ring gives is checked too" {
+  expect worked_out(joined(off_hall("w0.4 w0.85,0.6,n0.6")), 2) == "(2.80) 8.22 m²"
+  (length, numbers) = each(
+    ("0.85", "(0.60) (0.60) (2.80) 8.22 m²"),
+    ("0.9", "? ? ? about 8.22 m²"),
+    ("1", "? ? ? doesn't close"),
+  )
+
+  expect texts(off_hall("w0.4 w{length},?,n?")).is_empty()
+  paced = joined(off_hall("w0.4 w{length},?,n?"))
+  expect worked_out(paced, 2) == numbers
+  expect texts(paced).join("")
+    == if length == "0.85" { "" } else { mismatch("B", "north-west", length, "0.849") }
+}
+
+test "a room keeps the area that a ring gives it, if a slant is a little out" {
+  expect worked_out(joined(off_hall("w? w0.9,0.6,n0.6")), 2) == "? ? about 8.22 m²"
+}
+
+const held_up = " Some lengths can't be worked out until this is corrected."
+
+test "nothing is filled in through a room whose slant disagrees" {
+  a_legs = "w1 n3 e1.9 e1.2,?,s? s0.2 sd0.8 s1.2 w0.9 ."
+  paced = joined(off_hall("w0.4 w?,?,n0.6", a_legs))
+  expect worked_out(paced, 1) == "? ? about 7.78 m²"
+  expect worked_out(paced, 2) == "? ? ? lengths missing"
+  expect texts(paced) == [mismatch("A", "south-east", "1.2", "1.131") + held_up]
+}
+
+test "a slant isn't blamed for a mistake in another room" {
+  // A's last wall is really 0.9. That would give B's slant the wrong reach, as well as its own.
+  paced = joined(off_hall("w0.4 w0.85,?,n?", "w1 n3 e1.9 e1.13,?,s? s0.2 sd0.8 s1.2 w0.7 ."))
+  expect worked_out(paced, 2) == "? (0.60) ? lengths missing"
+  expect texts(paced)[0] == mismatch("A", "south-east", "1.13", "1.00") + held_up
+  expect not texts(paced).any(text => text.starts_with("B doesn't close"))
+}
+
+test "two slants that only disagree by way of each other's rooms are both reported" {
+  paced = joined(off_hall("w0.4 w0.9,?,n?", "w1 n3 e1.9 e1.2,?,s? s0.2 sd0.8 s? w0.9 ."))
+  expect texts(paced)
+    == [mismatch("A", "south-east", "1.2", "1.131"), mismatch("B", "north-west", "0.9", "0.849")]
+}
+
+test "rooms that are placed through a slant that's far out only may overlap" {
+  (length, overlap) = each(
+    ("0.8", "Room 2 and Room 3 overlap by 1.20 m², 0.40 m by 3.00 m."),
+    ("0.9", "Room 2 and Room 3 may overlap. The gap in Room 1 leaves that open."),
+  )
+
+  var paced = one_room("e1 ed0.8 e1.5 ed0.8 e1 s1 s{length},0.5,w0.5 w4.6 n1.5 .")
+  enter(edit paced, at(0, 1), "0.1", "w1 n3 e2.7 s3 w0.9 .")
+  enter(edit paced, at(0, 3), "0.1", "w1 n3 e2.8 s3 w1 .")
+  expect texts(paced) == [mismatch("Room 1", "south-west", length, "0.707"), overlap]
+}

@@ -23,21 +23,21 @@ pub type Routes {
 
 pub type Obstacle = gap(room: Size) | two_widths(doorway: Size) | disagreement(doorway: Size)
 
-pub fn Routes.of(paced: Survey, is_east_west: Bool) -> Routes {
+pub fn Routes.of(paced: Survey, is_east_west: Bool, barred: [Size]) -> Routes {
   // A length is only filled in if it's the same in every way of filling them all in. Where sound
   // routes disagree, that's every way that fits what's left once they're set aside.
   claim every blank, ticks in result.lengths {
-    is_missing(paced, is_east_west, blank) and every guess: Filling {
+    is_missing(paced, is_east_west, barred, blank) and every guess: Filling {
       if result.allow(paced, guess) { guess.size_of(paced, is_east_west, blank) == ticks }
     }
   }
 
   // What's left has nothing in it but what rooms that close and doorways that agree say.
   claim every guess: Filling {
-    if guess.fits(paced, is_east_west) { result.allow(paced, guess) }
+    if guess.fits(paced, is_east_west, barred) { result.allow(paced, guess) }
   }
 
-  along = Axis.of(paced, is_east_west)
+  along = Axis.of(paced, is_east_west, barred)
   var doubts = Doubts {}
   for ring in Bodies.of(along, doubts).misfits() { doubts.add(along, ring) }
 
@@ -59,7 +59,7 @@ pub fn Routes.of(paced: Survey, is_east_west: Bool) -> Routes {
   var lengths = Map<Blank, Int>()
   for index in doubts.trusted_spans(along) {
     invariant every blank, ticks in lengths {
-      is_missing(paced, is_east_west, blank) and every guess: Filling {
+      is_missing(paced, is_east_west, barred, blank) and every guess: Filling {
         if doubts.allow_in_survey(paced, along, guess) {
           guess.size_of(paced, is_east_west, blank) == ticks
         }
@@ -107,6 +107,38 @@ fn find_obstacles(along: Axis, doubts: Doubts, lengths: Map<Blank, Int>) -> Set<
 pub fn Routes.distance(self, room: Size, from: Size, to: Size) -> Int? {
   if @axis.open_rooms.has(room) or @doubts.groups.has(@axis.room_groups[room]) { return none }
   @settled.distance(@axis.walks[room][from], @axis.walks[room][to])
+}
+
+// Returns how far each of a finished room's corners is beyond the one before, if that follows.
+pub fn Routes.sides(self, room: Size, corners: [Size]) -> List<Int?> {
+  List.filled_by(corners.size, at => @distance(room, corners[at], corners[(at + 1) % corners.size]))
+}
+
+// Returns the same for each room, but from nothing except its own measurements.
+pub fn Routes.own_sides(self, paced: Survey) -> List<List<Int?>> {
+  answer = answer_alone(@axis)
+  List.filled_by(paced.rooms.size, room => {
+    marks = corner_marks(paced, @axis, room)
+    is_open = @axis.open_rooms.has(room)
+    List.filled_by(marks.size, at => if is_open {
+      none
+    } else {
+      answer.distance(marks[at], marks[(at + 1) % marks.size])
+    })
+  })
+}
+
+// Settles each room's missing lengths as if it had no doorways.
+fn answer_alone(along: Axis) -> Answer {
+  links = along.spans.filter(span => span.blank is :leg(_)).map(span => {
+    Link { low: along.lines[span.low].mark, high: along.lines[span.high].mark, least: span.least }
+  })
+
+  question.answer(along.lines.size, links)
+}
+
+fn corner_marks(paced: Survey, along: Axis, room: Size) -> List<Mark> {
+  paced.rooms[room].corners().map(corner => along.lines[along.walks[room][corner]].mark)
 }
 
 // Sound ties and missing lengths that can't all be right.

@@ -40,11 +40,11 @@ spec fn Axis.restates_rooms(self, paced: Survey) -> Bool {
     and (every line in @lines { line.room < @walks.size and line.mark.anchor < @lines.size })
     and (every room, walk in @walks {
       walk.size == paced.rooms[room].legs.size + 1
-        and @open_rooms.has(room) == not is_sound_room(paced, @is_east_west, room)
+        and @open_rooms.has(room) == not is_sound_room(paced, @is_east_west, @barred, room)
         and every line in walk { @is_in(line, room) }
     })
     and every guess: Filling {
-      if guess.keeps_sound_rooms(paced, @is_east_west) {
+      if guess.keeps_sound_rooms(paced, @is_east_west, @barred) {
         @keeps_stretches(guess) and @keeps_walks(guess)
       }
     }
@@ -65,8 +65,8 @@ spec fn Axis.keeps_walks(self, guess: Filling) -> Bool {
 }
 
 pub spec fn Axis.restates_doorway(self, paced: Survey, tie: Tie) -> Bool {
-  is_sound_doorway(paced, @is_east_west, tie.doorway) and every guess: Filling {
-    if guess.keeps_sound_rooms(paced, @is_east_west)
+  is_sound_doorway(paced, @is_east_west, @barred, tie.doorway) and every guess: Filling {
+    if guess.keeps_sound_rooms(paced, @is_east_west, @barred)
         and guess.keeps_doorway(paced, @is_east_west, tie.doorway) {
       @place(guess, tie.to) - @place(guess, tie.from) == tie.distance
     }
@@ -74,10 +74,10 @@ pub spec fn Axis.restates_doorway(self, paced: Survey, tie: Tie) -> Bool {
 }
 
 pub spec fn Axis.restates_blank(self, paced: Survey, span: Span) -> Bool {
-  is_missing(paced, @is_east_west, span.blank)
+  is_missing(paced, @is_east_west, @barred, span.blank)
     and span.least == least_size(span.blank)
     and every guess: Filling {
-      if guess.keeps_sound_rooms(paced, @is_east_west) {
+      if guess.keeps_sound_rooms(paced, @is_east_west, @barred) {
         @place(guess, span.high) - @place(guess, span.low)
           == guess.size_of(paced, @is_east_west, span.blank)
       }

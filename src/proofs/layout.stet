@@ -2,24 +2,31 @@
 part of layout
 
 // Says whether each leg has what was typed for it, or else nothing, or the only length that fits.
-spec fn shows_lengths(paced: Survey, room: Size, lengths: [Length], reaches: [Reaches?]) -> Bool {
+spec fn shows_lengths(
+  paced: Survey,
+  barred: [Size],
+  room: Size,
+  lengths: [Length],
+  reaches: [Reaches?],
+) -> Bool {
   reaches.size == lengths.size and every leg, length in lengths {
-    shows_reaches(paced, Spot { room, leg }, reaches[leg])
-      and shows_leg(paced, Spot { room, leg }, length, reaches[leg])
+    shows_reaches(paced, barred, Spot { room, leg }, reaches[leg])
+      and shows_leg(paced, barred, Spot { room, leg }, length, reaches[leg])
   }
 }
 
 // Says whether a slant has both of its reaches, and a straight leg has none.
-spec fn shows_reaches(paced: Survey, spot: Spot, reaches: Reaches?) -> Bool {
+spec fn shows_reaches(paced: Survey, barred: [Size], spot: Spot, reaches: Reaches?) -> Bool {
   leg = survey.leg_at(paced.rooms, spot) else return false
   both = reaches else return leg.slant is none
   leg.slant is not none
-    and shows_reach(paced, spot, leg, true, both.east_west)
-    and shows_reach(paced, spot, leg, false, both.north_south)
+    and shows_reach(paced, barred, spot, leg, true, both.east_west)
+    and shows_reach(paced, barred, spot, leg, false, both.north_south)
 }
 
 spec fn shows_reach(
   paced: Survey,
+  barred: [Size],
   spot: Spot,
   leg: Leg,
   is_east_west: Bool,
@@ -34,10 +41,16 @@ spec fn shows_reach(
   }
 
   reach is :missing
-    or (reach is :inferred(ticks) and is_only_size(paced, is_east_west, :leg(spot), ticks))
+    or (reach is :inferred(ticks) and is_only_size(paced, is_east_west, barred, :leg(spot), ticks))
 }
 
-spec fn shows_leg(paced: Survey, spot: Spot, length: Length, reaches: Reaches?) -> Bool {
+spec fn shows_leg(
+  paced: Survey,
+  barred: [Size],
+  spot: Spot,
+  length: Length,
+  reaches: Reaches?,
+) -> Bool {
   if paced.typed_for(spot) is some(typed) { return length is :measured(shown) and shown == typed }
   if reaches is some(both) {
     east = both.east_west.size(paced) else return length is :missing
@@ -47,50 +60,63 @@ spec fn shows_leg(paced: Survey, spot: Spot, length: Length, reaches: Reaches?) 
   }
 
   // A door is as wide as its other side.
-  shows_blank(paced, :leg(spot), length) or any doorway in paced.doorways {
-    (doorway.from == spot and shows_blank(paced, :leg(doorway.to), length))
-      or (doorway.to == spot and shows_blank(paced, :leg(doorway.from), length))
+  shows_blank(paced, barred, :leg(spot), length) or any doorway in paced.doorways {
+    (doorway.from == spot and shows_blank(paced, barred, :leg(doorway.to), length))
+      or (doorway.to == spot and shows_blank(paced, barred, :leg(doorway.from), length))
   }
 }
 
-spec fn shows_depth(paced: Survey, index: Size, length: Length) -> Bool {
+spec fn shows_depth(paced: Survey, barred: [Size], index: Size, length: Length) -> Bool {
   doorway = paced.doorways.get(index) else return false
   if doorway.depth is some(typed) { return length is :measured(shown) and shown == typed }
-  shows_blank(paced, :depth(index), length)
+  shows_blank(paced, barred, :depth(index), length)
 }
 
-spec fn shows_blank(paced: Survey, blank: Blank, length: Length) -> Bool {
+spec fn shows_blank(paced: Survey, barred: [Size], blank: Blank, length: Length) -> Bool {
   match length {
     :measured(_) => false
-    :inferred(ticks) =>
-      is_only_size(paced, true, blank, ticks) or is_only_size(paced, false, blank, ticks)
+    :inferred(ticks) => is_only_size(paced, true, barred, blank, ticks)
+      or is_only_size(paced, false, barred, blank, ticks)
     :missing => true
   }
 }
 
 // Says whether every filling that fits gives it this size, and so does every one that fits what's
 // left where sound routes disagree.
-spec fn is_only_size(paced: Survey, is_east_west: Bool, blank: Blank, ticks: Int) -> Bool {
+spec fn is_only_size(
+  paced: Survey,
+  is_east_west: Bool,
+  barred: [Size],
+  blank: Blank,
+  ticks: Int,
+) -> Bool {
   opaque
 
-  is_missing(paced, is_east_west, blank)
+  is_missing(paced, is_east_west, barred, blank)
     and (every guess: Filling {
-      if guess.fits(paced, is_east_west) { guess.size_of(paced, is_east_west, blank) == ticks }
+      if guess.fits(paced, is_east_west, barred) {
+        guess.size_of(paced, is_east_west, blank) == ticks
+      }
     })
-    and if Routes.of(paced, is_east_west) returns found {
+    and if Routes.of(paced, is_east_west, barred) returns found {
       every guess: Filling {
         if found.allow(paced, guess) { guess.size_of(paced, is_east_west, blank) == ticks }
       }
     }
 }
 
-spec fn has_only_sizes(paced: Survey, is_east_west: Bool, lengths: Map<Blank, Int>) -> Bool {
-  every blank, ticks in lengths { is_only_size(paced, is_east_west, blank, ticks) }
+spec fn has_only_sizes(
+  paced: Survey,
+  is_east_west: Bool,
+  barred: [Size],
+  lengths: Map<Blank, Int>,
+) -> Bool {
+  every blank, ticks in lengths { is_only_size(paced, is_east_west, barred, blank, ticks) }
 }
 
 spec fn Tracer.has_only_sizes(self, paced: Survey) -> Bool {
-  has_only_sizes(paced, true, @east_west.lengths)
-    and has_only_sizes(paced, false, @north_south.lengths)
+  has_only_sizes(paced, true, @barred, @east_west.lengths)
+    and has_only_sizes(paced, false, @barred, @north_south.lengths)
 }
 
 // Says whether a finished room has the gap that its lengths leave, and no other room has one.

@@ -8,14 +8,14 @@ pub spec fn Routes.allow(self, paced: Survey, guess: Filling) -> Bool {
 
 spec fn Doubts.allow_in_survey(self, paced: Survey, along: Axis, guess: Filling) -> Bool {
   is_east_west = along.is_east_west
-  guess.keeps_sound_rooms(paced, is_east_west)
+  guess.keeps_sound_rooms(paced, is_east_west, along.barred)
     and (every index in 0..paced.doorways.size {
-      if is_sound_doorway(paced, is_east_west, index) and not @doorways.has(index) {
+      if is_sound_doorway(paced, is_east_west, along.barred, index) and not @doorways.has(index) {
         guess.keeps_doorway(paced, is_east_west, index)
       }
     })
     and every index, span in along.spans {
-      if @trust(along, index) and is_missing(paced, is_east_west, span.blank) {
+      if @trust(along, index) and is_missing(paced, is_east_west, along.barred, span.blank) {
         guess.size_of(paced, is_east_west, span.blank) >= least_size(span.blank)
       }
     }
