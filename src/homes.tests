@@ -1,11 +1,14 @@
 // Helpers that make up a home, with mistakes and missing lengths, and walk it in any order.
 import random { Rng }
 import ./heading { Heading }
-import ./survey { Doorway, Leg, Part, Spot, Survey }
+import ./survey { Doorway, Leg, Part, Slant, Spot, Survey }
 import ./units { Units }
 
 // A straight piece of a room's outline, and what the tape said of it in ticks.
-pub data Piece { heading: Heading, part: Part, length: Int? }
+pub data Piece { heading: Heading, part: Part, length: Int?, cut: Cut? = none }
+
+// What the tape said of a slant's reaches.
+pub data Cut { toward: Heading, ahead: Int?, aside: Int? }
 
 // Two doors that face each other. The second is east or south of the first.
 pub data Passage { one: Spot, other: Spot, depth: Int? }
@@ -202,6 +205,44 @@ pub fn Home.with_wall_moved(take self, edit rng: Rng) -> Home {
   self
 }
 
+// Replaces the two walls at some corners with a slant, so it has to come after any mistakes.
+pub fn Home.with_slants(take self, edit rng: Rng) -> Home {
+  for room in 0..@rooms.size {
+    for leg in reverse 1..@rooms[room].size {
+      (before, after) = (copy @rooms[room][leg - 1], copy @rooms[room][leg])
+      is_corner = after.cut is none and not before.heading.is_parallel(after.heading)
+      if not is_corner or before.part is :door or after.part is :door or rng.chance(0.6) {
+        continue
+      }
+
+      @rooms[room][leg - 1] = draw_slant(edit rng, before, after)
+      @rooms[room].remove(leg)
+      for edit passage in @passages {
+        if passage.one.room == room and passage.one.leg > leg { passage.one.leg -= 1 }
+        if passage.other.room == room and passage.other.leg > leg { passage.other.leg -= 1 }
+      }
+    }
+  }
+
+  self
+}
+
+// Any of its numbers may be left out, and its length may be wrong.
+fn draw_slant(edit rng: Rng, before: Piece, after: Piece) -> Piece {
+  (ahead, aside) = (before.length else 900, after.length else 900)
+  error = if rng.chance(0.8) { 0 } else { [-150, -50, -21, 12, 20, 50, 100, 300][rng.below(8)] }
+  length = (ahead * ahead + aside * aside).isqrt() + error
+  cut = Cut {
+    toward: after.heading,
+    ahead: if rng.chance(0.3) { none } else { before.length },
+    aside: if rng.chance(0.3) { none } else { after.length },
+  }
+
+  // The program refuses a length that isn't longer than its only reach.
+  least = if cut.ahead is none or cut.aside is none { cut.ahead else cut.aside else 0 } else { 0 }
+  Piece { ..before, length: if length <= least or rng.chance(0.3) { none } else { length }, cut }
+}
+
 // A survey of a home, and where each of the home's legs and passages is in it.
 pub data Walked { paced: Survey, spots: Map<Spot, Spot> = Map(), doorways: Map<Size, Size> = Map() }
 
@@ -243,7 +284,13 @@ fn Walked.go_round(edit self, home: Home, start: Spot, is_clockwise: Bool) {
       if @paced.leg(spot).heading != heading { @paced.turn_around(room) }
       @paced.set_length(spot, length)
     } else {
-      @paced.insert(spot, Leg { heading, part: piece.part, length })
+      slant = piece.cut.map(cut => Slant {
+        toward: if is_clockwise { cut.toward } else { cut.toward.opposite() },
+        ahead: home.typed(cut.ahead, leg + 1),
+        aside: home.typed(cut.aside, leg + 2),
+      })
+
+      @paced.insert(spot, Leg { heading, part: piece.part, length, slant })
     }
   }
 
@@ -276,6 +323,16 @@ pub fn disputed_survey(edit rng: Rng) -> Survey {
   for _ in 0..rng.between(1, 3) { home = home.with_wall_moved(edit rng) }
   home.walk_partly(edit rng)
 }
+
+// Returns either kind of home with slants in it, which may have either kind of mistake.
+pub fn Home.draw_slanted(edit rng: Rng) -> Home {
+  var home = if rng.chance(0.5) { Home.draw(edit rng) } else { Home.draw_odd(edit rng) }
+  if rng.chance(0.3) { home = home.with_mistakes(edit rng) }
+  if rng.chance(0.3) { home = home.with_wall_moved(edit rng) }
+  home.with_slants(edit rng)
+}
+
+pub fn slanted_survey(edit rng: Rng) -> Survey { Home.draw_slanted(edit rng).walk_partly(edit rng) }
 
 // Some rooms may be left part of the way round.
 fn Home.walk_partly(self, edit rng: Rng) -> Survey {

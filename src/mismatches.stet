@@ -36,10 +36,21 @@ pub fn check(paced: Survey) -> (Both, Map<Size, Verdict>) {
   // Leaving a room out can settle a dispute, and so give another slant its reaches.
   loop {
     suspects = both.suspects(paced, own)
-    if suspects.is_empty() { return (both, verdicts) }
+    if suspects.is_empty() { break }
     for room, verdict in both.convict(paced, own, suspects) { verdicts[room] = verdict }
     both = Both.of(paced, verdicts.keys())
   }
+
+  // A room was judged without the other suspects, and one that was cleared may give it more sides.
+  for room in both.barred {
+    if verdicts[room].sides.are_known() { continue }
+    others = both.barred.filter(other => other != room)
+    if Both.of(paced, others).judge(paced, room, own[room]) is some(fuller) {
+      verdicts[room] = fuller
+    }
+  }
+
+  (both, verdicts)
 }
 
 // Returns what the finished rooms that have a slant to check make of their own sides.
@@ -76,9 +87,9 @@ fn Both.convict(
   var firm = Map<Size, Verdict>()
   for room, verdict in suspects {
     others = suspects.keys().filter(other => other != room)
-    if others.is_empty() or own[room].are_known() {
+    if others.is_empty() or verdict.sides == own[room] {
       firm[room] = verdict
-    } else if Both.of(paced, others + @barred).judge(paced, room, own[room]) is some(alone) {
+    } else if Both.of(paced, others + copy @barred).judge(paced, room, own[room]) is some(alone) {
       firm[room] = alone
     }
   }

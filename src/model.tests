@@ -3,8 +3,8 @@
 import random
 import ./floor
 import ./geometry { Point }
-import ./homes { Home, Walked, disputed_survey, odd_survey }
-import ./layout { Layout, Length }
+import ./homes { Home, Walked, disputed_survey, odd_survey, slanted_survey }
+import ./layout { Layout, Length, RoomLayout }
 import ./plan { Plan }
 import ./survey { Spot, Survey }
 
@@ -71,7 +71,57 @@ fn measured(paced: Survey, spot: Spot) -> Int? {
   paced.ticks(try (paced.leg(spot).length else paced.leg(try other_side(paced, spot)).length))
 }
 
-// Returns the points at a leg's west or north end, and at its other one.
+// Is 1 if a leg goes east, or else south, -1 if it goes the other way, and 0 if it does neither.
+fn sense(paced: Survey, spot: Spot, is_east_west: Bool) -> Int {
+  leg = paced.leg(spot)
+  leg.heading.along(is_east_west) + (leg.slant?.toward.along(is_east_west) else 0)
+}
+
+fn root(square: Int) -> Int {
+  F64(square).sqrt().round().to_int() else panic("it isn't negative")
+}
+
+// Returns what was typed for a slant's reach in this direction, and for its other one.
+fn typed_reaches(paced: Survey, spot: Spot, is_east_west: Bool) -> (Text?, Text?) {
+  slant = paced.leg(spot).slant else return (none, none)
+  if slant.toward.along(is_east_west) == 0 {
+    (slant.ahead, slant.aside)
+  } else {
+    (slant.aside, slant.ahead)
+  }
+}
+
+// Returns how far a leg goes in one direction, if its own numbers say.
+fn extent(paced: Survey, spot: Spot, is_east_west: Bool) -> Int? {
+  if sense(paced, spot, is_east_west) == 0 { return 0 }
+  if paced.leg(spot).slant is none { return measured(paced, spot) }
+  (own, other) = typed_reaches(paced, spot, is_east_west)
+  if own is some(typed) { return paced.ticks(typed) }
+  root((try measured(paced, spot)).pow(2) - paced.ticks(try other).pow(2))
+}
+
+// Returns what's shown for how far a leg goes in a direction that it does go in.
+fn shown_for(room: RoomLayout, leg: Size, is_east_west: Bool) -> Length {
+  both = room.reaches[leg] else return room.lengths[leg]
+  if is_east_west { both.east_west } else { both.north_south }
+}
+
+fn extent_shown(paced: Survey, spot: Spot, room: RoomLayout, is_east_west: Bool) -> Int? {
+  own = extent(paced, spot, is_east_west)
+  if own is none and shown_for(room, spot.leg, is_east_west) is :inferred(value) {
+    value
+  } else {
+    own
+  }
+}
+
+// Returns the points at a leg's west or north end in one direction, and at its other one.
+fn ends_along(paced: Survey, spot: Spot, is_east_west: Bool) -> (Size, Size) {
+  start = point(paced, spot.room, spot.leg)
+  if sense(paced, spot, is_east_west) > 0 { (start, start + 1) } else { (start + 1, start) }
+}
+
+// Returns the points at a door's west or north end, and at its other one.
 fn ends(paced: Survey, spot: Spot) -> (Size, Size) {
   start = point(paced, spot.room, spot.leg)
   if paced.leg(spot).heading is :east | :south { (start, start + 1) } else { (start + 1, start) }
@@ -87,11 +137,10 @@ fn faces(paced: Survey, index: Size) -> ((Size, Size), (Size, Size)) {
 fn room_limits(paced: Survey, room: Size, is_east_west: Bool) -> List<Limit> {
   legs = paced.rooms[room].legs
   var limits = List<Limit>()
-  for index, leg in legs {
-    spot = Spot { room, leg: index }
-    (low, high) = ends(paced, spot)
-    is_along = leg.heading.is_horizontal() == is_east_west
-    limits.append(apart(low, high, if is_along { measured(paced, spot) } else { 0 }, least: 1))
+  for leg in 0..legs.size {
+    spot = Spot { room, leg }
+    (low, high) = ends_along(paced, spot, is_east_west)
+    limits.append(apart(low, high, extent(paced, spot, is_east_west), least: 1))
   }
 
   if not paced.rooms[room].is_finished { return limits }
@@ -106,9 +155,10 @@ data Sound {
   doorways: Map<Size, List<Limit>>,
 }
 
-fn Sound.of(paced: Survey, is_east_west: Bool) -> Sound {
+// The barred rooms are those whose slants disagree.
+fn Sound.of(paced: Survey, is_east_west: Bool, barred: [Size] = []) -> Sound {
   rooms = List.filled_by(paced.rooms.size, room => room_limits(paced, room, is_east_west))
-  closes = rooms.map(limits => can_hold(limits))
+  closes = List.filled_by(rooms.size, room => not barred.has(room) and can_hold(rooms[room]))
   var doorways = Map<Size, List<Limit>>()
   for index, doorway in paced.doorways {
     is_along = doorway.toward.is_horizontal() != is_east_west
@@ -140,14 +190,14 @@ data Missing { low: Size, high: Size, rooms: List<Size>, shown: Length, is_leg: 
 fn Sound.missing(self, paced: Survey, found: Layout) -> List<Missing> {
   var missing = List<Missing>()
   for room, laid_out in found.rooms {
-    for leg, shown in laid_out.lengths {
+    for leg in 0..laid_out.lengths.size {
       spot = Spot { room, leg }
-      is_along = paced.leg(spot).heading.is_horizontal() == @is_east_west
-      if not is_along or measured(paced, spot) is not none { continue }
+      if extent(paced, spot, @is_east_west) is not none { continue }
+      shown = shown_for(laid_out, leg, @is_east_west)
 
       // A door is as wide on one side as on the other.
-      (low, high) =
-        ends(paced, if @closes[room] { spot } else { other_side(paced, spot) else spot })
+      side = if @closes[room] { spot } else { other_side(paced, spot) else spot }
+      (low, high) = ends_along(paced, side, @is_east_west)
       missing.push(Missing {
         low,
         high,
@@ -348,7 +398,10 @@ fn only_area(paced: Survey, east_west: [Limit], north_south: [Limit], room: Size
   legs = paced.rooms[room].legs
   turns = List
     .filled_by(legs.size, leg => leg)
-    .filter(leg => legs[leg].heading != legs[(leg + 1) % legs.size].heading)
+    .filter(leg => {
+      (this, next) = (legs[leg], legs[(leg + 1) % legs.size])
+      this.heading != next.heading or this.slant is not none or next.slant is not none
+    })
     .map(leg => point(paced, room, leg + 1))
   var corners = List<Point>(), area = 0
   for turn in turns {
@@ -357,41 +410,35 @@ fn only_area(paced: Survey, east_west: [Limit], north_south: [Limit], room: Size
   }
 
   for at, corner in corners {
-    area += corner.x * (corners[(at + 1) % corners.size].y - corner.y)
+    next = corners[(at + 1) % corners.size]
+    area += corner.x * next.y - next.x * corner.y
   }
 
-  if floor.inside(corners) is none { none } else { area.abs() }
+  if floor.inside(corners) is none { none } else { area.abs() / 2 }
 }
 
-fn enclosed_area(paced: Survey, room: Size, lengths: [Length]) -> Int? {
-  var east_west = List<Limit>(), north_south = List<Limit>()
-  for index, leg in paced.rooms[room].legs {
-    spot = Spot { room, leg: index }
-    ticks: Int? = if lengths[index] is :inferred(value) { value } else { measured(paced, spot) }
-    (low, high) = ends(paced, spot)
-    east_west.append(
-      apart(low, high, if leg.heading.is_horizontal() { ticks } else { 0 }, least: 1)
-    )
-    north_south.append(
-      apart(low, high, if leg.heading.is_horizontal() { 0 } else { ticks }, least: 1)
-    )
-  }
+fn enclosed_area(paced: Survey, room: Size, shown: RoomLayout) -> Int? {
+  [east_west, north_south] = [true, false].map(is_east_west => {
+    List.filled_by(shown.lengths.size, leg => Spot { room, leg }).flat_map(spot => {
+      (low, high) = ends_along(paced, spot, is_east_west)
+      apart(low, high, extent_shown(paced, spot, shown, is_east_west), least: 1)
+    })
+  }) else panic("there are two directions")
 
   only_area(paced, east_west, north_south, room)
 }
 
 // Returns the area that a room's lengths enclose, once those that go the way of its gap have shrunk
 // and the others have grown, all by the same part of themselves.
-fn shared_area(paced: Survey, room: Size, lengths: [Length]) -> Int? {
-  steps = List.filled_by(lengths.size, leg => {
+fn shared_area(paced: Survey, room: Size, shown: RoomLayout) -> Int? {
+  steps = List.filled_by(shown.lengths.size, leg => {
     spot = Spot { room, leg }
-    ticks = if lengths[leg] is :inferred(value) {
-      value
-    } else {
-      measured(paced, spot) else panic("it isn't missing")
-    }
+    rises = [true, false].map(is_east_west => {
+      ticks = extent_shown(paced, spot, shown, is_east_west) else panic("it isn't missing")
+      sense(paced, spot, is_east_west) * ticks
+    })
 
-    Point { x: paced.leg(spot).heading.dx * ticks, y: paced.leg(spot).heading.dy * ticks }
+    Point { x: rises[0], y: rises[1] }
   })
 
   gap = Point { x: steps.sum(step => step.x), y: steps.sum(step => step.y) }
@@ -403,11 +450,12 @@ fn shared_area(paced: Survey, room: Size, lengths: [Length]) -> Int? {
   for step in steps {
     corners.push(here)
     rise = step.y * down - step.y.abs() * gap.y
-    area += i128(here.x) * rise
-    here = Point { x: here.x + step.x * across - step.x.abs() * gap.x, y: here.y + rise }
+    run = step.x * across - step.x.abs() * gap.x
+    area += i128(2 * here.x + run) * rise
+    here = Point { x: here.x + run, y: here.y + rise }
   }
 
-  if floor.inside(corners) is none { none } else { Int(area.abs() / (across * down)) }
+  if floor.inside(corners) is none { none } else { Int(area.abs() / (2 * across * down)) }
 }
 
 // Says whether these doorways would agree if some of them could each be 10 cm out.
@@ -432,7 +480,12 @@ fn Sound.is_nearly_right(self, paced: Survey) -> Bool {
 fn check_disputed_areas(paced: Survey, east_west: Sound, north_south: Sound, found: Layout) {
   is_near = east_west.is_nearly_right(paced) and north_south.is_nearly_right(paced)
   for index, room in found.rooms {
-    if room.gap is not none or not paced.rooms[index].is_finished { continue }
+    if room.gap is not none
+        or not room.mismatches.is_empty()
+        or not paced.rooms[index].is_finished {
+      continue
+    }
+
     own = only_area(paced, east_west.rooms[index], north_south.rooms[index], index)
     if room.shape is :known(inside) {
       expect own == inside.area or (own is none and not inside.is_rough)
@@ -444,7 +497,10 @@ fn check_disputed_areas(paced: Survey, east_west: Sound, north_south: Sound, fou
   for (sound, other) in [(east_west, north_south), (north_south, east_west)] {
     legs = sound.missing(paced, found).filter(missing => missing.is_leg)
     for ring in Readings.of(sound.loosened()).conflicts {
-      is_far = not sound.holds_if_moved(paced, ring, ring[..1])
+      // Moving one door can't help if the others already need a missing length to be too short.
+      moved = if can_hold(sound.with_only(ring[1..])) { ring[..1] } else { ring[..] }
+      is_far = not sound.holds_if_moved(paced, ring, moved)
+        or not sound.loosened().holds_if_moved(paced, ring, ring[..1])
         or not other.holds_if_moved(paced, ring, ring)
       for room in legs.map(missing => missing.rooms[0]) {
         if sound.crosses(paced, ring, room) and found.rooms[room].shape is :known(inside) {
@@ -455,10 +511,139 @@ fn check_disputed_areas(paced: Survey, east_west: Sound, north_south: Sound, fou
   }
 }
 
+// Returns how far out each of a finished room's slants is that disagrees with the reaches that
+// these limits give it, and whether that's exact.
+fn disagreements(
+  paced: Survey,
+  room: Size,
+  east_west: [Limit],
+  north_south: [Limit],
+) -> List<(Size, Int, Bool)> {
+  if not paced.rooms[room].is_finished { return [] }
+  List.filled_by(paced.rooms[room].legs.size, leg => Spot { room, leg }).filter_map(spot => {
+    if paced.leg(spot).slant is none { return none }
+    length = try measured(paced, spot)
+    known = [true, false].filter_map(is_east_west => {
+      (low, high) = ends_along(paced, spot, is_east_west)
+      limits = if is_east_west { east_west } else { north_south }
+      extent(paced, spot, is_east_west) else only_distance(limits, low, high)
+    })
+
+    given = root(known.sum(reach => reach * reach))
+    out = if known.size == 2 { (given - length).abs() } else { given - length }
+    if out * 100 > 2 * paced.units.ticks_per_meter {
+      some((spot.leg, out, known.size == 2))
+    } else {
+      none
+    }
+  })
+}
+
+// Returns what a room says by itself, which is nothing if it doesn't close.
+fn own_limits(paced: Survey, room: Size, is_east_west: Bool) -> List<Limit> {
+  limits = room_limits(paced, room, is_east_west)
+  if can_hold(limits) { limits } else { [] }
+}
+
+// Checks that a slant's numbers are as typed or as its others give them, and that those which are
+// shown agree unless its room says otherwise.
+fn check_slant(paced: Survey, spot: Spot, room: RoomLayout) {
+  for is_east_west in [true, false] {
+    shown = shown_for(room, spot.leg, is_east_west)
+    if typed_reaches(paced, spot, is_east_west).0 is some(typed) {
+      expect shown == :measured(typed)
+    } else if extent(paced, spot, is_east_west) is some(ticks) {
+      expect shown == :inferred(ticks)
+    }
+  }
+
+  known = [true, false].filter_map(is_east_west => extent_shown(paced, spot, room, is_east_west))
+  given = root(known.sum(reach => reach * reach))
+  typed = paced.leg(spot).length else {
+    expect room.lengths[spot.leg] == if known.size == 2 { :inferred(given) } else { :missing }
+    return
+  }
+
+  expect room.lengths[spot.leg] == :measured(typed)
+  if paced.rooms[spot.room].is_finished and not room.mismatches.any(one => one.leg == spot.leg) {
+    expect given - paced.ticks(typed) <= paced.units.about_cm(2)
+    expect known.size < 2 or paced.ticks(typed) - given <= paced.units.about_cm(2)
+  }
+}
+
+// Checks which rooms are said to have a slant that disagrees, and returns them.
+fn check_slants(paced: Survey, found: Layout) -> List<Size> {
+  rooms = List.filled_by(paced.rooms.size, room => Size(room))
+  barred = rooms.filter(room => not found.rooms[room].mismatches.is_empty())
+  if not paced.rooms.any(room => room.legs.any(leg => leg.slant is not none)) {
+    expect barred.is_empty()
+    return []
+  }
+
+  var alone = List<Size>()
+  for index, room in found.rooms {
+    for leg, piece in paced.rooms[index].legs {
+      if piece.slant is not none { check_slant(paced, Spot { room: index, leg }, room) }
+    }
+
+    own = disagreements(
+      paced,
+      index,
+      own_limits(paced, index, true),
+      own_limits(paced, index, false),
+    )
+    if not own.is_empty() { alone.push(index) }
+    for (leg, out, is_exact) in own {
+      told = room.mismatches.first_where(one => one.leg == leg) else panic("it's reported")
+      expect if is_exact { told.is_exact and told.out == out } else { told.out >= out }
+    }
+  }
+
+  // Any other is reported just because of a ring that avoids those.
+  (east_west, north_south) =
+    (Sound.of(paced, true, alone).limits(), Sound.of(paced, false, alone).limits())
+  if can_hold(east_west) and can_hold(north_south) {
+    by_ring = rooms.filter(room => {
+      not alone.has(room) and not disagreements(paced, room, east_west, north_south).is_empty()
+    })
+
+    expect barred.all(room => alone.has(room) or by_ring.has(room))
+    expect by_ring.is_empty() == (barred == alone)
+  }
+
+  barred
+}
+
+// A room whose slants are at most 10 cm out has the area that it would if they agreed.
+fn check_barred_area(paced: Survey, index: Size, room: RoomLayout, barred: [Size]) {
+  if room.mismatches.any(one => not one.is_exact or one.out > paced.units.about_cm(10)) {
+    expect room.shape is :open
+    return
+  }
+
+  area: Int? = if room.shape is :known(inside) and inside.is_rough { inside.area } else { none }
+  expect area is not none or room.shape is :open | :needs_lengths
+  if room.gap is not none {
+    if not room.numbers().has(:missing) { expect area == shared_area(paced, index, room) }
+    return
+  }
+
+  own = only_area(paced, own_limits(paced, index, true), own_limits(paced, index, false), index)
+  (east_west, north_south) = (Sound.of(paced, true).limits(), Sound.of(paced, false).limits())
+  if own is not none {
+    expect area == own
+  } else if can_hold(east_west) and can_hold(north_south) {
+    // A ring may go through another such room, and then it doesn't count.
+    by_ring = only_area(paced, east_west, north_south, index)
+    expect area == by_ring or (area is none and barred.size > 1)
+  }
+}
+
 fn check_lengths(paced: Survey) -> List<Verdict> {
   var verdicts = List<Verdict>()
   found = Layout.of(paced)
-  (east_west, north_south) = (Sound.of(paced, true), Sound.of(paced, false))
+  barred = check_slants(paced, found)
+  (east_west, north_south) = (Sound.of(paced, true, barred), Sound.of(paced, false, barred))
   var agree = true
   for sound in [east_west, north_south] {
     limits = sound.limits()
@@ -475,12 +660,17 @@ fn check_lengths(paced: Survey) -> List<Verdict> {
 
   if not agree { check_disputed_areas(paced, east_west, north_south, found) }
   for index, room in found.rooms {
+    if barred.has(index) {
+      check_barred_area(paced, index, room, barred)
+      continue
+    }
+
     expect ((room.gap?.east else 0) == 0) == east_west.closes[index]
     expect ((room.gap?.south else 0) == 0) == north_south.closes[index]
     if not paced.rooms[index].is_finished { continue }
     area: Int? = if room.shape is :known(inside) { inside.area } else { none }
     if room.gap is not none {
-      if not room.lengths.has(:missing) { expect area == shared_area(paced, index, room.lengths) }
+      if not room.numbers().has(:missing) { expect area == shared_area(paced, index, room) }
       continue
     }
 
@@ -489,7 +679,7 @@ fn check_lengths(paced: Survey) -> List<Verdict> {
     }
 
     // Even in a dispute, a room with all of its lengths has the area that they enclose.
-    if not room.lengths.has(:missing) { expect area == enclosed_area(paced, index, room.lengths) }
+    if not room.numbers().has(:missing) { expect area == enclosed_area(paced, index, room) }
   }
 
   // Doors that can't all line up are pointed out, and those that can aren't.
@@ -522,6 +712,22 @@ test "where sound routes disagree, a length needs one value, and keeps it if it'
   _ = check_lengths(disputed_survey(edit rng))
 }
 
+test "that's so with slants, and a room doesn't close if one of them disagrees" (seed: u32) {
+  set_time_limit(120s)
+  var rng = random.new(seed)
+  _ = check_lengths(slanted_survey(edit rng))
+}
+
+test "a ring that's 5 cm out can have a smaller one in it that's out as well" {
+  var rng = random.new(13_669)
+  _ = check_lengths(slanted_survey(edit rng))
+}
+
+test "a room whose slant is a little out keeps its area, though it made another look wrong" {
+  var rng = random.new(76_461)
+  _ = check_lengths(slanted_survey(edit rng))
+}
+
 test "these homes showed what a ring that doesn't line up may leave open, and what it needn't" {
   var rng = random.new(each(217_890, 1_000_000, 4_141_370_768))
   _ = check_lengths(Home.draw(edit rng).with_mistakes(edit rng).walk(edit rng).paced)
@@ -538,7 +744,7 @@ test "the made-up homes often call for each verdict" {
   expect Verdict.all.all(verdict => verdicts.count(each_one => each_one == verdict) >= 100)
 }
 
-// Lists every leg's length and then every wall's thickness, in the home's own order.
+// Lists every leg's length and reaches, and then every wall's thickness, in the home's own order.
 fn all_lengths(home: Home, walked: Walked) -> List<Length> {
   found = Layout.of(walked.paced)
   var lengths = List<Length>()
@@ -546,6 +752,9 @@ fn all_lengths(home: Home, walked: Walked) -> List<Length> {
     for leg in 0..pieces.size {
       spot = walked.spots[Spot { room, leg }]
       lengths.push(found.rooms[spot.room].lengths[spot.leg])
+      if found.rooms[spot.room].reaches[spot.leg] is some(both) {
+        lengths.extend([both.east_west, both.north_south])
+      }
     }
   }
 
@@ -572,6 +781,16 @@ test "the same numbers give the same lengths and areas, however the home is walk
     right.with_wall_moved(edit rng)
   }
 
+  check_any_walk(home, edit rng)
+}
+
+test "so do the same slants" (seed: u32) {
+  set_time_limit(120s)
+  var rng = random.new(seed)
+  check_any_walk(Home.draw_slanted(edit rng), edit rng)
+}
+
+fn check_any_walk(home: Home, edit rng: random.Rng) {
   first = home.walk(edit rng)
   (lengths, areas) = (all_lengths(home, first), all_areas(home, first))
   for _ in 0..3 {
