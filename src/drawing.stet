@@ -6,10 +6,11 @@ import ./layout { Length }
 import ./plan { Plan }
 import ./sheet { Ink, Sheet, Square }
 import ./strips { Patch }
-import ./survey { Part, Spot }
+import ./survey { Leg, Part, Spot }
 import ./units { Units }
 
 pub const legend = "░ door  ═ window  ┄ length unknown  * gap  # overlap  / unexplained space"
+pub const slant_legend = "▀▄ slanted wall  ◇ slanted window  · slanted wall of unknown length"
 
 // The figure stands in a room, after `steps` of its legs.
 pub data Figure { room: Size = 0, steps: Size = 0, heading: Heading = :east }
@@ -41,6 +42,7 @@ pub fn draw(edit paper: Sheet, shown: Plan, figure: Figure?) {
     .filled_by(shown.paced.rooms.size, room => Size(room))
     .sorted_by(room => figure?.room == some(room))
   for room in rooms { draw_walls(edit paper, shown, room, figure) }
+  for room in rooms { draw_slants(edit paper, shown, room, figure) }
   for room in rooms { draw_openings(edit paper, shown, room, figure) }
   for room in rooms { draw_gap(edit paper, shown, room) }
   if figure is some(walker) {
@@ -51,7 +53,10 @@ pub fn draw(edit paper: Sheet, shown: Plan, figure: Figure?) {
 
   for room in reverse rooms {
     label_room(edit paper, shown, room)
-    for leg in 0..shown.paced.rooms[room].legs.size {
+
+    // A slant has the fewest places for its label, so it goes first.
+    legs = shown.paced.rooms[room].legs
+    for leg in List.filled_by(legs.size, at => Size(at)).sorted_by(at => legs[at].slant is none) {
       label_leg(edit paper, shown, Spot { room, leg })
     }
   }
@@ -68,6 +73,14 @@ fn ends(paper: Sheet, shown: Plan, spot: Spot) -> (Square, Square) {
   (paper.square(points[spot.leg]), paper.square(points[spot.leg + 1]))
 }
 
+fn squares_of(paper: Sheet, leg: Leg, from: Square, to: Square) -> List<Square> {
+  if leg.slant is none {
+    paper.box(from, to)
+  } else {
+    paper.diagonal(from, to).map(trace => trace.square)
+  }
+}
+
 fn wall_ink(spot: Spot, figure: Figure?) -> Ink {
   walker = figure else return :wall
   if walker.behind() == some(spot) {
@@ -81,26 +94,51 @@ fn wall_ink(spot: Spot, figure: Figure?) -> Ink {
 
 fn draw_walls(edit paper: Sheet, shown: Plan, room: Size, figure: Figure?) {
   for index, leg in shown.paced.rooms[room].legs {
+    if leg.slant is not none { continue }
     spot = Spot { room, leg: index }
     (from, to) = ends(paper, shown, spot)
     paper.line(from, to, leg.heading, wall_ink(spot, figure))
   }
 }
 
-table glyph_for(part: Part, is_horizontal: Bool, is_missing: Bool) -> Str? {
-  :door   | _     | _     => "░"
-  :window | true  | _     => "═"
-  :window | false | _     => "║"
-  :wall   | true  | true  => "┄"
-  :wall   | false | true  => "┆"
-  :wall   | _     | false => none
+// These are blocks, since a slash would look like the hatching of a space.
+fn draw_slants(edit paper: Sheet, shown: Plan, room: Size, figure: Figure?) {
+  for index, leg in shown.paced.rooms[room].legs {
+    if leg.slant is none { continue }
+    spot = Spot { room, leg: index }
+    (from, to) = ends(paper, shown, spot)
+    paper.slant(from, to, wall_ink(spot, figure))
+  }
+}
+
+type Course = horizontal | vertical | slanted
+
+fn course_of(leg: Leg) -> Course {
+  if leg.slant is not none {
+    :slanted
+  } else if leg.heading.is_horizontal() {
+    :horizontal
+  } else {
+    :vertical
+  }
+}
+
+table glyph_for(part: Part, course: Course, is_missing: Bool) -> Str? {
+  :door   | _           | _     => "░"
+  :window | :horizontal | _     => "═"
+  :window | :vertical   | _     => "║"
+  :window | :slanted    | _     => "◇"
+  :wall   | :horizontal | true  => "┄"
+  :wall   | :vertical   | true  => "┆"
+  :wall   | :slanted    | true  => "·"
+  :wall   | _           | false => none
 }
 
 fn draw_openings(edit paper: Sheet, shown: Plan, room: Size, figure: Figure?) {
   for index, leg in shown.paced.rooms[room].legs {
     spot = Spot { room, leg: index }
     is_missing = shown.layout.rooms[room].lengths[index] is :missing
-    glyph = glyph_for(leg.part, leg.heading.is_horizontal(), is_missing) else continue
+    glyph = glyph_for(leg.part, course_of(leg), is_missing) else continue
     ink: Ink = match (wall_ink(spot, figure), leg.part) {
       (:selected, _) => :selected
       (_, :door) => :door
@@ -110,10 +148,13 @@ fn draw_openings(edit paper: Sheet, shown: Plan, room: Size, figure: Figure?) {
 
     // Its ends are left to its neighbors, unless it would vanish.
     (from, to) = ends(paper, shown, spot)
-    squares = paper.box(from, to)
+    squares = squares_of(paper, leg, from, to)
     for square in squares {
-      if squares.size <= 2 or (square != from and square != to) {
+      if squares.size > 2 and (square == from or square == to) { continue }
+      if leg.slant is none {
         paper.restyle(square, glyph, ink)
+      } else {
+        paper.put(square, glyph, ink)
       }
     }
   }
@@ -183,10 +224,14 @@ fn label_centered(edit paper: Sheet, middle: Square, text: Str, ink: Ink) -> Boo
 fn label_leg(edit paper: Sheet, shown: Plan, spot: Spot) {
   (room, length) = (shown.paced.rooms[spot.room], shown.layout.rooms[spot.room].lengths[spot.leg])
   (text, ink) = (length.label(shown.paced.units), ink_for(length))
-  heading = room.legs[spot.leg].heading
-  inward = if room.net_turns() >= 0 { heading.right() } else { heading.left() }
+  leg = room.legs[spot.leg]
+
+  // A slant has the room on two sides of it. It's tried beside it first, and then above or below.
+  headings = Set.of([leg.heading_in(is_east_west: false), leg.heading_in(is_east_west: true)])
+  is_clockwise = room.net_turns() >= 0
+  inwards = headings.map(heading => if is_clockwise { heading.right() } else { heading.left() })
   (from, to) = ends(paper, shown, spot)
-  off_center = paper.box(from, to)
+  off_center = squares_of(paper, leg, from, to)
     .filter(square => square != from and square != to)
     .sorted_by(square => {
       (2 * square.column - from.column - to.column).abs()
@@ -194,13 +239,15 @@ fn label_leg(edit paper: Sheet, shown: Plan, spot: Spot) {
     })
 
   for square in off_center {
-    beside = square.moved(inward)
-    column = match inward {
-      :east => beside.column
-      :west => beside.column + 1 - display_width(text)
-      :north | :south => beside.column - display_width(text) / 2
-    }
+    for inward in inwards {
+      beside = square.moved(inward)
+      column = match inwards[0] {
+        :east => beside.column
+        :west => beside.column + 1 - display_width(text)
+        :north | :south => beside.column - display_width(text) / 2
+      }
 
-    if paper.label(Square { ..beside, column }, text, ink) { return }
+      if paper.label(Square { ..beside, column }, text, ink) { return }
+    }
   }
 }

@@ -87,7 +87,8 @@ fn command(edit app: App, key: Key) {
     :char('t') => app.ask_depth()
     :char('z') => app.is_zoomed = not app.is_zoomed
     :char('p') => app.page = Page.of(report.text(app.plan))
-    :char('h') | :function(1) => app.page = Page.of("{help}{drawing.legend}")
+    :char('h') | :function(1) =>
+      app.page = Page.of("{help}{drawing.legend}\n  {drawing.slant_legend}")
     :char('u') => app.undo()
     :char('r') => app.redo()
 

@@ -2,7 +2,7 @@
 import random
 import ./app { App }
 import ./drawing
-import ./homes { odd_survey }
+import ./homes { odd_survey, slanted_survey }
 import ./layout { Length }
 import ./plan { Plan }
 import ./report
@@ -12,7 +12,7 @@ import ./typing { press }
 
 fn draw_plan(seed: u32) -> Plan {
   var rng = random.new(seed)
-  var paced = odd_survey(edit rng)
+  var paced = if each(false, true) { slanted_survey(edit rng) } else { odd_survey(edit rng) }
 
   // Names have no digits, so any digit is part of a length or an area.
   for room in 0..paced.rooms.size { paced.rename(room, "{Char(u8('A' + room))}") }
@@ -33,6 +33,36 @@ fn leg_text(shown: Plan, spot: Spot) -> Text {
   }
 
   marked(shown.paced, typed, shown.layout.rooms[spot.room].lengths[spot.leg])
+}
+
+// Returns each of a slant's directions and its reach that way, with east or west first.
+fn reach_texts(shown: Plan, spot: Spot) -> List<(Text, Text)> {
+  leg = shown.paced.leg(spot)
+  slant = leg.slant else return []
+  both = shown.layout.rooms[spot.room].reaches[spot.leg] else panic("a slant has reaches")
+  [(leg.heading, slant.ahead), (slant.toward, slant.aside)]
+    .sorted_by(((heading, _)) => heading.dx == 0)
+    .map(((heading, typed)) => {
+      found = if heading.dx == 0 { both.north_south } else { both.east_west }
+      (copy heading.name, marked(shown.paced, typed, found))
+    })
+}
+
+fn direction_of(shown: Plan, spot: Spot) -> Text {
+  reaches = reach_texts(shown, spot)
+  if reaches.is_empty() {
+    shown.paced.leg(spot).heading.name
+  } else {
+    "{reaches[1].0}-{reaches[0].0}"
+  }
+}
+
+table slant_arrow(direction: Str) -> Str? {
+  "north-east" => "↗"
+  "south-east" => "↘"
+  "south-west" => "↙"
+  "north-west" => "↖"
+  else         => none
 }
 
 fn door_text(shown: Plan, spot: Spot) -> Text? {
@@ -73,8 +103,9 @@ test "the text plan has each length as it was typed, or else marked" (seed: u32)
   lists = sections.last_items(shown.paced.rooms.size)
   for room, list in lists {
     expected = spots_in(shown, room).map(spot => {
-      leg = shown.paced.leg(spot)
-      "{leg.heading.name} {leg.part.name} {leg_text(shown, spot)} {door_text(shown, spot) else ""}"
+      reaches = reach_texts(shown, spot).map(((name, text)) => "{text} {name}").join(", ")
+      note = door_text(shown, spot) else reaches
+      "{direction_of(shown, spot)} {shown.paced.leg(spot).part.name} {leg_text(shown, spot)} {note}"
     })
 
     expect list.lines()[0] == "{shown.name(room)}, in the order walked"
@@ -104,11 +135,17 @@ test "the screen has each length as it was typed, or else marked" (seed: u32, ro
   )
 
   // The list begins with its border, the area and the start.
-  for spot in spots_in(shown, room) {
+  expected = spots_in(shown, room).flat_map(spot => {
     leg = shown.paced.leg(spot)
     beyond = if shown.paced.behind(spot) is some(other) { shown.name(other.room) } else { "" }
-    expect single_spaced(text_of(rows[spot.leg + 3][columns - list_columns + 1..columns - 1]))
-      == single_spaced("{leg.heading.arrow} {leg.part.name} {leg_text(shown, spot)} {beyond}")
+    arrow = slant_arrow(direction_of(shown, spot)) else leg.heading.arrow
+    List.filled(1, "{arrow} {leg.part.name} {leg_text(shown, spot)} {beyond}")
+      + reach_texts(shown, spot).map(((name, text)) => "{name} {text}")
+  })
+
+  for row, line in expected {
+    expect single_spaced(text_of(rows[row + 3][columns - list_columns + 1..columns - 1]))
+      == single_spaced(line)
   }
 
   if shown.paced.is_bare(room) { return }
@@ -125,7 +162,17 @@ fn text_of(chars: [Char]) -> Text { chars.map(char => "{char}").join("") }
 // Says whether a label that begins at that square touches the side of a leg.
 fn is_beside(paper: Sheet, shown: Plan, spot: Spot, start: Square, width: Int) -> Bool {
   points = shown.layout.rooms[spot.room].points
-  paper.box(paper.square(points[spot.leg]), paper.square(points[spot.leg + 1])).any(square => {
+  (from, to) = (paper.square(points[spot.leg]), paper.square(points[spot.leg + 1]))
+  if shown.paced.leg(spot).slant is not none {
+    return paper.diagonal(from, to).any(trace => {
+      (square, end) = (trace.square, start.column + width - 1)
+      max(start.column - square.column, max(square.column - end, 0))
+          + (square.row - start.row).abs()
+        == 1
+    })
+  }
+
+  paper.box(from, to).any(square => {
     if shown.paced.leg(spot).heading.is_horizontal() {
       (square.row - start.row).abs() == 1 and 0 <= square.column - start.column < width
     } else {

@@ -27,6 +27,8 @@ fn picture(shown: Plan) -> Text {
   (columns, rows) = sheet.size_of(extent, scale)
   var paper = Sheet.new(extent, scale, columns, rows)
   drawing.draw(edit paper, shown, none)
+  has_slant = shown.paced.rooms.any(room => room.legs.any(leg => leg.slant is not none))
+  legend: Text = if has_slant { "{drawing.legend}\n{drawing.slant_legend}" } else { drawing.legend }
 
   """
     FLOOR PLAN
@@ -35,7 +37,7 @@ fn picture(shown: Plan) -> Text {
     North is up. A column is {units.describe(scale)} and a row is {units.describe(2 * scale)}.
 
     {paper.text()}
-    {drawing.legend}
+    {legend}
 
     """
 }
@@ -71,12 +73,17 @@ fn measurements(shown: Plan, index: Size) -> Text {
   var rows = List<List<Text>>()
   for step, leg in room.legs {
     length = shown.layout.rooms[index].lengths[step].label(units)
-    rows.push([
-      "  {leg.heading.name}",
-      leg.part.name,
-      length,
-      door_note(shown, Spot { room: index, leg: step }),
-    ])
+    note = if shown.layout.rooms[index].reaches[step] is some(both) {
+      [true, false]
+        .map(
+          is_east_west => "{both.along(is_east_west).label(units)} {leg.heading_in(is_east_west).name}"
+        )
+        .join(", ")
+    } else {
+      door_note(shown, Spot { room: index, leg: step })
+    }
+
+    rows.push(["  {leg.direction()}", leg.part.name, length, note])
   }
 
   "{room.name}, in the order walked\n{unicode.format_table(rows, [])}"

@@ -59,6 +59,21 @@ test "a plan in feet has its areas in square feet" {
   expect written.contains("Room 1  126.0 sq ft") and written.contains(`north  wall  (10'6")`)
 }
 
+test "a slant is listed with its direction and its three numbers, east or west first" {
+  written = report_of(one_room("e3.2 e1.13,?,s? s1.6 sw?,.6,w80cm w3.2 n3 ."))
+  expect written.contains(drawing.slant_legend)
+  expect written.ends_with("""
+    Room 1, in the order walked
+      east        wall    3.2
+      south-east  wall    1.13    (0.80) east, (0.80) south
+      south       wall    1.6
+      south-west  window  (1.00)  80cm west, .6 south
+      west        wall    3.2
+      north       wall    3
+
+    """)
+}
+
 test "the total says what's wrong with it" {
   var paced = three_rooms()
   paced.set_length(at(2, 5), none)

@@ -111,6 +111,48 @@ pub fn Sheet.line(edit self, from: Square, to: Square, heading: Heading, ink: In
   }
 }
 
+// A square that a diagonal goes through, and the halves of it that it does.
+pub data Trace { square: Square, has_upper: Bool, has_lower: Bool }
+
+// Returns the squares on the sheet that a diagonal goes through, each of which touches the next.
+// Half a row is as tall as a column is wide, so it goes by those. Its ends are whole squares.
+pub fn Sheet.diagonal(self, one: Square, other: Square) -> List<Trace> {
+  (from, to) = if (one.row, one.column) < (other.row, other.column) {
+    (one, other)
+  } else {
+    (other, one)
+  }
+
+  (across, down) = (to.column - from.column, 2 * (to.row - from.row))
+  steps = max(max(across.abs(), down), 1)
+  var traces = List<Trace>()
+  for step in 0..=steps {
+    column = from.column + (2 * across * step + steps).floor_div(2 * steps)
+    half = 2 * from.row + 1 + down * step / steps
+    square = Square { column, row: half.floor_div(2) }
+    if not @has(square) { continue }
+    if traces.last()?.square != square {
+      is_end = square == from or square == to
+      traces.push(Trace { square, has_upper: is_end, has_lower: is_end })
+    }
+
+    edit trace = traces[traces.size - 1]
+    if half.floor_mod(2) == 0 { trace.has_upper = true } else { trace.has_lower = true }
+  }
+
+  traces
+}
+
+// Draws a solid diagonal, which adds to any other that shares a square with it.
+pub fn Sheet.slant(edit self, from: Square, to: Square, ink: Ink) {
+  for trace in @diagonal(from, to) {
+    had = copy @cells[trace.square.row][trace.square.column].text
+    (has_upper, has_lower) =
+      (trace.has_upper or had is "▀" | "█", trace.has_lower or had is "▄" | "█")
+    @put(trace.square, if not has_lower { "▀" } else if not has_upper { "▄" } else { "█" }, ink)
+  }
+}
+
 // Changes how a straight piece of line is drawn, but leaves a corner or a junction alone.
 pub fn Sheet.restyle(edit self, square: Square, glyph: Str, ink: Ink) {
   if line_glyphs[@cells[square.row][square.column].joins] is "─" | "│" { @put(square, glyph, ink) }

@@ -63,6 +63,10 @@ pub fn Leg.direction(self) -> Text {
   "{@heading_in(is_east_west: false).name}-{@heading_in(is_east_west: true).name}"
 }
 
+pub fn Leg.arrow(self) -> Str { arrows[@bearing()] }
+
+const arrows: List<Text> = ["↑", "↗", "→", "↘", "↓", "↙", "←", "↖"]
+
 // Returns its direction in eighths of a turn, clockwise from north.
 fn Leg.bearing(self) -> Int {
   straight = 2 * Int(@heading)

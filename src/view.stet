@@ -5,6 +5,7 @@ import ./app { App }
 import ./drawing
 import ./geometry { Rect }
 import ./keys
+import ./layout { Length }
 import ./prompts
 import ./report
 import ./sheet { Ink, Sheet }
@@ -121,11 +122,19 @@ fn leg_row(app: App, spot: Spot) {
     ""
   }
 
+  length_row(app, "{leg.arrow()} {leg.part.name.pad_end(7)}", length, beyond)
+  both = app.plan.layout.rooms[spot.room].reaches[spot.leg] else return
+  for is_east_west in [true, false] {
+    length_row(app, "  {leg.heading_in(is_east_west).name.pad_end(7)}", both.along(is_east_west))
+  }
+}
+
+fn length_row(app: App, before: Str, length: Length, after: Str = "") {
   ui.styled_text(
     runs: [
-      Run { text: "{leg.heading.arrow} {leg.part.name.pad_end(7)}" },
+      Run { text: before },
       Run { text: length.label(app.plan.paced.units), style: style_for(drawing.ink_for(length)) },
-      Run { text: beyond },
+      Run { text: after },
     ],
     wraps: false,
   )
