@@ -1,12 +1,12 @@
 // The state of the interface, and what the user can do to it. This module knows nothing about keys
 // or the screen.
-part doors
+part doors, slanting
 
 import ./drawing { Figure }
 import ./geometry { Point, Rect }
 import ./heading { Heading }
 import ./plan { Plan }
-import ./survey { Doorway, Leg, Part, Room, Spot, Survey }
+import ./survey { Doorway, Leg, Part, Room, Slant, Spot, Survey }
 import ./units
 
 pub data Notice { text: Text, is_error: Bool = false }
@@ -15,6 +15,9 @@ pub data Notice { text: Text, is_error: Bool = false }
 pub type Question =
   | next_length
   | new_length(Spot)
+  // Which of the figure's two sides a slant goes toward.
+  | slant_direction
+  | slant(Draft)
   | name
   // Which way a door leads, when its room isn't finished enough to show that.
   | side(Spot)
@@ -25,7 +28,9 @@ pub type Question =
   | new_depth(doorway: Size)
 
 // Says whether the answer is typed, and not picked with a key.
-pub fn Question.takes_text(self) -> Bool { self is not :side(_) | :other_side(_) }
+pub fn Question.takes_text(self) -> Bool {
+  self is not :slant_direction | :side(_) | :other_side(_)
+}
 
 // Text that's shown in place of the walk, and how many columns it's scrolled sideways.
 pub data Page { lines: Frozen<List<Text>>, first_column: Size = 0 }
@@ -129,7 +134,10 @@ pub fn App.step(edit self, is_forward: Bool) {
 }
 
 pub fn App.turn(edit self, heading: Heading) {
-  if @figure.behind() is some(spot) and @plan.paced.leg(spot).heading == heading.opposite() {
+  // After a slant, the opposite heading is only a sharp corner.
+  if @figure.behind() is some(spot)
+      and @plan.paced.leg(spot).heading == heading.opposite()
+      and @plan.paced.leg(spot).slant is none {
     if not @plan.paced.is_bare(spot.room) { return @refuse("That's back the way you came.") }
     _ = @change((edit paced) => paced.turn_around(spot.room))
   }
@@ -169,6 +177,8 @@ pub fn App.answer(edit self) {
       length = @typed_length()
       if @typed.is_blank() or @change((edit paced) => paced.set_length(spot, length)) { @cancel() }
     }
+    :slant_direction => @choose_slant(none)
+    :slant(draft) => @answer_slant(draft)
     :name => {
       (room, name) = (@figure.room, copy @typed.trim())
       if name.is_empty() or @change((edit paced) => paced.rename(room, name)) { @cancel() }
@@ -193,7 +203,13 @@ pub fn App.ask_name(edit self) { @question = :name }
 const nothing_behind = "There's nothing behind you. Step forward with f."
 
 pub fn App.ask_length(edit self) {
-  @question = :new_length(@figure.behind() else return @refuse(nothing_behind))
+  spot = @figure.behind() else return @refuse(nothing_behind)
+  leg = @plan.paced.leg(spot)
+  @question = if leg.slant is some(slant) {
+    :slant(Draft { heading: leg.heading, part: leg.part, length: leg.length, slant, edited: spot })
+  } else {
+    :new_length(spot)
+  }
 }
 
 // Removes the leg that's behind the figure.
@@ -210,14 +226,16 @@ fn as_length(typed: Str) -> Text? {
   if typed.trim() == "?" { none } else { typed.trim() }
 }
 
+const type_a_length = "Type a length first, or ? if you can't measure it."
+
 fn App.walk(edit self) {
   (typed, part) = @next_leg()
-  if typed.is_blank() {
-    return @refuse("Type a length first, or ? if you can't measure it.")
-  }
+  if typed.is_blank() { return @refuse(type_a_length) }
+  @add_leg(Leg { heading: @figure.heading, part, length: as_length(typed) })
+}
 
+fn App.add_leg(edit self, leg: Leg) {
   spot = Spot { room: @figure.room, leg: @figure.steps }
-  leg = Leg { heading: @figure.heading, part, length: as_length(typed) }
   if not @change((edit paced) => paced.insert(spot, leg)) { return }
   @figure.steps += 1
   @cancel()
@@ -235,7 +253,7 @@ fn App.is_back_at_start(self) -> Bool {
   walked = @plan.layout.rooms[@figure.room]
   @room().can_finish()
     and walked.points.first() == walked.points.last()
-    and not walked.lengths.has(:missing)
+    and not walked.numbers().has(:missing)
 }
 
 pub fn App.close_room(edit self) {
@@ -243,7 +261,7 @@ pub fn App.close_room(edit self) {
   room = @figure.room
   if not @change((edit paced) => paced.set_finished(room, true)) { return }
 
-  lengths = @plan.layout.rooms[room].lengths
+  lengths = @plan.layout.rooms[room].numbers()
   if lengths.has(:missing) {
     @say("The lengths marked ? don't follow from the others. Step to one with b, and press e.")
   } else if lengths.any(length => length is :inferred(_)) {

@@ -44,6 +44,7 @@ fn press(edit app: App, key: Key, is_shifted: Bool) -> Outcome {
     :escape => app.cancel()
     :backspace => _ = app.typed.pop()
     _ if app.question is :next_length => return press_while_walking(edit app, key, is_shifted)
+    _ if app.question is :slant_direction => app.choose_slant(arrow(key))
     _ if app.question is :side(door) => if arrow(key) is some(toward) {
       app.choose_side(door, toward)
     }
@@ -75,6 +76,7 @@ fn command(edit app: App, key: Key) {
   match key {
     :char('d') => app.toggle(:door)
     :char('w') => app.toggle(:window)
+    :char('s') => app.begin_slant()
     :char('c') => app.close_room()
     :char('b') => app.step(is_forward: false)
     :char('f') => app.step(is_forward: true)

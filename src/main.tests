@@ -43,6 +43,17 @@ test "a walk is saved, and carries on where it was" with scenarios {
   })
 }
 
+test "a slant is saved as it was typed, and opens with the same answers" with scenarios {
+  scenarios.run(main, autostart: false, () => {
+    expect quit(open("flat"), "3.2;s↓1.13;?;?;↓2.2;←4;↑3;cq") == 0
+    expect saved_survey() == one_room("e3.2 e1.13,?,s? s2.2 w4 n3 .")
+    expect plan_has("south-east  wall  1.13  (0.80) east, (0.80) south") and plan_has("11.68 m²")
+
+    written = read_file("flat/plan.txt")
+    expect quit(open("flat"), "q") == 0 and read_file("flat/plan.txt") == written
+  })
+}
+
 test "the walk survives however the program is stopped" with scenarios {
   how = each("ctrl-c", "term", "hang-up", "kill")
   scenarios.run(main, autostart: false, () => {

@@ -1,5 +1,5 @@
 // The words at the foot of the screen: what's being asked, and how to answer.
-import ./app { App }
+import ./app { App, Draft }
 import ./report
 
 pub fn question(app: App) -> Text {
@@ -15,6 +15,8 @@ pub fn question(app: App) -> Text {
       leg = app.plan.paced.leg(spot)
       "New length of this {leg.part.name}, now {app.plan.paced.measurement(spot) else "?"}:"
     }
+    :slant_direction => "{heading.arrow} Which way does this {app.part.name} slant, {heading.left().arrow} or {heading.right().arrow}?"
+    :slant(draft) => slant_question(draft)
     :name => "New name for {app.room().name}:"
     :side(door) => {
       along = app.plan.paced.leg(door).heading
@@ -32,12 +34,25 @@ pub fn question(app: App) -> Text {
   }
 }
 
+fn slant_question(draft: Draft) -> Text {
+  leg = draft.leg()
+  what = match draft.asked {
+    :length => "Length along this {leg.direction()} {leg.part.name}"
+    :ahead => "Its reach {leg.heading.name}, or how far it goes that way"
+    :aside => "Its reach {draft.slant.toward.name}, or how far it goes that way"
+  }
+
+  kept = if draft.edited is none { "" } else { " (Enter for {draft.number() else "?"})" }
+  "{leg.arrow()} {what}{kept}:"
+}
+
 pub fn advice(app: App) -> Text {
   match app.question {
     :next_length => next_step(app)
-    :new_length(_) | :depth_to_new_room(_, _) | :depth_of_join(_) | :new_depth(_) =>
+    :new_length(_) | :slant(_) | :depth_to_new_room(_, _) | :depth_of_join(_) | :new_depth(_) =>
       how_to_type(app)
     :other_side(_) => "Enter joins them, Tab shows the next door, and Esc goes back."
+    :slant_direction => "Press that arrow, or Esc to drop the slant."
     :side(_) => "Press that arrow, or Esc to stay in this room."
     :name => "Type it, and then Enter. Esc leaves it as it is."
   }

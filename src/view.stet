@@ -28,7 +28,7 @@ table style_for(ink: Ink) -> Style {
   :figure            => Style { color: :green, bold: true, reverse: true }
 }
 
-const key_line = "arrows turn  d door  w window  c close  g go through  u undo  h help  q quit"
+const key_line = "arrows turn  d door  w window  s slant  c close  g go in  u undo  h help  q quit"
 const sideways_columns = 20
 
 pub fn show(edit app: App) {

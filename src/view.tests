@@ -1,3 +1,4 @@
+import ./survey { Leg }
 import ./typing { after, press, screen_after }
 import ./walks { at, one_room, three_rooms }
 
@@ -47,7 +48,7 @@ test "a d or a w inside a length is refused, and one at either end chooses a doo
 }
 
 // The keys that the help lists as commands, and the semicolon, which `press` types as Enter.
-const commands = "dwcngjtbfexurzphq;"
+const commands = "dwscngjtbfexurzphq;"
 
 fn other_keys() -> List<Text> {
   ascii = List.filled_by(94, at => "{Char(u8('!' + at))}")
@@ -105,6 +106,90 @@ test "a leg can be put in or taken out in the middle of a walk" {
   expect after("{closed_room}fe1;w2;1;").plan.paced == one_room("e1 ew2 e1 s3 w4 n3 .")
   expect after("{closed_room}bbx").plan.paced == one_room("e4 w4 n3 .")
   expect screen_after("4;bbbx").contains("nothing behind you")
+}
+
+const cut_corner = "3.2;s↓1.13;?;?;↓2.2;←4;↑3;c"
+
+test "s and an arrow begin a slant, which asks for its length and then its reaches" {
+  var state = after("3.2;")
+  expect press(edit state, "s").contains("slant, ↑ or ↓?")
+  expect press(edit state, "↓").contains("Length along this south-east wall")
+  expect press(edit state, "1.13;").contains("Its reach east")
+  expect press(edit state, "?;").contains("Its reach south")
+  expect press(edit state, "?;").contains("going east")
+
+  screen = press(edit state, "↓2.2;←4;↑3;c")
+  expect state.plan.paced == one_room("e3.2 e1.13,?,s? s2.2 w4 n3 .")
+  expect screen.contains("(parentheses) were worked out") and not screen.contains("!")
+  for text in ["11.68 m²", "↘ wall   1.13", "east   (0.80)", "south  (0.80)", "1.13▀"] {
+    expect screen.contains(text)
+  }
+}
+
+test "a bay of windows closes itself, but not if its reaches are only drawn as if it did" {
+  state = after("0.65;ws↑1;?;0.6;w1.1;ws↓1;?;0.6;0.65;↓3;←4;↑3;")
+  expect state.plan.paced == one_room("e0.65 ew1,?,n0.6 ew1.1 ew1,?,s0.6 e0.65 s3 w4 n3 .")
+  expect state.plan.area(0) == "13.14 m²"
+
+  var guessed = after("3.3;s↓1;?;?;↓2.3;←4;↑3;")
+  points = guessed.plan.layout.rooms[0].points
+  expect points.first() == points.last() and not guessed.room().is_finished
+}
+
+test "after a slant, the figure can turn right round" {
+  var state = App.new(survey.Survey.new(:ft))
+  screen = press(edit state, "12;↓s←?;5;12;↑5;")
+  expect screen.contains(`↙ wall   (13'0")`) and screen.contains("30.0 sq ft")
+  expect screen_after("4;↓s←?;3;4;→4;↑s←?;3;4;").contains("walls cross")
+}
+
+test "a slant that can't be is refused, and nothing is recorded" {
+  (keys, why) = each(
+    ("ds", "A door can't slant."),
+    ("s→", "Press ↑ or ↓ first"),
+    ("s1", "Press ↑ or ↓ first"),
+    ("s↓;", "Type a length first"),
+    ("s↓0;", "more than zero"),
+    ("s↓1;0;", "more than zero"),
+    ("s↓1;?;0;", "more than zero"),
+    ("s↓1;0.8d;", "That isn't a length."),
+    ("s↓0.6;?;0.6;", "has to be longer than its reach"),
+    ("s↓0.6;0.7;?;", "has to be longer than its reach"),
+  )
+
+  var state = after("4;")
+  expect press(edit state, keys).contains(why) and state.plan.paced == one_room("e4")
+}
+
+test "a slant is one piece" {
+  expect after("4;w{each("s", "s↓", "s↓1;", "s↓1;?;", "s↓1;?;0.6")}⎋2;").plan.paced
+    == one_room("e4 e2")
+  expect after("4;s↓1;?;0.6;{each("u", "x", "e;;;u", "bfx")}").plan.paced == one_room("e4")
+  expect after("4;s↓1;?;0.6;ur").plan.paced == one_room("e4 e1,?,s0.6")
+  expect after("4;s↓1;?;0.6;b2;").plan.paced == one_room("e4 e2 e1,?,s0.6")
+}
+
+test "e asks for all three of a slant's numbers again, and Enter alone keeps each" {
+  (keys, slant) = each(
+    ("e;;;", "1,?,s0.6"),
+    ("e2;1;⎋", "1,?,s0.6"),
+    ("e0.5;;;⎋", "1,?,s0.6"),
+    ("e2;1;?;u", "1,?,s0.6"),
+    ("e0.5;;0.30;", "0.5,?,s0.30"),
+    ("↑e?;80cm;;", "?,80cm,s0.6"),
+  )
+
+  expect after("ws↓1;?;0.6;{keys}").plan.paced == one_room("ew{slant}")
+  expect screen_after("s↓1;?;0.6;e;;")
+    .contains("south, or how far it goes that way (Enter for 0.6)")
+}
+
+test "correcting a slant's length closes its room" {
+  var state = after("nA;{cut_corner}")
+  expect press(edit state, "ffe1.2;;;", (120, 24)).contains(
+    "A doesn't close: its south-east slant is 1.2, but the other lengths make it 1.131 m."
+  )
+  expect press(edit state, "e1.15;;;").contains("(0.80)") and state.plan.findings().is_empty()
 }
 
 test "a room can be named with any letters" {
@@ -199,14 +284,19 @@ test "closing a room explains its marks" {
 const moves: List<Text> = [
   "↑", "↓", "←", "→", "1;", "0.4;", "?;", "d0.8;", "d?;", "w1;", "c", "b", "f", "x", "e?;", "e2;",
   "u", "r", " ", "g", "g↑;", "g←0;", "gg0.1;", "j;;", "j\t;0.2;", "t?;", "\t", "z", "⎋", ";",
-  "→1;d0.8;1;↓1;d?;?;←1;d0.8;?;↑1;d0.8;1;c",
+  "→1;d0.8;1;↓1;d?;?;←1;d0.8;?;↑1;d0.8;1;c", "s↓1;?;0.6;", "s←?;0.4;?;", "s↑1.2;?;?;", "s→1;1;1;",
+  "e;0.3;;",
 ]
 
 type Moves = List<u8> where it.size <= 40
 
+fn numbers_of(leg: Leg) -> List<Text?> { [leg.length, leg.slant?.ahead, leg.slant?.aside] }
+
 // Lists the typed lengths in the order that they were walked, and then the typed thicknesses.
 fn typed_in(paced: survey.Survey) -> List<Text> {
-  paced.rooms.flat_map(room => room.legs.filter_map(leg => leg.length))
+  paced.rooms
+      .flat_map(room => room.legs.flat_map(leg => numbers_of(leg)))
+      .filter_map(typed => typed)
     + paced.doorways.filter_map(doorway => doorway.depth)
 }
 
@@ -220,20 +310,54 @@ fn is_among(kept: [Text], all: [Text], others: Int) -> Bool {
   found == kept.size and all.size <= kept.size + others
 }
 
+// Expects the slant behind the figure to have these answers, and every other number to be as it
+// was.
+fn check_slant(state: App, answers: [Text], replaced: Leg?, before: [Text]) {
+  leg = state.plan.paced.leg(state.figure.behind() else panic("the slant is behind it"))
+  (now, had) = (numbers_of(leg), replaced.map(one => numbers_of(one)) else [none, none, none])
+  for at, answer in answers {
+    expect (now[at] else "?") == if answer.is_empty() { had[at] else "?" } else { answer }
+  }
+
+  all = typed_in(state.plan.paced)
+  (added, lost) = (now.filter_map(typed => typed), had.filter_map(typed => typed))
+  expect List
+    .filled_by(before.size - lost.size + 1, at => at)
+    .any(at => { all == before[..at] + added + before[at + lost.size..] })
+}
+
 test "a key only changes the number that it's aimed at" (choices: Moves) {
   set_time_limit(120s)
-  var state = after(each("", all_rooms + "  j;10cm;"))
+  var state = after(each("", all_rooms + "  j;10cm;")), answers = List<Text>()
   for key in choices.flat_map(choice => moves[choice % moves.size].char_list()) {
     (before, question, typed) = (typed_in(state.plan.paced), state.question, state.typed)
     is_command = question is :next_length and typed.is_empty()
     entered: Text = if typed.is_blank() { state.usual_depth() else "" } else { typed.trim() }
+    behind = state.figure.behind().map(spot => copy state.plan.paced.leg(spot))
     _ = press(edit state, "{key}", (1, 1))
     now = typed_in(state.plan.paced)
+    if question is :slant(draft) and key == ';' and state.question != question {
+      answers.push(typed.trim())
+      if state.question is :slant(_) {
+        expect now == before
+      } else {
+        check_slant(
+          state,
+          answers.last_items(3),
+          if draft.edited is none { none } else { behind },
+          before,
+        )
+      }
+
+      continue
+    }
+
     if now == before or (is_command and key is 'u' | 'r') { continue }
 
     if is_command {
-      // A door takes its doorway's thickness with it.
-      expect key is 'x' | 'j' and is_among(now, before, others: if key == 'x' { 2 } else { 1 })
+      // A door takes its doorway's thickness with it, and a slant its reaches.
+      taken = if behind?.slant is none { 2 } else { 3 }
+      expect key is 'x' | 'j' and is_among(now, before, others: if key == 'x' { taken } else { 1 })
     } else {
       replaced = if question is :new_length(_) | :new_depth(_) { 1 } else { 0 }
       expect key == ';'
