@@ -4,11 +4,10 @@ part proofs/layout
 
 import ./closing { Gap, Stride }
 import ./cluster { Mark, Meeting, Solution, Unknown }
-import ./filling { Filling, is_missing }
 import ./floor
 import ./geometry { Point, Rect }
 import ./heading { Heading }
-import ./mismatches { Both, Mismatch, Sides, Verdict }
+import ./mismatches { Both, Mismatch, Sides, Verdict, has_only_sizes, is_only_size }
 import ./routes { Obstacle, Routes }
 import ./sharing { Closed }
 import ./solver
@@ -129,6 +128,10 @@ pub fn Layout.of(paced: Survey) -> Layout {
   }
 
   claim every index, room in result.rooms { shows_gap(paced, index, room) }
+  claim every index, room in result.rooms { shows_agreement(paced, index, room) }
+  claim every index, room in result.rooms {
+    result.barred.has(index) == not room.mismatches.is_empty()
+  }
 
   // Until a walk closes, some wall isn't where it's drawn, so there's no telling whether they
   // cross.
@@ -186,7 +189,7 @@ const usual_depth_cm = 10
 const usual_reach_cm = 60
 
 fn Tracer.of(paced: Survey) -> Tracer {
-  claim result.has_only_sizes(paced)
+  claim result.has_only_sizes(paced) and result.is_checked(paced)
 
   (Both { barred, east_west, north_south }, verdicts) = mismatches.check(paced)
   var tracer = Tracer { east_west, north_south, barred, verdicts }
@@ -227,17 +230,23 @@ fn Tracer.of(paced: Survey) -> Tracer {
 
 fn Tracer.reaches(self, paced: Survey, spot: Spot) -> Reaches? {
   claim if @has_only_sizes(paced) { shows_reaches(paced, @barred, spot, result) }
+  claim if result is some(both) {
+    both.east_west.size(paced) == mismatches.reach_by(paced, @east_west, spot, true)
+      and both.north_south.size(paced) == mismatches.reach_by(paced, @north_south, spot, false)
+  }
 
   if paced.leg(spot).slant is none { return none }
   Reaches { east_west: @reach(paced, spot, true), north_south: @reach(paced, spot, false) }
 }
 
 fn Tracer.reach(self, paced: Survey, spot: Spot, is_east_west: Bool) -> Length {
-  if paced.leg(spot).typed_reach(is_east_west) is some(typed) { return :measured(typed) }
   along = if is_east_west { @east_west } else { @north_south }
-  :inferred(
-    paced.stride(spot, is_east_west).ticks else along.lengths.get(:leg(spot)) else return :missing
-  )
+  ticks = mismatches.reach(paced, along, spot, is_east_west) else return :missing
+  if paced.leg(spot).typed_reach(is_east_west) is some(typed) {
+    :measured(typed)
+  } else {
+    :inferred(ticks)
+  }
 }
 
 fn Tracer.length(self, paced: Survey, spot: Spot, reaches: Reaches?) -> Length {
@@ -422,6 +431,11 @@ fn lay_out_room(paced: Survey, tracer: Tracer, solution: Solution, index: Size) 
   }
 
   claim shows_gap(paced, index, result)
+  claim if tracer.is_checked(paced) {
+    shows_agreement(paced, index, result)
+      and tracer.barred.has(index) == not result.mismatches.is_empty()
+  }
+
   claim result.shape is not :crossed or (result.gap is none and result.mismatches.is_empty())
 
   (room, walk) = (paced.rooms[index], tracer.walks[index])

@@ -1,8 +1,11 @@
 // Checks each slant's typed length against its reaches. A finished room in which one disagrees
 // doesn't close in either direction, so this decides which rooms the routes have to leave out.
+part proofs/mismatches
+
+import ./filling { Filling, is_missing }
 import ./geometry
 import ./routes { Routes }
-import ./survey { Spot, Survey }
+import ./survey { Blank, Leg, Room, Spot, Survey }
 
 // A tape that's held along a slant is seldom nearer than this.
 const agreement_cm = 2
@@ -17,24 +20,34 @@ pub data Sides { east_west: List<Int?>, north_south: List<Int?> }
 fn Sides.are_known(self) -> Bool { not @east_west.has(none) and not @north_south.has(none) }
 
 // Why a room doesn't close, and the sides that it would have if it did.
-pub data Verdict { mismatches: List<Mismatch>, sides: Sides }
+pub data Verdict { mismatches: List<Mismatch>, sides: Sides } where not mismatches.is_empty()
 
 // What follows in both directions, once the `barred` rooms are left out.
 pub data Both { barred: List<Size>, east_west: Routes, north_south: Routes }
 
 fn Both.of(paced: Survey, take barred: List<Size>) -> Both {
+  claim result.barred == old barred and result.is_of(paced)
+
   east_west = Routes.of(paced, is_east_west: true, barred)
   north_south = Routes.of(paced, is_east_west: false, barred)
+  prove has_only_sizes(paced, true, barred, east_west.lengths)
+  prove has_only_sizes(paced, false, barred, north_south.lengths)
   Both { barred, east_west, north_south }
 }
 
 // Returns the routes that avoid each room whose slants disagree, and the verdict on each of those.
 pub fn check(paced: Survey) -> (Both, Map<Size, Verdict>) {
+  claim result.0.is_of(paced)
+  claim every room: Size { result.0.barred.has(room) == result.1.has(room) }
+  claim is_checked(paced, result.0.east_west, result.0.north_south, result.1)
+
   var both = Both.of(paced, []), verdicts = Map<Size, Verdict>()
   own = own_sides(paced, both)
 
   // Leaving a room out can settle a dispute, and so give another slant its reaches.
   loop {
+    invariant both.is_of(paced) and both.barred == verdicts.keys()
+
     suspects = both.suspects(paced, own)
     if suspects.is_empty() { break }
     for room, verdict in both.convict(paced, own, suspects) { verdicts[room] = verdict }
@@ -53,24 +66,29 @@ pub fn check(paced: Survey) -> (Both, Map<Size, Verdict>) {
   (both, verdicts)
 }
 
-// Returns what the finished rooms that have a slant to check make of their own sides.
-fn own_sides(paced: Survey, both: Both) -> Map<Size, Sides> {
-  rooms = List.filled_by(paced.rooms.size, room => Size(room)).filter(room => {
-    paced.rooms[room].is_finished
-      and paced.rooms[room].legs.any(leg => leg.slant is not none and leg.length is not none)
-  })
-
-  if rooms.is_empty() { return Map() }
-  (across, down) = (both.east_west.own_sides(paced), both.north_south.own_sides(paced))
-  Map.of(rooms, room => (room, Sides { east_west: across[room], north_south: down[room] }))
+fn needs_checking(room: Room) -> Bool {
+  room.is_finished and room.legs.any(leg => leg.slant is not none and leg.length is not none)
 }
 
-fn Both.suspects(self, paced: Survey, own: Map<Size, Sides>) -> Map<Size, Verdict> {
+// Returns what each room makes of its own sides, unless there's no slant to check.
+fn own_sides(paced: Survey, both: Both) -> List<Sides> {
+  if not paced.rooms.any(room => needs_checking(room)) { return [] }
+  (across, down) = (both.east_west.own_sides(paced), both.north_south.own_sides(paced))
+  List.filled_by(paced.rooms.size, room => Sides {
+    east_west: across[room],
+    north_south: down[room],
+  })
+}
+
+fn Both.suspects(self, paced: Survey, own: [Sides]) -> Map<Size, Verdict> {
+  claim every room in 0..paced.rooms.size {
+    @barred.has(room) or result.has(room) or all_agree(paced, @east_west, @north_south, room)
+  }
+
   var suspects = Map<Size, Verdict>()
-  for room, sides in own {
-    if not @barred.has(room) and @judge(paced, room, sides) is some(verdict) {
-      suspects[room] = verdict
-    }
+  for index, room in paced.rooms {
+    if not needs_checking(room) or @barred.has(index) { continue }
+    if @judge(paced, index, own[index]) is some(verdict) { suspects[index] = verdict }
   }
 
   suspects
@@ -81,7 +99,7 @@ fn Both.suspects(self, paced: Survey, own: Map<Size, Sides>) -> Map<Size, Verdic
 fn Both.convict(
   self,
   paced: Survey,
-  own: Map<Size, Sides>,
+  own: [Sides],
   suspects: Map<Size, Verdict>,
 ) -> Map<Size, Verdict> {
   var firm = Map<Size, Verdict>()
@@ -99,6 +117,8 @@ fn Both.convict(
 
 // A room's own measurements count even where a ring disputes them, as they do for a gap.
 fn Both.judge(self, paced: Survey, room: Size, own: Sides) -> Verdict? {
+  claim if result is none { all_agree(paced, @east_west, @north_south, room) }
+
   corners = paced.rooms[room].corners()
   sides = Sides {
     east_west: either(own.east_west, @east_west.sides(room, corners)),
@@ -106,11 +126,12 @@ fn Both.judge(self, paced: Survey, room: Size, own: Sides) -> Verdict? {
   }
 
   var mismatches = List<Mismatch>()
-  for side, leg in corners {
-    spot = Spot { room, leg }
-    if paced.leg(spot).slant is none { continue }
-    east = reach(paced, spot, true, sides.east_west[side])
-    south = reach(paced, spot, false, sides.north_south[side])
+  for leg, piece in paced.rooms[room].legs {
+    if piece.slant is none { continue }
+    (spot, side) = (Spot { room, leg }, corners.find(leg) else panic("a slant starts at a corner"))
+    east = reach(paced, @east_west, spot, true) else sides.east_west[side].map(ticks => ticks.abs())
+    south =
+      reach(paced, @north_south, spot, false) else sides.north_south[side].map(ticks => ticks.abs())
     if compare(paced, spot, east, south) is some(mismatch) { mismatches.push(mismatch) }
   }
 
@@ -121,11 +142,18 @@ fn either(first: [Int?], second: [Int?]) -> List<Int?> {
   List.filled_by(first.size, at => first[at] else second[at])
 }
 
-fn reach(paced: Survey, spot: Spot, is_east_west: Bool, side: Int?) -> Int? {
-  paced.stride(spot, is_east_west).ticks else side.map(ticks => ticks.abs())
+// Returns a slant's reach as the plan would show it.
+pub fn reach(paced: Survey, along: Routes, spot: Spot, is_east_west: Bool) -> Int? {
+  claim result == reach_by(paced, along, spot, is_east_west)
+
+  paced.stride(spot, is_east_west).ticks else along.lengths.get(:leg(spot))
 }
 
 fn compare(paced: Survey, spot: Spot, east: Int?, south: Int?) -> Mismatch? {
+  require paced.has(spot)
+
+  claim if result is none { agrees(paced, paced.leg(spot), east, south) }
+
   typed = paced.ticks(try paced.leg(spot).length)
   mismatch = if east is some(one) and south is some(other) {
     given = geometry.diagonal(one, other)

@@ -17,8 +17,15 @@ fn Edge.scaled_x(self, y: Int) -> i128 {
 
 // This is exact, so walls that lie along each other are never said to cross or overlap.
 pub fn Edge.is_west_of(self, other: Edge, y: Int) -> Bool {
-  if @is_upright() and other.is_upright() { return @top.x < other.top.x }
+  claim result == (lead(self, other, y) > 0)
+
+  if @is_upright() and other.is_upright() {
+    proof upright_lead(self, other, y)
+    return @top.x < other.top.x
+  }
+
   own = @scaled_x(y).mul_div(other.rise(), @rise(), :floor) else panic("a wall isn't that long")
+  proof floored_lead(self, other, y, own)
   own < other.scaled_x(y)
 }
 
@@ -52,10 +59,19 @@ pub fn Patch.bottom(self) -> Int { min(@one.bottom, @other.bottom) }
 
 // Edges are straight, so one that's west of another anywhere is so at the top or at the bottom.
 fn Patch.is_between(self, left: Edge, right: Edge) -> Bool {
+  claim result == are_apart(left, right, @top(), @bottom())
+
   left.is_west_of(right, @top()) or left.is_west_of(right, @bottom())
 }
 
 fn Patch.has_area(self) -> Bool {
+  claim result == @is_open()
+  claim every point: Point {
+    if @one.has(point) and @other.has(point) { result }
+  } by {
+    holds_point(self, point)
+  }
+
   @top() < @bottom()
     and @is_between(@one.left, @other.right)
     and @is_between(@other.left, @one.right)

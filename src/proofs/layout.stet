@@ -81,42 +81,25 @@ spec fn shows_blank(paced: Survey, barred: [Size], blank: Blank, length: Length)
   }
 }
 
-// Says whether every filling that fits gives it this size, and so does every one that fits what's
-// left where sound routes disagree.
-spec fn is_only_size(
-  paced: Survey,
-  is_east_west: Bool,
-  barred: [Size],
-  blank: Blank,
-  ticks: Int,
-) -> Bool {
-  opaque
-
-  is_missing(paced, is_east_west, barred, blank)
-    and (every guess: Filling {
-      if guess.fits(paced, is_east_west, barred) {
-        guess.size_of(paced, is_east_west, blank) == ticks
-      }
-    })
-    and if Routes.of(paced, is_east_west, barred) returns found {
-      every guess: Filling {
-        if found.allow(paced, guess) { guess.size_of(paced, is_east_west, blank) == ticks }
-      }
-    }
-}
-
-spec fn has_only_sizes(
-  paced: Survey,
-  is_east_west: Bool,
-  barred: [Size],
-  lengths: Map<Blank, Int>,
-) -> Bool {
-  every blank, ticks in lengths { is_only_size(paced, is_east_west, barred, blank, ticks) }
-}
-
 spec fn Tracer.has_only_sizes(self, paced: Survey) -> Bool {
   has_only_sizes(paced, true, @barred, @east_west.lengths)
     and has_only_sizes(paced, false, @barred, @north_south.lengths)
+}
+
+spec fn Tracer.is_checked(self, paced: Survey) -> Bool {
+  mismatches.is_checked(paced, @east_west, @north_south, @verdicts)
+    and every room: Size { @barred.has(room) == @verdicts.has(room) }
+}
+
+// Says whether each typed length of a slant in a finished room agrees with the reaches that are
+// shown, or else the room has a mismatch to report.
+spec fn shows_agreement(paced: Survey, index: Size, room: RoomLayout) -> Bool {
+  walked = paced.rooms.get(index) else return false
+  not walked.is_finished or not room.mismatches.is_empty() or every at, leg in walked.legs {
+    if room.reaches.get(at) is some(some(both)) {
+      mismatches.agrees(paced, leg, both.east_west.size(paced), both.north_south.size(paced))
+    }
+  }
 }
 
 // Says whether a finished room has the gap that its lengths leave, and no other room has one.
