@@ -2,9 +2,22 @@ WALKING A ROOM
   arrows     Face that way. Turning marks a corner.
   3.45 Enter Walk a wall of that length. Type ? if you can't measure it.
   d  w       Make the next length a door or a window.
+  s          Begin a slant, for a bay or a cut corner. See below.
   c          Close the room, which fills in the lengths that follow, or shows
              the gap. An exact walk closes itself. Press c twice to reopen it.
   n          Name the room.
+
+SLANTS
+  Press s and the arrow for the side that it goes toward, or w first for a
+  window. Type its length along the wall, how far it reaches the way you face,
+  and how far it reaches to that side. Afterwards you face as before.
+  Any two of the three are enough, and the other can be ?. A room's only cut
+  corner needs none, if you measure all of the other walls.
+  For a bay, measure each slant along the wall, and how deep the bay is. Going
+  east, this is one that's 0.6 deep, with slants of 1 and a front of 1.1:
+    w s ↑ 1 Enter ? Enter 0.6 Enter
+    w 1.1 Enter
+    w s ↓ 1 Enter ? Enter 0.6 Enter
 
 DOORS
   g          Go through the door behind you, or else walk up to one.

@@ -76,3 +76,20 @@ joins = "".join(f"{room}  j;{0.61 if n % 4 == 0 else 0.6};\tb" for n in range(39
 plan = pace("castle", corridor + room + "\tb" + joins)
 assert plan.count("doesn't line up") == 10 and "about 648.00 m²" in plan, plan
 assert "lengths missing" not in plan and "an unexplained space" not in plan, plan
+
+# A bay and a cut corner, whose length is then mistyped.
+plan = pace("bay", "0.65;ws↑1;?;0.6;w1.1;ws↓1;?;0.6;0.65;↓2.2;s←1.13;?;?;←3.2;↑3;c")
+assert "12.82 m²" in plan and "south-west  wall    1.13  (0.80) west, (0.80) south" in plan, plan
+plan = pace("bay", "bbe1.2;;;")
+assert "its south-west slant is 1.2, but the other lengths make it 1.131 m." in plan, plan
+
+# One room with 150 teeth, each as long as a length can be, and a gap of 1 cm.
+plan = pace("saw", "s↑?;3;1000;s↓?;3;1000;" * 150 + "↓1;←900.01;↑1;c")
+assert "about 450902.50 m²" in plan and "0.01 m west of its start" in plan, plan
+
+# A corridor with 40 rooms in a chain of rings. Each has a cut corner whose reach comes from its ring,
+# and whose length is 5 cm too long. Each that is reported cuts the ring that would check the next.
+corridor = "124;↓2;←" + "1.1;d0.8;1.2;" * 40 + "↑2;c"
+cut = "gg0.1;0.4;s↓0.9;?;?;↓0.4;d0.8;1.2;←?;↑1.2;d0.8;1;→1.2;c"
+plan = pace("crescent", corridor + room + "\tb" + (cut + "  j;0.1;\tb") * 39)
+assert plan.count("but the other lengths make it 0.849 m.") == 20 and "about 433.40 m²" in plan, plan
