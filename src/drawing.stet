@@ -55,9 +55,9 @@ pub fn draw(edit paper: Sheet, shown: Plan, figure: Figure?) {
     label_room(edit paper, shown, room)
 
     // A slant has the fewest places for its label, so it goes first.
-    legs = shown.paced.rooms[room].legs
+    (legs, is_clockwise) = (shown.paced.rooms[room].legs, shown.paced.rooms[room].net_turns() >= 0)
     for leg in List.filled_by(legs.size, at => Size(at)).sorted_by(at => legs[at].slant is none) {
-      label_leg(edit paper, shown, Spot { room, leg })
+      label_leg(edit paper, shown, Spot { room, leg }, is_clockwise)
     }
   }
 
@@ -181,6 +181,7 @@ fn hatch(edit paper: Sheet, rects: [Rect], glyph: Str) {
 }
 
 fn hatch_patch(edit paper: Sheet, patch: Patch, glyph: Str) {
+  if patch.as_rect() is some(rect) { return hatch(edit paper, [rect], glyph) }
   (top, bottom) = (patch.top(), patch.bottom())
   (first, last) = (paper.square(Point { x: 0, y: top }), paper.square(Point { x: 0, y: bottom }))
   for row in max(first.row, 0)..min(last.row + 1, paper.cells.size) {
@@ -221,14 +222,13 @@ fn label_centered(edit paper: Sheet, middle: Square, text: Str, ink: Ink) -> Boo
 
 // Writes a leg's length inside its room, as near to its middle as there's space. If there's none,
 // the length is left out, since a number beside the wrong leg would mislead.
-fn label_leg(edit paper: Sheet, shown: Plan, spot: Spot) {
+fn label_leg(edit paper: Sheet, shown: Plan, spot: Spot, is_clockwise: Bool) {
   (room, length) = (shown.paced.rooms[spot.room], shown.layout.rooms[spot.room].lengths[spot.leg])
   (text, ink) = (length.label(shown.paced.units), ink_for(length))
   leg = room.legs[spot.leg]
 
   // A slant has the room on two sides of it. It's tried beside it first, and then above or below.
-  headings = Set.of([leg.heading_in(is_east_west: false), leg.heading_in(is_east_west: true)])
-  is_clockwise = room.net_turns() >= 0
+  headings = [leg.heading_in(is_east_west: false), leg.heading_in(is_east_west: true)]
   inwards = headings.map(heading => if is_clockwise { heading.right() } else { heading.left() })
   (from, to) = ends(paper, shown, spot)
   off_center = squares_of(paper, leg, from, to)
@@ -239,7 +239,7 @@ fn label_leg(edit paper: Sheet, shown: Plan, spot: Spot) {
     })
 
   for square in off_center {
-    for inward in inwards {
+    for inward in inwards[..if leg.slant is none { 1 } else { 2 }] {
       beside = square.moved(inward)
       column = match inwards[0] {
         :east => beside.column

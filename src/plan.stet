@@ -3,7 +3,7 @@ part proofs/plan
 
 import ./closing { Gap }
 import ./floor
-import ./geometry { Point, Rect, total_area }
+import ./geometry { Point, Rect }
 import ./heading { Heading }
 import ./layout { Floor, Layout }
 import ./mismatches { Mismatch }
@@ -248,9 +248,7 @@ fn Plan.describe_space(self, space: Space) -> Text {
     return "There may be an unexplained space between {names}. {why}"
   }
 
-  around = Rect.enclosing(space.rects)
-  extent = Extent { area: total_area(space.rects), width: around.width(), height: around.height() }
-  "There's an unexplained space between {names}: {@describe_extent(extent, rooms)}."
+  "There's an unexplained space between {names}: {@describe_extent(Extent.of(space.rects), rooms)}."
 }
 
 fn Plan.surroundings(self, space: Space) -> Rect {

@@ -1,5 +1,6 @@
 import random
 import ./app { App }
+import ./geometry { total_area }
 import ./homes { Home, odd_survey }
 import ./report
 import ./survey { Leg }

@@ -1,7 +1,7 @@
 // Pieces of floor whose east and west edges may slant, and what two floors have in common.
 part proofs/strips
 
-import ./geometry { Point, Rect }
+import ./geometry { Point, Rect, total_area }
 
 // The line of a wall that runs north and south, or slants.
 pub data Edge { top: Point, bottom: Point } where top.y < bottom.y
@@ -56,6 +56,17 @@ pub data Patch { one: Strip, other: Strip }
 pub fn Patch.top(self) -> Int { max(@one.top, @other.top) }
 
 pub fn Patch.bottom(self) -> Int { min(@one.bottom, @other.bottom) }
+
+// Returns it as a rectangle, if none of its edges slants.
+pub fn Patch.as_rect(self) -> Rect? {
+  if not [@one.left, @one.right, @other.left, @other.right].all(edge => edge.is_upright()) {
+    return none
+  }
+
+  (left, right) =
+    (max(@one.left.top.x, @other.left.top.x), min(@one.right.top.x, @other.right.top.x))
+  Rect { left, top: @top(), right, bottom: @bottom() }
+}
 
 // Edges are straight, so one that's west of another anywhere is so at the top or at the bottom.
 fn Patch.is_between(self, left: Edge, right: Edge) -> Bool {
@@ -112,6 +123,12 @@ fn clip(strips: [Strip], window: Strip) -> List<Patch> {
 // An area, and the size of the rectangle around it.
 pub data Extent { area: Int, width: Int, height: Int }
 
+// The rectangles mustn't overlap.
+pub fn Extent.of(rects: [Rect]) -> Extent {
+  around = Rect.enclosing(rects)
+  Extent { area: total_area(rects), width: around.width(), height: around.height() }
+}
+
 // The line across a patch at one level.
 data Chord { y: F64, left: F64, right: F64 }
 
@@ -143,6 +160,8 @@ fn Patch.chords(self, origin: Point) -> List<Chord> {
 // Edges can cross between ticks, so this works in floats and rounds once. It measures from the
 // patches' own corner and adds up in order of size, so that even that doesn't depend on the walk.
 pub fn measure(patches: [Patch]) -> Extent {
+  rects = patches.filter_map(patch => patch.as_rect())
+  if rects.size == patches.size { return Extent.of(rects) }
   around = Rect.around(patches.flat_map(patch => [patch.one.left.top, patch.other.left.top]))
   var areas = List<F64>(), sides = List<Chord>()
   for patch in patches {
