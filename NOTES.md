@@ -38,7 +38,12 @@
   by way of a room whose own slant disagrees without it.
 - If each such slant has both reaches and is at most 10 cm out, the room keeps the area that they give,
   marked "about". One that's further out counts as a gap of over 10 cm.
-- After a slant, the figure may turn any way, since its corner can be sharp.
+- After a slant, the figure may turn any way, since its corner can be sharp. If slants turn back on each
+  other so sharply that their directions don't show which side the room is on, `g` asks which way a
+  door leads, and `j` only works from the other room.
+- A slant is drawn in blocks, a slanted window in `◇`, and a slanted wall whose length is missing in
+  dots. plan.txt only explains those if it has a slant.
+- A length that isn't longer than its one typed reach is refused at a slant's third question.
 - East-west and north-south are separate questions. In each, only *sound* routes give lengths and
   thicknesses. A route isn't sound if it goes in at one door and out at another of a finished room
   that doesn't close that way, however small the gap, or through a doorway that has two widths that

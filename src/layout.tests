@@ -1,5 +1,6 @@
 import random
-import ./homes { odd_survey }
+import ./homes { odd_survey, slanted_survey }
+import ./strips
 import ./walks { at, enter, join, one_room, three_rooms, walk }
 
 fn labels(paced: Survey, room: Size) -> Text {
@@ -79,11 +80,18 @@ test "in any home, a room starts across the wall from its door, and is drawn as 
 ) {
   set_time_limit(120s)
   var rng = random.new(seed)
-  paced = odd_survey(edit rng)
+  paced = if each(false, true) { slanted_survey(edit rng) } else { odd_survey(edit rng) }
   found = Layout.of(paced)
   for index, room in found.rooms {
     for at, leg in paced.rooms[index].legs {
-      check_step(paced, room.points[at], room.points[at + 1], leg.heading, room.lengths[at], 1)
+      (from, to) = (room.points[at], room.points[at + 1])
+      if room.reaches[at] is some(both) {
+        corner = Point { x: to.x, y: from.y }
+        check_step(paced, from, corner, leg.heading_in(is_east_west: true), both.east_west, 1)
+        check_step(paced, corner, to, leg.heading_in(is_east_west: false), both.north_south, 1)
+      } else {
+        check_step(paced, from, to, leg.heading, room.lengths[at], 1)
+      }
     }
 
     // The drawing ends where the gap says, and its floor has the corners that are drawn.
@@ -95,7 +103,13 @@ test "in any home, a room starts across the wall from its door, and is drawn as 
 
     if room.shape is :known(inside) and not inside.is_rough {
       expect Rect.enclosing(inside.rects) == Rect.around(room.points)
-      expect geometry.total_area(inside.rects) == inside.area
+      if room.reaches.all(both => both is none) {
+        expect geometry.total_area(inside.rects) == inside.area
+      }
+
+      // The area is rounded down, and what the strips measure to the nearest.
+      measured = strips.measure(strips.overlap(inside.strips, inside.strips))
+      expect 0 <= measured.area - inside.area <= 1
     }
   }
 

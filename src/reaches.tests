@@ -1,4 +1,6 @@
 // What follows in rooms that have slants.
+import random
+import ./homes { Cut, Home, Passage, Piece }
 import ./plan { Plan }
 import ./report
 import ./survey { Leg, Slant, Spot, Survey }
@@ -118,6 +120,32 @@ test "two rooms can share a slanted wall, even one of no thickness" {
 test "an overlap follows a slant" {
   expect texts(beside_slant("0.2", "w1 n3 e4 s3 w2.2 ."))
     == ["A and B overlap by 0.32 m², within 0.80 m by 0.80 m."]
+}
+
+fn pieces(legs: Str) -> List<Piece> {
+  paced = one_room(legs)
+  paced.rooms[0].legs.map(leg => Piece {
+    heading: leg.heading,
+    part: leg.part,
+    length: leg.length.map(typed => paced.ticks(typed)),
+    cut: leg.slant.map(slant => Cut {
+      toward: slant.toward,
+      ahead: slant.ahead.map(typed => paced.ticks(typed)),
+      aside: slant.aside.map(typed => paced.ticks(typed)),
+    }),
+  })
+}
+
+test "an overlap of two slants that cross is the same, however the rooms are walked" (seed: u32) {
+  // They cross 5/6 of the way up the first, which is between millimeters.
+  home = Home {
+    rooms: [pieces("e1 ed0.8 e1.2 e?,1,n1 s4 w4 n3"), pieces("wd0.8 w1 n3 e4 s2.2 w?,?,s0.8 w0.2")],
+    passages: [Passage { one: at(0, 1), other: at(1, 0), depth: 100 }],
+  }
+
+  var rng = random.new(seed)
+  expect texts(home.walk(edit rng).paced)
+    == ["Room 1 and Room 2 overlap by 0.01 m², within 0.167 m by 0.167 m."]
 }
 
 // B's corner between its doors to the hall and to A is walked as given.
