@@ -45,7 +45,6 @@ proof fn upright_lead(left: Edge, right: Edge, y: Int) {
 
   claim (lead(left, right, y) > 0) == (left.top.x < right.top.x)
 
-  prove left.height() * right.height() > 0
   prove lead(left, right, y) == (right.top.x - left.top.x) * (left.height() * right.height())
 }
 
@@ -56,12 +55,6 @@ proof fn floored_lead(left: Edge, right: Edge, y: Int, floored: Int) {
     < (floored + 1) * left.height()
 
   claim (lead(left, right, y) > 0) == (floored < right.crossing(y))
-
-  if floored < right.crossing(y) {
-    mul_monotonic(floored + 1, right.crossing(y), left.height())
-  } else {
-    mul_monotonic(right.crossing(y), floored, left.height())
-  }
 }
 
 // Two edges that have a point between them are apart at one end of any levels that it's between.
@@ -73,7 +66,6 @@ proof fn apart_around(left: Edge, right: Edge, top: Int, bottom: Int, point: Poi
   prove left.side_of(point) * right.height() >= 0 and right.side_of(point) * left.height() < 0
   prove lead(left, right, point.y)
     == left.side_of(point) * right.height() - right.side_of(point) * left.height()
-  prove lead(left, right, point.y) * (bottom - top) > 0
   prove lead(left, right, point.y) * (bottom - top)
     == lead(left, right, top) * (bottom - point.y) + lead(left, right, bottom) * (point.y - top)
 }
