@@ -1,8 +1,13 @@
 # Notes
 
 ## Open questions
-- **Which room is wrong, if two slants only disagree by way of each other's rooms?** A ring can give
-  both their reaches, and nothing says where the mistake is. Today neither room closes.
+- **Is beside its area the right place for a room's gap of up to 2 cm?** It's left out of TO CHECK, but
+  rule 4 says that every gap is told. Today it's noted in AREAS, and at the foot of the room's list on
+  the screen.
+- **Should a door's line stay if it gives 2 cm or less, but the door's other end is further out?** A
+  door that's 2 cm along and also 2 cm wider is 4 cm out there. Today it stays, by rule 14.
+- **Should a gap of up to 2 cm stay in TO CHECK if the room's walls cross once it's shared?** That line
+  is all that TO CHECK says of such a room, which has no area. Today it stays.
 
 ## Rules that must always hold
 1. What I measured stays exactly as I typed it, until I change it myself.
@@ -25,8 +30,14 @@
     way round I went.
 13. Each of a slant's numbers stays as I typed it, and one that I didn't measure never looks as if I
     did.
+14. Anything that's over 2 cm out, either way, is in TO CHECK.
+15. If a mistake keeps a length from being worked out, TO CHECK says so, however small it is.
+16. Leaving a line out of TO CHECK changes no length and no area.
 
 ## Other rules
+- TO CHECK and the red lines leave out a room's gap, or a door that doesn't line up, if it's at most
+  2 cm (3/4") out each way. A line stays if it says "at least", or that lengths aren't filled in or
+  can't be worked out, or if a door's two widths are over 2 cm apart. The drawing stars every gap.
 - A slant is one wall or window, and never a door. Its *reaches* are how far it goes east or west, and
   north or south. Each is a length in its direction like any other.
 - If a slant's length and just one reach are typed, the length has to be the longer, and the other
@@ -35,7 +46,8 @@
 - A finished room doesn't close in either direction if a slant's typed length is over 2 cm from what
   its reaches give, or over 2 cm less than the only one that's known. The room's own measurements give
   those reaches if they can, and otherwise sound routes do. A slant isn't blamed if it only disagrees
-  by way of a room whose own slant disagrees without it.
+  by way of a room whose own slant disagrees without it. If two only disagree by way of each other's
+  rooms, both are reported.
 - If each such slant has both reaches and is at most 10 cm out, the room keeps the area that they give,
   marked "about". One that's further out counts as a gap of over 10 cm.
 - After a slant, the figure may turn any way, since its corner can be sharp. If slants turn back on each
@@ -53,8 +65,7 @@
   for its own room's walls.
 - Where sound routes disagree, the lengths that depend on them stay `?`. Those include the width of
   a door that the ring goes through, and whatever follows only by way of its doorways. A door that
-  doesn't line up is always reported, but only says that lengths aren't filled in if its ring left
-  some open.
+  doesn't line up only says that lengths aren't filled in if its ring left some open.
 - A ring that doesn't line up leaves open that direction's missing lengths in each finished room that
   it passes through, unless it comes and goes through one straight wall and they're across that wall.
   It does the same in a room that shares an unmeasured door with one of those. If it needs a missing
@@ -69,7 +80,8 @@
 - A plan's units can't change once anything has been entered.
 - Lengths are along the inside faces of the walls, and areas leave out walls and doorways.
 - A door only has to be measured from one side. If both sides are, both numbers are kept, and a
-  difference is pointed out. If neither is, a width that follows on one side is shown on both.
+  difference of over 2 cm is pointed out. If neither is, a width that follows on one side is shown on
+  both.
 - Nothing follows from a room's closing until it's closed, by `c` or by coming back exactly.
 - A room has an area once its corners are certain, even if its doors' and windows' places aren't.
   While a ring leaves one of its lengths open, it only has the "about" area that README.md describes.
