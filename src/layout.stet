@@ -101,6 +101,8 @@ pub data DoorwayLayout {
   depth: Length,
   // How far the second door is from being opposite the first.
   gap: Gap?,
+  // The same at the door's last end, which can be further out if its two sides differ in width.
+  far_gap: Gap? = none,
   // Some length is missing only for want of a route through here, because of its two widths.
   holds_up_lengths: Bool = false,
   // Some length is missing because sound routes disagree here, in the direction of the gap.
@@ -559,13 +561,15 @@ fn lay_out_doorway(
   index: Size,
 ) -> DoorwayLayout {
   pair = tracer.linings[index]
-  gap = tracer.gap(solution, pair) else tracer.gap(solution, pair + 2)
+  far_gap = tracer.gap(solution, pair + 2)
+  gap = tracer.gap(solution, pair) else far_gap
   is_disputed = gap is some(miss)
     and ((miss.east != 0 and tracer.east_west.obstacles.has(:disagreement(index)))
       or (miss.south != 0 and tracer.north_south.obstacles.has(:disagreement(index))))
   DoorwayLayout {
     depth: tracer.depth(paced, index),
     gap,
+    far_gap,
     holds_up_lengths: tracer.has(:two_widths(index)),
     is_disputed,
   }

@@ -15,6 +15,9 @@ import ./units { Units }
 // Any space between rooms that's thicker than this is pointed out, unless it's a measured wall.
 const thickest_wall_cm = 50
 
+// No tape is exact, so it isn't worth going back for something that's no more than this out.
+const tape_error_cm = 2
+
 pub data Overlap { rooms: (Size, Size), patches: List<Patch> }
 
 // `rooms` has the rooms that it's about.
@@ -181,6 +184,7 @@ fn Plan.describe_mismatch(self, room: Size, mismatch: Mismatch) -> Text {
 fn Plan.doorway_finding(self, index: Size) -> Text? {
   laid_out = @layout.doorways[index]
   gap = try laid_out.gap
+  if @is_door_near_enough(index, gap) { return none }
   doorway = @paced.doorways[index]
   (near, far) = (@name(doorway.from.room), @name(doorway.to.room))
   var text = "The door from {near} to {far} doesn't line up: in {far} it's {describe_gap(gap, @paced.units)} of where it should be."
@@ -198,6 +202,23 @@ fn Plan.doorway_finding(self, index: Size) -> Text? {
 
   if laid_out.holds_up_lengths { text.add(held_up) }
   text
+}
+
+// Says whether the tape explains a door's gap, and no length is missing because of it.
+fn Plan.is_door_near_enough(self, index: Size, gap: Gap) -> Bool {
+  (laid_out, doorway) = (@layout.doorways[index], @paced.doorways[index])
+  if not gap.is_exact or laid_out.is_disputed or laid_out.holds_up_lengths { return false }
+  if @paced.leg(doorway.from).length is some(one)
+      and @paced.leg(doorway.to).length is some(other)
+      and (@paced.ticks(one) - @paced.ticks(other)).abs() > @paced.units.about_cm(tape_error_cm) {
+    return false
+  }
+
+  is_slight(gap, @paced.units) and is_slight(laid_out.far_gap else gap, @paced.units)
+}
+
+fn is_slight(gap: Gap, units: Units) -> Bool {
+  max(gap.east.abs(), gap.south.abs()) <= units.about_cm(tape_error_cm)
 }
 
 fn describe_gap(gap: Gap, units: Units) -> Text {

@@ -161,11 +161,11 @@ test "a room that's being walked explains the space that it's in" {
 
 test "a door that doesn't line up is pointed out" {
   var paced = three_rooms()
-  paced.set_length(at(2, 3), "0.82")
-  paced.set_length(at(2, 4), "0.98")
+  paced.set_length(at(2, 3), "0.83")
+  paced.set_length(at(2, 4), "0.97")
   join(edit paced, at(1, 5), at(2, 3), "0.1")
   expect texts(paced) == [
-    "The door from Room 2 to Room 3 doesn't line up: in Room 3 it's 0.02 m south of where it should be. It's 0.8 wide in Room 2, but 0.82 in Room 3.",
+    "The door from Room 2 to Room 3 doesn't line up: in Room 3 it's 0.03 m south of where it should be. It's 0.8 wide in Room 2, but 0.83 in Room 3.",
   ]
 }
 

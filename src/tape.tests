@@ -1,0 +1,132 @@
+// Checks that TO CHECK leaves out what's within a tape's error, and nothing else.
+import ./app { App }
+import ./plan { Plan }
+import ./report
+import ./survey { Survey }
+import ./typing { press }
+import ./units { Units }
+import ./walks { at, enter, join, one_room, walk }
+
+fn written(paced: Survey) -> Text { report.text(Plan.of(paced)) }
+
+fn red_lines(screen: Str) -> List<Text> {
+  screen.lines().filter_map(line => line.strip_prefix("! ")).map(line => "{line.trim_end()}")
+}
+
+// Returns the lines under TO CHECK, and expects the screen to have the same ones.
+fn to_check(paced: Survey) -> List<Text> {
+  text = written(paced)
+  section = (text.cut_text("TO CHECK\n").1 else "").cut_text("\n\n").0
+  lines = section.lines().map(line => "{line.trim_prefix("- ")}")
+  expect text.contains("TO CHECK") == not lines.is_empty()
+
+  var state = App.new(paced)
+  expect red_lines(press(edit state, "", (250, 24))).sorted() == lines.sorted()
+  lines
+}
+
+// A and B are north of a hall, and are joined by a wall that's really 0.1 thick.
+fn ring(depth: Str, b_west: Str = "n1.2 nd0.8 n1", b_north: Str = "e2.8") -> Survey {
+  var paced = one_room("e1 ed0.8 e2 ed0.8 e1 s1.5 w5.6 n1.5 .")
+  enter(edit paced, at(0, 1), "0.1", "w1 n3 e2.7 s1 sd0.8 s1.2 w0.9 .")
+  enter(edit paced, at(0, 3), "0.1", "w1 {b_west} {b_north} s3 w1 .")
+  for room, name in ["Hall", "A", "B"] { paced.rename(room, name) }
+  join(edit paced, at(2, 3), at(1, 5), "{depth}")
+  paced
+}
+
+const b_to_a = "The door from B to A doesn't line up: in A it's"
+
+test "a door that's at most 2 cm out isn't listed" {
+  paced = ring(each("0.12", "0.08"))
+  expect to_check(paced).is_empty() and Plan.of(paced).total() == ("24.90 m²", 0)
+  expect to_check(ring("0.121")) == ["{b_to_a} 0.021 m east of where it should be."]
+  expect to_check(ring("0.079")) == ["{b_to_a} 0.021 m west of where it should be."]
+}
+
+test "it may be 2 cm out both ways, and a line that stays gives both" {
+  expect to_check(ring("0.12", "n1.22 nd0.8 n0.98")).is_empty()
+  expect to_check(ring("0.11", "n1.23 nd0.8 n0.97"))
+    == ["{b_to_a} 0.01 m east and 0.03 m south of where it should be."]
+}
+
+// B is north of A, and has its own width for the door between them.
+fn two_rooms(units: Units, a_legs: Str, depth: Str, width: Str, b_legs: Str) -> Survey {
+  var paced = Survey.new(units)
+  walk(edit paced, 0, a_legs)
+  enter(edit paced, at(0, 1), "{depth}", b_legs)
+  paced.set_length(at(1, 0), "{width}")
+  for room, name in ["A", "B"] { paced.rename(room, name) }
+  paced
+}
+
+fn in_meters(width: Str, last_wall: Str) -> Survey {
+  two_rooms(:m, "e1 ed0.8 e2.2 s3 w4 n3 .", "0.1", width, "w1 n3 e4 s3 w{last_wall} .")
+}
+
+test "a door's widths may be 2 cm apart, and both are kept" {
+  near = in_meters("0.82", "2.18")
+  expect to_check(near).is_empty()
+  expect written(near).contains("door  0.8  to B") and written(near).contains("door  0.82  to A")
+
+  [line] = to_check(in_meters("0.83", "2.17")) else panic("there's one line")
+  expect line.ends_with("It's 0.8 wide in A, but 0.83 in B.")
+}
+
+fn in_feet(width: Str, last_wall: Str) -> Survey {
+  var paced = two_rooms(:ft, `e3 ed30" e6'6" s10 w12 n10 .`, `6"`, width, "w3 n10 e12 s10 w1 .")
+  paced.set_length(at(1, 5), "{last_wall}")
+  paced
+}
+
+test "in feet, the limit is three quarters of an inch" {
+  expect to_check(in_feet(`30 3/4"`, `6'5 1/4"`)).is_empty()
+  expect to_check(in_feet(`30 13/16"`, `6'5 3/16"`)) == [
+    `The door from A to B doesn't line up: in B it's 13/16" west of where it should be. It's 30" wide in A, but 30 13/16" in B.`,
+  ]
+}
+
+test "widths that are over 2 cm apart are listed, though neither end is that far out" {
+  [line] = to_check(ring("0.1", "n1.199 nd0.821 n0.98")) else panic("there's one line")
+  expect line.starts_with("{b_to_a} 0.02 m south")
+    and line.ends_with("0.821 wide in B, but 0.8 in A.")
+}
+
+test "a door is listed if either of its ends is over 2 cm out" {
+  expect to_check(ring("0.1", "n1.21 nd0.81 n0.98")).is_empty()
+  expect to_check(ring("0.1", "n1.21 nd0.811 n0.979"))
+    == ["{b_to_a} 0.021 m south of where it should be. It's 0.811 wide in B, but 0.8 in A."]
+
+  // The line gives the north end, and here it's the south one that's 0.021 out.
+  expect to_check(ring("0.1", "n1.22 nd0.79 n0.99")).is_empty()
+  expect to_check(ring("0.1", "n1.221 nd0.789 n0.99"))
+    == ["{b_to_a} 0.01 m south of where it should be. It's 0.789 wide in B, but 0.8 in A."]
+}
+
+test "a door that leaves a length open is listed, however little it's out" {
+  paced = ring("0.11", b_north: "e?")
+  shown = Plan.of(paced)
+  expect shown.layout.rooms[2].lengths[5] is :missing and shown.area(2) == "about 8.40 m²"
+  expect to_check(paced) == [
+    "{b_to_a} 0.01 m east of where it should be. No missing lengths can make up for that, so those that depend on it aren't filled in.",
+  ]
+
+  [line] = to_check(ring("0.1", "n? nd0.801 n?")) else panic("there's one line")
+  expect line.ends_with("Some lengths can't be worked out until this is corrected.")
+}
+
+test "the line comes with t, and goes with u" {
+  var state = App.new(ring("0.11"))
+  expect red_lines(press(edit state, "  ")).is_empty()
+  line = "{b_to_a} 0.05 m east of where it should be."
+  expect red_lines(press(edit state, "t0.15;", (120, 24))) == [line]
+  expect to_check(state.plan.paced) == [line]
+  expect red_lines(press(edit state, "u")).is_empty() and to_check(state.plan.paced).is_empty()
+}
+
+test "an overlap is listed, however thin it is" {
+  var paced = one_room("e1 ed0.8 e1.2 n1 e1 s4 w4 n3 .")
+  enter(edit paced, at(0, 1), "0.1", "w1 n3 e3.01 s3 w1.21 .")
+  for room, name in ["A", "B"] { paced.rename(room, name) }
+  expect to_check(paced) == ["A and B overlap by 0.01 m², 0.01 m by 0.90 m."]
+}
