@@ -161,7 +161,7 @@ fn Plan.room_findings(self, index: Size) -> List<Text> {
   if room.shape is :crossed { return ["The walls of {@name(index)} cross or double back."] }
   var reasons = List<Text>()
   ending = if room.holds_up_lengths { held_up } else { "" }
-  if room.gap is some(gap) {
+  if room.gap is some(gap) and not @is_room_near_enough(index, gap) {
     caveat = if gap.is_exact { "" } else { ", whatever its missing lengths are" }
     reason = "it ends {describe_gap(gap, @paced.units)} of its start{caveat}."
 
@@ -171,6 +171,22 @@ fn Plan.room_findings(self, index: Size) -> List<Text> {
 
   for mismatch in room.mismatches { reasons.push(@describe_mismatch(index, mismatch) + ending) }
   reasons.map(reason => "{@name(index)} doesn't close: {reason}")
+}
+
+// Says whether the tape explains a room's gap, and the gap's line would be about nothing more.
+fn Plan.is_room_near_enough(self, index: Size, gap: Gap) -> Bool {
+  room = @layout.rooms[index]
+
+  // A slant's line answers for missing lengths, or for walls that cross once the gap is shared.
+  is_costly = room.mismatches.is_empty() and (room.holds_up_lengths or room.shape is :open)
+  gap.is_exact and is_slight(gap, @paced.units) and not is_costly
+}
+
+// Gives a room's gap if the findings leave it out, since every gap has to be told somewhere.
+pub fn Plan.gap_note(self, room: Size) -> Text? {
+  gap = try @layout.rooms[room].gap
+  if not @is_room_near_enough(room, gap) { return none }
+  "ends {describe_gap(gap, @paced.units)} of its start"
 }
 
 fn Plan.describe_mismatch(self, room: Size, mismatch: Mismatch) -> Text {

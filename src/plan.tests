@@ -70,9 +70,18 @@ fn read_gap(words: Str, units: Units) -> Gap {
   gap
 }
 
-fn gap_told(shown: Plan, room: Size, text: Str) -> Gap? {
-  rest = try text.cut_text("{shown.name(room)} doesn't close: it ends ").1
-  read_gap(rest.cut_text(" of its start").0, shown.paced.units)
+// Reads a room's gap from its line in `text`, or else from its note in `beside`, but never both.
+fn gap_told(shown: Plan, room: Size, text: Str, beside: Str) -> Gap? {
+  listed = text.cut_text("{shown.name(room)} doesn't close: it ends ").1
+  noted = beside.cut_text("ends ").1
+  expect listed is none or noted is none
+  read_gap((try (listed else noted)).cut_text(" of its start").0, shown.paced.units)
+}
+
+// Returns the words in the panel at the right of the screen, as one line.
+fn panel_words(screen: Str) -> Text {
+  rows = screen.lines().filter_map(line => line.strip_suffix("│"))
+  rows.map(row => (row.split_text("│").last() else "").trim()).join(" ")
 }
 
 test "the screen and the text plan give each gap's size and direction" (seed: u32) {
@@ -80,10 +89,11 @@ test "the screen and the text plan give each gap's size and direction" (seed: u3
   var rng = random.new(seed)
   var state = App.new(odd_survey(edit rng))
   written = report.text(state.plan)
+  areas = (written.cut_text("AREAS\n").1 else panic("it has areas")).lines()
   for index, room in copy state.plan.layout.rooms {
-    screen = press(edit state, "\t", (200, 12))
-    expect gap_told(state.plan, index, written) == room.gap
-    expect gap_told(state.plan, index, screen) == room.gap
+    screen = press(edit state, "\t", (200, 16))
+    expect gap_told(state.plan, index, written, areas[index]) == room.gap
+    expect gap_told(state.plan, index, screen, panel_words(screen)) == room.gap
   }
 }
 
@@ -179,7 +189,7 @@ test "a space has no size if a third room that borders it isn't placed" {
 }
 
 test "an overlap with a room that doesn't quite close is approximate" {
-  expect texts(with_west_room("1.5", "3.31"))[1].contains("overlap by about 0.61 m²")
+  expect texts(with_west_room("1.5", "3.31"))[0].contains("overlap by about 0.61 m²")
 }
 
 // A hall that closes if its south wall is 3.6 longer than the one between its doors to A and B.

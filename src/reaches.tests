@@ -227,10 +227,10 @@ test "three typed numbers are only checked in a finished room, and then nothing 
 }
 
 test "a gap and each slant that disagrees have a line of their own" {
-  paced = one_room("e3.2 e1.2,0.8,s0.8 s1.6 s1.05,0.6,w0.8 w3.21 n3 .")
-  expect worked_out(paced) == "about 11.45 m²"
+  paced = one_room("e3.2 e1.2,0.8,s0.8 s1.6 s1.05,0.6,w0.8 w3.23 n3 .")
+  expect worked_out(paced) == "about 11.48 m²"
   expect texts(paced) == [
-    "Room 1 doesn't close: it ends 0.01 m west of its start.",
+    "Room 1 doesn't close: it ends 0.03 m west of its start.",
     mismatch("Room 1", "south-east", "1.2", "1.131"),
     mismatch("Room 1", "south-west", "1.05", "1.00"),
   ]

@@ -54,7 +54,9 @@ pub fn area_or_reason(shown: Plan, room: Size) -> Text {
 
 fn areas(shown: Plan) -> Text {
   var rows = List<List<Text>>()
-  for index, room in shown.paced.rooms { rows.push([room.name, area_or_reason(shown, index)]) }
+  for index, room in shown.paced.rooms {
+    rows.push([room.name, area_or_reason(shown, index), shown.gap_note(index) else ""])
+  }
 
   (total, left_out) = shown.total()
   var caveats = List<Text>()

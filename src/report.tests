@@ -6,7 +6,7 @@ fn report_of(take paced: Survey) -> Text { text(Plan.of(paced)) }
 test "the plan has a drawing, the areas, what to check and every length" {
   var paced = one_room("e3.00 s.4 sd0.8 s? w? n1.6 .")
   paced.rename(0, "Hall")
-  enter(edit paced, at(0, 2), "10cm", "n.4 e2 s1.6 w1.98 n.4 .")
+  enter(edit paced, at(0, 2), "10cm", "n.4 e2 s1.6 w1.979 n.4 .")
   expect report_of(paced) == """
     FLOOR PLAN
     Lengths are in meters, as they were entered. Those in (parentheses) were
@@ -20,7 +20,7 @@ test "the plan has a drawing, the areas, what to check and every length" {
     │1.6                       0.8░░0.8             1.6│
     │                             ░░                   │
     │                             │*                   │
-    │           (3.00)      (0.40)││.4     1.98        │
+    │           (3.00)      (0.40)││.4     1.979       │
     └─────────────────────────────┘└───────────────────┘
 
     ░ door  ═ window  ┄ length unknown  * gap  # overlap  / unexplained space
@@ -31,7 +31,7 @@ test "the plan has a drawing, the areas, what to check and every length" {
     Total   about 7.98 m²
 
     TO CHECK
-    - Room 2 doesn't close: it ends 0.02 m east of its start.
+    - Room 2 doesn't close: it ends 0.021 m east of its start.
 
     Hall, in the order walked
       east   wall  3.00
@@ -42,11 +42,11 @@ test "the plan has a drawing, the areas, what to check and every length" {
       north  wall  1.6
 
     Room 2, in the order walked
-      north  door  0.8   to Hall, wall 10cm thick
+      north  door  0.8    to Hall, wall 10cm thick
       north  wall  .4
       east   wall  2
       south  wall  1.6
-      west   wall  1.98
+      west   wall  1.979
       north  wall  .4
 
     """

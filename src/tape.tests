@@ -130,3 +130,52 @@ test "an overlap is listed, however thin it is" {
   for room, name in ["A", "B"] { paced.rename(room, name) }
   expect to_check(paced) == ["A and B overlap by 0.01 m², 0.01 m by 0.90 m."]
 }
+
+test "a room's gap of up to 2 cm each way is told beside its area, and isn't listed" {
+  paced = one_room("e4 s3 w3.98 n3.02 .")
+  note = "ends 0.02 m east and 0.02 m north of its start"
+  expect to_check(paced).is_empty() and written(paced).contains("about 12.01 m²  {note}\n")
+
+  var state = App.new(paced)
+  screen = press(edit state, "")
+  expect screen.contains("│ends 0.02 m east and 0.02│")
+    and screen.contains("│m north of its start ")
+}
+
+test "a room's gap is listed once it's over the limit either way, in any units" {
+  (units, limit) = each((Units.m, 20), (Units.cm, 20), (Units.ft, 12))
+  offsets = [-limit - 1, -limit, 0, limit, limit + 1]
+  (east, south) = (each(offsets), each(offsets))
+  var paced = Survey.new(units)
+  walk(edit paced, 0, "e1 s1 w1 n1 .")
+  for leg, ticks in [3000 + east, 2000 + south, 3000, 2000] {
+    paced.set_length(at(0, leg), units.format(ticks))
+  }
+
+  expect to_check(paced).size == if east.abs() > limit or south.abs() > limit { 1 } else { 0 }
+}
+
+test "a room's small gap is listed if it says at least, or holds up a length" {
+  expect to_check(one_room("e4 s3 w4 w? n3 .")) == [
+    "Room 1 doesn't close: it ends at least 0.001 m west of its start, whatever its missing lengths are.",
+  ]
+
+  var paced = ring("0.1")
+  paced.set_length(at(0, 2), "2.001")
+  expect to_check(paced).is_empty()
+  paced.set_depth(2, none)
+  expect to_check(paced) == [
+    "Hall doesn't close: it ends 0.001 m east of its start. Some lengths can't be worked out until this is corrected.",
+  ]
+}
+
+test "a small gap doesn't take walls that cross out of TO CHECK" {
+  expect to_check(one_room("e2 s4 e2 n2 w4.01 n2 ."))
+    == ["Room 1 doesn't close: it ends 0.01 m west of its start."]
+}
+
+test "a slant that disagrees is listed without its room's small gap" {
+  paced = one_room("e3.2 e{each("1.2", "1.5")},0.8,s0.8 s2.2 w4.01 n3 .")
+  [line] = to_check(paced) else panic("there's one line")
+  expect line.contains("slant is") and written(paced).contains("  ends 0.01 m west of its start\n")
+}

@@ -112,6 +112,8 @@ fn room_list(app: App) {
       leg_row(app, Spot { room: app.figure.room, leg: steps - 1 })
     }
   })
+
+  if app.plan.gap_note(app.figure.room) is some(note) { ui.text(note, style: Style { dim: true }) }
 }
 
 fn leg_row(app: App, spot: Spot) {

@@ -85,7 +85,7 @@ assert "its south-west slant is 1.2, but the other lengths make it 1.131 m." in 
 
 # One room with 150 teeth, each as long as a length can be, and a gap of 1 cm.
 plan = pace("saw", "s↑?;3;1000;s↓?;3;1000;" * 150 + "↓1;←900.01;↑1;c")
-assert "about 450902.50 m²" in plan and "0.01 m west of its start" in plan, plan
+assert "about 450902.50 m²  ends 0.01 m west of its start" in plan and "TO CHECK" not in plan, plan
 
 # A corridor with 40 rooms in a chain of rings. Each has a cut corner whose reach comes from its ring,
 # and whose length is 5 cm too long. Each that is reported cuts the ring that would check the next.
