@@ -8,6 +8,10 @@
   door that's 2 cm along and also 2 cm wider is 4 cm out there. Today it stays, by rule 14.
 - **Should a gap of up to 2 cm stay in TO CHECK if the room's walls cross once it's shared?** That line
   is all that TO CHECK says of such a room, which has no area. Today it stays.
+- **Should more lines say that lengths can't be worked out?** A length can be lost to a gap and a ring
+  together, or to a dispute at the end of a door that its line doesn't give. Today those lines stay,
+  by rule 15, but they keep their words, which don't mention it. No mistake is blamed for a length that
+  only followed because it couldn't be any shorter, such as a wall with no thickness.
 
 ## Rules that must always hold
 1. What I measured stays exactly as I typed it, until I change it myself.

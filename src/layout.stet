@@ -79,6 +79,8 @@ pub data RoomLayout {
   mismatches: List<Mismatch>,
   // Some length is missing only for want of a route through this room, because it doesn't close.
   holds_up_lengths: Bool,
+  // Some length is missing for want of that and of another correction.
+  shares_blame: Bool,
   shape: Shape,
   anchors: Anchors,
 }
@@ -107,6 +109,8 @@ pub data DoorwayLayout {
   holds_up_lengths: Bool = false,
   // Some length is missing because sound routes disagree here, in the direction of the gap.
   is_disputed: Bool = false,
+  // Some length is missing because of this and another mistake, or of a dispute at the last end.
+  shares_blame: Bool = false,
 }
 
 pub data Layout {
@@ -278,6 +282,14 @@ fn Tracer.inferred(self, blank: Blank) -> Length {
 
 fn Tracer.has(self, obstacle: Obstacle) -> Bool {
   @east_west.obstacles.has(obstacle) or @north_south.obstacles.has(obstacle)
+}
+
+// Says whether a length is missing because sound routes disagree here, in the direction of this
+// gap.
+fn Tracer.disputes(self, doorway: Size, gap: Gap?) -> Bool {
+  miss = gap else return false
+  (miss.east != 0 and @east_west.obstacles.has(:disagreement(doorway)))
+    or (miss.south != 0 and @north_south.obstacles.has(:disagreement(doorway)))
 }
 
 fn Length.ticks(self, paced: Survey) -> Int? {
@@ -460,6 +472,7 @@ fn lay_out_room(paced: Survey, tracer: Tracer, solution: Solution, index: Size) 
     gap,
     mismatches: mismatched,
     holds_up_lengths: tracer.has(:gap(index)),
+    shares_blame: tracer.has(:partly_gap(index)),
     shape,
     anchors,
   }
@@ -563,14 +576,12 @@ fn lay_out_doorway(
   pair = tracer.linings[index]
   far_gap = tracer.gap(solution, pair + 2)
   gap = tracer.gap(solution, pair) else far_gap
-  is_disputed = gap is some(miss)
-    and ((miss.east != 0 and tracer.east_west.obstacles.has(:disagreement(index)))
-      or (miss.south != 0 and tracer.north_south.obstacles.has(:disagreement(index))))
   DoorwayLayout {
     depth: tracer.depth(paced, index),
     gap,
     far_gap,
     holds_up_lengths: tracer.has(:two_widths(index)),
-    is_disputed,
+    is_disputed: tracer.disputes(index, gap),
+    shares_blame: tracer.has(:partly_doorway(index)) or tracer.disputes(index, far_gap),
   }
 }

@@ -178,8 +178,9 @@ fn Plan.is_room_near_enough(self, index: Size, gap: Gap) -> Bool {
   room = @layout.rooms[index]
 
   // A slant's line answers for missing lengths, or for walls that cross once the gap is shared.
-  is_costly = room.mismatches.is_empty() and (room.holds_up_lengths or room.shape is :open)
-  gap.is_exact and is_slight(gap, @paced.units) and not is_costly
+  is_costly = room.mismatches.is_empty()
+    and (room.holds_up_lengths or room.shares_blame or room.shape is :open)
+  is_slight(gap, @paced.units) and not is_costly
 }
 
 // Gives a room's gap if the findings leave it out, since every gap has to be told somewhere.
@@ -223,7 +224,7 @@ fn Plan.doorway_finding(self, index: Size) -> Text? {
 // Says whether the tape explains a door's gap, and no length is missing because of it.
 fn Plan.is_door_near_enough(self, index: Size, gap: Gap) -> Bool {
   (laid_out, doorway) = (@layout.doorways[index], @paced.doorways[index])
-  if not gap.is_exact or laid_out.is_disputed or laid_out.holds_up_lengths { return false }
+  if laid_out.is_disputed or laid_out.holds_up_lengths or laid_out.shares_blame { return false }
   if @paced.leg(doorway.from).length is some(one)
       and @paced.leg(doorway.to).length is some(other)
       and (@paced.ticks(one) - @paced.ticks(other)).abs() > @paced.units.about_cm(tape_error_cm) {
@@ -233,8 +234,9 @@ fn Plan.is_door_near_enough(self, index: Size, gap: Gap) -> Bool {
   is_slight(gap, @paced.units) and is_slight(laid_out.far_gap else gap, @paced.units)
 }
 
+// A gap that isn't exact could be any size.
 fn is_slight(gap: Gap, units: Units) -> Bool {
-  max(gap.east.abs(), gap.south.abs()) <= units.about_cm(tape_error_cm)
+  gap.is_exact and max(gap.east.abs(), gap.south.abs()) <= units.about_cm(tape_error_cm)
 }
 
 fn describe_gap(gap: Gap, units: Units) -> Text {

@@ -21,7 +21,13 @@ pub type Routes {
   pub readonly obstacles: Set<Obstacle>,
 }
 
-pub type Obstacle = gap(room: Size) | two_widths(doorway: Size) | disagreement(doorway: Size)
+pub type Obstacle =
+  | gap(room: Size)
+  | two_widths(doorway: Size)
+  | disagreement(doorway: Size)
+  // These are on a route that's both disputed and not sound, so it takes two corrections to use it.
+  | partly_gap(room: Size)
+  | partly_doorway(doorway: Size)
 
 pub fn Routes.of(paced: Survey, is_east_west: Bool, barred: [Size]) -> Routes {
   // A length is only filled in if it's the same in every way of filling them all in. Where sound
@@ -84,6 +90,8 @@ fn find_obstacles(along: Axis, doubts: Doubts, lengths: Map<Blank, Int>) -> Set<
   marks = Bodies.of(along, doubts).marks
   by_disputed = link_anchors(marks, disputed.map(tie => (tie.from, tie.to)))
   by_unsound = link_anchors(marks, unsound.map(tie => (tie.from, tie.to)))
+  both = if disputed.is_empty() or unsound.is_empty() { List<Tie>() } else { disputed + unsound }
+  by_both = link_anchors(marks, both.map(tie => (tie.from, tie.to)))
   for index, span in along.spans {
     if lengths.has(span.blank) or doubts.groups.has(along.span_groups[index]) { continue }
     (low, high) = (marks[span.low].anchor, marks[span.high].anchor)
@@ -92,10 +100,22 @@ fn find_obstacles(along: Axis, doubts: Doubts, lengths: Map<Blank, Int>) -> Set<
 
     // Correcting a gap wouldn't settle a length that sound routes disagree about.
     if not disputes.is_empty() { continue }
-    for tie in by_unsound.between(low, high).map(link => unsound[link]) {
+    faults = by_unsound.between(low, high)
+    for tie in faults.map(link => unsound[link]) {
       if along.uneven_doorways.has(tie.doorway) { obstacles.add(:two_widths(tie.doorway)) }
       for line in [tie.from, tie.to] {
         if along.is_in_open_room(line) { obstacles.add(:gap(along.lines[line].room)) }
+      }
+    }
+
+    if not faults.is_empty() { continue }
+    for tie in by_both.between(low, high).map(link => both[link]) {
+      if along.is_sound(tie) or along.uneven_doorways.has(tie.doorway) {
+        obstacles.add(:partly_doorway(tie.doorway))
+      }
+
+      for line in [tie.from, tie.to] {
+        if along.is_in_open_room(line) { obstacles.add(:partly_gap(along.lines[line].room)) }
       }
     }
   }

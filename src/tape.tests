@@ -1,5 +1,8 @@
 // Checks that TO CHECK leaves out what's within a tape's error, and nothing else.
+import random
 import ./app { App }
+import ./homes { Home }
+import ./layout { Length }
 import ./plan { Plan }
 import ./report
 import ./survey { Survey }
@@ -178,4 +181,85 @@ test "a slant that disagrees is listed without its room's small gap" {
   paced = one_room("e3.2 e{each("1.2", "1.5")},0.8,s0.8 s2.2 w4.01 n3 .")
   [line] = to_check(paced) else panic("there's one line")
   expect line.contains("slant is") and written(paced).contains("  ends 0.01 m west of its start\n")
+}
+
+test "a door is listed if a dispute at its other end leaves a length open" {
+  var paced = ring("0.11", "n1.21 nd? n1")
+  paced.set_length(at(1, 5), none)
+  expect Plan.of(paced).layout.rooms[2].lengths[3] is :missing
+  expect to_check(paced) == ["{b_to_a} 0.01 m east of where it should be."]
+}
+
+// C is north of B, with two doors between them. Its wall with A is only found by way of the hall.
+fn behind_b(hall_wall: Str, c_doors: Str) -> Survey {
+  var paced = one_room("e1 ed0.8 e2 ed0.8 e1 s1.5 w{hall_wall} n1.5 .")
+  enter(edit paced, at(0, 1), "0.1", "w1 n3 e2.7 s1 sd0.8 s1.2 w0.9 .")
+  enter(edit paced, at(0, 3), "0.1", "w1 n1 e0.2 ed0.8 e0.5 ed0.8 e0.5 s1 w1 .")
+  enter(edit paced, at(2, 4), "0.1", "w0.2 n0.1 nd0.8 n1 e2.8 s1.9 {c_doors} .")
+  for room, name in ["Hall", "A", "B", "C"] { paced.rename(room, name) }
+  join(edit paced, at(3, 8), at(2, 6), "0.1")
+  join(edit paced, at(3, 3), at(1, 5), none)
+  paced
+}
+
+test "a gap and a door are both listed if it takes both corrections to find a length" {
+  expect Plan.of(behind_b("5.6", "w0.5 wd0.8 w0.5")).layout.doorways[4].depth == :inferred(100)
+  paced = behind_b("5.61", "w0.49 wd0.8 w0.51")
+  expect Plan.of(paced).layout.doorways[4].depth is :missing
+  expect to_check(paced) == [
+    "Hall doesn't close: it ends 0.01 m west of its start.",
+    "The door from C to B doesn't line up: in B it's 0.01 m west of where it should be.",
+  ]
+}
+
+// Returns a home that fits together, and the same one as it's measured with a real tape.
+fn taped(edit rng: random.Rng) -> (Home, Home) {
+  right = if rng.chance(0.5) { Home.draw(edit rng) } else { Home.draw_odd(edit rng) }
+  var wrong = copy right
+  for _ in 0..rng.between(1, 4) {
+    edit pieces = wrong.rooms[rng.below(wrong.rooms.size)]
+    (one, error) = (rng.below(pieces.size), [1, 5, 10, 12, 13, 20, 21][rng.below(7)])
+    back = pieces[one].heading.opposite()
+    other = pieces.find_where(piece => piece.heading == back) else panic("a room has four sides")
+
+    // The same error in a wall that heads back leaves the room closed.
+    for leg in [one, other].first_items(rng.between(1, 2)) {
+      pieces[leg].length = pieces[leg].length.map(ticks => ticks + error)
+    }
+  }
+
+  (right, wrong)
+}
+
+fn all_numbers(shown: Plan) -> List<Length> {
+  shown.layout.rooms.flat_map(room => room.numbers())
+    + shown.layout.doorways.map(doorway => doorway.depth)
+}
+
+// Returns whether the mistakes cost a length.
+fn check_lost_lengths(seed: Int) -> Bool {
+  var rng = random.new(seed)
+  (right, wrong) = taped(edit rng)
+  var same_walk = copy rng
+  shown = Plan.of(wrong.walk(edit rng).paced)
+  (had, has) = (all_numbers(Plan.of(right.walk(edit same_walk).paced)), all_numbers(shown))
+
+  // A length may only have followed because it couldn't be any shorter. A mistake that gives it
+  // some slack needn't leave anything out of line, and then no program could report it.
+  if had.has(:inferred(0)) or had.has(:inferred(1)) { return false }
+  if has.count(length => length is :missing) <= had.count(length => length is :missing) {
+    return false
+  }
+
+  expect shown.findings().any(finding => finding.text.contains("doesn't"))
+  true
+}
+
+test "if small mistakes cost a length, there's a gap or a door to check" (seed: u32) {
+  set_time_limit(120s)
+  _ = check_lost_lengths(seed)
+}
+
+test "these homes lost a length to mistakes whose lines don't say so" {
+  expect check_lost_lengths(each(1945, 2690, 5153, 22_484, 35_703, 54_353))
 }
