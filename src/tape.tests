@@ -263,3 +263,49 @@ test "if small mistakes cost a length, there's a gap or a door to check" (seed: 
 test "these homes lost a length to mistakes whose lines don't say so" {
   expect check_lost_lengths(each(1945, 2690, 5153, 22_484, 35_703, 54_353))
 }
+
+// Returns how far out each end of a door is where it's drawn, in whichever direction is the worse.
+fn drawn_misses(shown: Plan, index: Size) -> List<Int> {
+  doorway = shown.paced.doorways[index]
+  [near, far] = [doorway.from, doorway.to].map(door => {
+    shown.layout.rooms[door.room].points[door.leg..door.leg + 2].sorted_by(end => (end.x, end.y))
+  }) else panic("a doorway has two sides")
+
+  depth = shown.paced.depth_ticks(index) else panic("every wall was measured")
+  [0, 1].map(end => {
+    east = far[end].x - near[end].x - depth * doorway.toward.dx
+    south = far[end].y - near[end].y - depth * doorway.toward.dy
+    max(east.abs(), south.abs())
+  })
+}
+
+test "in a measured home, just the rooms and doors that are drawn over 2 cm out are listed" (
+  seed: u32,
+) {
+  set_time_limit(120s)
+  var rng = random.new(seed)
+  var home = Home { ..Home.draw_thick(edit rng), units: Units.all[rng.below(3)] }
+  limit = if home.units is :ft { 12 } else { 20 }
+  for edit pieces in home.rooms {
+    for edit piece in pieces {
+      error = if rng.chance(0.2) { rng.between(-limit, limit) } else { 0 }
+      piece.length = piece.length.map(ticks => ticks + error)
+    }
+  }
+
+  shown = Plan.of(home.walk(edit rng).paced)
+  text = report.text(shown)
+  for index, room in shown.layout.rooms {
+    (start, end) = (room.points[0], room.points[room.points.size - 1])
+    out = max((end.x - start.x).abs(), (end.y - start.y).abs())
+    expect text.contains("- {shown.name(index)} doesn't close") == (out > limit)
+  }
+
+  for index, doorway in shown.paced.doorways {
+    [one, other] = [doorway.from, doorway.to].map(door => shown.paced.measured_ticks(door) else 0)
+      else panic("a doorway has two sides")
+    is_out = (one - other).abs() > limit or drawn_misses(shown, index).any(out => out > limit)
+    names = "from {shown.name(doorway.from.room)} to {shown.name(doorway.to.room)}"
+    expect text.contains("- The door {names} doesn't line up") == is_out
+  }
+}
