@@ -126,12 +126,17 @@ fn Plan.describe_area(self, area: Int, is_rough: Bool) -> Text {
 }
 
 pub fn Plan.findings(self) -> List<Finding> {
+  claim every room in 0..@layout.rooms.size { is_never_lost(self, result, room) }
+  claim has_doors_before(self, result, @paced.doorways.size)
+
   var findings = List<Finding>()
   for room in 0..@layout.rooms.size {
     for text in @room_findings(room) { findings.push(Finding { rooms: [room], text }) }
   }
 
   for index, doorway in @paced.doorways {
+    invariant has_doors_before(self, findings, index)
+
     if @doorway_finding(index) is some(text) {
       findings.push(Finding { rooms: [doorway.from.room, doorway.to.room], text })
     }
@@ -157,6 +162,16 @@ pub fn Plan.findings(self) -> List<Finding> {
 const held_up = " Some lengths can't be worked out until this is corrected."
 
 fn Plan.room_findings(self, index: Size) -> List<Text> {
+  require index < @layout.rooms.size
+
+  spec laid_out = @layout.rooms[index]
+  claim result.size
+    == if laid_out.shape is :crossed {
+      1
+    } else {
+      laid_out.mismatches.size + if gap_needs_line(laid_out, @paced.units) { 1 } else { 0 }
+    }
+
   room = @layout.rooms[index]
   if room.shape is :crossed { return ["The walls of {@name(index)} cross or double back."] }
   var reasons = List<Text>()
@@ -185,6 +200,12 @@ fn Plan.is_room_near_enough(self, index: Size, gap: Gap) -> Bool {
 
 // Gives a room's gap if the findings leave it out, since every gap has to be told somewhere.
 pub fn Plan.gap_note(self, room: Size) -> Text? {
+  require room < @layout.rooms.size
+
+  spec laid_out = @layout.rooms[room]
+  claim (result is not none)
+    == (laid_out.gap is not none and not gap_needs_line(laid_out, @paced.units))
+
   gap = try @layout.rooms[room].gap
   if not @is_room_near_enough(room, gap) { return none }
   "ends {describe_gap(gap, @paced.units)} of its start"
@@ -199,6 +220,8 @@ fn Plan.describe_mismatch(self, room: Size, mismatch: Mismatch) -> Text {
 }
 
 fn Plan.doorway_finding(self, index: Size) -> Text? {
+  claim (result is not none) == door_needs_line(@paced, @layout, index)
+
   laid_out = @layout.doorways[index]
   gap = try laid_out.gap
   if @is_door_near_enough(index, gap) { return none }
