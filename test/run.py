@@ -77,6 +77,15 @@ plan = pace("castle", corridor + room + "\tb" + joins)
 assert plan.count("doesn't line up") == 10 and "about 648.00 m²" in plan, plan
 assert "lengths missing" not in plan and "an unexplained space" not in plan, plan
 
+# The same again with every length measured, so that those centimeters cost nothing. Then one wall is
+# made 21 mm too thick.
+room_in_full = room.replace("→?;c", "→1.2;")
+joins = "".join(f"{room_in_full}  j;{0.61 if n % 4 == 0 else 0.6};\tb" for n in range(39))
+plan = pace("keep", corridor + room_in_full + "\tb" + joins)
+assert "648.00 m²" in plan and "about" not in plan and "TO CHECK" not in plan, plan
+plan = pace("keep", "  t0.621;")
+assert plan.count("doesn't line up") == 1 and "0.021 m" in plan, plan
+
 # A bay and a cut corner, whose length is then mistyped.
 plan = pace("bay", "0.65;ws↑1;?;0.6;w1.1;ws↓1;?;0.6;0.65;↓2.2;s←1.13;?;?;←3.2;↑3;c")
 assert "12.82 m²" in plan and "south-west  wall    1.13  (0.80) west, (0.80) south" in plan, plan
