@@ -77,3 +77,115 @@ NOTES.md names the first three.
   it added a room's small gap to a door's. Both lines stay by the ticket.
 - **The screen shows four red lines at most, and doesn't say that there are more.** With that many, each
   is cut to one row, which at 80 columns loses the words about lengths. `p` shows them all.
+
+## 2027-01-09, at 51b3960
+Six more bugs, of which the last three are minor. No code has changed since the review above, so its
+three are still open. I saw no panic and nothing slow.
+
+### What I tried
+The review above looked mostly at gaps and doors, so I looked at spaces, the drawing, slips in a walk,
+and leaving the program. All of it went through the built program.
+- 3,600 made-up flats with one room left out, and 2,000 whose walls are all 0.6 thick and measured.
+- 17,500 flats with lengths left out or rooms unfinished, each compared with its fully measured plan.
+- 19,000 flats of up to 40 rooms with cut corners, wrong turns and lengths up to 100 times out, just
+  for panics and time. The slowest took 0.06 s.
+- Doors in corners, walks that double back, shafts, bays, and half-walked rooms.
+- A survey.json that's replaced, cut short or deleted after the last change, and odd folder names.
+- In a real terminal: feet, pasting, Backspace in a name, the help and plan pages, and shrinking to 1 by 1.
+
+The keys are written as above.
+
+### Bug 4: a door in a corner gives a wrong length, with no warning
+    n Hall⏎ 3⏎ d 0.8⏎ 1⏎ ↓ 1.5⏎ ← 4.8⏎ ↑ 1.5⏎
+    g g 0.1⏎ n A⏎ ↑ 3⏎ ← 2.8⏎ ↓ 3⏎ → ?⏎ c
+
+A's door is in its south-east corner. The screen says "Follow its wall either way", so she goes north up
+the east wall, and doesn't press → first to get to that end of the door.
+
+**The right answer** is (2.00) for the last wall, as it is with that →, or else "The walls of A cross or
+double back." As entered, that wall runs the whole length of the door, and the door then runs back over it.
+
+**The program** fills in (3.60) for a wall of a room that's 2.8 wide, gives A its area, and has no
+TO CHECK. It draws A 0.8 too far west, with its door outside it, against rule 5. A wall that doubles back
+after `x` isn't told either: `4⏎ ↓ 1⏎ ← 1⏎ b x f ↓ 3⏎ ← 3⏎ ↑ 3⏎` lists east 4 and then west 1, with
+nothing to check.
+
+### Bug 5: work is lost if survey.json changes after the last edit, and the program says that it's saved
+1. Type the first line of README.md's first plan, quit, and keep a copy of survey.json.
+2. Open the plan again, type the Kitchen without the `q`, and wait a second.
+3. Put the copy back, as a sync tool or a restored backup might. Press `Tab b z`, wait, and press `q`.
+
+**The right answer,** by NOTES.md, is that the screen says that something else changed survey.json, and
+that the survey is printed on leaving (and see rule 7). That's what happens if one more length is typed
+before the `q`.
+
+**The program** shows no warning, prints "The plan is saved as plan.txt", and exits with 0. The next run
+opens the old survey and rewrites plan.txt, so the Kitchen is then in neither file. If survey.json is cut
+short or deleted in step 3, leaving is just as quiet, and the next run refuses the folder.
+
+### Bug 6: a 1.1 m shaft in the middle of the flat isn't pointed out
+    n A⏎ 3⏎ ↓ 1⏎ d 0.8⏎ 0.7⏎ ← 0.5⏎ ↓ 0.5⏎ ← 2.5⏎ ↑ 3⏎
+    g g 0.1⏎ n B⏎ 1⏎ → 3⏎ ↓ 3⏎ ← 1⏎ d 0.8⏎ 0.7⏎ ↑ 0.5⏎ ← 0.5⏎ ↑ 0.7⏎
+    g g 0.1⏎ n C⏎ 1⏎ ↓ 3⏎ ← 3⏎ ↑ 1⏎ d 0.8⏎ 0.7⏎ → 0.5⏎ ↑ 0.5⏎ → 0.7⏎
+    g g 0.1⏎ n D⏎ 1⏎ ← 3⏎ ↑ 3⏎ → 2.5⏎ ↓ 0.5⏎ → 0.5⏎ ↓ 0.7⏎
+
+Four rooms meet at a chimney stack, which takes 0.5 by 0.5 from a corner of each.
+
+**The right answer** is an unexplained space of about 1.21 m², 1.10 m by 1.10 m. It has different rooms
+on all sides and holds a square of more than 50 cm, which is what NOTES.md asks for.
+
+**The program** draws the hole, but has no hatching and no TO CHECK. With corners of 0.6 it finds the
+space. A wall that ends at a space can also cut it in two or more: of 1,475 left-out rooms that were
+reported against an outside wall, 375 got from two to five lines, each with a part of the size.
+
+### Bug 7 (minor): a space that depends on a `?` is stated with a size, and isn't there
+    n Hall⏎ 1⏎ d 0.8⏎ 2.46⏎ d 0.8⏎ 1⏎ ↓ 1.5⏎ ← 5.98⏎ ↑ 1.5⏎ c
+    g g 0.1⏎ n A⏎ 1⏎ ↑ 3⏎ → 2.7⏎ ↓ 1⏎ d 0.8⏎ 1.2⏎ ← 0.9⏎
+    g g ?⏎ n B⏎ 1⏎ → 2.8⏎ ↓ 3⏎ ← 1⏎ d 0.8⏎ 1⏎ ↑ 1.2⏎ g j ⏎ 0.1⏎
+
+**The right answer** is "There may be an unexplained space between A and B. A missing length leaves that
+open." The wall between them stays `?` because of Hall's 8 cm gap, and NOTES.md gives "may" and no size
+to a space that depends on a missing length. The program does say that with 2.5 for the 2.46.
+
+**The program** says "There's an unexplained space between A and B: about 1.68 m², 0.56 m by 3.00 m."
+With the 2.46 corrected to 2.38, the wall is (0.48), and there's no space.
+
+### Bug 8 (minor): where measured thick walls meet a little out of line, that's called a space
+    n A⏎ 3⏎ ↓ 1⏎ d 0.8⏎ 1⏎ ← 1⏎ d 0.8⏎ 1.2⏎ ↑ 1⏎ d 0.8⏎ 1⏎
+    Space g 0.6⏎ n B⏎ 1⏎ → 3⏎ ↓ 1⏎ d 0.8⏎ 1⏎ ← 1⏎ d 0.8⏎ 1.2⏎ ↑ 1⏎
+    Space Space Space g 0.6⏎ n C⏎ 1⏎ ↓ 2.8⏎ ← 2.8⏎ ↑ 1⏎ d 0.8⏎ 1⏎ → 1⏎
+    Space Space g 0.6⏎ n D⏎ 1⏎ ← 3.2⏎ ↑ 2.8⏎ → 1.2⏎ d 0.8⏎ 1.2⏎ ↓ 1⏎ Space Space j ⏎ 0.6⏎
+    Tab g g 0.1⏎ n W⏎ 4.4⏎ ← 2⏎ ↑ 6.2⏎ → 2⏎ ↓ 1⏎
+    Tab Tab g g 0.1⏎ n E⏎ 1⏎ → 2⏎ ↓ 6.2⏎ ← 2⏎ ↑ 4.4⏎
+
+**The right answer** has no TO CHECK. All four walls were typed as 0.6, and by NOTES.md, where such walls
+meet isn't a space. There's none if the wall between C and D is in line with the one between A and B.
+
+**The program** says "There's an unexplained space between W and E: 0.48 m², 0.80 m by 0.60 m." Those two
+rooms are about 3 m from it. This happened in 2 of the 2,000 flats.
+
+### Bug 9 (minor): a half-walked room's length is written in its neighbor
+    n Hall⏎ 1⏎ d 0.8⏎ 3⏎ ↓ 1.5⏎ ← 4.8⏎ ↑ 1.5⏎ g g 0.1⏎ n A⏎ → 2.5⏎ ↑ 2.9⏎
+
+**The right answer** has the 2.5 on A's side of the wall, or leaves it out.
+
+**The program** writes it inside Hall, in plan.txt too, so Hall's wall of 3 reads `2.5 3`. The lists are
+right.
+
+### For the owner to decide
+README.md or NOTES.md names each of these.
+- **One room with no area hides all of the space beside it.** These keys leave a hole 2.5 wide between
+  WC and B, and there's no TO CHECK, not even with "may". WC's width is measured, so it can't fill the
+  hole. With 3 for its `?`, the space is 7.50 m².
+
+      n Hall⏎ 1⏎ d 0.8⏎ 1⏎ d 0.8⏎ 3.6⏎ d 0.8⏎ 1⏎ ↓ 1.5⏎ ← 9⏎ ↑ 1.5⏎
+      g g 0.1⏎ n A⏎ 1⏎ ↑ 3⏎ → 2.4⏎ ↓ 3⏎ ← 0.6⏎
+      Tab g g 0.1⏎ n WC⏎ 0.3⏎ ↑ ?⏎ → 1.2⏎ ↓ ?⏎ ← 0.1⏎ c
+      Tab g g 0.1⏎ n B⏎ 1⏎ ↑ 3⏎ → 2.8⏎ ↓ 3⏎ ← 1⏎
+
+  Where a space is still reported while a room has no area, it can be too small, and doesn't say so. That
+  was so in 44 of the 17,500 flats, such as 2.15 m² for 7.98 m².
+- **The open air between two bays is an unexplained space.** Two rooms side by side, each with README.md's
+  bay of 0.6, get a line in TO CHECK that no measurement will clear.
+- **A thickness that's accepted with Enter looks measured.** After a doorway of 0.6, Enter alone lists the
+  next as "wall 0.6 thick", with no parentheses, and that explains away the 0.6 between those two rooms.
