@@ -415,3 +415,25 @@ test "after any keys, the survey can be saved and read back, and undone to nothi
   for _ in 0..600 { state.undo() }
   expect state.plan.paced == survey.Survey.new(:m)
 }
+
+fn told(state: App) -> List<Text> { state.plan.findings().map(finding => finding.text) }
+
+// A's door is in a corner, and its walk sets off up the side wall.
+const up_from_door = "nHall;3;d0.8;1;↓1.5;←4.8;↑1.5;gg0.1;nA;↑3;"
+
+test "a room that's walked from the wrong end of a corner door has no area" {
+  state = after("{up_from_door}←2.8;↓3;→?;c")
+  expect told(state) == ["The walls of A cross or double back."]
+  expect state.plan.area(1) is none and state.plan.total() == ("7.20 m²", 1)
+}
+
+test "from the right end, its last wall follows" {
+  state = after("{up_from_door}→2.8;↓3;←?;c")
+  expect told(state).is_empty() and state.plan.layout.rooms[1].lengths[4] == :inferred(2000)
+}
+
+test "a wall that runs back along the one before it leaves its room no area" {
+  state = after(each("4;↓1;←1;bxf↓3;←3;↑3;", "4;↓3;←3;↑3;←?;c"))
+  expect told(state) == ["The walls of Room 1 cross or double back."]
+  expect state.plan.area(0) is none
+}
