@@ -139,6 +139,11 @@ pub fn Layout.of(paced: Survey) -> Layout {
     result.barred.has(index) == not room.mismatches.is_empty()
   }
 
+  // A room whose walls double back has no floor, and so no area.
+  claim every index, room in result.rooms {
+    room.shape is not :known(_) or never_turns_back(paced.rooms[index].legs)
+  }
+
   // Until a walk closes, some wall isn't where it's drawn, so there's no telling whether they
   // cross.
   claim every room in result.rooms {

@@ -1,9 +1,10 @@
 // What follows in rooms that have slants.
 import random
+import ./heading { Heading }
 import ./homes { Cut, Home, Passage, Piece }
 import ./plan { Plan }
 import ./report
-import ./survey { Leg, Slant, Spot, Survey }
+import ./survey { Leg, Part, Slant, Spot, Survey }
 import ./walks { at, enter, join, one_room }
 
 // Lists the numbers in a room that weren't measured, with each slant's length and then its reaches,
@@ -289,4 +290,43 @@ test "rooms that are placed through a slant that's far out only may overlap" {
   enter(edit paced, at(0, 1), "0.1", "w1 n3 e2.7 s3 w0.9 .")
   enter(edit paced, at(0, 3), "0.1", "w1 n3 e2.8 s3 w1 .")
   expect texts(paced) == [mismatch("Room 1", "south-west", length, "0.707"), overlap]
+}
+
+// Returns a leg that goes `times` as far as these reaches, and is straight if it has none aside.
+fn spur(heading: Heading, part: Part, ahead: Int, aside: Int, times: Int) -> Leg {
+  (far, wide) = ("{ahead * times}mm", "{aside * times}mm")
+  if aside == 0 { return Leg { heading, part, length: far } }
+  Leg {
+    heading,
+    part,
+    length: none,
+    slant: Slant { toward: heading.right(), ahead: far, aside: wide },
+  }
+}
+
+test "wherever a walk goes out and comes straight back, its room has no area and is listed" (
+  seed: u32,
+) {
+  set_time_limit(120s)
+  var rng = random.new(seed)
+  var paced = Home { ..Home.draw_slanted(edit rng), units: :m }.walk(edit rng).paced
+  room = rng.below(paced.rooms.size)
+  (heading, part) = (Heading.all[rng.below(4)], [Part.wall, :window][rng.below(2)])
+  (ahead, aside) = (rng.between(1, 500), rng.below(2) * rng.between(1, 500))
+  back = walked_back(spur(heading, part, ahead, aside, 1))
+
+  // The first room's walk may begin anywhere along it.
+  for leg in [spur(heading, :wall, ahead, aside, 2), back, back] {
+    paced.insert(at(room, paced.rooms[room].legs.size), leg)
+  }
+
+  for _ in 0..if room == 0 { rng.below(4) } else { 0 } {
+    last = at(0, paced.rooms[0].legs.size - 1)
+    leg = copy paced.leg(last)
+    paced.remove(last)
+    paced.insert(at(0, 0), leg)
+  }
+
+  shown = Plan.of(paced)
+  expect shown.area(room) is none and shown.findings().any(finding => finding.rooms == [room])
 }

@@ -144,3 +144,14 @@ spec fn Length.size(self, paced: Survey) -> Int? {
     :missing => none
   }
 }
+
+// Says whether no straight leg is followed by one that heads the opposite way, all the way round.
+spec fn never_turns_back(legs: [Leg]) -> Bool {
+  every at, leg in legs {
+    next = legs[(at + 1) % legs.size]
+    leg.slant is not none
+      or next.slant is not none
+      or leg.heading.dx + next.heading.dx != 0
+      or leg.heading.dy + next.heading.dy != 0
+  }
+}
