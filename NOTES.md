@@ -37,6 +37,7 @@
 14. Anything that's over 2 cm out, either way, is in TO CHECK.
 15. If a mistake keeps a length from being worked out, TO CHECK says so, however small it is.
 16. Leaving a line out of TO CHECK changes no length and no area.
+17. A room whose walls double back never gets an area.
 
 ## Other rules
 - TO CHECK and the red lines leave out a room's gap, or a door that doesn't line up, if it's at most
@@ -96,6 +97,9 @@
   starts where the walk does. With a larger gap, or walls that cross once it's shared, the room has no
   area. A room with no area isn't checked for overlaps. Sharing doesn't move the rooms behind, so it
   can make an overlap.
+- A finished room *doubles back* if a length runs straight back along the one before it, counting the
+  last and the first. It's treated like one whose walls cross, even while lengths are missing. Two
+  slants only do that if their reaches are known, and are in exactly the same proportion.
 - An unexplained space has different rooms on two opposite sides, and holds a square of more than
   50 cm. So a recess in an outside wall counts, but a notch in one room doesn't. None is reported
   where a room that has no area yet is drawn. For this alone, a room fills the whole rectangle of

@@ -2,6 +2,14 @@
 
 pub data Point { x: Int, y: Int }
 
+// Returns the step from this point to that one.
+pub fn Point.to(self, other: Point) -> Point { Point { x: other.x - @x, y: other.y - @y } }
+
+// Says whether two steps head exactly opposite ways.
+pub fn Point.is_opposite(self, other: Point) -> Bool {
+  @x * other.y == @y * other.x and @x * other.x + @y * other.y < 0
+}
+
 // It includes its left and top edges, but not the others, so rectangles that touch don't overlap.
 pub data Rect { left: Int, top: Int, right: Int, bottom: Int }
 

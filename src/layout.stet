@@ -456,6 +456,7 @@ fn lay_out_room(paced: Survey, tracer: Tracer, solution: Solution, index: Size) 
   }
 
   claim result.shape is not :crossed or (result.gap is none and result.mismatches.is_empty())
+  claim result.shape is not :known(_) or never_turns_back(paced.rooms[index].legs)
 
   (room, walk) = (paced.rooms[index], tracer.walks[index])
   points = walk.map(place => Point { x: solution.sketch(place.x), y: solution.sketch(place.y) })
@@ -468,7 +469,7 @@ fn lay_out_room(paced: Survey, tracer: Tracer, solution: Solution, index: Size) 
   down = strides_along(paced, room.legs, lengths, reaches, is_east_west: false)
   gap = if room.is_finished { closing.find_gap(across, down) } else { none }
   mismatched = tracer.verdicts.get(index)?.mismatches else []
-  shape = find_shape(room, points, tracer.corners(index), gap, mismatched, paced.units)
+  shape = find_shape(room, points, reaches, tracer.corners(index), gap, mismatched, paced.units)
   anchors = find_anchors(solution, room, walk, shape)
   RoomLayout {
     points,
@@ -542,12 +543,14 @@ fn common_anchor(solution: Solution, marks: [Mark]) -> Size? {
 fn find_shape(
   room: Room,
   points: [Point],
+  reaches: [Reaches?],
   corners: Corners,
   gap: Gap?,
   mismatched: [Mismatch],
   units: Units,
 ) -> Shape {
   claim result is not :crossed or (gap is none and mismatched.is_empty())
+  claim result is not :known(_) or never_turns_back(room.legs)
 
   if not room.is_finished { return :unfinished }
   if gap is some(miss) and (is_wide(miss, units) or not miss.is_exact) { return :open }
@@ -555,14 +558,13 @@ fn find_shape(
     return :open
   }
 
-  if corners is :unknown { return :needs_lengths }
+  // Sharing out a gap can push one wall through another, though the real ones don't cross.
   closes = gap is none and mismatched.is_empty()
+  tangled: Shape = if closes { :crossed } else { :open }
+  if doubles_back(room.legs, points, reaches, corners) { return tangled }
+  if corners is :unknown { return :needs_lengths }
   closed = Closed.of(points)
-  exact = floor.inside(room.corners().map(corner => closed.exact_point(corner))) else {
-    // Sharing out a gap can push one wall through another, though the real ones don't cross.
-    return if closes { :crossed } else { :open }
-  }
-
+  exact = floor.inside(room.corners().map(corner => closed.exact_point(corner))) else return tangled
   :known(Floor {
     strips: exact.filter_map(strip => closed.strip_in_ticks(strip)),
     rects: floor.filled_out(exact).map(rect => closed.in_ticks(rect)),
@@ -570,6 +572,30 @@ fn find_shape(
     area: closed.area(),
     is_rough: not closes or corners is :disputed,
   })
+}
+
+// Says whether a leg runs straight back along the one before it, counting the last and the first.
+// The two enclose nothing, so the floor wouldn't show it.
+fn doubles_back(legs: [Leg], points: [Point], reaches: [Reaches?], corners: Corners) -> Bool {
+  claim result or never_turns_back(legs)
+
+  for at, leg in legs {
+    next = (at + 1) % legs.size
+    if leg.slant is none and legs[next].slant is none {
+      if legs[next].heading == leg.heading.opposite() { return true }
+    } else if corners is not :unknown
+        or not (is_guessed(reaches[at]) or is_guessed(reaches[next])) {
+      if points[at].to(points[at + 1]).is_opposite(points[next].to(points[next + 1])) {
+        return true
+      }
+    }
+  }
+
+  false
+}
+
+fn is_guessed(reaches: Reaches?) -> Bool {
+  reaches is some(both) and (both.east_west is :missing or both.north_south is :missing)
 }
 
 fn lay_out_doorway(

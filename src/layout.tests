@@ -178,6 +178,8 @@ test room_area {
   "e4 s3 w4 n3"          => "unfinished"
   "e? s3 w? n3 ."        => "needs_lengths"
   "e2 s4 e2 n2 w4 n2 ."  => "crossed"
+  "e4 w1 s? w3 n? ."     => "crossed"  // It doubles back, whatever its missing lengths are.
+  "e4 w1 s3 w3.01 n3 ."  => "open"
 }
 
 test "walls aren't said to cross just because sharing out a gap would make them" {

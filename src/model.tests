@@ -393,7 +393,16 @@ fn check_disputed(paced: Survey, sound: Sound, found: Layout) -> List<Verdict> {
   })
 }
 
-// Returns the area inside a room's corners, if they all follow and its walls don't cross.
+// Says whether any of these steps goes straight back along the one before it.
+fn goes_back(steps: [Point]) -> Bool {
+  ways = steps.map(step => (step.x / step.x.gcd(step.y), step.y / step.x.gcd(step.y)))
+  List
+    .filled_by(ways.size, at => at)
+    .any(at => { ways[(at + 1) % ways.size] == (-ways[at].0, -ways[at].1) })
+}
+
+// Returns the area inside a room's corners, if they all follow and its walls don't cross or double
+// back.
 fn only_area(paced: Survey, east_west: [Limit], north_south: [Limit], room: Size) -> Int? {
   legs = paced.rooms[room].legs
   turns = List
@@ -409,12 +418,14 @@ fn only_area(paced: Survey, east_west: [Limit], north_south: [Limit], room: Size
     corners.push(Point { x, y: try only_distance(north_south, turns[0], turn) })
   }
 
+  var steps = List<Point>()
   for at, corner in corners {
     next = corners[(at + 1) % corners.size]
     area += corner.x * next.y - next.x * corner.y
+    steps.push(Point { x: next.x - corner.x, y: next.y - corner.y })
   }
 
-  if floor.inside(corners) is none { none } else { area.abs() / 2 }
+  if floor.inside(corners) is none or goes_back(steps) { none } else { area.abs() / 2 }
 }
 
 fn enclosed_area(paced: Survey, room: Size, shown: RoomLayout) -> Int? {
@@ -442,7 +453,7 @@ fn shared_area(paced: Survey, room: Size, shown: RoomLayout) -> Int? {
   })
 
   gap = Point { x: steps.sum(step => step.x), y: steps.sum(step => step.y) }
-  if max(gap.x.abs(), gap.y.abs()) > paced.units.about_cm(10) { return none }
+  if max(gap.x.abs(), gap.y.abs()) > paced.units.about_cm(10) or goes_back(steps) { return none }
 
   // Each step is multiplied by the length of all those in its direction, to keep it whole.
   (across, down) = (steps.sum(step => step.x.abs()), steps.sum(step => step.y.abs()))

@@ -330,3 +330,10 @@ test "wherever a walk goes out and comes straight back, its room has no area and
   shown = Plan.of(paced)
   expect shown.area(room) is none and shown.findings().any(finding => finding.rooms == [room])
 }
+
+test "a slant only doubles back if it's known to run along the one before it" {
+  expect worked_out(any_walk("e4 e?,2,s1 w?,1,n0.5 s2.5 w5 n3 .")).ends_with("walls cross")
+  expect worked_out(any_walk("e4 e?,2,s1 w?,?,n? s2.5 w5 n3 .")).ends_with("walls cross")
+  expect worked_out(any_walk("e4 e?,2,s1 w?,1,n0.4 s2.4 w5 n3 .")).ends_with("14.80 m²")
+  expect worked_out(any_walk("e4 e?,?,s? w?,?,n? s? w? n3 .")).ends_with("lengths missing")
+}
