@@ -115,6 +115,9 @@
   at. If a missing length leaves it open too, it says that instead, even where a ring through the gap
   decides how that length is drawn.
 - Enter alone gives a new room's doorway the thickness of the latest doorway, which the prompt shows.
+- The arrow back along the door that a room began at turns it round, if the figure is just past it, and
+  the room is empty or its next length goes straight into the room. A slant doesn't, and the first
+  room has no such door. Like an edit, that doesn't close an unfinished room.
 - A door that a room begins at can't be removed or parted until that room is empty.
 - The drawing leaves out a length that it has no space for. The lists have them all.
 - Changes are saved within a quarter of a second, and on leaving. If that last save fails, the survey

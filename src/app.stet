@@ -138,8 +138,12 @@ pub fn App.turn(edit self, heading: Heading) {
   if @figure.behind() is some(spot)
       and @plan.paced.leg(spot).heading == heading.opposite()
       and @plan.paced.leg(spot).slant is none {
-    if not @plan.paced.is_bare(spot.room) { return @refuse("That's back the way you came.") }
+    if not spot.is_entrance() or not @plan.paced.can_turn_around(spot.room) {
+      return @refuse("That's back the way you came.")
+    }
+
     _ = @change((edit paced) => paced.turn_around(spot.room))
+    if not @plan.paced.is_bare(spot.room) { @say("This door now runs {heading.name}.") }
   }
 
   @figure.heading = heading

@@ -125,13 +125,22 @@ fn Survey.unused_name(self) -> Text {
 // Says whether a room has nothing but the door that it was entered by.
 pub fn Survey.is_bare(self, room: Size) -> Bool { room > 0 and @rooms[room].legs.size == 1 }
 
-// Has a bare room's walk set off the other way around.
+// Says whether a room's walk could have set off from either end of its entrance. That's so while
+// it's bare, or if it goes straight into the room, as it does from a door in a corner.
+pub fn Survey.can_turn_around(self, room: Size) -> Bool {
+  if room == 0 { return false }
+  next = @rooms[room].legs.get(1) else return true
+  entrance = @doorway_at(Spot { room, leg: 0 }) else panic("a later room has an entrance")
+  next.slant is none and next.heading == @doorways[entrance].toward
+}
+
+// Has a room's walk set off from the other end of its entrance.
 pub fn Survey.turn_around(edit self, room: Size) {
-  require @is_bare(room)
+  require @can_turn_around(room)
 
   spec before = old @rooms[room]
   spec turned = Leg { ..before.legs[0], heading: before.legs[0].heading.opposite() }
-  claim replaces_room(old self, self, room, Room { ..before, legs: [turned] })
+  claim replaces_room(old self, self, room, Room { ..before, legs: [turned] + before.legs[1..] })
 
   edit entrance = @rooms[room].legs[0]
   entrance.heading = entrance.heading.opposite()

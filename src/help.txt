@@ -25,6 +25,8 @@ DOORS
   j          Join this door to one that's already drawn, or part them.
   t          Change the thickness of the wall at this door.
   Tab        Jump to the next room.
+  From a door in a corner, press the arrow toward that corner, and then the one
+  along the side wall. If you forgot, step back to the door and press it then.
 
 CORRECTING
   b  f       Step back or forward. A new length goes in where you stand.

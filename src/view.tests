@@ -1,3 +1,4 @@
+import ./geometry { Rect }
 import ./survey { Leg }
 import ./typing { after, press, screen_after }
 import ./walks { at, one_room, three_rooms }
@@ -436,4 +437,42 @@ test "a wall that runs back along the one before it leaves its room no area" {
   state = after(each("4;↓1;←1;bxf↓3;←3;↑3;", "4;↓3;←3;↑3;←?;c"))
   expect told(state) == ["The walls of Room 1 cross or double back."]
   expect state.plan.area(0) is none
+}
+
+test "the arrow back along a corner door turns it round, and u undoes that" {
+  last = each("?", "2")
+  var state = after("{up_from_door}←2.8;↓3;→{last};c")
+  (before, lines) = (copy state.plan.paced, told(state))
+  if last == "2" {
+    expect lines == ["A doesn't close: it ends 1.60 m west of its start."]
+  }
+
+  expect press(edit state, "bbbb→").contains("This door now runs east.")
+  expect state.plan.paced
+    == after("{up_from_door}u→↑3;←2.8;↓3;→{last};{if last == "?" { "c" } else { "" }}").plan.paced
+  expect state.plan.layout.rooms[1].lengths[4] is :inferred(2000) | :measured("2")
+  expect told(state).is_empty() and state.plan.total() == ("15.60 m²", 0)
+  expect state.plan.floor(1)?.rects == [Rect { left: 1000, top: -3100, right: 3800, bottom: -100 }]
+
+  _ = press(edit state, "u")
+  expect state.plan.paced == before and told(state) == lines
+}
+
+test "it can be turned round part of the way through the walk, and back again" {
+  expect after("{up_from_door}b→f←2.8;↓3;→2;").plan.area(1) == "8.40 m²"
+  expect after("{up_from_door}b→←").plan.paced == after(up_from_door).plan.paced
+}
+
+test "no other length is turned round" {
+  (keys, back) = each(
+    ("{up_from_door}u←1;b", "→"),
+    ("{up_from_door}u↓1;b", "→"),
+    ("{up_from_door}us←?;1;1;b", "→"),
+    ("{up_from_door}←d0.8;↑1;b", "→"),
+    ("d0.8;↑3;b", "←"),
+  )
+
+  var state = after(keys)
+  expect press(edit state, back).contains("That's back the way you came.")
+  expect state.plan.paced == after(keys).plan.paced
 }
