@@ -137,6 +137,23 @@ test "no save replaces a survey that something else put there" with scenarios {
   })
 }
 
+test "leaving doesn't say saved if an older survey.json was put back after the last change"
+    with scenarios {
+  scenarios.run(main, autostart: false, () => {
+    expect quit(open("flat"), "nHall;5.6;↓1.4;←0.6;d0.8;?;↑?;cq") == 0
+    older = read_file("flat/survey.json") else panic("it was saved")
+    process = open("flat")
+    process.type_text(key_bytes("gg0.12;nKitchen;0.6;↓2.4;←1;w1.2;0.8;↑2.4;→?;c"))
+    expect becomes_true(1s, () => plan_has("7.20 m²"))
+
+    write_file("flat/survey.json", older)
+    expect quit(process, "q") == 1 and read_file("flat/survey.json") == older
+    output = process.terminal_output()
+    expect output.contains(`"name": "Kitchen"`) and not output.contains("The plan is saved")
+    expect output.contains("survey.json was changed by something else")
+  })
+}
+
 test "the units can't change once there's a length" with scenarios {
   scenarios.run(main, autostart: false, () => {
     expect quit(open("flat"), "q") == 0
