@@ -63,6 +63,9 @@ fn run_on_screen(edit state: State, path: Path) -> ui.Ending {
 }
 
 fn run(path: Path, units: Units?) -> ui.Ending {
+  // However the walk ends, survey.json is looked at again before anyone is told that it's saved.
+  claim after run_on_screen(_, _) returned _ { folder.read_own_survey called }
+
   _lock = folder.reserve(path)
   paced = folder.load(path, units)
   var state = State { app: App.new(paced), ours: [paced] }

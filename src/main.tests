@@ -1,7 +1,8 @@
 // These tests run the real main on a simulated machine. Time is simulated too, so waiting is free.
 import extra/tui
 import server/scenarios {
-  HostProcess, becomes_true, main_host, read_file, run_command, start_command, write_file,
+  HostProcess, becomes_true, main_host, read_file, remove_file, run_command, start_command,
+  write_file,
 }
 import ./typing { key_bytes }
 import ./walks { one_room }
@@ -151,6 +152,44 @@ test "leaving doesn't say saved if an older survey.json was put back after the l
     output = process.terminal_output()
     expect output.contains(`"name": "Kitchen"`) and not output.contains("The plan is saved")
     expect output.contains("survey.json was changed by something else")
+  })
+}
+
+test "whatever became of survey.json, leaving keeps the walk there or else prints it"
+    with scenarios {
+  set_time_limit(120s)
+  walk = one_room("e1 e4.25")
+  same: List<Text> = [
+    walk.to_json(),
+    walk.to_json().replace(" ", "  ").replace("Room  1", "Room 1"),
+  ]
+  others: List<Text> = ["", same[0][..40], one_room("e1").to_json(), one_room("").to_json()]
+  written = each([none] + (same + others).map(text => some(text)))
+
+  // The last change is in an earlier run, or in this one, or is made and taken back afterwards.
+  (earlier, before, afterwards) =
+    each(("1;4.25;", "", ""), ("1;", "4.25;", ""), ("1;", "4.25;", "2;u"))
+  (key, code) = each(("q", 0), ("\x03", 130))
+  scenarios.run(main, autostart: false, () => {
+    expect quit(open("flat"), "{earlier}q") == 0
+    process = open("flat")
+    process.type_text(key_bytes(before))
+    scenarios.wait(1s)
+    if written is some(text) {
+      write_file("flat/survey.json", text)
+    } else {
+      remove_file("flat/survey.json")
+    }
+
+    exit_code = quit(process, afterwards + key)
+    output = process.terminal_output()
+    if written is some(text) and others.has(text) {
+      expect exit_code == 1 and read_file("flat/survey.json") == text
+      expect output.contains(`"length": "4.25"`) and not output.contains("The plan is saved")
+    } else {
+      expect exit_code == code and saved_survey() == walk
+      expect quit(open("flat"), "q") == 0 and plan_has("4.25")
+    }
   })
 }
 
