@@ -38,6 +38,8 @@
 15. If a mistake keeps a length from being worked out, TO CHECK says so, however small it is.
 16. Leaving a line out of TO CHECK changes no length and no area.
 17. A room whose walls double back never gets an area.
+18. If the program says that my plan is saved, the next run opens that plan, unless something changes
+    it afterwards.
 
 ## Other rules
 - TO CHECK and the red lines leave out a room's gap, or a door that doesn't line up, if it's at most
@@ -124,5 +126,8 @@
   is printed. Undo lasts until the program ends.
 - Only one run can have a plan open. A folder with a damaged survey.json, or with a plan.txt and no
   survey.json, is refused.
-- If something else changes survey.json while the plan is open, nothing is saved, and the screen says
-  so. Saving goes on once that file has been moved away.
+- If something else changes what survey.json holds while the plan is open, even to an empty survey,
+  nothing is saved, and the screen says so after the next change. Saving goes on once that file has
+  been moved away.
+- Leaving checks survey.json even with nothing new to save. If it holds something else, it's left alone,
+  the survey is printed, and the exit code is 1. If either file has gone, both are written again.

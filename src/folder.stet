@@ -58,8 +58,14 @@ fn read_survey(folder: Path) -> Survey? {
   Survey.from_json(bytes)
 }
 
-// `ours` has the surveys that this run may have left in the folder, and starts with the one that
-// was loaded. There can be two, since a save that fails may still have been written.
+// Returns what the folder may hold if `load` gave this survey, since an empty one's units can
+// change.
+pub fn loaded_from(paced: Survey) -> List<Survey> {
+  if paced == Survey.new(paced.units) { Units.all.map(units => Survey.new(units)) } else { [paced] }
+}
+
+// `ours` has the surveys that this run may have left in the folder, and starts as `loaded_from`
+// gives it. There can be two later on, since a save that fails may still have been written.
 pub fn save(folder: Path, shown: Plan, edit ours: List<Survey>) {
   claim before io.save(_, _) { read_own_survey returned _ }
 
@@ -75,6 +81,11 @@ pub fn save(folder: Path, shown: Plan, edit ours: List<Survey>) {
   io.save("{folder}/plan.txt", report.text(shown)) catch e { fail Unusable { message: "{e}" } }
 }
 
+// Says whether neither file has gone. It fails as a save would if the survey is someone else's.
+pub fn has_both_files(folder: Path, ours: [Survey]) -> Bool {
+  read_own_survey(folder, ours) is not none and (io.exists("{folder}/plan.txt") catch _ { false })
+}
+
 // Fails if the folder's survey is someone else's. The lock only keeps out other runs, and not an
 // editor or a backup that's being restored.
 fn read_own_survey(folder: Path, ours: [Survey]) -> Survey? {
@@ -84,8 +95,6 @@ fn read_own_survey(folder: Path, ours: [Survey]) -> Survey? {
   }
 
   found: Survey? = Survey.from_json(bytes) catch _ { none }
-
-  // An empty survey has nothing to lose, and `load` may have changed its units.
-  if found is some(paced) and (ours.has(paced) or paced == Survey.new(paced.units)) { return paced }
+  if found is some(paced) and ours.has(paced) { return paced }
   fail Unusable { message: "survey.json was changed by something else, so it was left alone" }
 }

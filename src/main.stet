@@ -36,9 +36,13 @@ type State { app: App, ours: List<Survey>, saved: Survey? = none }
 fn State.is_saved(self) -> Bool { @saved is some(paced) and paced == @app.plan.paced }
 
 fn State.save(edit self, path: Path) {
-  if @is_saved() { return }
   folder.save(path, @app.plan, edit @ours)
   (@saved, @app.save_error) = (@app.plan.paced, none)
+}
+
+// Something else may have changed or removed what was saved, even if there's nothing new to save.
+fn State.save_on_leaving(edit self, path: Path) {
+  if not (@is_saved() and folder.has_both_files(path, @ours)) { @save(path) }
 }
 
 // The walk goes on after a failure, and the save is tried again.
@@ -68,12 +72,12 @@ fn run(path: Path, units: Units?) -> ui.Ending {
 
   _lock = folder.reserve(path)
   paced = folder.load(path, units)
-  var state = State { app: App.new(paced), ours: [paced] }
+  var state = State { app: App.new(paced), ours: folder.loaded_from(paced) }
   ending = run_on_screen(edit state, path) catch e {
     fail Unusable { message: "can't use the terminal: {e}" }
   }
 
-  state.save(path) catch e {
+  state.save_on_leaving(path) catch e {
     Console.print(state.app.plan.paced.to_json())
     fail Unusable { message: "can't save, so copy the text above into a survey.json: {e.message}" }
   }

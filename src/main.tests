@@ -193,6 +193,24 @@ test "whatever became of survey.json, leaving keeps the walk there or else print
   })
 }
 
+test "leaving with nothing new needs no room on the disk, and only writes a file that's gone"
+    with scenarios {
+  scenarios.run(main, autostart: false, () => {
+    for has_room in [true, false] {
+      process = open("flat")
+      if has_room { process.type_text(key_bytes("4.25;")) }
+      scenarios.wait(1s)
+      if has_room {
+        remove_file("flat/plan.txt")
+      } else {
+        main_host().edit_disk(disk => disk.free_bytes = 0)
+      }
+
+      expect quit(process, "q") == 0 and plan_has("4.25")
+    }
+  })
+}
+
 test "the units can't change once there's a length" with scenarios {
   scenarios.run(main, autostart: false, () => {
     expect quit(open("flat"), "q") == 0
