@@ -6,7 +6,7 @@ import ./layout { Length }
 import ./plan { Plan }
 import ./report
 import ./survey { Survey }
-import ./typing { press }
+import ./typing { after, press }
 import ./units { Units }
 import ./walks { at, enter, join, one_room, walk }
 
@@ -187,7 +187,8 @@ test "a door is listed if a dispute at its other end leaves a length open" {
   var paced = ring("0.11", "n1.21 nd? n1")
   paced.set_length(at(1, 5), none)
   expect Plan.of(paced).layout.rooms[2].lengths[3] is :missing
-  expect to_check(paced) == ["{b_to_a} 0.01 m east of where it should be."]
+  expect to_check(paced)
+    == ["{b_to_a} 0.01 m east and at least 0.01 m south of where it should be. {not_filled_in}"]
 }
 
 // C is north of B, with two doors between them. Its wall with A is only found by way of the hall.
@@ -202,13 +203,41 @@ fn behind_b(hall_wall: Str, c_doors: Str) -> Survey {
   paced
 }
 
-test "a gap and a door are both listed if it takes both corrections to find a length" {
+test "a gap and a door both say so if it takes both corrections to find a length" {
   expect Plan.of(behind_b("5.6", "w0.5 wd0.8 w0.5")).layout.doorways[4].depth == :inferred(100)
   paced = behind_b("5.61", "w0.49 wd0.8 w0.51")
   expect Plan.of(paced).layout.doorways[4].depth is :missing
   expect to_check(paced) == [
-    "Hall doesn't close: it ends 0.01 m west of its start.",
-    "The door from C to B doesn't line up: in B it's 0.01 m west of where it should be.",
+    "Hall doesn't close: it ends 0.01 m west of its start. {until_corrected}",
+    "The door from C to B doesn't line up: in B it's 0.01 m west of where it should be. {not_filled_in}",
+  ]
+}
+
+const until_corrected = "Some lengths can't be worked out until this is corrected."
+
+const not_filled_in =
+  "No missing lengths can make up for that, so those that depend on it aren't filled in."
+
+// The door between A and B isn't measured. B's walls beside it are really 1.2 and 1.
+fn unmeasured_door(south: Str, north: Str, depth: Str) -> Survey {
+  keys = "nHall;1;d0.8;2;d0.8;1;↓1.5;←5.6;↑1.5;gg0.1;nA;1;↑3;→2.7;↓1;d?;1.2;←0.9;c"
+    + "\tgg0.1;nB;1;↑{south};d?;{north};→2.8;↓3;←1;c  j;{depth};"
+  after(keys).plan.paced
+}
+
+test "a door that's out one way at one end, and both ways at the other, gives both" {
+  (typed, out) = each(("1.7", "0.50"), ("1.21", "0.01"))
+  expect to_check(unmeasured_door(typed, "1", "0.11"))
+    == ["{b_to_a} 0.01 m east and at least {out} m south of where it should be. {not_filled_in}"]
+
+  right = unmeasured_door("1.2", "1", "0.11")
+  expect Plan.of(right).layout.rooms[2].lengths[3] == :inferred(800)
+  expect to_check(right).is_empty() and Plan.of(right).total() == ("24.90 m²", 0)
+}
+
+test "a centimeter at one end of a door doesn't hide half a meter at the other" {
+  expect to_check(unmeasured_door("1.7", "0.99", "0.1")) == [
+    "{b_to_a} at least 0.01 m south of where it should be. Its other end is at least 0.50 m south. {not_filled_in}",
   ]
 }
 
