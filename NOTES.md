@@ -1,17 +1,12 @@
 # Notes
 
 ## Open questions
-- **Is beside its area the right place for a room's gap of up to 2 cm?** It's left out of TO CHECK, but
-  rule 4 says that every gap is told. Today it's noted in AREAS, and at the foot of the room's list on
-  the screen.
-- **Should a door's line stay if it gives 2 cm or less, but the door's other end is further out?** A
-  door that's 2 cm along and also 2 cm wider is 4 cm out there. Today it stays, by rule 14.
-- **Should a gap of up to 2 cm stay in TO CHECK if the room's walls cross once it's shared?** That line
-  is all that TO CHECK says of such a room, which has no area. Today it stays.
-- **Should more lines say that lengths can't be worked out?** A length can be lost to a gap and a ring
-  together, or to a dispute at the end of a door that its line doesn't give. Today those lines stay,
-  by rule 15, but they keep their words, which don't mention it. No mistake is blamed for a length that
-  only followed because it couldn't be any shorter, such as a wall with no thickness.
+- **Should a room's gap say that it costs that room's own `?` lengths?** Today it doesn't, and neither
+  does a slant that disagrees, just as neither does for the room's own area. Such a gap always has a
+  line, which ends "whatever its missing lengths are".
+- **Should a door say that it costs a length, if the gaps on its rings could explain all that it's
+  out?** It may be a second mistake, but nothing shows that until the gaps are corrected. Today only
+  the gaps say so.
 
 ## Rules that must always hold
 1. What I measured stays exactly as I typed it, until I change it myself.
@@ -35,7 +30,9 @@
 13. Each of a slant's numbers stays as I typed it, and one that I didn't measure never looks as if I
     did.
 14. Anything that's over 2 cm out, either way, is in TO CHECK.
-15. If a mistake keeps a length from being worked out, TO CHECK says so, however small it is.
+15. If a mistake keeps a length from being worked out, TO CHECK says so, however small it is, and a
+    smaller mistake never hides it. No mistake need be blamed for a length that only followed because
+    it couldn't be any shorter.
 16. Leaving a line out of TO CHECK changes no length and no area.
 17. A room whose walls double back never gets an area.
 18. If the program says that my plan is saved, the next run opens that plan, unless something changes
@@ -45,6 +42,10 @@
 - TO CHECK and the red lines leave out a room's gap, or a door that doesn't line up, if it's at most
   2 cm (3/4") out each way. A line stays if it says "at least", or that lengths aren't filled in or
   can't be worked out, or if a door's two widths are over 2 cm apart. The drawing stars every gap.
+- A door's line gives the end that comes first in the walk of the room that it leads to. It adds how far the
+  other end is along the wall if the first isn't out that way, or if the door wasn't measured and that
+  end is further out, and over 2 cm. "At least" goes by the doors that were joined before it, unless
+  that gives 2 cm or less, when it goes by all that line up.
 - A slant is one wall or window, and never a door. Its *reaches* are how far it goes east or west, and
   north or south. Each is a length in its direction like any other.
 - If a slant's length and just one reach are typed, the length has to be the longer, and the other
@@ -67,12 +68,15 @@
   thicknesses. A route isn't sound if it goes in at one door and out at another of a finished room
   that doesn't close that way, however small the gap, or through a doorway that has two widths that
   way. Such a route neither fills in a length nor blocks one.
-- If a length stays `?` only because its routes aren't sound, the line for each gap and doorway on
-  those routes ends "Some lengths can't be worked out until this is corrected." A gap doesn't say so
-  for its own room's walls.
+- If a length stays `?` for want of a sound route that nothing disputes, each mistake on its routes says
+  so, however many of them have to be corrected. A gap, a slant or a door with two widths ends "Some
+  lengths can't be worked out until this is corrected.", and a door that doesn't line up says that
+  they aren't filled in. It has to be out in that length's direction. A gap or a slant doesn't say so
+  for its own room's walls, or for a length that sound routes disagree about.
 - Where sound routes disagree, the lengths that depend on them stay `?`. Those include the width of
   a door that the ring goes through, and whatever follows only by way of its doorways. A door that
-  doesn't line up only says that lengths aren't filled in if its ring left some open.
+  doesn't line up only says that lengths aren't filled in if its rings left some open. If they have
+  gaps or doors with two widths, it has to be further out than those add up to.
 - A ring that doesn't line up leaves open that direction's missing lengths in each finished room that
   it passes through, unless it comes and goes through one straight wall and they're across that wall.
   It does the same in a room that shares an unmeasured door with one of those. If it needs a missing

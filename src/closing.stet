@@ -8,6 +8,10 @@ pub data Stride { heading: Heading, ticks: Int? }
 // and this is the least that it can be.
 pub data Gap { east: Int, south: Int, is_exact: Bool }
 
+pub fn Gap.along(self, is_east_west: Bool) -> Int {
+  if is_east_west { @east } else { @south }
+}
+
 // How far east, or else south, each point of a walk is.
 spec data Walk { at: List<Int> }
 

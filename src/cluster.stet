@@ -20,6 +20,8 @@ pub data Solution {
   guesses: List<Int>,
   // For each meeting, the least by which its end is past its start, or 0 if they can meet.
   misses: List<Int>,
+  // Those only go by the meetings that came before. These go by all of the meetings that do meet.
+  full_misses: List<Int>,
 }
 
 pub fn Solution.sketch(self, mark: Mark) -> Int { @guesses[mark.anchor] + mark.offset }
@@ -104,7 +106,8 @@ pub fn settle(unknowns: [Unknown], meetings: [Meeting]) -> Solution {
     pins.push(if is_possible { pin(bounds, anchor) } else { Mark { anchor, offset: 0 } })
   }
 
-  Solution { pins, guesses: guess_places(bounds, unknowns), misses }
+  full_misses = meetings.map(meeting => miss_of(bounds, meeting))
+  Solution { pins, guesses: guess_places(bounds, unknowns), misses, full_misses }
 }
 
 fn add_unknown(edit bounds: Bounds, unknown: Unknown, end: Size) {
@@ -132,6 +135,15 @@ fn add_meeting(edit bounds: Bounds, meeting: Meeting) -> Int {
     }
   }
 
+  (start, end, miss) = (meeting.start, meeting.end, miss_of(bounds, meeting))
+  if miss == 0 {
+    bounds.fix(start.anchor, end.anchor, start.offset - end.offset)
+  }
+
+  miss
+}
+
+fn miss_of(bounds: Bounds, meeting: Meeting) -> Int {
   (start, end) = (meeting.start, meeting.end)
   needed = start.offset - end.offset
   if bounds.lowest(start.anchor, end.anchor) is some(low) and low > needed { return low - needed }
@@ -139,7 +151,6 @@ fn add_meeting(edit bounds: Bounds, meeting: Meeting) -> Int {
     return high - needed
   }
 
-  bounds.fix(start.anchor, end.anchor, needed)
   0
 }
 

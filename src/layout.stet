@@ -8,6 +8,7 @@ import ./floor
 import ./geometry { Point, Rect }
 import ./heading { Heading }
 import ./mismatches { Both, Mismatch, Sides, Verdict, has_only_sizes, is_only_size }
+import ./network { Network }
 import ./routes { Obstacle, Routes }
 import ./sharing { Closed }
 import ./solver
@@ -59,6 +60,9 @@ pub type Shape = known(Floor) | unfinished | open | needs_lengths | crossed
 // floor.
 const small_gap_cm = 10
 
+// No tape is exact, so it isn't worth going back for something that's no more than this out.
+pub const tape_error_cm = 2
+
 fn is_wide(gap: Gap, units: Units) -> Bool {
   max(gap.east.abs(), gap.south.abs()) > units.about_cm(small_gap_cm)
 }
@@ -77,10 +81,9 @@ pub data RoomLayout {
   gap: Gap?,
   // The slants whose lengths disagree with their reaches. With any, it doesn't close either.
   mismatches: List<Mismatch>,
-  // Some length is missing only for want of a route through this room, because it doesn't close.
-  holds_up_lengths: Bool,
-  // Some length is missing for want of that and of another correction.
-  shares_blame: Bool,
+  // Some length is missing for want of a route through this room, which its gap or its slants bar.
+  gap_holds_up_lengths: Bool,
+  slants_hold_up_lengths: Bool,
   shape: Shape,
   anchors: Anchors,
 }
@@ -105,12 +108,10 @@ pub data DoorwayLayout {
   gap: Gap?,
   // The same at the door's last end, which can be further out if its two sides differ in width.
   far_gap: Gap? = none,
-  // Some length is missing only for want of a route through here, because of its two widths.
+  // Some length is missing for want of a route through here, because of its two widths.
   holds_up_lengths: Bool = false,
-  // Some length is missing because sound routes disagree here, in the direction of the gap.
+  // Some length is missing because routes disagree here, in a direction that either end is out.
   is_disputed: Bool = false,
-  // Some length is missing because of this and another mistake, or of a dispute at the last end.
-  shares_blame: Bool = false,
 }
 
 pub data Layout {
@@ -160,7 +161,7 @@ pub fn Layout.of(paced: Survey) -> Layout {
     barred: tracer.barred,
     doorways: List.filled_by(
       paced.doorways.size,
-      index => lay_out_doorway(paced, tracer, solution, index),
+      index => lay_out_doorway(paced, tracer, solution, rooms, index),
     ),
   }
 }
@@ -188,6 +189,9 @@ type Tracer {
   shapeless: Set<Size> = Set(),
   // The rooms that may go by their own measurements if they're shapeless.
   spared: Set<Size> = Set(),
+  // What holds up lengths in each direction.
+  east_west_obstacles: Set<Obstacle> = Set(),
+  north_south_obstacles: Set<Obstacle> = Set(),
 }
 
 table usual_cm(part: Part) -> Int {
@@ -204,12 +208,10 @@ fn Tracer.of(paced: Survey) -> Tracer {
 
   (Both { barred, east_west, north_south }, verdicts) = mismatches.check(paced)
   var tracer = Tracer { east_west, north_south, barred, verdicts }
-  tracer.spared = routes.spared_rooms(
-    paced,
-    tracer.east_west,
-    tracer.north_south,
-    paced.units.about_cm(small_gap_cm),
-  )
+  tolerance = paced.units.about_cm(small_gap_cm)
+  tracer.spared = routes.spared_rooms(paced, tracer.east_west, tracer.north_south, tolerance)
+  tracer.east_west_obstacles = tracer.east_west.obstacles(paced)
+  tracer.north_south_obstacles = tracer.north_south.obstacles(paced)
   for room in 0..paced.rooms.size { tracer.walk(paced, room) }
 
   // Rooms go first, so that a room's shape never depends on a mistake in another room.
@@ -286,15 +288,23 @@ fn Tracer.inferred(self, blank: Blank) -> Length {
 }
 
 fn Tracer.has(self, obstacle: Obstacle) -> Bool {
-  @east_west.obstacles.has(obstacle) or @north_south.obstacles.has(obstacle)
+  @east_west_obstacles.has(obstacle) or @north_south_obstacles.has(obstacle)
 }
 
-// Says whether a length is missing because sound routes disagree here, in the direction of this
-// gap.
-fn Tracer.disputes(self, doorway: Size, gap: Gap?) -> Bool {
+fn Tracer.has_along(self, obstacle: Obstacle, is_east_west: Bool) -> Bool {
+  if is_east_west {
+    @east_west_obstacles.has(obstacle)
+  } else {
+    @north_south_obstacles.has(obstacle)
+  }
+}
+
+// Says whether a room holds up a length in a direction of its gap.
+fn Tracer.blames_gap(self, room: Size, gap: Gap?) -> Bool {
   miss = gap else return false
-  (miss.east != 0 and @east_west.obstacles.has(:disagreement(doorway)))
-    or (miss.south != 0 and @north_south.obstacles.has(:disagreement(doorway)))
+  [true, false].any(
+    is_east_west => miss.along(is_east_west) != 0 and @has_along(:gap(room), is_east_west)
+  )
 }
 
 fn Length.ticks(self, paced: Survey) -> Int? {
@@ -431,14 +441,23 @@ fn Tracer.meet(edit self, start: Place, end: Place) -> Size {
 }
 
 // Returns the gap that's left by the pair of meetings at that index.
-fn Tracer.gap(self, solution: Solution, pair: Size) -> Gap? {
-  (east, south) = (solution.misses[pair], solution.misses[pair + 1])
+fn Tracer.gap(self, solution: Solution, pair: Size, units: Units) -> Gap? {
+  (east, south) = (miss_at(solution, pair, units), miss_at(solution, pair + 1, units))
   if east == 0 and south == 0 { return none }
-  is_exact = [pair, pair + 1].all(index => {
-    solution.misses[index] == 0 or @meetings[index].start.anchor == @meetings[index].end.anchor
-  })
-
+  is_exact = [pair, pair + 1].all(index => solution.misses[index] == 0 or @is_measured(index))
   Gap { east, south, is_exact }
+}
+
+// A door that misses leaves its missing lengths free to take up another mistake. That mustn't pass
+// for the tape's error.
+fn miss_at(solution: Solution, meeting: Size, units: Units) -> Int {
+  miss = solution.misses[meeting]
+  if miss.abs() <= units.about_cm(tape_error_cm) { solution.full_misses[meeting] } else { miss }
+}
+
+// Says whether no missing length comes between a meeting's two marks.
+fn Tracer.is_measured(self, meeting: Size) -> Bool {
+  @meetings[meeting].start.anchor == @meetings[meeting].end.anchor
 }
 
 fn lay_out_room(paced: Survey, tracer: Tracer, solution: Solution, index: Size) -> RoomLayout {
@@ -477,8 +496,8 @@ fn lay_out_room(paced: Survey, tracer: Tracer, solution: Solution, index: Size) 
     reaches,
     gap,
     mismatches: mismatched,
-    holds_up_lengths: tracer.has(:gap(index)),
-    shares_blame: tracer.has(:partly_gap(index)),
+    gap_holds_up_lengths: tracer.blames_gap(index, gap),
+    slants_hold_up_lengths: not mismatched.is_empty() and tracer.has(:gap(index)),
     shape,
     anchors,
   }
@@ -602,17 +621,65 @@ fn lay_out_doorway(
   paced: Survey,
   tracer: Tracer,
   solution: Solution,
+  rooms: [RoomLayout],
   index: Size,
 ) -> DoorwayLayout {
   pair = tracer.linings[index]
-  far_gap = tracer.gap(solution, pair + 2)
-  gap = tracer.gap(solution, pair) else far_gap
+  far_gap = tracer.gap(solution, pair + 2, paced.units)
+  gap = tracer.gap(solution, pair, paced.units) else far_gap
   DoorwayLayout {
     depth: tracer.depth(paced, index),
     gap,
     far_gap,
     holds_up_lengths: tracer.has(:two_widths(index)),
-    is_disputed: tracer.disputes(index, gap),
-    shares_blame: tracer.has(:partly_doorway(index)) or tracer.disputes(index, far_gap),
+    is_disputed: [0, 1, 2, 3].any(at => tracer.disputes(paced, solution, rooms, index, at)),
   }
+}
+
+// Says whether a length is missing because one of a doorway's four meetings misses.
+fn Tracer.disputes(
+  self,
+  paced: Survey,
+  solution: Solution,
+  rooms: [RoomLayout],
+  index: Size,
+  at: Size,
+) -> Bool {
+  (meeting, is_east_west) = (@linings[index] + at, at % 2 == 0)
+  miss = miss_at(solution, meeting, paced.units).abs()
+  if miss == 0 { return false }
+  if @has_along(:disagreement(index), is_east_west) { return true }
+
+  // The routes can miss a mistake whose ring isn't sound, or has lengths that another one has left
+  // open. If it's more than the gaps explain, it shares the blame for what its rings have lost.
+  links = paced.doorways.map(doorway => (doorway.from.room, doorway.to.room))
+  rings = Network.of(rooms.size, links).blocks_with([index]).join([])
+  slack = slack_among(paced, rooms, rings, is_east_west) else return false
+  miss > slack and (slack > 0 or not @is_measured(meeting)) and rings.any(other => {
+    @has_along(:unchecked(other), is_east_west) or @has_along(:disagreement(other), is_east_west)
+  })
+}
+
+// Returns the most that a door could be put out by the two widths of these doorways and the gaps of
+// their rooms, unless one of those could be any size.
+fn slack_among(paced: Survey, rooms: [RoomLayout], doorways: [Size], is_east_west: Bool) -> Int? {
+  var slack = 0, passed = Set<Size>()
+  for index in doorways {
+    doorway = paced.doorways[index]
+    passed.extend([doorway.from.room, doorway.to.room])
+    if doorway.toward.is_horizontal() != is_east_west
+        and paced.measured_ticks(doorway.from) is some(one)
+        and paced.measured_ticks(doorway.to) is some(other) {
+      slack += (one - other).abs()
+    }
+  }
+
+  for room in passed {
+    if not rooms[room].mismatches.is_empty() { return none }
+    gap = rooms[room].gap else continue
+    if gap.along(is_east_west) != 0 and not gap.is_exact { return none }
+    slack += gap.along(is_east_west).abs()
+  }
+
+  slack
 }

@@ -5,18 +5,15 @@ import ./closing { Gap }
 import ./floor
 import ./geometry { Point, Rect }
 import ./heading { Heading }
-import ./layout { Floor, Layout }
+import ./layout { Floor, Layout, tape_error_cm }
 import ./mismatches { Mismatch }
 import ./spaces { Space, Wall }
 import ./strips { Extent, Patch }
-import ./survey { Spot, Survey }
+import ./survey { Doorway, Spot, Survey }
 import ./units { Units }
 
 // Any space between rooms that's thicker than this is pointed out, unless it's a measured wall.
 const thickest_wall_cm = 50
-
-// No tape is exact, so it isn't worth going back for something that's no more than this out.
-const tape_error_cm = 2
 
 pub data Overlap { rooms: (Size, Size), patches: List<Patch> }
 
@@ -175,15 +172,13 @@ fn Plan.room_findings(self, index: Size) -> List<Text> {
   room = @layout.rooms[index]
   if room.shape is :crossed { return ["The walls of {@name(index)} cross or double back."] }
   var reasons = List<Text>()
-  ending = if room.holds_up_lengths { held_up } else { "" }
   if room.gap is some(gap) and not @is_room_near_enough(index, gap) {
     caveat = if gap.is_exact { "" } else { ", whatever its missing lengths are" }
-    reason = "it ends {describe_gap(gap, @paced.units)} of its start{caveat}."
-
-    // While a slant disagrees, correcting the gap wouldn't let any route through.
-    reasons.push(if room.mismatches.is_empty() { reason + ending } else { reason })
+    cost = if room.gap_holds_up_lengths { held_up } else { "" }
+    reasons.push("it ends {describe_gap(gap, @paced.units)} of its start{caveat}.{cost}")
   }
 
+  ending = if room.slants_hold_up_lengths { held_up } else { "" }
   for mismatch in room.mismatches { reasons.push(@describe_mismatch(index, mismatch) + ending) }
   reasons.map(reason => "{@name(index)} doesn't close: {reason}")
 }
@@ -192,9 +187,8 @@ fn Plan.room_findings(self, index: Size) -> List<Text> {
 fn Plan.is_room_near_enough(self, index: Size, gap: Gap) -> Bool {
   room = @layout.rooms[index]
 
-  // A slant's line answers for missing lengths, or for walls that cross once the gap is shared.
-  is_costly = room.mismatches.is_empty()
-    and (room.holds_up_lengths or room.shares_blame or room.shape is :open)
+  // A slant's line answers for walls that cross once the gap is shared.
+  is_costly = room.gap_holds_up_lengths or (room.mismatches.is_empty() and room.shape is :open)
   is_slight(gap, @paced.units) and not is_costly
 }
 
@@ -227,7 +221,7 @@ fn Plan.doorway_finding(self, index: Size) -> Text? {
   if @is_door_near_enough(index, gap) { return none }
   doorway = @paced.doorways[index]
   (near, far) = (@name(doorway.from.room), @name(doorway.to.room))
-  var text = "The door from {near} to {far} doesn't line up: in {far} it's {describe_gap(gap, @paced.units)} of where it should be."
+  var text = "The door from {near} to {far} doesn't line up: in {far} it's {@describe_door_gap(doorway, gap, laid_out.far_gap else gap)}"
   if @paced.leg(doorway.from).length is some(one)
       and @paced.leg(doorway.to).length is some(other)
       and @paced.ticks(one) != @paced.ticks(other) {
@@ -244,10 +238,28 @@ fn Plan.doorway_finding(self, index: Size) -> Text? {
   text
 }
 
+// Gives the gap at a door's first end, and whatever that would hide at its last. They can only
+// differ along the wall.
+fn Plan.describe_door_gap(self, doorway: Doorway, first: Gap, last: Gap) -> Text {
+  is_east_west = not doorway.toward.is_horizontal()
+  (near, far) = (first.along(is_east_west), last.along(is_east_west))
+  told = describe_gap(first, @paced.units)
+  rest = describe_gap(
+    if is_east_west { Gap { ..last, south: 0 } } else { Gap { ..last, east: 0 } },
+    @paced.units,
+  )
+  if near == 0 and far != 0 { return "{told} and {rest} of where it should be." }
+
+  // If it was measured, its two widths say how far out the other end is.
+  is_hidden = far.abs() > max(near.abs(), @paced.units.about_cm(tape_error_cm))
+    and @paced.measurement(doorway.from) is none
+  "{told} of where it should be.{if is_hidden { " Its other end is {rest}." } else { "" }}"
+}
+
 // Says whether the tape explains a door's gap, and no length is missing because of it.
 fn Plan.is_door_near_enough(self, index: Size, gap: Gap) -> Bool {
   (laid_out, doorway) = (@layout.doorways[index], @paced.doorways[index])
-  if laid_out.is_disputed or laid_out.holds_up_lengths or laid_out.shares_blame { return false }
+  if laid_out.is_disputed or laid_out.holds_up_lengths { return false }
   if @paced.leg(doorway.from).length is some(one)
       and @paced.leg(doorway.to).length is some(other)
       and (@paced.ticks(one) - @paced.ticks(other)).abs() > @paced.units.about_cm(tape_error_cm) {

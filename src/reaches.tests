@@ -276,8 +276,23 @@ test "a slant isn't blamed for a mistake in another room" {
 
 test "two slants that only disagree by way of each other's rooms are both reported" {
   paced = joined(off_hall("w0.4 w0.9,?,n?", "w1 n3 e1.9 e1.2,?,s? s0.2 sd0.8 s? w0.9 ."))
-  expect texts(paced)
-    == [mismatch("A", "south-east", "1.2", "1.131"), mismatch("B", "north-west", "0.9", "0.849")]
+  expect texts(paced) == [
+    mismatch("A", "south-east", "1.2", "1.131") + held_up,
+    mismatch("B", "north-west", "0.9", "0.849") + held_up,
+  ]
+}
+
+test "a gap says so too if a length needs both it and its room's slant corrected" {
+  a_legs = "w1 n3 e1.9 e1.2,0.8,s0.8 s0.2 sd0.8 s1.2 w0.91 ."
+  expect texts(joined(off_hall("w0.4 w?,?,n0.6", a_legs))) == [
+    "A doesn't close: it ends 0.01 m west of its start.{held_up}",
+    mismatch("A", "south-east", "1.2", "1.131") + held_up,
+  ]
+
+  // This gap is north-south, and only east-west lengths are wanted.
+  north_south = a_legs.replace("s1.2 w0.91", "s1.21 w0.9")
+  expect texts(joined(off_hall("w0.4 w?,?,n0.6", north_south)))
+    == [mismatch("A", "south-east", "1.2", "1.131") + held_up]
 }
 
 test "rooms that are placed through a slant that's far out only may overlap" {

@@ -1,7 +1,7 @@
 // Decides which missing lengths follow, in one direction. Only *sound* routes count, which go
 // through rooms that close and doorways that have one width. Where those disagree, the lengths that
 // depend on them are left open.
-part disputes, proofs/routes
+part disputes, obstacles, proofs/routes
 
 import graph
 import ./axis { Axis, Tie }
@@ -10,24 +10,14 @@ import ./cluster { Mark, position }
 import ./filling { Filling, is_missing, is_sound_doorway, least_size }
 import ./network { Network }
 import ./question { Answer, Link, rebase }
-import ./survey { Blank, Survey }
+import ./survey { Blank, Spot, Survey }
 
 pub type Routes {
   axis: Axis,
   doubts: Doubts,
   settled: Settled,
   pub readonly lengths: Map<Blank, Int> = Map(),
-  // What keeps lengths from being filled in.
-  pub readonly obstacles: Set<Obstacle>,
 }
-
-pub type Obstacle =
-  | gap(room: Size)
-  | two_widths(doorway: Size)
-  | disagreement(doorway: Size)
-  // These are on a route that's both disputed and not sound, so it takes two corrections to use it.
-  | partly_gap(room: Size)
-  | partly_doorway(doorway: Size)
 
 pub fn Routes.of(paced: Survey, is_east_west: Bool, barred: [Size]) -> Routes {
   // A length is only filled in if it's the same in every way of filling them all in. Where sound
@@ -76,51 +66,7 @@ pub fn Routes.of(paced: Survey, is_east_west: Bool, barred: [Size]) -> Routes {
     if settled.distance(span.low, span.high) is some(ticks) { lengths[span.blank] = ticks }
   }
 
-  obstacles = find_obstacles(along, doubts, lengths)
-  Routes { axis: along, doubts, settled, lengths, obstacles }
-}
-
-// A length is held up by the ties that were left out, if they'd give a route between its ends.
-fn find_obstacles(along: Axis, doubts: Doubts, lengths: Map<Blank, Int>) -> Set<Obstacle> {
-  var obstacles = Set.of(doubts.costly.map(doorway => Obstacle.disagreement(doorway)))
-  disputed = along.ties.filter(tie => along.is_sound(tie) and doubts.doorways.has(tie.doorway))
-  unsound = along.ties.filter(tie => not along.is_sound(tie))
-  if disputed.is_empty() and unsound.is_empty() { return obstacles }
-
-  marks = Bodies.of(along, doubts).marks
-  by_disputed = link_anchors(marks, disputed.map(tie => (tie.from, tie.to)))
-  by_unsound = link_anchors(marks, unsound.map(tie => (tie.from, tie.to)))
-  both = if disputed.is_empty() or unsound.is_empty() { List<Tie>() } else { disputed + unsound }
-  by_both = link_anchors(marks, both.map(tie => (tie.from, tie.to)))
-  for index, span in along.spans {
-    if lengths.has(span.blank) or doubts.groups.has(along.span_groups[index]) { continue }
-    (low, high) = (marks[span.low].anchor, marks[span.high].anchor)
-    disputes = by_disputed.between(low, high)
-    for link in disputes { obstacles.add(:disagreement(disputed[link].doorway)) }
-
-    // Correcting a gap wouldn't settle a length that sound routes disagree about.
-    if not disputes.is_empty() { continue }
-    faults = by_unsound.between(low, high)
-    for tie in faults.map(link => unsound[link]) {
-      if along.uneven_doorways.has(tie.doorway) { obstacles.add(:two_widths(tie.doorway)) }
-      for line in [tie.from, tie.to] {
-        if along.is_in_open_room(line) { obstacles.add(:gap(along.lines[line].room)) }
-      }
-    }
-
-    if not faults.is_empty() { continue }
-    for tie in by_both.between(low, high).map(link => both[link]) {
-      if along.is_sound(tie) or along.uneven_doorways.has(tie.doorway) {
-        obstacles.add(:partly_doorway(tie.doorway))
-      }
-
-      for line in [tie.from, tie.to] {
-        if along.is_in_open_room(line) { obstacles.add(:partly_gap(along.lines[line].room)) }
-      }
-    }
-  }
-
-  obstacles
+  Routes { axis: along, doubts, settled, lengths }
 }
 
 // Returns how far one point of a finished room's walk is beyond another, if that follows.
@@ -216,6 +162,11 @@ fn Doubts.add(edit self, along: Axis, conflict: Conflict) {
   }
 }
 
+// Says whether routes may go by this tie.
+fn Doubts.keeps(self, along: Axis, tie: Tie) -> Bool {
+  along.is_sound(tie) and not @doorways.has(tie.doorway)
+}
+
 fn ends_of(along: Axis, spans: [Size]) -> List<Size> {
   spans.flat_map(index => [along.spans[index].low, along.spans[index].high])
 }
@@ -244,7 +195,7 @@ fn Bodies.of(along: Axis, doubts: Doubts) -> Bodies {
     if doubts.allow(along, guess) { are_true_of(result.marks, along, guess) }
   }
 
-  ties = along.ties.filter(tie => along.is_sound(tie) and not doubts.doorways.has(tie.doorway))
+  ties = along.ties.filter(tie => doubts.keeps(along, tie))
   marks = along.lines.map(line => line.mark)
   links = link_anchors(marks, ties.map(tie => (tie.from, tie.to)))
   var origins = List.filled_by(marks.size, anchor => Mark { anchor, offset: 0 })

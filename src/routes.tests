@@ -279,6 +279,13 @@ test "a door that only misses by way of a gap doesn't say that it left lengths o
   ]
 }
 
+test "a door that's further out than a gap explains says that it leaves lengths open too" {
+  expect faults(ring(hall("2.01"), "w1.5 n1.2 nd0.8 n1 e3.3 s3 w1 .", depth: none)) == [
+    "Hall doesn't close: it ends 0.01 m east of its start. {until_corrected}",
+    "{b_to_a} at least 0.39 m east of where it should be. {not_filled_in}",
+  ]
+}
+
 test "correcting the hall fills in the lengths, and undo takes them away again" {
   var state = after(
     "nHall;1;d0.8;2.5;d0.8;1;↓1.5;←5.6;↑1.5;c"

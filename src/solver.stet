@@ -29,7 +29,7 @@ pub fn solve(unknowns: [Unknown], meetings: [Meeting]) -> Solution {
 
   anchors = unknowns.size + 1
   pins = List.filled_by(anchors, anchor => Mark { anchor, offset: 0 })
-  var whole = Solution { pins, guesses: List.filled(anchors, 0), misses }
+  var whole = Solution { pins, guesses: List.filled(anchors, 0), misses, full_misses: misses }
   for members in find_clusters(unknowns, meetings) {
     settle_into(edit whole, members, unknowns, meetings)
   }
@@ -98,7 +98,10 @@ fn settle_into(edit whole: Solution, members: Members, unknowns: [Unknown], meet
     whole.guesses[anchors[local]] = whole.guesses[top] + part.guesses[local]
   }
 
-  for local, index in members.meetings { whole.misses[index] = part.misses[local] }
+  for local, index in members.meetings {
+    whole.misses[index] = part.misses[local]
+    whole.full_misses[index] = part.full_misses[local]
+  }
 }
 
 // Settles one cluster, whose anchors are numbered by their places in `anchors`.

@@ -48,8 +48,7 @@ spec fn may_be_over_2_cm(gap: Gap?, units: Units) -> Bool {
 spec fn gap_needs_line(room: layout.RoomLayout, units: Units) -> Bool {
   may_be_over_2_cm(room.gap, units)
     or (room.gap is not none
-      and room.mismatches.is_empty()
-      and (room.holds_up_lengths or room.shares_blame or room.shape is :open))
+      and (room.gap_holds_up_lengths or (room.mismatches.is_empty() and room.shape is :open)))
 }
 
 spec fn widths_differ(paced: Survey, index: Int) -> Bool {
@@ -66,15 +65,16 @@ spec fn door_needs_line(paced: Survey, laid_out: Layout, index: Int) -> Bool {
       or may_be_over_2_cm(door.far_gap, paced.units)
       or widths_differ(paced, index)
       or door.is_disputed
-      or door.holds_up_lengths
-      or door.shares_blame)
+      or door.holds_up_lengths)
 }
 
-// Says whether a room has a line to itself, if it's over 2 cm out or its gap holds up a length.
+// Says whether a room has a line to itself, if it's over 2 cm out, its gap holds up a length or a
+// slant disagrees.
 spec fn is_never_lost(shown: Plan, findings: [Finding], index: Int) -> Bool {
   room = shown.layout.rooms.get(index) else return true
   is_serious = may_be_over_2_cm(room.gap, shown.paced.units)
-    or (room.gap is not none and room.holds_up_lengths)
+    or (room.gap is not none and room.gap_holds_up_lengths)
+    or not room.mismatches.is_empty()
   not is_serious
     or any finding in findings { finding.rooms.size == 1 and finding.rooms[0] == index }
 }
