@@ -241,6 +241,27 @@ test "a centimeter at one end of a door doesn't hide half a meter at the other" 
   ]
 }
 
+// B has a window in its north and south sides, and its width only follows by way of the hall.
+fn between_a_and_c(hall_wall: Str) -> Survey {
+  keys = "nHall;1;d0.8;5.5;d0.8;1;↓1.5;←{hall_wall};↑1.5;c"
+    + "gg0.1;nA;1;↑3;→2.7;↓1;d0.8;1.2;←0.9;"
+    + "gg0.1;nB;1;→?;w1;?;↓1;d0.8;1.2;←?;w1;?;↑1.2;c"
+    + "\tgg0.1;nC;1;↑1.2;d0.8;1;→2.8;↓3;←1;  j;0.1;"
+  after(keys).plan.paced
+}
+
+test "a gap that costs another room its area says so, whatever its size" {
+  (typed, out) = each(("9.11", "0.01"), ("9.15", "0.05"))
+  paced = between_a_and_c(typed)
+  expect report.area_or_reason(Plan.of(paced), 2) == "lengths missing"
+  expect to_check(paced)
+    == ["Hall doesn't close: it ends {out} m west of its start. {until_corrected}"]
+
+  right = Plan.of(between_a_and_c("9.1"))
+  expect right.area(2) == "10.20 m²" and right.total() == ("40.35 m²", 0)
+  expect to_check(right.paced).is_empty()
+}
+
 // Returns a home that fits together, and the same one as it's measured with a real tape.
 fn taped(edit rng: random.Rng) -> (Home, Home) {
   right = if rng.chance(0.5) { Home.draw(edit rng) } else { Home.draw_odd(edit rng) }
