@@ -3,7 +3,7 @@
 import random { Rng }
 import ./homes { Home }
 import ./plan { Plan }
-import ./survey { Spot, Survey }
+import ./survey { Leg, Spot, Survey }
 
 // These pieces of one room were each typed too long. Two head opposite ways, so the room still
 // closes.
@@ -36,6 +36,7 @@ fn Trial.draw(edit rng: Rng, errors: [Int]) -> Trial? {
     mistakes.push(draw_mistake(edit rng, right, rooms[at], ticks))
   }
 
+  has_windows = rng.chance(0.5)
   var trial = Trial { plans: [], rooms: [] }
   for made in 0..1 << mistakes.size {
     var home = copy right, same_walk = copy rng
@@ -47,11 +48,26 @@ fn Trial.draw(edit rng: Rng, errors: [Int]) -> Trial? {
     }
 
     walked = home.walk(edit same_walk)
-    trial.plans.push(Plan.of(walked.paced))
+    trial.plans.push(Plan.of(if has_windows { with_windows(walked.paced) } else { walked.paced }))
     trial.rooms = mistakes.map(mistake => walked.spots[Spot { room: mistake.room, leg: 0 }].room)
   }
 
+  // A wall that's one tick long has no room for a window.
+  if trial.plans[0].findings().any(finding => finding.text.contains("doesn't")) { return none }
   if trial.plans.any(shown => has_shortest_length(shown)) { none } else { trial }
+}
+
+// Adds an unmeasured window to each unmeasured wall, so that only their sum can follow.
+fn with_windows(take paced: Survey) -> Survey {
+  for room, walked in copy paced.rooms {
+    for at, leg in reverse walked.legs {
+      if leg.length is none and leg.part is not :door {
+        paced.insert(Spot { room, leg: at + 1 }, Leg { ..leg, part: :window })
+      }
+    }
+  }
+
+  paced
 }
 
 fn is_made(made: Int, bit: Int) -> Bool { (made >> bit) % 2 == 1 }
@@ -62,11 +78,12 @@ fn has_shortest_length(shown: Plan) -> Bool {
     or shown.layout.doorways.any(doorway => doorway.depth == :inferred(0))
 }
 
-type Result = length(Spot) | depth(doorway: Size)
+type Result = length(Spot) | depth(doorway: Size) | area(room: Size)
 
 fn missing_from(shown: Plan) -> Set<Result> {
   var missing = Set<Result>()
   for room, laid_out in shown.layout.rooms {
+    if laid_out.shape is :needs_lengths { missing.add(:area(room)) }
     for leg, length in laid_out.lengths {
       if length is :missing { missing.add(:length(Spot { room, leg })) }
     }
@@ -84,6 +101,7 @@ fn Result.is_of(self, paced: Survey, rooms: [Size]) -> Bool {
   match self {
     :length(spot) => rooms.has(spot.room) or rooms.has((paced.behind(spot) else spot).room)
     :depth(_) => false
+    :area(room) => rooms.has(room)
   }
 }
 
@@ -179,4 +197,9 @@ test "that's so in these homes, which often call for it" {
   set_time_limit(120s)
   counts = List.filled_by(3000, seed => check_mistakes(seed))
   expect counts.sum(((gaps, _)) => gaps) >= 100 and counts.sum(((_, hidings)) => hidings) >= 30
+}
+
+test "in these, a centimeter once kept the routes or the solver from finding half a meter" {
+  var rng = random.new(each(2873, 8350, 11_961, 38_572, 70_765))
+  expect check_hiding(Trial.draw(edit rng, [500, 10]) else panic("it has no shortest length"))
 }

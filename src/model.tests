@@ -823,8 +823,14 @@ fn check_blame(seed: u32) {
   gaps = shown.layout.rooms.filter_map(room => room.gap)
   if gaps.is_empty() or gaps.any(gap => not gap.is_exact) { return }
 
-  (before, corrected) = (all_lengths(wrong, walked), all_lengths(right, right.walk(edit rng)))
+  rewalked = right.walk(edit rng)
+  (before, corrected) = (all_lengths(wrong, walked), all_lengths(right, rewalked))
+  areas = all_areas(right, rewalked)
   gains = before.count(length => length is :missing) > corrected.count(length => length is :missing)
+    or List.filled_by(areas.size, room => room).any(room => {
+      shape = shown.layout.rooms[walked.spots[Spot { room, leg: 0 }].room].shape
+      shape is :needs_lengths and areas[room] is not none
+    })
   texts = shown.findings().map(finding => finding.text)
   blames_gap = texts.any(text => text.ends_with("until this is corrected."))
   if [true, false].all(is_east_west => can_hold(Sound.of(walked.paced, is_east_west).limits())) {
@@ -835,7 +841,7 @@ fn check_blame(seed: u32) {
   }
 }
 
-test "a gap holds up lengths just if correcting it fills some in" (seed: u32) {
+test "a gap holds up lengths just if correcting it fills some in, or gives an area" (seed: u32) {
   set_time_limit(120s)
   check_blame(seed)
 }
