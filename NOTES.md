@@ -30,7 +30,7 @@
 13. Each of a slant's numbers stays as I typed it, and one that I didn't measure never looks as if I
     did.
 14. Anything that's over 2 cm out, either way, is in TO CHECK.
-15. If a mistake keeps a length from being worked out, TO CHECK says so, however small it is, and a
+15. If a mistake costs a length or another room's area, TO CHECK says so, however small it is, and a
     smaller mistake never hides it. No mistake need be blamed for a length that only followed because
     it couldn't be any shorter.
 16. Leaving a line out of TO CHECK changes no length and no area.
@@ -73,6 +73,9 @@
   lengths can't be worked out until this is corrected.", and a door that doesn't line up says that
   they aren't filled in. It has to be out in that length's direction. A gap or a slant doesn't say so
   for its own room's walls, or for a length that sound routes disagree about.
+- A side of a finished room counts as a lost length too, even if it's a sum of several `?`, so long as
+  all of that room's corners would follow once everything was corrected. A door also counts as costing
+  one if it's why a ring is over 10 cm out, and so takes away an "about" area.
 - Where sound routes disagree, the lengths that depend on them stay `?`. Those include the width of
   a door that the ring goes through, and whatever follows only by way of its doorways. A door that
   doesn't line up only says that lengths aren't filled in if its rings left some open. If they have

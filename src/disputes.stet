@@ -40,6 +40,28 @@ fn rooms_far_out(along: Axis, across: Axis, tolerance: Int) -> Set<Size> {
     if not is_near { groups.add_all(tangle.groups(along)) }
   }
 
+  rooms_in(along, groups)
+}
+
+// Returns the doorways of the rings that `found` disputes by so little that a room would keep its
+// own area, but that are too far out across that direction.
+fn spoiling_doorways(paced: Survey, found: Routes, across: Axis, tolerance: Int) -> List<Size> {
+  if found.doubts.groups.is_empty() { return [] }
+  along = found.axis
+  rooms = rooms_with_own_corners(paced, along).intersection(rooms_with_own_corners(paced, across))
+  find_tangles(along)
+    .filter(tangle => {
+      doorways = Set.of(tangle.doorways(along))
+      rooms_in(along, tangle.groups(along).intersection(found.doubts.groups)).has_any(rooms)
+        and not lines_up(across, doorways, tolerance)
+        and not lines_up(along, doorways, 0)
+        and lines_up(along, doorways, tolerance)
+    })
+    .flat_map(tangle => tangle.doorways(along))
+}
+
+// Returns the rooms that have a missing length in one of these groups.
+fn rooms_in(along: Axis, groups: Set<Size>) -> Set<Size> {
   var rooms = Set<Size>()
   for index, span in along.spans {
     if span.blank is :leg(spot) and groups.has(along.span_groups[index]) { rooms.add(spot.room) }

@@ -82,6 +82,7 @@ pub data RoomLayout {
   // The slants whose lengths disagree with their reaches. With any, it doesn't close either.
   mismatches: List<Mismatch>,
   // Some length is missing for want of a route through this room, which its gap or its slants bar.
+  // Here and for a doorway, that includes a side that another room needs for its area.
   gap_holds_up_lengths: Bool,
   slants_hold_up_lengths: Bool,
   shape: Shape,
@@ -210,8 +211,8 @@ fn Tracer.of(paced: Survey) -> Tracer {
   var tracer = Tracer { east_west, north_south, barred, verdicts }
   tolerance = paced.units.about_cm(small_gap_cm)
   tracer.spared = routes.spared_rooms(paced, tracer.east_west, tracer.north_south, tolerance)
-  tracer.east_west_obstacles = tracer.east_west.obstacles(paced)
-  tracer.north_south_obstacles = tracer.north_south.obstacles(paced)
+  tracer.east_west_obstacles = tracer.east_west.obstacles(paced, tracer.north_south, tolerance)
+  tracer.north_south_obstacles = tracer.north_south.obstacles(paced, tracer.east_west, tolerance)
   for room in 0..paced.rooms.size { tracer.walk(paced, room) }
 
   // Rooms go first, so that a room's shape never depends on a mistake in another room.

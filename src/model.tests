@@ -831,6 +831,7 @@ fn check_blame(seed: u32) {
       shape = shown.layout.rooms[walked.spots[Spot { room, leg: 0 }].room].shape
       shape is :needs_lengths and areas[room] is not none
     })
+
   texts = shown.findings().map(finding => finding.text)
   blames_gap = texts.any(text => text.ends_with("until this is corrected."))
   if [true, false].all(is_east_west => can_hold(Sound.of(walked.paced, is_east_west).limits())) {

@@ -1,4 +1,4 @@
-// Which mistakes keep a length from being worked out.
+// Which mistakes keep a length or an area from being worked out.
 part of routes
 
 pub type Obstacle =
@@ -9,8 +9,9 @@ pub type Obstacle =
   // or its own missing length was left open.
   | unchecked(doorway: Size)
 
-// Returns what holds things up in the direction of these routes.
-pub fn Routes.obstacles(self, paced: Survey) -> Set<Obstacle> {
+// Returns what holds things up in the direction of these routes. `across` has the other
+// direction's, and `tolerance` is how far out a ring may be and leave its rooms their areas.
+pub fn Routes.obstacles(self, paced: Survey, across: Routes, tolerance: Int) -> Set<Obstacle> {
   var obstacles = Set.of(@doubts.costly.map(doorway => Obstacle.disagreement(doorway)))
   for index, span in @axis.spans {
     if span.doorway is some(doorway) and @doubts.groups.has(@axis.span_groups[index]) {
@@ -20,11 +21,23 @@ pub fn Routes.obstacles(self, paced: Survey) -> Set<Obstacle> {
 
   if @axis.ties.all(tie => @doubts.keeps(@axis, tie)) { return obstacles }
 
-  detours = Detours.of(self)
+  (detours, other_way) = (Detours.of(self), Detours.of(across))
   depths = @axis.spans.filter(span => span.blank is :depth(_) and not @lengths.has(span.blank))
   obstacles.extend(@obstacles_between(detours, depths.map(span => (span.low, span.high)), none))
   for room in 0..paced.rooms.size {
-    obstacles.extend(@obstacles_between(detours, @missing_legs(paced, room), own: room))
+    var wanted = @missing_legs(paced, room)
+
+    // A side is only wanted for the room's area, which needs all of the others too.
+    sides = @missing_sides(paced, room)
+    if detours.reach_all(sides) and other_way.reach_all(across.missing_sides(paced, room)) {
+      wanted.append(sides)
+    }
+
+    obstacles.extend(@obstacles_between(detours, wanted, own: room))
+  }
+
+  for doorway in spoiling_doorways(paced, across, @axis, tolerance) {
+    obstacles.add(:disagreement(doorway))
   }
 
   obstacles
@@ -40,6 +53,16 @@ fn Routes.missing_legs(self, paced: Survey, room: Size) -> List<(Size, Size)> {
         and not @lengths.has(:leg(paced.behind(spot) else spot))
     })
     .map(spot => (@axis.walks[room][spot.leg], @axis.walks[room][spot.leg + 1]))
+}
+
+// Returns the same for each side of a finished room, from one corner to the next.
+fn Routes.missing_sides(self, paced: Survey, room: Size) -> List<(Size, Size)> {
+  if not paced.rooms[room].is_finished { return [] }
+  (corners, walk) = (paced.rooms[room].corners(), @axis.walks[room])
+  List
+    .filled_by(corners.size, at => (corners[at], corners[(at + 1) % corners.size]))
+    .filter(((from, to)) => @distance(room, from, to) is none)
+    .map(((from, to)) => (walk[from], walk[to]))
 }
 
 // Returns all that's wrong on the routes between these pairs of lines, however many corrections a
@@ -104,4 +127,9 @@ fn Detours.only(self, keeps: fn(Tie) -> Bool) -> Detours {
 // Returns the ties on the routes from one line to another.
 fn Detours.between(self, low: Size, high: Size) -> List<Tie> {
   @links.between(@bodies[low], @bodies[high]).map(link => @ties[link])
+}
+
+// Says whether the distance between each pair of lines would follow once everything was corrected.
+fn Detours.reach_all(self, pairs: [(Size, Size)]) -> Bool {
+  pairs.all(((low, high)) => @bodies[low] == @bodies[high] or not @between(low, high).is_empty())
 }

@@ -263,7 +263,22 @@ test "a room whose corners needed the ring has no area, however little that's ou
 }
 
 test "a gap isn't blamed for lengths that wouldn't follow without it" {
-  expect faults(ring(hall("2.5"), "w? ww? n1.2 nd0.8 n1 e? ew? s3 w1 .")) == [hall_gap]
+  // B's width would follow, but that gives no length, and no area while its depth is missing.
+  expect faults(ring(hall("2.5"), "w? ww? n1.2 nd0.8 n? e? ew? s? w1 .")) == [hall_gap]
+  expect faults(ring(hall("2.5"), "w? ww? n1.2 nd0.8 n1 e? ew? s3 w1 ."))
+    == ["{hall_gap} {until_corrected}"]
+}
+
+test "a door says so if it's far out one way, and so costs the area that a centimeter would leave" {
+  // B's door to A is 0.01 out east-west, and C's door to B is 0.5 out north-south.
+  var paced = one_room(long_hall("2", "11.3"))
+  enter(edit paced, at(0, 1), "0.1", room_a)
+  enter(edit paced, at(0, 3), "0.1", "w1 n1.2 nd0.8 n1 e? s1 sd0.8 s1.2 w1 .")
+  enter(edit paced, at(0, 5), "0.1", "w1 n1.7 nd0.8 n0.5 e2.8 s3 w1 .")
+  join(edit paced, at(2, 3), at(1, 5), "0.11")
+  join(edit paced, at(3, 3), at(2, 7), "0.1")
+  expect worked_out(paced, 2) == "? lengths missing"
+  expect faults(paced).size == 2 and faults(paced).all(text => text.ends_with(not_filled_in))
 }
 
 test "a gap and a doorway that are both on the only route are both blamed" {
