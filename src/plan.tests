@@ -4,7 +4,7 @@ import ./geometry { total_area }
 import ./homes { Home, odd_survey }
 import ./report
 import ./survey { Leg }
-import ./typing { press }
+import ./typing { after, press }
 import ./walks { at, enter, join, one_room, three_rooms }
 
 fn texts(paced: Survey) -> List<Text> { Plan.of(paced).findings().map(finding => finding.text) }
@@ -112,6 +112,36 @@ test "a space is pointed out once it's thicker than a wall" {
   expect texts(with_west_room("0.8", "2.6")).is_empty()
   expect texts(with_west_room("0.2", "2"))
     == ["There's an unexplained space between Room 3 and Room 2: 3.30 m², 1.10 m by 3.00 m."]
+}
+
+// Four rooms of 3 by 3 meet at a shaft, which takes a square from a corner of each.
+fn around_shaft(notch: Str, short: Str, long: Str) -> Survey {
+  keys = "nA;3;↓1;d0.8;{short};←{notch};↓{notch};←{long};↑3;"
+    + "gg0.1;nB;1;→3;↓3;←1;d0.8;{short};↑{notch};←{notch};↑{short};"
+    + "gg0.1;nC;1;↓3;←3;↑1;d0.8;{short};→{notch};↑{notch};→{short};"
+    + "gg0.1;nD;1;←3;↑3;→{long};↓{notch};→{notch};↓{short};"
+  after(keys).plan.paced
+}
+
+test "a shaft where four walls meet is judged whole" {
+  shaft = around_shaft("0.5", "0.7", "2.5")
+  expect texts(shaft)
+    == ["There's an unexplained space between A and B: 1.21 m², 1.10 m by 1.10 m."]
+  expect report.text(Plan.of(shaft)).contains("////")
+  expect texts(around_shaft("0.6", "0.6", "2.4"))
+    == ["There's an unexplained space between A and B: 1.69 m², 1.30 m by 1.30 m."]
+  expect texts(around_shaft("0.2", "1", "2.8")).is_empty()
+}
+
+test "a room that's left out is one space, though it has two neighbors on one side" {
+  state = after(
+    "nHall;1;d0.8;5;d0.8;1;↓1.5;←8.6;↑1.5;"
+      + "gg0.1;nA;1;↑2;→1;d0.8;0.9;↓2;←0.9;gg0.1;nB;1;↑2;→2.7;↓2;←0.9;"
+      + "\tgg0.1;nC;1;↑4.1;→2.8;↓4.1;←1;"
+  )
+  expect texts(state.plan.paced)
+    == ["There's an unexplained space between B and C: 12.71 m², 3.10 m by 4.10 m."]
+  expect state.plan.total() == ("35.18 m²", 0)
 }
 
 // Room 2 is north of Room 1, through a wall that's 0.6 thick.
