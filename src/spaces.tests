@@ -1,3 +1,4 @@
+import random { Rng }
 import ./geometry { Point, total_area }
 
 // Reads a map in which each character is 10 ticks square, and a digit is that room's floor.
@@ -117,3 +118,69 @@ test "a point is in a space if a square that's thicker than a wall fits there" (
   expect total_area(found) == expected.size
   expect expected.all(point => found.any(rect => rect.has(point)))
 }
+
+// Cuts a length into two or three rooms' shares. A wall between them may be over 50 thick.
+fn draw_shares(edit rng: Rng, length: Int) -> List<(Int, Int)> {
+  var shares = List<(Int, Int)>(), start = 0
+  loop {
+    wall = start + if shares.is_empty() { rng.between(1, length / 2) } else { rng.between(91, 200) }
+    thickness = min([1, 10, 50, 51, 90][rng.below(5)], length - wall - 1)
+    if thickness < 1 or shares.size == 2 { return shares + [(start, length)] }
+    shares.push((start, wall))
+    start = wall + thickness
+  }
+}
+
+fn rect(xs: (Int, Int), ys: (Int, Int)) -> Rect {
+  Rect { left: xs.0, top: ys.0, right: xs.1, bottom: ys.1 }
+}
+
+test "a hole is one space of its own size, whatever walls end at it" (seed: u32) {
+  var rng = random.new(seed)
+  [width, height] = [0, 1].map(_ => [50, 51, 110, 400][rng.below(4)]) else panic("there are two")
+  (is_enclosed, is_turned) = (rng.chance(0.5), rng.chance(0.5))
+
+  // The four corner rooms come first. Without a north side, the hole is a recess.
+  west = (-300, 0)
+  east = (width, width + 300)
+  north = (-300, 0)
+  south = (height, height + 300)
+  var floors: List<List<Rect>> = [[], [], [rect(west, south)], [rect(east, south)]]
+  var sides: List<((Int, Int), Bool, Size, Size)> = [
+    (west, false, 0, 2),
+    (east, false, 1, 3),
+    (south, true, 2, 3),
+  ]
+  if is_enclosed {
+    (floors[0], floors[1]) = ([rect(west, north)], [rect(east, north)])
+    sides.push((north, true, 0, 1))
+  }
+
+  var measured = Map<Wall, Int>()
+  for (depth, is_east_west, first, last) in sides {
+    shares = draw_shares(edit rng, if is_east_west { width } else { height })
+    var before = first
+    for at, share in shares {
+      room = if at == 0 { first } else if at == shares.size - 1 { last } else { floors.size }
+      if room == floors.size { floors.push([]) }
+      floors[room].push(if is_east_west { rect(share, depth) } else { rect(depth, share) })
+      thickness = share.0 - shares[max(at - 1, 0)].1
+      if thickness > 50 or (at > 0 and rng.chance(0.5)) {
+        measured[Wall.between(before, room, is_east_west != is_turned)] = thickness
+      }
+
+      before = room
+    }
+  }
+
+  var hole = rect((0, width), (0, height))
+  if is_turned {
+    (floors, hole) = (floors.map(rects => rects.map(one => turned(one))), turned(hole))
+  }
+
+  found = find(floors, 50, measured)
+  expect found.map(space => (Rect.enclosing(space.rects), total_area(space.rects)))
+    == if min(width, height) > 50 { [(hole, width * height)] } else { [] }
+}
+
+fn turned(one: Rect) -> Rect { rect((one.top, one.bottom), (one.left, one.right)) }
