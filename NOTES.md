@@ -113,9 +113,13 @@
   50 cm. So a recess in an outside wall counts, but a notch in one room doesn't. None is reported
   where a room that has no area yet is drawn. For this alone, a room fills the whole rectangle of
   which each slant is the diagonal.
+- A wall that ends at a space neither splits it nor takes from it, since its end counts as a side of the
+  space there. A wall that runs on along a room hasn't ended, so the space doesn't grow into it. An
+  opening of over 50 cm isn't a wall unless it was measured.
 - Between two rooms, a wall may be as thick as any thickness that was typed for a doorway between those
   two, in its direction, and as much more as sharing out their gaps moved their floors apart there. A
-  thickness that was worked out explains nothing. Where two such walls meet isn't a space either.
+  thickness that was worked out explains nothing. Where such a wall meets others isn't a space either,
+  even if they're out of line.
 - A missing length is drawn at a guess. An overlap or a space that depends on one is reported with
   "may", and with no size. So is a space that's in line with a room which could be further that way,
   or bigger, than it's drawn, or with that room's thick wall.

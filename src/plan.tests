@@ -171,8 +171,7 @@ test "a thickness that was worked out explains nothing" {
   expect texts(paced).is_empty()
 }
 
-test "a home whose walls were all measured has no space, however thick they are" (seed: u32) {
-  set_time_limit(120s)
+fn check_thick_walls(seed: Int) {
   var rng = random.new(seed)
   var paced = Home.draw_thick(edit rng).walk(edit rng).paced
 
@@ -185,6 +184,15 @@ test "a home whose walls were all measured has no space, however thick they are"
   }
 
   expect Plan.of(paced).spaces.is_empty()
+}
+
+test "a home whose walls were all measured has no space, however thick they are" (seed: u32) {
+  set_time_limit(120s)
+  check_thick_walls(seed)
+}
+
+test "that's so where small gaps have put both of two thick walls out of line" {
+  check_thick_walls(each(43, 61, 63, 826_687_388))
 }
 
 test "no size is given that rests on a guess" {

@@ -1,7 +1,9 @@
 // Finds unexplained spaces: places that lie between two rooms, belong to none, and are too big both
-// ways to be a wall.
+// ways to be a wall. The strip in line with a wall that ends at one is part of it.
 //
 // The plan is cut into a grid along every edge of every floor, so each cell is all of one kind.
+part wall_ends
+
 import ./geometry { Rect, distinct }
 
 // `between` has the indexes of a floor on each side of it, and `flanking` those of all the floors
@@ -27,14 +29,28 @@ data Cell {
 
 fn Cell.needs_explaining(self) -> Bool { @flanks is not none and not @is_measured_wall }
 
+// Says whether it's a floor or a wall.
+fn Cell.is_solid(self, thickest_wall: Int) -> Bool {
+  @floor is not none
+    or @is_measured_wall
+    or (@flanks is some(sides) and sides.distance <= thickest_wall)
+}
+
 // `cells[row][column]` reaches from `xs[column]` and `ys[row]` to the next of each.
-type Grid { xs: List<Int>, ys: List<Int>, cells: List<List<Cell>> }
+type Grid {
+  xs: List<Int>,
+  ys: List<Int>,
+  cells: List<List<Cell>>,
+  // The cells that are in line with a wall, by row and column, and the floors beside that wall.
+  walled: Map<(Int, Int), List<Size>> = Map(),
+}
 
 // Any wall may be as thick as `thickest_wall`, and one that was measured as thick as that says.
 pub fn find(floors: [List<Rect>], thickest_wall: Int, measured: Map<Wall, Int>) -> List<Space> {
   if floors.count(rects => not rects.is_empty()) < 2 { return [] }
   var grid = Grid.of(floors)
   grid.mark_flanks(measured)
+  grid.mark_wall_ends(thickest_wall, measured)
   grid.mark_roomy(thickest_wall)
 
   var found = List<Space>()
@@ -44,7 +60,7 @@ pub fn find(floors: [List<Rect>], thickest_wall: Int, measured: Map<Wall, Int>) 
     }
   }
 
-  found.filter(space => not grid.is_junction(Rect.enclosing(space.rects)))
+  found.filter(space => not grid.is_junction(Rect.enclosing(space.rects), thickest_wall))
 }
 
 fn Grid.of(floors: [List<Rect>]) -> Grid {
@@ -104,6 +120,21 @@ fn mark_line(edit line: [Cell], edges: [Int], is_east_west: Bool, measured: Map<
   }
 }
 
+// No floor is seen along a wall, so the strip that's in line with one may have no flanks. If it's
+// beside a cell that needs explaining, it gets that one's.
+fn Grid.mark_wall_ends(edit self, thickest_wall: Int, measured: Map<Wall, Int>) {
+  columns = List.filled_by(@xs.size - 1, column => @cells.map(row => row[column]))
+  in_rows = find_wall_ends(@cells, @ys, is_east_west: false, thickest_wall, measured)
+  in_columns = find_wall_ends(columns, @xs, is_east_west: true, thickest_wall, measured)
+  for end in in_rows { @add_wall_end(end.line, end.at, end) }
+  for end in in_columns { @add_wall_end(end.at, end.line, end) }
+}
+
+fn Grid.add_wall_end(edit self, row: Int, column: Int, end: WallEnd) {
+  @cells[row][column].flanks = end.flanks
+  @walled.get_or_insert((row, column), []).extend(end.floors)
+}
+
 // Marks each cell that's in a block of unexplained cells which is thicker than a wall both ways.
 fn Grid.mark_roomy(edit self, thickest_wall: Int) {
   column_spans = wide_spans(@xs, thickest_wall)
@@ -136,30 +167,49 @@ fn wide_spans(edges: [Int], thickest_wall: Int) -> List<(Size, Size)> {
 
 // Collects the roomy cells that are connected to this one, and unmarks them.
 fn Grid.take_space(edit self, first_row: Int, first_column: Int) -> Space {
-  var waiting: List<(Int, Int)> = [(first_row, first_column)], parts = List<(Rect, Flanks)>()
+  var waiting: List<(Int, Int)> = [(first_row, first_column)], parts = List<(Rect, Flanks, Bool)>()
+  var flanking = Set<Size>()
   while waiting.pop() is some((row, column)) {
     if not (0 <= row < @ys.size - 1 and 0 <= column < @xs.size - 1) { continue }
     if not replace(edit @cells[row][column].is_roomy, false) { continue }
     rect = Rect { left: @xs[column], top: @ys[row], right: @xs[column + 1], bottom: @ys[row + 1] }
-    parts.push((rect, @cells[row][column].flanks else panic("a roomy cell is flanked")))
+    sides = @cells[row][column].flanks else panic("a roomy cell is flanked")
+    parts.push((rect, sides, not @walled.has((row, column))))
+    flanking.extend([sides.floors.0, sides.floors.1])
+    if @walled.get((row, column)) is some(floors) { flanking.extend(floors) }
     waiting.extend([(row - 1, column), (row + 1, column), (row, column - 1), (row, column + 1)])
   }
 
-  (_, flanks) =
-    parts.max_by(((rect, _)) => rect.width() * rect.height()) else panic("the first cell is roomy")
-  flanking = Set.of(parts.flat_map(((_, sides)) => [sides.floors.0, sides.floors.1])).keys()
-  Space { rects: parts.map(((rect, _)) => rect), between: flanks.floors, flanking }
+  (_, flanks, _) = parts.max_by(
+    ((rect, _, is_between)) => (is_between, rect.width() * rect.height())
+  ) else panic("the first cell is roomy")
+  Space {
+    rects: parts.map(((rect, _, _)) => rect),
+    between: flanks.floors,
+    flanking: flanking.keys(),
+  }
 }
 
-// Says whether this is only where two measured walls meet: one runs into it from the east or the
-// west and one from the north or the south, and it's no bigger than they're thick.
-fn Grid.is_junction(self, extent: Rect) -> Bool {
+// Says whether this is only where a thick wall that was measured meets others. They may be out of
+// line, so each of its rows and columns just has to lead into a wall at one end or the other.
+fn Grid.is_junction(self, extent: Rect, thickest_wall: Int) -> Bool {
   (left, right) = (line_at(@xs, extent.left), line_at(@xs, extent.right))
   (top, bottom) = (line_at(@ys, extent.top), line_at(@ys, extent.bottom))
-  [left - 1, right].any(column => {
-    @cells[top..bottom].all(row => row.get(column) is some(cell) and cell.is_measured_wall)
+  rows = @cells[top..bottom].map(row => walls_beyond(row, left, right, thickest_wall))
+  columns = List.filled_by(right - left, at => {
+    walls_beyond(@cells.map(row => row[left + at]), top, bottom, thickest_wall)
   })
-    and [top - 1, bottom].any(row => {
-      @cells.get(row) is some(cells) and cells[left..right].all(cell => cell.is_measured_wall)
-    })
+
+  lines = rows + columns
+  lines.all(walls => not walls.is_empty())
+    and lines.any(walls => walls.any(thickness => thickness > thickest_wall))
+}
+
+// Returns the thickness of the first wall at each end of some cells of a line, unless a floor comes
+// before it.
+fn walls_beyond(line: [Cell], start: Size, end: Size, thickest_wall: Int) -> List<Int> {
+  [
+    line[..start].last_where(cell => cell.is_solid(thickest_wall)),
+    line[end..].first_where(cell => cell.is_solid(thickest_wall)),
+  ].filter_map(cell => cell?.flanks?.distance)
 }

@@ -34,6 +34,28 @@ test "a hole among rooms is a space, and so is a recess between two" {
   expect areas("0..1...2 0..1...2") == [4, 6]
 }
 
+test "a wall that ends at a space is no part of it, but the strip that's in line with it is" {
+  expect areas("00...22 00...22 .....22 11...22 11...22 ....... 3333333") == [15]
+  expect areas("00.11 ..... ..... 22.33", thick([(0, 1, true), (2, 3, true)])) == [10]
+  expect areas("000.111 0.....1 ....... 2.....3 222.333") == [15]
+  expect areas("00.11.22 00.11.22 ........ 33....44 33....44 ........ 55.66.77") == [16]
+}
+
+test "a space doesn't grow into a thick wall where another one meets that" {
+  walls = thick([(0, 1, true), (0, 2, false), (1, 3, false)])
+  expect areas("00..1111 ....1111 ....1111 22.....3 22.....3", walls) == [10]
+}
+
+test "a wall doesn't take from the end of a space either" {
+  expect areas("00..... ....222 11..222 11..222") == [6]
+  expect areas("00..22 00..22 00.... ....33 1111.3") == [6]
+}
+
+test "an opening that's wider than a wall does part two spaces, unless it was measured" {
+  map = "0...1 0...1 ....1 ....1 2...1 2...1"
+  expect areas(map) == [6, 6] and areas(map, thick([(0, 2, false)])) == [18]
+}
+
 test "a space is between the nearest rooms" {
   expect find(floors_of("0000 1..2 1..2 1..2 3333"), 10, Map()).map(space => space.between)
     == [(1, 2)]
@@ -89,6 +111,56 @@ fn is_in_wall(boxes: [Rect], point: Point, is_east_west: Bool, thickness: Int) -
   one + other == 1 and distance <= thickness
 }
 
+fn moved(point: Point, dx: Int, dy: Int, steps: Int) -> Point {
+  Point { x: point.x + dx * steps, y: point.y + dy * steps }
+}
+
+fn is_floor(boxes: [Rect], point: Point) -> Bool { boxes.any(box => box.has(point)) }
+
+// Returns how many steps it is to a point that passes the test, unless a box comes first.
+fn steps_to(boxes: [Rect], from: Point, dx: Int, dy: Int, passes: fn(Point) -> Bool) -> Int? {
+  for steps in 0..side {
+    point = moved(from, dx, dy, steps)
+    if is_floor(boxes, point) { return none }
+    if passes(point) { return steps }
+  }
+
+  none
+}
+
+// Says whether a point sees a box that way, or else the end of a wall between two.
+fn is_bounded(boxes: [Rect], point: Point, dx: Int, dy: Int, wall: (Bool, Int)) -> Bool {
+  back = steps_to(boxes, point, -dy, -dx, end => first_seen(boxes, end, dx, dy) is not none)
+    else return false
+  on = steps_to(boxes, point, dy, dx, end => first_seen(boxes, end, dx, dy) is not none)
+    else return false
+  seen = [-back, on].filter_map(steps => first_seen(boxes, moved(point, dy, dx, steps), dx, dy))
+  is_measured = wall.0 == (dx == 0) and seen.sorted() == [0, 1]
+  back + on - 1 <= max(2, if is_measured { wall.1 } else { 0 })
+}
+
+// Says whether going that way leads to an unexplained point, with only walls' ends to keep the
+// points on the way from being between two boxes.
+fn is_at_wall_end(boxes: [Rect], point: Point, dx: Int, dy: Int, wall: (Bool, Int)) -> Bool {
+  [on, back] = [1, -1].map(way => steps_to(boxes, point, way * dx, way * dy, end => {
+    is_between(boxes, end) or not [1, -1].all(to => is_bounded(boxes, end, to * dy, to * dx, wall))
+  })) else panic("there are two ways")
+
+  ahead = moved(point, dx, dy, on else return false)
+  if ahead == point or not is_between(boxes, ahead) or is_in_wall(boxes, ahead, wall.0, wall.1) {
+    return false
+  }
+
+  // It's still in a measured wall that's behind it, if it's beside one of that wall's faces.
+  behind = moved(point, -dx, -dy, back else return true)
+  not is_in_wall(boxes, behind, wall.0, wall.1) or [1, -1].all(to => {
+    steps = List
+      .filled_by(side, at => moved(behind, to * dy, to * dx, at))
+      .find_where(face => is_floor(boxes, face))
+    not is_floor(boxes, moved(point, to * dy, to * dx, steps else panic("a wall has two faces")))
+  })
+}
+
 test "a point is in a space if a square that's thicker than a wall fits there" (
   drawn: Boxes,
   thickness: Coordinate,
@@ -101,16 +173,19 @@ test "a point is in a space if a square that's thicker than a wall fits there" (
     bottom: top + height,
   })
 
+  unexplained = Set.of(
+    List.filled_by(side * side, at => Point { x: at % side, y: at / side }).filter(point => {
+      (is_between(boxes, point) and not is_in_wall(boxes, point, is_east_west, thickness))
+        or [(1, 0), (0, 1), (-1, 0), (0, -1)].any(
+          ((dx, dy)) => is_at_wall_end(boxes, point, dx, dy, (is_east_west, thickness))
+        )
+    })
+  )
+
   var expected = Set<Point>()
-  for x in 0..side {
-    for y in 0..side {
-      square = List.filled_by(9, at => Point { x: x + at % 3, y: y + at / 3 })
-      if square.all(
-        point => is_between(boxes, point) and not is_in_wall(boxes, point, is_east_west, thickness)
-      ) {
-        expected.extend(square)
-      }
-    }
+  for corner in unexplained {
+    square = List.filled_by(9, at => Point { x: corner.x + at % 3, y: corner.y + at / 3 })
+    if square.all(point => unexplained.has(point)) { expected.extend(square) }
   }
 
   measured = Map.of_pairs([(Wall.between(0, 1, is_east_west), Int(thickness))])
@@ -184,3 +259,28 @@ test "a hole is one space of its own size, whatever walls end at it" (seed: u32)
 }
 
 fn turned(one: Rect) -> Rect { rect((one.top, one.bottom), (one.left, one.right)) }
+
+test "thick walls that were measured make no space, however far out of line other walls meet them" (
+  seed: u32,
+) {
+  var rng = random.new(seed), rooms = List<Rect>(), measured = Map<Wall, Int>()
+  for top in [0, 360, 720] {
+    var left = 0
+    for usual in [300, 660, 1020] {
+      right = usual + rng.between(-70, 70)
+      rooms.push(rect((left, right), (top, top + 300)))
+      left = right + [10, 60][rng.below(2)]
+      if left - right > 50 {
+        measured[Wall.between(rooms.size - 1, rooms.size, true)] = 60
+      }
+    }
+
+    rooms.push(rect((left, 1400), (top, top + 300)))
+  }
+
+  for one in 0..rooms.size {
+    for other in 0..one { measured[Wall.between(one, other, false)] = 60 }
+  }
+
+  expect find(rooms.map(room => List.filled(1, room)), 50, measured).is_empty()
+}
