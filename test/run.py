@@ -102,3 +102,11 @@ corridor = "124;↓2;←" + "1.1;d0.8;1.2;" * 40 + "↑2;c"
 cut = "gg0.1;0.4;s↓0.9;?;?;↓0.4;d0.8;1.2;←?;↑1.2;d0.8;1;→1.2;c"
 plan = pace("crescent", corridor + room + "\tb" + (cut + "  j;0.1;\tb") * 39)
 assert plan.count("but the other lengths make it 0.849 m.") == 20 and "about 433.40 m²" in plan, plan
+
+# A room that's left out, with 30 rooms to its west and one to its east. Each of the 30 is walked from
+# the wrong end of a door in its corner, which is then turned round.
+hall = "d0.8;6.8;d0.8;0.2;↓1.5;←8.6;↑1.5;"
+stack = "g0.1;→↑2;→d0.8;1.9;↓2;←?;cbbbbb←ff"
+plan = pace("tower", hall + "g" + stack * 30 + "\tgg0.1;1.8;↑62.9;→2.8;↓62.9;←0.2;")
+assert plan.count("an unexplained space") == 1 and "194.99 m², 3.10 m by 62.90 m" in plan, plan
+assert "double back" not in plan and "351.02 m²" in plan, plan
