@@ -42,10 +42,10 @@
 - TO CHECK and the red lines leave out a room's gap, or a door that doesn't line up, if it's at most
   2 cm (3/4") out each way. A line stays if it says "at least", or that lengths aren't filled in or
   can't be worked out, or if a door's two widths are over 2 cm apart. The drawing stars every gap.
-- A door's line gives the end that comes first in the walk of the room that it leads to. It adds how far the
-  other end is along the wall if the first isn't out that way, or if the door wasn't measured and that
-  end is further out, and over 2 cm. "At least" goes by the doors that were joined before it, unless
-  that gives 2 cm or less, when it goes by all that line up.
+- A door's line gives the end that comes first in the walk of the room that it leads to. It adds how
+  far the other end is along the wall if the first isn't out that way, or if the door wasn't measured
+  and that end is further out, and over 2 cm. "At least" goes by the doors that were joined before it,
+  unless that gives 2 cm or less, when it goes by all that line up.
 - A slant is one wall or window, and never a door. Its *reaches* are how far it goes east or west, and
   north or south. Each is a length in its direction like any other.
 - If a slant's length and just one reach are typed, the length has to be the longer, and the other

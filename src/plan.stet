@@ -128,6 +128,8 @@ pub fn Plan.findings(self) -> List<Finding> {
 
   var findings = List<Finding>()
   for room in 0..@layout.rooms.size {
+    invariant every done in 0..room { is_never_lost(self, findings, done) }
+
     for text in @room_findings(room) { findings.push(Finding { rooms: [room], text }) }
   }
 
