@@ -128,6 +128,7 @@ fn settle_alone(
     end: renumber(meetings[index].end, anchors),
   })
 
+  // Whatever fits the whole plan fits the cluster, under the cluster's own numbers.
   prove every places: Places {
     if fits(places.at, unknowns, meetings) {
       fits(picked(places, anchors).at, own_unknowns, own_meetings)

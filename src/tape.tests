@@ -310,7 +310,7 @@ test "if small mistakes cost a length, there's a gap or a door to check" (seed: 
   _ = check_lost_lengths(seed)
 }
 
-test "these homes lost a length to mistakes whose lines don't say so" {
+test "these homes lost a length to a dispute at a door's other end, or to two mistakes" {
   expect check_lost_lengths(each(1945, 2690, 5153, 22_484, 35_703, 54_353))
 }
 
