@@ -3,6 +3,7 @@
 import random { Rng }
 import ./homes { Home }
 import ./plan { Plan }
+import ./results { not_filled_in, to_check, until_corrected }
 import ./survey { Leg, Spot, Survey }
 
 // These pieces of one room were each typed too long. Two head opposite ways, so the room still
@@ -116,7 +117,7 @@ fn Trial.lost(self, made: Int, kept: Int) -> Set<Result> {
 }
 
 fn says_so(line: Str) -> Bool {
-  line.ends_with("until this is corrected.") or line.ends_with("aren't filled in.")
+  line.ends_with(until_corrected) or line.ends_with(not_filled_in)
 }
 
 // Returns the largest distance in a line, in millimeters.
@@ -163,7 +164,7 @@ fn check_gaps(trial: Trial) -> Int {
 // The first mistake is 50 cm, and the other 1 cm. Returns whether a door told of the first when it
 // was the only one.
 fn check_hiding(trial: Trial) -> Bool {
-  alone = trial.plans[1].findings().map(finding => finding.text)
+  alone = to_check(trial.plans[1].paced)
   size = alone
       .filter(line => line.starts_with("The door") and says_so(line))
       .map(line => size_in(line))

@@ -6,6 +6,7 @@ import ./geometry { Point }
 import ./homes { Home, Walked, disputed_survey, odd_survey, slanted_survey }
 import ./layout { Layout, Length, RoomLayout }
 import ./plan { Plan }
+import ./results { not_filled_in, to_check, until_corrected }
 import ./survey { Spot, Survey }
 
 // The point `to` is at most this far east, or south, of `from`. A limit that's loose only says
@@ -832,13 +833,13 @@ fn check_blame(seed: u32) {
       shape is :needs_lengths and areas[room] is not none
     })
 
-  texts = shown.findings().map(finding => finding.text)
-  blames_gap = texts.any(text => text.ends_with("until this is corrected."))
+  texts = to_check(walked.paced)
+  blames_gap = texts.any(text => text.ends_with(until_corrected))
   if [true, false].all(is_east_west => can_hold(Sound.of(walked.paced, is_east_west).limits())) {
     expect blames_gap == gains
   } else {
     // A mistyped door counts on both sides, so it can also make sound routes disagree.
-    expect (blames_gap or texts.any(text => text.contains("aren't filled in"))) == gains
+    expect (blames_gap or texts.any(text => text.contains(not_filled_in))) == gains
   }
 }
 

@@ -3,13 +3,12 @@ import ./app { App }
 import ./geometry { total_area }
 import ./homes { Home, odd_survey }
 import ./report
+import ./results { gap_in_hall, left_open, to_check }
 import ./survey { Leg }
 import ./typing { after, press }
 import ./walks { at, enter, join, one_room, three_rooms }
 
-fn texts(paced: Survey) -> List<Text> { Plan.of(paced).findings().map(finding => finding.text) }
-
-fn room_text(legs: Str) -> Text { texts(one_room(legs)).join("\n") }
+fn room_text(legs: Str) -> Text { to_check(one_room(legs)).join("\n") }
 
 // Moves the wall of the west room that faces the east room, which is otherwise 0.1 from it.
 fn with_west_room(take top: Text, take bottom: Text) -> Survey {
@@ -98,19 +97,19 @@ test "the screen and the text plan give each gap's size and direction" (seed: u3
 }
 
 test "an overlap is pointed out with its size" {
-  expect texts(with_west_room("1.5", "3.3"))
+  expect to_check(with_west_room("1.5", "3.3"))
     == ["Room 2 and Room 3 overlap by 0.60 m², 0.20 m by 3.00 m."]
 }
 
 test "an overlap that isn't a rectangle is given by its area and its extent" {
   var paced = one_room("e1 ed1 e1 s1 w3 n1 .")
   enter(edit paced, at(0, 1), "0", "w1 n1 e4 s2 w2 n0.5 e0.5 n0.5 w0.5 .")
-  expect texts(paced) == ["Room 1 and Room 2 overlap by 0.75 m², within 1.00 m by 1.00 m."]
+  expect to_check(paced) == ["Room 1 and Room 2 overlap by 0.75 m², within 1.00 m by 1.00 m."]
 }
 
 test "a space is pointed out once it's thicker than a wall" {
-  expect texts(with_west_room("0.8", "2.6")).is_empty()
-  expect texts(with_west_room("0.2", "2"))
+  expect to_check(with_west_room("0.8", "2.6")).is_empty()
+  expect to_check(with_west_room("0.2", "2"))
     == ["There's an unexplained space between Room 3 and Room 2: 3.30 m², 1.10 m by 3.00 m."]
 }
 
@@ -125,12 +124,12 @@ fn around_shaft(notch: Str, short: Str, long: Str) -> Survey {
 
 test "a shaft where four walls meet is judged whole" {
   shaft = around_shaft("0.5", "0.7", "2.5")
-  expect texts(shaft)
+  expect to_check(shaft)
     == ["There's an unexplained space between A and B: 1.21 m², 1.10 m by 1.10 m."]
   expect report.text(Plan.of(shaft)).contains("////")
-  expect texts(around_shaft("0.6", "0.6", "2.4"))
+  expect to_check(around_shaft("0.6", "0.6", "2.4"))
     == ["There's an unexplained space between A and B: 1.69 m², 1.30 m by 1.30 m."]
-  expect texts(around_shaft("0.2", "1", "2.8")).is_empty()
+  expect to_check(around_shaft("0.2", "1", "2.8")).is_empty()
 }
 
 test "a room that's left out is one space, though it has two neighbors on one side" {
@@ -139,7 +138,7 @@ test "a room that's left out is one space, though it has two neighbors on one si
       + "gg0.1;nA;1;↑2;→1;d0.8;0.9;↓2;←0.9;gg0.1;nB;1;↑2;→2.7;↓2;←0.9;"
       + "\tgg0.1;nC;1;↑4.1;→2.8;↓4.1;←1;"
   )
-  expect texts(state.plan.paced)
+  expect to_check(state.plan.paced)
     == ["There's an unexplained space between B and C: 12.71 m², 3.10 m by 4.10 m."]
   expect state.plan.total() == ("35.18 m²", 0)
 }
@@ -154,7 +153,7 @@ fn behind_thick_wall(legs: Str) -> Survey {
 test "a thick wall that was measured isn't a space, but a recess in it is" {
   plain = Plan.of(behind_thick_wall("w1 n3 e4 s3 w2.2 ."))
   expect plain.findings().is_empty() and not report.text(plain).contains("//")
-  expect texts(behind_thick_wall("w1 n3 e4 s2.3 w1 s0.7 w1.2 ."))
+  expect to_check(behind_thick_wall("w1 n3 e4 s2.3 w1 s0.7 w1.2 ."))
     == ["There's an unexplained space between Room 2 and Room 1: 1.30 m², 1.00 m by 1.30 m."]
 }
 
@@ -164,11 +163,11 @@ test "a thickness that was worked out explains nothing" {
   enter(edit paced, at(0, 3), "0.1", "w1 n1.2 nd0.8 n1 e2.8 s3 w1 .")
   join(edit paced, at(2, 3), at(1, 5), none)
   expect Plan.of(paced).layout.doorways[2].depth == :inferred(600)
-  expect texts(paced)
+  expect to_check(paced)
     == ["There's an unexplained space between Room 2 and Room 3: 1.80 m², 0.60 m by 3.00 m."]
 
   paced.set_depth(2, "0.6")
-  expect texts(paced).is_empty()
+  expect to_check(paced).is_empty()
 }
 
 fn check_thick_walls(seed: Int) {
@@ -198,13 +197,13 @@ test "that's so where small gaps have put both of two thick walls out of line" {
 test "no size is given that rests on a guess" {
   var paced = with_west_room("1.5", "3.3")
   paced.set_depth(1, none)
-  expect texts(paced) == ["Room 2 and Room 3 may overlap. A missing length leaves that open."]
+  expect to_check(paced) == ["Room 2 and Room 3 may overlap. {left_open}"]
 }
 
 test "a room that's being walked explains the space that it's in" {
   var paced = with_west_room("0.2", "2")
   enter(edit paced, at(1, 5), "0.1", "s0.5 w0.9")
-  expect texts(paced).is_empty()
+  expect to_check(paced).is_empty()
 }
 
 test "a door that doesn't line up is pointed out" {
@@ -212,7 +211,7 @@ test "a door that doesn't line up is pointed out" {
   paced.set_length(at(2, 3), "0.83")
   paced.set_length(at(2, 4), "0.97")
   join(edit paced, at(1, 5), at(2, 3), "0.1")
-  expect texts(paced) == [
+  expect to_check(paced) == [
     "The door from Room 2 to Room 3 doesn't line up: in Room 3 it's 0.03 m south of where it should be. It's 0.8 wide in Room 2, but 0.83 in Room 3.",
   ]
 }
@@ -223,11 +222,12 @@ test "a space has no size if a third room that borders it isn't placed" {
   paced.insert(at(1, 4), Leg { heading: :west, part: :door, length: "1" })
   paced.insert(at(1, 5), Leg { heading: :west, part: :wall, length: "1" })
   enter(edit paced, at(1, 4), none, "e1 s1 w6 n1 e4 .")
-  expect texts(paced).size == 1 and texts(paced)[0].starts_with("There may be an unexplained space")
+  expect to_check(paced).size == 1
+    and to_check(paced)[0].starts_with("There may be an unexplained space")
 }
 
 test "an overlap with a room that doesn't quite close is approximate" {
-  expect texts(with_west_room("1.5", "3.31"))[0].contains("overlap by about 0.61 m²")
+  expect to_check(with_west_room("1.5", "3.31"))[0].contains("overlap by about 0.61 m²")
 }
 
 // A hall that closes if its south wall is 3.6 longer than the one between its doors to A and B.
@@ -240,24 +240,24 @@ fn off_hall(between: Str, south_wall: Str, b_depth: Text? = "0.1") -> Survey {
 }
 
 test "rooms that are placed through a wide gap only may overlap, or leave a space" {
-  expect texts(off_hall("1.5", "5.6")) == [
+  expect to_check(off_hall("1.5", "5.6")) == [
     "Hall doesn't close: it ends 0.50 m west of its start.",
-    "A and B may overlap. The gap in Hall leaves that open.",
+    "A and B may overlap. {gap_in_hall}",
   ]
-  expect texts(off_hall("2.5", "5.6"))[1..]
-    == ["There may be an unexplained space between A and B. The gap in Hall leaves that open."]
-  expect texts(off_hall("1.5", "5.1")) == ["A and B overlap by 1.20 m², 0.40 m by 3.00 m."]
-  expect texts(off_hall("1.5", "5.2"))[1..] == ["A and B overlap by 1.20 m², 0.40 m by 3.00 m."]
-  expect texts(off_hall("1.5", "5.201"))[1].ends_with("The gap in Hall leaves that open.")
-  expect texts(off_hall("1.5", "5.6", b_depth: none))[1..]
-    == ["A and B may overlap. A missing length leaves that open."]
+  expect to_check(off_hall("2.5", "5.6"))[1..]
+    == ["There may be an unexplained space between A and B. {gap_in_hall}"]
+  expect to_check(off_hall("1.5", "5.1")) == ["A and B overlap by 1.20 m², 0.40 m by 3.00 m."]
+  expect to_check(off_hall("1.5", "5.2"))[1..] == ["A and B overlap by 1.20 m², 0.40 m by 3.00 m."]
+  expect to_check(off_hall("1.5", "5.201"))[1].ends_with(gap_in_hall)
+  expect to_check(off_hall("1.5", "5.6", b_depth: none))[1..]
+    == ["A and B may overlap. {left_open}"]
 }
 
 test "a gap doesn't weaken an overlap of two rooms that are placed without it" {
   var paced = one_room("e1 ed0.8 e1 s1.5 w3.3 n1.5 .")
   enter(edit paced, at(0, 1), "0.1", "w1 n1 e1 ed1 e1 s1 w1.2 .")
   enter(edit paced, at(1, 4), "0", "w1 n1 e4 s2 w2 n0.5 e0.5 n0.5 w0.5 .")
-  expect texts(paced)[1..] == ["Room 2 and Room 3 overlap by 0.75 m², within 1.00 m by 1.00 m."]
+  expect to_check(paced)[1..] == ["Room 2 and Room 3 overlap by 0.75 m², within 1.00 m by 1.00 m."]
 }
 
 test "a space has no size if only a ring through a wide gap says how thick a wall is" {
@@ -265,8 +265,8 @@ test "a space has no size if only a ring through a wide gap says how thick a wal
   enter(edit paced, at(0, 1), "0.1", "w1 n3 e2.7 s1 sd0.8 s1.2 w0.9 .")
   enter(edit paced, at(1, 5), none, "n1 e2.8 s3 w1 wd0.8 w1 n1.2 .")
   join(edit paced, at(2, 5), at(0, 3), "0.1")
-  expect texts(paced)[1..]
-    == ["There may be an unexplained space between Room 2 and Room 3. {unplaced}"]
+  expect to_check(paced)[1..]
+    == ["There may be an unexplained space between Room 2 and Room 3. {left_open}"]
 }
 
 // Mistypes one wall of a home that has no overlap and no space, and returns what's then said of
@@ -303,10 +303,10 @@ fn row_of_three(first: Str, second: Str) -> Survey {
 }
 
 test "a space has no size if a room that's drawn somewhere else could be in it" {
-  expect texts(row_of_three("6.8", "2.4")).is_empty()
-  expect texts(row_of_three("?", "?")) == [
-    "Room 2 and Room 3 may overlap. A missing length leaves that open.",
-    "There may be an unexplained space between Room 2 and Room 4. A missing length leaves that open.",
+  expect to_check(row_of_three("6.8", "2.4")).is_empty()
+  expect to_check(row_of_three("?", "?")) == [
+    "Room 2 and Room 3 may overlap. {left_open}",
+    "There may be an unexplained space between Room 2 and Room 4. {left_open}",
   ]
 }
 
@@ -315,7 +315,8 @@ test "a space has no size if part of it only lies between rooms because of a gue
   var paced = one_room("e2 ed1 e3 ed1 e2 s2 w? wd1 w? n2 .")
   enter(edit paced, at(0, 1), "3", "w4 n2 e7 s2 w2 .")
   enter(edit paced, at(0, 7), "0.1", "e1 s3 w9 n3 e7 .")
-  expect texts(paced).size == 1 and texts(paced)[0].starts_with("There may be an unexplained space")
+  expect to_check(paced).size == 1
+    and to_check(paced)[0].starts_with("There may be an unexplained space")
 }
 
 test "a space has no size if it could be the thick wall of a room that has no floor" {
@@ -323,10 +324,11 @@ test "a space has no size if it could be the thick wall of a room that has no fl
   enter(edit paced, at(0, 1), "0.1", "w1 n2 e4 s2 w2 .")
   enter(edit paced, at(0, 3), "3", "w1 n2 e? s2 w? .")
   enter(edit paced, at(0, 5), "0.1", "w2 n2 e4 s2 w1 .")
-  expect texts(paced).size == 1 and texts(paced)[0].starts_with("There may be an unexplained space")
+  expect to_check(paced).size == 1
+    and to_check(paced)[0].starts_with("There may be an unexplained space")
 
   paced.set_length(at(2, 3), "3")
-  expect texts(paced).is_empty()
+  expect to_check(paced).is_empty()
 }
 
 // Returns a hall with rooms on both sides, all measured, which may overlap or leave spaces.
@@ -376,14 +378,14 @@ fn corner_of(shown: Plan, room: Size) -> Point {
 fn check_against_truth(edit rng: random.Rng) -> Int {
   real = Plan.of(draw_corridor(edit rng))
   shown = Plan.of(with_lengths_left_out(real.paced, edit rng))
-  true_texts = real.findings().map(finding => finding.text)
-  expect not true_texts.any(text => text.ends_with(unplaced))
+  true_texts = to_check(real.paced)
+  expect not true_texts.any(text => text.ends_with(left_open))
   for overlap in shown.overlaps {
     text = shown.describe_overlap(overlap)
-    expect text.ends_with(unplaced) or true_texts.has(text)
+    expect text.ends_with(left_open) or true_texts.has(text)
   }
 
-  sized = shown.spaces.filter(space => not shown.describe_space(space).ends_with(unplaced))
+  sized = shown.spaces.filter(space => not shown.describe_space(space).ends_with(left_open))
   for space in sized {
     (drawn, actual) = (corner_of(shown, space.between.0), corner_of(real, space.between.0))
     (east, south) = (actual.x - drawn.x, actual.y - drawn.y)

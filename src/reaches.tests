@@ -3,30 +3,9 @@ import random
 import ./heading { Heading }
 import ./homes { Cut, Home, Passage, Piece }
 import ./plan { Plan }
-import ./report
+import ./results { to_check, until_corrected, worked_out }
 import ./survey { Leg, Part, Slant, Spot, Survey }
 import ./walks { at, enter, join, one_room }
-
-// Lists the numbers in a room that weren't measured, with each slant's length and then its reaches,
-// and then the room's area.
-fn worked_out(paced: Survey, room: Size = 0) -> Text {
-  shown = Plan.of(paced)
-  laid_out = shown.layout.rooms[room]
-  numbers = List.filled_by(laid_out.lengths.size, leg => leg).flat_map(leg => {
-    length = List.filled(1, laid_out.lengths[leg])
-    if laid_out.reaches[leg] is some(both) {
-      length + [both.east_west, both.north_south]
-    } else {
-      length
-    }
-  })
-
-  labels =
-    numbers.filter(number => number is not :measured(_)).map(number => number.label(paced.units))
-  (labels + [report.area_or_reason(shown, room)]).join(" ")
-}
-
-fn texts(paced: Survey) -> List<Text> { Plan.of(paced).findings().map(finding => finding.text) }
 
 // Returns a room that's called A, from any of its legs and either way round.
 fn any_walk(legs: Str) -> Survey {
@@ -55,7 +34,7 @@ fn cut_corner(length: Str, south: Str = "2.2") -> Text { "e3.2 e{length},?,s? s{
 test "a cut corner's reaches follow from the room's closing, and a missing length from those" {
   (length, filled_in) = each(("1.13", ""), ("1.15", ""), ("?", "(1.131) "))
   paced = any_walk(cut_corner(length))
-  expect worked_out(paced) == "{filled_in}(0.80) (0.80) 11.68 m²" and texts(paced).is_empty()
+  expect worked_out(paced) == "{filled_in}(0.80) (0.80) 11.68 m²" and to_check(paced).is_empty()
 }
 
 fn room_numbers(legs: Str) -> Text { worked_out(one_room(legs)) }
@@ -88,7 +67,7 @@ test "a bay needs its depth, and then its reaches follow by Pythagoras" {
 test "a reach takes its share of a small gap" {
   legs = bay("0.85", "0.85", "0.6", "3.93")
   expect worked_out(any_walk(legs)) == "(0.602) (0.602) about 12.91 m²"
-  expect texts(one_room(legs)) == ["Room 1 doesn't close: it ends 0.074 m east of its start."]
+  expect to_check(one_room(legs)) == ["Room 1 doesn't close: it ends 0.074 m east of its start."]
 }
 
 test "a square root in feet is to the nearest sixteenth of an inch" {
@@ -115,11 +94,11 @@ fn beside_slant(depth: Text, b_legs: Str) -> Survey {
 test "two rooms can share a slanted wall, even one of no thickness" {
   paced = beside_slant(each("0.2", "0"), "w1 n3 e4 s2 s?,1,w1 w1.2 .")
   expect worked_out(paced, 0) == "(1.414) 12.50 m²" and worked_out(paced, 1) == "(1.414) 11.50 m²"
-  expect texts(paced).is_empty()
+  expect to_check(paced).is_empty()
 }
 
 test "an overlap follows a slant" {
-  expect texts(beside_slant("0.2", "w1 n3 e4 s3 w2.2 ."))
+  expect to_check(beside_slant("0.2", "w1 n3 e4 s3 w2.2 ."))
     == ["A and B overlap by 0.32 m², within 0.80 m by 0.80 m."]
 }
 
@@ -145,7 +124,7 @@ test "an overlap of two slants that cross is the same, however the rooms are wal
   }
 
   var rng = random.new(seed)
-  expect texts(home.walk(edit rng).paced)
+  expect to_check(home.walk(edit rng).paced)
     == ["Room 1 and Room 2 overlap by 0.01 m², within 0.167 m by 0.167 m."]
 }
 
@@ -173,8 +152,8 @@ test "a reach follows from a ring, and what's behind a cut corner isn't a space"
   paced = off_hall("w0.4 w?,?,n0.6")
   expect worked_out(paced, 2) == "? ? ? lengths missing"
   expect worked_out(joined(paced), 2) == "(0.849) (0.60) (2.80) 8.22 m²"
-  expect texts(joined(paced)).is_empty()
-  expect texts(joined(off_hall("w0.4 n0.6 w?")))[0].starts_with("There's an unexplained space")
+  expect to_check(joined(paced)).is_empty()
+  expect to_check(joined(off_hall("w0.4 n0.6 w?")))[0].starts_with("There's an unexplained space")
 }
 
 fn mismatch(name: Str, direction: Str, typed: Str, given: Str) -> Text {
@@ -203,7 +182,7 @@ test "a slant agrees within 2 cm, and up to 10 cm out its room keeps the area of
 
   paced = any_walk(cut_corner(length))
   expect worked_out(paced) == numbers
-  expect texts(paced).join("")
+  expect to_check(paced).join("")
     == if numbers.starts_with("?") {
       mismatch("A", direction_in(paced), length, "1.131")
     } else {
@@ -215,22 +194,22 @@ test "one reach that's already too long gives the least that a slant can be" {
   length = each("0.7", "0.779")
   paced = any_walk(cut_corner(length, south: "?"))
   expect worked_out(paced) == "? ? ? doesn't close"
-  expect texts(paced) == [mismatch("A", direction_in(paced), length, "at least 0.80")]
-  expect texts(one_room(cut_corner("0.78", south: "?"))).is_empty()
+  expect to_check(paced) == [mismatch("A", direction_in(paced), length, "at least 0.80")]
+  expect to_check(one_room(cut_corner("0.78", south: "?"))).is_empty()
 }
 
 test "three typed numbers are only checked in a finished room, and then nothing is filled in" {
   legs = "e3.2 e120cm,0.8,s0.8 s? w? n3"
-  expect texts(one_room(legs)).is_empty()
+  expect to_check(one_room(legs)).is_empty()
   expect worked_out(any_walk("{legs} .")) == "? ? about 11.68 m²"
-  expect texts(one_room("{legs} .")) == [mismatch("Room 1", "south-east", "120cm", "1.131")]
+  expect to_check(one_room("{legs} .")) == [mismatch("Room 1", "south-east", "120cm", "1.131")]
   expect room_numbers("e? e1.2,0.8,s0.8 s? w? n3 .") == "? ? ? lengths missing"
 }
 
 test "a gap and each slant that disagrees have a line of their own" {
   paced = one_room("e3.2 e1.2,0.8,s0.8 s1.6 s1.05,0.6,w0.8 w3.23 n3 .")
   expect worked_out(paced) == "about 11.48 m²"
-  expect texts(paced) == [
+  expect to_check(paced) == [
     "Room 1 doesn't close: it ends 0.03 m west of its start.",
     mismatch("Room 1", "south-east", "1.2", "1.131"),
     mismatch("Room 1", "south-west", "1.05", "1.00"),
@@ -245,10 +224,10 @@ test "a reach that a ring gives is checked too" {
     ("1", "? ? ? doesn't close"),
   )
 
-  expect texts(off_hall("w0.4 w{length},?,n?")).is_empty()
+  expect to_check(off_hall("w0.4 w{length},?,n?")).is_empty()
   paced = joined(off_hall("w0.4 w{length},?,n?"))
   expect worked_out(paced, 2) == numbers
-  expect texts(paced).join("")
+  expect to_check(paced).join("")
     == if length == "0.85" { "" } else { mismatch("B", "north-west", length, "0.849") }
 }
 
@@ -256,43 +235,41 @@ test "a room keeps the area that a ring gives it, if a slant is a little out" {
   expect worked_out(joined(off_hall("w? w0.9,0.6,n0.6")), 2) == "? ? about 8.22 m²"
 }
 
-const held_up = " Some lengths can't be worked out until this is corrected."
-
 test "nothing is filled in through a room whose slant disagrees" {
   a_legs = "w1 n3 e1.9 e1.2,?,s? s0.2 sd0.8 s1.2 w0.9 ."
   paced = joined(off_hall("w0.4 w?,?,n0.6", a_legs))
   expect worked_out(paced, 1) == "? ? about 7.78 m²"
   expect worked_out(paced, 2) == "? ? ? lengths missing"
-  expect texts(paced) == [mismatch("A", "south-east", "1.2", "1.131") + held_up]
+  expect to_check(paced) == [mismatch("A", "south-east", "1.2", "1.131") + " {until_corrected}"]
 }
 
 test "a slant isn't blamed for a mistake in another room" {
   // A's last wall is really 0.9. That would give B's slant the wrong reach, as well as its own.
   paced = joined(off_hall("w0.4 w0.85,?,n?", "w1 n3 e1.9 e1.13,?,s? s0.2 sd0.8 s1.2 w0.7 ."))
   expect worked_out(paced, 2) == "? (0.60) ? lengths missing"
-  expect texts(paced)[0] == mismatch("A", "south-east", "1.13", "1.00") + held_up
-  expect not texts(paced).any(text => text.starts_with("B doesn't close"))
+  expect to_check(paced)[0] == mismatch("A", "south-east", "1.13", "1.00") + " {until_corrected}"
+  expect not to_check(paced).any(text => text.starts_with("B doesn't close"))
 }
 
 test "two slants that only disagree by way of each other's rooms are both reported" {
   paced = joined(off_hall("w0.4 w0.9,?,n?", "w1 n3 e1.9 e1.2,?,s? s0.2 sd0.8 s? w0.9 ."))
-  expect texts(paced) == [
-    mismatch("A", "south-east", "1.2", "1.131") + held_up,
-    mismatch("B", "north-west", "0.9", "0.849") + held_up,
+  expect to_check(paced) == [
+    mismatch("A", "south-east", "1.2", "1.131") + " {until_corrected}",
+    mismatch("B", "north-west", "0.9", "0.849") + " {until_corrected}",
   ]
 }
 
 test "a gap says so too if a length needs both it and its room's slant corrected" {
   a_legs = "w1 n3 e1.9 e1.2,0.8,s0.8 s0.2 sd0.8 s1.2 w0.91 ."
-  expect texts(joined(off_hall("w0.4 w?,?,n0.6", a_legs))) == [
-    "A doesn't close: it ends 0.01 m west of its start.{held_up}",
-    mismatch("A", "south-east", "1.2", "1.131") + held_up,
+  expect to_check(joined(off_hall("w0.4 w?,?,n0.6", a_legs))) == [
+    "A doesn't close: it ends 0.01 m west of its start. {until_corrected}",
+    mismatch("A", "south-east", "1.2", "1.131") + " {until_corrected}",
   ]
 
   // This gap is north-south, and only east-west lengths are wanted.
   north_south = a_legs.replace("s1.2 w0.91", "s1.21 w0.9")
-  expect texts(joined(off_hall("w0.4 w?,?,n0.6", north_south)))
-    == [mismatch("A", "south-east", "1.2", "1.131") + held_up]
+  expect to_check(joined(off_hall("w0.4 w?,?,n0.6", north_south)))
+    == [mismatch("A", "south-east", "1.2", "1.131") + " {until_corrected}"]
 }
 
 test "rooms that are placed through a slant that's far out only may overlap" {
@@ -304,7 +281,7 @@ test "rooms that are placed through a slant that's far out only may overlap" {
   var paced = one_room("e1 ed0.8 e1.5 ed0.8 e1 s1 s{length},0.5,w0.5 w4.6 n1.5 .")
   enter(edit paced, at(0, 1), "0.1", "w1 n3 e2.7 s3 w0.9 .")
   enter(edit paced, at(0, 3), "0.1", "w1 n3 e2.8 s3 w1 .")
-  expect texts(paced) == [mismatch("Room 1", "south-west", length, "0.707"), overlap]
+  expect to_check(paced) == [mismatch("Room 1", "south-west", length, "0.707"), overlap]
 }
 
 // Returns a leg that goes `times` as far as these reaches, and is straight if it has none aside.

@@ -1,5 +1,7 @@
 import ./plan { Plan }
-import ./report
+import ./results {
+  b_to_a, gap_in_hall, left_open, not_filled_in, to_check, until_corrected, worked_out,
+}
 import ./survey { Survey }
 import ./typing { after, press }
 import ./walks { at, enter, join, one_room }
@@ -37,37 +39,19 @@ fn reversed_ring(hall_legs: Str, b_legs: Str, depth: Text? = "0.1") -> Survey {
   paced
 }
 
-// Lists the lengths in a room that weren't measured, and then its area.
-fn worked_out(paced: Survey, room: Size) -> Text {
-  shown = Plan.of(paced)
-  lengths = shown.layout.rooms[room].lengths.filter(length => length is not :measured(_))
-  (lengths.map(length => length.label(:m)) + [report.area_or_reason(shown, room)]).join(" ")
-}
-
 fn thickness(paced: Survey, doorway: Size = 2) -> Text {
   Plan.of(paced).layout.doorways[doorway].depth.label(:m)
 }
 
-// Returns the lines about gaps and doors.
-fn faults(paced: Survey) -> List<Text> {
-  texts = Plan.of(paced).findings().map(finding => finding.text)
-  texts.filter(text => text.contains("doesn't close") or text.contains("doesn't line up"))
-}
-
-const until_corrected = "Some lengths can't be worked out until this is corrected."
-
-const not_filled_in =
-  "No missing lengths can make up for that, so those that depend on it aren't filled in."
-
 const hall_gap = "Hall doesn't close: it ends 0.50 m east of its start."
-const b_to_a = "The door from B to A doesn't line up: in A it's"
+const may_be_space = "There may be an unexplained space between A and B. {gap_in_hall}"
 
 test "nothing is filled in across a room that doesn't close, wherever its walk began" {
   from_b = "ed0.8 e1 s1.5 w5.6 n1.5 e1 ed0.8 e2.5 ."
   paced = each(ring(hall("2.5"), room_b), ring(from_b, room_b, doors: (6, 0)))
   expect worked_out(paced, 2) == "? ? lengths missing"
   expect Plan.of(paced).total() == ("8.10 m²", 2)
-  expect faults(paced) == ["{hall_gap} {until_corrected}"]
+  expect to_check(paced) == ["{hall_gap} {until_corrected}"]
 }
 
 test "once the room closes, the lengths are filled in" {
@@ -80,20 +64,20 @@ test "a gap of a centimeter leaves a wall's thickness open" {
   paced = ring(hall("2.01"), "w1 n1.2 nd0.8 n1 e2.8 s3 w1 .", depth: none)
   expect thickness(paced) == "?"
   expect worked_out(paced, 0) == "about 8.41 m²" and worked_out(paced, 2) == "8.40 m²"
-  expect faults(paced)
+  expect to_check(paced)
     == ["Hall doesn't close: it ends 0.01 m east of its start. {until_corrected}"]
 }
 
 test "an east-west gap doesn't stop north-south lengths" {
   paced = ring(hall("2.5"), "w1 n? nd0.8 n? e2.8 s3 w1 .", depth: none)
   expect worked_out(paced, 2) == "(1.20) (1.00) 8.40 m²" and thickness(paced) == "?"
-  expect faults(paced) == ["{hall_gap} {until_corrected}"]
+  expect to_check(paced) == ["{hall_gap} {until_corrected}", may_be_space]
 }
 
 test "a room that doesn't close doesn't block a length that follows without it" {
   paced = ring(hall("2.5"), "w? n1.2 nd0.8 n1 e2.8 s3 w1 .")
   expect worked_out(paced, 2) == "(1.00) 8.40 m²"
-  expect faults(paced) == [hall_gap, "{b_to_a} 0.50 m west of where it should be."]
+  expect to_check(paced) == [hall_gap, "{b_to_a} 0.50 m west of where it should be.", may_be_space]
 }
 
 test "a length that a room and a ring disagree about stays open, whichever way it's walked" {
@@ -105,7 +89,8 @@ test "a length that a room and a ring disagree about stays open, whichever way i
 
   // Walked backward, B reaches its door by measured walls alone.
   at_least = if paced.leg(at(2, 0)).heading is :west { "at least " } else { "" }
-  expect faults(paced) == ["{b_to_a} {at_least}0.01 m north of where it should be. {not_filled_in}"]
+  expect to_check(paced)
+    == ["{b_to_a} {at_least}0.01 m north of where it should be. {not_filled_in}"]
 }
 
 test "a room in a ring that's far out has no area, whichever door it's entered by" {
@@ -126,7 +111,7 @@ test "a ring that's at most 10 cm out leaves a room the area that its own measur
   paced = ring(hall("2"), open_b, depth)
   expect worked_out(paced, 2) == "? about 8.40 m²"
   expect Plan.of(paced).total() == ("about 24.90 m²", 0)
-  expect faults(paced) == ["{b_to_a} {out} m east of where it should be. {not_filled_in}"]
+  expect to_check(paced) == ["{b_to_a} {out} m east of where it should be. {not_filled_in}"]
   expect worked_out(ring(hall("2"), open_b, "0.21"), 2) == "? lengths missing"
 }
 
@@ -152,8 +137,8 @@ test "nothing is filled in through a doorway with two widths, whichever way the 
   var paced = each(ring(hall("2"), room_b), reversed_ring(hall("2"), "e1 n3 w? s1 sd0.8 s1.2 e? ."))
   paced.set_length(at(2, 0), "0.9")
   expect worked_out(paced, 2) == "? ? lengths missing"
-  expect faults(paced).size == 1
-  expect faults(paced)[0].ends_with("be. It's 0.8 wide in Hall, but 0.9 in B. {until_corrected}")
+  expect to_check(paced).size == 1
+  expect to_check(paced)[0].ends_with("be. It's 0.8 wide in Hall, but 0.9 in B. {until_corrected}")
 }
 
 test "a gap north-south leaves just the north-south lengths open" {
@@ -183,12 +168,17 @@ test "a door's width counts on both sides, even if one of its rooms doesn't clos
 }
 
 test "a wall that would need a thickness below zero leaves the ring's lengths open" {
-  paced = each(
-    ring(hall("2"), "w? n1.2 nd0.8 n1 e3 s3 w1 .", depth: none),
-    reversed_ring(hall("2"), "e1 n3 w3 s1 sd0.8 s1.2 e? .", depth: none),
+  // Walked backward, B reaches its corners by measured walls alone.
+  (paced, overlap) = each(
+    (ring(hall("2"), "w? n1.2 nd0.8 n1 e3 s3 w1 .", depth: none), "may overlap. {left_open}"),
+    (
+      reversed_ring(hall("2"), "e1 n3 w3 s1 sd0.8 s1.2 e? .", depth: none),
+      "overlap by about 0.30 m², 0.10 m by 3.00 m.",
+    ),
   )
   expect worked_out(paced, 2).starts_with("? ") and thickness(paced) == "?"
-  expect faults(paced) == ["{b_to_a} at least 0.10 m east of where it should be. {not_filled_in}"]
+  expect to_check(paced)
+    == ["{b_to_a} at least 0.10 m east of where it should be. {not_filled_in}", "A and B {overlap}"]
 }
 
 test "a ring that leaves a room by the wall that it came in by says nothing about its depth" {
@@ -264,8 +254,8 @@ test "a room whose corners needed the ring has no area, however little that's ou
 
 test "a gap isn't blamed for lengths that wouldn't follow without it" {
   // B's width would follow, but that gives no length, and no area while its depth is missing.
-  expect faults(ring(hall("2.5"), "w? ww? n1.2 nd0.8 n? e? ew? s? w1 .")) == [hall_gap]
-  expect faults(ring(hall("2.5"), "w? ww? n1.2 nd0.8 n1 e? ew? s3 w1 ."))
+  expect to_check(ring(hall("2.5"), "w? ww? n1.2 nd0.8 n? e? ew? s? w1 .")) == [hall_gap]
+  expect to_check(ring(hall("2.5"), "w? ww? n1.2 nd0.8 n1 e? ew? s3 w1 ."))
     == ["{hall_gap} {until_corrected}"]
 }
 
@@ -278,26 +268,28 @@ test "a door says so if it's far out one way, and so costs the area that a centi
   join(edit paced, at(2, 3), at(1, 5), "0.11")
   join(edit paced, at(3, 3), at(2, 7), "0.1")
   expect worked_out(paced, 2) == "? lengths missing"
-  expect faults(paced).size == 2 and faults(paced).all(text => text.ends_with(not_filled_in))
+  expect to_check(paced).size == 2 and to_check(paced).all(text => text.ends_with(not_filled_in))
 }
 
 test "a gap and a doorway that are both on the only route are both blamed" {
   var paced = ring(hall("2.5"), room_b)
   paced.set_length(at(2, 0), "0.9")
-  expect faults(paced).size == 2 and faults(paced).all(text => text.ends_with(until_corrected))
+  expect to_check(paced).size == 2 and to_check(paced).all(text => text.ends_with(until_corrected))
 }
 
 test "a door that only misses by way of a gap doesn't say that it left lengths open" {
-  expect faults(ring(hall("1.5"), "w1 n1.2 nd0.8 n1 e2.8 s3 w1 .", depth: none)) == [
+  expect to_check(ring(hall("1.5"), "w1 n1.2 nd0.8 n1 e2.8 s3 w1 .", depth: none)) == [
     "Hall doesn't close: it ends 0.50 m west of its start. {until_corrected}",
     "{b_to_a} at least 0.40 m east of where it should be.",
+    "A and B may overlap. {gap_in_hall}",
   ]
 }
 
 test "a door that's further out than a gap explains says that it leaves lengths open too" {
-  expect faults(ring(hall("2.01"), "w1.5 n1.2 nd0.8 n1 e3.3 s3 w1 .", depth: none)) == [
+  expect to_check(ring(hall("2.01"), "w1.5 n1.2 nd0.8 n1 e3.3 s3 w1 .", depth: none)) == [
     "Hall doesn't close: it ends 0.01 m east of its start. {until_corrected}",
     "{b_to_a} at least 0.39 m east of where it should be. {not_filled_in}",
+    "A and B overlap by 1.17 m², 0.39 m by 3.00 m.",
   ]
 }
 
@@ -320,7 +312,7 @@ test "correcting the hall fills in the lengths, and undo takes them away again" 
 test "a room that isn't finished has no gap, so a ring goes through it as it was walked" {
   var paced = ring(hall("2.5"), room_b)
   paced.set_finished(0, false)
-  expect worked_out(paced, 2) == "(1.50) (3.30) 9.90 m²" and faults(paced).is_empty()
+  expect worked_out(paced, 2) == "(1.50) (3.30) 9.90 m²" and to_check(paced).is_empty()
 
   paced.set_length(at(0, 2), none)
   paced.set_length(at(2, 1), "1")
@@ -336,7 +328,7 @@ test "a ring that doesn't line up has a say in the width of a door that it goes 
 
   // A would make the door 0.8 wide, and B's whole wall is less than that.
   expect worked_out(paced, 1).starts_with("? ") and worked_out(paced, 2).starts_with("? ? ")
-  expect faults(paced).size == 1 and faults(paced)[0].ends_with(not_filled_in)
+  expect to_check(paced).size == 1 and to_check(paced)[0].ends_with(not_filled_in)
 }
 
 test "nothing is filled in through the doorways of a ring that needs a thickness below zero" {
@@ -350,5 +342,7 @@ test "nothing is filled in through the doorways of a ring that needs a thickness
 
   join(edit paced, at(2, 3), at(1, 5), none)
   expect thickness(paced, 3) == "?" and thickness(paced, 4) == "?"
-  expect faults(paced).size == 1 and faults(paced)[0].ends_with(not_filled_in)
+  [door, overlap] = to_check(paced) else panic("there are two lines")
+  expect door.ends_with(not_filled_in)
+    and overlap == "Room 2 and Room 3 overlap by 0.30 m², 0.10 m by 3.00 m."
 }

@@ -5,28 +5,13 @@ import ./homes { Home }
 import ./layout { Length }
 import ./plan { Plan }
 import ./report
+import ./results { b_to_a, not_filled_in, red_lines, shown_to_check, until_corrected }
 import ./survey { Survey }
 import ./typing { after, press }
 import ./units { Units }
 import ./walks { at, enter, join, one_room, walk }
 
 fn written(paced: Survey) -> Text { report.text(Plan.of(paced)) }
-
-fn red_lines(screen: Str) -> List<Text> {
-  screen.lines().filter_map(line => line.strip_prefix("! ")).map(line => "{line.trim_end()}")
-}
-
-// Returns the lines under TO CHECK, and expects the screen to have the same ones.
-fn to_check(paced: Survey) -> List<Text> {
-  text = written(paced)
-  section = (text.cut_text("TO CHECK\n").1 else "").cut_text("\n\n").0
-  lines = section.lines().map(line => "{line.trim_prefix("- ")}")
-  expect text.contains("TO CHECK") == not lines.is_empty()
-
-  var state = App.new(paced)
-  expect red_lines(press(edit state, "", (250, 24))).sorted() == lines.sorted()
-  lines
-}
 
 // A and B are north of a hall, and are joined by a wall that's really 0.1 thick.
 fn ring(depth: Str, b_west: Str = "n1.2 nd0.8 n1", b_north: Str = "e2.8") -> Survey {
@@ -38,18 +23,16 @@ fn ring(depth: Str, b_west: Str = "n1.2 nd0.8 n1", b_north: Str = "e2.8") -> Sur
   paced
 }
 
-const b_to_a = "The door from B to A doesn't line up: in A it's"
-
 test "a door that's at most 2 cm out isn't listed" {
   paced = ring(each("0.12", "0.08"))
-  expect to_check(paced).is_empty() and Plan.of(paced).total() == ("24.90 m²", 0)
-  expect to_check(ring("0.121")) == ["{b_to_a} 0.021 m east of where it should be."]
-  expect to_check(ring("0.079")) == ["{b_to_a} 0.021 m west of where it should be."]
+  expect shown_to_check(paced).is_empty() and Plan.of(paced).total() == ("24.90 m²", 0)
+  expect shown_to_check(ring("0.121")) == ["{b_to_a} 0.021 m east of where it should be."]
+  expect shown_to_check(ring("0.079")) == ["{b_to_a} 0.021 m west of where it should be."]
 }
 
 test "it may be 2 cm out both ways, and a line that stays gives both" {
-  expect to_check(ring("0.12", "n1.22 nd0.8 n0.98")).is_empty()
-  expect to_check(ring("0.11", "n1.23 nd0.8 n0.97"))
+  expect shown_to_check(ring("0.12", "n1.22 nd0.8 n0.98")).is_empty()
+  expect shown_to_check(ring("0.11", "n1.23 nd0.8 n0.97"))
     == ["{b_to_a} 0.01 m east and 0.03 m south of where it should be."]
 }
 
@@ -69,10 +52,10 @@ fn in_meters(width: Str, last_wall: Str) -> Survey {
 
 test "a door's widths may be 2 cm apart, and both are kept" {
   near = in_meters("0.82", "2.18")
-  expect to_check(near).is_empty()
+  expect shown_to_check(near).is_empty()
   expect written(near).contains("door  0.8  to B") and written(near).contains("door  0.82  to A")
 
-  [line] = to_check(in_meters("0.83", "2.17")) else panic("there's one line")
+  [line] = shown_to_check(in_meters("0.83", "2.17")) else panic("there's one line")
   expect line.ends_with("It's 0.8 wide in A, but 0.83 in B.")
 }
 
@@ -83,26 +66,26 @@ fn in_feet(width: Str, last_wall: Str) -> Survey {
 }
 
 test "in feet, the limit is three quarters of an inch" {
-  expect to_check(in_feet(`30 3/4"`, `6'5 1/4"`)).is_empty()
-  expect to_check(in_feet(`30 13/16"`, `6'5 3/16"`)) == [
+  expect shown_to_check(in_feet(`30 3/4"`, `6'5 1/4"`)).is_empty()
+  expect shown_to_check(in_feet(`30 13/16"`, `6'5 3/16"`)) == [
     `The door from A to B doesn't line up: in B it's 13/16" west of where it should be. It's 30" wide in A, but 30 13/16" in B.`,
   ]
 }
 
 test "widths that are over 2 cm apart are listed, though neither end is that far out" {
-  [line] = to_check(ring("0.1", "n1.199 nd0.821 n0.98")) else panic("there's one line")
+  [line] = shown_to_check(ring("0.1", "n1.199 nd0.821 n0.98")) else panic("there's one line")
   expect line.starts_with("{b_to_a} 0.02 m south")
     and line.ends_with("0.821 wide in B, but 0.8 in A.")
 }
 
 test "a door is listed if either of its ends is over 2 cm out" {
-  expect to_check(ring("0.1", "n1.21 nd0.81 n0.98")).is_empty()
-  expect to_check(ring("0.1", "n1.21 nd0.811 n0.979"))
+  expect shown_to_check(ring("0.1", "n1.21 nd0.81 n0.98")).is_empty()
+  expect shown_to_check(ring("0.1", "n1.21 nd0.811 n0.979"))
     == ["{b_to_a} 0.021 m south of where it should be. It's 0.811 wide in B, but 0.8 in A."]
 
   // The line gives the north end, and here it's the south one that's 0.021 out.
-  expect to_check(ring("0.1", "n1.22 nd0.79 n0.99")).is_empty()
-  expect to_check(ring("0.1", "n1.221 nd0.789 n0.99"))
+  expect shown_to_check(ring("0.1", "n1.22 nd0.79 n0.99")).is_empty()
+  expect shown_to_check(ring("0.1", "n1.221 nd0.789 n0.99"))
     == ["{b_to_a} 0.01 m south of where it should be. It's 0.789 wide in B, but 0.8 in A."]
 }
 
@@ -110,12 +93,10 @@ test "a door that leaves a length open is listed, however little it's out" {
   paced = ring("0.11", b_north: "e?")
   shown = Plan.of(paced)
   expect shown.layout.rooms[2].lengths[5] is :missing and shown.area(2) == "about 8.40 m²"
-  expect to_check(paced) == [
-    "{b_to_a} 0.01 m east of where it should be. No missing lengths can make up for that, so those that depend on it aren't filled in.",
-  ]
+  expect shown_to_check(paced) == ["{b_to_a} 0.01 m east of where it should be. {not_filled_in}"]
 
-  [line] = to_check(ring("0.1", "n? nd0.801 n?")) else panic("there's one line")
-  expect line.ends_with("Some lengths can't be worked out until this is corrected.")
+  [line] = shown_to_check(ring("0.1", "n? nd0.801 n?")) else panic("there's one line")
+  expect line.ends_with(until_corrected)
 }
 
 test "the line comes with t, and goes with u" {
@@ -123,21 +104,22 @@ test "the line comes with t, and goes with u" {
   expect red_lines(press(edit state, "  ")).is_empty()
   line = "{b_to_a} 0.05 m east of where it should be."
   expect red_lines(press(edit state, "t0.15;", (120, 24))) == [line]
-  expect to_check(state.plan.paced) == [line]
-  expect red_lines(press(edit state, "u")).is_empty() and to_check(state.plan.paced).is_empty()
+  expect shown_to_check(state.plan.paced) == [line]
+  expect red_lines(press(edit state, "u")).is_empty()
+    and shown_to_check(state.plan.paced).is_empty()
 }
 
 test "an overlap is listed, however thin it is" {
   var paced = one_room("e1 ed0.8 e1.2 n1 e1 s4 w4 n3 .")
   enter(edit paced, at(0, 1), "0.1", "w1 n3 e3.01 s3 w1.21 .")
   for room, name in ["A", "B"] { paced.rename(room, name) }
-  expect to_check(paced) == ["A and B overlap by 0.01 m², 0.01 m by 0.90 m."]
+  expect shown_to_check(paced) == ["A and B overlap by 0.01 m², 0.01 m by 0.90 m."]
 }
 
 test "a room's gap of up to 2 cm each way is told beside its area, and isn't listed" {
   paced = one_room("e4 s3 w3.98 n3.02 .")
   note = "ends 0.02 m east and 0.02 m north of its start"
-  expect to_check(paced).is_empty() and written(paced).contains("about 12.01 m²  {note}\n")
+  expect shown_to_check(paced).is_empty() and written(paced).contains("about 12.01 m²  {note}\n")
 
   var state = App.new(paced)
   screen = press(edit state, "")
@@ -155,31 +137,30 @@ test "a room's gap is listed once it's over the limit either way, in any units" 
     paced.set_length(at(0, leg), units.format(ticks))
   }
 
-  expect to_check(paced).size == if east.abs() > limit or south.abs() > limit { 1 } else { 0 }
+  expect shown_to_check(paced).size == if east.abs() > limit or south.abs() > limit { 1 } else { 0 }
 }
 
 test "a room's small gap is listed if it says at least, or holds up a length" {
-  expect to_check(one_room("e4 s3 w4 w? n3 .")) == [
+  expect shown_to_check(one_room("e4 s3 w4 w? n3 .")) == [
     "Room 1 doesn't close: it ends at least 0.001 m west of its start, whatever its missing lengths are.",
   ]
 
   var paced = ring("0.1")
   paced.set_length(at(0, 2), "2.001")
-  expect to_check(paced).is_empty()
+  expect shown_to_check(paced).is_empty()
   paced.set_depth(2, none)
-  expect to_check(paced) == [
-    "Hall doesn't close: it ends 0.001 m east of its start. Some lengths can't be worked out until this is corrected.",
-  ]
+  expect shown_to_check(paced)
+    == ["Hall doesn't close: it ends 0.001 m east of its start. {until_corrected}"]
 }
 
 test "a small gap doesn't take walls that cross out of TO CHECK" {
-  expect to_check(one_room("e2 s4 e2 n2 w4.01 n2 ."))
+  expect shown_to_check(one_room("e2 s4 e2 n2 w4.01 n2 ."))
     == ["Room 1 doesn't close: it ends 0.01 m west of its start."]
 }
 
 test "a slant that disagrees is listed without its room's small gap" {
   paced = one_room("e3.2 e{each("1.2", "1.5")},0.8,s0.8 s2.2 w4.01 n3 .")
-  [line] = to_check(paced) else panic("there's one line")
+  [line] = shown_to_check(paced) else panic("there's one line")
   expect line.contains("slant is") and written(paced).contains("  ends 0.01 m west of its start\n")
 }
 
@@ -187,7 +168,7 @@ test "a door is listed if a dispute at its other end leaves a length open" {
   var paced = ring("0.11", "n1.21 nd? n1")
   paced.set_length(at(1, 5), none)
   expect Plan.of(paced).layout.rooms[2].lengths[3] is :missing
-  expect to_check(paced)
+  expect shown_to_check(paced)
     == ["{b_to_a} 0.01 m east and at least 0.01 m south of where it should be. {not_filled_in}"]
 }
 
@@ -207,16 +188,11 @@ test "a gap and a door both say so if it takes both corrections to find a length
   expect Plan.of(behind_b("5.6", "w0.5 wd0.8 w0.5")).layout.doorways[4].depth == :inferred(100)
   paced = behind_b("5.61", "w0.49 wd0.8 w0.51")
   expect Plan.of(paced).layout.doorways[4].depth is :missing
-  expect to_check(paced) == [
+  expect shown_to_check(paced) == [
     "Hall doesn't close: it ends 0.01 m west of its start. {until_corrected}",
     "The door from C to B doesn't line up: in B it's 0.01 m west of where it should be. {not_filled_in}",
   ]
 }
-
-const until_corrected = "Some lengths can't be worked out until this is corrected."
-
-const not_filled_in =
-  "No missing lengths can make up for that, so those that depend on it aren't filled in."
 
 // The door between A and B isn't measured. B's walls beside it are really 1.2 and 1.
 fn unmeasured_door(south: Str, north: Str, depth: Str) -> Survey {
@@ -227,16 +203,16 @@ fn unmeasured_door(south: Str, north: Str, depth: Str) -> Survey {
 
 test "a door that's out one way at one end, and both ways at the other, gives both" {
   (typed, out) = each(("1.7", "0.50"), ("1.21", "0.01"))
-  expect to_check(unmeasured_door(typed, "1", "0.11"))
+  expect shown_to_check(unmeasured_door(typed, "1", "0.11"))
     == ["{b_to_a} 0.01 m east and at least {out} m south of where it should be. {not_filled_in}"]
 
   right = unmeasured_door("1.2", "1", "0.11")
   expect Plan.of(right).layout.rooms[2].lengths[3] == :inferred(800)
-  expect to_check(right).is_empty() and Plan.of(right).total() == ("24.90 m²", 0)
+  expect shown_to_check(right).is_empty() and Plan.of(right).total() == ("24.90 m²", 0)
 }
 
 test "a centimeter at one end of a door doesn't hide half a meter at the other" {
-  expect to_check(unmeasured_door("1.7", "0.99", "0.1")) == [
+  expect shown_to_check(unmeasured_door("1.7", "0.99", "0.1")) == [
     "{b_to_a} at least 0.01 m south of where it should be. Its other end is at least 0.50 m south. {not_filled_in}",
   ]
 }
@@ -254,12 +230,12 @@ test "a gap that costs another room its area says so, whatever its size" {
   (typed, out) = each(("9.11", "0.01"), ("9.15", "0.05"))
   paced = between_a_and_c(typed)
   expect report.area_or_reason(Plan.of(paced), 2) == "lengths missing"
-  expect to_check(paced)
+  expect shown_to_check(paced)
     == ["Hall doesn't close: it ends {out} m west of its start. {until_corrected}"]
 
   right = Plan.of(between_a_and_c("9.1"))
   expect right.area(2) == "10.20 m²" and right.total() == ("40.35 m²", 0)
-  expect to_check(right.paced).is_empty()
+  expect shown_to_check(right.paced).is_empty()
 }
 
 // Returns a home that fits together, and the same one as it's measured with a real tape.

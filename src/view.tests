@@ -1,4 +1,5 @@
 import ./geometry { Rect }
+import ./results { to_check }
 import ./survey { Leg }
 import ./typing { after, press, screen_after }
 import ./walks { at, one_room, three_rooms }
@@ -417,32 +418,31 @@ test "after any keys, the survey can be saved and read back, and undone to nothi
   expect state.plan.paced == survey.Survey.new(:m)
 }
 
-fn told(state: App) -> List<Text> { state.plan.findings().map(finding => finding.text) }
-
 // A's door is in a corner, and its walk sets off up the side wall.
 const up_from_door = "nHall;3;d0.8;1;↓1.5;←4.8;↑1.5;gg0.1;nA;↑3;"
 
 test "a room that's walked from the wrong end of a corner door has no area" {
   state = after("{up_from_door}←2.8;↓3;→?;c")
-  expect told(state) == ["The walls of A cross or double back."]
+  expect to_check(state.plan.paced) == ["The walls of A cross or double back."]
   expect state.plan.area(1) is none and state.plan.total() == ("7.20 m²", 1)
 }
 
 test "from the right end, its last wall follows" {
   state = after("{up_from_door}→2.8;↓3;←?;c")
-  expect told(state).is_empty() and state.plan.layout.rooms[1].lengths[4] == :inferred(2000)
+  expect to_check(state.plan.paced).is_empty()
+    and state.plan.layout.rooms[1].lengths[4] == :inferred(2000)
 }
 
 test "a wall that runs back along the one before it leaves its room no area" {
   state = after(each("4;↓1;←1;bxf↓3;←3;↑3;", "4;↓3;←3;↑3;←?;c"))
-  expect told(state) == ["The walls of Room 1 cross or double back."]
+  expect to_check(state.plan.paced) == ["The walls of Room 1 cross or double back."]
   expect state.plan.area(0) is none
 }
 
 test "the arrow back along a corner door turns it round, and u undoes that" {
   last = each("?", "2")
   var state = after("{up_from_door}←2.8;↓3;→{last};c")
-  (before, lines) = (copy state.plan.paced, told(state))
+  (before, lines) = (copy state.plan.paced, to_check(state.plan.paced))
   if last == "2" {
     expect lines == ["A doesn't close: it ends 1.60 m west of its start."]
   }
@@ -451,11 +451,11 @@ test "the arrow back along a corner door turns it round, and u undoes that" {
   expect state.plan.paced
     == after("{up_from_door}u→↑3;←2.8;↓3;→{last};{if last == "?" { "c" } else { "" }}").plan.paced
   expect state.plan.layout.rooms[1].lengths[4] is :inferred(2000) | :measured("2")
-  expect told(state).is_empty() and state.plan.total() == ("15.60 m²", 0)
+  expect to_check(state.plan.paced).is_empty() and state.plan.total() == ("15.60 m²", 0)
   expect state.plan.floor(1)?.rects == [Rect { left: 1000, top: -3100, right: 3800, bottom: -100 }]
 
   _ = press(edit state, "u")
-  expect state.plan.paced == before and told(state) == lines
+  expect state.plan.paced == before and to_check(state.plan.paced) == lines
 }
 
 test "it can be turned round part of the way through the walk, and back again" {
