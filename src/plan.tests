@@ -1,5 +1,6 @@
 import random
 import ./app { App }
+import ./flats { Flat, hall }
 import ./geometry { total_area }
 import ./homes { Home, odd_survey }
 import ./report
@@ -158,13 +159,10 @@ test "a thick wall that was measured isn't a space, but a recess in it is" {
 }
 
 test "a thickness that was worked out explains nothing" {
-  var paced = one_room("e1 ed0.8 e2.5 ed0.8 e1 s1.5 w6.1 n1.5 .")
-  enter(edit paced, at(0, 1), "0.1", "w1 n3 e2.7 s1 sd0.8 s1.2 w0.9 .")
-  enter(edit paced, at(0, 3), "0.1", "w1 n1.2 nd0.8 n1 e2.8 s3 w1 .")
-  join(edit paced, at(2, 3), at(1, 5), none)
+  var paced = Flat { hall: hall("2.5", "6.1") }.ring(none)
   expect Plan.of(paced).layout.doorways[2].depth == :inferred(600)
   expect to_check(paced)
-    == ["There's an unexplained space between Room 2 and Room 3: 1.80 m², 0.60 m by 3.00 m."]
+    == ["There's an unexplained space between A and B: 1.80 m², 0.60 m by 3.00 m."]
 
   paced.set_depth(2, "0.6")
   expect to_check(paced).is_empty()
@@ -230,26 +228,19 @@ test "an overlap with a room that doesn't quite close is approximate" {
   expect to_check(with_west_room("1.5", "3.31"))[0].contains("overlap by about 0.61 m²")
 }
 
-// A hall that closes if its south wall is 3.6 longer than the one between its doors to A and B.
-fn off_hall(between: Str, south_wall: Str, b_depth: Text? = "0.1") -> Survey {
-  var paced = one_room("e1 ed0.8 e{between} ed0.8 e1 s1.5 w{south_wall} n1.5 .")
-  enter(edit paced, at(0, 1), "0.1", "w1 n3 e2.7 s3 w0.9 .")
-  enter(edit paced, at(0, 3), b_depth, "w1 n3 e2.8 s3 w1 .")
-  for room, name in ["Hall", "A", "B"] { paced.rename(room, name) }
-  paced
-}
-
 test "rooms that are placed through a wide gap only may overlap, or leave a space" {
-  expect to_check(off_hall("1.5", "5.6")) == [
+  expect to_check(Flat { hall: hall("1.5") }.unjoined()) == [
     "Hall doesn't close: it ends 0.50 m west of its start.",
     "A and B may overlap. {gap_in_hall}",
   ]
-  expect to_check(off_hall("2.5", "5.6"))[1..]
+  expect to_check(Flat { hall: hall("2.5") }.unjoined())[1..]
     == ["There may be an unexplained space between A and B. {gap_in_hall}"]
-  expect to_check(off_hall("1.5", "5.1")) == ["A and B overlap by 1.20 m², 0.40 m by 3.00 m."]
-  expect to_check(off_hall("1.5", "5.2"))[1..] == ["A and B overlap by 1.20 m², 0.40 m by 3.00 m."]
-  expect to_check(off_hall("1.5", "5.201"))[1].ends_with(gap_in_hall)
-  expect to_check(off_hall("1.5", "5.6", b_depth: none))[1..]
+  expect to_check(Flat { hall: hall("1.5", "5.1") }.unjoined())
+    == ["A and B overlap by 1.20 m², 0.40 m by 3.00 m."]
+  expect to_check(Flat { hall: hall("1.5", "5.2") }.unjoined())[1..]
+    == ["A and B overlap by 1.20 m², 0.40 m by 3.00 m."]
+  expect to_check(Flat { hall: hall("1.5", "5.201") }.unjoined())[1].ends_with(gap_in_hall)
+  expect to_check(Flat { hall: hall("1.5"), b_depth: none }.unjoined())[1..]
     == ["A and B may overlap. {left_open}"]
 }
 
@@ -261,12 +252,9 @@ test "a gap doesn't weaken an overlap of two rooms that are placed without it" {
 }
 
 test "a space has no size if only a ring through a wide gap says how thick a wall is" {
-  var paced = one_room("e1 ed0.8 e2.5 ed0.8 e1 s1.5 w5.6 n1.5 .")
-  enter(edit paced, at(0, 1), "0.1", "w1 n3 e2.7 s1 sd0.8 s1.2 w0.9 .")
-  enter(edit paced, at(1, 5), none, "n1 e2.8 s3 w1 wd0.8 w1 n1.2 .")
-  join(edit paced, at(2, 5), at(0, 3), "0.1")
-  expect to_check(paced)[1..]
-    == ["There may be an unexplained space between Room 2 and Room 3. {left_open}"]
+  paced =
+    Flat { hall: hall("2.5"), b: "n1 e2.8 s3 w1 wd0.8 w1 n1.2 .", b_depth: none }.ring_through_a()
+  expect to_check(paced)[1..] == ["There may be an unexplained space between A and B. {left_open}"]
 }
 
 // Mistypes one wall of a home that has no overlap and no space, and returns what's then said of

@@ -1,9 +1,10 @@
 // What follows in rooms that have slants.
 import random
+import ./flats { Flat }
 import ./heading { Heading }
 import ./homes { Cut, Home, Passage, Piece }
 import ./plan { Plan }
-import ./results { to_check, until_corrected, worked_out }
+import ./results { gap_in_hall, to_check, until_corrected, worked_out }
 import ./survey { Leg, Part, Slant, Spot, Survey }
 import ./walks { at, enter, join, one_room }
 
@@ -128,32 +129,16 @@ test "an overlap of two slants that cross is the same, however the rooms are wal
     == ["Room 1 and Room 2 overlap by 0.01 m², within 0.167 m by 0.167 m."]
 }
 
-// B's corner between its doors to the hall and to A is walked as given.
-fn off_hall(corner: Str, a_legs: Str = "w1 n3 e2.7 s1 sd0.8 s1.2 w0.9 .") -> Survey {
-  var paced = one_room("e1 ed0.8 e2 ed0.8 e1 s1.5 w5.6 n1.5 .")
-  enter(edit paced, at(0, 1), "0.1", a_legs)
-  enter(edit paced, at(0, 3), "0.1", "{corner} n0.6 nd0.8 n1 e? s3 w1 .")
-  for room, name in ["Hall", "A", "B"] { paced.rename(room, name) }
-  paced
-}
-
-fn joined(take paced: Survey) -> Survey {
-  doors = [2, 1].map(room => Spot {
-    room,
-    leg: paced.rooms[room].legs.find_last_where(leg => leg.part is :door)
-      else panic("it has a door"),
-  })
-
-  join(edit paced, doors[0], doors[1], "0.1")
-  paced
-}
+// Returns B's legs, with the corner between its doors to the hall and to A walked as given.
+fn b_with(corner: Str) -> Text { "{corner} n0.6 nd0.8 n1 e? s3 w1 ." }
 
 test "a reach follows from a ring, and what's behind a cut corner isn't a space" {
-  paced = off_hall("w0.4 w?,?,n0.6")
-  expect worked_out(paced, 2) == "? ? ? lengths missing"
-  expect worked_out(joined(paced), 2) == "(0.849) (0.60) (2.80) 8.22 m²"
-  expect to_check(joined(paced)).is_empty()
-  expect to_check(joined(off_hall("w0.4 n0.6 w?")))[0].starts_with("There's an unexplained space")
+  flat = Flat { b: b_with("w0.4 w?,?,n0.6") }
+  expect worked_out(flat.unjoined(), 2) == "? ? ? lengths missing"
+  expect worked_out(flat.ring(), 2) == "(0.849) (0.60) (2.80) 8.22 m²"
+  expect to_check(flat.ring()).is_empty()
+  expect to_check(Flat { b: b_with("w0.4 n0.6 w?") }.ring())[0]
+    .starts_with("There's an unexplained space")
 }
 
 fn mismatch(name: Str, direction: Str, typed: Str, given: Str) -> Text {
@@ -217,27 +202,27 @@ test "a gap and each slant that disagrees have a line of their own" {
 }
 
 test "a reach that a ring gives is checked too" {
-  expect worked_out(joined(off_hall("w0.4 w0.85,0.6,n0.6")), 2) == "(2.80) 8.22 m²"
+  expect worked_out(Flat { b: b_with("w0.4 w0.85,0.6,n0.6") }.ring(), 2) == "(2.80) 8.22 m²"
   (length, numbers) = each(
     ("0.85", "(0.60) (0.60) (2.80) 8.22 m²"),
     ("0.9", "? ? ? about 8.22 m²"),
     ("1", "? ? ? doesn't close"),
   )
 
-  expect to_check(off_hall("w0.4 w{length},?,n?")).is_empty()
-  paced = joined(off_hall("w0.4 w{length},?,n?"))
+  expect to_check(Flat { b: b_with("w0.4 w{length},?,n?") }.unjoined()).is_empty()
+  paced = Flat { b: b_with("w0.4 w{length},?,n?") }.ring()
   expect worked_out(paced, 2) == numbers
   expect to_check(paced).join("")
     == if length == "0.85" { "" } else { mismatch("B", "north-west", length, "0.849") }
 }
 
 test "a room keeps the area that a ring gives it, if a slant is a little out" {
-  expect worked_out(joined(off_hall("w? w0.9,0.6,n0.6")), 2) == "? ? about 8.22 m²"
+  expect worked_out(Flat { b: b_with("w? w0.9,0.6,n0.6") }.ring(), 2) == "? ? about 8.22 m²"
 }
 
 test "nothing is filled in through a room whose slant disagrees" {
   a_legs = "w1 n3 e1.9 e1.2,?,s? s0.2 sd0.8 s1.2 w0.9 ."
-  paced = joined(off_hall("w0.4 w?,?,n0.6", a_legs))
+  paced = Flat { a: a_legs, b: b_with("w0.4 w?,?,n0.6") }.ring()
   expect worked_out(paced, 1) == "? ? about 7.78 m²"
   expect worked_out(paced, 2) == "? ? ? lengths missing"
   expect to_check(paced) == [mismatch("A", "south-east", "1.2", "1.131") + " {until_corrected}"]
@@ -245,14 +230,16 @@ test "nothing is filled in through a room whose slant disagrees" {
 
 test "a slant isn't blamed for a mistake in another room" {
   // A's last wall is really 0.9. That would give B's slant the wrong reach, as well as its own.
-  paced = joined(off_hall("w0.4 w0.85,?,n?", "w1 n3 e1.9 e1.13,?,s? s0.2 sd0.8 s1.2 w0.7 ."))
+  paced =
+    Flat { a: "w1 n3 e1.9 e1.13,?,s? s0.2 sd0.8 s1.2 w0.7 .", b: b_with("w0.4 w0.85,?,n?") }.ring()
   expect worked_out(paced, 2) == "? (0.60) ? lengths missing"
   expect to_check(paced)[0] == mismatch("A", "south-east", "1.13", "1.00") + " {until_corrected}"
   expect not to_check(paced).any(text => text.starts_with("B doesn't close"))
 }
 
 test "two slants that only disagree by way of each other's rooms are both reported" {
-  paced = joined(off_hall("w0.4 w0.9,?,n?", "w1 n3 e1.9 e1.2,?,s? s0.2 sd0.8 s? w0.9 ."))
+  paced =
+    Flat { a: "w1 n3 e1.9 e1.2,?,s? s0.2 sd0.8 s? w0.9 .", b: b_with("w0.4 w0.9,?,n?") }.ring()
   expect to_check(paced) == [
     mismatch("A", "south-east", "1.2", "1.131") + " {until_corrected}",
     mismatch("B", "north-west", "0.9", "0.849") + " {until_corrected}",
@@ -261,27 +248,25 @@ test "two slants that only disagree by way of each other's rooms are both report
 
 test "a gap says so too if a length needs both it and its room's slant corrected" {
   a_legs = "w1 n3 e1.9 e1.2,0.8,s0.8 s0.2 sd0.8 s1.2 w0.91 ."
-  expect to_check(joined(off_hall("w0.4 w?,?,n0.6", a_legs))) == [
+  expect to_check(Flat { a: a_legs, b: b_with("w0.4 w?,?,n0.6") }.ring()) == [
     "A doesn't close: it ends 0.01 m west of its start. {until_corrected}",
     mismatch("A", "south-east", "1.2", "1.131") + " {until_corrected}",
   ]
 
   // This gap is north-south, and only east-west lengths are wanted.
   north_south = a_legs.replace("s1.2 w0.91", "s1.21 w0.9")
-  expect to_check(joined(off_hall("w0.4 w?,?,n0.6", north_south)))
+  expect to_check(Flat { a: north_south, b: b_with("w0.4 w?,?,n0.6") }.ring())
     == [mismatch("A", "south-east", "1.2", "1.131") + " {until_corrected}"]
 }
 
 test "rooms that are placed through a slant that's far out only may overlap" {
   (length, overlap) = each(
-    ("0.8", "Room 2 and Room 3 overlap by 1.20 m², 0.40 m by 3.00 m."),
-    ("0.9", "Room 2 and Room 3 may overlap. The gap in Room 1 leaves that open."),
+    ("0.8", "A and B overlap by 1.20 m², 0.40 m by 3.00 m."),
+    ("0.9", "A and B may overlap. {gap_in_hall}"),
   )
 
-  var paced = one_room("e1 ed0.8 e1.5 ed0.8 e1 s1 s{length},0.5,w0.5 w4.6 n1.5 .")
-  enter(edit paced, at(0, 1), "0.1", "w1 n3 e2.7 s3 w0.9 .")
-  enter(edit paced, at(0, 3), "0.1", "w1 n3 e2.8 s3 w1 .")
-  expect to_check(paced) == [mismatch("Room 1", "south-west", length, "0.707"), overlap]
+  paced = Flat { hall: "e1 ed0.8 e1.5 ed0.8 e1 s1 s{length},0.5,w0.5 w4.6 n1.5 ." }.unjoined()
+  expect to_check(paced) == [mismatch("Hall", "south-west", length, "0.707"), overlap]
 }
 
 // Returns a leg that goes `times` as far as these reaches, and is straight if it has none aside.

@@ -1,6 +1,7 @@
 // Checks that TO CHECK leaves out what's within a tape's error, and nothing else.
 import random
 import ./app { App }
+import ./flats { Flat, b_by_itself, hall }
 import ./homes { Home }
 import ./layout { Length }
 import ./plan { Plan }
@@ -13,26 +14,16 @@ import ./walks { at, enter, join, one_room, walk }
 
 fn written(paced: Survey) -> Text { report.text(Plan.of(paced)) }
 
-// A and B are north of a hall, and are joined by a wall that's really 0.1 thick.
-fn ring(depth: Str, b_west: Str = "n1.2 nd0.8 n1", b_north: Str = "e2.8") -> Survey {
-  var paced = one_room("e1 ed0.8 e2 ed0.8 e1 s1.5 w5.6 n1.5 .")
-  enter(edit paced, at(0, 1), "0.1", "w1 n3 e2.7 s1 sd0.8 s1.2 w0.9 .")
-  enter(edit paced, at(0, 3), "0.1", "w1 {b_west} {b_north} s3 w1 .")
-  for room, name in ["Hall", "A", "B"] { paced.rename(room, name) }
-  join(edit paced, at(2, 3), at(1, 5), "{depth}")
-  paced
-}
-
 test "a door that's at most 2 cm out isn't listed" {
-  paced = ring(each("0.12", "0.08"))
+  paced = Flat {}.ring(each("0.12", "0.08"))
   expect shown_to_check(paced).is_empty() and Plan.of(paced).total() == ("24.90 m²", 0)
-  expect shown_to_check(ring("0.121")) == ["{b_to_a} 0.021 m east of where it should be."]
-  expect shown_to_check(ring("0.079")) == ["{b_to_a} 0.021 m west of where it should be."]
+  expect shown_to_check(Flat {}.ring("0.121")) == ["{b_to_a} 0.021 m east of where it should be."]
+  expect shown_to_check(Flat {}.ring("0.079")) == ["{b_to_a} 0.021 m west of where it should be."]
 }
 
 test "it may be 2 cm out both ways, and a line that stays gives both" {
-  expect shown_to_check(ring("0.12", "n1.22 nd0.8 n0.98")).is_empty()
-  expect shown_to_check(ring("0.11", "n1.23 nd0.8 n0.97"))
+  expect shown_to_check(Flat { b: "w1 n1.22 nd0.8 n0.98 e2.8 s3 w1 ." }.ring("0.12")).is_empty()
+  expect shown_to_check(Flat { b: "w1 n1.23 nd0.8 n0.97 e2.8 s3 w1 ." }.ring("0.11"))
     == ["{b_to_a} 0.01 m east and 0.03 m south of where it should be."]
 }
 
@@ -73,34 +64,36 @@ test "in feet, the limit is three quarters of an inch" {
 }
 
 test "widths that are over 2 cm apart are listed, though neither end is that far out" {
-  [line] = shown_to_check(ring("0.1", "n1.199 nd0.821 n0.98")) else panic("there's one line")
+  [line] = shown_to_check(Flat { b: "w1 n1.199 nd0.821 n0.98 e2.8 s3 w1 ." }.ring())
+    else panic("there's one line")
   expect line.starts_with("{b_to_a} 0.02 m south")
     and line.ends_with("0.821 wide in B, but 0.8 in A.")
 }
 
 test "a door is listed if either of its ends is over 2 cm out" {
-  expect shown_to_check(ring("0.1", "n1.21 nd0.81 n0.98")).is_empty()
-  expect shown_to_check(ring("0.1", "n1.21 nd0.811 n0.979"))
+  expect shown_to_check(Flat { b: "w1 n1.21 nd0.81 n0.98 e2.8 s3 w1 ." }.ring()).is_empty()
+  expect shown_to_check(Flat { b: "w1 n1.21 nd0.811 n0.979 e2.8 s3 w1 ." }.ring())
     == ["{b_to_a} 0.021 m south of where it should be. It's 0.811 wide in B, but 0.8 in A."]
 
   // The line gives the north end, and here it's the south one that's 0.021 out.
-  expect shown_to_check(ring("0.1", "n1.22 nd0.79 n0.99")).is_empty()
-  expect shown_to_check(ring("0.1", "n1.221 nd0.789 n0.99"))
+  expect shown_to_check(Flat { b: "w1 n1.22 nd0.79 n0.99 e2.8 s3 w1 ." }.ring()).is_empty()
+  expect shown_to_check(Flat { b: "w1 n1.221 nd0.789 n0.99 e2.8 s3 w1 ." }.ring())
     == ["{b_to_a} 0.01 m south of where it should be. It's 0.789 wide in B, but 0.8 in A."]
 }
 
 test "a door that leaves a length open is listed, however little it's out" {
-  paced = ring("0.11", b_north: "e?")
+  paced = Flat { b: b_by_itself }.ring("0.11")
   shown = Plan.of(paced)
   expect shown.layout.rooms[2].lengths[5] is :missing and shown.area(2) == "about 8.40 m²"
   expect shown_to_check(paced) == ["{b_to_a} 0.01 m east of where it should be. {not_filled_in}"]
 
-  [line] = shown_to_check(ring("0.1", "n? nd0.801 n?")) else panic("there's one line")
+  [line] = shown_to_check(Flat { b: "w1 n? nd0.801 n? e2.8 s3 w1 ." }.ring())
+    else panic("there's one line")
   expect line.ends_with(until_corrected)
 }
 
 test "the line comes with t, and goes with u" {
-  var state = App.new(ring("0.11"))
+  var state = App.new(Flat {}.ring("0.11"))
   expect red_lines(press(edit state, "  ")).is_empty()
   line = "{b_to_a} 0.05 m east of where it should be."
   expect red_lines(press(edit state, "t0.15;", (120, 24))) == [line]
@@ -145,7 +138,7 @@ test "a room's small gap is listed if it says at least, or holds up a length" {
     "Room 1 doesn't close: it ends at least 0.001 m west of its start, whatever its missing lengths are.",
   ]
 
-  var paced = ring("0.1")
+  var paced = Flat {}.ring()
   paced.set_length(at(0, 2), "2.001")
   expect shown_to_check(paced).is_empty()
   paced.set_depth(2, none)
@@ -165,7 +158,7 @@ test "a slant that disagrees is listed without its room's small gap" {
 }
 
 test "a door is listed if a dispute at its other end leaves a length open" {
-  var paced = ring("0.11", "n1.21 nd? n1")
+  var paced = Flat { b: "w1 n1.21 nd? n1 e2.8 s3 w1 ." }.ring("0.11")
   paced.set_length(at(1, 5), none)
   expect Plan.of(paced).layout.rooms[2].lengths[3] is :missing
   expect shown_to_check(paced)
@@ -173,20 +166,20 @@ test "a door is listed if a dispute at its other end leaves a length open" {
 }
 
 // C is north of B, with two doors between them. Its wall with A is only found by way of the hall.
-fn behind_b(hall_wall: Str, c_doors: Str) -> Survey {
-  var paced = one_room("e1 ed0.8 e2 ed0.8 e1 s1.5 w{hall_wall} n1.5 .")
-  enter(edit paced, at(0, 1), "0.1", "w1 n3 e2.7 s1 sd0.8 s1.2 w0.9 .")
-  enter(edit paced, at(0, 3), "0.1", "w1 n1 e0.2 ed0.8 e0.5 ed0.8 e0.5 s1 w1 .")
+fn with_c_behind_b(hall_wall: Str, c_doors: Str) -> Survey {
+  var paced =
+    Flat { hall: hall("2", hall_wall), b: "w1 n1 e0.2 ed0.8 e0.5 ed0.8 e0.5 s1 w1 ." }.unjoined()
   enter(edit paced, at(2, 4), "0.1", "w0.2 n0.1 nd0.8 n1 e2.8 s1.9 {c_doors} .")
-  for room, name in ["Hall", "A", "B", "C"] { paced.rename(room, name) }
+  paced.rename(3, "C")
   join(edit paced, at(3, 8), at(2, 6), "0.1")
   join(edit paced, at(3, 3), at(1, 5), none)
   paced
 }
 
 test "a gap and a door both say so if it takes both corrections to find a length" {
-  expect Plan.of(behind_b("5.6", "w0.5 wd0.8 w0.5")).layout.doorways[4].depth == :inferred(100)
-  paced = behind_b("5.61", "w0.49 wd0.8 w0.51")
+  expect Plan.of(with_c_behind_b("5.6", "w0.5 wd0.8 w0.5")).layout.doorways[4].depth
+    == :inferred(100)
+  paced = with_c_behind_b("5.61", "w0.49 wd0.8 w0.51")
   expect Plan.of(paced).layout.doorways[4].depth is :missing
   expect shown_to_check(paced) == [
     "Hall doesn't close: it ends 0.01 m west of its start. {until_corrected}",
