@@ -1,27 +1,24 @@
 // Makes a few known mistakes in a home, and finds what each costs by correcting them in every
 // combination. TO CHECK has to say as much.
 import random { Rng }
-import ./homes { Home }
+import ./homes { Home, Overshoot }
 import ./plan { Plan }
 import ./results { not_filled_in, to_check, until_corrected }
 import ./survey { Leg, Spot, Survey }
 
-// These pieces of one room were each typed too long. Two head opposite ways, so the room still
-// closes.
-data Mistake { room: Size, pieces: List<Size>, ticks: Int }
-
-fn draw_mistake(edit rng: Rng, home: Home, room: Size, ticks: Int) -> Mistake {
+// Picks a measured wall or window of that room, and perhaps one that heads back.
+fn draw_mistake(edit rng: Rng, home: Home, room: Size, ticks: Int) -> Overshoot {
   pieces = home.rooms[room]
   measured = List
     .filled_by(pieces.size, at => Size(at))
     .filter(at => pieces[at].length is not none and pieces[at].part is not :door)
-  one = copy rng.choice(measured) else return Mistake { room, pieces: [], ticks }
-  back = measured.filter(at => pieces[at].heading == pieces[one].heading.opposite())
+  one = copy rng.choice(measured) else return Overshoot { room, pieces: [], ticks }
+  back = home.heading_back(room, one).filter(at => measured.has(at))
   if rng.chance(0.5) and rng.choice(back) is some(other) {
-    return Mistake { room, pieces: [one, other], ticks }
+    return Overshoot { room, pieces: [one, other], ticks }
   }
 
-  Mistake { room, pieces: [one], ticks }
+  Overshoot { room, pieces: [one], ticks }
 }
 
 // `plans[made]` has the mistakes whose bits are set in `made`. They're in different rooms, and
@@ -31,7 +28,7 @@ type Trial { plans: List<Plan>, rooms: List<Size> }
 fn Trial.draw(edit rng: Rng, errors: [Int]) -> Trial? {
   drawn = if rng.chance(0.5) { Home.draw(edit rng) } else { Home.draw_odd(edit rng) }
   right = Home { ..drawn, units: :m }
-  var rooms = List.filled_by(right.rooms.size, room => Size(room)), mistakes = List<Mistake>()
+  var rooms = List.filled_by(right.rooms.size, room => Size(room)), mistakes = List<Overshoot>()
   rng.shuffle(edit rooms)
   for at, ticks in errors.first_items(rooms.size) {
     mistakes.push(draw_mistake(edit rng, right, rooms[at], ticks))
@@ -42,10 +39,7 @@ fn Trial.draw(edit rng: Rng, errors: [Int]) -> Trial? {
   for made in 0..1 << mistakes.size {
     var home = copy right, same_walk = copy rng
     for bit, mistake in mistakes {
-      for at in mistake.pieces.filter(_ => is_made(made, bit)) {
-        edit piece = home.rooms[mistake.room][at]
-        piece.length = piece.length.map(ticks => ticks + mistake.ticks)
-      }
+      if is_made(made, bit) { home.lengthen(mistake) }
     }
 
     walked = home.walk(edit same_walk)

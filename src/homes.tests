@@ -192,16 +192,38 @@ pub fn Home.with_mistakes(take self, edit rng: Rng) -> Home {
   self
 }
 
-// Makes a mistake that leaves its room closed, so that only a ring of rooms can show it.
-pub fn Home.with_wall_moved(take self, edit rng: Rng) -> Home {
-  edit pieces = @rooms[rng.below(@rooms.size)]
-  (one, error) = (rng.below(pieces.size), @slip * [1, 50][rng.below(2)])
-  back = pieces[one].heading.opposite()
-  other = pieces.find_where(piece => piece.heading == back) else panic("a room has four sides")
-  for leg in [one, other] {
-    pieces[leg].length = pieces[leg].length.map(ticks => ticks + error)
-  }
+// These pieces of one room were each typed too long. If two head opposite ways, the room still
+// closes, so that only a ring of rooms can show the mistake.
+pub data Overshoot { room: Size, pieces: List<Size>, ticks: Int }
 
+pub fn Home.lengthen(edit self, mistake: Overshoot) {
+  for at in mistake.pieces {
+    edit piece = @rooms[mistake.room][at]
+    piece.length = piece.length.map(ticks => ticks + mistake.ticks)
+  }
+}
+
+// Returns the pieces of a room that head the opposite way to that one.
+pub fn Home.heading_back(self, room: Size, one: Size) -> List<Size> {
+  pieces = @rooms[room]
+  List
+    .filled_by(pieces.size, at => Size(at))
+    .filter(at => pieces[at].heading == pieces[one].heading.opposite())
+}
+
+// Picks any piece and one that heads back, and one of these errors for them both.
+pub fn Home.draw_overshoot(self, edit rng: Rng, errors: [Int]) -> Overshoot {
+  room = rng.below(@rooms.size)
+  one = rng.below(@rooms[room].size)
+  Overshoot {
+    room,
+    pieces: [one, @heading_back(room, one)[0]],
+    ticks: errors[rng.below(errors.size)],
+  }
+}
+
+pub fn Home.with_wall_moved(take self, edit rng: Rng) -> Home {
+  @lengthen(@draw_overshoot(edit rng, [@slip, 50 * @slip]))
   self
 }
 

@@ -236,15 +236,9 @@ fn taped(edit rng: random.Rng) -> (Home, Home) {
   right = if rng.chance(0.5) { Home.draw(edit rng) } else { Home.draw_odd(edit rng) }
   var wrong = copy right
   for _ in 0..rng.between(1, 4) {
-    edit pieces = wrong.rooms[rng.below(wrong.rooms.size)]
-    (one, error) = (rng.below(pieces.size), [1, 5, 10, 12, 13, 20, 21][rng.below(7)])
-    back = pieces[one].heading.opposite()
-    other = pieces.find_where(piece => piece.heading == back) else panic("a room has four sides")
-
-    // The same error in a wall that heads back leaves the room closed.
-    for leg in [one, other].first_items(rng.between(1, 2)) {
-      pieces[leg].length = pieces[leg].length.map(ticks => ticks + error)
-    }
+    var mistake = wrong.draw_overshoot(edit rng, [1, 5, 10, 12, 13, 20, 21])
+    mistake.pieces.truncate(rng.between(1, 2))
+    wrong.lengthen(mistake)
   }
 
   (right, wrong)
