@@ -220,6 +220,24 @@ test "the units can't change once there's a length" with scenarios {
   })
 }
 
+test "a plan in centimeters keeps each length as it was typed, and gives its gap in them"
+    with scenarios {
+  scenarios.run(main, autostart: false, () => {
+    expect quit(open("flat --units cm"), "400;↓3m;←397.5;↑?;cq") == 0
+    expect plan_has("Lengths are in centimeters") and plan_has("Room 1  about 11.96 m²")
+    expect plan_has("""
+      TO CHECK
+      - Room 1 doesn't close: it ends 2.5 cm east of its start.
+
+      Room 1, in the order walked
+        east   wall  400
+        south  wall  3m
+        west   wall  397.5
+        north  wall  (300)
+      """)
+  })
+}
+
 test "a full disk is reported, and the save is tried again" with scenarios {
   scenarios.run(main, autostart: false, () => {
     process = open("flat")

@@ -158,6 +158,44 @@ test "a thick wall that was measured isn't a space, but a recess in it is" {
     == ["There's an unexplained space between Room 2 and Room 1: 1.30 m², 1.00 m by 1.30 m."]
 }
 
+test "measured walls that meet a little out of line aren't a space" {
+  shown = after(
+    "nA;3;↓1;d0.8;1;←1;d0.8;1.2;↑1;d0.8;1;"
+      + " g0.6;nB;1;→3;↓1;d0.8;1;←1;d0.8;1.2;↑1;"
+      + "   g0.6;nC;1;↓2.8;←2.8;↑1;d0.8;1;→1;"
+      + "  g0.6;nD;1;←3.2;↑2.8;→1.2;d0.8;1.2;↓1;  j;0.6;"
+      + "\tgg0.1;nW;4.4;←2;↑6.2;→2;↓1;"
+      + "\t\tgg0.1;nE;1;→2;↓6.2;←2;↑4.4;"
+  ).plan
+  expect to_check(shown.paced).is_empty() and shown.total() == ("58.40 m²", 0)
+  expect not report.text(shown).cut_text("░ door").0.contains("/")
+}
+
+test "the open air between two bays is called a space" {
+  bay = "0.65;ws↑1;?;0.6;w1.1;ws↓1;?;0.6;0.65;"
+  shown = after("nA;{bay}↓1;d0.8;1.2;←4;↑3;gg0.1;nB;1;→{bay}↓3;←4;↑1.2;").plan
+  expect shown.total() == ("26.28 m²", 0)
+  expect to_check(shown.paced)
+    == ["There's an unexplained space between A and B: 0.84 m², 1.40 m by 0.60 m."]
+}
+
+// There's a hole between WC and B.
+fn beside_hole(wc_depth: Str) -> Survey {
+  keys = "nHall;1;d0.8;1;d0.8;3.6;d0.8;1;↓1.5;←9;↑1.5;"
+    + "gg0.1;nA;1;↑3;→2.4;↓3;←0.6;"
+    + "\tgg0.1;nWC;0.3;↑{wc_depth};→1.2;↓?;←0.1;c"
+    + "\tgg0.1;nB;1;↑3;→2.8;↓3;←1;"
+  after(keys).plan.paced
+}
+
+test "a room with no area hides the space beside it" {
+  expect Plan.of(beside_hole("?")).total() == ("29.10 m²", 1)
+  expect to_check(beside_hole("?")).is_empty()
+  expect Plan.of(beside_hole("3")).total() == ("32.70 m²", 0)
+  expect to_check(beside_hole("3"))
+    == ["There's an unexplained space between WC and B: 7.50 m², 2.50 m by 3.00 m."]
+}
+
 test "a thickness that was worked out explains nothing" {
   var paced = Flat { hall: hall("2.5", "6.1") }.ring(none)
   expect Plan.of(paced).layout.doorways[2].depth == :inferred(600)

@@ -1,5 +1,5 @@
 import ./geometry { Rect }
-import ./results { to_check }
+import ./results { red_lines, to_check }
 import ./survey { Leg }
 import ./typing { after, press, screen_after }
 import ./walks { at, one_room, three_rooms }
@@ -69,6 +69,22 @@ test "whichever key is added to a length, either all of it is recorded or it's r
   } else {
     expect recorded.is_empty() and state.notice?.is_error == true
   }
+}
+
+test "each refusal says why, and a length that's begun has to be recorded or dropped" {
+  var state = after("")
+  for (keys, why) in [
+    ("u", "There's nothing to undo."),
+    ("r", "There's nothing to redo."),
+    ("1000.001;", "That's too long for a house. Try one like 3.45 or 80cm."),
+    ("⎋3.4567;", "Lengths go down to a millimeter, or a sixteenth of an inch."),
+    ("⎋3↓", "Press Enter to record 3, or Esc to drop it."),
+  ] {
+    expect press(edit state, keys).contains("\n{why}")
+  }
+
+  _ = press(edit state, ";")
+  expect state.plan.paced == one_room("e3")
 }
 
 test "Backspace and Esc take back what was typed" {
@@ -252,6 +268,17 @@ test "j joins a door to one that's already drawn, and parts them again" {
   expect screen_after("{all_rooms} j").contains("A room begins at this door")
 }
 
+test "j needs a door, a finished room and another door that faces it" {
+  var state = after("")
+  expect press(edit state, "1;j").contains("Stand at a door first. Space goes to the next one.")
+  expect press(edit state, "d0.8;j").contains("Finish this room before you join it to another.")
+
+  screen = press(edit state, "1;↓2;←2.8;↑2;")
+  expect screen.contains("You're back at the start, so Room 1 is finished.")
+  expect screen.contains("5.60 m²")
+  expect press(edit state, " j").contains("No other room has a free door that faces this one.")
+}
+
 test "the nearest door is offered first, and Tab offers the next" {
   // The second room runs along the hall, and has doors opposite both of its free ones.
   keys = "9;↓2;←1;d1;1;d1;1;d1;3;↑2;gg0.1;1;↓2;←9;↑2;→3;d1;1;d1;1;  j"
@@ -265,6 +292,26 @@ test "h shows the keys, p shows the text plan, and no key changes the walk meanw
   expect screen_after("{all_rooms}p").contains("FLOOR PLAN")
   expect not screen_after("{all_rooms}p→").contains("FLOOR PLAN")
   expect after("4;px5;⎋6;").plan.paced == one_room("e4 e6")
+}
+
+fn gap_lines(names: [Str]) -> List<Text> {
+  names.map(name => "{name} doesn't close: it ends 0.05 m west of its start.")
+}
+
+test "the screen has four red lines at most, and those about the figure's room come first" {
+  var state = after("nA;3;↓1;d0.8;1.2;←3.05;↑3;c")
+  for name in ["B", "C", "D", "E"] {
+    _ = press(edit state, "gg0.1;n{name};1;→3;↓1;d0.8;1.2;←3.05;↑1.2;c")
+  }
+
+  expect to_check(state.plan.paced) == gap_lines(["A", "B", "C", "D", "E"])
+
+  // The last row ends in an ellipsis, since there's more.
+  var rows = gap_lines(["E", "A", "B", "C"])
+  rows[3] = "{rows[3].pad_end(97)}…"
+  expect red_lines(press(edit state, "", (100, 30))) == rows
+  page = press(edit state, "p", (200, 100))
+  expect gap_lines(["A", "B", "C", "D", "E"]).all(line => page.contains("- {line}"))
 }
 
 test "z zooms in on the figure's room" {
