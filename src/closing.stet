@@ -61,19 +61,19 @@ pub spec fn misses_by(
 }
 
 // Says whether the walk has just this gap, or can close both ways if there's none.
-pub spec fn has_gap(across: [Stride], down: [Stride], gap: Gap?) -> Bool {
-  miss = gap else return can_end_at(across, true, 0) and can_end_at(down, false, 0)
+pub spec fn has_gap(east_west: [Stride], north_south: [Stride], gap: Gap?) -> Bool {
+  miss = gap else return can_end_at(east_west, true, 0) and can_end_at(north_south, false, 0)
   (miss.east != 0 or miss.south != 0)
-    and misses_by(across, true, miss.east, miss.is_exact)
-    and misses_by(down, false, miss.south, miss.is_exact)
+    and misses_by(east_west, true, miss.east, miss.is_exact)
+    and misses_by(north_south, false, miss.south, miss.is_exact)
 }
 
 // Takes the walk as it counts east and west, and as it counts north and south.
-pub fn find_gap(across: [Stride], down: [Stride]) -> Gap? {
-  claim has_gap(across, down, result)
+pub fn find_gap(east_west: [Stride], north_south: [Stride]) -> Gap? {
+  claim has_gap(east_west, north_south, result)
 
-  (east, is_east_exact) = miss(across, is_east_west: true)
-  (south, is_south_exact) = miss(down, is_east_west: false)
+  (east, is_east_exact) = miss(east_west, is_east_west: true)
+  (south, is_south_exact) = miss(north_south, is_east_west: false)
   if east == 0 and south == 0 { return none }
   Gap { east, south, is_exact: is_east_exact and is_south_exact }
 }

@@ -3,18 +3,16 @@ part of routes
 
 // Returns the finished rooms whose own measurements fix their corners, apart from those with a
 // missing length that's disputed by a ring which is more than `tolerance` out either way.
-pub fn spared_rooms(
-  paced: Survey,
-  east_west: Routes,
-  north_south: Routes,
-  tolerance: Int,
-) -> Set<Size> {
-  if east_west.doubts.groups.is_empty() and north_south.doubts.groups.is_empty() { return Set() }
-  (one, other) = (east_west.axis, north_south.axis)
-  rooms_with_own_corners(paced, one)
-    .intersection(rooms_with_own_corners(paced, other))
-    .difference(rooms_far_out(one, other, tolerance))
-    .difference(rooms_far_out(other, one, tolerance))
+pub fn spared_rooms(paced: Survey, found: Both<Routes>, tolerance: Int) -> Set<Size> {
+  if found.east_west.doubts.groups.is_empty() and found.north_south.doubts.groups.is_empty() {
+    return Set()
+  }
+
+  (east_west, north_south) = (found.east_west.axis, found.north_south.axis)
+  rooms_with_own_corners(paced, east_west)
+    .intersection(rooms_with_own_corners(paced, north_south))
+    .difference(rooms_far_out(east_west, north_south, tolerance))
+    .difference(rooms_far_out(north_south, east_west, tolerance))
 }
 
 fn rooms_with_own_corners(paced: Survey, along: Axis) -> Set<Size> {
@@ -31,12 +29,12 @@ fn rooms_with_own_corners(paced: Survey, along: Axis) -> Set<Size> {
 }
 
 // Returns the rooms with a missing length along this axis that such a ring has a say in.
-fn rooms_far_out(along: Axis, across: Axis, tolerance: Int) -> Set<Size> {
+fn rooms_far_out(along: Axis, other_axis: Axis, tolerance: Int) -> Set<Size> {
   var groups = Set<Size>()
   for tangle in find_tangles(along) {
     doorways = Set.of(tangle.doorways(along))
     is_near = lines_up(along, doorways, 0)
-      or (lines_up(along, doorways, tolerance) and lines_up(across, doorways, tolerance))
+      or (lines_up(along, doorways, tolerance) and lines_up(other_axis, doorways, tolerance))
     if not is_near { groups.add_all(tangle.groups(along)) }
   }
 
@@ -44,16 +42,17 @@ fn rooms_far_out(along: Axis, across: Axis, tolerance: Int) -> Set<Size> {
 }
 
 // Returns the doorways of the rings that `found` disputes by so little that a room would keep its
-// own area, but that are too far out across that direction.
-fn spoiling_doorways(paced: Survey, found: Routes, across: Axis, tolerance: Int) -> List<Size> {
+// own area, but that are too far out in the other direction.
+fn spoiling_doorways(paced: Survey, found: Routes, other_axis: Axis, tolerance: Int) -> List<Size> {
   if found.doubts.groups.is_empty() { return [] }
   along = found.axis
-  rooms = rooms_with_own_corners(paced, along).intersection(rooms_with_own_corners(paced, across))
+  rooms =
+    rooms_with_own_corners(paced, along).intersection(rooms_with_own_corners(paced, other_axis))
   find_tangles(along)
     .filter(tangle => {
       doorways = Set.of(tangle.doorways(along))
       rooms_in(along, tangle.groups(along).intersection(found.doubts.groups)).has_any(rooms)
-        and not lines_up(across, doorways, tolerance)
+        and not lines_up(other_axis, doorways, tolerance)
         and not lines_up(along, doorways, 0)
         and lines_up(along, doorways, tolerance)
     })

@@ -15,13 +15,13 @@ pub fn inside(corners: [Point]) -> List<Strip>? {
   var found = List<Strip>(), windings = Set<Int>()
   for level in 1..levels.size {
     (top, bottom) = (levels[level - 1], levels[level])
-    var across = sides.filter(side => side.edge.top.y <= top and bottom <= side.edge.bottom.y)
-    across.sort_with((one, other) => comes_first(one.edge, other.edge, top, bottom))
+    var crossing = sides.filter(side => side.edge.top.y <= top and bottom <= side.edge.bottom.y)
+    crossing.sort_with((one, other) => comes_first(one.edge, other.edge, top, bottom))
     var winding = 0
-    for at in 1..across.size {
-      (left, right) = (across[at - 1].edge, across[at].edge)
+    for at in 1..crossing.size {
+      (left, right) = (crossing[at - 1].edge, crossing[at].edge)
       if right.is_west_of(left, bottom) { return none }
-      winding += across[at - 1].sense
+      winding += crossing[at - 1].sense
       if winding != 0 and comes_first(left, right, top, bottom) {
         found.push(Strip { top, bottom, left, right })
         windings.add(winding)

@@ -4,10 +4,11 @@ part proofs/layout
 
 import ./closing { Gap, Stride }
 import ./cluster { Mark, Meeting, Solution, Unknown }
+import ./directions { Both, both }
 import ./floor
 import ./geometry { Point, Rect }
 import ./heading { Heading }
-import ./mismatches { Both, Mismatch, Sides, Verdict, has_only_sizes, is_only_size }
+import ./mismatches { Mismatch, Routing, Sides, Verdict, has_only_sizes, is_only_size }
 import ./network { Network }
 import ./routes { Obstacle, Routes }
 import ./sharing { Closed }
@@ -34,11 +35,7 @@ pub fn Length.label(self, units: Units) -> Text {
 }
 
 // How far a slant goes in each direction.
-pub data Reaches { east_west: Length, north_south: Length }
-
-pub fn Reaches.along(self, is_east_west: Bool) -> read Length {
-  if is_east_west { @east_west } else { @north_south }
-}
+pub type Reaches = Both<Length>
 
 pub data Floor {
   strips: List<Strip>,
@@ -91,7 +88,8 @@ pub data RoomLayout {
 
 // Returns its lengths and its slants' reaches.
 pub fn RoomLayout.numbers(self) -> List<Length> {
-  @lengths + @reaches.filter_map(both => both).flat_map(both => [both.east_west, both.north_south])
+  @lengths
+    + @reaches.filter_map(reach => reach).flat_map(reach => [reach.east_west, reach.north_south])
 }
 
 pub fn RoomLayout.has_wide_gap(self, units: Units) -> Bool {
@@ -101,7 +99,7 @@ pub fn RoomLayout.has_wide_gap(self, units: Units) -> Bool {
 
 // In each direction, rooms with the same anchor are certain to lie as they're drawn. Between any
 // others there's a missing length. A room has none if a missing length could change its outline.
-pub data Anchors { east_west: Size?, north_south: Size? }
+pub type Anchors = Both<Size?>
 
 pub data DoorwayLayout {
   depth: Length,
@@ -159,7 +157,7 @@ pub fn Layout.of(paced: Survey) -> Layout {
   Layout {
     rooms,
     firm_anchors,
-    barred: tracer.barred,
+    barred: tracer.routing.barred,
     doorways: List.filled_by(
       paced.doorways.size,
       index => lay_out_doorway(paced, tracer, solution, rooms, index),
@@ -176,9 +174,7 @@ data Crossing { first: Place, second: Place }
 
 // A survey's walks, restated as a question for the solver.
 type Tracer {
-  east_west: Routes,
-  north_south: Routes,
-  barred: List<Size>,
+  routing: Routing,
   verdicts: Map<Size, Verdict>,
   unknowns: List<Unknown> = [],
   meetings: List<Meeting> = [],
@@ -189,10 +185,9 @@ type Tracer {
   // The finished rooms that have a corner whose place in the room doesn't follow.
   shapeless: Set<Size> = Set(),
   // The rooms that may go by their own measurements if they're shapeless.
-  spared: Set<Size> = Set(),
+  spared: Set<Size>,
   // What holds up lengths in each direction.
-  east_west_obstacles: Set<Obstacle> = Set(),
-  north_south_obstacles: Set<Obstacle> = Set(),
+  obstacles: Both<Set<Obstacle>>,
 }
 
 table usual_cm(part: Part) -> Int {
@@ -207,12 +202,15 @@ const usual_reach_cm = 60
 fn Tracer.of(paced: Survey) -> Tracer {
   claim result.has_only_sizes(paced) and result.is_checked(paced)
 
-  (Both { barred, east_west, north_south }, verdicts) = mismatches.check(paced)
-  var tracer = Tracer { east_west, north_south, barred, verdicts }
+  (routing, verdicts) = mismatches.check(paced)
   tolerance = paced.units.about_cm(small_gap_cm)
-  tracer.spared = routes.spared_rooms(paced, tracer.east_west, tracer.north_south, tolerance)
-  tracer.east_west_obstacles = tracer.east_west.obstacles(paced, tracer.north_south, tolerance)
-  tracer.north_south_obstacles = tracer.north_south.obstacles(paced, tracer.east_west, tolerance)
+  spared = routes.spared_rooms(paced, routing.routes, tolerance)
+  obstacles = both(is_east_west => {
+    routing.routes.along(is_east_west)
+      .obstacles(paced, routing.routes.along(not is_east_west), tolerance)
+  })
+
+  var tracer = Tracer { routing, verdicts, spared, obstacles }
   for room in 0..paced.rooms.size { tracer.walk(paced, room) }
 
   // Rooms go first, so that a room's shape never depends on a mistake in another room.
@@ -243,19 +241,18 @@ fn Tracer.of(paced: Survey) -> Tracer {
 }
 
 fn Tracer.reaches(self, paced: Survey, spot: Spot) -> Reaches? {
-  claim if @has_only_sizes(paced) { shows_reaches(paced, @barred, spot, result) }
-  claim if result is some(both) {
-    both.east_west.size(paced) == mismatches.reach_by(paced, @east_west, spot, true)
-      and both.north_south.size(paced) == mismatches.reach_by(paced, @north_south, spot, false)
+  claim if @has_only_sizes(paced) { shows_reaches(paced, @routing.barred, spot, result) }
+  claim if result is some(reach) {
+    reach.east_west.size(paced) == mismatches.reach_by(paced, @routing.routes, spot, true)
+      and reach.north_south.size(paced) == mismatches.reach_by(paced, @routing.routes, spot, false)
   }
 
   if paced.leg(spot).slant is none { return none }
-  Reaches { east_west: @reach(paced, spot, true), north_south: @reach(paced, spot, false) }
+  both(is_east_west => @reach(paced, spot, is_east_west))
 }
 
 fn Tracer.reach(self, paced: Survey, spot: Spot, is_east_west: Bool) -> Length {
-  along = if is_east_west { @east_west } else { @north_south }
-  ticks = mismatches.reach(paced, along, spot, is_east_west) else return :missing
+  ticks = mismatches.reach(paced, @routing.routes, spot, is_east_west) else return :missing
   if paced.leg(spot).typed_reach(is_east_west) is some(typed) {
     :measured(typed)
   } else {
@@ -264,12 +261,12 @@ fn Tracer.reach(self, paced: Survey, spot: Spot, is_east_west: Bool) -> Length {
 }
 
 fn Tracer.length(self, paced: Survey, spot: Spot, reaches: Reaches?) -> Length {
-  claim if @has_only_sizes(paced) { shows_leg(paced, @barred, spot, result, reaches) }
+  claim if @has_only_sizes(paced) { shows_leg(paced, @routing.barred, spot, result, reaches) }
 
   if paced.measurement(spot) is some(typed) { return :measured(typed) }
-  if reaches is some(both) {
-    east = both.east_west.ticks(paced) else return :missing
-    return :inferred(geometry.diagonal(east, both.north_south.ticks(paced) else return :missing))
+  if reaches is some(reach) {
+    east = reach.east_west.ticks(paced) else return :missing
+    return :inferred(geometry.diagonal(east, reach.north_south.ticks(paced) else return :missing))
   }
 
   // A door's width may follow on just one side, if the room on the other doesn't close.
@@ -278,33 +275,29 @@ fn Tracer.length(self, paced: Survey, spot: Spot, reaches: Reaches?) -> Length {
 }
 
 fn Tracer.depth(self, paced: Survey, doorway: Size) -> Length {
-  claim if @has_only_sizes(paced) { shows_depth(paced, @barred, doorway, result) }
+  claim if @has_only_sizes(paced) { shows_depth(paced, @routing.barred, doorway, result) }
 
   if paced.doorways[doorway].depth is some(typed) { return :measured(typed) }
   @inferred(:depth(doorway))
 }
 
 fn Tracer.inferred(self, blank: Blank) -> Length {
-  :inferred(@east_west.lengths.get(blank) else @north_south.lengths.get(blank) else return :missing)
+  :inferred(
+    @routing.routes.east_west.lengths.get(blank)
+      else @routing.routes.north_south.lengths.get(blank)
+      else return :missing
+  )
 }
 
 fn Tracer.has(self, obstacle: Obstacle) -> Bool {
-  @east_west_obstacles.has(obstacle) or @north_south_obstacles.has(obstacle)
-}
-
-fn Tracer.has_along(self, obstacle: Obstacle, is_east_west: Bool) -> Bool {
-  if is_east_west {
-    @east_west_obstacles.has(obstacle)
-  } else {
-    @north_south_obstacles.has(obstacle)
-  }
+  @obstacles.east_west.has(obstacle) or @obstacles.north_south.has(obstacle)
 }
 
 // Says whether a room holds up a length in a direction of its gap.
 fn Tracer.blames_gap(self, room: Size, gap: Gap?) -> Bool {
   miss = gap else return false
   [true, false].any(
-    is_east_west => miss.along(is_east_west) != 0 and @has_along(:gap(room), is_east_west)
+    is_east_west => miss.along(is_east_west) != 0 and @obstacles.along(is_east_west).has(:gap(room))
   )
 }
 
@@ -329,12 +322,12 @@ fn Tracer.walk(edit self, paced: Survey, room: Size) {
   var places: List<Place> = [place]
   for index, leg in paced.rooms[room].legs {
     spot = Spot { room, leg: index }
-    if @reaches(paced, spot) is some(both) {
+    if @reaches(paced, spot) is some(reach) {
       // A slant that has only its length is drawn at about 45 degrees.
       usual = paced.measured_ticks(spot).map(ticks => (7 * ticks).ceil_div(10))
         else paced.units.about_cm(usual_reach_cm)
       for is_east_west in [true, false] {
-        ticks = both.along(is_east_west).ticks(paced)
+        ticks = reach.along(is_east_west).ticks(paced)
         place = @step(place, leg.heading_in(is_east_west), ticks, least: 1, usual)
       }
     } else {
@@ -398,11 +391,21 @@ fn Tracer.fix_corners(edit self, room: Size, corners: [Size]) {
     // In a direction with any missing length, only the routes can say where a corner is. The walk
     // may reach it by measured walls, but not if it had begun somewhere else.
     if start.x.anchor != end.x.anchor {
-      @fix(room, first.x, walk[corner].x, @east_west.distance(room, corners[0], corner))
+      @fix(
+        room,
+        first.x,
+        walk[corner].x,
+        @routing.routes.east_west.distance(room, corners[0], corner),
+      )
     }
 
     if start.y.anchor != end.y.anchor {
-      @fix(room, first.y, walk[corner].y, @north_south.distance(room, corners[0], corner))
+      @fix(
+        room,
+        first.y,
+        walk[corner].y,
+        @routing.routes.north_south.distance(room, corners[0], corner),
+      )
     }
   }
 }
@@ -466,13 +469,13 @@ fn lay_out_room(paced: Survey, tracer: Tracer, solution: Solution, index: Size) 
 
   claim result.lengths.size == paced.rooms[index].legs.size
   claim if tracer.has_only_sizes(paced) {
-    shows_lengths(paced, tracer.barred, index, result.lengths, result.reaches)
+    shows_lengths(paced, tracer.routing.barred, index, result.lengths, result.reaches)
   }
 
   claim shows_gap(paced, index, result)
   claim if tracer.is_checked(paced) {
     shows_agreement(paced, index, result)
-      and tracer.barred.has(index) == not result.mismatches.is_empty()
+      and tracer.routing.barred.has(index) == not result.mismatches.is_empty()
   }
 
   claim result.shape is not :crossed or (result.gap is none and result.mismatches.is_empty())
@@ -485,9 +488,13 @@ fn lay_out_room(paced: Survey, tracer: Tracer, solution: Solution, index: Size) 
     room.legs.size,
     leg => tracer.length(paced, Spot { room: index, leg }, reaches[leg]),
   )
-  across = strides_along(paced, room.legs, lengths, reaches, is_east_west: true)
-  down = strides_along(paced, room.legs, lengths, reaches, is_east_west: false)
-  gap = if room.is_finished { closing.find_gap(across, down) } else { none }
+  strides = both(is_east_west => strides_along(paced, room.legs, lengths, reaches, is_east_west))
+  gap = if room.is_finished {
+    closing.find_gap(strides.east_west, strides.north_south)
+  } else {
+    none
+  }
+
   mismatched = tracer.verdicts.get(index)?.mismatches else []
   shape = find_shape(room, points, reaches, tracer.corners(index), gap, mismatched, paced.units)
   anchors = find_anchors(solution, room, walk, shape)
@@ -517,8 +524,8 @@ fn strides_along(
 
   List.filled_by(legs.size, leg => Stride {
     heading: legs[leg].heading_in(is_east_west),
-    ticks: if reaches[leg] is some(both) {
-      both.along(is_east_west).ticks(paced)
+    ticks: if reaches[leg] is some(reach) {
+      reach.along(is_east_west).ticks(paced)
     } else {
       lengths[leg].ticks(paced)
     },
@@ -615,7 +622,7 @@ fn doubles_back(legs: [Leg], points: [Point], reaches: [Reaches?], corners: Corn
 }
 
 fn is_guessed(reaches: Reaches?) -> Bool {
-  reaches is some(both) and (both.east_west is :missing or both.north_south is :missing)
+  reaches is some(reach) and (reach.east_west is :missing or reach.north_south is :missing)
 }
 
 fn lay_out_doorway(
@@ -649,7 +656,7 @@ fn Tracer.disputes(
   (meeting, is_east_west) = (@linings[index] + at, at % 2 == 0)
   miss = miss_at(solution, meeting, paced.units).abs()
   if miss == 0 { return false }
-  if @has_along(:disagreement(index), is_east_west) { return true }
+  if @obstacles.along(is_east_west).has(:disagreement(index)) { return true }
 
   // The routes can miss a mistake whose ring isn't sound, or has lengths that another one has left
   // open. If it's more than the gaps explain, it shares the blame for what its rings have lost.
@@ -657,7 +664,8 @@ fn Tracer.disputes(
   rings = Network.of(rooms.size, links).blocks_with([index]).join([])
   slack = slack_among(paced, rooms, rings, is_east_west) else return false
   miss > slack and (slack > 0 or not @is_measured(meeting)) and rings.any(other => {
-    @has_along(:unchecked(other), is_east_west) or @has_along(:disagreement(other), is_east_west)
+    @obstacles.along(is_east_west).has(:unchecked(other))
+      or @obstacles.along(is_east_west).has(:disagreement(other))
   })
 }
 

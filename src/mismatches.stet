@@ -2,6 +2,7 @@
 // doesn't close in either direction, so this decides which rooms the routes have to leave out.
 part proofs/mismatches
 
+import ./directions { Both, both }
 import ./filling { Filling, is_missing }
 import ./geometry
 import ./routes { Routes }
@@ -15,55 +16,57 @@ const agreement_cm = 2
 pub data Mismatch { leg: Size, given: Int, out: Int, is_exact: Bool }
 
 // How far each of a room's corners is beyond the one before, if that follows.
-pub data Sides { east_west: List<Int?>, north_south: List<Int?> }
+pub type Sides = Both<List<Int?>>
 
-fn Sides.are_known(self) -> Bool { not @east_west.has(none) and not @north_south.has(none) }
+fn are_known(sides: Sides) -> Bool {
+  not sides.east_west.has(none) and not sides.north_south.has(none)
+}
 
 // Why a room doesn't close, and the sides that it would have if it did.
 pub data Verdict { mismatches: List<Mismatch>, sides: Sides } where not mismatches.is_empty()
 
 // What follows in both directions, once the `barred` rooms are left out.
-pub data Both { barred: List<Size>, east_west: Routes, north_south: Routes }
+pub data Routing { barred: List<Size>, routes: Both<Routes> }
 
-fn Both.of(paced: Survey, take barred: List<Size>) -> Both {
+fn Routing.of(paced: Survey, take barred: List<Size>) -> Routing {
   claim result.barred == old barred and result.is_of(paced)
 
   east_west = Routes.of(paced, is_east_west: true, barred)
   north_south = Routes.of(paced, is_east_west: false, barred)
   prove has_only_sizes(paced, true, barred, east_west.lengths)
   prove has_only_sizes(paced, false, barred, north_south.lengths)
-  Both { barred, east_west, north_south }
+  Routing { barred, routes: Both { east_west, north_south } }
 }
 
 // Returns the routes that avoid each room whose slants disagree, and the verdict on each of those.
-pub fn check(paced: Survey) -> (Both, Map<Size, Verdict>) {
+pub fn check(paced: Survey) -> (Routing, Map<Size, Verdict>) {
   claim result.0.is_of(paced)
   claim every room: Size { result.0.barred.has(room) == result.1.has(room) }
-  claim is_checked(paced, result.0.east_west, result.0.north_south, result.1)
+  claim is_checked(paced, result.0.routes, result.1)
 
-  var both = Both.of(paced, []), verdicts = Map<Size, Verdict>()
-  own = own_sides(paced, both)
+  var routing = Routing.of(paced, []), verdicts = Map<Size, Verdict>()
+  own = own_sides(paced, routing)
 
   // Leaving a room out can settle a dispute, and so give another slant its reaches.
   loop {
-    invariant both.is_of(paced) and both.barred == verdicts.keys()
+    invariant routing.is_of(paced) and routing.barred == verdicts.keys()
 
-    suspects = both.suspects(paced, own)
+    suspects = routing.suspects(paced, own)
     if suspects.is_empty() { break }
-    for room, verdict in both.convict(paced, own, suspects) { verdicts[room] = verdict }
-    both = Both.of(paced, verdicts.keys())
+    for room, verdict in routing.convict(paced, own, suspects) { verdicts[room] = verdict }
+    routing = Routing.of(paced, verdicts.keys())
   }
 
   // A room was judged without the other suspects, and one that was cleared may give it more sides.
-  for room in both.barred {
-    if verdicts[room].sides.are_known() { continue }
-    others = both.barred.filter(other => other != room)
-    if Both.of(paced, others).judge(paced, room, own[room]) is some(fuller) {
+  for room in routing.barred {
+    if are_known(verdicts[room].sides) { continue }
+    others = routing.barred.filter(other => other != room)
+    if Routing.of(paced, others).judge(paced, room, own[room]) is some(fuller) {
       verdicts[room] = fuller
     }
   }
 
-  (both, verdicts)
+  (routing, verdicts)
 }
 
 fn needs_checking(room: Room) -> Bool {
@@ -71,18 +74,15 @@ fn needs_checking(room: Room) -> Bool {
 }
 
 // Returns what each room makes of its own sides, unless there's no slant to check.
-fn own_sides(paced: Survey, both: Both) -> List<Sides> {
+fn own_sides(paced: Survey, routing: Routing) -> List<Sides> {
   if not paced.rooms.any(room => needs_checking(room)) { return [] }
-  (across, down) = (both.east_west.own_sides(paced), both.north_south.own_sides(paced))
-  List.filled_by(paced.rooms.size, room => Sides {
-    east_west: across[room],
-    north_south: down[room],
-  })
+  found = both(is_east_west => routing.routes.along(is_east_west).own_sides(paced))
+  List.filled_by(paced.rooms.size, room => both(is_east_west => found.along(is_east_west)[room]))
 }
 
-fn Both.suspects(self, paced: Survey, own: [Sides]) -> Map<Size, Verdict> {
+fn Routing.suspects(self, paced: Survey, own: [Sides]) -> Map<Size, Verdict> {
   claim every room in 0..paced.rooms.size {
-    @barred.has(room) or result.has(room) or all_agree(paced, @east_west, @north_south, room)
+    @barred.has(room) or result.has(room) or all_agree(paced, @routes, room)
   }
 
   var suspects = Map<Size, Verdict>()
@@ -96,7 +96,7 @@ fn Both.suspects(self, paced: Survey, own: [Sides]) -> Map<Size, Verdict> {
 
 // One room's mistake can give a slant in another the wrong reach. So this keeps the suspects that
 // disagree with no help from the others, or else all of them, since there's then no telling.
-fn Both.convict(
+fn Routing.convict(
   self,
   paced: Survey,
   own: [Sides],
@@ -107,7 +107,8 @@ fn Both.convict(
     others = suspects.keys().filter(other => other != room)
     if others.is_empty() or verdict.sides == own[room] {
       firm[room] = verdict
-    } else if Both.of(paced, others + copy @barred).judge(paced, room, own[room]) is some(alone) {
+    } else if Routing.of(paced, others + copy @barred).judge(paced, room, own[room])
+        is some(alone) {
       firm[room] = alone
     }
   }
@@ -116,23 +117,26 @@ fn Both.convict(
 }
 
 // A room's own measurements count even where a ring disputes them, as they do for a gap.
-fn Both.judge(self, paced: Survey, room: Size, own: Sides) -> Verdict? {
-  claim if result is none { all_agree(paced, @east_west, @north_south, room) }
+fn Routing.judge(self, paced: Survey, room: Size, own: Sides) -> Verdict? {
+  claim if result is none { all_agree(paced, @routes, room) }
 
   corners = paced.rooms[room].corners()
-  sides = Sides {
-    east_west: either(own.east_west, @east_west.sides(room, corners)),
-    north_south: either(own.north_south, @north_south.sides(room, corners)),
-  }
+  sides = both(is_east_west => {
+    either(own.along(is_east_west), @routes.along(is_east_west).sides(room, corners))
+  })
 
   var mismatches = List<Mismatch>()
   for leg, piece in paced.rooms[room].legs {
     if piece.slant is none { continue }
     (spot, side) = (Spot { room, leg }, corners.find(leg) else panic("a slant starts at a corner"))
-    east = reach(paced, @east_west, spot, true) else sides.east_west[side].map(ticks => ticks.abs())
-    south =
-      reach(paced, @north_south, spot, false) else sides.north_south[side].map(ticks => ticks.abs())
-    if compare(paced, spot, east, south) is some(mismatch) { mismatches.push(mismatch) }
+    reaches = both(is_east_west => {
+      reach(paced, @routes, spot, is_east_west)
+        else sides.along(is_east_west)[side].map(ticks => ticks.abs())
+    })
+
+    if compare(paced, spot, reaches.east_west, reaches.north_south) is some(mismatch) {
+      mismatches.push(mismatch)
+    }
   }
 
   if mismatches.is_empty() { none } else { Verdict { mismatches, sides } }
@@ -143,10 +147,10 @@ fn either(first: [Int?], second: [Int?]) -> List<Int?> {
 }
 
 // Returns a slant's reach as the plan would show it.
-pub fn reach(paced: Survey, along: Routes, spot: Spot, is_east_west: Bool) -> Int? {
-  claim result == reach_by(paced, along, spot, is_east_west)
+pub fn reach(paced: Survey, found: Both<Routes>, spot: Spot, is_east_west: Bool) -> Int? {
+  claim result == reach_by(paced, found, spot, is_east_west)
 
-  paced.stride(spot, is_east_west).ticks else along.lengths.get(:leg(spot))
+  paced.stride(spot, is_east_west).ticks else found.along(is_east_west).lengths.get(:leg(spot))
 }
 
 fn compare(paced: Survey, spot: Spot, east: Int?, south: Int?) -> Mismatch? {

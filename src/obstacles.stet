@@ -9,9 +9,9 @@ pub type Obstacle =
   // or its own missing length was left open.
   | unchecked(doorway: Size)
 
-// Returns what holds things up in the direction of these routes. `across` has the other
+// Returns what holds things up in the direction of these routes. `other_way` has the other
 // direction's, and `tolerance` is how far out a ring may be and leave its rooms their areas.
-pub fn Routes.obstacles(self, paced: Survey, across: Routes, tolerance: Int) -> Set<Obstacle> {
+pub fn Routes.obstacles(self, paced: Survey, other_way: Routes, tolerance: Int) -> Set<Obstacle> {
   var obstacles = Set.of(@doubts.costly.map(doorway => Obstacle.disagreement(doorway)))
   for index, span in @axis.spans {
     if span.doorway is some(doorway) and @doubts.groups.has(@axis.span_groups[index]) {
@@ -21,7 +21,7 @@ pub fn Routes.obstacles(self, paced: Survey, across: Routes, tolerance: Int) -> 
 
   if @axis.ties.all(tie => @doubts.keeps(@axis, tie)) { return obstacles }
 
-  (detours, other_way) = (Detours.of(self), Detours.of(across))
+  (detours, other_detours) = (Detours.of(self), Detours.of(other_way))
   depths = @axis.spans.filter(span => span.blank is :depth(_) and not @lengths.has(span.blank))
   obstacles.extend(@obstacles_between(detours, depths.map(span => (span.low, span.high)), none))
   for room in 0..paced.rooms.size {
@@ -29,14 +29,14 @@ pub fn Routes.obstacles(self, paced: Survey, across: Routes, tolerance: Int) -> 
 
     // A side is only wanted for the room's area, which needs all of the others too.
     sides = @missing_sides(paced, room)
-    if detours.reach_all(sides) and other_way.reach_all(across.missing_sides(paced, room)) {
+    if detours.reach_all(sides) and other_detours.reach_all(other_way.missing_sides(paced, room)) {
       wanted.append(sides)
     }
 
     obstacles.extend(@obstacles_between(detours, wanted, own: room))
   }
 
-  for doorway in spoiling_doorways(paced, across, @axis, tolerance) {
+  for doorway in spoiling_doorways(paced, other_way, @axis, tolerance) {
     obstacles.add(:disagreement(doorway))
   }
 

@@ -7,6 +7,7 @@ import graph
 import ./axis { Axis, Tie }
 import ./bounds { Places }
 import ./cluster { Mark, position }
+import ./directions { Both }
 import ./filling { Filling, is_missing, is_sound_doorway, least_size }
 import ./network { Network }
 import ./question { Answer, Link, rebase }

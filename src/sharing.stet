@@ -22,36 +22,36 @@ fn Track.of(walk: [Int]) -> Track {
 fn Track.nearest_tick(self, offset: Int) -> Int { @start + (offset + @parts / 2).floor_div(@parts) }
 
 // A walk that ends where it began. It begins where the measured one does.
-pub type Closed { across: Track, down: Track }
+pub type Closed { east_west: Track, north_south: Track }
 
 pub fn Closed.of(walk: [Point]) -> Closed {
   Closed {
-    across: Track.of(walk.map(point => point.x)),
-    down: Track.of(walk.map(point => point.y)),
+    east_west: Track.of(walk.map(point => point.x)),
+    north_south: Track.of(walk.map(point => point.y)),
   }
 }
 
 pub fn Closed.points(self) -> List<Point> {
-  List.filled_by(@across.offsets.size, at => @nearest_point(@exact_point(at)))
+  List.filled_by(@east_west.offsets.size, at => @nearest_point(@exact_point(at)))
 }
 
 // Returns a point of the walk in the units that `in_ticks` and `strip_in_ticks` take.
 pub fn Closed.exact_point(self, at: Size) -> Point {
-  Point { x: @across.offsets[at], y: @down.offsets[at] }
+  Point { x: @east_west.offsets[at], y: @north_south.offsets[at] }
 }
 
 pub fn Closed.in_ticks(self, exact: Rect) -> Rect {
   Rect {
-    left: @across.nearest_tick(exact.left),
-    top: @down.nearest_tick(exact.top),
-    right: @across.nearest_tick(exact.right),
-    bottom: @down.nearest_tick(exact.bottom),
+    left: @east_west.nearest_tick(exact.left),
+    top: @north_south.nearest_tick(exact.top),
+    right: @east_west.nearest_tick(exact.right),
+    bottom: @north_south.nearest_tick(exact.bottom),
   }
 }
 
 // Leaves out a strip that has no height once it's rounded.
 pub fn Closed.strip_in_ticks(self, exact: Strip) -> Strip? {
-  (top, bottom) = (@down.nearest_tick(exact.top), @down.nearest_tick(exact.bottom))
+  (top, bottom) = (@north_south.nearest_tick(exact.top), @north_south.nearest_tick(exact.bottom))
   if top == bottom { return none }
   Strip { top, bottom, left: @edge_in_ticks(exact.left), right: @edge_in_ticks(exact.right) }
 }
@@ -61,16 +61,16 @@ fn Closed.edge_in_ticks(self, exact: Edge) -> Edge {
 }
 
 fn Closed.nearest_point(self, exact: Point) -> Point {
-  Point { x: @across.nearest_tick(exact.x), y: @down.nearest_tick(exact.y) }
+  Point { x: @east_west.nearest_tick(exact.x), y: @north_south.nearest_tick(exact.y) }
 }
 
 // Returns the area that it goes around, in whole square ticks. Its walls mustn't cross.
 pub fn Closed.area(self) -> Int {
   var twice = i128(0)
-  for at in 1..@across.offsets.size {
+  for at in 1..@east_west.offsets.size {
     (from, to) = (@exact_point(at - 1), @exact_point(at))
     twice += (i128(from.x) + to.x) * (to.y - from.y)
   }
 
-  Int(twice.abs() / 2 / @across.parts / @down.parts)
+  Int(twice.abs() / 2 / @east_west.parts / @north_south.parts)
 }

@@ -123,12 +123,12 @@ pub fn Sheet.diagonal(self, one: Square, other: Square) -> List<Trace> {
     (other, one)
   }
 
-  (across, down) = (to.column - from.column, 2 * (to.row - from.row))
-  steps = max(max(across.abs(), down), 1)
+  (columns, half_rows) = (to.column - from.column, 2 * (to.row - from.row))
+  steps = max(max(columns.abs(), half_rows), 1)
   var traces = List<Trace>()
   for step in 0..=steps {
-    column = from.column + (2 * across * step + steps).floor_div(2 * steps)
-    half = 2 * from.row + 1 + down * step / steps
+    column = from.column + (2 * columns * step + steps).floor_div(2 * steps)
+    half = 2 * from.row + 1 + half_rows * step / steps
     square = Square { column, row: half.floor_div(2) }
     if not @has(square) { continue }
     if traces.last()?.square != square {

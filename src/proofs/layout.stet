@@ -18,10 +18,10 @@ spec fn shows_lengths(
 // Says whether a slant has both of its reaches, and a straight leg has none.
 spec fn shows_reaches(paced: Survey, barred: [Size], spot: Spot, reaches: Reaches?) -> Bool {
   leg = survey.leg_at(paced.rooms, spot) else return false
-  both = reaches else return leg.slant is none
+  reach = reaches else return leg.slant is none
   leg.slant is not none
-    and shows_reach(paced, barred, spot, leg, true, both.east_west)
-    and shows_reach(paced, barred, spot, leg, false, both.north_south)
+    and shows_reach(paced, barred, spot, leg, true, reach.east_west)
+    and shows_reach(paced, barred, spot, leg, false, reach.north_south)
 }
 
 spec fn shows_reach(
@@ -52,9 +52,9 @@ spec fn shows_leg(
   reaches: Reaches?,
 ) -> Bool {
   if paced.typed_for(spot) is some(typed) { return length is :measured(shown) and shown == typed }
-  if reaches is some(both) {
-    east = both.east_west.size(paced) else return length is :missing
-    south = both.north_south.size(paced) else return length is :missing
+  if reaches is some(reach) {
+    east = reach.east_west.size(paced) else return length is :missing
+    south = reach.north_south.size(paced) else return length is :missing
     return length is :inferred(ticks)
       and geometry.is_nearest_root(ticks, east * east + south * south)
   }
@@ -81,14 +81,11 @@ spec fn shows_blank(paced: Survey, barred: [Size], blank: Blank, length: Length)
   }
 }
 
-spec fn Tracer.has_only_sizes(self, paced: Survey) -> Bool {
-  has_only_sizes(paced, true, @barred, @east_west.lengths)
-    and has_only_sizes(paced, false, @barred, @north_south.lengths)
-}
+spec fn Tracer.has_only_sizes(self, paced: Survey) -> Bool { @routing.is_of(paced) }
 
 spec fn Tracer.is_checked(self, paced: Survey) -> Bool {
-  mismatches.is_checked(paced, @east_west, @north_south, @verdicts)
-    and every room: Size { @barred.has(room) == @verdicts.has(room) }
+  mismatches.is_checked(paced, @routing.routes, @verdicts)
+    and every room: Size { @routing.barred.has(room) == @verdicts.has(room) }
 }
 
 // Says whether each typed length of a slant in a finished room agrees with the reaches that are
@@ -96,8 +93,8 @@ spec fn Tracer.is_checked(self, paced: Survey) -> Bool {
 spec fn shows_agreement(paced: Survey, index: Size, room: RoomLayout) -> Bool {
   walked = paced.rooms.get(index) else return false
   not walked.is_finished or not room.mismatches.is_empty() or every at, leg in walked.legs {
-    if room.reaches.get(at) is some(some(both)) {
-      mismatches.agrees(paced, leg, both.east_west.size(paced), both.north_south.size(paced))
+    if room.reaches.get(at) is some(some(reach)) {
+      mismatches.agrees(paced, leg, reach.east_west.size(paced), reach.north_south.size(paced))
     }
   }
 }
@@ -127,10 +124,10 @@ spec fn strides_shown(
   range_list(0, legs.size).map(leg => Stride {
     heading: legs[leg].heading_in(is_east_west),
     ticks: match reaches[leg] {
-      some(both) => if is_east_west {
-        both.east_west.size(paced)
+      some(reach) => if is_east_west {
+        reach.east_west.size(paced)
       } else {
-        both.north_south.size(paced)
+        reach.north_south.size(paced)
       }
       none => lengths[leg].size(paced)
     },

@@ -18,37 +18,25 @@ pub spec fn agrees(paced: Survey, leg: Leg, east: Int?, south: Int?) -> Bool {
 }
 
 // Returns the reach that was typed, or that follows by Pythagoras or by these routes.
-pub spec fn reach_by(paced: Survey, along: Routes, spot: Spot, is_east_west: Bool) -> Int? {
-  paced.stride_typed_for(spot, is_east_west).ticks else along.lengths.get(:leg(spot))
+pub spec fn reach_by(paced: Survey, found: Both<Routes>, spot: Spot, is_east_west: Bool) -> Int? {
+  paced.stride_typed_for(spot, is_east_west).ticks
+    else found.along(is_east_west).lengths.get(:leg(spot))
 }
 
-pub spec fn agrees_at(paced: Survey, east_west: Routes, north_south: Routes, spot: Spot) -> Bool {
+pub spec fn agrees_at(paced: Survey, found: Both<Routes>, spot: Spot) -> Bool {
   leg = survey.leg_at(paced.rooms, spot) else return true
-  agrees(
-    paced,
-    leg,
-    reach_by(paced, east_west, spot, true),
-    reach_by(paced, north_south, spot, false),
-  )
+  agrees(paced, leg, reach_by(paced, found, spot, true), reach_by(paced, found, spot, false))
 }
 
-pub spec fn all_agree(paced: Survey, east_west: Routes, north_south: Routes, room: Size) -> Bool {
-  found = paced.rooms.get(room) else return true
-  not found.is_finished or every leg in 0..found.legs.size {
-    agrees_at(paced, east_west, north_south, Spot { room, leg })
-  }
+pub spec fn all_agree(paced: Survey, found: Both<Routes>, room: Size) -> Bool {
+  walked = paced.rooms.get(room) else return true
+  not walked.is_finished
+    or every leg in 0..walked.legs.size { agrees_at(paced, found, Spot { room, leg }) }
 }
 
 // Says whether each room's slants agree, or else it has a verdict that lists one which doesn't.
-pub spec fn is_checked(
-  paced: Survey,
-  east_west: Routes,
-  north_south: Routes,
-  verdicts: Map<Size, Verdict>,
-) -> Bool {
-  every room in 0..paced.rooms.size {
-    verdicts.has(room) or all_agree(paced, east_west, north_south, room)
-  }
+pub spec fn is_checked(paced: Survey, found: Both<Routes>, verdicts: Map<Size, Verdict>) -> Bool {
+  every room in 0..paced.rooms.size { verdicts.has(room) or all_agree(paced, found, room) }
 }
 
 // Says whether every filling that fits gives it this size, and so does every one that fits what's
@@ -84,7 +72,7 @@ pub spec fn has_only_sizes(
   every blank, ticks in lengths { is_only_size(paced, is_east_west, barred, blank, ticks) }
 }
 
-spec fn Both.is_of(self, paced: Survey) -> Bool {
-  has_only_sizes(paced, true, @barred, @east_west.lengths)
-    and has_only_sizes(paced, false, @barred, @north_south.lengths)
+pub spec fn Routing.is_of(self, paced: Survey) -> Bool {
+  has_only_sizes(paced, true, @barred, @routes.east_west.lengths)
+    and has_only_sizes(paced, false, @barred, @routes.north_south.lengths)
 }
