@@ -2,7 +2,7 @@
 import extra/tui { display_width, truncate }
 import ./geometry { Point, Rect }
 import ./heading { Heading }
-import ./layout { Length }
+import ./lengths { Length }
 import ./plan { Plan }
 import ./sheet { Ink, Sheet, Square }
 import ./strips { Patch }

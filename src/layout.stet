@@ -8,7 +8,10 @@ import ./directions { Both, both }
 import ./floor
 import ./geometry { Point, Rect }
 import ./heading { Heading }
-import ./mismatches { Mismatch, Routing, Sides, Verdict, has_only_sizes, is_only_size }
+import ./lengths {
+  Length, Reaches, leg_length, shows_depth, shows_lengths, slant_reaches, wall_depth,
+}
+import ./mismatches { Mismatch, Routing, Sides, Verdict }
 import ./network { Network }
 import ./routes { Obstacle, Routes }
 import ./sharing { Closed }
@@ -16,26 +19,6 @@ import ./solver
 import ./strips { Strip }
 import ./survey { Blank, Doorway, Leg, Part, Room, Spot, Survey }
 import ./units { Units }
-
-pub type Length = measured(Text) | inferred(Int) | missing
-
-// Parentheses can't be typed in a length, so an inferred one can't pass for a measurement.
-pub fn Length.label(self, units: Units) -> Text {
-  claim match self {
-    :measured(typed) => result == typed
-    :inferred(_) => result.starts_with("(") and result.ends_with(")")
-    :missing => result == "?"
-  }
-
-  match self {
-    :measured(typed) => typed
-    :inferred(ticks) => "({units.format(ticks)})"
-    :missing => "?"
-  }
-}
-
-// How far a slant goes in each direction.
-pub type Reaches = Both<Length>
 
 pub data Floor {
   strips: List<Strip>,
@@ -200,7 +183,7 @@ const usual_depth_cm = 10
 const usual_reach_cm = 60
 
 fn Tracer.of(paced: Survey) -> Tracer {
-  claim result.has_only_sizes(paced) and result.is_checked(paced)
+  claim result.routing.is_of(paced) and result.is_checked(paced)
 
   (routing, verdicts) = mismatches.check(paced)
   tolerance = paced.units.about_cm(small_gap_cm)
@@ -240,55 +223,6 @@ fn Tracer.of(paced: Survey) -> Tracer {
   tracer
 }
 
-fn Tracer.reaches(self, paced: Survey, spot: Spot) -> Reaches? {
-  claim if @has_only_sizes(paced) { shows_reaches(paced, @routing.barred, spot, result) }
-  claim if result is some(reach) {
-    reach.east_west.size(paced) == mismatches.reach_by(paced, @routing.routes, spot, true)
-      and reach.north_south.size(paced) == mismatches.reach_by(paced, @routing.routes, spot, false)
-  }
-
-  if paced.leg(spot).slant is none { return none }
-  both(is_east_west => @reach(paced, spot, is_east_west))
-}
-
-fn Tracer.reach(self, paced: Survey, spot: Spot, is_east_west: Bool) -> Length {
-  ticks = mismatches.reach(paced, @routing.routes, spot, is_east_west) else return :missing
-  if paced.leg(spot).typed_reach(is_east_west) is some(typed) {
-    :measured(typed)
-  } else {
-    :inferred(ticks)
-  }
-}
-
-fn Tracer.length(self, paced: Survey, spot: Spot, reaches: Reaches?) -> Length {
-  claim if @has_only_sizes(paced) { shows_leg(paced, @routing.barred, spot, result, reaches) }
-
-  if paced.measurement(spot) is some(typed) { return :measured(typed) }
-  if reaches is some(reach) {
-    east = reach.east_west.ticks(paced) else return :missing
-    return :inferred(geometry.diagonal(east, reach.north_south.ticks(paced) else return :missing))
-  }
-
-  // A door's width may follow on just one side, if the room on the other doesn't close.
-  own = @inferred(:leg(spot))
-  if own is :missing and paced.behind(spot) is some(other) { @inferred(:leg(other)) } else { own }
-}
-
-fn Tracer.depth(self, paced: Survey, doorway: Size) -> Length {
-  claim if @has_only_sizes(paced) { shows_depth(paced, @routing.barred, doorway, result) }
-
-  if paced.doorways[doorway].depth is some(typed) { return :measured(typed) }
-  @inferred(:depth(doorway))
-}
-
-fn Tracer.inferred(self, blank: Blank) -> Length {
-  :inferred(
-    @routing.routes.east_west.lengths.get(blank)
-      else @routing.routes.north_south.lengths.get(blank)
-      else return :missing
-  )
-}
-
 fn Tracer.has(self, obstacle: Obstacle) -> Bool {
   @obstacles.east_west.has(obstacle) or @obstacles.north_south.has(obstacle)
 }
@@ -299,16 +233,6 @@ fn Tracer.blames_gap(self, room: Size, gap: Gap?) -> Bool {
   [true, false].any(
     is_east_west => miss.along(is_east_west) != 0 and @obstacles.along(is_east_west).has(:gap(room))
   )
-}
-
-fn Length.ticks(self, paced: Survey) -> Int? {
-  claim result == @size(paced)
-
-  match self {
-    :measured(typed) => paced.ticks(typed)
-    :inferred(ticks) => ticks
-    :missing => none
-  }
 }
 
 fn Tracer.walk(edit self, paced: Survey, room: Size) {
@@ -322,7 +246,7 @@ fn Tracer.walk(edit self, paced: Survey, room: Size) {
   var places: List<Place> = [place]
   for index, leg in paced.rooms[room].legs {
     spot = Spot { room, leg: index }
-    if @reaches(paced, spot) is some(reach) {
+    if slant_reaches(paced, @routing, spot) is some(reach) {
       // A slant that has only its length is drawn at about 45 degrees.
       usual = paced.measured_ticks(spot).map(ticks => (7 * ticks).ceil_div(10))
         else paced.units.about_cm(usual_reach_cm)
@@ -331,7 +255,7 @@ fn Tracer.walk(edit self, paced: Survey, room: Size) {
         place = @step(place, leg.heading_in(is_east_west), ticks, least: 1, usual)
       }
     } else {
-      ticks = @length(paced, spot, none).ticks(paced)
+      ticks = leg_length(paced, @routing, spot, none).ticks(paced)
       place =
         @step(place, leg.heading, ticks, least: 1, usual: paced.units.about_cm(usual_cm(leg.part)))
     }
@@ -349,7 +273,7 @@ fn Tracer.cross(edit self, paced: Survey, index: Size) -> Crossing {
   is_same_way = paced.leg(doorway.from).heading == paced.leg(doorway.to).heading
   (before, beside) = if is_same_way { (start, end) } else { (end, start) }
 
-  depth = @depth(paced, index).ticks(paced)
+  depth = wall_depth(paced, @routing, index).ticks(paced)
   first =
     @step(before, doorway.toward, depth, least: 0, usual: paced.units.about_cm(usual_depth_cm))
   second = if doorway.toward.is_horizontal() {
@@ -468,7 +392,7 @@ fn lay_out_room(paced: Survey, tracer: Tracer, solution: Solution, index: Size) 
   require index < paced.rooms.size
 
   claim result.lengths.size == paced.rooms[index].legs.size
-  claim if tracer.has_only_sizes(paced) {
+  claim if tracer.routing.is_of(paced) {
     shows_lengths(paced, tracer.routing.barred, index, result.lengths, result.reaches)
   }
 
@@ -483,10 +407,14 @@ fn lay_out_room(paced: Survey, tracer: Tracer, solution: Solution, index: Size) 
 
   (room, walk) = (paced.rooms[index], tracer.walks[index])
   points = walk.map(place => Point { x: solution.sketch(place.x), y: solution.sketch(place.y) })
-  reaches = List.filled_by(room.legs.size, leg => tracer.reaches(paced, Spot { room: index, leg }))
+  reaches = List.filled_by(room.legs.size, leg => slant_reaches(paced, tracer.routing, Spot {
+    room: index,
+    leg,
+  }))
+
   lengths = List.filled_by(
     room.legs.size,
-    leg => tracer.length(paced, Spot { room: index, leg }, reaches[leg]),
+    leg => leg_length(paced, tracer.routing, Spot { room: index, leg }, reaches[leg]),
   )
   strides = both(is_east_west => strides_along(paced, room.legs, lengths, reaches, is_east_west))
   gap = if room.is_finished {
@@ -636,7 +564,7 @@ fn lay_out_doorway(
   far_gap = tracer.gap(solution, pair + 2, paced.units)
   gap = tracer.gap(solution, pair, paced.units) else far_gap
   DoorwayLayout {
-    depth: tracer.depth(paced, index),
+    depth: wall_depth(paced, tracer.routing, index),
     gap,
     far_gap,
     holds_up_lengths: tracer.has(:two_widths(index)),

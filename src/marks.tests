@@ -3,7 +3,7 @@ import random
 import ./app { App }
 import ./drawing
 import ./homes { odd_survey, slanted_survey }
-import ./layout { Length }
+import ./lengths { Length }
 import ./plan { Plan }
 import ./report
 import ./sheet { Sheet, Square }

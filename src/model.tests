@@ -4,7 +4,8 @@ import random
 import ./floor
 import ./geometry { Point }
 import ./homes { Home, Walked, disputed_survey, odd_survey, slanted_survey }
-import ./layout { Layout, Length, RoomLayout }
+import ./layout { Layout, RoomLayout }
+import ./lengths { Length }
 import ./plan { Plan }
 import ./results { not_filled_in, to_check, until_corrected }
 import ./survey { Spot, Survey }

@@ -3,7 +3,7 @@ import random
 import ./app { App }
 import ./flats { Flat, b_by_itself, hall }
 import ./homes { Home }
-import ./layout { Length }
+import ./lengths { Length }
 import ./plan { Plan }
 import ./report
 import ./results { b_to_a, not_filled_in, red_lines, shown_to_check, until_corrected }

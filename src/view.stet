@@ -5,7 +5,7 @@ import ./app { App }
 import ./drawing
 import ./geometry { Rect }
 import ./keys
-import ./layout { Length }
+import ./lengths { Length }
 import ./prompts
 import ./report
 import ./sheet { Ink, Sheet }
