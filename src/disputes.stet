@@ -1,13 +1,15 @@
 // How far out the rings that don't line up are, and which rooms keep an area in spite of them.
 part of routes
 
-// Returns the finished rooms whose own measurements fix their corners, apart from those with a
-// missing length that's disputed by a ring which is more than `tolerance` out either way.
-pub fn spared_rooms(paced: Survey, found: Both<Routes>, tolerance: Int) -> Set<Size> {
+// A room is *spared* if it keeps the area that its own measurements give, though a ring may dispute
+// its missing lengths. Those are the finished rooms whose own measurements fix their corners,
+// unless such a ring is more than a small gap out either way.
+pub fn spared_rooms(paced: Survey, found: Both<Routes>) -> Set<Size> {
   if found.east_west.doubts.groups.is_empty() and found.north_south.doubts.groups.is_empty() {
     return Set()
   }
 
+  tolerance = tape.small_gap(paced.units)
   (east_west, north_south) = (found.east_west.axis, found.north_south.axis)
   rooms_with_own_corners(paced, east_west)
     .intersection(rooms_with_own_corners(paced, north_south))
@@ -43,9 +45,9 @@ fn rooms_far_out(along: Axis, other_axis: Axis, tolerance: Int) -> Set<Size> {
 
 // Returns the doorways of the rings that `found` disputes by so little that a room would keep its
 // own area, but that are too far out in the other direction.
-fn spoiling_doorways(paced: Survey, found: Routes, other_axis: Axis, tolerance: Int) -> List<Size> {
+fn spoiling_doorways(paced: Survey, found: Routes, other_axis: Axis) -> List<Size> {
   if found.doubts.groups.is_empty() { return [] }
-  along = found.axis
+  (along, tolerance) = (found.axis, tape.small_gap(paced.units))
   rooms =
     rooms_with_own_corners(paced, along).intersection(rooms_with_own_corners(paced, other_axis))
   find_tangles(along)

@@ -5,7 +5,6 @@ part proofs/layout
 import ./closing { Gap, Stride }
 import ./cluster { Mark, Meeting, Solution, Unknown }
 import ./directions { Both, both }
-import ./floor
 import ./geometry { Point, Rect }
 import ./heading { Heading }
 import ./lengths {
@@ -14,42 +13,12 @@ import ./lengths {
 import ./mismatches { Mismatch, Routing, Sides, Verdict }
 import ./network { Network }
 import ./routes { Obstacle, Routes }
-import ./sharing { Closed }
+import ./shapes { Corners, Shape, find_shape, never_turns_back }
 import ./solver
 import ./strips { Strip }
 import ./survey { Blank, Doorway, Leg, Part, Room, Spot, Survey }
+import ./tape
 import ./units { Units }
-
-pub data Floor {
-  strips: List<Strip>,
-  // What it fills in looking for spaces, since behind a cut corner there's usually a flue.
-  rects: List<Rect>,
-  // Where each point of the room's walk is, once any gap has been shared out.
-  points: List<Point>,
-  // This is taken before the strips are rounded to whole ticks.
-  area: Int,
-  // A small gap was shared out to get this shape, or a ring or a slant that's a little out was
-  // ignored.
-  is_rough: Bool,
-}
-
-// A room's floor, or the reason that it has none.
-pub type Shape = known(Floor) | unfinished | open | needs_lengths | crossed
-
-// A tape seldom closes a room or a ring exactly, so one that's no more than this out costs no
-// floor.
-const small_gap_cm = 10
-
-// No tape is exact, so it isn't worth going back for something that's no more than this out.
-pub const tape_error_cm = 2
-
-fn is_wide(gap: Gap, units: Units) -> Bool {
-  max(gap.east.abs(), gap.south.abs()) > units.about_cm(small_gap_cm)
-}
-
-fn is_far_out(mismatch: Mismatch, units: Units) -> Bool {
-  mismatch.out > units.about_cm(small_gap_cm)
-}
 
 pub data RoomLayout {
   // Where each leg starts, and then where the last one ends. Missing lengths are guessed.
@@ -76,8 +45,8 @@ pub fn RoomLayout.numbers(self) -> List<Length> {
 }
 
 pub fn RoomLayout.has_wide_gap(self, units: Units) -> Bool {
-  (@gap is some(miss) and is_wide(miss, units))
-    or @mismatches.any(mismatch => is_far_out(mismatch, units))
+  (@gap is some(miss) and tape.is_wide(miss, units))
+    or @mismatches.any(mismatch => mismatch.out > tape.small_gap(units))
 }
 
 // In each direction, rooms with the same anchor are certain to lie as they're drawn. Between any
@@ -167,7 +136,6 @@ type Tracer {
   linings: List<Size> = [],
   // The finished rooms that have a corner whose place in the room doesn't follow.
   shapeless: Set<Size> = Set(),
-  // The rooms that may go by their own measurements if they're shapeless.
   spared: Set<Size>,
   // What holds up lengths in each direction.
   obstacles: Both<Set<Obstacle>>,
@@ -186,11 +154,9 @@ fn Tracer.of(paced: Survey) -> Tracer {
   claim result.routing.is_of(paced) and result.is_checked(paced)
 
   (routing, verdicts) = mismatches.check(paced)
-  tolerance = paced.units.about_cm(small_gap_cm)
-  spared = routes.spared_rooms(paced, routing.routes, tolerance)
+  spared = routes.spared_rooms(paced, routing.routes)
   obstacles = both(is_east_west => {
-    routing.routes.along(is_east_west)
-      .obstacles(paced, routing.routes.along(not is_east_west), tolerance)
+    routing.routes.along(is_east_west).obstacles(paced, routing.routes.along(not is_east_west))
   })
 
   var tracer = Tracer { routing, verdicts, spared, obstacles }
@@ -353,11 +319,8 @@ fn Tracer.fix(edit self, room: Size, from: Mark, to: Mark, distance: Int?) {
   }
 }
 
-// Disputed corners are those that the room's own measurements give, and a ring nearly agrees with.
-type Corners = certain | disputed | unknown
-
 fn Tracer.corners(self, room: Size) -> Corners {
-  if not @shapeless.has(room) { :certain } else if @spared.has(room) { :disputed } else { :unknown }
+  if not @shapeless.has(room) { :certain } else if @spared.has(room) { :spared } else { :unknown }
 }
 
 // Adds a meeting for x and one for y, and returns the first one's index.
@@ -380,7 +343,7 @@ fn Tracer.gap(self, solution: Solution, pair: Size, units: Units) -> Gap? {
 // for the tape's error.
 fn miss_at(solution: Solution, meeting: Size, units: Units) -> Int {
   miss = solution.misses[meeting]
-  if miss.abs() <= units.about_cm(tape_error_cm) { solution.full_misses[meeting] } else { miss }
+  if miss.abs() <= tape.error(units) { solution.full_misses[meeting] } else { miss }
 }
 
 // Says whether no missing length comes between a meeting's two marks.
@@ -492,65 +455,6 @@ fn find_firm_anchors(paced: Survey, tracer: Tracer, rooms: [RoomLayout]) -> List
 fn common_anchor(solution: Solution, marks: [Mark]) -> Size? {
   anchor = solution.pins[marks[0].anchor].anchor
   if marks.all(mark => solution.pins[mark.anchor].anchor == anchor) { anchor } else { none }
-}
-
-// Only the corners have to be known, so a room can have an area before its windows have places.
-fn find_shape(
-  room: Room,
-  points: [Point],
-  reaches: [Reaches?],
-  corners: Corners,
-  gap: Gap?,
-  mismatched: [Mismatch],
-  units: Units,
-) -> Shape {
-  claim result is not :crossed or (gap is none and mismatched.is_empty())
-  claim result is not :known(_) or never_turns_back(room.legs)
-
-  if not room.is_finished { return :unfinished }
-  if gap is some(miss) and (is_wide(miss, units) or not miss.is_exact) { return :open }
-  if mismatched.any(mismatch => is_far_out(mismatch, units) or not mismatch.is_exact) {
-    return :open
-  }
-
-  // Sharing out a gap can push one wall through another, though the real ones don't cross.
-  closes = gap is none and mismatched.is_empty()
-  tangled: Shape = if closes { :crossed } else { :open }
-  if doubles_back(room.legs, points, reaches, corners) { return tangled }
-  if corners is :unknown { return :needs_lengths }
-  closed = Closed.of(points)
-  exact = floor.inside(room.corners().map(corner => closed.exact_point(corner))) else return tangled
-  :known(Floor {
-    strips: exact.filter_map(strip => closed.strip_in_ticks(strip)),
-    rects: floor.filled_out(exact).map(rect => closed.in_ticks(rect)),
-    points: closed.points(),
-    area: closed.area(),
-    is_rough: not closes or corners is :disputed,
-  })
-}
-
-// Says whether a leg runs straight back along the one before it, counting the last and the first.
-// The two enclose nothing, so the floor wouldn't show it.
-fn doubles_back(legs: [Leg], points: [Point], reaches: [Reaches?], corners: Corners) -> Bool {
-  claim result or never_turns_back(legs)
-
-  for at, leg in legs {
-    next = (at + 1) % legs.size
-    if leg.slant is none and legs[next].slant is none {
-      if legs[next].heading == leg.heading.opposite() { return true }
-    } else if corners is not :unknown
-        or not (is_guessed(reaches[at]) or is_guessed(reaches[next])) {
-      if points[at].to(points[at + 1]).is_opposite(points[next].to(points[next + 1])) {
-        return true
-      }
-    }
-  }
-
-  false
-}
-
-fn is_guessed(reaches: Reaches?) -> Bool {
-  reaches is some(reach) and (reach.east_west is :missing or reach.north_south is :missing)
 }
 
 fn lay_out_doorway(

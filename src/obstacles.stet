@@ -10,8 +10,8 @@ pub type Obstacle =
   | unchecked(doorway: Size)
 
 // Returns what holds things up in the direction of these routes. `other_way` has the other
-// direction's, and `tolerance` is how far out a ring may be and leave its rooms their areas.
-pub fn Routes.obstacles(self, paced: Survey, other_way: Routes, tolerance: Int) -> Set<Obstacle> {
+// direction's.
+pub fn Routes.obstacles(self, paced: Survey, other_way: Routes) -> Set<Obstacle> {
   var obstacles = Set.of(@doubts.costly.map(doorway => Obstacle.disagreement(doorway)))
   for index, span in @axis.spans {
     if span.doorway is some(doorway) and @doubts.groups.has(@axis.span_groups[index]) {
@@ -36,7 +36,7 @@ pub fn Routes.obstacles(self, paced: Survey, other_way: Routes, tolerance: Int) 
     obstacles.extend(@obstacles_between(detours, wanted, own: room))
   }
 
-  for doorway in spoiling_doorways(paced, other_way, @axis, tolerance) {
+  for doorway in spoiling_doorways(paced, other_way, @axis) {
     obstacles.add(:disagreement(doorway))
   }
 

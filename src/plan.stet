@@ -5,11 +5,13 @@ import ./closing { Gap }
 import ./floor
 import ./geometry { Point, Rect }
 import ./heading { Heading }
-import ./layout { Floor, Layout, tape_error_cm }
+import ./layout { Layout }
 import ./mismatches { Mismatch }
+import ./shapes { Floor }
 import ./spaces { Space, Wall }
 import ./strips { Extent, Patch }
 import ./survey { Doorway, Spot, Survey }
+import ./tape
 import ./units { Units }
 
 // Any space between rooms that's thicker than this is pointed out, unless it's a measured wall.
@@ -191,7 +193,7 @@ fn Plan.is_room_near_enough(self, index: Size, gap: Gap) -> Bool {
 
   // A slant's line answers for walls that cross once the gap is shared.
   is_costly = room.gap_holds_up_lengths or (room.mismatches.is_empty() and room.shape is :open)
-  is_slight(gap, @paced.units) and not is_costly
+  tape.explains(gap, @paced.units) and not is_costly
 }
 
 // Gives a room's gap if the findings leave it out, since every gap has to be told somewhere.
@@ -253,7 +255,7 @@ fn Plan.describe_door_gap(self, doorway: Doorway, first: Gap, last: Gap) -> Text
   if near == 0 and far != 0 { return "{told} and {rest} of where it should be." }
 
   // If it was measured, its two widths say how far out the other end is.
-  is_hidden = far.abs() > max(near.abs(), @paced.units.about_cm(tape_error_cm))
+  is_hidden = far.abs() > max(near.abs(), tape.error(@paced.units))
     and @paced.measurement(doorway.from) is none
   "{told} of where it should be.{if is_hidden { " Its other end is {rest}." } else { "" }}"
 }
@@ -264,16 +266,11 @@ fn Plan.is_door_near_enough(self, index: Size, gap: Gap) -> Bool {
   if laid_out.is_disputed or laid_out.holds_up_lengths { return false }
   if @paced.leg(doorway.from).length is some(one)
       and @paced.leg(doorway.to).length is some(other)
-      and (@paced.ticks(one) - @paced.ticks(other)).abs() > @paced.units.about_cm(tape_error_cm) {
+      and (@paced.ticks(one) - @paced.ticks(other)).abs() > tape.error(@paced.units) {
     return false
   }
 
-  is_slight(gap, @paced.units) and is_slight(laid_out.far_gap else gap, @paced.units)
-}
-
-// A gap that isn't exact could be any size.
-fn is_slight(gap: Gap, units: Units) -> Bool {
-  gap.is_exact and max(gap.east.abs(), gap.south.abs()) <= units.about_cm(tape_error_cm)
+  tape.explains(gap, @paced.units) and tape.explains(laid_out.far_gap else gap, @paced.units)
 }
 
 fn describe_gap(gap: Gap, units: Units) -> Text {

@@ -12,6 +12,7 @@ import ./filling { Filling, is_missing, is_sound_doorway, least_size }
 import ./network { Network }
 import ./question { Answer, Link, rebase }
 import ./survey { Blank, Spot, Survey }
+import ./tape
 
 pub type Routes {
   axis: Axis,

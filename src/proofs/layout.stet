@@ -51,14 +51,3 @@ spec fn strides_shown(
     },
   })
 }
-
-// Says whether no straight leg is followed by one that heads the opposite way, all the way round.
-spec fn never_turns_back(legs: [Leg]) -> Bool {
-  every at, leg in legs {
-    next = legs[(at + 1) % legs.size]
-    leg.slant is not none
-      or next.slant is not none
-      or leg.heading.dx + next.heading.dx != 0
-      or leg.heading.dy + next.heading.dy != 0
-  }
-}
