@@ -18,10 +18,12 @@ pub data Solution {
   pins: List<Mark>,
   // A guess at each anchor's position, which is only for drawing.
   guesses: List<Int>,
-  // For each meeting, the least by which its end is past its start, or 0 if they can meet.
-  misses: List<Int>,
-  // Those only go by the meetings that came before. These go by all of the meetings that do meet.
-  full_misses: List<Int>,
+  // The meetings are made in turn, and one that can't be is skipped. For each, this is the least by
+  // which its end was past its start when its turn came, or 0 if it was made.
+  misses_in_turn: List<Int>,
+  // The same once they've all had their turns. Later meetings narrow down the missing lengths, so
+  // one that was skipped can miss by more than it did, but never by less.
+  misses_at_end: List<Int>,
 }
 
 pub fn Solution.sketch(self, mark: Mark) -> Int { @guesses[mark.anchor] + mark.offset }
@@ -70,31 +72,31 @@ pub fn settle(unknowns: [Unknown], meetings: [Meeting]) -> Solution {
   // if there's no way at all.
   claim every places: Places {
     if fits(places.at, unknowns, meetings) {
-      obeys_pins(places.at, result.pins) and every miss in result.misses { miss == 0 }
+      obeys_pins(places.at, result.pins) and every miss in result.misses_in_turn { miss == 0 }
     }
   }
 
-  claim result.pins.size == unknowns.size + 1 and result.misses.size == meetings.size
+  claim result.pins.size == unknowns.size + 1 and result.misses_in_turn.size == meetings.size
 
   // After a miss, no anchor is fixed to another, so none of these lengths is filled in.
-  claim if result.misses.any(miss => miss != 0) {
+  claim if result.misses_in_turn.any(miss => miss != 0) {
     every i in 0..result.pins.size { result.pins[i].anchor == i }
   }
 
-  var bounds = Bounds.new(unknowns.size + 1), misses = List<Int>(), pins = List<Mark>()
+  var bounds = Bounds.new(unknowns.size + 1), misses_in_turn = List<Int>(), pins = List<Mark>()
   for index, unknown in unknowns { add_unknown(edit bounds, unknown, index + 1) }
 
   for meeting in meetings {
     invariant every places: Places {
       if fits(places.at, unknowns, meetings) {
-        bounds.allows(places.at) and every miss in misses { miss == 0 }
+        bounds.allows(places.at) and every miss in misses_in_turn { miss == 0 }
       }
     }
 
-    misses.push(add_meeting(edit bounds, meeting))
+    misses_in_turn.push(add_meeting(edit bounds, meeting))
   }
 
-  is_possible = misses.all(miss => miss == 0)
+  is_possible = misses_in_turn.all(miss => miss == 0)
   for anchor in 0..bounds.count {
     invariant pins.size == anchor
     invariant every places: Places {
@@ -106,8 +108,8 @@ pub fn settle(unknowns: [Unknown], meetings: [Meeting]) -> Solution {
     pins.push(if is_possible { pin(bounds, anchor) } else { Mark { anchor, offset: 0 } })
   }
 
-  full_misses = meetings.map(meeting => miss_of(bounds, meeting))
-  Solution { pins, guesses: guess_places(bounds, unknowns), misses, full_misses }
+  misses_at_end = meetings.map(meeting => miss_of(bounds, meeting))
+  Solution { pins, guesses: guess_places(bounds, unknowns), misses_in_turn, misses_at_end }
 }
 
 fn add_unknown(edit bounds: Bounds, unknown: Unknown, end: Size) {

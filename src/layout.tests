@@ -1,4 +1,6 @@
 import random
+import ./geometry { Rect }
+import ./heading { Heading }
 import ./homes { odd_survey, slanted_survey }
 import ./strips
 import ./walks { at, enter, join, one_room, three_rooms, walk }
@@ -10,6 +12,8 @@ fn labels(paced: Survey, room: Size) -> Text {
 fn room_labels(legs: Str) -> Text { labels(one_room(legs), 0) }
 
 fn room_gap(legs: Str) -> Gap? { Layout.of(one_room(legs)).rooms[0].gap }
+
+const lined_up: Ends<Gap?> = Ends { first: none, last: none }
 
 test room_labels {
   "e4 s3.0 w? n? ."         => "4 3.0 (4.00) (3.00)"
@@ -65,7 +69,7 @@ test "the next room starts across the wall from its door, in every direction" {
 
   layout = Layout.of(paced)
   expect layout.rooms[1].points == if turns_around { jambs.reversed() } else { jambs }
-  expect layout.doorways == [DoorwayLayout { depth: :measured("0.15"), gap: none }]
+  expect layout.doorways == [DoorwayLayout { depth: :measured("0.15"), gaps: lined_up }]
 }
 
 // Expects `to` to lie that way from `from`, at this length, or else at no less than the least.
@@ -116,7 +120,7 @@ test "in any home, a room starts across the wall from its door, and is drawn as 
   for index, doorway in paced.doorways {
     (near, far) = (found.rooms[doorway.from.room].points, found.rooms[doorway.to.room].points)
     is_same_way = paced.leg(doorway.from).heading == paced.leg(doorway.to).heading
-    lines_up = found.doorways[index].gap is none
+    lines_up = found.doorways[index].gaps == lined_up
     for jamb in 0..2 {
       if not lines_up and not (doorway.to.is_entrance() and jamb == 0) { continue }
       opposite = near[doorway.from.leg + if is_same_way { jamb } else { 1 - jamb }]
@@ -133,7 +137,8 @@ test "a door's width follows from either room, unless they disagree" {
 
   paced.set_length(at(0, 4), "2.8")
   expect labels(paced, 0) == "1 ? 1 3 2.8 3" and labels(paced, 1) == "? 1 2 2.9 2 1"
-  expect Layout.of(paced).doorways[0].gap == Gap { east: -100, south: 0, is_exact: false }
+  expect Layout.of(paced).doorways[0].gaps
+    == Ends { first: none, last: some(Gap { east: -100, south: 0, is_exact: false }) }
 }
 
 test "one room's gap doesn't stop its neighbor's lengths from being filled in" {
@@ -150,13 +155,14 @@ test "a ring of rooms gives lengths that no one room does" {
   paced.set_length(at(1, 4), "1")
   join(edit paced, at(1, 5), at(2, 3), none)
   expect labels(paced, 1) == "0.8 1 (3.00) 3 1 0.8 (1.20) 1.2"
-  expect Layout.of(paced).doorways[2] == DoorwayLayout { depth: :inferred(100), gap: none }
+  expect Layout.of(paced).doorways[2] == DoorwayLayout { depth: :inferred(100), gaps: lined_up }
 }
 
 test "a doorway whose sides don't line up has a gap" {
   var paced = three_rooms()
   join(edit paced, at(1, 5), at(2, 3), "0.13")
-  expect Layout.of(paced).doorways[2].gap == Gap { east: 30, south: 0, is_exact: true }
+  gap: Gap? = Gap { east: 30, south: 0, is_exact: true }
+  expect Layout.of(paced).doorways[2].gaps == Ends { first: gap, last: gap }
 }
 
 fn room_area(legs: Str) -> Text {
@@ -222,6 +228,7 @@ test "whichever lengths of a real home are left out, those filled in are the tru
   }
 
   for doorway in found.doorways {
-    expect doorway.gap is none and doorway.depth is :missing | :inferred(100) | :measured("0.1")
+    expect doorway.gaps == lined_up
+      and doorway.depth is :missing | :inferred(100) | :measured("0.1")
   }
 }

@@ -696,7 +696,7 @@ fn check_lengths(paced: Survey) -> List<Verdict> {
   }
 
   // Doors that can't all line up are pointed out, and those that can aren't.
-  is_reported = found.doorways.any(doorway => doorway.gap is not none)
+  is_reported = found.doorways.any(doorway => not doorway.lines_up())
   if not agree { expect is_reported }
   if agree and [east_west, north_south].all(sound => sound.doorways.size == paced.doorways.size) {
     expect not is_reported

@@ -7,6 +7,7 @@ import ./geometry { Point, Rect }
 import ./heading { Heading }
 import ./layout { Layout }
 import ./mismatches { Mismatch }
+import ./placing { Ends }
 import ./shapes { Floor }
 import ./spaces { Space, Wall }
 import ./strips { Extent, Patch }
@@ -221,11 +222,10 @@ fn Plan.doorway_finding(self, index: Size) -> Text? {
   claim (result is not none) == door_needs_line(@paced, @layout, index)
 
   laid_out = @layout.doorways[index]
-  gap = try laid_out.gap
-  if @is_door_near_enough(index, gap) { return none }
+  if laid_out.lines_up() or @is_door_near_enough(index) { return none }
   doorway = @paced.doorways[index]
   (near, far) = (@name(doorway.from.room), @name(doorway.to.room))
-  var text = "The door from {near} to {far} doesn't line up: in {far} it's {@describe_door_gap(doorway, gap, laid_out.far_gap else gap)}"
+  var text = "The door from {near} to {far} doesn't line up: in {far} it's {@describe_door_gap(doorway, laid_out.gaps)}"
   if @paced.leg(doorway.from).length is some(one)
       and @paced.leg(doorway.to).length is some(other)
       and @paced.ticks(one) != @paced.ticks(other) {
@@ -244,7 +244,12 @@ fn Plan.doorway_finding(self, index: Size) -> Text? {
 
 // Gives the gap at a door's first end, and whatever that would hide at its last. They can only
 // differ along the wall.
-fn Plan.describe_door_gap(self, doorway: Doorway, first: Gap, last: Gap) -> Text {
+fn Plan.describe_door_gap(self, doorway: Doorway, gaps: Ends<Gap?>) -> Text {
+  (some(first), some(last)) = (gaps.first, gaps.last) else {
+    only = gaps.first else gaps.last else panic("one end is out")
+    return "{describe_gap(only, @paced.units)} of where it should be."
+  }
+
   is_east_west = not doorway.toward.is_horizontal()
   (near, far) = (first.along(is_east_west), last.along(is_east_west))
   told = describe_gap(first, @paced.units)
@@ -261,7 +266,7 @@ fn Plan.describe_door_gap(self, doorway: Doorway, first: Gap, last: Gap) -> Text
 }
 
 // Says whether the tape explains a door's gap, and no length is missing because of it.
-fn Plan.is_door_near_enough(self, index: Size, gap: Gap) -> Bool {
+fn Plan.is_door_near_enough(self, index: Size) -> Bool {
   (laid_out, doorway) = (@layout.doorways[index], @paced.doorways[index])
   if laid_out.is_disputed or laid_out.holds_up_lengths { return false }
   if @paced.leg(doorway.from).length is some(one)
@@ -270,7 +275,9 @@ fn Plan.is_door_near_enough(self, index: Size, gap: Gap) -> Bool {
     return false
   }
 
-  tape.explains(gap, @paced.units) and tape.explains(laid_out.far_gap else gap, @paced.units)
+  [laid_out.gaps.first, laid_out.gaps.last]
+    .filter_map(gap => gap)
+    .all(gap => tape.explains(gap, @paced.units))
 }
 
 fn describe_gap(gap: Gap, units: Units) -> Text {

@@ -41,7 +41,7 @@ pub fn answer(bodies: Size, links: [Link]) -> Answer {
 
   solution = solver.solve(question.unknowns, question.meetings)
   var missed = List<Size>()
-  for index, miss in solution.misses {
+  for index, miss in solution.misses_in_turn {
     if miss != 0 { missed.push(rings.closers[index]) }
   }
 

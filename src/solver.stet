@@ -29,7 +29,13 @@ pub fn solve(unknowns: [Unknown], meetings: [Meeting]) -> Solution {
 
   anchors = unknowns.size + 1
   pins = List.filled_by(anchors, anchor => Mark { anchor, offset: 0 })
-  var whole = Solution { pins, guesses: List.filled(anchors, 0), misses, full_misses: misses }
+  var whole = Solution {
+    pins,
+    guesses: List.filled(anchors, 0),
+    misses_in_turn: misses,
+    misses_at_end: misses,
+  }
+
   for members in find_clusters(unknowns, meetings) {
     settle_into(edit whole, members, unknowns, meetings)
   }
@@ -38,7 +44,7 @@ pub fn solve(unknowns: [Unknown], meetings: [Meeting]) -> Solution {
 }
 
 spec fn is_true_of(solution: Solution, places: [Int]) -> Bool {
-  obeys_pins(places, solution.pins) and every miss in solution.misses { miss == 0 }
+  obeys_pins(places, solution.pins) and every miss in solution.misses_in_turn { miss == 0 }
 }
 
 // Returns the clusters in the order of their first unknowns, so each hangs from an earlier one.
@@ -99,8 +105,8 @@ fn settle_into(edit whole: Solution, members: Members, unknowns: [Unknown], meet
   }
 
   for local, index in members.meetings {
-    whole.misses[index] = part.misses[local]
-    whole.full_misses[index] = part.full_misses[local]
+    whole.misses_in_turn[index] = part.misses_in_turn[local]
+    whole.misses_at_end[index] = part.misses_at_end[local]
   }
 }
 

@@ -18,7 +18,13 @@ test "a length that two meetings disagree about is left open, and others are sti
   )
   expect solution.distance(mark(0, 0), mark(1, 0)) is none
   expect solution.distance(mark(1, 0), mark(2, 0)) == 7
-  expect solution.misses == [0, -3, 0]
+  expect solution.misses_in_turn == [0, -3, 0]
+}
+
+test "a meeting that's skipped misses by more once a later one has settled its length" {
+  solution =
+    solve([rising(mark(0, 0))], [meet(mark(0, 0), mark(1, 0)), meet(mark(0, 50), mark(1, 0))])
+  expect solution.misses_in_turn == [1, 0] and solution.misses_at_end == [50, 0]
 }
 
 // A small system is made by hiding some true lengths. Then a meeting may be put out by `error`.
@@ -89,7 +95,7 @@ test "a distance is known exactly when trying every value finds just one" (
 
   solution = solve(unknowns, meetings)
   fitting = all_that_fit(unknowns, meetings)
-  expect solution.misses.all(miss => miss == 0) == not fitting.is_empty()
+  expect solution.misses_in_turn.all(miss => miss == 0) == not fitting.is_empty()
   if fitting.is_empty() { return }
 
   expect meets_all(solution.guesses, meetings)

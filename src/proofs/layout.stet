@@ -1,9 +1,9 @@
 // What it means for a layout to show a survey's gaps and mismatches truly.
 part of layout
 
-spec fn Tracer.is_checked(self, paced: Survey) -> Bool {
-  mismatches.is_checked(paced, @routing.routes, @verdicts)
-    and every room: Size { @routing.barred.has(room) == @verdicts.has(room) }
+spec fn is_checked(paced: Survey, routing: Routing, verdicts: Map<Size, Verdict>) -> Bool {
+  mismatches.is_checked(paced, routing.routes, verdicts)
+    and every room: Size { routing.barred.has(room) == verdicts.has(room) }
 }
 
 // Says whether each typed length of a slant in a finished room agrees with the reaches that are

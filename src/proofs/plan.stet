@@ -60,9 +60,9 @@ spec fn widths_differ(paced: Survey, index: Int) -> Bool {
 
 spec fn door_needs_line(paced: Survey, laid_out: Layout, index: Int) -> Bool {
   door = laid_out.doorways.get(index) else return false
-  door.gap is not none
-    and (may_be_over_2_cm(door.gap, paced.units)
-      or may_be_over_2_cm(door.far_gap, paced.units)
+  (door.gaps.first is not none or door.gaps.last is not none)
+    and (may_be_over_2_cm(door.gaps.first, paced.units)
+      or may_be_over_2_cm(door.gaps.last, paced.units)
       or widths_differ(paced, index)
       or door.is_disputed
       or door.holds_up_lengths)
