@@ -43,9 +43,9 @@ fn rooms_far_out(along: Axis, other_axis: Axis, tolerance: Int) -> Set<Size> {
   rooms_in(along, groups)
 }
 
-// Returns the doorways of the rings that `found` disputes by so little that a room would keep its
-// own area, but that are too far out in the other direction.
-fn spoiling_doorways(paced: Survey, found: Routes, other_axis: Axis) -> List<Size> {
+// Returns the doorways of the rings that `found` disputes by so little that a room would be
+// spared, but that are too far out in the other direction.
+pub fn spoiling_doorways(paced: Survey, found: Routes, other_axis: Axis) -> List<Size> {
   if found.doubts.groups.is_empty() { return [] }
   (along, tolerance) = (found.axis, tape.small_gap(paced.units))
   rooms =

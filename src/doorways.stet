@@ -47,6 +47,18 @@ pub fn Survey.measured_ticks(self, spot: Spot) -> Int? {
   @measurement(spot).map(typed => @ticks(typed))
 }
 
+// What was typed for a door's width in its first room and in its second, and how far apart those
+// are.
+pub data TwoWidths { from: Text, to: Text, apart: Int }
+
+// Returns none unless both of a doorway's sides were measured, and they differ.
+pub fn Survey.two_widths(self, doorway: Size) -> TwoWidths? {
+  from = try @leg(@doorways[doorway].from).length
+  to = try @leg(@doorways[doorway].to).length
+  apart = (@ticks(from) - @ticks(to)).abs()
+  if apart == 0 { none } else { TwoWidths { from, to, apart } }
+}
+
 pub fn Survey.depth_ticks(self, doorway: Size) -> Int? {
   require doorway < @doorways.size
 

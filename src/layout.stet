@@ -3,16 +3,15 @@
 part proofs/layout
 
 import ./closing { Gap, Stride }
-import ./directions { Both, both }
+import ./costs { Mistake }
+import ./directions { both }
 import ./geometry { Point }
 import ./heading { Heading }
 import ./lengths {
   Length, Reaches, leg_length, shows_depth, shows_lengths, slant_reaches, wall_depth,
 }
 import ./mismatches { Mismatch, Routing, Verdict }
-import ./network { Network }
 import ./placing { Anchors, Ends, Placement }
-import ./routes { Obstacle }
 import ./shapes { Shape, find_shape, never_turns_back }
 import ./strips { Strip }
 import ./survey { Leg, Spot, Survey }
@@ -29,10 +28,6 @@ pub data RoomLayout {
   gap: Gap?,
   // The slants whose lengths disagree with their reaches. With any, it doesn't close either.
   mismatches: List<Mismatch>,
-  // Some length is missing for want of a route through this room, which its gap or its slants bar.
-  // Here and for a doorway, that includes a side that another room needs for its area.
-  gap_holds_up_lengths: Bool,
-  slants_hold_up_lengths: Bool,
   shape: Shape,
   anchors: Anchors,
 }
@@ -53,10 +48,6 @@ pub data DoorwayLayout {
   // How far each end of the second door is from being opposite the first. They can only differ
   // along the wall.
   gaps: Ends<Gap?>,
-  // Some length is missing for want of a route through here, because of its two widths.
-  holds_up_lengths: Bool = false,
-  // Some length is missing because routes disagree here, in a direction that either end is out.
-  is_disputed: Bool = false,
 }
 
 pub fn DoorwayLayout.lines_up(self) -> Bool { @gaps.first is none and @gaps.last is none }
@@ -68,6 +59,8 @@ pub data Layout {
   firm_anchors: List<Anchors>,
   // The rooms that have a mismatch, and so are on no route.
   barred: List<Size>,
+  // The mistakes that cost a length.
+  costly: Set<Mistake>,
 }
 
 pub fn Layout.of(paced: Survey) -> Layout {
@@ -100,28 +93,20 @@ pub fn Layout.of(paced: Survey) -> Layout {
 
   (routing, verdicts) = mismatches.check(paced)
   placed = Placement.of(paced, routing, verdicts)
-  obstacles = both(is_east_west => {
-    routing.routes.along(is_east_west).obstacles(paced, routing.routes.along(not is_east_west))
-  })
-
-  rooms = List.filled_by(
-    paced.rooms.size,
-    room => lay_out_room(paced, routing, verdicts, placed, obstacles, room),
-  )
+  rooms =
+    List.filled_by(paced.rooms.size, room => lay_out_room(paced, routing, verdicts, placed, room))
   doorways = List.filled_by(paced.doorways.size, index => DoorwayLayout {
     depth: wall_depth(paced, routing, index),
     gaps: placed.door_gaps(index),
-    holds_up_lengths: is_obstacle(obstacles, :two_widths(index)),
-    is_disputed: [true, false].any(
-      is_east_west => disputes(paced, placed, obstacles, rooms, index, is_east_west)
-    ),
   })
 
+  costly = costs.find_costly(paced, routing.routes, placed, rooms.map(room => room.gap))
   Layout {
     firm_anchors: find_firm_anchors(paced, placed, rooms),
     rooms,
     doorways,
     barred: routing.barred,
+    costly,
   }
 }
 
@@ -130,7 +115,6 @@ fn lay_out_room(
   routing: Routing,
   verdicts: Map<Size, Verdict>,
   placed: Placement,
-  obstacles: Both<Set<Obstacle>>,
   index: Size,
 ) -> RoomLayout {
   require index < paced.rooms.size
@@ -167,21 +151,7 @@ fn lay_out_room(
   mismatched = verdicts.get(index)?.mismatches else []
   shape = find_shape(room, points, reaches, placed.corners(index), gap, mismatched, paced.units)
   anchors = placed.anchors(paced, index, has_floor: shape is :known(_))
-  RoomLayout {
-    points,
-    lengths,
-    reaches,
-    gap,
-    mismatches: mismatched,
-    gap_holds_up_lengths: gap is some(miss)
-      and [true, false].any(
-        is_east_west => miss.along(is_east_west) != 0
-          and obstacles.along(is_east_west).has(:gap(index))
-      ),
-    slants_hold_up_lengths: not mismatched.is_empty() and is_obstacle(obstacles, :gap(index)),
-    shape,
-    anchors,
-  }
+  RoomLayout { points, lengths, reaches, gap, mismatches: mismatched, shape, anchors }
 }
 
 fn strides_along(
@@ -216,55 +186,4 @@ fn find_firm_anchors(paced: Survey, placed: Placement, rooms: [RoomLayout]) -> L
 
   if unsure.is_empty() { return rooms.map(room => room.anchors) }
   placed.anchors_without(paced, unsure, rooms.map(room => room.shape is :known(_)))
-}
-
-fn is_obstacle(obstacles: Both<Set<Obstacle>>, obstacle: Obstacle) -> Bool {
-  obstacles.east_west.has(obstacle) or obstacles.north_south.has(obstacle)
-}
-
-// Says whether a length is missing because either end of a doorway misses in this direction.
-fn disputes(
-  paced: Survey,
-  placed: Placement,
-  obstacles: Both<Set<Obstacle>>,
-  rooms: [RoomLayout],
-  index: Size,
-  is_east_west: Bool,
-) -> Bool {
-  (misses, found) = (placed.door_misses(index, is_east_west), obstacles.along(is_east_west))
-  if misses.first.ticks == 0 and misses.last.ticks == 0 { return false }
-  if found.has(:disagreement(index)) { return true }
-
-  // The routes can miss a mistake whose ring isn't sound, or has lengths that another one has left
-  // open. If it's more than the gaps explain, it shares the blame for what its rings have lost.
-  links = paced.doorways.map(doorway => (doorway.from.room, doorway.to.room))
-  rings = Network.of(rooms.size, links).blocks_with([index]).join([])
-  slack = slack_among(paced, rooms, rings, is_east_west) else return false
-  [misses.first, misses.last].any(
-    miss => miss.ticks.abs() > slack and (slack > 0 or not miss.is_measured)
-  ) and rings.any(other => found.has(:unchecked(other)) or found.has(:disagreement(other)))
-}
-
-// Returns the most that a door could be put out by the two widths of these doorways and the gaps of
-// their rooms, unless one of those could be any size.
-fn slack_among(paced: Survey, rooms: [RoomLayout], doorways: [Size], is_east_west: Bool) -> Int? {
-  var slack = 0, passed = Set<Size>()
-  for index in doorways {
-    doorway = paced.doorways[index]
-    passed.extend([doorway.from.room, doorway.to.room])
-    if doorway.toward.is_horizontal() != is_east_west
-        and paced.measured_ticks(doorway.from) is some(one)
-        and paced.measured_ticks(doorway.to) is some(other) {
-      slack += (one - other).abs()
-    }
-  }
-
-  for room in passed {
-    if not rooms[room].mismatches.is_empty() { return none }
-    gap = rooms[room].gap else continue
-    if gap.along(is_east_west) != 0 and not gap.is_exact { return none }
-    slack += gap.along(is_east_west).abs()
-  }
-
-  slack
 }

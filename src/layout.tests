@@ -70,6 +70,7 @@ test "the next room starts across the wall from its door, in every direction" {
   layout = Layout.of(paced)
   expect layout.rooms[1].points == if turns_around { jambs.reversed() } else { jambs }
   expect layout.doorways == [DoorwayLayout { depth: :measured("0.15"), gaps: lined_up }]
+  expect layout.costly.is_empty()
 }
 
 // Expects `to` to lie that way from `from`, at this length, or else at no less than the least.
@@ -156,6 +157,7 @@ test "a ring of rooms gives lengths that no one room does" {
   join(edit paced, at(1, 5), at(2, 3), none)
   expect labels(paced, 1) == "0.8 1 (3.00) 3 1 0.8 (1.20) 1.2"
   expect Layout.of(paced).doorways[2] == DoorwayLayout { depth: :inferred(100), gaps: lined_up }
+  expect Layout.of(paced).costly.is_empty()
 }
 
 test "a doorway whose sides don't line up has a gap" {

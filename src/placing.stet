@@ -18,6 +18,8 @@ import ./tape
 // A value for each end of a door, in the order that the room which it leads to walks them.
 pub data Ends<T> { first: T, last: T }
 
+pub fn Ends.any(self, passes: fn(T) -> Bool) -> Bool { passes(@first) or passes(@last) }
+
 // How far one end of a door is past where it should be, in one direction. Unless it's measured, a
 // missing length comes into it, and this is the least that it can be.
 pub data Miss { ticks: Int, is_measured: Bool }

@@ -171,7 +171,7 @@ fn Plan.room_findings(self, index: Size) -> List<Text> {
     == if laid_out.shape is :crossed {
       1
     } else {
-      laid_out.mismatches.size + if gap_needs_line(laid_out, @paced.units) { 1 } else { 0 }
+      laid_out.mismatches.size + if gap_needs_line(@layout, index, @paced.units) { 1 } else { 0 }
     }
 
   room = @layout.rooms[index]
@@ -179,11 +179,11 @@ fn Plan.room_findings(self, index: Size) -> List<Text> {
   var reasons = List<Text>()
   if room.gap is some(gap) and not @is_room_near_enough(index, gap) {
     caveat = if gap.is_exact { "" } else { ", whatever its missing lengths are" }
-    cost = if room.gap_holds_up_lengths { held_up } else { "" }
+    cost = if @layout.costly.has(:gap(index)) { held_up } else { "" }
     reasons.push("it ends {describe_gap(gap, @paced.units)} of its start{caveat}.{cost}")
   }
 
-  ending = if room.slants_hold_up_lengths { held_up } else { "" }
+  ending = if @layout.costly.has(:slants(index)) { held_up } else { "" }
   for mismatch in room.mismatches { reasons.push(@describe_mismatch(index, mismatch) + ending) }
   reasons.map(reason => "{@name(index)} doesn't close: {reason}")
 }
@@ -193,7 +193,8 @@ fn Plan.is_room_near_enough(self, index: Size, gap: Gap) -> Bool {
   room = @layout.rooms[index]
 
   // A slant's line answers for walls that cross once the gap is shared.
-  is_costly = room.gap_holds_up_lengths or (room.mismatches.is_empty() and room.shape is :open)
+  is_costly =
+    @layout.costly.has(:gap(index)) or (room.mismatches.is_empty() and room.shape is :open)
   tape.explains(gap, @paced.units) and not is_costly
 }
 
@@ -203,7 +204,7 @@ pub fn Plan.gap_note(self, room: Size) -> Text? {
 
   spec laid_out = @layout.rooms[room]
   claim (result is not none)
-    == (laid_out.gap is not none and not gap_needs_line(laid_out, @paced.units))
+    == (laid_out.gap is not none and not gap_needs_line(@layout, room, @paced.units))
 
   gap = try @layout.rooms[room].gap
   if not @is_room_near_enough(room, gap) { return none }
@@ -226,19 +227,17 @@ fn Plan.doorway_finding(self, index: Size) -> Text? {
   doorway = @paced.doorways[index]
   (near, far) = (@name(doorway.from.room), @name(doorway.to.room))
   var text = "The door from {near} to {far} doesn't line up: in {far} it's {@describe_door_gap(doorway, laid_out.gaps)}"
-  if @paced.leg(doorway.from).length is some(one)
-      and @paced.leg(doorway.to).length is some(other)
-      and @paced.ticks(one) != @paced.ticks(other) {
-    text.add(" It's {one} wide in {near}, but {other} in {far}.")
+  if @paced.two_widths(index) is some(widths) {
+    text.add(" It's {widths.from} wide in {near}, but {widths.to} in {far}.")
   }
 
-  if laid_out.is_disputed {
+  if @layout.costly.has(:misalignment(index)) {
     text.add(
       " No missing lengths can make up for that, so those that depend on it aren't filled in."
     )
   }
 
-  if laid_out.holds_up_lengths { text.add(held_up) }
+  if @layout.costly.has(:two_widths(index)) { text.add(held_up) }
   text
 }
 
@@ -267,11 +266,12 @@ fn Plan.describe_door_gap(self, doorway: Doorway, gaps: Ends<Gap?>) -> Text {
 
 // Says whether the tape explains a door's gap, and no length is missing because of it.
 fn Plan.is_door_near_enough(self, index: Size) -> Bool {
-  (laid_out, doorway) = (@layout.doorways[index], @paced.doorways[index])
-  if laid_out.is_disputed or laid_out.holds_up_lengths { return false }
-  if @paced.leg(doorway.from).length is some(one)
-      and @paced.leg(doorway.to).length is some(other)
-      and (@paced.ticks(one) - @paced.ticks(other)).abs() > tape.error(@paced.units) {
+  laid_out = @layout.doorways[index]
+  if @layout.costly.has(:misalignment(index)) or @layout.costly.has(:two_widths(index)) {
+    return false
+  }
+
+  if @paced.two_widths(index) is some(widths) and widths.apart > tape.error(@paced.units) {
     return false
   }
 

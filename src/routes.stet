@@ -1,7 +1,7 @@
 // Decides which missing lengths follow, in one direction. Only *sound* routes count, which go
 // through rooms that close and doorways that have one width. Where those disagree, the lengths that
 // depend on them are left open.
-part disputes, obstacles, proofs/routes
+part disputes, proofs/routes
 
 import graph
 import ./axis { Axis, Tie }
@@ -15,7 +15,7 @@ import ./survey { Blank, Spot, Survey }
 import ./tape
 
 pub type Routes {
-  axis: Axis,
+  pub readonly axis: Axis,
   doubts: Doubts,
   settled: Settled,
   pub readonly lengths: Map<Blank, Int> = Map(),
@@ -96,6 +96,29 @@ pub fn Routes.own_sides(self, paced: Survey) -> List<List<Int?>> {
   })
 }
 
+// Returns the ties that no route goes by, because they aren't sound or were set aside.
+pub fn Routes.left_out_ties(self) -> List<Tie> {
+  @axis.ties.filter(tie => not @doubts.keeps(@axis, tie))
+}
+
+// Returns the body that each line is in, by the ties that are left.
+pub fn Routes.bodies(self) -> List<Size> { @settled.marks.map(mark => mark.anchor) }
+
+// Returns the doorways of the rings that dispute some missing length.
+pub fn Routes.disputing_doorways(self) -> read Set<Size> { @doubts.disputing }
+
+// Returns the doorways whose own width or depth is among the disputed lengths.
+pub fn Routes.doorways_left_open(self) -> Set<Size> {
+  var doorways = Set<Size>()
+  for index, span in @axis.spans {
+    if span.doorway is some(doorway) and @doubts.groups.has(@axis.span_groups[index]) {
+      doorways.add(doorway)
+    }
+  }
+
+  doorways
+}
+
 // Settles each room's missing lengths as if it had no doorways.
 fn answer_alone(along: Axis) -> Answer {
   links = along.spans.filter(span => span.blank is :leg(_)).map(span => {
@@ -145,8 +168,8 @@ type Doubts {
   doorways: Set<Size> = Set(),
   // None of these groups' lengths is filled in.
   groups: Set<Size> = Set(),
-  // The doorways of the conflicts that those lengths were left open for.
-  costly: Set<Size> = Set(),
+  // The doorways of the conflicts that dispute those lengths.
+  disputing: Set<Size> = Set(),
 }
 
 fn Doubts.add(edit self, along: Axis, conflict: Conflict) {
@@ -154,7 +177,7 @@ fn Doubts.add(edit self, along: Axis, conflict: Conflict) {
   groups = conflict.groups(along)
   if not along.span_groups.any(group => groups.has(group)) { return }
   @groups.add_all(groups)
-  @costly.extend(conflict.doorways(along))
+  @disputing.extend(conflict.doorways(along))
 
   // No route may go by the width of a door that's been left open.
   for index, span in along.spans {

@@ -45,10 +45,12 @@ spec fn may_be_over_2_cm(gap: Gap?, units: Units) -> Bool {
     and (is_over_2_cm(miss.east, units) or is_over_2_cm(miss.south, units) or not miss.is_exact)
 }
 
-spec fn gap_needs_line(room: layout.RoomLayout, units: Units) -> Bool {
+spec fn gap_needs_line(laid_out: Layout, index: Size, units: Units) -> Bool {
+  room = laid_out.rooms.get(index) else return false
   may_be_over_2_cm(room.gap, units)
     or (room.gap is not none
-      and (room.gap_holds_up_lengths or (room.mismatches.is_empty() and room.shape is :open)))
+      and (laid_out.costly.has(:gap(index))
+        or (room.mismatches.is_empty() and room.shape is :open)))
 }
 
 spec fn widths_differ(paced: Survey, index: Int) -> Bool {
@@ -58,29 +60,29 @@ spec fn widths_differ(paced: Survey, index: Int) -> Bool {
   is_over_2_cm(one - other, paced.units)
 }
 
-spec fn door_needs_line(paced: Survey, laid_out: Layout, index: Int) -> Bool {
+spec fn door_needs_line(paced: Survey, laid_out: Layout, index: Size) -> Bool {
   door = laid_out.doorways.get(index) else return false
   (door.gaps.first is not none or door.gaps.last is not none)
     and (may_be_over_2_cm(door.gaps.first, paced.units)
       or may_be_over_2_cm(door.gaps.last, paced.units)
       or widths_differ(paced, index)
-      or door.is_disputed
-      or door.holds_up_lengths)
+      or laid_out.costly.has(:misalignment(index))
+      or laid_out.costly.has(:two_widths(index)))
 }
 
-// Says whether a room has a line to itself, if it's over 2 cm out, its gap holds up a length or a
+// Says whether a room has a line to itself, if it's over 2 cm out, its gap costs a length or a
 // slant disagrees.
-spec fn is_never_lost(shown: Plan, findings: [Finding], index: Int) -> Bool {
+spec fn is_never_lost(shown: Plan, findings: [Finding], index: Size) -> Bool {
   room = shown.layout.rooms.get(index) else return true
   is_serious = may_be_over_2_cm(room.gap, shown.paced.units)
-    or (room.gap is not none and room.gap_holds_up_lengths)
+    or (room.gap is not none and shown.layout.costly.has(:gap(index)))
     or not room.mismatches.is_empty()
   not is_serious
     or any finding in findings { finding.rooms.size == 1 and finding.rooms[0] == index }
 }
 
 // Says whether each of the first doorways that needs a line has one.
-spec fn has_doors_before(shown: Plan, findings: [Finding], count: Int) -> Bool {
+spec fn has_doors_before(shown: Plan, findings: [Finding], count: Size) -> Bool {
   every index in 0..count {
     if door_needs_line(shown.paced, shown.layout, index) {
       if shown.doorway_finding(index) returns line {

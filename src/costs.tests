@@ -4,7 +4,7 @@ import random { Rng }
 import ./homes { Home, Overshoot }
 import ./plan { Plan }
 import ./results { not_filled_in, to_check, until_corrected }
-import ./survey { Leg, Spot, Survey }
+import ./survey { Leg }
 
 // Picks a measured wall or window of that room, and perhaps one that heads back.
 fn draw_mistake(edit rng: Rng, home: Home, room: Size, ticks: Int) -> Overshoot {
