@@ -1,12 +1,11 @@
 // Checks that TO CHECK leaves out what's within a tape's error, and nothing else.
 import random
 import ./app { App }
-import ./flats { Flat, b_by_itself, hall }
+import ./flats { Flat }
 import ./homes { Home }
-import ./lengths { Length }
 import ./plan { Plan }
 import ./report
-import ./results { b_to_a, not_filled_in, red_lines, shown_to_check, until_corrected }
+import ./results { b_to_a, not_filled_in, red_lines, shown_to_check }
 import ./survey { Survey }
 import ./typing { after, press }
 import ./units { Units }
@@ -81,17 +80,6 @@ test "a door is listed if either of its ends is over 2 cm out" {
     == ["{b_to_a} 0.01 m south of where it should be. It's 0.789 wide in B, but 0.8 in A."]
 }
 
-test "a door that leaves a length open is listed, however little it's out" {
-  paced = Flat { b: b_by_itself }.ring("0.11")
-  shown = Plan.of(paced)
-  expect shown.layout.rooms[2].lengths[5] is :missing and shown.area(2) == "about 8.40 m²"
-  expect shown_to_check(paced) == ["{b_to_a} 0.01 m east of where it should be. {not_filled_in}"]
-
-  [line] = shown_to_check(Flat { b: "w1 n? nd0.801 n? e2.8 s3 w1 ." }.ring())
-    else panic("there's one line")
-  expect line.ends_with(until_corrected)
-}
-
 test "the line comes with t, and goes with u" {
   var state = App.new(Flat {}.ring("0.11"))
   expect red_lines(press(edit state, "  ")).is_empty()
@@ -133,17 +121,10 @@ test "a room's gap is listed once it's over the limit either way, in any units" 
   expect shown_to_check(paced).size == if east.abs() > limit or south.abs() > limit { 1 } else { 0 }
 }
 
-test "a room's small gap is listed if it says at least, or holds up a length" {
+test "a room's small gap is listed if it says at least" {
   expect shown_to_check(one_room("e4 s3 w4 w? n3 .")) == [
     "Room 1 doesn't close: it ends at least 0.001 m west of its start, whatever its missing lengths are.",
   ]
-
-  var paced = Flat {}.ring()
-  paced.set_length(at(0, 2), "2.001")
-  expect shown_to_check(paced).is_empty()
-  paced.set_depth(2, none)
-  expect shown_to_check(paced)
-    == ["Hall doesn't close: it ends 0.001 m east of its start. {until_corrected}"]
 }
 
 test "a small gap doesn't take walls that cross out of TO CHECK" {
@@ -155,36 +136,6 @@ test "a slant that disagrees is listed without its room's small gap" {
   paced = one_room("e3.2 e{each("1.2", "1.5")},0.8,s0.8 s2.2 w4.01 n3 .")
   [line] = shown_to_check(paced) else panic("there's one line")
   expect line.contains("slant is") and written(paced).contains("  ends 0.01 m west of its start\n")
-}
-
-test "a door is listed if a dispute at its other end leaves a length open" {
-  var paced = Flat { b: "w1 n1.21 nd? n1 e2.8 s3 w1 ." }.ring("0.11")
-  paced.set_length(at(1, 5), none)
-  expect Plan.of(paced).layout.rooms[2].lengths[3] is :missing
-  expect shown_to_check(paced)
-    == ["{b_to_a} 0.01 m east and at least 0.01 m south of where it should be. {not_filled_in}"]
-}
-
-// C is north of B, with two doors between them. Its wall with A is only found by way of the hall.
-fn with_c_behind_b(hall_wall: Str, c_doors: Str) -> Survey {
-  var paced =
-    Flat { hall: hall("2", hall_wall), b: "w1 n1 e0.2 ed0.8 e0.5 ed0.8 e0.5 s1 w1 ." }.unjoined()
-  enter(edit paced, at(2, 4), "0.1", "w0.2 n0.1 nd0.8 n1 e2.8 s1.9 {c_doors} .")
-  paced.rename(3, "C")
-  join(edit paced, at(3, 8), at(2, 6), "0.1")
-  join(edit paced, at(3, 3), at(1, 5), none)
-  paced
-}
-
-test "a gap and a door both say so if it takes both corrections to find a length" {
-  expect Plan.of(with_c_behind_b("5.6", "w0.5 wd0.8 w0.5")).layout.doorways[4].depth
-    == :inferred(100)
-  paced = with_c_behind_b("5.61", "w0.49 wd0.8 w0.51")
-  expect Plan.of(paced).layout.doorways[4].depth is :missing
-  expect shown_to_check(paced) == [
-    "Hall doesn't close: it ends 0.01 m west of its start. {until_corrected}",
-    "The door from C to B doesn't line up: in B it's 0.01 m west of where it should be. {not_filled_in}",
-  ]
 }
 
 // The door between A and B isn't measured. B's walls beside it are really 1.2 and 1.
@@ -208,73 +159,6 @@ test "a centimeter at one end of a door doesn't hide half a meter at the other" 
   expect shown_to_check(unmeasured_door("1.7", "0.99", "0.1")) == [
     "{b_to_a} at least 0.01 m south of where it should be. Its other end is at least 0.50 m south. {not_filled_in}",
   ]
-}
-
-// B has a window in its north and south sides, and its width only follows by way of the hall.
-fn between_a_and_c(hall_wall: Str) -> Survey {
-  keys = "nHall;1;d0.8;5.5;d0.8;1;↓1.5;←{hall_wall};↑1.5;c"
-    + "gg0.1;nA;1;↑3;→2.7;↓1;d0.8;1.2;←0.9;"
-    + "gg0.1;nB;1;→?;w1;?;↓1;d0.8;1.2;←?;w1;?;↑1.2;c"
-    + "\tgg0.1;nC;1;↑1.2;d0.8;1;→2.8;↓3;←1;  j;0.1;"
-  after(keys).plan.paced
-}
-
-test "a gap that costs another room its area says so, whatever its size" {
-  (typed, out) = each(("9.11", "0.01"), ("9.15", "0.05"))
-  paced = between_a_and_c(typed)
-  expect report.area_or_reason(Plan.of(paced), 2) == "lengths missing"
-  expect shown_to_check(paced)
-    == ["Hall doesn't close: it ends {out} m west of its start. {until_corrected}"]
-
-  right = Plan.of(between_a_and_c("9.1"))
-  expect right.area(2) == "10.20 m²" and right.total() == ("40.35 m²", 0)
-  expect shown_to_check(right.paced).is_empty()
-}
-
-// Returns a home that fits together, and the same one as it's measured with a real tape.
-fn taped(edit rng: random.Rng) -> (Home, Home) {
-  right = if rng.chance(0.5) { Home.draw(edit rng) } else { Home.draw_odd(edit rng) }
-  var wrong = copy right
-  for _ in 0..rng.between(1, 4) {
-    var mistake = wrong.draw_overshoot(edit rng, [1, 5, 10, 12, 13, 20, 21])
-    mistake.pieces.truncate(rng.between(1, 2))
-    wrong.lengthen(mistake)
-  }
-
-  (right, wrong)
-}
-
-fn all_numbers(shown: Plan) -> List<Length> {
-  shown.layout.rooms.flat_map(room => room.numbers())
-    + shown.layout.doorways.map(doorway => doorway.depth)
-}
-
-// Returns whether the mistakes cost a length.
-fn check_lost_lengths(seed: Int) -> Bool {
-  var rng = random.new(seed)
-  (right, wrong) = taped(edit rng)
-  var same_walk = copy rng
-  shown = Plan.of(wrong.walk(edit rng).paced)
-  (had, has) = (all_numbers(Plan.of(right.walk(edit same_walk).paced)), all_numbers(shown))
-
-  // A length may only have followed because it couldn't be any shorter. A mistake that gives it
-  // some slack needn't leave anything out of line, and then no program could report it.
-  if had.has(:inferred(0)) or had.has(:inferred(1)) { return false }
-  if has.count(length => length is :missing) <= had.count(length => length is :missing) {
-    return false
-  }
-
-  expect shown.findings().any(finding => finding.text.contains("doesn't"))
-  true
-}
-
-test "if small mistakes cost a length, there's a gap or a door to check" (seed: u32) {
-  set_time_limit(120s)
-  _ = check_lost_lengths(seed)
-}
-
-test "these homes lost a length to a dispute at a door's other end, or to two mistakes" {
-  expect check_lost_lengths(each(1945, 2690, 5153, 22_484, 35_703, 54_353))
 }
 
 // Returns how far out each end of a door is where it's drawn, in whichever direction is the worse.

@@ -23,6 +23,9 @@ pub const b_by_ring = "w? n1.2 nd0.8 n1 e? s3 w1 ."
 // B's north wall follows from its own measurements, as well as from a ring.
 pub const b_by_itself = "w1 n1.2 nd0.8 n1 e? s3 w1 ."
 
+// Returns B's legs, with the corner between its doors to the hall and to A walked as given.
+pub fn b_with_corner(corner: Str) -> Text { "{corner} n0.6 nd0.8 n1 e? s3 w1 ." }
+
 // Each room's legs, as `walk` takes them. Those that are left out fit together exactly.
 pub data Flat {
   hall: Text = hall("2"),

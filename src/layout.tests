@@ -167,34 +167,6 @@ test "a doorway whose sides don't line up has a gap" {
   expect Layout.of(paced).doorways[2].gaps == Ends { first: gap, last: gap }
 }
 
-fn room_area(legs: Str) -> Text {
-  match Layout.of(one_room(legs)).rooms[0].shape {
-    :known(found) => "{if found.is_rough { "about " } else { "" }}{found.area}"
-    other => "{other}"
-  }
-}
-
-test room_area {
-  "e4 s3 w? n? ."        => "12000000"
-  "s3 e4 n1 w2 n? w? ."  => "8000000"
-  "e? ew? e? s3 w4 n? ." => "12000000"
-  "ed? e? s3 w4 n3 e? ." => "12000000"
-  "e4 s3 w3.98 n3.02 ."  => "about 12009692"
-  "e4 s3 w4.1 n2.9 ."    => "about 11942247"
-  "e4 s3 w4.101 n3 ."    => "open"
-  "e4 s1 w? s2 w4 n3 ."  => "open"
-  "e4 s3 w4 n3"          => "unfinished"
-  "e? s3 w? n3 ."        => "needs_lengths"
-  "e2 s4 e2 n2 w4 n2 ."  => "crossed"
-  "e4 w1 s? w3 n? ."     => "crossed"  // It doubles back, whatever its missing lengths are.
-  "e4 w1 s3 w3.01 n3 ."  => "open"
-}
-
-test "walls aren't said to cross just because sharing out a gap would make them" {
-  // A partition stops 0.02 short of the north wall, and the walk is 0.08 out.
-  expect room_area("e4 s3 w1 n2.98 w0.1 s3.06 w2.9 n3 .") == "open"
-}
-
 type Index = Int where 0 <= it <= 26
 
 test "whichever lengths of a real home are left out, those filled in are the true ones" (

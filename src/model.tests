@@ -6,8 +6,6 @@ import ./geometry { Point }
 import ./homes { Home, Walked, disputed_survey, odd_survey, slanted_survey }
 import ./layout { Layout, RoomLayout }
 import ./lengths { Length }
-import ./plan { Plan }
-import ./results { not_filled_in, to_check, until_corrected }
 import ./survey { Spot, Survey }
 
 // The point `to` is at most this far east, or south, of `from`. A limit that's loose only says
@@ -185,6 +183,11 @@ fn Sound.with_only(self, doorways: [Size]) -> List<Limit> {
 }
 
 fn Sound.limits(self) -> List<Limit> { @with_only(@doorways.keys()) }
+
+// Says whether the rooms that close and the doorways that have one width all agree.
+pub fn sound_routes_agree(paced: Survey) -> Bool {
+  [true, false].all(is_east_west => can_hold(Sound.of(paced, is_east_west).limits()))
+}
 
 // A length that wasn't measured, the points that it's between, and what the program made of it.
 data Missing { low: Size, high: Size, rooms: List<Size>, shown: Length, is_leg: Bool = true }
@@ -758,7 +761,7 @@ test "the made-up homes often call for each verdict" {
 }
 
 // Lists every leg's length and reaches, and then every wall's thickness, in the home's own order.
-fn all_lengths(home: Home, walked: Walked) -> List<Length> {
+pub fn all_lengths(home: Home, walked: Walked) -> List<Length> {
   found = Layout.of(walked.paced)
   var lengths = List<Length>()
   for room, pieces in home.rooms {
@@ -776,7 +779,7 @@ fn all_lengths(home: Home, walked: Walked) -> List<Length> {
 }
 
 // Lists each room's area and whether it's rough, in the home's own order.
-fn all_areas(home: Home, walked: Walked) -> List<(Int, Bool)?> {
+pub fn all_areas(home: Home, walked: Walked) -> List<(Int, Bool)?> {
   found = Layout.of(walked.paced)
   List.filled_by(home.rooms.size, index => {
     room = found.rooms[walked.spots[Spot { room: index, leg: 0 }].room]
@@ -812,41 +815,3 @@ fn check_any_walk(home: Home, edit rng: random.Rng) {
     expect all_areas(home, walked) == areas
   }
 }
-
-fn check_blame(seed: u32) {
-  var rng = random.new(seed)
-  right = Home.draw(edit rng)
-  var wrong = copy right
-  wrong.mistype(edit rng)
-  walked = wrong.walk(edit rng)
-  shown = Plan.of(walked.paced)
-
-  // A room's own missing lengths aren't held up by a route through it.
-  gaps = shown.layout.rooms.filter_map(room => room.gap)
-  if gaps.is_empty() or gaps.any(gap => not gap.is_exact) { return }
-
-  rewalked = right.walk(edit rng)
-  (before, corrected) = (all_lengths(wrong, walked), all_lengths(right, rewalked))
-  areas = all_areas(right, rewalked)
-  gains = before.count(length => length is :missing) > corrected.count(length => length is :missing)
-    or List.filled_by(areas.size, room => room).any(room => {
-      shape = shown.layout.rooms[walked.spots[Spot { room, leg: 0 }].room].shape
-      shape is :needs_lengths and areas[room] is not none
-    })
-
-  texts = to_check(walked.paced)
-  blames_gap = texts.any(text => text.ends_with(until_corrected))
-  if [true, false].all(is_east_west => can_hold(Sound.of(walked.paced, is_east_west).limits())) {
-    expect blames_gap == gains
-  } else {
-    // A mistyped door counts on both sides, so it can also make sound routes disagree.
-    expect (blames_gap or texts.any(text => text.contains(not_filled_in))) == gains
-  }
-}
-
-test "a gap holds up lengths just if correcting it fills some in, or gives an area" (seed: u32) {
-  set_time_limit(120s)
-  check_blame(seed)
-}
-
-test "a mistyped door can open one room and put a ring out as well" { check_blame(400_086_571) }

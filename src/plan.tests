@@ -38,21 +38,6 @@ test room_text {
   "e2 s4 e2 n2 w4 n2 ." => "The walls of Room 1 cross or double back."
 }
 
-fn area_of(legs: Str) -> Text { report.area_or_reason(Plan.of(one_room(legs)), 0) }
-
-test "a small gap is shared among all the lengths in its direction" {
-  walls = each(["e4", "s3", "w4.1", "n3.1"], ["s3.1", "e4.1", "n3", "w4"])
-  first = each(0..4)
-  expect area_of("{(walls[first..] + walls[..first]).join(" ")} .") == "about 12.35 m²"
-  expect room_text("e4 s3 w4.1 n3.1 .").contains("ends 0.10 m west and 0.10 m north of its start")
-  expect area_of("e4 s2 w1.5 s1 w2.56 n3 .") == "about 10.60 m²"
-}
-
-test "a walk that ends round a partition that's thinner than its gap has an area" {
-  legs = "e2 s3 w4 n3 e2.03 s1 e0.05 n1 ."
-  expect area_of(legs) == "about 12.07 m²" and room_text(legs).contains("ends 0.08 m east of")
-}
-
 // Reads a gap back from words such as "at least 0.05 m east and 0.02 m north".
 fn read_gap(words: Str, units: Units) -> Gap {
   var gap = Gap { east: 0, south: 0, is_exact: not words.starts_with("at least ") }

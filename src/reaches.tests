@@ -1,34 +1,10 @@
 // What follows in rooms that have slants.
 import random
-import ./flats { Flat }
-import ./heading { Heading }
+import ./flats { Flat, b_with_corner }
 import ./homes { Cut, Home, Passage, Piece }
-import ./plan { Plan }
-import ./results { gap_in_hall, to_check, until_corrected, worked_out }
-import ./survey { Leg, Part, Slant, Spot, Survey }
-import ./walks { at, enter, join, one_room }
-
-// Returns a room that's called A, from any of its legs and either way round.
-fn any_walk(legs: Str) -> Survey {
-  var walk = copy one_room(legs).rooms[0].legs
-  if each(false, true) { walk = walk.reversed().map(leg => walked_back(leg)) }
-  first = each(0..walk.size)
-  var paced = Survey.new(:m)
-  for leg, piece in walk[first..] + walk[..first] { paced.insert(at(0, leg), piece) }
-  paced.set_finished(0, true)
-  paced.rename(0, "A")
-  paced
-}
-
-// It comes to a slant facing its other direction.
-fn walked_back(leg: Leg) -> Leg {
-  slant = leg.slant else return Leg { ..leg, heading: leg.heading.opposite() }
-  Leg {
-    ..leg,
-    heading: slant.toward.opposite(),
-    slant: Slant { toward: leg.heading.opposite(), ahead: slant.aside, aside: slant.ahead },
-  }
-}
+import ./results { gap_in_hall, mismatch, to_check, until_corrected, worked_out }
+import ./survey { Survey }
+import ./walks { any_walk, at, enter, one_room }
 
 fn cut_corner(length: Str, south: Str = "2.2") -> Text { "e3.2 e{length},?,s? s{south} w4 n3 ." }
 
@@ -129,20 +105,13 @@ test "an overlap of two slants that cross is the same, however the rooms are wal
     == ["Room 1 and Room 2 overlap by 0.01 m², within 0.167 m by 0.167 m."]
 }
 
-// Returns B's legs, with the corner between its doors to the hall and to A walked as given.
-fn b_with(corner: Str) -> Text { "{corner} n0.6 nd0.8 n1 e? s3 w1 ." }
-
 test "a reach follows from a ring, and what's behind a cut corner isn't a space" {
-  flat = Flat { b: b_with("w0.4 w?,?,n0.6") }
+  flat = Flat { b: b_with_corner("w0.4 w?,?,n0.6") }
   expect worked_out(flat.unjoined(), 2) == "? ? ? lengths missing"
   expect worked_out(flat.ring(), 2) == "(0.849) (0.60) (2.80) 8.22 m²"
   expect to_check(flat.ring()).is_empty()
-  expect to_check(Flat { b: b_with("w0.4 n0.6 w?") }.ring())[0]
+  expect to_check(Flat { b: b_with_corner("w0.4 n0.6 w?") }.ring())[0]
     .starts_with("There's an unexplained space")
-}
-
-fn mismatch(name: Str, direction: Str, typed: Str, given: Str) -> Text {
-  "{name} doesn't close: its {direction} slant is {typed}, but the other lengths make it {given} m."
 }
 
 // The way that a room's one slant was walked.
@@ -202,27 +171,27 @@ test "a gap and each slant that disagrees have a line of their own" {
 }
 
 test "a reach that a ring gives is checked too" {
-  expect worked_out(Flat { b: b_with("w0.4 w0.85,0.6,n0.6") }.ring(), 2) == "(2.80) 8.22 m²"
+  expect worked_out(Flat { b: b_with_corner("w0.4 w0.85,0.6,n0.6") }.ring(), 2) == "(2.80) 8.22 m²"
   (length, numbers) = each(
     ("0.85", "(0.60) (0.60) (2.80) 8.22 m²"),
     ("0.9", "? ? ? about 8.22 m²"),
     ("1", "? ? ? doesn't close"),
   )
 
-  expect to_check(Flat { b: b_with("w0.4 w{length},?,n?") }.unjoined()).is_empty()
-  paced = Flat { b: b_with("w0.4 w{length},?,n?") }.ring()
+  expect to_check(Flat { b: b_with_corner("w0.4 w{length},?,n?") }.unjoined()).is_empty()
+  paced = Flat { b: b_with_corner("w0.4 w{length},?,n?") }.ring()
   expect worked_out(paced, 2) == numbers
   expect to_check(paced).join("")
     == if length == "0.85" { "" } else { mismatch("B", "north-west", length, "0.849") }
 }
 
 test "a room keeps the area that a ring gives it, if a slant is a little out" {
-  expect worked_out(Flat { b: b_with("w? w0.9,0.6,n0.6") }.ring(), 2) == "? ? about 8.22 m²"
+  expect worked_out(Flat { b: b_with_corner("w? w0.9,0.6,n0.6") }.ring(), 2) == "? ? about 8.22 m²"
 }
 
 test "nothing is filled in through a room whose slant disagrees" {
   a_legs = "w1 n3 e1.9 e1.2,?,s? s0.2 sd0.8 s1.2 w0.9 ."
-  paced = Flat { a: a_legs, b: b_with("w0.4 w?,?,n0.6") }.ring()
+  paced = Flat { a: a_legs, b: b_with_corner("w0.4 w?,?,n0.6") }.ring()
   expect worked_out(paced, 1) == "? ? about 7.78 m²"
   expect worked_out(paced, 2) == "? ? ? lengths missing"
   expect to_check(paced) == [mismatch("A", "south-east", "1.2", "1.131") + " {until_corrected}"]
@@ -230,33 +199,26 @@ test "nothing is filled in through a room whose slant disagrees" {
 
 test "a slant isn't blamed for a mistake in another room" {
   // A's last wall is really 0.9. That would give B's slant the wrong reach, as well as its own.
-  paced =
-    Flat { a: "w1 n3 e1.9 e1.13,?,s? s0.2 sd0.8 s1.2 w0.7 .", b: b_with("w0.4 w0.85,?,n?") }.ring()
+  paced = Flat {
+    a: "w1 n3 e1.9 e1.13,?,s? s0.2 sd0.8 s1.2 w0.7 .",
+    b: b_with_corner("w0.4 w0.85,?,n?"),
+  }.ring()
+
   expect worked_out(paced, 2) == "? (0.60) ? lengths missing"
   expect to_check(paced)[0] == mismatch("A", "south-east", "1.13", "1.00") + " {until_corrected}"
   expect not to_check(paced).any(text => text.starts_with("B doesn't close"))
 }
 
 test "two slants that only disagree by way of each other's rooms are both reported" {
-  paced =
-    Flat { a: "w1 n3 e1.9 e1.2,?,s? s0.2 sd0.8 s? w0.9 .", b: b_with("w0.4 w0.9,?,n?") }.ring()
+  paced = Flat {
+    a: "w1 n3 e1.9 e1.2,?,s? s0.2 sd0.8 s? w0.9 .",
+    b: b_with_corner("w0.4 w0.9,?,n?"),
+  }.ring()
+
   expect to_check(paced) == [
     mismatch("A", "south-east", "1.2", "1.131") + " {until_corrected}",
     mismatch("B", "north-west", "0.9", "0.849") + " {until_corrected}",
   ]
-}
-
-test "a gap says so too if a length needs both it and its room's slant corrected" {
-  a_legs = "w1 n3 e1.9 e1.2,0.8,s0.8 s0.2 sd0.8 s1.2 w0.91 ."
-  expect to_check(Flat { a: a_legs, b: b_with("w0.4 w?,?,n0.6") }.ring()) == [
-    "A doesn't close: it ends 0.01 m west of its start. {until_corrected}",
-    mismatch("A", "south-east", "1.2", "1.131") + " {until_corrected}",
-  ]
-
-  // This gap is north-south, and only east-west lengths are wanted.
-  north_south = a_legs.replace("s1.2 w0.91", "s1.21 w0.9")
-  expect to_check(Flat { a: north_south, b: b_with("w0.4 w?,?,n0.6") }.ring())
-    == [mismatch("A", "south-east", "1.2", "1.131") + " {until_corrected}"]
 }
 
 test "rooms that are placed through a slant that's far out only may overlap" {
@@ -267,50 +229,4 @@ test "rooms that are placed through a slant that's far out only may overlap" {
 
   paced = Flat { hall: "e1 ed0.8 e1.5 ed0.8 e1 s1 s{length},0.5,w0.5 w4.6 n1.5 ." }.unjoined()
   expect to_check(paced) == [mismatch("Hall", "south-west", length, "0.707"), overlap]
-}
-
-// Returns a leg that goes `times` as far as these reaches, and is straight if it has none aside.
-fn spur(heading: Heading, part: Part, ahead: Int, aside: Int, times: Int) -> Leg {
-  (far, wide) = ("{ahead * times}mm", "{aside * times}mm")
-  if aside == 0 { return Leg { heading, part, length: far } }
-  Leg {
-    heading,
-    part,
-    length: none,
-    slant: Slant { toward: heading.right(), ahead: far, aside: wide },
-  }
-}
-
-test "wherever a walk goes out and comes straight back, its room has no area and is listed" (
-  seed: u32,
-) {
-  set_time_limit(120s)
-  var rng = random.new(seed)
-  var paced = Home { ..Home.draw_slanted(edit rng), units: :m }.walk(edit rng).paced
-  room = rng.below(paced.rooms.size)
-  (heading, part) = (Heading.all[rng.below(4)], [Part.wall, :window][rng.below(2)])
-  (ahead, aside) = (rng.between(1, 500), rng.below(2) * rng.between(1, 500))
-  back = walked_back(spur(heading, part, ahead, aside, 1))
-
-  // The first room's walk may begin anywhere along it.
-  for leg in [spur(heading, :wall, ahead, aside, 2), back, back] {
-    paced.insert(at(room, paced.rooms[room].legs.size), leg)
-  }
-
-  for _ in 0..if room == 0 { rng.below(4) } else { 0 } {
-    last = at(0, paced.rooms[0].legs.size - 1)
-    leg = copy paced.leg(last)
-    paced.remove(last)
-    paced.insert(at(0, 0), leg)
-  }
-
-  shown = Plan.of(paced)
-  expect shown.area(room) is none and shown.findings().any(finding => finding.rooms == [room])
-}
-
-test "a slant only doubles back if it's known to run along the one before it" {
-  expect worked_out(any_walk("e4 e?,2,s1 w?,1,n0.5 s2.5 w5 n3 .")).ends_with("walls cross")
-  expect worked_out(any_walk("e4 e?,2,s1 w?,?,n? s2.5 w5 n3 .")).ends_with("walls cross")
-  expect worked_out(any_walk("e4 e?,2,s1 w?,1,n0.4 s2.4 w5 n3 .")).ends_with("14.80 m²")
-  expect worked_out(any_walk("e4 e?,?,s? w?,?,n? s? w? n3 .")).ends_with("lengths missing")
 }

@@ -13,7 +13,12 @@ pub const not_filled_in =
 
 pub const left_open = "A missing length leaves that open."
 pub const gap_in_hall = "The gap in Hall leaves that open."
+pub const hall_gap = "Hall doesn't close: it ends 0.50 m east of its start."
 pub const b_to_a = "The door from B to A doesn't line up: in A it's"
+
+pub fn mismatch(name: Str, direction: Str, typed: Str, given: Str) -> Text {
+  "{name} doesn't close: its {direction} slant is {typed}, but the other lengths make it {given} m."
+}
 
 // Returns the lines of TO CHECK.
 pub fn to_check(paced: Survey) -> List<Text> {

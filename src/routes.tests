@@ -1,7 +1,7 @@
 import ./flats { Flat, b_by_itself, b_by_ring, between_two_rings, hall, long_hall, room_a, room_b }
 import ./plan { Plan }
 import ./results {
-  b_to_a, gap_in_hall, left_open, not_filled_in, to_check, until_corrected, worked_out,
+  b_to_a, gap_in_hall, hall_gap, left_open, not_filled_in, to_check, until_corrected, worked_out,
 }
 import ./survey { Survey }
 import ./typing { after, press }
@@ -11,7 +11,6 @@ fn thickness(paced: Survey, doorway: Size = 2) -> Text {
   Plan.of(paced).layout.doorways[doorway].depth.label(:m)
 }
 
-const hall_gap = "Hall doesn't close: it ends 0.50 m east of its start."
 const may_be_space = "There may be an unexplained space between A and B. {gap_in_hall}"
 
 test "nothing is filled in across a room that doesn't close, wherever its walk began" {
@@ -210,43 +209,6 @@ test "a ring that needs a thickness below zero is out by that much" {
 test "a room whose corners needed the ring has no area, however little that's out" {
   paced = Flat { b: "w1 n? nd0.8 n1 e? s? w1 ." }.ring("0.11")
   expect worked_out(paced, 2) == "(1.20) ? (3.00) lengths missing"
-}
-
-test "a gap isn't blamed for lengths that wouldn't follow without it" {
-  // B's width would follow, but that gives no length, and no area while its depth is missing.
-  expect to_check(Flat { hall: hall("2.5"), b: "w? ww? n1.2 nd0.8 n? e? ew? s? w1 ." }.ring())
-    == [hall_gap]
-  expect to_check(Flat { hall: hall("2.5"), b: "w? ww? n1.2 nd0.8 n1 e? ew? s3 w1 ." }.ring())
-    == ["{hall_gap} {until_corrected}"]
-}
-
-test "a door says so if it's far out one way, and so costs the area that a centimeter would leave" {
-  // B's door to A is 0.01 out east-west, and C's door to B is 0.5 out north-south.
-  paced = between_two_rings("w1 n1.7 nd0.8 n0.5 e2.8 s3 w1 .", to_a: "0.11", to_third: "0.1")
-  expect worked_out(paced, 2) == "? lengths missing"
-  expect to_check(paced).size == 2 and to_check(paced).all(text => text.ends_with(not_filled_in))
-}
-
-test "a gap and a doorway that are both on the only route are both blamed" {
-  var paced = Flat { hall: hall("2.5"), b: b_by_ring }.ring()
-  paced.set_length(at(2, 0), "0.9")
-  expect to_check(paced).size == 2 and to_check(paced).all(text => text.ends_with(until_corrected))
-}
-
-test "a door that only misses by way of a gap doesn't say that it left lengths open" {
-  expect to_check(Flat { hall: hall("1.5") }.ring(none)) == [
-    "Hall doesn't close: it ends 0.50 m west of its start. {until_corrected}",
-    "{b_to_a} at least 0.40 m east of where it should be.",
-    "A and B may overlap. {gap_in_hall}",
-  ]
-}
-
-test "a door that's further out than a gap explains says that it leaves lengths open too" {
-  expect to_check(Flat { hall: hall("2.01"), b: "w1.5 n1.2 nd0.8 n1 e3.3 s3 w1 ." }.ring(none)) == [
-    "Hall doesn't close: it ends 0.01 m east of its start. {until_corrected}",
-    "{b_to_a} at least 0.39 m east of where it should be. {not_filled_in}",
-    "A and B overlap by 1.17 m², 0.39 m by 3.00 m.",
-  ]
 }
 
 test "correcting the hall fills in the lengths, and undo takes them away again" {

@@ -32,3 +32,6 @@ pub fn screen_after(keys: Str) -> Text {
   var state = App.new(Survey.new(:m))
   press(edit state, keys)
 }
+
+// A's door is in a corner, and its walk sets off up the side wall.
+pub const up_from_door = "nHall;3;d0.8;1;↓1.5;←4.8;↑1.5;gg0.1;nA;↑3;"

@@ -1,7 +1,7 @@
 import ./geometry { Rect }
 import ./results { red_lines, to_check }
 import ./survey { Leg }
-import ./typing { after, press, screen_after }
+import ./typing { after, press, screen_after, up_from_door }
 import ./walks { at, one_room, three_rooms }
 
 test "arrows steer, and Enter walks a wall, a door or a window" {
@@ -463,27 +463,6 @@ test "after any keys, the survey can be saved and read back, and undone to nothi
   expect report.text(state.plan) succeeds
   for _ in 0..600 { state.undo() }
   expect state.plan.paced == survey.Survey.new(:m)
-}
-
-// A's door is in a corner, and its walk sets off up the side wall.
-const up_from_door = "nHall;3;d0.8;1;↓1.5;←4.8;↑1.5;gg0.1;nA;↑3;"
-
-test "a room that's walked from the wrong end of a corner door has no area" {
-  state = after("{up_from_door}←2.8;↓3;→?;c")
-  expect to_check(state.plan.paced) == ["The walls of A cross or double back."]
-  expect state.plan.area(1) is none and state.plan.total() == ("7.20 m²", 1)
-}
-
-test "from the right end, its last wall follows" {
-  state = after("{up_from_door}→2.8;↓3;←?;c")
-  expect to_check(state.plan.paced).is_empty()
-    and state.plan.layout.rooms[1].lengths[4] == :inferred(2000)
-}
-
-test "a wall that runs back along the one before it leaves its room no area" {
-  state = after(each("4;↓1;←1;bxf↓3;←3;↑3;", "4;↓3;←3;↑3;←?;c"))
-  expect to_check(state.plan.paced) == ["The walls of Room 1 cross or double back."]
-  expect state.plan.area(0) is none
 }
 
 test "the arrow back along a corner door turns it round, and u undoes that" {

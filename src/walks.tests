@@ -50,6 +50,28 @@ pub fn one_room(legs: Str) -> Survey {
   paced
 }
 
+// Returns a room that's called A, from any of its legs and either way round.
+pub fn any_walk(legs: Str) -> Survey {
+  var walk = copy one_room(legs).rooms[0].legs
+  if each(false, true) { walk = walk.reversed().map(leg => walked_back(leg)) }
+  first = each(0..walk.size)
+  var paced = Survey.new(:m)
+  for leg, piece in walk[first..] + walk[..first] { paced.insert(at(0, leg), piece) }
+  paced.set_finished(0, true)
+  paced.rename(0, "A")
+  paced
+}
+
+// It comes to a slant facing its other direction.
+pub fn walked_back(leg: Leg) -> Leg {
+  slant = leg.slant else return Leg { ..leg, heading: leg.heading.opposite() }
+  Leg {
+    ..leg,
+    heading: slant.toward.opposite(),
+    slant: Slant { toward: leg.heading.opposite(), ahead: slant.aside, aside: slant.ahead },
+  }
+}
+
 pub fn at(room: Size, leg: Size) -> Spot { Spot { room, leg } }
 
 // Goes through a finished room's door, and walks the room behind it.
