@@ -9,6 +9,7 @@ import ./layout { Layout }
 import ./mismatches { Mismatch }
 import ./placing { Ends }
 import ./shapes { Floor }
+import ./sizing
 import ./spaces { Space, Wall }
 import ./strips { Extent, Patch }
 import ./survey { Doorway, Spot, Survey }
@@ -16,7 +17,7 @@ import ./tape
 import ./units { Units }
 
 // Any space between rooms that's thicker than this is pointed out, unless it's a measured wall.
-const thickest_wall_cm = 50
+pub const thickest_wall_cm = 50
 
 pub data Overlap { rooms: (Size, Size), patches: List<Patch> }
 
@@ -293,94 +294,31 @@ fn describe_gap(gap: Gap, units: Units) -> Text {
   if gap.is_exact { parts.join(" and ") } else { "at least {parts.join(" and ")}" }
 }
 
-// Says whether these rooms, which have floors, are certain to lie as they're drawn.
-fn Plan.are_placed(self, rooms: [Size]) -> Bool {
-  rooms.all(room => @layout.rooms[room].anchors == @layout.rooms[rooms[0]].anchors)
-}
-
-const unplaced = "A missing length leaves that open."
-
-// Says why these rooms, which have floors, may not lie as they're drawn.
-fn Plan.doubt_about(self, rooms: [Size]) -> Text? {
-  if not @are_placed(rooms) { return unplaced }
-  way = rooms.flat_map(room => @paced.way_between(rooms[0], room))
-  if way.first_where(room => @layout.rooms[room].has_wide_gap(@paced.units)) is some(open) {
-    return "The gap in {@name(open)} leaves that open."
-  }
-
-  // A length between them may be missing, and only drawn as a ring through such a gap has it.
-  anchors = @layout.firm_anchors
-  if rooms.all(room => anchors[room] == anchors[rooms[0]]) { none } else { unplaced }
-}
-
 fn Plan.describe_overlap(self, overlap: Overlap) -> Text {
-  (first, second) = overlap.rooms
-  names = "{@name(first)} and {@name(second)}"
-  if @doubt_about([first, second]) is some(doubt) { return "{names} may overlap. {doubt}" }
-  "{names} overlap by {@describe_extent(strips.measure(overlap.patches), [first, second])}."
+  names = "{@name(overlap.rooms.0)} and {@name(overlap.rooms.1)}"
+  match sizing.of_overlap(self, overlap) {
+    :sure(extent, is_rough) => "{names} overlap by {@describe_extent(extent, is_rough)}."
+    :unsure(cause) => "{names} may overlap. {@describe_cause(cause)}"
+  }
 }
 
 fn Plan.describe_space(self, space: Space) -> Text {
   names = "{@name(space.between.0)} and {@name(space.between.1)}"
-  rooms = @rooms_around(space)
-  doubt: Text? = if @could_change(space) { unplaced } else { @doubt_about(rooms) }
-  if doubt is some(why) {
-    return "There may be an unexplained space between {names}. {why}"
+  match sizing.of_space(self, space) {
+    :sure(extent, is_rough) =>
+      "There's an unexplained space between {names}: {@describe_extent(extent, is_rough)}."
+    :unsure(cause) => "There may be an unexplained space between {names}. {@describe_cause(cause)}"
   }
-
-  "There's an unexplained space between {names}: {@describe_extent(Extent.of(space.rects), rooms)}."
 }
 
-fn Plan.surroundings(self, space: Space) -> Rect {
-  Rect.enclosing(space.rects).grown(@paced.units.about_cm(thickest_wall_cm))
-}
-
-// Says whether a room that's drawn at a guess, or its measured wall, could really be in a space or
-// beside it. It could be anywhere in a direction in which it isn't anchored as the space is.
-fn Plan.could_change(self, space: Space) -> Bool {
-  (anchors, nearby) = (@layout.rooms[space.between.0].anchors, @surroundings(space))
-  for index, room in @layout.rooms {
-    if room.anchors == anchors { continue }
-    drawn = @reach(index)
-    if (room.anchors.east_west != anchors.east_west
-          or (drawn.left < nearby.right and nearby.left < drawn.right))
-        and (room.anchors.north_south != anchors.north_south
-          or (drawn.top < nearby.bottom and nearby.top < drawn.bottom)) {
-      return true
-    }
+fn Plan.describe_cause(self, cause: sizing.Cause) -> Text {
+  match cause {
+    :missing_length => "A missing length leaves that open."
+    :wide_gap(room) => "The gap in {@name(room)} leaves that open."
   }
-
-  false
 }
 
-// Returns where a room is drawn, and as much more as a measured wall of its own is over the usual
-// limit.
-fn Plan.reach(self, room: Size) -> Rect {
-  var extra = 0
-  for index, doorway in @paced.doorways {
-    if room != doorway.from.room and room != doorway.to.room { continue }
-    typed = @paced.depth_ticks(index) else continue
-    extra = max(extra, typed - @paced.units.about_cm(thickest_wall_cm))
-  }
-
-  Rect.around(@layout.rooms[room].points).grown(extra)
-}
-
-// Returns the rooms that give a space its size.
-fn Plan.rooms_around(self, space: Space) -> List<Size> {
-  nearby = @surroundings(space)
-  var rooms = copy space.flanking
-  for room in 0..@layout.rooms.size {
-    if @floor(room) is some(found) and not floor.overlap(found.rects, [nearby]).is_empty() {
-      rooms.push_unique(room)
-    }
-  }
-
-  rooms
-}
-
-fn Plan.describe_extent(self, extent: Extent, rooms: [Size]) -> Text {
-  is_rough = rooms.any(room => @floor(room)?.is_rough == some(true))
+fn Plan.describe_extent(self, extent: Extent, is_rough: Bool) -> Text {
   size = "{@paced.units.describe(extent.width)} by {@paced.units.describe(extent.height)}"
   within = if extent.area == extent.width * extent.height { "" } else { "within " }
   "{@describe_area(extent.area, is_rough)}, {within}{size}"

@@ -94,3 +94,11 @@ pub fn three_rooms() -> Survey {
   enter(edit paced, at(0, 5), "0.1", "e1.2 s1.2 sd0.8 s1 w3 n3 e1 .")
   paced
 }
+
+// The same, but the west room's wall that faces the east room is moved.
+pub fn with_west_room(take top: Text, take bottom: Text) -> Survey {
+  var paced = three_rooms()
+  paced.set_length(at(2, 1), top)
+  paced.set_length(at(2, 5), bottom)
+  paced
+}
