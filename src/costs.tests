@@ -8,17 +8,18 @@ import ./model { all_areas, all_lengths, sound_routes_agree }
 import ./plan { Plan }
 import ./report
 import ./results {
-  b_to_a, gap_in_hall, hall_gap, mismatch, not_filled_in, shown_to_check, to_check, until_corrected,
-  worked_out,
+  b_to_a, gap_in_hall, hall_gap, lines_of, mismatch, not_filled_in, shown_to_check, to_check,
+  total_of, until_corrected, worked_out,
 }
 import ./survey { Leg }
 import ./typing { after }
 import ./walks { at, enter, join }
+import ./wording
 
 test "a door that leaves a length open is listed, however little it's out" {
   paced = Flat { b: b_by_itself }.ring("0.11")
   shown = Plan.of(paced)
-  expect shown.layout.rooms[2].lengths[5] is :missing and shown.area(2) == "about 8.40 m²"
+  expect shown.layout.rooms[2].lengths[5] is :missing and wording.area(shown, 2) == "about 8.40 m²"
   expect shown_to_check(paced) == ["{b_to_a} 0.01 m east of where it should be. {not_filled_in}"]
 
   [line] = shown_to_check(Flat { b: "w1 n? nd0.801 n? e2.8 s3 w1 ." }.ring())
@@ -82,7 +83,7 @@ test "a gap that costs another room its area says so, whatever its size" {
     == ["Hall doesn't close: it ends {out} m west of its start. {until_corrected}"]
 
   right = Plan.of(between_a_and_c("9.1"))
-  expect right.area(2) == "10.20 m²" and right.total() == ("40.35 m²", 0)
+  expect wording.area(right, 2) == "10.20 m²" and total_of(right.paced) == ("40.35 m²", 0)
   expect shown_to_check(right.paced).is_empty()
 }
 
@@ -209,7 +210,7 @@ fn check_lost_lengths(seed: Int) -> Bool {
     return false
   }
 
-  expect shown.findings().any(finding => finding.text.contains("doesn't"))
+  expect lines_of(shown).any(finding => finding.text.contains("doesn't"))
   true
 }
 
@@ -264,7 +265,7 @@ fn Trial.draw(edit rng: Rng, errors: [Int]) -> Trial? {
   }
 
   // A wall that's one tick long has no room for a window.
-  if trial.plans[0].findings().any(finding => finding.text.contains("doesn't")) { return none }
+  if lines_of(trial.plans[0]).any(finding => finding.text.contains("doesn't")) { return none }
   if trial.plans.any(shown => has_shortest_length(shown)) { none } else { trial }
 }
 
@@ -342,7 +343,7 @@ fn size_in(line: Str) -> Int {
 
 // Returns how many gaps were found to cost something.
 fn check_gaps(trial: Trial) -> Int {
-  (wrong, lines) = (trial.worst(), trial.worst().findings())
+  (wrong, lines) = (trial.worst(), lines_of(trial.worst()))
   gaps = trial.rooms.filter(room => wrong.layout.rooms[room].gap is not none)
   if trial.lost(trial.plans.size - 1, 0).any(result => not result.is_of(wrong.paced, gaps)) {
     expect lines.any(line => says_so(line.text))
@@ -384,9 +385,7 @@ fn check_hiding(trial: Trial) -> Bool {
   // A gap that's only known to be at least its size could explain any door.
   is_open_ended = trial.worst().layout.rooms.any(room => room.gap?.is_exact == false)
   if size <= 20 or trial.lost(1, 0).is_empty() or is_open_ended { return false }
-  expect trial.worst()
-    .findings()
-    .any(line => says_so(line.text) and size_in(line.text) >= size - 20)
+  expect lines_of(trial.worst()).any(line => says_so(line.text) and size_in(line.text) >= size - 20)
   true
 }
 

@@ -8,6 +8,7 @@ import ./sheet { Ink, Sheet, Square }
 import ./strips { Patch }
 import ./survey { Leg, Part, Spot }
 import ./units { Units }
+import ./wording
 
 pub const legend = "░ door  ═ window  ┄ length unknown  * gap  # overlap  / unexplained space"
 pub const slant_legend = "▀▄ slanted wall  ◇ slanted window  · slanted wall of unknown length"
@@ -211,7 +212,7 @@ fn label_room(edit paper: Sheet, shown: Plan, room: Size) {
   is_tall = rect.height() >= 16 * paper.ticks_per_column
   row = if is_tall { middle.row - 2 } else { middle.row }
   if not label_centered(edit paper, Square { ..middle, row }, name, :name) { return }
-  if shown.area(room) is some(area) and rect.height() >= 10 * paper.ticks_per_column {
+  if wording.area(shown, room) is some(area) and rect.height() >= 10 * paper.ticks_per_column {
     _ = label_centered(edit paper, Square { ..middle, row: row + 1 }, area, :name)
   }
 }

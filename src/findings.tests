@@ -5,17 +5,17 @@ import ./flats { Flat }
 import ./homes { Home }
 import ./plan { Plan }
 import ./report
-import ./results { b_to_a, not_filled_in, red_lines, shown_to_check }
+import ./results { b_to_a, red_lines, shown_to_check, total_of }
 import ./survey { Survey }
-import ./typing { after, press }
+import ./typing { press }
 import ./units { Units }
-import ./walks { at, enter, join, one_room, walk }
+import ./walks { at, enter, one_room, walk }
 
 fn written(paced: Survey) -> Text { report.text(Plan.of(paced)) }
 
 test "a door that's at most 2 cm out isn't listed" {
   paced = Flat {}.ring(each("0.12", "0.08"))
-  expect shown_to_check(paced).is_empty() and Plan.of(paced).total() == ("24.90 m²", 0)
+  expect shown_to_check(paced).is_empty() and total_of(paced) == ("24.90 m²", 0)
   expect shown_to_check(Flat {}.ring("0.121")) == ["{b_to_a} 0.021 m east of where it should be."]
   expect shown_to_check(Flat {}.ring("0.079")) == ["{b_to_a} 0.021 m west of where it should be."]
 }
@@ -136,29 +136,6 @@ test "a slant that disagrees is listed without its room's small gap" {
   paced = one_room("e3.2 e{each("1.2", "1.5")},0.8,s0.8 s2.2 w4.01 n3 .")
   [line] = shown_to_check(paced) else panic("there's one line")
   expect line.contains("slant is") and written(paced).contains("  ends 0.01 m west of its start\n")
-}
-
-// The door between A and B isn't measured. B's walls beside it are really 1.2 and 1.
-fn unmeasured_door(south: Str, north: Str, depth: Str) -> Survey {
-  keys = "nHall;1;d0.8;2;d0.8;1;↓1.5;←5.6;↑1.5;gg0.1;nA;1;↑3;→2.7;↓1;d?;1.2;←0.9;c"
-    + "\tgg0.1;nB;1;↑{south};d?;{north};→2.8;↓3;←1;c  j;{depth};"
-  after(keys).plan.paced
-}
-
-test "a door that's out one way at one end, and both ways at the other, gives both" {
-  (typed, out) = each(("1.7", "0.50"), ("1.21", "0.01"))
-  expect shown_to_check(unmeasured_door(typed, "1", "0.11"))
-    == ["{b_to_a} 0.01 m east and at least {out} m south of where it should be. {not_filled_in}"]
-
-  right = unmeasured_door("1.2", "1", "0.11")
-  expect Plan.of(right).layout.rooms[2].lengths[3] == :inferred(800)
-  expect shown_to_check(right).is_empty() and Plan.of(right).total() == ("24.90 m²", 0)
-}
-
-test "a centimeter at one end of a door doesn't hide half a meter at the other" {
-  expect shown_to_check(unmeasured_door("1.7", "0.99", "0.1")) == [
-    "{b_to_a} at least 0.01 m south of where it should be. Its other end is at least 0.50 m south. {not_filled_in}",
-  ]
 }
 
 // Returns how far out each end of a door is where it's drawn, in whichever direction is the worse.

@@ -9,6 +9,7 @@ import ./report
 import ./sheet { Sheet, Square }
 import ./survey { Spot, Survey }
 import ./typing { press }
+import ./wording
 
 fn draw_plan(seed: u32) -> Plan {
   var rng = random.new(seed)
@@ -85,7 +86,9 @@ fn single_spaced(line: Str) -> Text { line.words().list().join(" ") }
 
 // Rubs out each room's area and each leg's length once, and expects that to leave no number.
 fn check_picture(shown: Plan, picture: Str) {
-  areas = List.filled_by(shown.paced.rooms.size, room => shown.area(room)).filter_map(area => area)
+  areas = List
+    .filled_by(shown.paced.rooms.size, room => wording.area(shown, room))
+    .filter_map(area => area)
   labels = areas + all_spots(shown).map(spot => leg_text(shown, spot))
   var left: Text = picture
   for label in labels.sorted_by(text => -text.size) {

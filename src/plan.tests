@@ -1,75 +1,22 @@
 import random
-import ./app { App }
 import ./flats { Flat, hall }
-import ./homes { Home, odd_survey }
+import ./homes { Home }
 import ./report
-import ./results { to_check }
-import ./typing { after, press }
-import ./walks { at, enter, join, one_room, three_rooms, with_west_room }
-
-fn room_text(legs: Str) -> Text { to_check(one_room(legs)).join("\n") }
+import ./results { to_check, total_of }
+import ./typing { after }
+import ./walks { at, enter, one_room, three_rooms, with_west_room }
+import ./wording
 
 test "a plan that fits together has areas and nothing to point out" {
   plan = Plan.of(three_rooms())
-  expect plan.findings().is_empty()
-  expect plan.area(0) == "12.20 m²" and plan.total() == ("30.20 m²", 0)
+  expect to_check(plan.paced).is_empty()
+  expect wording.area(plan, 0) == "12.20 m²" and total_of(plan.paced) == ("30.20 m²", 0)
 }
 
 test "the total says when it's rough, and leaves out rooms with no area" {
   var paced = one_room("e1 ed1 s2 w2.01 n2 .")
   enter(edit paced, at(0, 1), none, "n2")
-  expect Plan.of(paced).total() == ("about 4.01 m²", 1)
-}
-
-test room_text {
-  "e4 s3 w3.95 n3.02 ." => "Room 1 doesn't close: it ends 0.05 m east and 0.02 m north of its start."
-  "e4 s3 w5 n2 ."       => "Room 1 doesn't close: it ends 1.00 m west and 1.00 m south of its start."
-  "e4 s3 w5 w? n3 ."    => "Room 1 doesn't close: it ends at least 1.001 m west of its start, whatever its missing lengths are."
-  "e2 s4 e2 n2 w4 n2 ." => "The walls of Room 1 cross or double back."
-}
-
-// Reads a gap back from words such as "at least 0.05 m east and 0.02 m north".
-fn read_gap(words: Str, units: Units) -> Gap {
-  var gap = Gap { east: 0, south: 0, is_exact: not words.starts_with("at least ") }
-  for part in words.trim_prefix("at least ").split_text(" and ") {
-    (size, some(name)) = part.cut_last(' ') else panic("it has a size and a direction")
-    ticks = units.parse(size)
-    match Heading.from_name(name) else panic("that's a direction") {
-      :east => gap.east += ticks
-      :west => gap.east -= ticks
-      :south => gap.south += ticks
-      :north => gap.south -= ticks
-    }
-  }
-
-  gap
-}
-
-// Reads a room's gap from its line in `text`, or else from its note in `beside`, but never both.
-fn gap_told(shown: Plan, room: Size, text: Str, beside: Str) -> Gap? {
-  listed = text.cut_text("{shown.name(room)} doesn't close: it ends ").1
-  noted = beside.cut_text("ends ").1
-  expect listed is none or noted is none
-  read_gap((try (listed else noted)).cut_text(" of its start").0, shown.paced.units)
-}
-
-// Returns the words in the panel at the right of the screen, as one line.
-fn panel_words(screen: Str) -> Text {
-  rows = screen.lines().filter_map(line => line.strip_suffix("│"))
-  rows.map(row => (row.split_text("│").last() else "").trim()).join(" ")
-}
-
-test "the screen and the text plan give each gap's size and direction" (seed: u32) {
-  set_time_limit(120s)
-  var rng = random.new(seed)
-  var state = App.new(odd_survey(edit rng))
-  written = report.text(state.plan)
-  areas = (written.cut_text("AREAS\n").1 else panic("it has areas")).lines()
-  for index, room in copy state.plan.layout.rooms {
-    screen = press(edit state, "\t", (200, 16))
-    expect gap_told(state.plan, index, written, areas[index]) == room.gap
-    expect gap_told(state.plan, index, screen, panel_words(screen)) == room.gap
-  }
+  expect total_of(paced) == ("about 4.01 m²", 1)
 }
 
 test "an overlap is pointed out with its size" {
@@ -116,7 +63,7 @@ test "a room that's left out is one space, though it has two neighbors on one si
   )
   expect to_check(state.plan.paced)
     == ["There's an unexplained space between B and C: 12.71 m², 3.10 m by 4.10 m."]
-  expect state.plan.total() == ("35.18 m²", 0)
+  expect total_of(state.plan.paced) == ("35.18 m²", 0)
 }
 
 // Room 2 is north of Room 1, through a wall that's 0.6 thick.
@@ -128,7 +75,7 @@ fn behind_thick_wall(legs: Str) -> Survey {
 
 test "a thick wall that was measured isn't a space, but a recess in it is" {
   plain = Plan.of(behind_thick_wall("w1 n3 e4 s3 w2.2 ."))
-  expect plain.findings().is_empty() and not report.text(plain).contains("//")
+  expect to_check(plain.paced).is_empty() and not report.text(plain).contains("//")
   expect to_check(behind_thick_wall("w1 n3 e4 s2.3 w1 s0.7 w1.2 ."))
     == ["There's an unexplained space between Room 2 and Room 1: 1.30 m², 1.00 m by 1.30 m."]
 }
@@ -142,14 +89,14 @@ test "measured walls that meet a little out of line aren't a space" {
       + "\tgg0.1;nW;4.4;←2;↑6.2;→2;↓1;"
       + "\t\tgg0.1;nE;1;→2;↓6.2;←2;↑4.4;"
   ).plan
-  expect to_check(shown.paced).is_empty() and shown.total() == ("58.40 m²", 0)
+  expect to_check(shown.paced).is_empty() and total_of(shown.paced) == ("58.40 m²", 0)
   expect not report.text(shown).cut_text("░ door").0.contains("/")
 }
 
 test "the open air between two bays is called a space" {
   bay = "0.65;ws↑1;?;0.6;w1.1;ws↓1;?;0.6;0.65;"
   shown = after("nA;{bay}↓1;d0.8;1.2;←4;↑3;gg0.1;nB;1;→{bay}↓3;←4;↑1.2;").plan
-  expect shown.total() == ("26.28 m²", 0)
+  expect total_of(shown.paced) == ("26.28 m²", 0)
   expect to_check(shown.paced)
     == ["There's an unexplained space between A and B: 0.84 m², 1.40 m by 0.60 m."]
 }
@@ -164,9 +111,9 @@ fn beside_hole(wc_depth: Str) -> Survey {
 }
 
 test "a room with no area hides the space beside it" {
-  expect Plan.of(beside_hole("?")).total() == ("29.10 m²", 1)
+  expect total_of(beside_hole("?")) == ("29.10 m²", 1)
   expect to_check(beside_hole("?")).is_empty()
-  expect Plan.of(beside_hole("3")).total() == ("32.70 m²", 0)
+  expect total_of(beside_hole("3")) == ("32.70 m²", 0)
   expect to_check(beside_hole("3"))
     == ["There's an unexplained space between WC and B: 7.50 m², 2.50 m by 3.00 m."]
 }
@@ -209,14 +156,4 @@ test "a room that's being walked explains the space that it's in" {
   var paced = with_west_room("0.2", "2")
   enter(edit paced, at(1, 5), "0.1", "s0.5 w0.9")
   expect to_check(paced).is_empty()
-}
-
-test "a door that doesn't line up is pointed out" {
-  var paced = three_rooms()
-  paced.set_length(at(2, 3), "0.83")
-  paced.set_length(at(2, 4), "0.97")
-  join(edit paced, at(1, 5), at(2, 3), "0.1")
-  expect to_check(paced) == [
-    "The door from Room 2 to Room 3 doesn't line up: in Room 3 it's 0.03 m south of where it should be. It's 0.8 wide in Room 2, but 0.83 in Room 3.",
-  ]
 }

@@ -1,9 +1,11 @@
 // The text plan that's saved: the drawing, the areas, what to check, and every length.
 import unicode
 import ./drawing
+import ./findings
 import ./plan { Plan }
 import ./sheet { Sheet }
 import ./survey { Spot }
+import ./wording
 
 // A house that's bigger than this at 10 cm to a column is drawn at a smaller scale.
 const max_columns = 160
@@ -11,9 +13,11 @@ const max_rows = 200
 
 pub fn text(shown: Plan) -> Text {
   var sections: List<Text> = [picture(shown), areas(shown)]
-  findings = shown.findings()
-  if not findings.is_empty() {
-    sections.push("TO CHECK\n{findings.map(finding => "- {finding.text}\n").join("")}")
+  listed = findings.find(shown)
+  if not listed.is_empty() {
+    sections.push(
+      "TO CHECK\n{listed.map(finding => "- {wording.line(shown, finding)}\n").join("")}"
+    )
   }
 
   for room in 0..shown.paced.rooms.size { sections.push(measurements(shown, room)) }
@@ -44,7 +48,7 @@ fn picture(shown: Plan) -> Text {
 
 pub fn area_or_reason(shown: Plan, room: Size) -> Text {
   match shown.layout.rooms[room].shape {
-    :known(_) => shown.area(room) else panic("a room with a floor has an area")
+    :known(_) => wording.area(shown, room) else panic("a room with a floor has an area")
     :unfinished => "not finished"
     :open => "doesn't close"
     :needs_lengths => "lengths missing"
@@ -55,17 +59,17 @@ pub fn area_or_reason(shown: Plan, room: Size) -> Text {
 fn areas(shown: Plan) -> Text {
   var rows = List<List<Text>>()
   for index, room in shown.paced.rooms {
-    rows.push([room.name, area_or_reason(shown, index), shown.gap_note(index) else ""])
+    rows.push([room.name, area_or_reason(shown, index), wording.gap_note(shown, index) else ""])
   }
 
-  (total, left_out) = shown.total()
+  left_out = shown.total().left_out
   var caveats = List<Text>()
   if left_out > 0 {
     caveats.push("without {left_out.with_noun("room", "rooms")}")
   }
 
   if not shown.overlaps.is_empty() { caveats.push("counting overlaps twice") }
-  rows.push(["Total", total, caveats.join(", ")])
+  rows.push(["Total", wording.total_area(shown), caveats.join(", ")])
   "AREAS\n{unicode.format_table(rows, [:left, :right])}"
 }
 

@@ -1,10 +1,12 @@
 // Helpers that read what a plan says. The sentences are written out here, and not taken from the
 // program, so that a change to its words fails a test.
 import ./app { App }
+import ./findings
 import ./plan { Plan }
 import ./report
 import ./survey { Survey }
 import ./typing { press }
+import ./wording
 
 pub const until_corrected = "Some lengths can't be worked out until this is corrected."
 
@@ -21,8 +23,20 @@ pub fn mismatch(name: Str, direction: Str, typed: Str, given: Str) -> Text {
 }
 
 // Returns the lines of TO CHECK.
-pub fn to_check(paced: Survey) -> List<Text> {
-  Plan.of(paced).findings().map(finding => finding.text)
+pub fn to_check(paced: Survey) -> List<Text> { lines_of(Plan.of(paced)).map(line => line.text) }
+
+// A line of TO CHECK, and the rooms that it's about.
+pub data Line { rooms: List<Size>, text: Text }
+
+pub fn lines_of(shown: Plan) -> List<Line> {
+  findings.find(shown)
+    .map(finding => Line { rooms: finding.rooms, text: wording.line(shown, finding) })
+}
+
+// Returns the total area, and how many rooms that leaves out.
+pub fn total_of(paced: Survey) -> (Text, Int) {
+  shown = Plan.of(paced)
+  (wording.total_area(shown), shown.total().left_out)
 }
 
 // Reads those lines back from plan.txt, and expects the screen to have the same ones. It only has

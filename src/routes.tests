@@ -1,7 +1,8 @@
 import ./flats { Flat, b_by_itself, b_by_ring, between_two_rings, hall, long_hall, room_a, room_b }
 import ./plan { Plan }
 import ./results {
-  b_to_a, gap_in_hall, hall_gap, left_open, not_filled_in, to_check, until_corrected, worked_out,
+  b_to_a, gap_in_hall, hall_gap, left_open, not_filled_in, to_check, total_of, until_corrected,
+  worked_out,
 }
 import ./survey { Survey }
 import ./typing { after, press }
@@ -20,14 +21,14 @@ test "nothing is filled in across a room that doesn't close, wherever its walk b
     Flat { hall: from_b, b: b_by_ring, doors: (6, 0) }.ring(),
   )
   expect worked_out(paced, 2) == "? ? lengths missing"
-  expect Plan.of(paced).total() == ("8.10 m²", 2)
+  expect total_of(paced) == ("8.10 m²", 2)
   expect to_check(paced) == ["{hall_gap} {until_corrected}"]
 }
 
 test "once the room closes, the lengths are filled in" {
   paced = Flat { b: b_by_ring }.ring()
   expect worked_out(paced, 2) == "(1.00) (2.80) 8.40 m²"
-  expect Plan.of(paced).total() == ("24.90 m²", 0) and Plan.of(paced).findings().is_empty()
+  expect total_of(paced) == ("24.90 m²", 0) and to_check(paced).is_empty()
 }
 
 test "a gap of a centimeter leaves a wall's thickness open" {
@@ -75,7 +76,7 @@ test "a ring that's at most 10 cm out leaves a room the area that its own measur
   (depth, out) = each(("0.11", "0.01"), ("0.2", "0.10"))
   paced = Flat { b: b_by_itself }.ring(depth)
   expect worked_out(paced, 2) == "? about 8.40 m²"
-  expect Plan.of(paced).total() == ("about 24.90 m²", 0)
+  expect total_of(paced) == ("about 24.90 m²", 0)
   expect to_check(paced) == ["{b_to_a} {out} m east of where it should be. {not_filled_in}"]
   expect worked_out(Flat { b: b_by_itself }.ring("0.21"), 2) == "? lengths missing"
 }
@@ -94,8 +95,7 @@ test "it keeps it just if the ring is at most 10 cm out each way, however it's w
 
 test "a room that keeps its area is checked for overlaps" {
   paced = Flat { b: "w1 n1.2 nd0.8 n1 e? s4 w0.5 n1 w0.5 ." }.ring("0.11")
-  expect Plan.of(paced).findings().last()?.text
-    == "Hall and B overlap by about 0.45 m², 0.50 m by 0.90 m."
+  expect to_check(paced).last() == "Hall and B overlap by about 0.45 m², 0.50 m by 0.90 m."
 }
 
 test "nothing is filled in through a doorway with two widths, whichever way the room is walked" {
@@ -222,7 +222,7 @@ test "correcting the hall fills in the lengths, and undo takes them away again" 
 
   _ = press(edit state, "\tfffe2;")
   expect worked_out(state.plan.paced, 2) == "(1.00) (2.80) 8.40 m²"
-  expect state.plan.findings().is_empty()
+  expect to_check(state.plan.paced).is_empty()
   expect press(edit state, "u", (160, 24)).contains("{hall_gap} {until_corrected}")
   expect state.plan.paced == mistyped
 }

@@ -5,10 +5,11 @@ import ./homes { Home }
 import ./layout { Layout }
 import ./plan { Plan }
 import ./report
-import ./results { to_check, worked_out }
+import ./results { lines_of, to_check, total_of, worked_out }
 import ./survey { Part, Slant }
 import ./typing { after, up_from_door }
 import ./walks { any_walk, at, one_room, walked_back }
+import ./wording
 
 fn room_area(legs: Str) -> Text {
   match Layout.of(one_room(legs)).rooms[0].shape {
@@ -58,7 +59,7 @@ test "a walk that ends round a partition that's thinner than its gap has an area
 test "a room that's walked from the wrong end of a corner door has no area" {
   state = after("{up_from_door}←2.8;↓3;→?;c")
   expect to_check(state.plan.paced) == ["The walls of A cross or double back."]
-  expect state.plan.area(1) is none and state.plan.total() == ("7.20 m²", 1)
+  expect wording.area(state.plan, 1) is none and total_of(state.plan.paced) == ("7.20 m²", 1)
 }
 
 test "from the right end, its last wall follows" {
@@ -70,7 +71,7 @@ test "from the right end, its last wall follows" {
 test "a wall that runs back along the one before it leaves its room no area" {
   state = after(each("4;↓1;←1;bxf↓3;←3;↑3;", "4;↓3;←3;↑3;←?;c"))
   expect to_check(state.plan.paced) == ["The walls of Room 1 cross or double back."]
-  expect state.plan.area(0) is none
+  expect wording.area(state.plan, 0) is none
 }
 
 // Returns a leg that goes `times` as far as these reaches, and is straight if it has none aside.
@@ -109,7 +110,8 @@ test "wherever a walk goes out and comes straight back, its room has no area and
   }
 
   shown = Plan.of(paced)
-  expect shown.area(room) is none and shown.findings().any(finding => finding.rooms == [room])
+  expect wording.area(shown, room) is none
+    and lines_of(shown).any(finding => finding.rooms == [room])
 }
 
 test "a slant only doubles back if it's known to run along the one before it" {

@@ -3,6 +3,7 @@ import extra/term_ui as ui
 import extra/tui { Frame, Key, Run, Style, display_width }
 import ./app { App }
 import ./drawing
+import ./findings
 import ./geometry { Rect }
 import ./keys
 import ./lengths { Length }
@@ -10,6 +11,7 @@ import ./prompts
 import ./report
 import ./sheet { Ink, Sheet }
 import ./survey { Spot }
+import ./wording
 
 const list_columns = 27
 const max_finding_rows = 4
@@ -65,7 +67,7 @@ fn show_walk(edit app: App) {
     ui.panel(app.room().name, width: :fixed(list_columns), () => room_list(app))
   })
 
-  findings(app)
+  finding_rows(app)
   if app.save_error is some(why) {
     ui.label("Not saved: {why}", style: Style { color: :red, reverse: true })
   }
@@ -113,7 +115,9 @@ fn room_list(app: App) {
     }
   })
 
-  if app.plan.gap_note(app.figure.room) is some(note) { ui.text(note, style: Style { dim: true }) }
+  if wording.gap_note(app.plan, app.figure.room) is some(note) {
+    ui.text(note, style: Style { dim: true })
+  }
 }
 
 fn leg_row(app: App, spot: Spot) {
@@ -143,12 +147,12 @@ fn length_row(app: App, before: Str, length: Length, after: Str = "") {
 }
 
 // Those that are about the figure's room come first.
-fn findings(app: App) {
-  all = app.plan.findings().sorted_by(finding => not finding.rooms.has(app.figure.room))
+fn finding_rows(app: App) {
+  all = findings.find(app.plan).sorted_by(finding => not finding.rooms.has(app.figure.room))
   if all.is_empty() { return }
   ui.column(height: :at_most(max_finding_rows), () => {
     for finding in all.first_items(max_finding_rows + 1) {
-      ui.text("! {finding.text}", style: style_for(:trouble))
+      ui.text("! {wording.line(app.plan, finding)}", style: style_for(:trouble))
     }
   })
 }

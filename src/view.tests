@@ -1,5 +1,5 @@
 import ./geometry { Rect }
-import ./results { red_lines, to_check }
+import ./results { red_lines, to_check, total_of }
 import ./survey { Leg }
 import ./typing { after, press, screen_after, up_from_door }
 import ./walks { at, one_room, three_rooms }
@@ -147,7 +147,7 @@ test "s and an arrow begin a slant, which asks for its length and then its reach
 test "a bay of windows closes itself, but not if its reaches are only drawn as if it did" {
   state = after("0.65;ws↑1;?;0.6;w1.1;ws↓1;?;0.6;0.65;↓3;←4;↑3;")
   expect state.plan.paced == one_room("e0.65 ew1,?,n0.6 ew1.1 ew1,?,s0.6 e0.65 s3 w4 n3 .")
-  expect state.plan.area(0) == "13.14 m²"
+  expect wording.area(state.plan, 0) == "13.14 m²"
 
   var guessed = after("3.3;s↓1;?;?;↓2.3;←4;↑3;")
   points = guessed.plan.layout.rooms[0].points
@@ -207,7 +207,7 @@ test "correcting a slant's length closes its room" {
   expect press(edit state, "ffe1.2;;;", (120, 24)).contains(
     "A doesn't close: its south-east slant is 1.2, but the other lengths make it 1.131 m."
   )
-  expect press(edit state, "e1.15;;;").contains("(0.80)") and state.plan.findings().is_empty()
+  expect press(edit state, "e1.15;;;").contains("(0.80)") and to_check(state.plan.paced).is_empty()
 }
 
 test "a room can be named with any letters" {
@@ -477,7 +477,7 @@ test "the arrow back along a corner door turns it round, and u undoes that" {
   expect state.plan.paced
     == after("{up_from_door}u→↑3;←2.8;↓3;→{last};{if last == "?" { "c" } else { "" }}").plan.paced
   expect state.plan.layout.rooms[1].lengths[4] is :inferred(2000) | :measured("2")
-  expect to_check(state.plan.paced).is_empty() and state.plan.total() == ("15.60 m²", 0)
+  expect to_check(state.plan.paced).is_empty() and total_of(state.plan.paced) == ("15.60 m²", 0)
   expect state.plan.floor(1)?.rects == [Rect { left: 1000, top: -3100, right: 3800, bottom: -100 }]
 
   _ = press(edit state, "u")
@@ -485,7 +485,7 @@ test "the arrow back along a corner door turns it round, and u undoes that" {
 }
 
 test "it can be turned round part of the way through the walk, and back again" {
-  expect after("{up_from_door}b→f←2.8;↓3;→2;").plan.area(1) == "8.40 m²"
+  expect wording.area(after("{up_from_door}b→f←2.8;↓3;→2;").plan, 1) == "8.40 m²"
   expect after("{up_from_door}b→←").plan.paced == after(up_from_door).plan.paced
 }
 
