@@ -4,6 +4,7 @@
 // The plan is cut into a grid along every edge of every floor, so each cell is all of one kind.
 part wall_ends
 
+import ./directions { Both, both }
 import ./geometry { Rect, distinct }
 
 // `between` has the indexes of a floor on each side of it, and `flanking` those of all the floors
@@ -17,53 +18,62 @@ pub fn Wall.between(one: Size, other: Size, is_east_west: Bool) -> Wall {
   Wall { floors: (min(one, other), max(one, other)), is_east_west }
 }
 
+// Any wall may be as thick as `usual`, and one that was measured as thick as that says.
+data Thicknesses { usual: Int, measured: Map<Wall, Int> }
+
+fn Thicknesses.was_measured(self, wall: Wall, distance: Int) -> Bool {
+  @measured.get(wall) is some(thickness) and distance <= thickness
+}
+
+fn Thicknesses.allow(self, wall: Wall, distance: Int) -> Bool {
+  distance <= @usual or @was_measured(wall, distance)
+}
+
 // The floors on both sides of a cell, and how far apart they are.
 data Flanks { floors: (Size, Size), distance: Int }
 
 data Cell {
   floor: Size? = none,
   flanks: Flanks? = none,
+  // If it only has flanks because walls end at it, these are the floors beside those walls.
+  beside_walls: List<Size> = [],
   is_measured_wall: Bool = false,
   is_roomy: Bool = false,
 }
 
 fn Cell.needs_explaining(self) -> Bool { @flanks is not none and not @is_measured_wall }
 
-// Says whether it's a floor or a wall.
-fn Cell.is_solid(self, thickest_wall: Int) -> Bool {
-  @floor is not none
-    or @is_measured_wall
-    or (@flanks is some(sides) and sides.distance <= thickest_wall)
-}
+data Position { row: Int, column: Int }
 
-// `cells[row][column]` reaches from `xs[column]` and `ys[row]` to the next of each.
-type Grid {
-  xs: List<Int>,
-  ys: List<Int>,
-  cells: List<List<Cell>>,
-  // The cells that are in line with a wall, by row and column, and the floors beside that wall.
-  walled: Map<(Int, Int), List<Size>> = Map(),
-}
+// A *line* is a row of cells, which runs east and west, or else a column. Each cell reaches from
+// one of the edges in a direction to the next.
+type Grid { edges: Both<List<Int>>, cells: List<List<Cell>>, walls: Thicknesses }
 
-// Any wall may be as thick as `thickest_wall`, and one that was measured as thick as that says.
-pub fn find(floors: [List<Rect>], thickest_wall: Int, measured: Map<Wall, Int>) -> List<Space> {
+pub fn find(
+  floors: [List<Rect>],
+  thickest_wall: Int,
+  take measured: Map<Wall, Int>,
+) -> List<Space> {
   if floors.count(rects => not rects.is_empty()) < 2 { return [] }
-  var grid = Grid.of(floors)
-  grid.mark_flanks(measured)
-  grid.mark_wall_ends(thickest_wall, measured)
-  grid.mark_roomy(thickest_wall)
+  var grid = Grid.of(floors, Thicknesses { usual: thickest_wall, measured })
+  for is_east_west in [true, false] {
+    for line in 0..grid.line_count(is_east_west) { grid.mark_flanks(is_east_west, line) }
+  }
+
+  grid.mark_wall_ends()
+  grid.mark_roomy()
 
   var found = List<Space>()
-  for row in 0..grid.ys.size - 1 {
-    for column in 0..grid.xs.size - 1 {
-      if grid.cells[row][column].is_roomy { found.push(grid.take_space(row, column)) }
+  for row in 0..grid.line_count(is_east_west: true) {
+    for column in 0..grid.line_size(is_east_west: true) {
+      if grid.cells[row][column].is_roomy { found.push(grid.take_space(Position { row, column })) }
     }
   }
 
-  found.filter(space => not grid.is_junction(Rect.enclosing(space.rects), thickest_wall))
+  found.filter(space => not grid.is_junction(Rect.enclosing(space.rects)))
 }
 
-fn Grid.of(floors: [List<Rect>]) -> Grid {
+fn Grid.of(floors: [List<Rect>], take walls: Thicknesses) -> Grid {
   var xs = List<Int>(), ys = List<Int>()
   for rects in floors {
     for rect in rects {
@@ -73,45 +83,44 @@ fn Grid.of(floors: [List<Rect>]) -> Grid {
   }
 
   (xs, ys) = (distinct(xs), distinct(ys))
-  var cells = List.filled(ys.size - 1, List.filled(xs.size - 1, Cell {}))
+  var cells = List.filled_by(ys.size - 1, _ => List.filled_by(xs.size - 1, _ => Cell {}))
   for floor, rects in floors {
     for rect in rects {
-      for row in line_at(ys, rect.top)..line_at(ys, rect.bottom) {
-        for column in line_at(xs, rect.left)..line_at(xs, rect.right) {
+      for row in edge_at(ys, rect.top)..edge_at(ys, rect.bottom) {
+        for column in edge_at(xs, rect.left)..edge_at(xs, rect.right) {
           cells[row][column].floor = floor
         }
       }
     }
   }
 
-  Grid { xs, ys, cells }
+  Grid { edges: Both { east_west: xs, north_south: ys }, cells, walls }
 }
 
-fn line_at(lines: [Int], position: Int) -> Size { lines.partition_point(line => line < position) }
+fn edge_at(edges: [Int], position: Int) -> Size { edges.partition_point(edge => edge < position) }
 
-fn Grid.mark_flanks(edit self, measured: Map<Wall, Int>) {
-  for edit row in @cells { mark_line(edit row, @xs, is_east_west: true, measured) }
-  for column in 0..@xs.size - 1 {
-    var line = @cells.map(row => row[column])
-    mark_line(edit line, @ys, is_east_west: false, measured)
-    for row, cell in line { @cells[row][column] = cell }
-  }
+fn Grid.line_size(self, is_east_west: Bool) -> Int { @edges.along(is_east_west).size - 1 }
+
+fn Grid.line_count(self, is_east_west: Bool) -> Int { @line_size(not is_east_west) }
+
+fn Grid.cell(self, is_east_west: Bool, line: Int, at: Int) -> edit Cell {
+  if is_east_west { @cells[line][at] } else { @cells[at][line] }
 }
 
-// Marks the cells of a row or a column that lie between different floors. A notch in one room's
-// own wall, such as a chimney, was walked around, so it needs no explaining.
-fn mark_line(edit line: [Cell], edges: [Int], is_east_west: Bool, measured: Map<Wall, Int>) {
-  var previous: (Size, Size)? = none
-  for index in 0..line.size {
-    floor = line[index].floor else continue
+// Marks the cells of a line that lie between different floors. A notch in one room's own wall, such
+// as a chimney, was walked around, so it needs no explaining.
+fn Grid.mark_flanks(edit self, is_east_west: Bool, line: Int) {
+  var previous: (Int, Size)? = none
+  for index in 0..@line_size(is_east_west) {
+    floor = @cell(is_east_west, line, index).floor else continue
     if previous is some((after, other)) and other != floor {
-      flanks = Flanks { floors: (other, floor), distance: edges[index] - edges[after] }
-      is_wall = measured.get(Wall.between(other, floor, is_east_west)) is some(thickness)
-        and flanks.distance <= thickness
-      for edit cell in line[after..index] {
+      distance = @edges.along(is_east_west)[index] - @edges.along(is_east_west)[after]
+      is_wall = @walls.was_measured(Wall.between(other, floor, is_east_west), distance)
+      for at in after..index {
+        edit cell = @cell(is_east_west, line, at)
         if is_wall { cell.is_measured_wall = true }
-        if not (cell.flanks is some(known) and known.distance <= flanks.distance) {
-          cell.flanks = flanks
+        if not (cell.flanks is some(known) and known.distance <= distance) {
+          cell.flanks = Flanks { floors: (other, floor), distance }
         }
       }
     }
@@ -120,26 +129,11 @@ fn mark_line(edit line: [Cell], edges: [Int], is_east_west: Bool, measured: Map<
   }
 }
 
-// No floor is seen along a wall, so the strip that's in line with one may have no flanks. If it's
-// beside a cell that needs explaining, it gets that one's.
-fn Grid.mark_wall_ends(edit self, thickest_wall: Int, measured: Map<Wall, Int>) {
-  columns = List.filled_by(@xs.size - 1, column => @cells.map(row => row[column]))
-  in_rows = find_wall_ends(@cells, @ys, is_east_west: false, thickest_wall, measured)
-  in_columns = find_wall_ends(columns, @xs, is_east_west: true, thickest_wall, measured)
-  for end in in_rows { @add_wall_end(end.line, end.at, end) }
-  for end in in_columns { @add_wall_end(end.at, end.line, end) }
-}
-
-fn Grid.add_wall_end(edit self, row: Int, column: Int, end: WallEnd) {
-  @cells[row][column].flanks = end.flanks
-  @walled.get_or_insert((row, column), []).extend(end.floors)
-}
-
 // Marks each cell that's in a block of unexplained cells which is thicker than a wall both ways.
-fn Grid.mark_roomy(edit self, thickest_wall: Int) {
-  column_spans = wide_spans(@xs, thickest_wall)
-  for (top, bottom) in wide_spans(@ys, thickest_wall) {
-    for (left, right) in column_spans {
+fn Grid.mark_roomy(edit self) {
+  spans = both(is_east_west => wide_spans(@edges.along(is_east_west), @walls.usual))
+  for (top, bottom) in spans.north_south {
+    for (left, right) in spans.east_west {
       if not @cells[top..bottom].all(row => row[left..right].all(cell => cell.needs_explaining())) {
         continue
       }
@@ -156,60 +150,88 @@ fn Grid.mark_roomy(edit self, thickest_wall: Int) {
 fn wide_spans(edges: [Int], thickest_wall: Int) -> List<(Size, Size)> {
   var spans = Set<(Size, Size)>()
   for index, edge in edges {
-    after = line_at(edges, edge + thickest_wall + 1)
+    after = edge_at(edges, edge + thickest_wall + 1)
     if after < edges.size { spans.add((index, after)) }
-    before = line_at(edges, edge - thickest_wall)
+    before = edge_at(edges, edge - thickest_wall)
     if before > 0 { spans.add((before - 1, index)) }
   }
 
   spans.keys()
 }
 
+// One cell of a space. Unless it's between its flanks, it's only in line with a wall.
+data Piece { rect: Rect, flanks: Flanks, is_between: Bool }
+
 // Collects the roomy cells that are connected to this one, and unmarks them.
-fn Grid.take_space(edit self, first_row: Int, first_column: Int) -> Space {
-  var waiting: List<(Int, Int)> = [(first_row, first_column)], parts = List<(Rect, Flanks, Bool)>()
-  var flanking = Set<Size>()
-  while waiting.pop() is some((row, column)) {
-    if not (0 <= row < @ys.size - 1 and 0 <= column < @xs.size - 1) { continue }
-    if not replace(edit @cells[row][column].is_roomy, false) { continue }
-    rect = Rect { left: @xs[column], top: @ys[row], right: @xs[column + 1], bottom: @ys[row + 1] }
-    sides = @cells[row][column].flanks else panic("a roomy cell is flanked")
-    parts.push((rect, sides, not @walled.has((row, column))))
-    flanking.extend([sides.floors.0, sides.floors.1])
-    if @walled.get((row, column)) is some(floors) { flanking.extend(floors) }
-    waiting.extend([(row - 1, column), (row + 1, column), (row, column - 1), (row, column + 1)])
+fn Grid.take_space(edit self, first: Position) -> Space {
+  var waiting: List<Position> = [first], pieces = List<Piece>(), flanking = Set<Size>()
+  (xs, ys) = (@edges.east_west, @edges.north_south)
+  while waiting.pop() is some(Position { row, column }) {
+    if not (0 <= row < ys.size - 1 and 0 <= column < xs.size - 1) { continue }
+    edit cell = @cells[row][column]
+    if not replace(edit cell.is_roomy, false) { continue }
+    flanks = cell.flanks else panic("a roomy cell is flanked")
+    rect = Rect { left: xs[column], top: ys[row], right: xs[column + 1], bottom: ys[row + 1] }
+    pieces.push(Piece { rect, flanks, is_between: cell.beside_walls.is_empty() })
+    flanking.extend([flanks.floors.0, flanks.floors.1])
+    flanking.extend(cell.beside_walls)
+    waiting.extend([
+      Position { row: row - 1, column },
+      Position { row: row + 1, column },
+      Position { row, column: column - 1 },
+      Position { row, column: column + 1 },
+    ])
   }
 
-  (_, flanks, _) = parts.max_by(
-    ((rect, _, is_between)) => (is_between, rect.width() * rect.height())
-  ) else panic("the first cell is roomy")
+  largest = pieces.max_by(piece => (piece.is_between, piece.rect.width() * piece.rect.height()))
+    else panic("the first cell is roomy")
   Space {
-    rects: parts.map(((rect, _, _)) => rect),
-    between: flanks.floors,
+    rects: pieces.map(piece => piece.rect),
+    between: largest.flanks.floors,
     flanking: flanking.keys(),
   }
 }
 
 // Says whether this is only where a thick wall that was measured meets others. They may be out of
 // line, so each of its rows and columns just has to lead into a wall at one end or the other.
-fn Grid.is_junction(self, extent: Rect, thickest_wall: Int) -> Bool {
-  (left, right) = (line_at(@xs, extent.left), line_at(@xs, extent.right))
-  (top, bottom) = (line_at(@ys, extent.top), line_at(@ys, extent.bottom))
-  rows = @cells[top..bottom].map(row => walls_beyond(row, left, right, thickest_wall))
-  columns = List.filled_by(right - left, at => {
-    walls_beyond(@cells.map(row => row[left + at]), top, bottom, thickest_wall)
-  })
+fn Grid.is_junction(self, extent: Rect) -> Bool {
+  spans = Both {
+    east_west: (edge_at(@edges.east_west, extent.left), edge_at(@edges.east_west, extent.right)),
+    north_south: (
+      edge_at(@edges.north_south, extent.top),
+      edge_at(@edges.north_south, extent.bottom),
+    ),
+  }
 
-  lines = rows + columns
-  lines.all(walls => not walls.is_empty())
-    and lines.any(walls => walls.any(thickness => thickness > thickest_wall))
+  var has_thick_wall = false
+  for is_east_west in [true, false] {
+    ((start, end), (first_line, end_line)) =
+      (spans.along(is_east_west), spans.along(not is_east_west))
+    for line in first_line..end_line {
+      walls = [
+        @first_wall(is_east_west, line, start - 1, step: -1),
+        @first_wall(is_east_west, line, end, step: 1),
+      ].filter_map(thickness => thickness)
+      if walls.is_empty() { return false }
+      if walls.any(thickness => thickness > @walls.usual) { has_thick_wall = true }
+    }
+  }
+
+  has_thick_wall
 }
 
-// Returns the thickness of the first wall at each end of some cells of a line, unless a floor comes
-// before it.
-fn walls_beyond(line: [Cell], start: Size, end: Size, thickest_wall: Int) -> List<Int> {
-  [
-    line[..start].last_where(cell => cell.is_solid(thickest_wall)),
-    line[end..].first_where(cell => cell.is_solid(thickest_wall)),
-  ].filter_map(cell => cell?.flanks?.distance)
+// Goes along a line, and returns the thickness of the first wall, unless a floor comes before it.
+fn Grid.first_wall(self, is_east_west: Bool, line: Int, from: Int, step: Int) -> Int? {
+  var at = from
+  while 0 <= at < @line_size(is_east_west) {
+    cell = @cell(is_east_west, line, at)
+    if cell.floor is not none { return none }
+    if cell.flanks is some(flanks) and (cell.is_measured_wall or flanks.distance <= @walls.usual) {
+      return flanks.distance
+    }
+
+    at += step
+  }
+
+  none
 }
