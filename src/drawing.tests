@@ -119,9 +119,9 @@ fn is_unbroken(paper: Sheet, from: Square, to: Square, glyphs: Str) -> Bool {
 }
 
 test "a slant is unbroken at any angle, and keeps to its line" {
-  (across, down) = (each(1, 70, 100, 430, 800, 3000), each(1, 100, 210, 600, 3000))
+  (east_west, north_south) = (each(1, 70, 100, 430, 800, 3000), each(1, 100, 210, 600, 3000))
   (ahead, aside, part) = (each("e", "w"), each("n", "s"), each("", "w"))
-  shown = Plan.of(one_room("{ahead}{part}?,{across}mm,{aside}{down}mm"))
+  shown = Plan.of(one_room("{ahead}{part}?,{east_west}mm,{aside}{north_south}mm"))
   var paper = Sheet.new(extent_of(shown), 100, 50, 25)
   draw(edit paper, shown, none)
   (from, to) = ends(paper, shown, at(0, 0))

@@ -26,13 +26,13 @@ pub data Home {
 // wall, a door and a wall.
 pub fn Home.draw(edit rng: Rng) -> Home {
   (columns, rows) = (rng.between(2, 3), rng.between(2, 3))
-  across = List.filled_by(columns, _ => draw_side(edit rng))
-  down = List.filled_by(rows, _ => draw_side(edit rng))
+  east_west = List.filled_by(columns, _ => draw_side(edit rng))
+  north_south = List.filled_by(rows, _ => draw_side(edit rng))
   missing = [0.04, 0.1, 0.25][rng.below(3)]
   var home = Home {}
   for room in 0..columns * rows {
     (column, row) = (room % columns, room / columns)
-    home.add_room(edit rng, rectangle(across[column], down[row]).join([]), missing)
+    home.add_room(edit rng, rectangle(east_west[column], north_south[row]).join([]), missing)
     if row > 0 {
       home.add_passage(edit rng, room - columns, room, :south, 0, 100)
     }
@@ -49,18 +49,18 @@ pub fn Home.draw(edit rng: Rng) -> Home {
 // measured, and a wall may be up to 1.2 thick.
 pub fn Home.draw_thick(edit rng: Rng) -> Home {
   (columns, rows) = (rng.between(2, 3), rng.between(1, 3))
-  across = List.filled_by(columns, _ => (draw_side(edit rng), 100 * rng.between(1, 12)))
-  down = List.filled_by(rows, _ => (draw_side(edit rng), 100 * rng.between(1, 12)))
+  east_west = List.filled_by(columns, _ => (draw_side(edit rng), 100 * rng.between(1, 12)))
+  north_south = List.filled_by(rows, _ => (draw_side(edit rng), 100 * rng.between(1, 12)))
   var home = Home {}
   for room in 0..columns * rows {
     (column, row) = (room % columns, room / columns)
-    home.rooms.push(rectangle(across[column].0, down[row].0).join([]))
+    home.rooms.push(rectangle(east_west[column].0, north_south[row].0).join([]))
     if row > 0 {
-      home.passages.push(home.passage(room - columns, room, :south, 0, down[row].1))
+      home.passages.push(home.passage(room - columns, room, :south, 0, north_south[row].1))
     }
 
     if column > 0 {
-      home.passages.push(home.passage(room - 1, room, :east, 0, across[column].1))
+      home.passages.push(home.passage(room - 1, room, :east, 0, east_west[column].1))
     }
   }
 
@@ -72,27 +72,31 @@ fn draw_side(edit rng: Rng) -> List<Int> {
 }
 
 // Returns a home in any units that fits together too. Its rooms may have notches, two doors in a
-// wall and doors in corners. Some homes are only a few ticks across, since that's where a length
+// wall and doors in corners. Some homes are only a few ticks wide, since that's where a length
 // may fit just because it can't be any shorter.
 pub fn Home.draw_odd(edit rng: Rng) -> Home {
   (columns, rows) = (rng.between(2, 3), rng.between(1, 3))
   scale = [1, 37, 250][rng.below(3)]
-  across = List.filled_by(columns, _ => draw_odd_side(edit rng, scale))
-  down = List.filled_by(rows, _ => draw_odd_side(edit rng, scale))
+  east_west = List.filled_by(columns, _ => draw_odd_side(edit rng, scale))
+  north_south = List.filled_by(rows, _ => draw_odd_side(edit rng, scale))
   (missing, depth) = ([0.04, 0.1, 0.25][rng.below(3)], scale * rng.below(2))
   var home = Home { units: Units.all[rng.below(3)], slip: scale }
   for room in 0..columns * rows {
     (column, row) = (room % columns, room / columns)
-    home.add_room(edit rng, cut_notches(edit rng, rectangle(across[column], down[row])), missing)
+    home.add_room(
+      edit rng,
+      cut_notches(edit rng, rectangle(east_west[column], north_south[row])),
+      missing,
+    )
 
     // There's always a way in, from the north if not from the west.
-    for door in 0..across[column].size / 2 {
+    for door in 0..east_west[column].size / 2 {
       if row > 0 and (door == 0 or rng.chance(0.2)) {
         home.add_passage(edit rng, room - columns, room, :south, door, depth)
       }
     }
 
-    for door in 0..down[row].size / 2 {
+    for door in 0..north_south[row].size / 2 {
       if column > 0 and ((row == 0 and door == 0) or rng.chance(0.4)) {
         home.add_passage(edit rng, room - 1, room, :east, door, depth)
       }
@@ -107,12 +111,12 @@ fn draw_odd_side(edit rng: Rng, scale: Int) -> List<Int> {
   List.filled_by(2 * rng.between(1, 2) + 1, at => scale * rng.between(at % 2, 3))
 }
 
-fn rectangle(across: [Int], down: [Int]) -> List<List<Piece>> {
+fn rectangle(east_west: [Int], north_south: [Int]) -> List<List<Piece>> {
   [
-    side(:east, across),
-    side(:south, down),
-    side(:west, across.reversed()),
-    side(:north, down.reversed()),
+    side(:east, east_west),
+    side(:south, north_south),
+    side(:west, east_west.reversed()),
+    side(:north, north_south.reversed()),
   ]
 }
 

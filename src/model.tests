@@ -461,17 +461,17 @@ fn shared_area(paced: Survey, room: Size, shown: RoomLayout) -> Int? {
   if max(gap.x.abs(), gap.y.abs()) > paced.units.about_cm(10) or goes_back(steps) { return none }
 
   // Each step is multiplied by the length of all those in its direction, to keep it whole.
-  (across, down) = (steps.sum(step => step.x.abs()), steps.sum(step => step.y.abs()))
+  (east_west, north_south) = (steps.sum(step => step.x.abs()), steps.sum(step => step.y.abs()))
   var corners = List<Point>(), here = Point { x: 0, y: 0 }, area = i128(0)
   for step in steps {
     corners.push(here)
-    rise = step.y * down - step.y.abs() * gap.y
-    run = step.x * across - step.x.abs() * gap.x
+    rise = step.y * north_south - step.y.abs() * gap.y
+    run = step.x * east_west - step.x.abs() * gap.x
     area += i128(2 * here.x + run) * rise
     here = Point { x: here.x + run, y: here.y + rise }
   }
 
-  if floor.inside(corners) is none { none } else { Int(area.abs() / (2 * across * down)) }
+  if floor.inside(corners) is none { none } else { Int(area.abs() / (2 * east_west * north_south)) }
 }
 
 // Says whether these doorways would agree if some of them could each be 10 cm out.
