@@ -19,8 +19,8 @@ pub spec fn agrees(paced: Survey, leg: Leg, east: Int?, south: Int?) -> Bool {
 
 // Returns the reach that was typed, or that follows by Pythagoras or by these routes.
 pub spec fn reach_by(paced: Survey, found: Both<Routes>, spot: Spot, is_east_west: Bool) -> Int? {
-  paced.stride_typed_for(spot, is_east_west).ticks
-    else found.along(is_east_west).lengths.get(:leg(spot))
+  along = if is_east_west { found.east_west } else { found.north_south }
+  paced.stride_typed_for(spot, is_east_west).ticks else along.lengths.get(:leg(spot))
 }
 
 pub spec fn agrees_at(paced: Survey, found: Both<Routes>, spot: Spot) -> Bool {
