@@ -9,9 +9,9 @@
    agree, unless they give it two values. Next to a ring that doesn't line up, it may stay `?` until
    the mistake is corrected.
 4. The room behind a door starts at that door, on the other side of the wall.
-5. Areas and overlaps are those of the real floor, slants included, and floor that two rooms both
-   claim is pointed out. They're the same, "about" or not, wherever I began and whichever way round I
-   went. A room whose walls double back never gets an area.
+5. Areas and overlaps are those of the real floor, slants included, wherever I began a room's walk and
+   whichever way round I went, and an "about" area doesn't depend on that either. Floor that two rooms
+   both claim is pointed out. A room whose walls double back never gets an area.
 6. A room that doesn't close tells me how big its gap is, and in which direction. Anything that's over
    2 cm out, either way, is in TO CHECK. That includes a slant in a finished room whose length and
    reaches, as shown, are that far from agreeing.

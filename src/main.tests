@@ -44,6 +44,36 @@ test "a walk is saved, and carries on where it was" with scenarios {
   })
 }
 
+test "README.md's first plan runs as it's shown" with scenarios {
+  keys = "nHall;5.6;↓1.4;←0.6;d0.8;?;↑?;c" + "gg0.12;" + "nKitchen;0.6;↓2.4;←1;w1.2;0.8;↑2.4;→?;cq"
+  scenarios.run(main, autostart: false, () => {
+    expect quit(open("flat"), keys) == 0 and not plan_has("TO CHECK")
+    expect plan_has("""
+      ┌───────────────────────────────────────────────────────┐
+      │                          5.6                          │
+      │                                                       │
+      │(1.40)                                              1.4│
+      │                         Hall                          │
+      │                        7.84 m²                        │
+      │                 (4.20)                     0.8    0.6 │
+      └──────────────────────────────────────────░░░░░░░──────┘
+                                ┌────────────────░░░░░░░──────┐
+                                │    (1.60)        0.8    0.6 │
+                                │                             │
+                                │                             │
+                                │           Kitchen           │
+                                │           7.20 m²           │
+                                │2.4                       2.4│
+                                │                             │
+                                │                             │
+                                │                             │
+                                │                             │
+                                │  0.8       1.2         1    │
+                                └────────═══════════──────────┘
+      """)
+  })
+}
+
 test "a slant is saved as it was typed, and opens with the same answers" with scenarios {
   scenarios.run(main, autostart: false, () => {
     expect quit(open("flat"), "3.2;s↓1.13;?;?;↓2.2;←4;↑3;cq") == 0
